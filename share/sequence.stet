@@ -1,0 +1,160 @@
+// Which layers lie on which, and the rule that none lies above itself.
+
+// A layer goes by the number that it was given on site, which never changes.
+pub type LayerNumber = Int where 1 <= it <= 999_999, "Enter a layer number from 1 to 999,999."
+
+// Layers from the top down, each lying directly on the next.
+pub type Chain = List<LayerNumber>
+
+// For each layer that has any, the layers that lie directly on it.
+pub data Sequence { covers: Map<LayerNumber, Set<LayerNumber>> = Map() }
+
+pub fn Sequence.lies_on(self, upper: LayerNumber, lower: LayerNumber) -> Bool {
+  @covers.get(lower) is some(uppers) and uppers.has(upper)
+}
+
+pub fn Sequence.directly_above(self, lower: LayerNumber) -> List<LayerNumber> {
+  claim every upper: LayerNumber { result.has(upper) == @lies_on(upper, lower) }
+
+  @covers.get(lower)?.keys() else []
+}
+
+// Each is an upper layer and then a lower one.
+pub fn Sequence.relations(self) -> List<(LayerNumber, LayerNumber)> {
+  claim every upper: LayerNumber {
+    every lower: LayerNumber { result.has((upper, lower)) == @lies_on(upper, lower) }
+  }
+
+  @covers.keys().flat_map(lower => @directly_above(lower).map(upper => (upper, lower)))
+}
+
+pub spec fn Sequence.leads_down(self, chain: [LayerNumber], top: Int, bottom: Int) -> Bool {
+  chain.size > 0
+    and chain[0] == top
+    and chain[chain.size - 1] == bottom
+    and every i in 1..chain.size { @lies_on(chain[i - 1], chain[i]) }
+}
+
+pub spec fn Sequence.is_at_or_above(self, top: Int, bottom: Int) -> Bool {
+  any chain: Chain { @leads_down(chain, top, bottom) }
+}
+
+pub spec fn Sequence.is_loop(self, chain: [LayerNumber]) -> Bool {
+  chain.size >= 2 and @leads_down(chain, chain[0], chain[0])
+}
+
+// No layer lies above itself through other layers.
+pub spec fn Sequence.has_no_loop(self) -> Bool {
+  every chain: Chain { not @is_loop(chain) }
+}
+
+spec fn Sequence.is_climbed(
+  self,
+  lower: LayerNumber,
+  reached: Map<LayerNumber, Chain>,
+  avoided: Set<LayerNumber>,
+) -> Bool {
+  every upper: LayerNumber {
+    if @lies_on(upper, lower) { reached.has(upper) or avoided.has(upper) }
+  }
+}
+
+// Climbs from `bottom`, and returns a shortest chain down to it from each layer that's reached. It
+// doesn't climb into the layers in `avoided`.
+pub fn Sequence.chains_down_to(
+  self,
+  bottom: LayerNumber,
+  avoided: Set<LayerNumber> = Set(),
+) -> Map<LayerNumber, Chain> {
+  claim result.has(bottom)
+  claim every top, chain in result { @leads_down(chain, top, bottom) }
+  claim every top, _ in result { top == bottom or not avoided.has(top) }
+  claim every lower, _ in result { @is_climbed(lower, result, avoided) }
+
+  var chains = Map<LayerNumber, Chain>(), done = 0
+  chains[bottom] = [bottom]
+  while done < chains.size {
+    invariant chains.has(bottom) and 0 <= done <= chains.size
+    invariant every top, chain in chains { @leads_down(chain, top, bottom) }
+    invariant every top, _ in chains { top == bottom or not avoided.has(top) }
+    invariant every i in 0..done { @is_climbed(chains.key_at(i), chains, avoided) }
+
+    lower = chains.key_at(done)
+    uppers = @directly_above(lower)
+    spec before = chains
+    for at, upper in uppers {
+      invariant chains.size >= before.size
+      invariant every i in 0..before.size { chains.key_at(i) == before.key_at(i) }
+      invariant every layer, _ in before { chains.has(layer) }
+      invariant every i in 0..at { chains.has(uppers[i]) or avoided.has(uppers[i]) }
+
+      if not chains.has(upper) and not avoided.has(upper) {
+        chains[upper] = [upper] + chains[lower]
+      }
+    }
+
+    prove @is_climbed(lower, chains, avoided)
+    done += 1
+  }
+
+  chains
+}
+
+// Returns how `top` comes to lie above `bottom`, or none if it doesn't. A layer has a chain of one
+// to itself.
+pub fn Sequence.chain_between(self, top: LayerNumber, bottom: LayerNumber) -> Chain? {
+  claim if result is some(chain) { @leads_down(chain, top, bottom) }
+  claim (result is not none) == @is_at_or_above(top, bottom)
+
+  @chains_down_to(bottom).get(top)
+}
+
+// Returns a loop through one of the relations that `earlier` doesn't have, if there is one.
+pub fn Sequence.new_loop(self, earlier: Sequence) -> Chain? {
+  claim if result is some(chain) { @is_loop(chain) }
+  claim if result is none and earlier.has_no_loop() { @has_no_loop() }
+
+  relations = @relations()
+  for at, (upper, lower) in relations {
+    invariant every i in 0..at {
+      earlier.lies_on(relations[i].0, relations[i].1)
+        or not @is_at_or_above(relations[i].1, relations[i].0)
+    }
+
+    if earlier.lies_on(upper, lower) { continue }
+    if @chain_between(lower, upper) is some(chain) { return [upper] + chain }
+  }
+
+  prove every chain: Chain {
+    if @is_loop(chain) { earlier.is_loop(chain) }
+  } by {
+    loop_leads_back(self, chain)
+  }
+
+  none
+}
+
+// A loop can be followed from the lower layer of any of its relations round to the upper one.
+proof fn loop_leads_back(sequence: Sequence, chain: Chain) {
+  claim if sequence.is_loop(chain) {
+    every i in 1..chain.size { sequence.is_at_or_above(chain[i], chain[i - 1]) }
+  }
+
+  if sequence.is_loop(chain) {
+    prove every i in 1..chain.size { sequence.is_at_or_above(chain[i], chain[i - 1]) } by {
+      prove sequence.leads_down(chain[i..] + chain[1..i], chain[i], chain[i - 1])
+    }
+  }
+}
+
+pub fn Sequence.add(edit self, upper: LayerNumber, lower: LayerNumber) {
+  @covers.get_or_insert(lower, Set()).add(upper)
+}
+
+// An emptied set is dropped, so that two sequences with the same relations are equal.
+pub fn Sequence.remove(edit self, upper: LayerNumber, lower: LayerNumber) {
+  if edit @covers.get(lower) is some(uppers) {
+    uppers.swap_remove(upper)
+    if uppers.is_empty() { @covers.swap_remove(lower) }
+  }
+}
