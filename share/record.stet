@@ -1,0 +1,50 @@
+// An excavation's record: its layers, their sequence, their finds, and what's been concluded. The
+// team works on one, and each edition is a copy of it.
+import ./excavation { Note, Title }
+import ./sequence { LayerNumber, Sequence }
+import ./year { Year }
+
+pub table LayerKind | title: Str {
+  deposit | "Deposit"
+  surface | "Floor or surface"
+  structure | "Wall or structure"
+  cut | "Cut"
+  fill | "Fill"
+  natural | "Natural ground"
+}
+
+pub data Layer { title: Title, kind: LayerKind = :deposit, description: Note = "" }
+
+pub table FindKind | title: Str {
+  coin | "Coin"
+  pottery | "Pottery"
+  metalwork | "Metalwork"
+  glass | "Glass"
+  timber | "Timber"
+  other | "Other"
+}
+
+// `year` is the earliest in which it could have been made. An intrusive find is one that slipped in
+// after its layer was laid down, as down a burrow.
+pub data Find {
+  title: Title,
+  kind: FindKind = :coin,
+  layer: LayerNumber,
+  year: Year,
+  is_intrusive: Bool = false,
+  note: Note = "",
+}
+
+pub type Statement = Text
+  where not it.is_blank() and it.char_count() <= 500, "Enter a conclusion of up to 500 characters."
+
+// A statement that can only be true if `layer` had been laid down by `by_year`.
+pub data Conclusion { statement: Statement, layer: LayerNumber, by_year: Year }
+
+// Finds and conclusions are by number.
+pub data Record {
+  layers: Map<LayerNumber, Layer> = Map(),
+  sequence: Sequence = Sequence {},
+  finds: Map<Int, Find> = Map(),
+  conclusions: Map<Int, Conclusion> = Map(),
+}

@@ -1,0 +1,39 @@
+// Builds records for tests.
+import ./sequence { FewLayers, sequence_of }
+
+pub fn coin(layer: Int, year: Int, is_intrusive: Bool = false) -> Find {
+  Find { title: "Coin", layer, year: Year { number: year }, is_intrusive }
+}
+
+pub fn laid_by(layer: Int, year: Int) -> Conclusion {
+  Conclusion { statement: "Layer {layer} is early", layer, by_year: Year { number: year } }
+}
+
+// Each pair is an upper layer and then a lower one. Finds and conclusions are numbered from 1.
+pub fn record_of(pairs: [(Int, Int)], finds: [Find], conclusions: [Conclusion] = []) -> Record {
+  var record = Record { sequence: sequence_of(pairs) }
+  numbers = pairs.flat_map(pair => [pair.0, pair.1]) + finds.map(find => Int(find.layer))
+  for number in numbers { record.layers[number] = Layer { title: "Layer {number}" } }
+  for index, find in finds { record.finds[index + 1] = find }
+  for index, conclusion in conclusions { record.conclusions[index + 1] = conclusion }
+  record
+}
+
+// So few years that ties are common, on both sides of AD 1.
+type FewYears = Int where -3 <= it <= 3
+
+// What a generated test makes a record from.
+pub data Sketch { pairs: List<(FewLayers, FewLayers)>, coins: List<(FewLayers, FewYears, Bool)> }
+
+// The lower number of each pair goes on top, so there's no loop.
+pub fn Sketch.relations(self) -> List<(Int, Int)> {
+  @pairs.filter(pair => pair.0 != pair.1).map(((a, b)) => (Int(min(a, b)), Int(max(a, b))))
+}
+
+pub fn Sketch.finds(self) -> List<Find> {
+  @coins.map(((layer, year, is_intrusive)) => {
+    coin(layer, if year == 0 { 4 } else { year }, is_intrusive: is_intrusive)
+  })
+}
+
+pub fn Sketch.record(self) -> Record { record_of(@relations(), @finds()) }
