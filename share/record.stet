@@ -5,23 +5,23 @@ import ./sequence { LayerNumber, Sequence }
 import ./year { Year }
 
 pub table LayerKind | title: Str {
-  deposit | "Deposit"
-  surface | "Floor or surface"
-  structure | "Wall or structure"
-  cut | "Cut"
-  fill | "Fill"
-  natural | "Natural ground"
+  deposit           | "Deposit"
+  surface           | "Floor or surface"
+  structure         | "Wall or structure"
+  cut               | "Cut"
+  fill              | "Fill"
+  natural           | "Natural ground"
 }
 
 pub data Layer { title: Title, kind: LayerKind = :deposit, description: Note = "" }
 
 pub table FindKind | title: Str {
-  coin | "Coin"
-  pottery | "Pottery"
-  metalwork | "Metalwork"
-  glass | "Glass"
-  timber | "Timber"
-  other | "Other"
+  coin             | "Coin"
+  pottery          | "Pottery"
+  metalwork        | "Metalwork"
+  glass            | "Glass"
+  timber           | "Timber"
+  other            | "Other"
 }
 
 // `year` is the earliest in which it could have been made. An intrusive find is one that slipped in
@@ -47,4 +47,18 @@ pub data Record {
   sequence: Sequence = Sequence {},
   finds: Map<Int, Find> = Map(),
   conclusions: Map<Int, Conclusion> = Map(),
+}
+
+// The layers that a relation, a find or a conclusion refers to.
+pub fn Record.layers_in_use(self) -> Set<LayerNumber> {
+  var used = Set<LayerNumber>()
+  for (upper, lower) in @sequence.relations() { used.extend([upper, lower]) }
+  for _, find in @finds { used.add(find.layer) }
+  for _, conclusion in @conclusions { used.add(conclusion.layer) }
+  used
+}
+
+// Returns a layer that's referred to but isn't in the record, if there is one.
+pub fn Record.missing_layer(self) -> LayerNumber? {
+  @layers_in_use().keys().first_where(number => not @layers.has(number))
 }

@@ -19,6 +19,10 @@ pub fn Sequence.directly_above(self, lower: LayerNumber) -> List<LayerNumber> {
   @covers.get(lower)?.keys() else []
 }
 
+pub fn Sequence.directly_below(self, upper: LayerNumber) -> List<LayerNumber> {
+  @covers.keys().filter(lower => @lies_on(upper, lower))
+}
+
 // Each is an upper layer and then a lower one.
 pub fn Sequence.relations(self) -> List<(LayerNumber, LayerNumber)> {
   claim every upper: LayerNumber {

@@ -1,9 +1,11 @@
 // Who may see and do what. Queries and mutations get their rows from these functions, and don't
 // test the user themselves. What's only for a city archaeologist takes `Staff` instead.
+import calls
 import server/backend { User }
+import server/private_rows { Private }
 import ../share/excavation { Site }
 import ./roles { Role }
-import ./state { State }
+import ./state { State, WorkingRecord }
 
 pub fn may_record(user: User?) -> Bool {
   user is some(member) and member.role >= Role.excavator.rank()
@@ -19,5 +21,31 @@ pub fn sites(db: State, user: User?) -> Map<Text, Site> {
     Map.of_pairs(db.sites.all().map(row => (row.key(), row.value().site)))
   } else {
     Map()
+  }
+}
+
+// The role is tested first, so that a reader can't tell which excavations exist.
+pub fn site_to_work_on(db: State, user: User, code: Str) -> Site {
+  check_may_record(user)
+  db.sites.get(code)?.site else fail calls.not_found("There's no such excavation.")
+}
+
+pub fn working_record(db: State, user: User, code: Str) -> WorkingRecord {
+  _ = site_to_work_on(db, user, code)
+  stored = db.records.get(code) else return WorkingRecord {}
+  for_team(user, stored)
+}
+
+pub fn for_team<T>(user: User, stored: Private<T>) -> read T {
+  from stored
+  claim succeeds == (user.role >= Role.excavator.rank())
+
+  check_may_record(user)
+  stored.read(private_rows.read_as(stored.owner)) else panic("an owner can read their own row")
+}
+
+fn check_may_record(user: User) {
+  if not may_record(user) {
+    fail calls.forbidden("Only the excavation team can see or change unpublished work.")
   }
 }

@@ -42,7 +42,7 @@ fn set_up_users(name: Str) -> Customer {
   Customer {
     people: [user],
     staff: [copy admin, copy digger],  // They may see every excavation.
-    staff_only: ["/_calls/people/*", "/_calls/sites/open"],
+    staff_only: ["/_calls/people/*", "/_calls/sites/open", "/_calls/records/*", "/_calls/layers/*"],
     refused: [(signed_out, "/_calls/account/my_name"), (digger, only_for_archaeologists)],
     leavers: [(leaver, admin.new_call(Server.people.set_disabled(leaver_id, true)))],
   }

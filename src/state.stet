@@ -1,9 +1,11 @@
 // What the server saves, and the rules that it follows. Rows are held in memory, and each change is
 // synced to a log on disk before the reply is sent.
 import server/members
+import server/private_rows { Private }
 import server/saved_state
 import server/store
 import ../share/excavation { Site }
+import ../share/record { Record }
 import ./roles { Role }
 
 // A form shows the message that follows each `where`.
@@ -12,10 +14,21 @@ pub type UserName = Text
 
 pub data Excavation { site: Site, opened: Moment }
 
+// The team's own copy of a record. It counts finds and conclusions, so that a number which an
+// edition has used is never given to another.
+pub data WorkingRecord { record: Record = Record {}, last_find: Int = 0, last_conclusion: Int = 0 }
+
+pub data JournalEntry { author_id: Text, at: Moment, text: Text }
+
 pub type State {
   // By user id. Show these to others, and not email addresses.
   pub names: store.Table<Text, UserName> = store.Table(),
   pub sites: store.Table<Text, Excavation> = store.Table(),  // by site code
+
+  // Unpublished work is private, and belongs to its site code. A record is one row, since its dates
+  // and the rule against loops depend on all of it. It has no row until it's first changed.
+  pub records: store.Table<Text, Private<WorkingRecord>> = store.Table(),
+  pub journal: store.Table<(Text, Text), Private<JournalEntry>> = store.Table(),  // by code and id
 }
 
 pub State is store.Tables
@@ -39,7 +52,7 @@ pub State is saved_state.Stored {
 
   // This runs after every change. If a rule is broken, nothing is saved.
   fn rules(before: State, after: State, edit tx: saved_state.Tx) {
-    State { names, sites } = after
+    State { names, sites, records, journal } = after
     is_archaeologist = tx.role >= Role.archaeologist.rank()
 
     only_own_name = names.all_changes(before.names, (member_id, _, _) => member_id == tx.user_id)
@@ -55,5 +68,63 @@ pub State is saved_state.Stored {
       sites_are_theirs,
     )
     proved require kept_sites
+
+    is_by_team = records.all_changes(before.records, (_, _, _) => tx.role >= Role.excavator.rank())
+    kept_by_team = tx.keeps_rule("only the team changes a working record", is_by_team)
+    proved require kept_by_team
+
+    is_journaled = records.all_changes(before.records, (code, _, _) => {
+      journal.count_under(code) > before.journal.count_under(code)
+    })
+
+    kept_journaled = tx.keeps_rule("every change to a record is in its journal", is_journaled)
+    proved require kept_journaled
+
+    is_signed = journal.all_changes(before.journal, (_, old_entry, new_entry) => {
+      old_entry is none and new_entry is some(entry) and inside(entry).author_id == tx.user_id
+    })
+
+    kept_signed = tx.keeps_rule("the journal is only added to, in one's own name", is_signed)
+    proved require kept_signed
+
+    // The invariant below tests for loops with a search. This says what that search is for: no
+    // change takes records that have no loop, of any length, to records that have one.
+    if not tx.skips_proof {
+      proved require if before.has_no_loop() { after.has_no_loop() }
+    }
   }
+
+  // These also hold for the rows that a release starts with.
+  fn invariants(before: State, after: State, edit checks: saved_state.Checks) {
+    adds_no_loop = after.records.all_changes(before.records, (_, old_row, new_row) => {
+      record_in(new_row).sequence.new_loop(record_in(old_row).sequence) is none
+    })
+
+    kept_no_loop = checks.keeps_rule("no layer lies above itself", adds_no_loop)
+    proved require kept_no_loop
+
+    is_whole = after.records.all_changes(before.records, (_, _, row) => {
+      record_in(row).missing_layer() is none
+    })
+
+    kept_whole = checks.keeps_rule("whatever refers to a layer finds it in the record", is_whole)
+    proved require kept_whole
+  }
+}
+
+pub spec fn State.has_no_loop(self) -> Bool {
+  every code: Text { record_in(@records.row(code)).sequence.has_no_loop() }
+}
+
+pub proof fn a_new_server_has_no_loop() { claim State {}.has_no_loop() }
+
+// The rules look inside every row. This is private, so no query can use it.
+fn inside<T>(stored: Private<T>) -> read T {
+  from stored
+
+  stored.read(private_rows.read_as(stored.owner)) else panic("an owner can read their own row")
+}
+
+fn record_in(row: Private<WorkingRecord>?) -> Record {
+  if row is some(stored) { inside(stored).record } else { Record {} }
 }

@@ -1,11 +1,17 @@
 // These tests break each rule on purpose. The mutations never do, so nothing else would notice if
 // a rule were weakened or removed.
+import ../share/record { coin, laid_by, record_of }
+
+fn entry_by(author_id: Str) -> Private<JournalEntry> {
+  Private("MIL27", JournalEntry { author_id, at: Moment.epoch(), text: "Dug" })
+}
 
 fn named(name: Str) -> Excavation { Excavation { site: Site { name }, opened: Moment.epoch() } }
 
 fn sample_state() -> State {
   var sample = State {}
   sample.sites.insert("MIL27", named("Mill Lane"))
+  sample.journal.insert(("MIL27", "1"), entry_by("bo"))
   sample
 }
 
@@ -29,4 +35,41 @@ test "only a city archaeologist opens or renames an excavation, and none is remo
   expect is_allowed(:archaeologist, db => db.sites.put(code, named("New Street")))
   expect not is_allowed(:excavator, db => db.sites.put(code, named("New Street")))
   expect not is_allowed(:archaeologist, db => db.sites.remove("MIL27"))
+}
+
+// Saves a record for Mill Lane with none of the mutations' checks, and a journal entry for it.
+fn force(edit db: State, record: Record, author_id: Str = "ann") {
+  db.records.put("MIL27", Private("MIL27", WorkingRecord { record }))
+  db.journal.put(("MIL27", "2"), entry_by(author_id))
+}
+
+test "only the team changes a working record" {
+  expect is_allowed(:excavator, db => force(edit db, record_of([(1, 2)], [])))
+  expect not is_allowed(:reader, db => force(edit db, record_of([(1, 2)], [])))
+}
+
+test "every change to a record is in its journal" {
+  expect not is_allowed(
+    :excavator,
+    db => db.records.put("MIL27", Private("MIL27", WorkingRecord {})),
+  )
+}
+
+test "the journal is only added to, in one's own name" {
+  expect not is_allowed(:archaeologist, db => force(edit db, Record {}, author_id: "bo"))
+  expect not is_allowed(:archaeologist, db => db.journal.put(("MIL27", "1"), entry_by("ann")))
+  expect not is_allowed(:archaeologist, db => db.journal.remove(("MIL27", "1")))
+}
+
+test "no layer lies above itself" {
+  expect not is_allowed(:excavator, db => force(edit db, record_of([(1, 2), (2, 3), (3, 1)], [])))
+  expect not is_allowed(:excavator, db => force(edit db, record_of([(1, 1)], [])))
+}
+
+test "whatever refers to a layer finds it in the record" {
+  var record = record_of([(1, 2), (3, 4)], [coin(5, 100), coin(6, 100)], [laid_by(6, 100)])
+  record.finds.swap_remove(2)
+  expect is_allowed(:excavator, db => force(edit db, record))
+  record.layers.swap_remove(each(1, 4, 5, 6))
+  expect not is_allowed(:excavator, db => force(edit db, record))
 }

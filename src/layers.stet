@@ -1,0 +1,114 @@
+// Recording layers, and which lie on which.
+import calls { Edit, Seen }
+import server/backend { Tx, User }
+import ../share/record { Layer, Record }
+import ../share/sequence { LayerNumber }
+import ./access
+import ./records { revise }
+import ./state { State }
+
+pub data NumberedLayer { number: LayerNumber, layer: Layer }
+
+// `above` and `below` are the layers that touch the new one.
+export mutation add(
+  user: User,
+  edit db: State,
+  edit tx: Tx,
+  code: Text,
+  number: LayerNumber,
+  layer: Layer,
+  above: List<LayerNumber> = [],
+  below: List<LayerNumber> = [],
+) {
+  revise(edit db, edit tx, user, code, working => {
+    edit record = working.record
+    if record.layers.get(number) is some(other) {
+      fail calls.invalid("Layer {number} is already recorded, as “{other.title}”.", field: "number")
+    }
+
+    record.layers[number] = layer
+    for upper in above { record.sequence.add(upper, number) }
+    for lower in below { record.sequence.add(number, lower) }
+    "Recorded layer {number}, {layer.title}{listed("under", above)}{listed("on", below)}"
+  })
+}
+
+export mutation update(
+  user: User,
+  edit db: State,
+  edit tx: Tx,
+  code: Text,
+  number: LayerNumber,
+  change: Edit<Layer>,
+) -> Layer {
+  layer = change.over(saved_layer(access.working_record(db, user, code).record, number))
+  revise(edit db, edit tx, user, code, working => {
+    working.record.layers[number] = layer
+    "Edited layer {number}, {layer.title}"
+  })
+
+  layer
+}
+
+// Only a layer that nothing depends on can go, so removing one never changes another's date.
+export mutation remove(
+  user: User,
+  edit db: State,
+  edit tx: Tx,
+  code: Text,
+  seen: Seen<NumberedLayer>,
+) {
+  number = seen.value.number
+  revise(edit db, edit tx, user, code, working => {
+    layer = saved_layer(working.record, number)
+    seen.check_unchanged(NumberedLayer { number, layer })
+    if working.record.layers_in_use().has(number) {
+      fail calls.invalid(
+        "Layer {number} still has relations, finds or conclusions. Remove those first."
+      )
+    }
+
+    working.record.layers.swap_remove(number)
+    "Removed layer {number}, {layer.title}"
+  })
+}
+
+export mutation relate(
+  user: User,
+  edit db: State,
+  edit tx: Tx,
+  code: Text,
+  upper: LayerNumber,
+  lower: LayerNumber,
+) {
+  revise(edit db, edit tx, user, code, working => {
+    working.record.sequence.add(upper, lower)
+    "Recorded that layer {upper} lies on {lower}"
+  })
+}
+
+export mutation unrelate(
+  user: User,
+  edit db: State,
+  edit tx: Tx,
+  code: Text,
+  upper: LayerNumber,
+  lower: LayerNumber,
+) {
+  revise(edit db, edit tx, user, code, working => {
+    working.record.sequence.remove(upper, lower)
+    "Withdrew that layer {upper} lies on {lower}"
+  })
+}
+
+fn saved_layer(record: Record, number: LayerNumber) -> Layer {
+  record.layers.get(number) else fail calls.not_found("Layer {number} has been removed.")
+}
+
+fn listed(place: Str, numbers: [LayerNumber]) -> Text {
+  if numbers.is_empty() {
+    ""
+  } else {
+    ", {place} {numbers.map(number => "{number}").join(" and ")}"
+  }
+}

@@ -1,0 +1,99 @@
+import tasks
+import server/scenarios { anonymous, kill, start }
+import ../share/sequence { sequence_of }
+import ./account { joined }
+import ./main { play }
+import ./people { invited }
+import ./records { mill_lane, saved_record }
+
+with scenarios
+
+test "a relation that would close a loop is refused, and the loop is spelled out" {
+  play(() => {
+    ann = mill_lane()
+    expect ann.send(Server.layers.relate("MIL27", 3, 1)) fails e
+      and e.message == "That would put layer 3 above itself: 3 above 1 above 2 above 3."
+    expect ann.send(Server.layers.relate("MIL27", 2, 2)) fails e
+      and e.message == "A layer can't lie on itself."
+
+    pit = Server.layers.add("MIL27", 4, Layer { title: "Pit" }, above: [3], below: [1])
+    expect ann.send(pit) fails e and e.message.contains("above itself")
+    expect saved_record(ann).sequence == sequence_of([(1, 2), (2, 3)])
+    expect saved_record(ann).layers.size == 3
+  })
+}
+
+test "of three excavators who each save a third of a loop at once, just one is refused" {
+  play(() => {
+    team = [mill_lane(), invited("bo", :excavator).0, invited("cy", :excavator).0]
+    for number in 10..13 {
+      team[0].send(Server.layers.add("MIL27", number, Layer { title: "Pit" }))
+    }
+
+    simulate(only: [], () => {
+      replies = tasks.map_index(3, i => {
+        team[i].post_call(Server.layers.relate("MIL27", 10 + i, 10 + (i + 1) % 3))
+      })
+
+      expect replies.count(reply => reply.status() == 200) == 2
+      expect replies.count(reply => reply.contains("above itself")) == 1
+      expect saved_record(team[0]).sequence.relations().size == 4
+    })
+  })
+}
+
+test "a relation can be turned round once it's withdrawn, and that lasts through a restart" {
+  play(() => {
+    ann = mill_lane()
+    ann.send(Server.layers.unrelate("MIL27", 2, 3))
+    ann.send(Server.layers.relate("MIL27", 3, 2))
+    kill()
+    start([])
+    expect saved_record(ann).sequence == sequence_of([(1, 2), (3, 2)])
+  })
+}
+
+test "a number isn't used twice, and a relation needs both its layers" {
+  play(() => {
+    ann = mill_lane()
+    expect ann.send(Server.layers.add("MIL27", 2, Layer { title: "Pit" })) fails e
+      and e.message == "Layer 2 is already recorded, as “Gravel”."
+    expect ann.send(Server.layers.relate("MIL27", 3, 9)) fails e
+      and e.message == "There's no layer 9 in the record."
+  })
+}
+
+test "an edit or a removal from a screen that's out of date is refused" {
+  play(() => {
+    (ann, floor) = (mill_lane(), Layer { title: "Floor" })
+    _ = ann.send(Server.layers.update("MIL27", 1, Edit.of(floor, Layer { title: "Mosaic" })))
+    expect ann.send(Server.layers.update("MIL27", 1, Edit.of(floor, Layer {
+      title: "Yard",
+    }))) fails e and e.code == "changed_elsewhere"
+
+    expect ann.send(Server.layers.remove("MIL27", Seen.of(NumberedLayer {
+      number: 1,
+      layer: floor,
+    }))) fails e and e.code == "changed_elsewhere"
+  })
+}
+
+test "a layer is only removed once nothing depends on it" {
+  play(() => {
+    ann = mill_lane()
+    clay = Seen.of(NumberedLayer { number: 3, layer: Layer { title: "Clay" } })
+    expect ann.send(Server.layers.remove("MIL27", clay)) fails e and e.message.contains("still has")
+    ann.send(Server.layers.unrelate("MIL27", 2, 3))
+    ann.send(Server.layers.remove("MIL27", clay))
+    expect saved_record(ann).layers.keys().sorted() == [1, 2]
+  })
+}
+
+test "readers and visitors can't see or change a working record, or tell that there is one" {
+  play(() => {
+    (_, bo, code) = (mill_lane(), joined("bo"), each("MIL27", "NONE"))
+    expect bo.send(Server.records.workbench(code)) fails e and e.kind is :forbidden
+    expect bo.send(Server.layers.relate(code, 1, 3)) fails e and e.kind is :forbidden
+    expect anonymous().send(Server.records.workbench(code)) fails e and e.kind is :signed_out
+  })
+}

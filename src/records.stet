@@ -1,0 +1,50 @@
+// The team's working records. Every change to one goes through `revise`.
+import calls
+import server/backend { Tx, User }
+import server/private_rows { Private }
+import ../share/excavation { Site }
+import ../share/record { Record }
+import ../share/sequence { Chain }
+import ./access
+import ./state { JournalEntry, State, WorkingRecord }
+
+pub data Workbench { site: Site, record: Record }
+
+export query workbench(user: User, db: State, code: Text) -> Workbench {
+  Workbench {
+    site: access.site_to_work_on(db, user, code),
+    record: access.working_record(db, user, code).record,
+  }
+}
+
+// Applies `change` to the record as it's saved now, whatever the excavator's screen shows, and
+// refuses a result that doesn't make sense. `change` returns what to write in the journal.
+pub fn revise(
+  edit db: State,
+  edit tx: Tx,
+  user: User,
+  code: Str,
+  change: fn(edit WorkingRecord) -> Text fails calls.CallError,
+) {
+  saved = access.working_record(db, user, code)
+  var working = copy saved
+  text = change(edit working)
+  if working.record.missing_layer() is some(number) {
+    fail calls.invalid("There's no layer {number} in the record.")
+  }
+
+  if working.record.sequence.new_loop(saved.record.sequence) is some(chain) {
+    fail calls.invalid(describe_loop(chain))
+  }
+
+  if working == saved { return }
+  db.records.put(code, Private(code, working))
+  entry = JournalEntry { author_id: tx.user_id, at: tx.now, text }
+  db.journal.insert((code, tx.new_id()), Private(code, entry))
+}
+
+fn describe_loop(chain: Chain) -> Text {
+  if chain.size <= 2 { return "A layer can't lie on itself." }
+  steps = chain.map(number => "{number}").join(" above ")
+  "That would put layer {chain[0]} above itself: {steps}."
+}
