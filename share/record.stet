@@ -35,11 +35,25 @@ pub data Find {
   note: Note = "",
 }
 
+// Says how a find differs from an earlier version of it, as in "redated from AD 69 to AD 161".
+pub fn Find.edits_since(self, earlier: Find) -> Text {
+  var edits = List<Text>()
+  if @year != earlier.year { edits.push("redated from {earlier.year} to {@year}") }
+  if @layer != earlier.layer { edits.push("moved from layer {earlier.layer} to {@layer}") }
+  if @is_intrusive != earlier.is_intrusive {
+    edits.push(if @is_intrusive { "marked as intrusive" } else { "no longer marked as intrusive" })
+  }
+
+  if edits.is_empty() { "described anew" } else { edits.join(", ") }
+}
+
 pub type Statement = Text
   where not it.is_blank() and it.char_count() <= 500, "Enter a conclusion of up to 500 characters."
 
 // A statement that can only be true if `layer` had been laid down by `by_year`.
 pub data Conclusion { statement: Statement, layer: LayerNumber, by_year: Year }
+
+pub fn Conclusion.in_full(self) -> Text { "“{@statement}” (layer {@layer} by {@by_year})" }
 
 // Finds and conclusions are by number.
 pub data Record {

@@ -30,6 +30,11 @@ test "only a city archaeologist can tell what a member's email address is" with 
   })
 }
 
+const only_for_team: List<Text> = [
+  "/_calls/people/*", "/_calls/sites/open", "/_calls/records/*", "/_calls/layers/*",
+  "/_calls/finds/*", "/_calls/conclusions/*",
+]
+
 const only_for_archaeologists = "/_calls/people/* /_calls/sites/open"
 
 // This is called for each of two users, on one server. If the test can't make an export work, it
@@ -42,7 +47,7 @@ fn set_up_users(name: Str) -> Customer {
   Customer {
     people: [user],
     staff: [copy admin, copy digger],  // They may see every excavation.
-    staff_only: ["/_calls/people/*", "/_calls/sites/open", "/_calls/records/*", "/_calls/layers/*"],
+    staff_only: only_for_team,
     refused: [(signed_out, "/_calls/account/my_name"), (digger, only_for_archaeologists)],
     leavers: [(leaver, admin.new_call(Server.people.set_disabled(leaver_id, true)))],
   }

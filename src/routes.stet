@@ -3,6 +3,8 @@ import server/backend
 import server/http
 import ./account
 import ./account_mail
+import ./conclusions
+import ./finds
 import ./layers
 import ./people
 import ./records
@@ -19,6 +21,8 @@ pub fn config() -> http.Config {
 // A file's add_routes serves its queries and mutations.
 pub fn add(edit router: backend.Router) {
   account.add_routes(edit router)
+  conclusions.add_routes(edit router)
+  finds.add_routes(edit router)
   layers.add_routes(edit router)
   people.add_routes(edit router)
   records.add_routes(edit router)

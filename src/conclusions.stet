@@ -1,0 +1,56 @@
+// What the team has concluded. One that the finds already overturn can still be recorded, since it
+// may be in print.
+import calls { Edit, Seen }
+import server/backend { Tx, User }
+import ../share/record { Conclusion, Record }
+import ./access
+import ./records { revise }
+import ./state { State }
+
+pub data NumberedConclusion { number: Int, conclusion: Conclusion }
+
+export mutation add(user: User, edit db: State, edit tx: Tx, code: Text, conclusion: Conclusion) {
+  revise(edit db, edit tx, user, code, working => {
+    working.last_conclusion += 1
+    working.record.conclusions[working.last_conclusion] = conclusion
+    "Concluded {conclusion.in_full()}"
+  })
+}
+
+export mutation update(
+  user: User,
+  edit db: State,
+  edit tx: Tx,
+  code: Text,
+  number: Int,
+  change: Edit<Conclusion>,
+) -> Conclusion {
+  saved = saved_conclusion(access.working_record(db, user, code).record, number)
+  conclusion = change.over(saved)
+  revise(edit db, edit tx, user, code, working => {
+    working.record.conclusions[number] = conclusion
+    "Revised {saved.in_full()} to {conclusion.in_full()}"
+  })
+
+  conclusion
+}
+
+export mutation withdraw(
+  user: User,
+  edit db: State,
+  edit tx: Tx,
+  code: Text,
+  seen: Seen<NumberedConclusion>,
+) {
+  number = seen.value.number
+  revise(edit db, edit tx, user, code, working => {
+    conclusion = saved_conclusion(working.record, number)
+    seen.check_unchanged(NumberedConclusion { number, conclusion })
+    working.record.conclusions.swap_remove(number)
+    "Withdrew {conclusion.in_full()}"
+  })
+}
+
+fn saved_conclusion(record: Record, number: Int) -> Conclusion {
+  record.conclusions.get(number) else fail calls.not_found("That conclusion has been withdrawn.")
+}

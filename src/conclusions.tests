@@ -1,0 +1,24 @@
+import server/scenarios
+import ../share/record { laid_by }
+import ./main { play }
+import ./records { mill_lane, saved_record }
+
+test "a conclusion is revised and withdrawn, but not from a screen that's behind" with scenarios {
+  play(() => {
+    (ann, first, second) = (mill_lane(), laid_by(1, 60), laid_by(2, 90))
+    expect ann.send(Server.conclusions.add("MIL27", laid_by(9, 60))) fails e and e.kind is :invalid
+    ann.send(Server.conclusions.add("MIL27", first))
+    _ = ann.send(Server.conclusions.update("MIL27", 1, Edit.of(first, second)))
+
+    stale = Seen.of(NumberedConclusion { number: 1, conclusion: first })
+    expect ann.send(Server.conclusions.withdraw("MIL27", stale)) fails e
+      and e.code == "changed_elsewhere"
+    expect ann.send(Server.conclusions.update("MIL27", 1, Edit.of(first, laid_by(3, 10)))) fails e
+      and e.code == "changed_elsewhere"
+    expect saved_record(ann).conclusions.values() == [second]
+
+    current = Seen.of(NumberedConclusion { number: 1, conclusion: second })
+    ann.send(Server.conclusions.withdraw("MIL27", current))
+    expect saved_record(ann).conclusions.is_empty()
+  })
+}
