@@ -1,6 +1,7 @@
 // Works out each layer's earliest possible date. Dates are never saved, so none can be out of date.
 import ./record { Conclusion, Find, Record }
 import ./sequence { Chain, LayerNumber, Sequence }
+import ./year { Year }
 
 // Why a layer can be no older than `find.year`. The chain leads from it down to the find's layer.
 pub data Evidence { find_number: Int, find: Find, chain: Chain }
@@ -29,21 +30,37 @@ spec fn rises(dates: Dates, sequence: Sequence) -> Bool {
   }
 }
 
-// The latest find dates its own layer and all that's above it, the next dates what's left above
-// itself, and so on. Of two finds from the same year, the one that was recorded first is cited.
-pub fn earliest_dates(record: Record) -> Dates {
-  // Each date comes from a find in or beneath its layer that didn't slip in later,
-  claim every layer, evidence in result { is_sound(evidence, layer, record) }
+// The rule for dating, in the words of the brief.
+pub spec fn are_earliest(dates: Dates, record: Record) -> Bool {
+  // Each date is given by a find in or beneath its layer that didn't slip in later,
+  are_given = every layer, evidence in dates { is_sound(evidence, layer, record) }
 
   // and no such find gives a later one.
-  claim every _, find in record.finds {
+  are_latest = every _, find in record.finds {
     every layer: LayerNumber {
       if not find.is_intrusive and record.sequence.is_at_or_above(layer, find.layer) {
-        is_no_older_than(result, layer, find.year.number)
+        is_no_older_than(dates, layer, find.year.number)
       }
     }
   }
 
+  are_given and are_latest
+}
+
+// A record with its dates. Only this module can make one, so the two always agree.
+pub type DatedRecord { pub readonly record: Record, pub readonly dates: Dates }
+  claim are_earliest(@dates, @record)
+
+pub fn DatedRecord.new(record: Record) -> DatedRecord {
+  DatedRecord { record, dates: earliest_dates(record) }
+}
+
+pub fn DatedRecord.year_of(self, layer: LayerNumber) -> Year? { @dates.get(layer)?.find.year }
+
+// The latest find dates its own layer and all that's above it, the next dates what's left above
+// itself, and so on. Of two finds from the same year, the one that was recorded first is cited.
+fn earliest_dates(record: Record) -> Dates {
+  claim are_earliest(result, record)
   claim rises(result, record.sequence)
 
   numbers = latest_first(record.finds)

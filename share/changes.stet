@@ -1,0 +1,154 @@
+// Which dates differ between two versions of a record, and why. The same comparison serves two
+// editions, the unpublished work, and a find that's still being typed.
+import ./dating { DatedRecord, Evidence }
+import ./record { Conclusion, Record }
+import ./sequence { LayerNumber, Sequence }
+import ./year { Year }
+
+// What keeps a find that dates a layer in one version from doing so in the other.
+pub type Gap =
+  | no_find
+  | intrusive
+  | earlier_year(Year)
+  | other_layer(LayerNumber)
+  | no_relation(upper: LayerNumber, lower: LayerNumber)
+
+// `evidence` is for the later of the two dates. So if the date has risen, it's the new evidence and
+// the gaps were in the old version. If it has fallen, it's the old evidence and the gaps are new.
+pub data DateChange {
+  key layer: LayerNumber,
+  was: Year?,
+  now: Year?,
+  has_risen: Bool,
+  evidence: Evidence,
+  gaps: List<Gap>,
+}
+
+// Covers the layers that are in both versions, in order of number.
+pub fn date_changes(before: DatedRecord, after: DatedRecord) -> List<DateChange> {
+  claim every layer, _ in after.record.layers {
+    if before.record.layers.has(layer) and before.year_of(layer) != after.year_of(layer) {
+      any change in result { change.layer == layer }
+    }
+  }
+
+  claim every change in result { is_explained(change, before, after) }
+
+  in_both = after.record.layers.keys().filter(layer => before.record.layers.has(layer))
+  in_both.sorted().filter_map(layer => date_change(layer, before, after))
+}
+
+spec fn is_explained(change: DateChange, before: DatedRecord, after: DatedRecord) -> Bool {
+  change.was == before.year_of(change.layer)
+    and change.now == after.year_of(change.layer)
+    and change.was != change.now
+    and not change.gaps.is_empty()
+}
+
+fn date_change(layer: LayerNumber, before: DatedRecord, after: DatedRecord) -> DateChange? {
+  claim (result is none) == (before.year_of(layer) == after.year_of(layer))
+  claim if result is some(change) {
+    change.layer == layer and is_explained(change, before, after)
+  }
+
+  (was, now) = (before.year_of(layer), after.year_of(layer))
+  if after.dates.get(layer) is some(evidence) and is_after(evidence.find.year, was) {
+    return DateChange {
+      layer,
+      was,
+      now,
+      has_risen: true,
+      evidence,
+      gaps: gaps(evidence, layer, before.record),
+    }
+  }
+
+  if before.dates.get(layer) is some(evidence) and is_after(evidence.find.year, now) {
+    return DateChange {
+      layer,
+      was,
+      now,
+      has_risen: false,
+      evidence,
+      gaps: gaps(evidence, layer, after.record),
+    }
+  }
+
+  none
+}
+
+fn is_after(year: Year, other: Year?) -> Bool {
+  if other is some(known) { year.number > known.number } else { true }
+}
+
+// Returns each thing that keeps this evidence for `layer` from holding in the other version.
+fn gaps(evidence: Evidence, layer: LayerNumber, other: Record) -> List<Gap> {
+  require not evidence.chain.is_empty() and evidence.chain[0] == layer
+  require evidence.chain[evidence.chain.size - 1] == evidence.find.layer
+  claim result.is_empty()
+    == (other.finds.get(evidence.find_number) is some(same)
+      and not same.is_intrusive
+      and same.year.number >= evidence.find.year.number
+      and other.sequence.is_at_or_above(layer, same.layer))
+
+  find = other.finds.get(evidence.find_number) else return [:no_find]
+  var found = List<Gap>()
+  if find.is_intrusive { found.push(:intrusive) }
+  if find.year.number < evidence.find.year.number { found.push(:earlier_year(find.year)) }
+
+  gap = if find.layer != evidence.find.layer {
+    some(Gap.other_layer(find.layer))
+  } else {
+    first_break(evidence.chain, other.sequence)
+  }
+
+  // It's no reason if the find is still beneath the layer, by some other way.
+  if gap is some(reason) and other.sequence.chain_between(layer, find.layer) is none {
+    found.push(reason)
+  }
+
+  found
+}
+
+fn first_break(chain: [LayerNumber], sequence: Sequence) -> Gap? {
+  claim if result is none and chain.size > 0 {
+    sequence.leads_down(chain, chain[0], chain[chain.size - 1])
+  }
+
+  for i in 1..chain.size {
+    if not sequence.lies_on(chain[i - 1], chain[i]) { return :no_relation(chain[i - 1], chain[i]) }
+  }
+
+  none
+}
+
+// The conclusions that the old dates allowed and the new ones don't. That includes one which has
+// since been revised or withdrawn, so that a reader who relied on it is still told.
+pub fn overturned(before: DatedRecord, after: DatedRecord) -> List<Conclusion> {
+  claim every _, conclusion in before.record.conclusions {
+    result.has(conclusion) == falls(conclusion, before, after)
+  }
+
+  published = before.record.conclusions.filter((_, conclusion) => falls(conclusion, before, after))
+  newer = after.record.conclusions.filter((number, conclusion) => {
+    not published.has(number) and falls(conclusion, before, after)
+  })
+
+  published.values() + newer.values()
+}
+
+// The conclusions that were overturned, and that the new dates allow again.
+pub fn restored(before: DatedRecord, after: DatedRecord) -> List<Conclusion> {
+  after.record.conclusions.filter_map((number, conclusion) => {
+    if before.record.conclusions.has(number) and falls(conclusion, after, before) {
+      copy conclusion
+    } else {
+      none
+    }
+  })
+}
+
+fn falls(conclusion: Conclusion, from: DatedRecord, to: DatedRecord) -> Bool {
+  dating.against(conclusion, from.dates) is none
+    and dating.against(conclusion, to.dates) is not none
+}
