@@ -123,7 +123,8 @@ fn first_break(chain: [LayerNumber], sequence: Sequence) -> Gap? {
 }
 
 // The conclusions that the old dates allowed and the new ones don't. That includes one which has
-// since been revised or withdrawn, so that a reader who relied on it is still told.
+// since been revised or withdrawn, so that a reader who relied on it is still told. A new
+// layer had no old date, so nothing about it counts.
 pub fn overturned(before: DatedRecord, after: DatedRecord) -> List<Conclusion> {
   claim every _, conclusion in before.record.conclusions {
     result.has(conclusion) == falls(conclusion, before, after)
@@ -131,7 +132,9 @@ pub fn overturned(before: DatedRecord, after: DatedRecord) -> List<Conclusion> {
 
   published = before.record.conclusions.filter((_, conclusion) => falls(conclusion, before, after))
   newer = after.record.conclusions.filter((number, conclusion) => {
-    not published.has(number) and falls(conclusion, before, after)
+    before.record.layers.has(conclusion.layer)
+      and not published.has(number)
+      and falls(conclusion, before, after)
   })
 
   published.values() + newer.values()

@@ -5,7 +5,7 @@ import server/backend { User }
 import server/private_rows { Private }
 import ../share/excavation { Site }
 import ./roles { Role }
-import ./state { State, WorkingRecord }
+import ./state { Edition, State, WorkingRecord }
 
 pub fn may_record(user: User?) -> Bool {
   user is some(member) and member.role >= Role.excavator.rank()
@@ -15,13 +15,25 @@ pub fn is_in_charge(user: User?) -> Bool {
   user is some(member) and member.role >= Role.archaeologist.rank()
 }
 
-// The excavations that this person may know of, by site code.
+// Anyone may read an edition.
+pub fn edition(db: State, code: Str, number: Int) -> Edition {
+  db.editions.get((code, number)) else fail calls.not_found("There's no such edition.")
+}
+
+// The excavations that this person may know of, by site code. Readers get only those that are
+// published, as their latest editions describe them.
 pub fn sites(db: State, user: User?) -> Map<Text, Site> {
-  if may_record(user) {
-    Map.of_pairs(db.sites.all().map(row => (row.key(), row.value().site)))
-  } else {
-    Map()
+  var visible = Map<Text, Site>()
+  for row in db.sites.all() {
+    code = row.key()
+    if may_record(user) {
+      visible[code] = row.value().site
+    } else if db.editions.get((code, db.latest_edition(code))) is some(latest) {
+      visible[code] = latest.site
+    }
   }
+
+  visible
 }
 
 // The role is tested first, so that a reader can't tell which excavations exist.

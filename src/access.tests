@@ -1,9 +1,18 @@
+import calls { Edit }
 import server/access_test { Customer }
-import server/scenarios { anonymous }
+import server/scenarios { TestClient, anonymous }
 import server/two_worlds
+import ../share/excavation { Site }
+import ../share/record { Layer, coin, laid_by }
+import ./editions { publish_now }
+import ./records { mill_lane }
 import ./account { joined, signed_in }
 import ./main { play }
 import ./people { invited }
+import ./finds
+import ./conclusions
+import ./sites
+import ./layers
 
 // This fails if a user can see or change what's another's, or use what's only for staff. It finds
 // each export by itself, and what the app is meant to share is listed here.
@@ -12,6 +21,9 @@ test "each route keeps users apart" with scenarios {
   access_test.run(play, set_up_users, [
     :shared("/_calls/account/join"),
     :shared("/_calls/reset/*"),
+    :shared("/_calls/sites/list"),
+    :shared("/_calls/editions/list"),
+    :shared("/_calls/editions/one"),
   ])
 }
 
@@ -30,12 +42,47 @@ test "only a city archaeologist can tell what a member's email address is" with 
   })
 }
 
+test "readers can't tell what's been found since the last edition, or what's being dug"
+    with scenarios {
+  set_time_limit(5m)
+  two_worlds.run(play, worlds => {
+    (ann, admin, bo) = (mill_lane(), signed_in("admin"), joined("bo"))
+    ann.send(Server.finds.add("MIL27", coin(2, 100)))
+    ann.send(Server.conclusions.add("MIL27", laid_by(1, 200)))
+    _ = publish_now(admin)
+    _ = worlds.secretly(owner: admin, outsiders: [bo, anonymous()], () => {
+      admin.send(Server.sites.open("GOLD27", Site { name: "Hoard Field" }))
+      _ = admin.send(
+        Server.sites.describe(
+          "MIL27",
+          Edit.of(Site { name: "Mill Lane" }, Site { name: "The mint" }),
+        )
+      )
+      _ = admin.send(
+        Server.conclusions.update("MIL27", 1, Edit.of(laid_by(1, 200), laid_by(1, 400)))
+      )
+      admin.post_call(Server.finds.update("MIL27", 1, Edit.of(coin(2, 100), coin(2, 350))))
+    })
+
+    // A refusal mustn't say whether what they send is out of date.
+    for outsider in [bo, anonymous()] {
+      _ = outsider.post_call(Server.finds.update("MIL27", 1, Edit.of(coin(2, 100), coin(2, 1))))
+      _ = outsider.post_call(
+        Server.conclusions.update("MIL27", 1, Edit.of(laid_by(1, 200), laid_by(1, 1)))
+      )
+    }
+  })
+}
+
 const only_for_team: List<Text> = [
-  "/_calls/people/*", "/_calls/sites/open", "/_calls/records/*", "/_calls/layers/*",
+  "/_calls/people/*", "/_calls/sites/open",
+  "/_calls/sites/describe",
+  "/_calls/editions/publish", "/_calls/records/*", "/_calls/layers/*",
   "/_calls/finds/*", "/_calls/conclusions/*",
 ]
 
-const only_for_archaeologists = "/_calls/people/* /_calls/sites/open"
+const only_for_archaeologists =
+  "/_calls/people/* /_calls/sites/open /_calls/sites/describe /_calls/editions/publish"
 
 // This is called for each of two users, on one server. If the test can't make an export work, it
 // prints a line to add here, and a release waits for that.
@@ -44,6 +91,7 @@ fn set_up_users(name: Str) -> Customer {
   expect signed_out.post("/_calls/sign_out", "").status() == 204
   ((digger, _), (leaver, leaver_id)) =
     (invited("digger-{name}", :excavator), invited("left-{name}", :excavator))
+  work_on_a_site(admin, name)
   Customer {
     people: [user],
     staff: [copy admin, copy digger],  // They may see every excavation.
@@ -51,4 +99,15 @@ fn set_up_users(name: Str) -> Customer {
     refused: [(signed_out, "/_calls/account/my_name"), (digger, only_for_archaeologists)],
     leavers: [(leaver, admin.new_call(Server.people.set_disabled(leaver_id, true)))],
   }
+}
+
+// Makes the calls that the test can't make up, since it doesn't know how a year is written.
+fn work_on_a_site(admin: TestClient, name: Str) {
+  code = name.upper_ascii()
+  admin.send(Server.sites.open(code, Site { name }))
+  admin.send(Server.layers.add(code, 1, Layer { title: "{name}'s floor" }))
+  admin.send(Server.finds.add(code, coin(1, 100)))
+  _ = admin.send(Server.finds.update(code, 1, Edit.of(coin(1, 100), coin(1, 200))))
+  admin.send(Server.conclusions.add(code, laid_by(1, 100)))
+  _ = admin.send(Server.conclusions.update(code, 1, Edit.of(laid_by(1, 100), laid_by(1, 200))))
 }

@@ -8,13 +8,24 @@ import ../share/sequence { Chain }
 import ./access
 import ./state { JournalEntry, State, WorkingRecord }
 
-pub data Workbench { site: Site, record: Record }
+// Tells one state of the unpublished work from every other. `changes` counts the journal's entries.
+pub data Version { site: Site, changes: Int }
+
+// `published` is the latest edition's record, and is empty if `latest_edition` is 0.
+pub data Workbench { version: Version, record: Record, latest_edition: Int, published: Record }
 
 export query workbench(user: User, db: State, code: Text) -> Workbench {
+  latest_edition = db.latest_edition(code)
   Workbench {
-    site: access.site_to_work_on(db, user, code),
+    version: version_of(db, user, code),
     record: access.working_record(db, user, code).record,
+    latest_edition,
+    published: db.editions.get((code, latest_edition))?.record else Record {},
   }
+}
+
+pub fn version_of(db: State, user: User, code: Str) -> Version {
+  Version { site: access.site_to_work_on(db, user, code), changes: db.journal.count_under(code) }
 }
 
 // Applies `change` to the record as it's saved now, whatever the excavator's screen shows, and

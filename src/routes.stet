@@ -4,6 +4,7 @@ import server/http
 import ./account
 import ./account_mail
 import ./conclusions
+import ./editions
 import ./finds
 import ./layers
 import ./people
@@ -22,6 +23,7 @@ pub fn config() -> http.Config {
 pub fn add(edit router: backend.Router) {
   account.add_routes(edit router)
   conclusions.add_routes(edit router)
+  editions.add_routes(edit router)
   finds.add_routes(edit router)
   layers.add_routes(edit router)
   people.add_routes(edit router)

@@ -1,14 +1,19 @@
 // The city's excavations.
-import calls
+import calls { Edit }
 import server/backend { Now, Staff, User }
 import ../share/excavation { Site, SiteCode }
 import ./access
+import ./editions { Summary }
 import ./state { Excavation, State }
 
-pub data ListedSite { key code: Text, site: Site }
+pub data ListedSite { key code: Text, site: Site, latest: Summary? }
 
 export query list(user: User?, db: State) -> List<ListedSite> by anyone {
-  access.sites(db, user).map((code, site) => ListedSite { code, site })
+  access.sites(db, user).map((code, site) => {
+    number = db.latest_edition(code)
+    latest = db.editions.get((code, number)).map(edition => editions.summary_of(number, edition))
+    ListedSite { code, site, latest }
+  })
 }
 
 export mutation open(_: Staff, edit db: State, now: Now, code: SiteCode, site: Site) {
@@ -17,4 +22,11 @@ export mutation open(_: Staff, edit db: State, now: Now, code: SiteCode, site: S
   }
 
   db.sites.insert(code, Excavation { site, opened: now })
+}
+
+// Readers see the new words with the next edition.
+export mutation describe(staff: Staff, edit db: State, code: Text, change: Edit<Site>) -> Site {
+  site = change.over(access.site_to_work_on(db, User.of_staff(staff), code))
+  _ = db.sites.update(code, excavation => { excavation.site = copy site })
+  site
 }

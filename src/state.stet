@@ -20,6 +20,22 @@ pub data WorkingRecord { record: Record = Record {}, last_find: Int = 0, last_co
 
 pub data JournalEntry { author_id: Text, at: Moment, text: Text }
 
+pub type EditionNote = Text
+  where not it.is_blank() and it.char_count() <= 2_000,
+    "Tell readers what's new, in up to 2,000 characters."
+
+// All that readers are shown is copied in here, so that nothing done later can alter it. The two
+// counts are of changes since the edition before.
+pub data Edition {
+  site: Site,
+  record: Record,
+  note: EditionNote,
+  published: Moment,
+  publisher: Text,
+  changed_dates: Int,
+  overturned: Int,
+}
+
 pub type State {
   // By user id. Show these to others, and not email addresses.
   pub names: store.Table<Text, UserName> = store.Table(),
@@ -29,6 +45,9 @@ pub type State {
   // and the rule against loops depend on all of it. It has no row until it's first changed.
   pub records: store.Table<Text, Private<WorkingRecord>> = store.Table(),
   pub journal: store.Table<(Text, Text), Private<JournalEntry>> = store.Table(),  // by code and id
+
+  // By site code and number, counting from 1.
+  pub editions: store.Table<(Text, Int), Edition> = store.Table(),
 }
 
 pub State is store.Tables
@@ -52,7 +71,7 @@ pub State is saved_state.Stored {
 
   // This runs after every change. If a rule is broken, nothing is saved.
   fn rules(before: State, after: State, edit tx: saved_state.Tx) {
-    State { names, sites, records, journal } = after
+    State { names, sites, records, journal, editions } = after
     is_archaeologist = tx.role >= Role.archaeologist.rank()
 
     only_own_name = names.all_changes(before.names, (member_id, _, _) => member_id == tx.user_id)
@@ -87,6 +106,14 @@ pub State is saved_state.Stored {
     kept_signed = tx.keeps_rule("the journal is only added to, in one's own name", is_signed)
     proved require kept_signed
 
+    editions_are_fixed = editions.all_old_rows(before.editions, _ => false)
+    kept_editions = tx.keeps_rule("a published edition never changes", editions_are_fixed)
+    proved require kept_editions
+
+    is_by_publisher = editions.all_changes(before.editions, (_, _, _) => is_archaeologist)
+    kept_publisher = tx.keeps_rule("only a city archaeologist publishes", is_by_publisher)
+    proved require kept_publisher
+
     // The invariant below tests for loops with a search. This says what that search is for: no
     // change takes records that have no loop, of any length, to records that have one.
     if not tx.skips_proof {
@@ -111,6 +138,9 @@ pub State is saved_state.Stored {
     proved require kept_whole
   }
 }
+
+// Returns 0 if there's none.
+pub fn State.latest_edition(self, code: Str) -> Int { @editions.count_under(code) }
 
 pub spec fn State.has_no_loop(self) -> Bool {
   every code: Text { record_in(@records.row(code)).sequence.has_no_loop() }

@@ -8,10 +8,23 @@ fn entry_by(author_id: Str) -> Private<JournalEntry> {
 
 fn named(name: Str) -> Excavation { Excavation { site: Site { name }, opened: Moment.epoch() } }
 
+fn edition_saying(note: Str) -> Edition {
+  Edition {
+    site: Site { name: "Mill Lane" },
+    record: Record {},
+    note,
+    published: Moment.epoch(),
+    publisher: "Cy",
+    changed_dates: 0,
+    overturned: 0,
+  }
+}
+
 fn sample_state() -> State {
   var sample = State {}
   sample.sites.insert("MIL27", named("Mill Lane"))
   sample.journal.insert(("MIL27", "1"), entry_by("bo"))
+  sample.editions.insert(("MIL27", 1), edition_saying("First"))
   sample
 }
 
@@ -72,4 +85,17 @@ test "whatever refers to a layer finds it in the record" {
   expect is_allowed(:excavator, db => force(edit db, record))
   record.layers.swap_remove(each(1, 4, 5, 6))
   expect not is_allowed(:excavator, db => force(edit db, record))
+}
+
+test "a published edition never changes" {
+  expect not is_allowed(
+    :archaeologist,
+    db => db.editions.put(("MIL27", 1), edition_saying("Corrected")),
+  )
+  expect not is_allowed(:archaeologist, db => db.editions.remove(("MIL27", 1)))
+}
+
+test "only a city archaeologist publishes" {
+  expect is_allowed(:archaeologist, db => db.editions.put(("MIL27", 2), edition_saying("Second")))
+  expect not is_allowed(:excavator, db => db.editions.put(("MIL27", 2), edition_saying("Second")))
 }

@@ -1,0 +1,106 @@
+// Publishing editions, and reading them.
+import calls { Seen }
+import server/backend { Staff, Tx, User }
+import ../share/changes
+import ../share/dating { DatedRecord }
+import ../share/excavation { Site }
+import ../share/record { Record }
+import ./access
+import ./account
+import ./records { Version }
+import ./state { Edition, EditionNote, State }
+
+// The two counts are of changes since the edition before.
+pub data Summary {
+  key number: Int,
+  note: Text,
+  published: Moment,
+  publisher: Text,
+  layer_count: Int,
+  find_count: Int,
+  changed_dates: Int,
+  overturned: Int,
+}
+
+pub data Published { site: Site, summary: Summary, record: Record }
+
+export query one(db: State, code: Text, number: Int) -> Published by anyone {
+  edition = access.edition(db, code, number)
+  Published { site: edition.site, summary: summary_of(number, edition), record: edition.record }
+}
+
+// Newest first. An excavation that isn't published looks like one that doesn't exist.
+export query list(db: State, code: Text) -> List<Summary> by anyone {
+  var summaries = List<Summary>()
+  for number in reverse 1..=db.latest_edition(code) {
+    summaries.push(summary_of(number, access.edition(db, code, number)))
+  }
+
+  summaries
+}
+
+pub fn summary_of(number: Int, edition: Edition) -> Summary {
+  Summary {
+    number,
+    note: edition.note,
+    published: edition.published,
+    publisher: edition.publisher,
+    layer_count: edition.record.layers.size,
+    find_count: edition.record.finds.size,
+    changed_dates: edition.changed_dates,
+    overturned: edition.overturned,
+  }
+}
+
+// `seen` is the version that the city archaeologist reviewed, so nothing that was saved after it
+// is published unread. Returns the edition's number.
+export mutation publish(
+  staff: Staff,
+  edit db: State,
+  edit tx: Tx,
+  code: Text,
+  seen: Seen<Version>,
+  note: EditionNote,
+) -> Int {
+  user = User.of_staff(staff)
+  version = records.version_of(db, user, code)
+  seen.check_unchanged(
+    version,
+    message: "The record has changed since you reviewed it. Look over the changes, and publish again.",
+  )
+  record = access.working_record(db, user, code).record
+  if record.layers.is_empty() { fail calls.invalid("There are no layers to publish yet.") }
+
+  latest = db.latest_edition(code)
+  if db.editions.get((code, latest)) is some(last)
+      and last.record == record
+      and last.site == version.site {
+    fail calls.invalid("Nothing has changed since edition {latest}.")
+  }
+
+  append(edit db, tx, code, version.site, record, note)
+}
+
+pub fn append(
+  edit db: State,
+  tx: Tx,
+  code: Str,
+  site: Site,
+  record: Record,
+  note: EditionNote,
+) -> Int {
+  latest = db.latest_edition(code)
+  before = DatedRecord(db.editions.get((code, latest))?.record else Record {})
+  after = DatedRecord(record)
+  db.editions.insert((code, latest + 1), Edition {
+    site,
+    record,
+    note,
+    published: tx.now,
+    publisher: account.name_of(db, tx.user_id),
+    changed_dates: changes.date_changes(before, after).size,
+    overturned: changes.overturned(before, after).size,
+  })
+
+  latest + 1
+}
