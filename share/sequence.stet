@@ -113,9 +113,21 @@ pub fn Sequence.chain_between(self, top: LayerNumber, bottom: LayerNumber) -> Ch
   @chains_down_to(bottom).get(top)
 }
 
+// No relation that `earlier` lacks has a chain from its lower layer back to its upper one.
+spec fn Sequence.closes_no_loop(self, earlier: Sequence) -> Bool {
+  every upper: LayerNumber {
+    every lower: LayerNumber {
+      if @lies_on(upper, lower) and not earlier.lies_on(upper, lower) {
+        not @is_at_or_above(lower, upper)
+      }
+    }
+  }
+}
+
 // Returns a loop through one of the relations that `earlier` doesn't have, if there is one.
 pub fn Sequence.new_loop(self, earlier: Sequence) -> Chain? {
   claim if result is some(chain) { @is_loop(chain) }
+  claim (result is none) == @closes_no_loop(earlier)
   claim if result is none and earlier.has_no_loop() { @has_no_loop() }
 
   relations = @relations()

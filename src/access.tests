@@ -77,12 +77,12 @@ test "readers can't tell what's been found since the last edition, or what's bei
 const only_for_team: List<Text> = [
   "/_calls/people/*", "/_calls/sites/open",
   "/_calls/sites/describe",
-  "/_calls/editions/publish", "/_calls/records/*", "/_calls/layers/*",
+  "/_calls/editions/publish",
+  "/_calls/sample/*", "/_calls/records/*", "/_calls/layers/*",
   "/_calls/finds/*", "/_calls/conclusions/*",
 ]
 
-const only_for_archaeologists =
-  "/_calls/people/* /_calls/sites/open /_calls/sites/describe /_calls/editions/publish"
+const only_for_archaeologists = "/_calls/people/* /_calls/sites/open /_calls/sites/describe /_calls/editions/publish /_calls/sample/*"
 
 // This is called for each of two users, on one server. If the test can't make an export work, it
 // prints a line to add here, and a release waits for that.

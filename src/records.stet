@@ -37,9 +37,15 @@ pub fn revise(
   code: Str,
   change: fn(edit WorkingRecord) -> Text fails calls.CallError,
 ) {
-  saved = access.working_record(db, user, code)
-  var working = copy saved
+  var working = access.working_record(db, user, code)
   text = change(edit working)
+  save(edit db, edit tx, user, code, working, text)
+}
+
+fn save(edit db: State, edit tx: Tx, user: User, code: Str, working: WorkingRecord, text: Str) {
+  claim if (old db).has_no_loop() { db.has_no_loop() }
+
+  saved = access.working_record(db, user, code)
   if working.record.missing_layer() is some(number) {
     fail calls.invalid("There's no layer {number} in the record.")
   }

@@ -10,6 +10,7 @@ import ./layers
 import ./people
 import ./records
 import ./reset
+import ./sample
 import ./sites
 import ./state { database }
 
@@ -29,6 +30,7 @@ pub fn add(edit router: backend.Router) {
   people.add_routes(edit router)
   records.add_routes(edit router)
   reset.add_routes(edit router)
+  sample.add_routes(edit router)
   sites.add_routes(edit router)
   backend.add_sign_out(edit router, database)
   router.background(() => account_mail.send_codes(database))

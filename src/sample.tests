@@ -1,0 +1,23 @@
+import server/scenarios { TestClient, anonymous }
+import ./account { signed_in }
+import ./main { play }
+import ./people { invited }
+
+// Loads the sample, and returns the city archaeologist.
+pub fn with_sample() -> TestClient {
+  admin = signed_in("admin")
+  _ = admin.send(Server.sample.load())
+  admin
+}
+
+test "the sample is loaded once, and only by a city archaeologist" with scenarios {
+  play(() => {
+    expect invited("ann", :excavator).0.send(Server.sample.load()) fails e and e.kind is :forbidden
+    expect with_sample().send(Server.sample.load()) fails e
+      and e.message == "The sample excavation is already here."
+
+    // The new coin moves 108 and 109, the bottle 112, and the burrow 110, 116, 117 and 118.
+    listed = anonymous().send(Server.editions.list("SAMPLE"))
+    expect listed.map(it => (it.number, it.changed_dates, it.overturned)) == [(2, 7, 1), (1, 0, 0)]
+  })
+}
