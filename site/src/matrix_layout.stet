@@ -1,0 +1,192 @@
+// Arranges a sequence as a Harris matrix: a box for each layer, with every layer drawn higher than
+// those that it lies on. As is usual, a relation that others already imply gets no line.
+import ../../share/sequence { LayerNumber, Sequence }
+
+pub const box_width = 172.0
+pub const box_height = 46.0
+const row_pitch = 70.0
+const margin = 22.0
+
+// A narrow matrix is padded to this, so that it isn't blown up to fill the screen.
+const least_width = 720.0
+
+// `x` is the middle of the box, and `y` its top.
+pub data Placed { key layer: LayerNumber, x: F64, y: F64 }
+
+// `path` is for SVG.
+pub data Line { upper: LayerNumber, lower: LayerNumber, path: Text }
+
+pub data Matrix { width: F64, height: F64, boxes: List<Placed>, lines: List<Line> }
+
+// A place in a row. A line that passes through a row has one too, so it never runs behind a box.
+// `neighbors` are the slots that it's joined to, in the rows above and below.
+data Slot { row: Int, width: F64, x: F64 = 0.0, neighbors: List<Size> = [] }
+
+// The slots that a line runs through, from the top down.
+data Route { upper: LayerNumber, lower: LayerNumber, slots: List<Size> }
+
+// For each layer, those that it lies on.
+type Below = Map<LayerNumber, List<LayerNumber>>
+
+pub fn arrange(layers: [LayerNumber], sequence: Sequence) -> Matrix {
+  numbers = layers.sorted()
+  var below: Below = Map.of(numbers, layer => (layer, List<LayerNumber>()))
+  for (upper, lower) in sequence.relations().sorted() { below[upper].push(lower) }
+  rows = rows_of(below, sequence)
+
+  // The first slots are the layers', in order.
+  var slots = numbers.map(layer => Slot { row: rows[layer], width: box_width + 20.0 })
+  var routes = List<Route>()
+  for upper, lowers in below {
+    for lower in lowers {
+      if is_implied(upper, lower, below, rows) { continue }
+      ends = (below.position(upper) else never, below.position(lower) else never)
+      routes.push(Route { upper, lower, slots: join(edit slots, ends.0, ends.1) })
+    }
+  }
+
+  spread(edit slots)
+  width = center(edit slots)
+  Matrix {
+    width,
+    height: top_of(rows.values().max() else 0) + box_height + margin,
+    boxes: List.filled_by(numbers.size, i => Placed {
+      layer: numbers[i],
+      x: slots[i].x,
+      y: top_of(slots[i].row),
+    }),
+    lines: routes.map(route => Line {
+      upper: route.upper,
+      lower: route.lower,
+      path: path_through(route.slots, slots),
+    }),
+  }
+}
+
+// Each layer goes one row under the lowest that lies on it. One that nothing covers sinks to just
+// above what it lies on, which keeps its lines short.
+fn rows_of(below: Below, sequence: Sequence) -> Map<LayerNumber, Int> {
+  var rows = Map.of(below.keys(), layer => (layer, 0))
+  var waiting_for = Map.of(below.keys(), layer => (layer, sequence.directly_above(layer).size))
+  uncovered = below.keys().filter(layer => waiting_for[layer] == 0)
+  var ready = copy uncovered
+  while ready.pop() is some(upper) {
+    for lower in below[upper] {
+      rows[lower] = max(rows[lower], rows[upper] + 1)
+      waiting_for[lower] -= 1
+      if waiting_for[lower] == 0 { ready.push(lower) }
+    }
+  }
+
+  for layer in uncovered {
+    rows[layer] = (below[layer].map(lower => rows[lower]).min() else 1) - 1
+  }
+
+  rows
+}
+
+// Whether there's a longer way down from `upper` to `lower`.
+fn is_implied(
+  upper: LayerNumber,
+  lower: LayerNumber,
+  below: Below,
+  rows: Map<LayerNumber, Int>,
+) -> Bool {
+  var seen = Set<LayerNumber>(), to_visit = below[upper].filter(layer => layer != lower)
+  while to_visit.pop() is some(layer) {
+    if layer == lower { return true }
+    if rows[layer] < rows[lower] and seen.add(layer) { to_visit.extend(below[layer]) }
+  }
+
+  false
+}
+
+// Joins two slots, through a new one in each row between them, and returns the whole route.
+fn join(edit slots: List<Slot>, top: Size, bottom: Size) -> List<Size> {
+  var route: List<Size> = [top]
+  (first_row, last_row) = (slots[top].row + 1, slots[bottom].row - 1)
+  for row in first_row..=last_row {
+    route.push(slots.size)
+    slots.push(Slot { row, width: 28.0 })
+  }
+
+  route.push(bottom)
+  for i in 1..route.size {
+    slots[route[i - 1]].neighbors.push(route[i])
+    slots[route[i]].neighbors.push(route[i - 1])
+  }
+
+  route
+}
+
+// Sweeps down and up, moving each slot toward its neighbors in the row just done. That untangles
+// most lines, and the last sweeps, which heed both sides, straighten them.
+fn spread(edit slots: List<Slot>) {
+  var rows = List.filled((slots.map(slot => slot.row).max() else 0) + 1, List<Size>())
+  for index, slot in slots { rows[slot.row].push(index) }
+  for _ in 0..3 {
+    for row in reverse rows { place(edit slots, row, pulled_from: [1]) }
+    for row in rows { place(edit slots, row, pulled_from: [-1]) }
+  }
+
+  for _ in 0..2 {
+    for row in reverse rows { place(edit slots, row, pulled_from: [-1, 1]) }
+  }
+}
+
+// `pulled_from` has -1 for the row above, and 1 for the row below.
+fn place(edit slots: List<Slot>, row: [Size], pulled_from: [Int]) {
+  var wishes = row.map(index => (wished_x(slots, index, pulled_from), index))
+  wishes.sort_with((a, b) => a.0 < b.0)
+  widths = wishes.map(wish => slots[wish.1].width)
+
+  // Pushing crowded slots right, or left, keeps them apart, and so does the mean of the two.
+  var right = wishes.map(wish => wish.0), left = wishes.map(wish => wish.0)
+  for i in 1..row.size {
+    right[i] = max(right[i], right[i - 1] + (widths[i - 1] + widths[i]) / 2.0)
+  }
+
+  for i in reverse 1..row.size {
+    left[i - 1] = min(left[i - 1], left[i] - (widths[i - 1] + widths[i]) / 2.0)
+  }
+
+  for i, wish in wishes { slots[wish.1].x = (right[i] + left[i]) / 2.0 }
+}
+
+fn wished_x(slots: [Slot], index: Size, pulled_from: [Int]) -> F64 {
+  slot = slots[index]
+  pulls = slot.neighbors.filter(other => pulled_from.has(slots[other].row - slot.row))
+  if pulls.is_empty() { slot.x } else { pulls.map(other => slots[other].x).sum() / F64(pulls.size) }
+}
+
+// Moves the slots into the middle of the picture, and returns its width.
+fn center(edit slots: List<Slot>) -> F64 {
+  var left = slots.first()?.x else 0.0, right = left
+  for slot in slots {
+    left = min(left, slot.x - slot.width / 2.0)
+    right = max(right, slot.x + slot.width / 2.0)
+  }
+
+  width = max(right - left + 2.0 * margin, least_width)
+  for edit slot in slots { slot.x += (width - left - right) / 2.0 }
+  width
+}
+
+fn top_of(row: Int) -> F64 { margin + F64(row) * row_pitch }
+
+// Curves are used in place of the usual right angles, whose shared crossbars can seem to join
+// layers that aren't related.
+fn path_through(route: [Size], slots: [Slot]) -> Text {
+  var path = ""
+  for i in 1..route.size {
+    (from, to) = (slots[route[i - 1]], slots[route[i]])
+    (start, end) = (top_of(from.row) + box_height, top_of(to.row))
+    middle = (start + end) / 2.0
+    path.add("{if i == 1 { "M" } else { " L" }}{point(from.x, start)}")
+    path.add(" C{point(from.x, middle)} {point(to.x, middle)} {point(to.x, end)}")
+  }
+
+  path
+}
+
+fn point(x: F64, y: F64) -> Text { "{x.to_fixed(1)},{y.to_fixed(1)}" }
