@@ -6,8 +6,13 @@
 :root {
   --font-heading: "Iowan Old Style", "Palatino Linotype", Palatino, Charter, Georgia, serif;
   --radius: 6px;
+  --soil: light-dark(#a9793c, #b98a4c);
+  --coin: #f0c24b;
+  --coin-edge: #8a6410;
+  --moved: light-dark(#17508f, #9cc7ff);
 }
 
+h2 { font-family: var(--font-heading); font-size: 1.3rem }
 .brand { font-family: var(--font-heading); font-size: 1.15rem }
 .account-link { display: flex; align-items: center; gap: .5rem; color: inherit; text-decoration: none }
 
@@ -24,4 +29,74 @@ fieldset[name=code] { display: contents }
 /* The first screen */
 .masthead h1 { font-size: 2.2rem }
 .masthead p { max-width: 42rem }
-.site-cards { display: grid; gap: 1.25rem }
+.site-cards { display: grid; grid-template-columns: repeat(auto-fill, minmax(min(100%, 26rem), 1fr)); gap: 1.25rem }
+.site-card { --gap: .7rem; align-content: start; border-top: 3px solid var(--soil) }
+.site-card p { margin: 0 }
+.site-card h2 { font-size: 1.5rem; overflow-wrap: anywhere }
+
+/* Pieces that several screens share */
+.eyebrow { font-size: .75rem; font-weight: 600; letter-spacing: .06em; text-transform: uppercase; color: var(--primary-text) }
+.prose { white-space: pre-line; overflow-wrap: anywhere }
+.lead { font-family: var(--font-heading); font-size: 1.1rem; line-height: 1.45 }
+.badge.moved { color: var(--moved); background: color-mix(in oklab, var(--moved) 12%, transparent) }
+.layer-link { color: inherit; text-decoration: none; overflow-wrap: anywhere }
+.layer-link b { color: var(--primary-text) }
+.layer-link:hover { text-decoration: underline }
+
+/* An excavation */
+main.excavation { gap: 1rem }
+.excavation h1 { font-size: 2rem; overflow-wrap: anywhere }
+
+.sequence { display: grid; grid-template-columns: minmax(0, 1fr) 23rem; gap: 1.25rem; align-items: start }
+.drawing { position: relative; border: 1px solid var(--border); border-radius: var(--radius); background: var(--muted) }
+.drawing .zoomable-buttons { top: .5rem; bottom: auto; height: fit-content }
+
+.panel {
+  position: sticky; top: 4.5rem; display: grid; gap: 1rem; max-height: calc(100dvh - 5.5rem); overflow-y: auto;
+  padding: 1.1rem; border: 1px solid var(--border); border-radius: var(--radius); background: var(--card);
+}
+.panel > header { display: flex; align-items: start; gap: .25rem }
+.panel > header hgroup { flex: 1; min-width: 0 }
+.panel h2 { font-size: 1.4rem; overflow-wrap: anywhere }
+.panel :is(p, h3) { margin: 0 }
+.panel section { display: grid; gap: .4rem }
+.panel h3 { font: 600 .75rem var(--font-sans); letter-spacing: .05em; text-transform: uppercase; color: var(--muted-foreground) }
+.panel .list:empty { display: none }
+.panel .list > li { flex-wrap: nowrap; align-items: start; padding-block: .45rem; min-height: 0 }
+
+.earliest { display: grid; padding: .7rem .9rem; border-radius: var(--radius); background: var(--selected) }
+.earliest strong { font: 700 1.7rem var(--font-heading) }
+.earliest .was { color: var(--moved); font-weight: 600 }
+
+.chain { margin: 0; padding: 0; list-style: none }
+.chain li { position: relative; margin: 0; padding: 0 0 .45rem 1.4rem }
+.chain li::before { content: ""; position: absolute; inset: .7em auto -.7em .3rem; width: 2px; background: var(--primary-text) }
+.chain li::after {
+  content: ""; position: absolute; top: .35em; left: 0; width: .75rem; height: .75rem; box-sizing: border-box;
+  border: 2px solid var(--primary-text); border-radius: 3px; background: var(--card);
+}
+.chain .chain-find { padding-bottom: 0 }
+.chain .chain-find::before { content: none }
+.chain .chain-find::after { border: 1px solid var(--coin-edge); border-radius: 50%; background: var(--coin) }
+
+.neighbors { display: flex; flex-wrap: wrap; gap: .35rem; margin: 0 0 .4rem; padding: 0; list-style: none }
+.neighbors li { margin: 0 }
+.neighbors li:not(.none) { display: flex; align-items: center; gap: .15rem; padding: .15rem .55rem; border-radius: var(--radius); background: var(--secondary) }
+
+.tally { display: flex; gap: 2rem; margin: 0 }
+.tally dt { font-size: .8rem; font-weight: 400; color: var(--muted-foreground) }
+.tally dd { margin: 0; font: 700 1.5rem var(--font-heading) }
+
+/* On a small screen the chosen layer covers the foot of the drawing, where it's seen at once. */
+@media screen and (max-width: 56rem) {
+  .sequence { grid-template-columns: minmax(0, 1fr) }
+  .panel { position: static; max-height: none }
+  .panel.chosen {
+    position: fixed; inset: auto 0 0; z-index: 30; max-height: 58dvh;
+    border-radius: 12px 12px 0 0; box-shadow: 0 -6px 30px #0004;
+  }
+}
+
+@media print {
+  .panel { position: static; max-height: none }
+}

@@ -1,9 +1,12 @@
 // The first screen, which lists the city's excavations.
 import icons { Icon }
+import router
 import widgets/dialog
 import ../../src/account
+import ../../src/sample
 import ../../src/sites { ListedSite }
 import ./layout { Field, FormButtons, Shell }
+import ./parts { ChangeBadges, day_of, extent_of }
 
 view Home() at "/" in Shell {
   live me = await Server.account.me()
@@ -24,7 +27,12 @@ view Home() at "/" in Shell {
         </button>
       }
     </header>
-    if @listed.is_empty() { <p class="empty">"Nothing has been published yet."</p> }
+    if @listed.is_empty() {
+      <div class="empty">
+        <p>"Nothing has been published yet."</p>
+        if @me?.is_in_charge == true { <LoadSampleButton/> }
+      </div>
+    }
     <div class="site-cards">
       for entry in @listed { <SiteCard entry={entry}/> }
     </div>
@@ -34,9 +42,38 @@ view Home() at "/" in Shell {
 
 view SiteCard(entry: ListedSite) {
   <article class="card stack site-card">
-    <h2>{entry.site.name}</h2>
-    <p class="muted">{entry.site.summary}</p>
+    <hgroup>
+      <p class="eyebrow">{entry.code}</p>
+      <h2>{entry.site.name}</h2>
+    </hgroup>
+    if not entry.site.summary.is_blank() { <p class="prose">{entry.site.summary}</p> }
+    if entry.latest is some(latest) {
+      <p class="muted">
+        "Edition {latest.number}, {day_of(latest.published)} · {extent_of(latest)}"
+      </p>
+      <ChangeBadges summary={latest}/>
+    } else {
+      <p class="muted">"Not published yet."</p>
+    }
+    <div class="row">
+      if entry.latest is some(latest) {
+        <a class="button" href="/sites/{entry.code}/editions/{latest.number}">
+          "Read edition {latest.number}"
+        </a>
+      }
+    </div>
   </article>
+}
+
+view LoadSampleButton() {
+  <button
+    on.click={
+      code = await Server.sample.load()
+      router.push("/sites/{code}/editions/2")
+    }
+  >
+    "Load a sample excavation"
+  </button>
 }
 
 view NewSiteDialog(on.close) {

@@ -4,7 +4,8 @@ import ../../share/sequence { LayerNumber, Sequence }
 
 pub const box_width = 172.0
 pub const box_height = 46.0
-const row_pitch = 70.0
+const row_pitch = 72.0
+const column_pitch = 194.0
 const margin = 22.0
 
 // A narrow matrix is padded to this, so that it isn't blown up to fill the screen.
@@ -20,7 +21,7 @@ pub data Matrix { width: F64, height: F64, boxes: List<Placed>, lines: List<Line
 
 // A place in a row. A line that passes through a row has one too, so it never runs behind a box.
 // `neighbors` are the slots that it's joined to, in the rows above and below.
-data Slot { row: Int, width: F64, x: F64 = 0.0, neighbors: List<Size> = [] }
+data Slot { row: Int, is_box: Bool, x: F64 = 0.0, neighbors: List<Size> = [] }
 
 // The slots that a line runs through, from the top down.
 data Route { upper: LayerNumber, lower: LayerNumber, slots: List<Size> }
@@ -35,7 +36,7 @@ pub fn arrange(layers: [LayerNumber], sequence: Sequence) -> Matrix {
   rows = rows_of(below, sequence)
 
   // The first slots are the layers', in order.
-  var slots = numbers.map(layer => Slot { row: rows[layer], width: box_width + 20.0 })
+  var slots = numbers.map(layer => Slot { row: rows[layer], is_box: true })
   var routes = List<Route>()
   for upper, lowers in below {
     for lower in lowers {
@@ -107,7 +108,7 @@ fn join(edit slots: List<Slot>, top: Size, bottom: Size) -> List<Size> {
   (first_row, last_row) = (slots[top].row + 1, slots[bottom].row - 1)
   for row in first_row..=last_row {
     route.push(slots.size)
-    slots.push(Slot { row, width: 28.0 })
+    slots.push(Slot { row, is_box: false })
   }
 
   route.push(bottom)
@@ -119,52 +120,56 @@ fn join(edit slots: List<Slot>, top: Size, bottom: Size) -> List<Size> {
   route
 }
 
-// Sweeps down and up, moving each slot toward its neighbors in the row just done. That untangles
-// most lines, and the last sweeps, which heed both sides, straighten them.
+// Sweeps up and down, moving each slot toward its neighbors in the row just done. That untangles
+// most lines, and straightens them.
 fn spread(edit slots: List<Slot>) {
   var rows = List.filled((slots.map(slot => slot.row).max() else 0) + 1, List<Size>())
   for index, slot in slots { rows[slot.row].push(index) }
-  for _ in 0..3 {
-    for row in reverse rows { place(edit slots, row, pulled_from: [1]) }
-    for row in rows { place(edit slots, row, pulled_from: [-1]) }
-  }
-
-  for _ in 0..2 {
-    for row in reverse rows { place(edit slots, row, pulled_from: [-1, 1]) }
+  for row in rows { place(edit slots, row, pulled_from: -1) }
+  for _ in 0..4 {
+    for row in reverse rows { place(edit slots, row, pulled_from: 1) }
+    for row in rows { place(edit slots, row, pulled_from: -1) }
   }
 }
 
-// `pulled_from` has -1 for the row above, and 1 for the row below.
-fn place(edit slots: List<Slot>, row: [Size], pulled_from: [Int]) {
+// `pulled_from` is -1 for the row above, and 1 for the row below. Slots that want the same place
+// stay in the order that they had.
+fn place(edit slots: List<Slot>, row: [Size], pulled_from: Int) {
   var wishes = row.map(index => (wished_x(slots, index, pulled_from), index))
-  wishes.sort_with((a, b) => a.0 < b.0)
-  widths = wishes.map(wish => slots[wish.1].width)
+  wishes.sort_with((a, b) => a.0 < b.0 or (a.0 == b.0 and slots[a.1].x < slots[b.1].x))
+  room = List.filled_by(
+    max(0, row.size - 1),
+    i => room_between(slots[wishes[i].1], slots[wishes[i + 1].1]),
+  )
 
   // Pushing crowded slots right, or left, keeps them apart, and so does the mean of the two.
-  var right = wishes.map(wish => wish.0), left = wishes.map(wish => wish.0)
-  for i in 1..row.size {
-    right[i] = max(right[i], right[i - 1] + (widths[i - 1] + widths[i]) / 2.0)
-  }
-
-  for i in reverse 1..row.size {
-    left[i - 1] = min(left[i - 1], left[i] - (widths[i - 1] + widths[i]) / 2.0)
-  }
-
-  for i, wish in wishes { slots[wish.1].x = (right[i] + left[i]) / 2.0 }
+  var right = wishes.map(wish => snapped(wish.0)), left = copy right
+  for i, gap in room { right[i + 1] = max(right[i + 1], right[i] + gap) }
+  for i, gap in reverse room { left[i] = min(left[i], left[i + 1] - gap) }
+  for i, wish in wishes { slots[wish.1].x = snapped((right[i] + left[i]) / 2.0) }
 }
 
-fn wished_x(slots: [Slot], index: Size, pulled_from: [Int]) -> F64 {
+fn wished_x(slots: [Slot], index: Size, pulled_from: Int) -> F64 {
   slot = slots[index]
-  pulls = slot.neighbors.filter(other => pulled_from.has(slots[other].row - slot.row))
+  pulls = slot.neighbors.filter(other => slots[other].row == slot.row + pulled_from)
   if pulls.is_empty() { slot.x } else { pulls.map(other => slots[other].x).sum() / F64(pulls.size) }
+}
+
+fn room_between(a: Slot, b: Slot) -> F64 {
+  if a.is_box or b.is_box { column_pitch } else { column_pitch / 2.0 }
+}
+
+// Keeping to half columns makes the boxes line up.
+fn snapped(x: F64) -> F64 {
+  (x / (column_pitch / 2.0) + 0.5).floor() * (column_pitch / 2.0)
 }
 
 // Moves the slots into the middle of the picture, and returns its width.
 fn center(edit slots: List<Slot>) -> F64 {
   var left = slots.first()?.x else 0.0, right = left
   for slot in slots {
-    left = min(left, slot.x - slot.width / 2.0)
-    right = max(right, slot.x + slot.width / 2.0)
+    left = min(left, slot.x - column_pitch / 2.0)
+    right = max(right, slot.x + column_pitch / 2.0)
   }
 
   width = max(right - left + 2.0 * margin, least_width)

@@ -1,0 +1,122 @@
+// All that's known of one layer: its date, the evidence for it, and what it holds and touches.
+import icons { Icon }
+import ../../share/changes { DateChange }
+import ../../share/dating { DatedRecord, Evidence }
+import ../../share/record { Record }
+import ../../share/sequence { LayerNumber }
+import ./parts { BearingBadge, LayerLink, Verdict, bearing_of, date_text }
+
+// `changes` are since edition `compared_with`.
+pub view LayerPanel(
+  dated: DatedRecord,
+  number: LayerNumber,
+  changes: List<DateChange>,
+  compared_with: Int,
+  on.close,
+) {
+  layer = dated.record.layers.get(number) else return
+
+  <header>
+    <hgroup>
+      <p class="eyebrow">"Layer {number} · {layer.kind.title}"</p>
+      <h2>{layer.title}</h2>
+    </hgroup>
+    <button class="ghost icon" aria-label="Close layer {number}" on.click={on.close()}>
+      <Icon name={icons.x}/>
+    </button>
+  </header>
+  if not layer.description.is_blank() { <p class="prose">{layer.description}</p> }
+
+  <div class="earliest">
+    if dated.year_of(number) is some(year) {
+      <p>"No earlier than " <strong>"{year}"</strong></p>
+    } else {
+      <p><strong>"No date"</strong></p>
+      <small>"No find in or beneath it counts toward one."</small>
+    }
+    if changes.first_where(change => change.layer == number) is some(moved) {
+      <small class="was">"In edition {compared_with}: {date_text(moved.was)}"</small>
+    }
+  </div>
+  if dated.dates.get(number) is some(evidence) {
+    <section>
+      <h3>"Chain of evidence"</h3>
+      <EvidenceChain record={dated.record} evidence={evidence}/>
+    </section>
+  }
+  <LayerConclusions dated={dated} number={number}/>
+  <LayerFinds dated={dated} number={number}/>
+  <Neighbors record={dated.record} number={number}/>
+}
+
+pub view EvidenceChain(record: Record, evidence: Evidence) {
+  <ol class="chain">
+    for index, layer in evidence.chain key layer {
+      <li>
+        if index > 0 { <span class="muted">"lies on "</span> }
+        <LayerLink record={record} number={layer}/>
+      </li>
+    }
+    <li class="chain-find">
+      <span class="muted">"holds "</span>
+      "find {evidence.find_number}, {evidence.find.title}, made in {evidence.find.year} or later"
+    </li>
+  </ol>
+}
+
+view LayerConclusions(dated: DatedRecord, number: LayerNumber) {
+  live conclusions = dated.record.conclusions.filter((_, conclusion) => conclusion.layer == number)
+
+  if @conclusions.is_empty() { return }
+  <section>
+    <h3>"Conclusions"</h3>
+    <ul class="list layer-conclusions">
+      for _, conclusion in @conclusions {
+        <li>
+          <div>
+            {conclusion.statement} <small>"Needs this layer by {conclusion.by_year}"</small>
+          </div>
+          <Verdict conclusion={conclusion} dated={dated}/>
+        </li>
+      }
+    </ul>
+  </section>
+}
+
+view LayerFinds(dated: DatedRecord, number: LayerNumber) {
+  live finds = dated.record.finds.filter((_, find) => find.layer == number)
+
+  <section>
+    <h3>"Finds in this layer"</h3>
+    if @finds.is_empty() { <p class="muted">"None recorded."</p> }
+    <ul class="list layer-finds">
+      for find_number in @finds.keys().sorted() {
+        find = @finds[find_number]
+        <li>
+          <div>
+            {find.title}
+            <small>"Find {find_number} · {find.year}"</small>
+            if not find.note.is_blank() { <small class="prose">{find.note}</small> }
+          </div>
+          <BearingBadge bearing={bearing_of(find, dated)}/>
+        </li>
+      }
+    </ul>
+  </section>
+}
+
+view Neighbors(record: Record, number: LayerNumber) {
+  <section>
+    <h3>"Lies under"</h3>
+    <NeighborList record={record} layers={record.sequence.directly_above(number)} class="above"/>
+    <h3>"Lies on"</h3>
+    <NeighborList record={record} layers={record.sequence.directly_below(number)} class="below"/>
+  </section>
+}
+
+view NeighborList(record: Record, layers: List<LayerNumber>, ...ul) {
+  <ul class="neighbors" ...>
+    for layer in layers.sorted() { <li><LayerLink record={record} number={layer}/></li> }
+    if layers.is_empty() { <li class="muted none">"Nothing recorded."</li> }
+  </ul>
+}

@@ -1,0 +1,69 @@
+// Small pieces that several screens show.
+import icons { Icon }
+import locale
+import time
+import ../../share/dating { DatedRecord }
+import ../../share/record { Conclusion, Find, Record }
+import ../../share/sequence { LayerNumber }
+import ../../share/year { Year }
+import ../../src/editions { Summary }
+
+pub fn date_text(year: Year?) -> Text {
+  if year is some(known) { "{known}" } else { "No date" }
+}
+
+pub fn layer_name(record: Record, number: LayerNumber) -> Text {
+  "{number} {record.layers.get(number)?.title else "(removed)"}"
+}
+
+// Opens the layer in the sequence of whichever version is on the screen.
+pub view LayerLink(record: Record, number: LayerNumber) {
+  <a class="layer-link" href="?layer={number}">
+    <b>"{number}"</b>" {record.layers.get(number)?.title else "(removed)"}"
+  </a>
+}
+
+// What a find says about the layer that it's in.
+pub table Bearing | title: Str        | tone: Literal {
+  dates           | "Dates its layer" | "primary"
+  residual        | "Residual"        | "hue-1"
+  intrusive       | "Intrusive"       | "warning"
+}
+
+pub fn bearing_of(find: Find, dated: DatedRecord) -> Bearing {
+  if find.is_intrusive { return :intrusive }
+  if dated.year_of(find.layer) == find.year { :dates } else { :residual }
+}
+
+pub view BearingBadge(bearing: Bearing) {
+  <span class="badge {bearing.tone}">{bearing.title}</span>
+}
+
+pub view Verdict(conclusion: Conclusion, dated: DatedRecord) {
+  if dating.against(conclusion, dated.dates) is none {
+    <span class="badge success"><Icon name={icons.check}/>"Stands"</span>
+  } else {
+    <span class="badge danger"><Icon name={icons.x}/>"Overturned"</span>
+  }
+}
+
+pub fn day_of(moment: Moment) -> Text {
+  locale.date(locale.local_date(moment) else time.date(moment))
+}
+
+pub fn extent_of(summary: Summary) -> Text {
+  "{summary.layer_count.with_noun("layer", "layers")}, {summary.find_count.with_noun("find", "finds")}"
+}
+
+// What an edition changed, if anything.
+pub view ChangeBadges(summary: Summary) {
+  if summary.changed_dates == 0 { return }
+  <div class="row change-badges">
+    <span class="badge moved">"{summary.changed_dates.with_noun("date", "dates")} changed"</span>
+    if summary.overturned > 0 {
+      <span class="badge danger">
+        "{summary.overturned.with_noun("conclusion", "conclusions")} overturned"
+      </span>
+    }
+  </div>
+}

@@ -1,0 +1,94 @@
+// A visitor reads the sample's editions. Each answer was worked out by hand from cheap_street.stet.
+import test_tabs { BrowserTab, css, open_tab }
+import server/scenarios
+import ../account { signed_in }
+import ../main { play }
+import ../sample { with_sample }
+
+with scenarios, test_tabs
+
+// The date that's drawn in each box, in order of layer number.
+pub fn drawn_dates(tab: BrowserTab) -> Text { tab.texts(css(".layer-date")).join(", ") }
+
+pub fn choose_layer(tab: BrowserTab, number: Int) {
+  tab.click(css(".layer[aria-label^='Layer {number},']"))
+}
+
+test "the sample is loaded from the first screen, where a visitor then finds it" {
+  play(() => {
+    visitor = open_tab("/", browser: "visitor")
+    expect not visitor.is_visible("Load a sample excavation")
+    signed_in("admin").open_tab("/").click("Load a sample excavation")
+    visitor.reload()
+    expect visitor.is_visible("Edition 2, Mar 1, 2027 · 20 layers, 15 finds")
+    expect visitor.texts(css(".change-badges .badge"))
+      == ["7 dates changed", "1 conclusion overturned"]
+    visitor.click("Read edition 2")
+    expect visitor.texts(css(".tally dd")) == ["20", "19", "15"]
+    expect visitor.texts(css(".fallen .layer-link")) == ["108 Dolphin mosaic"]
+  })
+}
+
+test "the matrix gives each layer its date, and marks those that have moved" {
+  play(() => {
+    _ = with_sample()
+    tab = open_tab("/sites/SAMPLE/editions/1")
+    top = "AD 1860, AD 1660, AD 364, AD 1240, AD 364, AD 364"
+    expect drawn_dates(tab)
+      == "{top}, AD 120, AD 120, AD 81, AD 330, AD 70, AD 47, AD 104, AD 104, AD 81, AD 81, AD 81, AD 47, 100 BC, No date"
+    expect tab.texts(css(".layer:has(.alarm) .layer-number")) == ["117"]
+
+    tab.visit("/sites/SAMPLE/editions/2")
+    expect drawn_dates(tab)
+      == "{top}, ▲ AD 271, ▲ AD 271, ▼ AD 71, AD 330, ▲ AD 150, AD 47, AD 104, AD 104, ▼ AD 71, ▼ AD 41, ▼ AD 41, AD 47, 100 BC, No date"
+    expect tab.texts(css(".layer:has(.alarm) .layer-number")) == ["108"]
+    expect tab.texts(css(".layer:has(.coin) .layer-number")).join(" ")
+      == "101 102 104 107 109 111 112 115 116 118 119 120"
+    expect tab.count(css(".relation")) == 22
+  })
+}
+
+test "choosing a layer shows its chain of evidence, in words and in the drawing" {
+  play(() => {
+    _ = with_sample()
+    tab = open_tab("/sites/SAMPLE/editions/1")
+    choose_layer(tab, 110)
+    expect tab.is_visible("No earlier than AD 81")
+    expect tab.texts(css(".chain li")) == [
+      "110 Town house wall",
+      "lies on 116 Levelling dump",
+      "lies on 117 Burnt debris",
+      "lies on 118 Shop's clay floor",
+      "holds find 12, Dupondius of Domitian, made in AD 81 or later",
+    ]
+    expect tab.texts(css(".layer.in-chain .layer-number")) == ["110", "116", "117", "118"]
+    expect tab.count(css(".relation.in-chain")) == 3
+    expect tab.count(css(".relation.in-chain[aria-label='116 lies on 117']")) == 1
+    expect tab.texts(css(".layer-conclusions .badge")) == ["Stands"]
+  })
+}
+
+test "a layer lists its finds, what they say of it, and the layers that it touches" {
+  play(() => {
+    _ = with_sample()
+    tab = open_tab("/sites/SAMPLE/editions/2?layer=107")
+    expect tab.texts(css(".layer-finds .badge")) == ["Dates its layer", "Residual"]
+    expect tab.texts(css(".above li")) == ["103 Cesspit", "105 Cobbled yard"]
+    expect tab.texts(css(".below b")) == ["108", "111", "114"]
+    choose_layer(tab, 118)
+    expect tab.texts(css(".layer-finds .badge")) == ["Dates its layer", "Intrusive"]
+    expect tab.is_visible("In edition 1: AD 81")
+    choose_layer(tab, 121)
+    expect tab.is_visible("No find in or beneath it counts toward one.")
+  })
+}
+
+test "an address that leads nowhere says so" {
+  play(() => {
+    _ = with_sample()
+    tab = open_tab(
+      each("/sites/SAMPLE/editions/3", "/sites/SAMPLE/editions/0", "/sites/X/editions/1")
+    )
+    expect tab.is_visible("There's no such edition.")
+  })
+}
