@@ -142,13 +142,13 @@ pub fn overturned(before: DatedRecord, after: DatedRecord) -> List<Conclusion> {
 
 // The conclusions that were overturned, and that the new dates allow again.
 pub fn restored(before: DatedRecord, after: DatedRecord) -> List<Conclusion> {
-  after.record.conclusions.filter_map((number, conclusion) => {
-    if before.record.conclusions.has(number) and falls(conclusion, after, before) {
-      copy conclusion
-    } else {
-      none
-    }
+  standing = after.record.conclusions.filter((number, conclusion) => {
+    before.record.conclusions.get(number) is some(earlier)
+      and dating.against(earlier, before.dates) is not none
+      and falls(conclusion, after, before)
   })
+
+  standing.values()
 }
 
 fn falls(conclusion: Conclusion, from: DatedRecord, to: DatedRecord) -> Bool {

@@ -58,6 +58,12 @@ test "a conclusion stands again when the find against it turns out to be intrusi
   expect restored(before, after) == [laid_by(1, 60)] and overturned(before, after).is_empty()
 }
 
+test "a conclusion that was never overturned doesn't stand again, however it's revised" {
+  before = DatedRecord(record_of(column, [coin(2, 70)], [laid_by(1, 80)]))
+  expect restored(before, DatedRecord(record_of(column, [coin(2, 40)], [laid_by(1, 60)])))
+    .is_empty()
+}
+
 test "comparing the other way round gives the same layers and reasons" (a: Sketch, b: Sketch) {
   expect gaps_by_layer(a.record(), b.record()) == gaps_by_layer(b.record(), a.record())
 }

@@ -35,6 +35,10 @@ pub data Find {
   note: Note = "",
 }
 
+pub fn Find.in_full(self) -> Text {
+  "{@title} ({@year}), {if @is_intrusive { "intrusive in" } else { "in" }} layer {@layer}"
+}
+
 // Says how a find differs from an earlier version of it, as in "redated from AD 69 to AD 161".
 pub fn Find.edits_since(self, earlier: Find) -> Text {
   var edits = List<Text>()

@@ -87,6 +87,38 @@ main.excavation { gap: 1rem }
 .tally dt { font-size: .8rem; font-weight: 400; color: var(--muted-foreground) }
 .tally dd { margin: 0; font: 700 1.5rem var(--font-heading) }
 
+/* Changes and conclusions */
+.section { --gap: .9rem }
+.section > h2 { margin-top: .8rem }
+.section > p { margin: 0 }
+.section > blockquote { max-width: 48rem; margin: .5rem 0 0; padding: 0; color: inherit }
+[role=tab] .badge { margin-inline-start: .35rem }
+.compared-with { --gap: .4rem }
+.compared-with [aria-current] { background: var(--selected); color: var(--primary-text); box-shadow: inset 0 0 0 1px var(--primary-text) }
+
+.finding {
+  display: grid; gap: .4rem; padding: .9rem 1.1rem; background: var(--card);
+  border: 1px solid var(--border); border-inline-start: 4px solid var(--tone); border-radius: var(--radius);
+}
+.finding :is(p, h3) { margin: 0 }
+.finding h3 { font: 600 1.1rem/1.35 var(--font-heading); overflow-wrap: anywhere }
+.finding .eyebrow { color: var(--tone) }
+.finding { --tone: var(--success) }
+.finding.overturned { --tone: var(--destructive) }
+.finding.cause { --tone: var(--moved) }
+
+.moved-dates { display: grid; grid-template-columns: minmax(0, 17rem) max-content minmax(0, 1fr); gap: .3rem 1.25rem; margin: .2rem 0 0; padding: 0; list-style: none }
+.moved-dates li { display: grid; grid-column: 1 / -1; grid-template-columns: subgrid; align-items: baseline; margin: 0 }
+.shift { display: inline-flex; align-items: center; gap: .4rem; white-space: nowrap; font-variant-numeric: tabular-nums }
+.shift del { min-width: 3.6rem; color: var(--muted-foreground); background: none }
+.shift ins { font-weight: 700; color: var(--moved); text-decoration: none; background: none }
+.amendments > li { min-height: 0; padding-block: .45rem }
+
+@media (max-width: 40rem) {
+  .moved-dates { grid-template-columns: minmax(0, 1fr) max-content }
+  .moved-dates small { grid-column: 1 / -1 }
+}
+
 /* On a small screen the chosen layer covers the foot of the drawing, where it's seen at once. */
 @media screen and (max-width: 56rem) {
   .sequence { grid-template-columns: minmax(0, 1fr) }

@@ -15,8 +15,7 @@ export mutation add(user: User, edit db: State, edit tx: Tx, code: Text, find: F
     check_not_future(find, now)
     working.last_find += 1
     working.record.finds[working.last_find] = find
-    mark = if find.is_intrusive { ", as intrusive" } else { "" }
-    "Recorded find {working.last_find}, {find.title} ({find.year}), in layer {find.layer}{mark}"
+    "Recorded find {working.last_find}, {find.in_full()}"
   })
 }
 
@@ -51,7 +50,7 @@ export mutation remove(
     find = saved_find(working.record, number)
     seen.check_unchanged(NumberedFind { number, find })
     working.record.finds.swap_remove(number)
-    "Removed find {number}, {find.title} ({find.year}), from layer {find.layer}"
+    "Removed find {number}, {find.in_full()}"
   })
 }
 

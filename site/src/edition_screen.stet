@@ -2,20 +2,27 @@
 import ../../share/changes
 import ../../share/dating { DatedRecord }
 import ../../share/sequence { LayerNumber }
-import ../../src/editions
+import ../../src/editions { Published, Summary }
+import ./changes_section { ChangesSection }
 import ./layout { Shell }
 import ./parts { day_of }
+import ./sections { Section, Sections }
 import ./sequence_section { SequenceSection }
 
+// `since` is the edition to compare this one with, if not the one before.
 view EditionScreen(
   code: Text,
   number: Int,
+  since: Int? = none,
+  edit show: Section = :sequence,
   edit layer: LayerNumber? = none,
 ) at "/sites/{code}/editions/{number}" in Shell {
   live edition = await Server.editions.one(code, number)
-  live earlier = await Server.editions.one(code, if number > 1 { number - 1 } else { 1 })
+  live earlier = await Server.editions.one(code, compared_with(number, since))
+  live history = await Server.editions.list(code)
+  live before = DatedRecord(@earlier.record)
   live dated = DatedRecord(@edition.record)
-  live moved = changes.date_changes(DatedRecord(@earlier.record), @dated)
+  live moved = changes.date_changes(@before, @dated)
 
   <title>"{@edition.site.name}, edition {number}"</title>
   <main class="flow excavation">
@@ -26,12 +33,61 @@ view EditionScreen(
         <p>"Published {day_of(@edition.summary.published)} by {@edition.summary.publisher}"</p>
       </hgroup>
     </header>
-    <SequenceSection
-      dated={@dated}
-      changes={@moved}
-      compared_with={@earlier.summary.number}
-      summary={@edition.site.summary}
-      layer={edit @layer}
-    />
+    if @history.first() is some(latest) and latest.number > number {
+      <Superseded code={code} number={number} latest={latest}/>
+    }
+    <Sections offered={Section.all} chosen={edit @show} moved={@moved.size}>
+      match @show {
+        :sequence => <SequenceSection
+          dated={@dated}
+          changes={@moved}
+          compared_with={@earlier.summary.number}
+          summary={@edition.site.summary}
+          layer={edit @layer}
+        />
+        :changes => {
+          <Preface edition={@edition} since={@earlier.summary.number}/>
+          if number > 1 { <ChangesSection before={@before} after={@dated}/> }
+        }
+      }
+    </Sections>
   </main>
+}
+
+// The first edition is compared with itself, which shows no changes.
+fn compared_with(number: Int, since: Int?) -> Int {
+  if number <= 1 { 1 } else { (since else number).clamp(1, number - 1) }
+}
+
+view Superseded(code: Str, number: Int, latest: Summary) {
+  <p class="alert warning">
+    <span>
+      "Edition {latest.number} has replaced this one. "
+      <a href="/sites/{code}/editions/{latest.number}?show=changes&since={number}">
+        "See what has changed since"
+      </a>
+    </span>
+  </p>
+}
+
+view Preface(edition: Published, since: Int) {
+  live number = edition.summary.number
+
+  <blockquote class="lead prose">{edition.summary.note}</blockquote>
+  if @number == 1 {
+    <p class="empty">"This is the first edition, so there's nothing to compare it with."</p>
+  } else {
+    <p class="row compared-with">
+      <span class="muted">"Compared with"</span>
+      for other in reverse 1..@number {
+        <a
+          class="button small"
+          href="?show=changes&since={other}"
+          aria-current={if other == since { "true" }}
+        >
+          "Edition {other}"
+        </a>
+      }
+    </p>
+  }
 }

@@ -2,6 +2,7 @@
 import test_tabs { BrowserTab, css, open_tab }
 import server/scenarios
 import ../account { signed_in }
+import ../editions { publish_now }
 import ../main { play }
 import ../sample { with_sample }
 
@@ -90,5 +91,48 @@ test "an address that leads nowhere says so" {
       each("/sites/SAMPLE/editions/3", "/sites/SAMPLE/editions/0", "/sites/X/editions/1")
     )
     expect tab.is_visible("There's no such edition.")
+  })
+}
+
+test "a reader of an old edition is led to each date that has changed, and why" {
+  play(() => {
+    _ = with_sample()
+    tab = open_tab("/sites/SAMPLE/editions/1?show=changes")
+    expect tab.is_visible("This is the first edition, so there's nothing to compare it with.")
+    tab.click("See what has changed since")
+    expect tab.texts(css(".stats dd")) == ["3", "4", "1", "1"]
+    expect tab.texts(css(".cause h3")) == [
+      "Find 15, Radiate of Tetricus, made in AD 271 or later, was recorded in layer 109.",
+      "Find 12, Dupondius of Domitian, was marked as intrusive.",
+      "Find 8, Square bottle, was redated from AD 70 to AD 150.",
+    ]
+    expect tab.texts(css(".cause b")) == ["108", "109", "110", "116", "117", "118", "112"]
+    expect tab.texts(css(".cause del")).join(", ")
+      == "AD 120, AD 120, AD 81, AD 81, AD 81, AD 81, AD 70"
+    expect tab.texts(css(".cause ins")).join(", ")
+      == "AD 271, AD 271, AD 71, AD 71, AD 41, AD 41, AD 150"
+    expect tab.texts(css(".cause small"))[1..3]
+      == ["Now from find 10, As of Vespasian", "Now from find 11, As of Claudius"]
+    expect tab.count(css(".amendments li")) == 3
+
+    expect tab.texts(css(".overturned .why")) == [
+      "It needs 108 Dolphin mosaic by AD 138, but that layer is now no earlier than AD 271. Find 15, Radiate of Tetricus, made in AD 271 or later, was recorded in layer 109.",
+    ]
+    expect tab.texts(css(".reversal:not(.overturned) h3"))
+      == ["The shop burned down in Boudica's revolt."]
+    tab.click(css(".overturned .layer-link"))
+    expect tab.is_visible("No earlier than AD 271")
+  })
+}
+
+test "an edition can be compared with any earlier one" {
+  play(() => {
+    _ = publish_now(with_sample(), "SAMPLE")
+    tab = open_tab("/sites/SAMPLE/editions/3?show=changes")
+    expect tab.texts(css(".cause b")) == ["110", "114", "115", "116"]
+    tab.click("Edition 1")
+    expect tab.texts(css(".stats dd")) == ["7", "2", "3", "1"]
+    expect tab.texts(css(".cause del")).join(", ")
+      == "AD 120, AD 120, AD 81, AD 104, AD 104, AD 81, AD 70, AD 81, AD 81"
   })
 }

@@ -1,0 +1,45 @@
+import ./record { Sketch, coin, laid_by, record_of }
+
+// The reason that layer 1's date moved from one record to the other, and then back.
+fn both_ways(a: Record, b: Record) -> List<Text> {
+  (first, second) = (DatedRecord(a), DatedRecord(b))
+  [reason(changes.date_changes(first, second)[0]), reason(changes.date_changes(second, first)[0])]
+}
+
+test "each reason is worded for the way that the date moved" {
+  dated = record_of([(1, 2)], [coin(2, 200)])
+  expect both_ways(record_of([(1, 2)], []), dated) == [
+    "Find 1, Coin, made in AD 200 or later, was recorded in layer 2.",
+    "Find 1, Coin, was removed from the record.",
+  ]
+  expect both_ways(record_of([(1, 2)], [coin(2, -50, is_intrusive: true)]), dated) == [
+    "Find 1, Coin, is no longer marked as intrusive and was redated from 50 BC to AD 200.",
+    "Find 1, Coin, was marked as intrusive and was redated from AD 200 to 50 BC.",
+  ]
+  expect both_ways(record_of([(1, 2)], [coin(3, 200)]), dated)
+    == ["Find 1, Coin, was moved from layer 3 to 2.", "Find 1, Coin, was moved from layer 2 to 3."]
+  expect both_ways(record_of([(2, 1)], [coin(2, 200)]), dated) == [
+    "Find 1, Coin, now counts because layer 1 was recorded as lying on 2.",
+    "Find 1, Coin, stopped counting because layer 1 is no longer recorded as lying on 2.",
+  ]
+}
+
+test "amendments list what was added, removed and edited" {
+  before =
+    record_of([(1, 2), (2, 3)], [coin(2, 200), coin(3, 10)], [laid_by(1, 60), laid_by(2, 60)])
+  after = record_of([(1, 2), (4, 2)], [coin(2, 210, is_intrusive: true)], [laid_by(1, 300)])
+  expect amendments(before, DatedRecord(after)) == [
+    "Removed layer 3, Layer 3",
+    "Added layer 4, Layer 4, which has no date",
+    "Recorded that layer 4 lies on 2",
+    "Withdrew that layer 2 lies on 3",
+    "Edited find 1, Coin: redated from AD 200 to AD 210, marked as intrusive",
+    "Removed find 2, Coin (AD 10), in layer 3",
+    "Revised “Layer 1 is early” (layer 1 by AD 60) to “Layer 1 is early” (layer 1 by AD 300)",
+    "Withdrew “Layer 2 is early” (layer 2 by AD 60)",
+  ]
+}
+
+test "there's an amendment just when the records differ" (a: Sketch, b: Sketch) {
+  expect amendments(a.record(), DatedRecord(b.record())).is_empty() == (a.record() == b.record())
+}

@@ -1,0 +1,112 @@
+// What has changed between two versions: the conclusions that fell or rose again, each date that
+// moved under the reason for it, and then every amendment.
+import icons { Icon }
+import ../../share/changes { DateChange }
+import ../../share/dating { DatedRecord }
+import ../../share/record { Conclusion }
+import ../../share/wording
+import ./parts { LayerLink, date_text }
+
+pub view ChangesSection(before: DatedRecord, after: DatedRecord) {
+  live moved = changes.date_changes(before, after)
+  live overturned = changes.overturned(before, after)
+  live restored = changes.restored(before, after)
+  live amendments = wording.amendments(before.record, after)
+
+  <dl class="stats">
+    <div><dt>"Dates moved later"</dt><dd>"{@moved.count(change => change.has_risen)}"</dd></div>
+    <div>
+      <dt>"Dates moved earlier"</dt><dd>"{@moved.count(change => not change.has_risen)}"</dd>
+    </div>
+    <div><dt>"Conclusions overturned"</dt><dd>"{@overturned.size}"</dd></div>
+    <div><dt>"Standing again"</dt><dd>"{@restored.size}"</dd></div>
+  </dl>
+  if not @overturned.is_empty() or not @restored.is_empty() {
+    <h2>"Conclusions"</h2>
+    for i, conclusion in @overturned key i {
+      <Reversal conclusion={conclusion} after={after} moved={@moved} is_overturned={true}/>
+    }
+    for i, conclusion in @restored key i {
+      <Reversal conclusion={conclusion} after={after} moved={@moved} is_overturned={false}/>
+    }
+  }
+  <h2>"Dates"</h2>
+  if @moved.is_empty() { <p class="empty">"No layer's date has moved."</p> }
+  for reason, group in by_reason(@moved) { <Cause reason={reason} group={group} after={after}/> }
+  if not @amendments.is_empty() {
+    <h2>"Every amendment"</h2>
+    <ul class="list amendments">
+      for i, amendment in @amendments key i { <li class="prose">{amendment}</li> }
+    </ul>
+  }
+}
+
+fn by_reason(moved: [DateChange]) -> Map<Text, List<DateChange>> {
+  var groups = Map<Text, List<DateChange>>()
+  for change in moved {
+    groups.get_or_insert(wording.reason(change), []).push(change)
+  }
+
+  groups
+}
+
+view Reversal(
+  conclusion: Conclusion,
+  after: DatedRecord,
+  moved: List<DateChange>,
+  is_overturned: Bool,
+) {
+  <article class="finding reversal" class.overturned={is_overturned}>
+    <p class="eyebrow">
+      if is_overturned { "Overturned" } else { "Stands again" }
+    </p>
+    <h3>{conclusion.statement}</h3>
+    <p class="why">
+      "It needs "
+      <LayerLink record={after.record} number={conclusion.layer}/>
+      " by {conclusion.by_year}, "
+      if after.year_of(conclusion.layer) is none {
+        "and that layer now has no date."
+      } else if is_overturned {
+        "but that layer is now no earlier than {date_text(after.year_of(conclusion.layer))}."
+      } else {
+        "and that layer could now be as early as {date_text(after.year_of(conclusion.layer))}."
+      }
+      if moved.first_where(change => change.layer == conclusion.layer) is some(change) {
+        " {wording.reason(change)}"
+      }
+    </p>
+  </article>
+}
+
+view Cause(reason: Str, group: List<DateChange>, after: DatedRecord) {
+  first = group.first() else return
+
+  <article class="finding cause">
+    <h3>{reason}</h3>
+    if after.record.finds.get(first.evidence.find_number) is some(find)
+        and not find.note.is_blank() {
+      <p class="muted prose">{find.note}</p>
+    }
+    <MovedDates moved={group} after={after}/>
+  </article>
+}
+
+pub view MovedDates(moved: List<DateChange>, after: DatedRecord) {
+  <ul class="moved-dates">
+    for change in moved {
+      <li>
+        <LayerLink record={after.record} number={change.layer}/>
+        <span class="shift">
+          <del>{date_text(change.was)}</del>
+          <Icon name={icons.arrow_right}/>
+          <ins>{date_text(change.now)}</ins>
+        </span>
+        // A date that falls comes to rest on other evidence.
+        if not change.has_risen and after.dates.get(change.layer) is some(evidence) {
+          <small class="muted">"Now from find {evidence.find_number}, {evidence.find.title}"</small>
+        }
+      </li>
+    }
+  </ul>
+}
