@@ -105,6 +105,9 @@ main.excavation { gap: 1rem }
 .finding .eyebrow { color: var(--tone) }
 .finding { --tone: var(--success) }
 .finding.overturned { --tone: var(--destructive) }
+.finding.edition { --tone: var(--border) }
+.finding.edition.current { --tone: var(--soil) }
+.find-note { display: block }
 .finding.cause { --tone: var(--moved) }
 
 .moved-dates { display: grid; grid-template-columns: minmax(0, 17rem) max-content minmax(0, 1fr); gap: .3rem 1.25rem; margin: .2rem 0 0; padding: 0; list-style: none }

@@ -4,6 +4,10 @@ import ../../share/dating { DatedRecord }
 import ../../share/sequence { LayerNumber }
 import ../../src/editions { Published, Summary }
 import ./changes_section { ChangesSection }
+import ./conclusions_section { ConclusionsSection }
+import ./editions_section { EditionsSection }
+import ./finds_section { FindsSection }
+import ./layers_section { LayersSection }
 import ./layout { Shell }
 import ./parts { day_of }
 import ./sections { Section, Sections }
@@ -49,6 +53,10 @@ view EditionScreen(
           <Preface edition={@edition} since={@earlier.summary.number}/>
           if number > 1 { <ChangesSection before={@before} after={@dated}/> }
         }
+        :conclusions => <ConclusionsSection dated={@dated}/>
+        :layers => <LayersSection dated={@dated} name="{code}-edition-{number}"/>
+        :finds => <FindsSection dated={@dated}/>
+        :editions => <EditionsSection code={code} history={@history} current={number}/>
       }
     </Sections>
   </main>

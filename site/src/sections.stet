@@ -4,6 +4,10 @@ import widgets/tabs
 pub table Section | title: Str {
   sequence        | "Sequence"
   changes         | "Changes"
+  conclusions     | "Conclusions"
+  layers          | "Layers"
+  finds           | "Finds"
+  editions        | "Editions"
 }
 
 // `moved` is how many dates have changed.

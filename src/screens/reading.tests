@@ -136,3 +136,50 @@ test "an edition can be compared with any earlier one" {
       == "AD 120, AD 120, AD 81, AD 104, AD 104, AD 81, AD 70, AD 81, AD 81"
   })
 }
+
+test "conclusions that are overturned come first, with the evidence against them" {
+  play(() => {
+    _ = with_sample()
+    tab = open_tab("/sites/SAMPLE/editions/2")
+    tab.click("Conclusions")
+    expect tab.texts(css(".conclusion .eyebrow"))
+      == ["Overturned", "Stands", "Stands", "Stands", "Stands"]
+    expect tab.texts(css(".why"))[..2] == [
+      "It needs 108 Dolphin mosaic by AD 138, but that layer is no earlier than AD 271:",
+      "It needs 117 Burnt debris by AD 61, and that layer could be as early as AD 41.",
+    ]
+    expect tab.texts(css(".chain b")) == ["108", "109"]
+  })
+}
+
+test "the layers sort by date with BC first, and all of them download" {
+  play(() => {
+    _ = with_sample()
+    tab = open_tab("/sites/SAMPLE/editions/2?show=layers")
+    tab.click("No earlier than")
+    expect tab.texts(css("tbody b"))[..4] == ["120", "117", "118", "113"]
+    expect tab.texts(css("tbody tr:nth-child(2) td"))
+      == ["117 Burnt debris", "Deposit", "AD 41", "Find 11, As of Claudius, in layer 118"]
+
+    tab.click("Download")
+    [file] = tab.downloads() else panic("one file is downloaded")
+    expect file.name == "SAMPLE-edition-2.csv" and file.text().lines().size == 21
+    expect file.text().contains(
+      `108,Dolphin mosaic,Floor or surface,AD 271,"Find 15, Radiate of Tetricus, in layer 109"`
+    )
+  })
+}
+
+test "each find shows how many layers it dates, and each edition is listed" {
+  play(() => {
+    _ = with_sample()
+    tab = open_tab("/sites/SAMPLE/editions/2?show=finds")
+    expect tab.texts(css("tbody td:nth-child(6)")).join(" ") == "1 1 1 3 0 0 1 1 2 2 2 0 2 1 2"
+    expect tab.texts(css("tbody tr:has(.warning) td:first-child > b")) == ["12"]
+    tab.click("Editions")
+    expect tab.texts(css(".edition .muted")) == [
+      "Mar 1, 2027 · City archaeologist · 20 layers, 15 finds",
+      "Mar 1, 2027 · City archaeologist · 20 layers, 14 finds",
+    ]
+  })
+}

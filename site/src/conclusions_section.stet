@@ -1,0 +1,47 @@
+// Each conclusion, and whether the finds allow it. Those that they don't come first.
+import ../../share/dating { DatedRecord }
+import ../../share/record { Conclusion }
+import ./layer_panel { EvidenceChain }
+import ./parts { LayerLink }
+
+pub view ConclusionsSection(dated: DatedRecord) {
+  live conclusions = dated.record.conclusions
+  live numbers = @conclusions.keys()
+    .sorted_by(number => (dating.against(@conclusions[number], dated.dates) is none, number))
+
+  <p class="muted">
+    "Each conclusion needs a layer to have been laid down by some year. A later find in or beneath that layer overturns it. One that stands is only possible, and not proved."
+  </p>
+  if @numbers.is_empty() { <p class="empty">"No conclusions have been drawn."</p> }
+  for number in @numbers {
+    conclusion = @conclusions.get(number) else continue
+    <ConclusionCard conclusion={conclusion} dated={dated}/>
+  }
+}
+
+view ConclusionCard(conclusion: Conclusion, dated: DatedRecord) {
+  live objection = dating.against(conclusion, dated.dates)
+
+  <article class="finding conclusion" class.overturned={@objection is not none}>
+    <p class="eyebrow">
+      if @objection is none { "Stands" } else { "Overturned" }
+    </p>
+    <h3>{conclusion.statement}</h3>
+    <p class="why">
+      "It needs "
+      <LayerLink record={dated.record} number={conclusion.layer}/>
+      " by {conclusion.by_year}, "
+      match dated.year_of(conclusion.layer) {
+        none => "and that layer has no date."
+        some(year) => if @objection is none {
+          "and that layer could be as early as {year}."
+        } else {
+          "but that layer is no earlier than {year}:"
+        }
+      }
+    </p>
+    if @objection is some(evidence) {
+      <EvidenceChain record={dated.record} evidence={evidence}/>
+    }
+  </article>
+}

@@ -1,0 +1,76 @@
+// Every layer with its date, to search, sort or download.
+import browser
+import csv
+import fields
+import icons { Icon }
+import extra/data_table { DataTable }
+import ../../share/dating { DatedRecord }
+import ../../share/sequence { LayerNumber }
+import ./parts { LayerLink, date_text }
+
+// The date is here twice, as a number to sort by and as words to search.
+data LayerRow {
+  number: LayerNumber,
+  title: Text,
+  kind: Text,
+  year: Int?,
+  date: Text,
+  evidence: Text,
+}
+
+LayerRow is fields.Fields
+
+// `name` is for the file that's downloaded.
+pub view LayersSection(dated: DatedRecord, name: Str) {
+  live rows = rows_of(dated)
+  live columns = [
+    data_table.column("number", "Layer", also_shows: ["title"]),
+    data_table.column("kind", "Kind", filter: true),
+    data_table.column("year", "No earlier than", also_shows: ["date"]),
+    data_table.column("evidence", "Evidence", sortable: false, cell_class: "wrap"),
+  ]
+  live table = data_table.table(@rows, row => "{row.number}", @columns, default_sort: "number")
+
+  <DataTable table={@table} label="Layers" empty="No layers have been recorded.">
+    view cell(row, field) {
+      match field {
+        "number" => <LayerLink record={dated.record} number={row.number}/>
+        "year" => "{row.date}"
+        else => "{@table.cell_text(row, field)}"
+      }
+    }
+    view buttons() {
+      <button on.click={Files.download(File([sheet_of(@rows)], "{name}.csv"))}>
+        <Icon name={icons.download}/>"Download"
+      </button>
+    }
+  </DataTable>
+}
+
+fn rows_of(dated: DatedRecord) -> List<LayerRow> {
+  rows = dated.record.layers.map((number, layer) => LayerRow {
+    number,
+    title: layer.title,
+    kind: layer.kind.title,
+    year: dated.year_of(number)?.number,
+    date: date_text(dated.year_of(number)),
+    evidence: if dated.dates.get(number) is some(it) {
+      "Find {it.find_number}, {it.find.title}, in layer {it.find.layer}"
+    } else {
+      ""
+    },
+  })
+
+  rows.sorted_by(row => row.number)
+}
+
+// Excel needs the byte-order mark to read letters that aren't ASCII.
+fn sheet_of(rows: [LayerRow]) -> Text {
+  var sheet = csv.Writer.for_people(',', [:general, :words, :words, :words, :words])
+  sheet.write_row(["Layer", "Title", "Kind", "No earlier than", "Evidence"])
+  for row in rows {
+    sheet.write_row(["{row.number}", row.title, row.kind, row.date, row.evidence])
+  }
+
+  "\u{feff}{sheet.take_text()}"
+}
