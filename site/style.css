@@ -117,6 +117,13 @@ main.excavation { gap: 1rem }
 .shift ins { font-weight: 700; color: var(--moved); text-decoration: none; background: none }
 .amendments > li { min-height: 0; padding-block: .45rem }
 
+.impact { display: grid; gap: .45rem; padding: .75rem .9rem; border-radius: var(--radius); background: var(--secondary) }
+.impact.overturns { background: var(--warning-soft) }
+.impact p { margin: 0 }
+.impact-headline { font-weight: 600 }
+.impact .moved-dates { grid-template-columns: minmax(0, 1fr) max-content; column-gap: .5rem; font-size: .85rem }
+.impact .moved-dates small { display: none }
+
 @media (max-width: 40rem) {
   .moved-dates { grid-template-columns: minmax(0, 1fr) max-content }
   .moved-dates small { grid-column: 1 / -1 }

@@ -4,6 +4,7 @@ import ../../share/changes { DateChange }
 import ../../share/dating { DatedRecord, Evidence }
 import ../../share/record { Record }
 import ../../share/sequence { LayerNumber }
+import ./impact { WhatIf }
 import ./parts { BearingBadge, LayerLink, Verdict, bearing_of, date_text }
 
 // `changes` are since edition `compared_with`.
@@ -47,6 +48,7 @@ pub view LayerPanel(
   <LayerConclusions dated={dated} number={number}/>
   <LayerFinds dated={dated} number={number}/>
   <Neighbors record={dated.record} number={number}/>
+  <WhatIf dated={dated} layer={number}/>
 }
 
 pub view EvidenceChain(record: Record, evidence: Evidence) {

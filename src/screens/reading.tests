@@ -183,3 +183,23 @@ test "each find shows how many layers it dates, and each edition is listed" {
     ]
   })
 }
+
+test "a visitor tries a find in a layer, and sees what it would overturn" {
+  play(() => {
+    _ = with_sample()
+    tab = open_tab("/sites/SAMPLE/editions/2?layer=118")
+    tab.type("Suppose it held a find made in", "AD 100")
+    expect tab.is_visible("This would move 4 dates and overturn 2 conclusions.")
+    expect tab.texts(css(".impact-conclusion")) == [
+      "Overturns The shop burned down in Boudica's revolt.",
+      "Overturns The town house was built under the Flavian emperors.",
+    ]
+    expect tab.is_visible("No earlier than AD 41")
+
+    tab.type("Suppose it held a find made in", "100 BC")
+    expect tab.is_visible("This would move no dates.")
+    tab.type("Suppose it held a find made in", "soon")
+    expect tab.is_visible("Enter a year, such as AD 120 or 55 BC.")
+      and tab.count(css(".impact")) == 0
+  })
+}
