@@ -1,7 +1,8 @@
-// Puts the differences between two versions of a record into words.
+// Words for how two versions of a record differ, and for why a change to one is refused.
 import ./changes { DateChange, Gap }
 import ./dating { DatedRecord }
 import ./record { Record }
+import ./sequence { Chain }
 
 // Says why a date has moved. Layers that moved for the same reason get the same sentence.
 pub fn reason(change: DateChange) -> Text {
@@ -98,4 +99,10 @@ fn differences<K: Key + Copy + Ordered, V: Equal + Copy>(
   numbers
     .filter(number => before.get(number) != after.get(number))
     .map(number => describe(number, before.get(number), after.get(number)))
+}
+
+pub fn loop_refusal(chain: Chain) -> Text {
+  if chain.size <= 2 { return "A layer can't lie on itself." }
+  steps = chain.map(number => "{number}").join(" above ")
+  "That would put layer {chain[0]} above itself: {steps}."
 }

@@ -61,7 +61,9 @@ main.excavation { gap: 1rem }
 .panel :is(p, h3) { margin: 0 }
 .panel section { display: grid; gap: .4rem }
 .panel h3 { font: 600 .75rem var(--font-sans); letter-spacing: .05em; text-transform: uppercase; color: var(--muted-foreground) }
-.panel .list:empty { display: none }
+.panel section > button { justify-self: start }
+.heading { display: flex; align-items: center; justify-content: space-between }
+.panel ul:empty { display: none }
 .panel .list > li { flex-wrap: nowrap; align-items: start; padding-block: .45rem; min-height: 0 }
 
 .earliest { display: grid; padding: .7rem .9rem; border-radius: var(--radius); background: var(--selected) }
@@ -79,9 +81,9 @@ main.excavation { gap: 1rem }
 .chain .chain-find::before { content: none }
 .chain .chain-find::after { border: 1px solid var(--coin-edge); border-radius: 50%; background: var(--coin) }
 
-.neighbors { display: flex; flex-wrap: wrap; gap: .35rem; margin: 0 0 .4rem; padding: 0; list-style: none }
-.neighbors li { margin: 0 }
-.neighbors li:not(.none) { display: flex; align-items: center; gap: .15rem; padding: .15rem .55rem; border-radius: var(--radius); background: var(--secondary) }
+.neighbors { display: flex; flex-wrap: wrap; gap: .35rem; margin: 0; padding: 0; list-style: none }
+.neighbors li:has(button) { padding: 0 0 0 .55rem }
+.neighbors li { margin: 0; display: flex; align-items: center; gap: .15rem; padding: .15rem .55rem; border-radius: var(--radius); background: var(--secondary) }
 
 .tally { display: flex; gap: 2rem; margin: 0 }
 .tally dt { font-size: .8rem; font-weight: 400; color: var(--muted-foreground) }
@@ -128,6 +130,13 @@ main.excavation { gap: 1rem }
   .moved-dates { grid-template-columns: minmax(0, 1fr) max-content }
   .moved-dates small { grid-column: 1 / -1 }
 }
+
+/* The team's forms */
+.form-dialog { width: 34rem }
+.pair { display: grid; grid-template-columns: repeat(auto-fit, minmax(11rem, 1fr)); gap: .75rem; align-items: start }
+.layers-field { display: grid; gap: .35rem }
+.chosen-layer { min-height: 1lh }
+.removal { margin-inline-end: auto; color: var(--destructive) }
 
 /* On a small screen the chosen layer covers the foot of the drawing, where it's seen at once. */
 @media screen and (max-width: 56rem) {

@@ -4,7 +4,7 @@ import server/backend { Tx, User }
 import server/private_rows { Private }
 import ../share/excavation { Site }
 import ../share/record { Record }
-import ../share/sequence { Chain }
+import ../share/wording
 import ./access
 import ./state { JournalEntry, State, WorkingRecord }
 
@@ -51,17 +51,11 @@ fn save(edit db: State, edit tx: Tx, user: User, code: Str, working: WorkingReco
   }
 
   if working.record.sequence.new_loop(saved.record.sequence) is some(chain) {
-    fail calls.invalid(describe_loop(chain))
+    fail calls.invalid(wording.loop_refusal(chain))
   }
 
   if working == saved { return }
   db.records.put(code, Private(code, working))
   entry = JournalEntry { author_id: tx.user_id, at: tx.now, text }
   db.journal.insert((code, tx.new_id()), Private(code, entry))
-}
-
-fn describe_loop(chain: Chain) -> Text {
-  if chain.size <= 2 { return "A layer can't lie on itself." }
-  steps = chain.map(number => "{number}").join(" above ")
-  "That would put layer {chain[0]} above itself: {steps}."
 }

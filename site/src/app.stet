@@ -6,6 +6,7 @@ import ./account_screen
 import ./edition_screen
 import ./home_screen
 import ./people_screen
+import ./record_screen
 import ./reset_screens
 import ./sign_in { SignInForm }
 

@@ -5,7 +5,7 @@ import ../../share/changes { DateChange }
 import ../../share/dating { DatedRecord }
 import ../../share/record { Conclusion }
 import ../../share/wording
-import ./parts { LayerLink, date_text }
+import ./parts { LayerLink, date_text, layer_name }
 
 pub view ChangesSection(before: DatedRecord, after: DatedRecord) {
   live moved = changes.date_changes(before, after)
@@ -92,11 +92,15 @@ view Cause(reason: Str, group: List<DateChange>, after: DatedRecord) {
   </article>
 }
 
-pub view MovedDates(moved: List<DateChange>, after: DatedRecord) {
+pub view MovedDates(moved: List<DateChange>, after: DatedRecord, has_links: Bool = true) {
   <ul class="moved-dates">
     for change in moved {
       <li>
-        <LayerLink record={after.record} number={change.layer}/>
+        if has_links {
+          <LayerLink record={after.record} number={change.layer}/>
+        } else {
+          <span>{layer_name(after.record, change.layer)}</span>
+        }
         <span class="shift">
           <del>{date_text(change.was)}</del>
           <Icon name={icons.arrow_right}/>

@@ -1,7 +1,9 @@
 // A published edition, which anyone can read.
+import icons { Icon }
 import ../../share/changes
 import ../../share/dating { DatedRecord }
 import ../../share/sequence { LayerNumber }
+import ../../src/account
 import ../../src/editions { Published, Summary }
 import ./changes_section { ChangesSection }
 import ./conclusions_section { ConclusionsSection }
@@ -24,6 +26,7 @@ view EditionScreen(
   live edition = await Server.editions.one(code, number)
   live earlier = await Server.editions.one(code, compared_with(number, since))
   live history = await Server.editions.list(code)
+  live me = await Server.account.me()
   live before = DatedRecord(@earlier.record)
   live dated = DatedRecord(@edition.record)
   live moved = changes.date_changes(@before, @dated)
@@ -36,6 +39,11 @@ view EditionScreen(
         <h1>{@edition.site.name}</h1>
         <p>"Published {day_of(@edition.summary.published)} by {@edition.summary.publisher}"</p>
       </hgroup>
+      if @me?.may_record == true {
+        <a class="button" href="/sites/{code}/record">
+          <Icon name={icons.shovel}/>"Working record"
+        </a>
+      }
     </header>
     if @history.first() is some(latest) and latest.number > number {
       <Superseded code={code} number={number} latest={latest}/>

@@ -34,13 +34,15 @@ view Home() at "/" in Shell {
       </div>
     }
     <div class="site-cards">
-      for entry in @listed { <SiteCard entry={entry}/> }
+      for entry in @listed {
+        <SiteCard entry={entry} may_record={@me?.may_record == true}/>
+      }
     </div>
     if @is_opening { <NewSiteDialog on.close={@is_opening = false}/> }
   </main>
 }
 
-view SiteCard(entry: ListedSite) {
+view SiteCard(entry: ListedSite, may_record: Bool) {
   <article class="card stack site-card">
     <hgroup>
       <p class="eyebrow">{entry.code}</p>
@@ -59,6 +61,11 @@ view SiteCard(entry: ListedSite) {
       if entry.latest is some(latest) {
         <a class="button" href="/sites/{entry.code}/editions/{latest.number}">
           "Read edition {latest.number}"
+        </a>
+      }
+      if may_record {
+        <a class="button" href="/sites/{entry.code}/record">
+          <Icon name={icons.shovel}/>"Working record"
         </a>
       }
     </div>

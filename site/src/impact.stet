@@ -24,7 +24,7 @@ view Effects(before: DatedRecord, after: DatedRecord) {
     <Statements conclusions={@restored} label="Restores" tone="success"/>
     // A link would leave the form behind.
     if not @moved.is_empty() {
-      <div inert><MovedDates moved={@moved} after={after}/></div>
+      <MovedDates moved={@moved} after={after} has_links={false}/>
     }
   </div>
 }

@@ -4,6 +4,7 @@ import ../../share/changes { DateChange }
 import ../../share/dating { DatedRecord, Evidence }
 import ../../share/record { Record }
 import ../../share/sequence { LayerNumber }
+import ./forms { Form, IconButton }
 import ./impact { WhatIf }
 import ./parts { BearingBadge, LayerLink, Verdict, bearing_of, date_text }
 
@@ -13,6 +14,8 @@ pub view LayerPanel(
   number: LayerNumber,
   changes: List<DateChange>,
   compared_with: Int,
+  may_edit: Bool,
+  on.open: Form,
   on.close,
 ) {
   layer = dated.record.layers.get(number) else return
@@ -22,9 +25,14 @@ pub view LayerPanel(
       <p class="eyebrow">"Layer {number} · {layer.kind.title}"</p>
       <h2>{layer.title}</h2>
     </hgroup>
-    <button class="ghost icon" aria-label="Close layer {number}" on.click={on.close()}>
-      <Icon name={icons.x}/>
-    </button>
+    if may_edit {
+      <IconButton
+        icon={icons.pencil}
+        label="Edit layer {number}"
+        on.click={on.open(:layer(number))}
+      />
+    }
+    <IconButton icon={icons.x} label="Close layer {number}" on.click={on.close()}/>
   </header>
   if not layer.description.is_blank() { <p class="prose">{layer.description}</p> }
 
@@ -47,7 +55,7 @@ pub view LayerPanel(
   }
   <LayerConclusions dated={dated} number={number}/>
   <LayerFinds dated={dated} number={number}/>
-  <Neighbors record={dated.record} number={number}/>
+  <Neighbors record={dated.record} number={number} may_edit={may_edit} on.open={on.open(value)}/>
   <WhatIf dated={dated} layer={number}/>
 }
 
@@ -107,18 +115,71 @@ view LayerFinds(dated: DatedRecord, number: LayerNumber) {
   </section>
 }
 
-view Neighbors(record: Record, number: LayerNumber) {
-  <section>
-    <h3>"Lies under"</h3>
-    <NeighborList record={record} layers={record.sequence.directly_above(number)} class="above"/>
-    <h3>"Lies on"</h3>
-    <NeighborList record={record} layers={record.sequence.directly_below(number)} class="below"/>
+view Neighbors(record: Record, number: LayerNumber, may_edit: Bool, on.open: Form) {
+  <section class="above">
+    <Heading
+      title="Lies under"
+      adding="Add a layer that {number} lies under"
+      may_edit={may_edit}
+      on.add={on.open(:new_relation(none, number))}
+    />
+    <NeighborList
+      record={record}
+      layers={record.sequence.directly_above(number)}
+      may_edit={may_edit}
+      on.withdraw={on.open(:relation(value, number))}
+    />
+  </section>
+  <section class="below">
+    <Heading
+      title="Lies on"
+      adding="Add a layer that {number} lies on"
+      may_edit={may_edit}
+      on.add={on.open(:new_relation(number, none))}
+    />
+    <NeighborList
+      record={record}
+      layers={record.sequence.directly_below(number)}
+      may_edit={may_edit}
+      on.withdraw={on.open(:relation(number, value))}
+    />
+    if may_edit {
+      <button class="small" on.click={on.open(:new_layer(number))}>
+        <Icon name={icons.shovel}/>"New layer beneath"
+      </button>
+    }
   </section>
 }
 
-view NeighborList(record: Record, layers: List<LayerNumber>, ...ul) {
-  <ul class="neighbors" ...>
-    for layer in layers.sorted() { <li><LayerLink record={record} number={layer}/></li> }
-    if layers.is_empty() { <li class="muted none">"Nothing recorded."</li> }
+view NeighborList(
+  record: Record,
+  layers: List<LayerNumber>,
+  may_edit: Bool,
+  on.withdraw: LayerNumber,
+) {
+  if layers.is_empty() { <p class="muted">"Nothing recorded."</p> }
+  <ul class="neighbors">
+    for layer in layers.sorted() {
+      <li>
+        <LayerLink record={record} number={layer}/>
+        if may_edit {
+          <IconButton
+            icon={icons.x}
+            label="Withdraw the relation with {layer}"
+            on.click={on.withdraw(layer)}
+          />
+        }
+      </li>
+    }
   </ul>
+}
+
+// `adding` names the button that the team gets beside the heading.
+view Heading(title: Str, adding: Str, may_edit: Bool, on.add) {
+  <div class="heading">
+    <h3>{title}</h3>
+    if may_edit {
+      <IconButton icon={icons.plus} label={adding} on.click={on.add()}/>
+    }
+  </div>
 }

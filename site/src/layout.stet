@@ -75,8 +75,9 @@ view SignInButton() {
 pub view Field(label: Str, ...input) {<div><label>{label} <input .../></label></div>}
 
 // The foot of a form in a dialog. Cancel is inside the form, so it can't be pressed during a save.
-pub view FormButtons(submit: Str, on.cancel) {
+pub view FormButtons(submit: Str, on.cancel, children: view()) {
   <footer>
+    children()
     <button type="button" on.click={on.cancel()}>"Cancel"</button>
     <button class="primary">{submit}</button>
   </footer>

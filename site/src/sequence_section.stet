@@ -2,6 +2,7 @@
 import ../../share/changes { DateChange }
 import ../../share/dating { DatedRecord }
 import ../../share/sequence { LayerNumber }
+import ./forms { Form }
 import ./layer_panel { LayerPanel }
 import ./matrix { Matrix, MatrixKey }
 import ./parts { LayerLink }
@@ -13,6 +14,8 @@ pub view SequenceSection(
   compared_with: Int,
   summary: Str,
   edit layer: LayerNumber?,
+  may_edit: Bool = false,
+  on.open: Form,
 ) {
   live selected = if @layer is some(number) and dated.record.layers.has(number) {
     some(number)
@@ -20,6 +23,10 @@ pub view SequenceSection(
     none
   }
 
+  if dated.record.layers.is_empty() {
+    <p class="empty">"No layers yet. Begin with the one at the top, and work down as you dig."</p>
+    return
+  }
   <div class="sequence">
     <div class="drawing">
       <MatrixKey/>
@@ -32,6 +39,8 @@ pub view SequenceSection(
           number={number}
           changes={changes}
           compared_with={compared_with}
+          may_edit={may_edit}
+          on.open={on.open(value)}
           on.close={@layer = none}
         />
       </aside>

@@ -1,0 +1,101 @@
+// What the team's forms share. The working record's screen shows one of them at a time.
+import editing { Draft }
+import icons { Icon }
+import text_search
+import widgets/combobox { Combobox, MultiSelect, Option }
+import widgets/dialog
+import ../../share/record { Record }
+import ../../share/sequence { LayerNumber }
+import ./parts { layer_name }
+
+pub type Form =
+  | new_layer(under: LayerNumber?)
+  | layer(LayerNumber)
+  | new_relation(upper: LayerNumber?, lower: LayerNumber?)
+  | relation(upper: LayerNumber, lower: LayerNumber)
+
+// A click outside doesn't close it, since that would lose what's been typed.
+pub view FormDialog(title: Str, on.close, children: view()) {
+  <dialog.AlertDialog class="form-dialog" aria-label={title} on.close={on.close()}>
+    <h2>{title}</h2>
+    children()
+  </dialog.AlertDialog>
+}
+
+// Takes a form's place if someone else removes what it was editing.
+pub view Gone(what: Str, on.close) {
+  <p>"{what} has been removed."</p>
+  <button on.click={on.close()}>"Close"</button>
+}
+
+pub view IconButton(icon: icons.Drawing, label: Str, on.click) {
+  <button
+    type="button"
+    class="ghost icon small"
+    aria-label={label}
+    title={label}
+    on.click={on.click()}
+  >
+    <Icon name={icon}/>
+  </button>
+}
+
+// Takes a layer's number, and offers the layers whose number or title has what's typed.
+pub view LayerField(
+  label: Str,
+  record: Record,
+  edit value: Draft<LayerNumber>,
+  has_focus: Bool = false,
+) {
+  live chosen = if @value.value() is some(number) { record.layers.get(number)?.title } else { none }
+
+  <div>
+    <label>
+      {label}
+      <Combobox
+        aria-label={label}
+        text={@value.text()}
+        options={matching(record, @value.text())}
+        placeholder="Number or title"
+        autofocus={has_focus}
+        form-part={edit @value}
+        on.input={editing.enter(edit @value, value)}
+        on.pick={@value.set(value)}
+      >
+        view row(number) { "{layer_name(record, number)}" }
+      </Combobox>
+      <small class="chosen-layer">{@chosen else ""}</small>
+    </label>
+  </div>
+}
+
+// The same for several layers, which the form reads as `name`.
+pub view LayersField(label: Str, name: HtmlName, record: Record, first: LayerNumber? = none) {
+  var typed = ""
+  var chosen: List<Option> = if first is some(number) { [option_for(record, number)] } else { [] }
+
+  <div class="layers-field">
+    <label for="layers-{name}">{label}</label>
+    <MultiSelect
+      id="layers-{name}"
+      name={name}
+      chosen={@chosen}
+      options={matching(record, @typed).map(number => option_for(record, number))}
+      on.search={@typed = value}
+      on.change={@chosen = value}
+    />
+  </div>
+}
+
+fn option_for(record: Record, number: LayerNumber) -> Option {
+  Option { value: "{number}", label: layer_name(record, number) }
+}
+
+// Every option is drawn, so a large record offers only the first few until more is typed.
+fn matching(record: Record, typed: Str) -> List<LayerNumber> {
+  var found = record.layers.keys()
+    .filter(number => text_search.contains(layer_name(record, number), typed.trim()))
+  found.sort()
+  found.truncate(50)
+  found
+}

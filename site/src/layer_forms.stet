@@ -1,0 +1,84 @@
+// Recording a layer, editing it and removing it.
+import calls
+import editing { Draft }
+import widgets/dialog
+import ../../share/record { Layer, LayerKind, Record }
+import ../../share/sequence { LayerNumber }
+import ../../src/layers { NumberedLayer }
+import ./forms { LayersField }
+import ./layout { Field, FormButtons }
+
+// `under` is the layer that it was found beneath, if that's known.
+pub view NewLayerForm(
+  code: Text,
+  record: Record,
+  under: LayerNumber?,
+  on.add: LayerNumber,
+  on.close,
+) {
+  // This doesn't follow the record, or a colleague's save would change it unnoticed.
+  var suggested = (record.layers.keys().max() else 0) + 1
+
+  action add(
+    number: LayerNumber,
+    layer: Layer,
+    above: List<LayerNumber>,
+    below: List<LayerNumber>,
+  ) {
+    skip if running
+
+    await Server.layers.add(code, number, layer, above, below)
+    await on.add(number)
+  }
+
+  <form on.submit={add(form)}>
+    <Field
+      label="Title"
+      name="title"
+      placeholder="Clay floor"
+      autocomplete="off"
+      required
+      autofocus
+    />
+    <div class="pair">
+      <Field label="Layer number" name="number" value="{@suggested}" inputmode="numeric" required/>
+      <label>"Kind" <select name="kind" value="deposit"><KindOptions/></select></label>
+    </div>
+    <LayersField label="Lies under" name="above" record={record} first={under}/>
+    <LayersField label="Lies on" name="below" record={record}/>
+    <label>"Description" <textarea name="description"></textarea></label>
+    <FormButtons submit="Save layer" on.cancel={on.close()}/>
+  </form>
+}
+
+pub view LayerEditor(code: Text, number: LayerNumber, layer: Layer, on.close) {
+  var draft = Draft.of(layer)
+  live decision = calls.deciding_on(NumberedLayer { number, layer })
+
+  fn remove() {
+    if await dialog.confirm("Remove layer {number}?", accept: "Remove", is_destructive: true) {
+      await Server.layers.remove(code, @decision.seen)
+      await on.close()
+    }
+  }
+
+  <form
+    edits={edit @draft}
+    key={number}
+    on.submit={
+      await Server.layers.update(code, number, form)
+      on.close()
+    }
+  >
+    <Field label="Title" value={edit @draft.title} required autofocus/>
+    <label>"Kind" <select value={edit @draft.kind}><KindOptions/></select></label>
+    <label>"Description" <textarea value={edit @draft.description}></textarea></label>
+    <FormButtons submit="Save layer" on.cancel={on.close()}>
+      <button type="button" class="ghost removal" on.click={await remove()}>"Remove layer"</button>
+    </FormButtons>
+  </form>
+}
+
+view KindOptions() {
+  for kind in LayerKind.all { <option value={kind.name}>{kind.title}</option> }
+}

@@ -1,0 +1,54 @@
+// Draws whichever of the team's forms is open.
+import ../../share/dating { DatedRecord }
+import ../../share/sequence { LayerNumber }
+import ./forms { Form, FormDialog, Gone }
+import ./layer_forms { LayerEditor, NewLayerForm }
+import ./relation_forms { NewRelationForm, WithdrawRelationForm }
+
+pub view RecordDialog(
+  code: Text,
+  dated: DatedRecord,
+  open: Form,
+  on.add_layer: LayerNumber,
+  on.close,
+) {
+  <FormDialog title={title_of(open)} on.close={on.close()}>
+    match open {
+      :new_layer(under) => <NewLayerForm
+        code={code}
+        record={dated.record}
+        under={under}
+        on.add={on.add_layer(value)}
+        on.close={on.close()}
+      />
+      :layer(number) => if dated.record.layers.get(number) is some(layer) {
+        <LayerEditor code={code} number={number} layer={layer} on.close={on.close()}/>
+      } else {
+        <Gone what="This layer" on.close={on.close()}/>
+      }
+      :new_relation(upper, lower) => <NewRelationForm
+        code={code}
+        dated={dated}
+        upper={upper}
+        lower={lower}
+        on.close={on.close()}
+      />
+      :relation(upper, lower) => <WithdrawRelationForm
+        code={code}
+        dated={dated}
+        upper={upper}
+        lower={lower}
+        on.close={on.close()}
+      />
+    }
+  </FormDialog>
+}
+
+fn title_of(open: Form) -> Text {
+  match open {
+    :new_layer(_) => "New layer"
+    :layer(number) => "Layer {number}"
+    :new_relation(_, _) => "One layer lies on another"
+    :relation(_, _) => "Withdraw this relation?"
+  }
+}

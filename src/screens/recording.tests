@@ -1,0 +1,133 @@
+// Excavators record layers and their relations at Mill Lane, where 1 lies on 2, which lies on 3.
+import test_tabs { BrowserTab, css, open_tab }
+import server/scenarios { becomes_true, wait }
+import ../../share/record { Layer, coin }
+import ../../share/sequence { sequence_of }
+import ../account { joined }
+import ../finds
+import ../layers
+import ../main { play }
+import ../people { invited }
+import ../records { mill_lane, saved_record }
+import ./reading { drawn_dates }
+
+with scenarios, test_tabs
+
+// The next steps of a test would otherwise find the list of suggestions in their way.
+pub fn enter_layer(tab: BrowserTab, label: Str, number: Int) {
+  tab.type(label, "{number}")
+  tab.press("tab")
+}
+
+test "an excavator records a layer between two others, and its date carries through" {
+  play(() => {
+    ann = mill_lane()
+    ann.send(Server.finds.add("MIL27", coin(3, 100)))
+    tab = ann.open_tab("/")
+    tab.click("Working record")
+    tab.visit("/sites/MIL27/record?layer=2")
+    tab.click("New layer beneath")
+    tab.type("Title", "Ash")
+    tab.type("Lies on", "cla")
+    tab.click(css("[role=option]", text: "3 Clay"))
+    tab.click("Save layer")
+
+    expect tab.address() == "/sites/MIL27/record?layer=4"
+    expect tab.texts(css(".chain b")) == ["4", "3"] and tab.texts(css(".above b")) == ["2"]
+    expect saved_record(ann).sequence == sequence_of([(1, 2), (2, 3), (2, 4), (4, 3)])
+
+    // Layer 2 still lies on 3, but that has no line now, so its chain is lit by way of 4.
+    tab.click(css(".above a"))
+    expect tab.count(css(".relation")) == 3 and tab.count(css(".relation.in-chain")) == 2
+  })
+}
+
+test "a number that a colleague has just used is refused, and what was typed stays" {
+  play(() => {
+    ann = mill_lane()
+    tab = invited("bo", :excavator).0.open_tab("/sites/MIL27/record")
+    tab.click("Add layer")
+    tab.type("Title", "Ash")
+    ann.send(Server.layers.add("MIL27", 4, Layer { title: "Pit" }))
+    wait(10s)
+    tab.click("Save layer")
+    expect tab.is_visible("Layer 4 is already recorded, as “Pit”.") and tab.value("Title") == "Ash"
+  })
+}
+
+test "the form warns of a loop as it's typed" {
+  play(() => {
+    tab = mill_lane().open_tab("/sites/MIL27/record?layer=3")
+    tab.click("Add a layer that 3 lies on")
+    enter_layer(tab, "Lower layer", 1)
+    expect tab.texts(css(".loop"))
+      == ["That would put layer 3 above itself: 3 above 1 above 2 above 3."]
+  })
+}
+
+test "of two excavators who each see no loop, the second to save is told of it" {
+  play(() => {
+    ann = mill_lane()
+    ann.send(Server.layers.add("MIL27", 4, Layer { title: "Pit" }))
+    first = ann.open_tab("/sites/MIL27/record?layer=4")
+    second = invited("bo", :excavator).0.open_tab("/sites/MIL27/record?layer=4")
+    first.click("Add a layer that 4 lies on")
+    enter_layer(first, "Lower layer", 1)
+    second.click("Add a layer that 4 lies under")
+    enter_layer(second, "Upper layer", 3)
+    expect first.is_visible("This would move no dates.")
+      and second.is_visible("This would move no dates.")
+
+    second.set_network(:late_request(2s))
+    second.click("Save relation")
+    first.click("Save relation")
+    expect becomes_true(
+      10s,
+      () => second.texts(css(".form-error"))
+        == ["That would put layer 3 above itself: 3 above 4 above 1 above 2 above 3."],
+    )
+    expect saved_record(ann).sequence == sequence_of([(4, 1), (1, 2), (2, 3)])
+  })
+}
+
+test "withdrawing a relation first shows the dates that rest on it" {
+  play(() => {
+    ann = mill_lane()
+    ann.send(Server.finds.add("MIL27", coin(3, 100)))
+    tab = ann.open_tab("/sites/MIL27/record?layer=2")
+    tab.click("Withdraw the relation with 3")
+    expect tab.is_visible("This would move 2 dates and overturn no conclusions.")
+    tab.click("Withdraw")
+    expect drawn_dates(tab) == "No date, No date, AD 100"
+  })
+}
+
+test "a layer is edited, and is only removed once it's free" {
+  play(() => {
+    ann = mill_lane()
+    tab = ann.open_tab("/sites/MIL27/record?layer=3")
+    tab.click("Edit layer 3")
+    tab.type("Title", "Blue clay")
+    tab.click("Save layer")
+    expect tab.texts(css(".panel h2")) == ["Blue clay"]
+
+    tab.click("Edit layer 3")
+    tab.click("Remove layer")
+    tab.click("Remove")
+    expect tab.has_text(css("body"), "Layer 3 still has relations, finds or conclusions.")
+    ann.send(Server.layers.unrelate("MIL27", 2, 3))
+    tab.click("Remove layer")
+    tab.click("Remove")
+    expect tab.texts(css(".layer-number")) == ["1", "2"] and tab.count(css("dialog")) == 0
+  })
+}
+
+test "a reader who follows a link to the working record is told why they can't see it" {
+  play(() => {
+    _ = mill_lane()
+    expect joined("bo")
+      .open_tab("/sites/MIL27/record")
+      .is_visible("Only the excavation team can see or change unpublished work.")
+    expect open_tab("/sites/MIL27/record", browser: "visitor").is_visible("Welcome back")
+  })
+}
