@@ -11,7 +11,7 @@ pub Year is Shown {
 }
 
 pub Year is FromText {
-  misfit = "Enter a year, such as AD 120 or 55 BC."
+  misfit = "isn't a year such as AD 120 or 55 BC"
 
   // The era may come before or after the digits, and a year that has none is AD.
   fn read(text: Str) -> Year? {

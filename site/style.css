@@ -58,7 +58,7 @@ main.excavation { gap: 1rem }
 .panel > header { display: flex; align-items: start; gap: .25rem }
 .panel > header hgroup { flex: 1; min-width: 0 }
 .panel h2 { font-size: 1.4rem; overflow-wrap: anywhere }
-.panel :is(p, h3) { margin: 0 }
+.panel :is(p, h3, ul, button, .heading) { margin: 0 }
 .panel section { display: grid; gap: .4rem }
 .panel h3 { font: 600 .75rem var(--font-sans); letter-spacing: .05em; text-transform: uppercase; color: var(--muted-foreground) }
 .panel section > button { justify-self: start }
@@ -123,7 +123,7 @@ main.excavation { gap: 1rem }
 .impact.overturns { background: var(--warning-soft) }
 .impact p { margin: 0 }
 .impact-headline { font-weight: 600 }
-.impact .moved-dates { grid-template-columns: minmax(0, 1fr) max-content; column-gap: .5rem; font-size: .85rem }
+.impact .moved-dates { max-height: 12rem; overflow-y: auto; grid-template-columns: minmax(0, 1fr) max-content; column-gap: .5rem; font-size: .85rem }
 .impact .moved-dates small { display: none }
 
 @media (max-width: 40rem) {
@@ -132,10 +132,11 @@ main.excavation { gap: 1rem }
 }
 
 /* The team's forms */
-.form-dialog { width: 34rem }
+/* It hangs from the top, so that its fields stay put as the preview under them grows. */
+.form-dialog { width: 34rem; margin-top: min(6dvh, 4rem); max-height: 90dvh }
 .pair { display: grid; grid-template-columns: repeat(auto-fit, minmax(11rem, 1fr)); gap: .75rem; align-items: start }
 .layers-field { display: grid; gap: .35rem }
-.chosen-layer { min-height: 1lh }
+.chosen-layer { min-height: 1lh; color: var(--muted-foreground) }
 .removal { margin-inline-end: auto; color: var(--destructive) }
 
 /* On a small screen the chosen layer covers the foot of the drawing, where it's seen at once. */

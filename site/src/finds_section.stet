@@ -1,18 +1,22 @@
 // Every find, with how much rests on it.
 import fields
+import icons
 import extra/data_table { DataTable }
 import ../../share/dating { DatedRecord }
 import ../../share/sequence { LayerNumber }
-import ./parts { Bearing, BearingBadge, LayerLink, bearing_of }
+import ./forms { Form, IconButton }
+import ./parts { Bearing, BearingBadge, LayerLink, bearing_of, layer_name }
 
-// The date is here twice, as a number to sort by and as words to search. `cited_by` counts the
-// layers whose evidence is this find.
+// `name` and `place` are what their cells show, to sort and search by. The date is sorted as a
+// number and searched as words. `cited_by` counts the layers whose evidence is this find.
 data FindRow {
   number: Int,
   title: Text,
+  name: Text,
   note: Text,
   kind: Text,
   layer: LayerNumber,
+  place: Text,
   year: Int,
   date: Text,
   bearing: Bearing,
@@ -21,36 +25,48 @@ data FindRow {
 
 FindRow is fields.Fields
 
-pub view FindsSection(dated: DatedRecord) {
+pub view FindsSection(dated: DatedRecord, may_edit: Bool = false, on.open: Form) {
   live rows = rows_of(dated)
-  live bearings = Bearing.all.map(it => data_table.FilterOption { value: it.name, label: it.title })
-  live columns = [
-    data_table.column("number", "Find", cell_class: "wrap", also_shows: ["title", "note"]),
-    data_table.column("kind", "Kind", filter: true),
-    data_table.column("layer", "Layer"),
-    data_table.column("year", "Made from", also_shows: ["date"]),
-    data_table.column("bearing", "Bearing", options: @bearings),
-    data_table.column("cited_by", "Layers dated", searchable: false),
-  ]
-  live table = data_table.table(@rows, row => "{row.number}", @columns, default_sort: "number")
+  live columns = columns_for(may_edit)
+  live table = data_table.table(@rows, row => "{row.number}", @columns, default_sort: "name")
 
   <DataTable table={@table} label="Finds" empty="No finds have been recorded.">
     view cell(row, field) {
       match field {
-        "number" => {
+        "name" => {
           <b>"{row.number}"</b>" {row.title}"
           if not row.note.is_blank() { <small class="muted find-note">{row.note}</small> }
         }
-        "layer" => <LayerLink record={dated.record} number={row.layer}/>
+        "place" => <LayerLink record={dated.record} number={row.layer}/>
         "year" => "{row.date}"
         "bearing" => <BearingBadge bearing={row.bearing}/>
+        "actions" => <IconButton
+          icon={icons.pencil}
+          label="Edit find {row.number}"
+          on.click={on.open(:find(row.number))}
+        />
         else => "{@table.cell_text(row, field)}"
       }
     }
   </DataTable>
   <p class="muted">
-    "A residual find was already old when its layer was laid down. An intrusive one slipped in afterward, as down a burrow, and dates nothing."
+    "A residual find has an earlier date than its layer, so it was probably old when it was buried. An intrusive one slipped in afterward, as down a burrow, and dates nothing."
   </p>
+}
+
+fn columns_for(may_edit: Bool) -> List<data_table.Column> {
+  bearings = Bearing.all.map(it => data_table.FilterOption { value: it.name, label: it.title })
+  var columns: List<data_table.Column> = [
+    data_table.column("name", "Find", cell_class: "wrap", also_shows: ["note"]),
+    data_table.column("kind", "Kind", filter: true),
+    data_table.column("place", "Layer"),
+    data_table.column("year", "Made from", also_shows: ["date"]),
+    data_table.column("bearing", "Bearing", options: bearings),
+    data_table.column("cited_by", "Layers dated", searchable: false),
+  ]
+
+  if may_edit { columns.push(data_table.actions_column("Edit")) }
+  columns
 }
 
 fn rows_of(dated: DatedRecord) -> List<FindRow> {
@@ -59,9 +75,11 @@ fn rows_of(dated: DatedRecord) -> List<FindRow> {
   dated.record.finds.map((number, find) => FindRow {
     number,
     title: find.title,
+    name: "{number} {find.title}",
     note: find.note,
     kind: find.kind.title,
     layer: find.layer,
+    place: layer_name(dated.record, find.layer),
     year: find.year.number,
     date: "{find.year}",
     bearing: bearing_of(find, dated),

@@ -13,6 +13,10 @@ pub type Form =
   | layer(LayerNumber)
   | new_relation(upper: LayerNumber?, lower: LayerNumber?)
   | relation(upper: LayerNumber, lower: LayerNumber)
+  | new_find(layer: LayerNumber?)
+  | find(Int)
+  | new_conclusion(layer: LayerNumber?)
+  | conclusion(Int)
 
 // A click outside doesn't close it, since that would lose what's been typed.
 pub view FormDialog(title: Str, on.close, children: view()) {

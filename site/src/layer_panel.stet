@@ -53,8 +53,8 @@ pub view LayerPanel(
       <EvidenceChain record={dated.record} evidence={evidence}/>
     </section>
   }
-  <LayerConclusions dated={dated} number={number}/>
-  <LayerFinds dated={dated} number={number}/>
+  <LayerConclusions dated={dated} number={number} may_edit={may_edit} on.open={on.open(value)}/>
+  <LayerFinds dated={dated} number={number} may_edit={may_edit} on.open={on.open(value)}/>
   <Neighbors record={dated.record} number={number} may_edit={may_edit} on.open={on.open(value)}/>
   <WhatIf dated={dated} layer={number}/>
 }
@@ -74,12 +74,18 @@ pub view EvidenceChain(record: Record, evidence: Evidence) {
   </ol>
 }
 
-view LayerConclusions(dated: DatedRecord, number: LayerNumber) {
+view LayerConclusions(dated: DatedRecord, number: LayerNumber, may_edit: Bool, on.open: Form) {
   live conclusions = dated.record.conclusions.filter((_, conclusion) => conclusion.layer == number)
 
-  if @conclusions.is_empty() { return }
+  if @conclusions.is_empty() and not may_edit { return }
   <section>
-    <h3>"Conclusions"</h3>
+    <Heading
+      title="Conclusions"
+      adding="Add a conclusion about {number}"
+      may_edit={may_edit}
+      on.add={on.open(:new_conclusion(number))}
+    />
+    if @conclusions.is_empty() { <p class="muted">"None drawn."</p> }
     <ul class="list layer-conclusions">
       for _, conclusion in @conclusions {
         <li>
@@ -93,11 +99,16 @@ view LayerConclusions(dated: DatedRecord, number: LayerNumber) {
   </section>
 }
 
-view LayerFinds(dated: DatedRecord, number: LayerNumber) {
+view LayerFinds(dated: DatedRecord, number: LayerNumber, may_edit: Bool, on.open: Form) {
   live finds = dated.record.finds.filter((_, find) => find.layer == number)
 
   <section>
-    <h3>"Finds in this layer"</h3>
+    <Heading
+      title="Finds in this layer"
+      adding="Add a find to {number}"
+      may_edit={may_edit}
+      on.add={on.open(:new_find(number))}
+    />
     if @finds.is_empty() { <p class="muted">"None recorded."</p> }
     <ul class="list layer-finds">
       for find_number in @finds.keys().sorted() {
@@ -109,6 +120,13 @@ view LayerFinds(dated: DatedRecord, number: LayerNumber) {
             if not find.note.is_blank() { <small class="prose">{find.note}</small> }
           </div>
           <BearingBadge bearing={bearing_of(find, dated)}/>
+          if may_edit {
+            <IconButton
+              icon={icons.pencil}
+              label="Edit find {find_number}"
+              on.click={on.open(:find(find_number))}
+            />
+          }
         </li>
       }
     </ul>

@@ -6,12 +6,13 @@ import icons { Icon }
 import extra/data_table { DataTable }
 import ../../share/dating { DatedRecord }
 import ../../share/sequence { LayerNumber }
-import ./parts { LayerLink, date_text }
+import ./parts { LayerLink, date_text, layer_name }
 
-// The date is here twice, as a number to sort by and as words to search.
+// `name` is what its cell shows. The date is sorted as a number, and searched as words.
 data LayerRow {
   number: LayerNumber,
   title: Text,
+  name: Text,
   kind: Text,
   year: Int?,
   date: Text,
@@ -24,17 +25,17 @@ LayerRow is fields.Fields
 pub view LayersSection(dated: DatedRecord, name: Str) {
   live rows = rows_of(dated)
   live columns = [
-    data_table.column("number", "Layer", also_shows: ["title"]),
+    data_table.column("name", "Layer"),
     data_table.column("kind", "Kind", filter: true),
     data_table.column("year", "No earlier than", also_shows: ["date"]),
     data_table.column("evidence", "Evidence", sortable: false, cell_class: "wrap"),
   ]
-  live table = data_table.table(@rows, row => "{row.number}", @columns, default_sort: "number")
+  live table = data_table.table(@rows, row => "{row.number}", @columns, default_sort: "name")
 
   <DataTable table={@table} label="Layers" empty="No layers have been recorded.">
     view cell(row, field) {
       match field {
-        "number" => <LayerLink record={dated.record} number={row.number}/>
+        "name" => <LayerLink record={dated.record} number={row.number}/>
         "year" => "{row.date}"
         else => "{@table.cell_text(row, field)}"
       }
@@ -51,6 +52,7 @@ fn rows_of(dated: DatedRecord) -> List<LayerRow> {
   rows = dated.record.layers.map((number, layer) => LayerRow {
     number,
     title: layer.title,
+    name: layer_name(dated.record, number),
     kind: layer.kind.title,
     year: dated.year_of(number)?.number,
     date: date_text(dated.year_of(number)),

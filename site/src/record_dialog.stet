@@ -1,6 +1,8 @@
 // Draws whichever of the team's forms is open.
 import ../../share/dating { DatedRecord }
 import ../../share/sequence { LayerNumber }
+import ./conclusion_forms { ConclusionEditor, NewConclusionForm }
+import ./find_forms { FindEditor, NewFindForm }
 import ./forms { Form, FormDialog, Gone }
 import ./layer_forms { LayerEditor, NewLayerForm }
 import ./relation_forms { NewRelationForm, WithdrawRelationForm }
@@ -40,6 +42,34 @@ pub view RecordDialog(
         lower={lower}
         on.close={on.close()}
       />
+      :new_find(layer) => <NewFindForm
+        code={code}
+        dated={dated}
+        layer={layer}
+        on.close={on.close()}
+      />
+      :find(number) => if dated.record.finds.get(number) is some(find) {
+        <FindEditor code={code} dated={dated} number={number} find={find} on.close={on.close()}/>
+      } else {
+        <Gone what="This find" on.close={on.close()}/>
+      }
+      :new_conclusion(layer) => <NewConclusionForm
+        code={code}
+        dated={dated}
+        layer={layer}
+        on.close={on.close()}
+      />
+      :conclusion(number) => if dated.record.conclusions.get(number) is some(conclusion) {
+        <ConclusionEditor
+          code={code}
+          dated={dated}
+          number={number}
+          conclusion={conclusion}
+          on.close={on.close()}
+        />
+      } else {
+        <Gone what="This conclusion" on.close={on.close()}/>
+      }
     }
   </FormDialog>
 }
@@ -50,5 +80,9 @@ fn title_of(open: Form) -> Text {
     :layer(number) => "Layer {number}"
     :new_relation(_, _) => "One layer lies on another"
     :relation(_, _) => "Withdraw this relation?"
+    :new_find(_) => "New find"
+    :find(number) => "Find {number}"
+    :new_conclusion(_) => "New conclusion"
+    :conclusion(_) => "Conclusion"
   }
 }

@@ -39,6 +39,11 @@ view RecordScreen(
       </hgroup>
       <div class="row">
         <button on.click={@open = :new_layer(none)}><Icon name={icons.plus}/>"Add layer"</button>
+        if not @dated.record.layers.is_empty() {
+          <button class="primary" on.click={@open = :new_find(@layer)}>
+            <Icon name={icons.coins}/>"Record a find"
+          </button>
+        }
       </div>
     </header>
     <Sections offered={Section.all} chosen={edit @show} moved={@moved.size}>
@@ -53,9 +58,9 @@ view RecordScreen(
           on.open={@open = value}
         />
         :changes => <ChangesSection before={@published} after={@dated}/>
-        :conclusions => <ConclusionsSection dated={@dated}/>
+        :conclusions => <ConclusionsSection dated={@dated} may_edit={true} on.open={@open = value}/>
         :layers => <LayersSection dated={@dated} name="{code}-working-record"/>
-        :finds => <FindsSection dated={@dated}/>
+        :finds => <FindsSection dated={@dated} may_edit={true} on.open={@open = value}/>
         :editions => <EditionsSection code={code} history={@history} current={none}/>
       }
     </Sections>

@@ -175,6 +175,8 @@ test "each find shows how many layers it dates, and each edition is listed" {
     _ = with_sample()
     tab = open_tab("/sites/SAMPLE/editions/2?show=finds")
     expect tab.texts(css("tbody td:nth-child(6)")).join(" ") == "1 1 1 3 0 0 1 1 2 2 2 0 2 1 2"
+    expect tab.texts(css("tbody td:first-child > b")).join(" ")
+      == "1 2 3 4 5 6 7 8 9 10 11 12 13 14 15"
     expect tab.texts(css("tbody tr:has(.warning) td:first-child > b")) == ["12"]
     tab.click("Editions")
     expect tab.texts(css(".edition .muted")) == [
