@@ -137,6 +137,7 @@ main.excavation { gap: 1rem }
 .pair { display: grid; grid-template-columns: repeat(auto-fit, minmax(11rem, 1fr)); gap: .75rem; align-items: start }
 .layers-field { display: grid; gap: .35rem }
 .chosen-layer { min-height: 1lh; color: var(--muted-foreground) }
+.publish { display: grid; gap: .75rem; background: var(--muted) }
 .removal { margin-inline-end: auto; color: var(--destructive) }
 
 /* On a small screen the chosen layer covers the foot of the drawing, where it's seen at once. */

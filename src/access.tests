@@ -78,7 +78,8 @@ const only_for_team: List<Text> = [
   "/_calls/people/*", "/_calls/sites/open",
   "/_calls/sites/describe",
   "/_calls/editions/publish",
-  "/_calls/sample/*", "/_calls/records/*", "/_calls/layers/*",
+  "/_calls/sample/*", "/_calls/records/*", "/_calls/journal/*",
+  "/_calls/layers/*",
   "/_calls/finds/*", "/_calls/conclusions/*",
 ]
 

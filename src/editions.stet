@@ -68,16 +68,9 @@ export mutation publish(
     version,
     message: "The record has changed since you reviewed it. Look over the changes, and publish again.",
   )
+  if records.publishing_refusal(db, user, code) is some(reason) { fail calls.invalid(reason) }
+
   record = access.working_record(db, user, code).record
-  if record.layers.is_empty() { fail calls.invalid("There are no layers to publish yet.") }
-
-  latest = db.latest_edition(code)
-  if db.editions.get((code, latest)) is some(last)
-      and last.record == record
-      and last.site == version.site {
-    fail calls.invalid("Nothing has changed since edition {latest}.")
-  }
-
   append(edit db, tx, code, version.site, record, note)
 }
 

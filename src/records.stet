@@ -12,7 +12,13 @@ import ./state { JournalEntry, State, WorkingRecord }
 pub data Version { site: Site, changes: Int }
 
 // `published` is the latest edition's record, and is empty if `latest_edition` is 0.
-pub data Workbench { version: Version, record: Record, latest_edition: Int, published: Record }
+pub data Workbench {
+  version: Version,
+  record: Record,
+  latest_edition: Int,
+  published: Record,
+  has_changes: Bool,
+}
 
 export query workbench(user: User, db: State, code: Text) -> Workbench {
   latest_edition = db.latest_edition(code)
@@ -21,11 +27,23 @@ export query workbench(user: User, db: State, code: Text) -> Workbench {
     record: access.working_record(db, user, code).record,
     latest_edition,
     published: db.editions.get((code, latest_edition))?.record else Record {},
+    has_changes: publishing_refusal(db, user, code) is none,
   }
 }
 
 pub fn version_of(db: State, user: User, code: Str) -> Version {
   Version { site: access.site_to_work_on(db, user, code), changes: db.journal.count_under(code) }
+}
+
+// Returns why there's nothing for a new edition to say, or none if there is something.
+pub fn publishing_refusal(db: State, user: User, code: Str) -> Text? {
+  record = access.working_record(db, user, code).record
+  if record.layers.is_empty() { return "There are no layers to publish yet." }
+
+  number = db.latest_edition(code)
+  latest = try db.editions.get((code, number))
+  is_same = latest.record == record and latest.site == access.site_to_work_on(db, user, code)
+  if is_same { "Nothing has changed since edition {number}." } else { none }
 }
 
 // Applies `change` to the record as it's saved now, whatever the excavator's screen shows, and

@@ -6,6 +6,7 @@ import ./account_mail
 import ./conclusions
 import ./editions
 import ./finds
+import ./journal
 import ./layers
 import ./people
 import ./records
@@ -26,6 +27,7 @@ pub fn add(edit router: backend.Router) {
   conclusions.add_routes(edit router)
   editions.add_routes(edit router)
   finds.add_routes(edit router)
+  journal.add_routes(edit router)
   layers.add_routes(edit router)
   people.add_routes(edit router)
   records.add_routes(edit router)

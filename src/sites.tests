@@ -15,6 +15,7 @@ test "a city archaeologist opens an excavation, which only the team can see"
     expect tab.is_visible("Use 2 to 12 capital letters and digits, such as CHP27.")
     tab.type("Site code", "MIL27")
     tab.click("Open excavation")
+    expect tab.is_visible("No layers yet. Begin with the one at the top, and work down as you dig.")
 
     excavator = invited("ann", :excavator).0.open_tab("/")
     expect excavator.texts(css(".site-card h2")) == ["Mill Lane"]

@@ -48,7 +48,11 @@ view EditionScreen(
     if @history.first() is some(latest) and latest.number > number {
       <Superseded code={code} number={number} latest={latest}/>
     }
-    <Sections offered={Section.all} chosen={edit @show} moved={@moved.size}>
+    <Sections
+      offered={Section.all.filter(it => it is not :journal)}
+      chosen={edit @show}
+      moved={@moved.size}
+    >
       match @show {
         :sequence => <SequenceSection
           dated={@dated}
@@ -65,6 +69,9 @@ view EditionScreen(
         :layers => <LayersSection dated={@dated} name="{code}-edition-{number}"/>
         :finds => <FindsSection dated={@dated}/>
         :editions => <EditionsSection code={code} history={@history} current={number}/>
+        :journal => <p class="empty">
+          "The journal is part of the working record, and isn't published."
+        </p>
       }
     </Sections>
   </main>

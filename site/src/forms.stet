@@ -17,6 +17,7 @@ pub type Form =
   | find(Int)
   | new_conclusion(layer: LayerNumber?)
   | conclusion(Int)
+  | site
 
 // A click outside doesn't close it, since that would lose what's been typed.
 pub view FormDialog(title: Str, on.close, children: view()) {

@@ -2,6 +2,7 @@
 import icons { Icon }
 import router
 import widgets/dialog
+import ../../share/excavation { Site, SiteCode }
 import ../../src/account
 import ../../src/sample
 import ../../src/sites { ListedSite }
@@ -84,14 +85,16 @@ view LoadSampleButton() {
 }
 
 view NewSiteDialog(on.close) {
+  action open(code: SiteCode, site: Site) {
+    skip if running
+
+    await Server.sites.open(code, site)
+    router.push("/sites/{code}/record")
+  }
+
   <dialog.AlertDialog aria-label="New excavation" on.close={on.close()}>
     <h2>"New excavation"</h2>
-    <form
-      on.submit={
-        await Server.sites.open(form)
-        on.close()
-      }
-    >
+    <form on.submit={open(form)}>
       <Field label="Name" name="name" required autofocus/>
       <Field
         label="Site code"

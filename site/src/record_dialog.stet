@@ -1,14 +1,17 @@
 // Draws whichever of the team's forms is open.
 import ../../share/dating { DatedRecord }
+import ../../share/excavation { Site }
 import ../../share/sequence { LayerNumber }
 import ./conclusion_forms { ConclusionEditor, NewConclusionForm }
 import ./find_forms { FindEditor, NewFindForm }
 import ./forms { Form, FormDialog, Gone }
 import ./layer_forms { LayerEditor, NewLayerForm }
+import ./publishing { SiteEditor }
 import ./relation_forms { NewRelationForm, WithdrawRelationForm }
 
 pub view RecordDialog(
   code: Text,
+  site: Site,
   dated: DatedRecord,
   open: Form,
   on.add_layer: LayerNumber,
@@ -70,6 +73,7 @@ pub view RecordDialog(
       } else {
         <Gone what="This conclusion" on.close={on.close()}/>
       }
+      :site => <SiteEditor code={code} site={site} on.close={on.close()}/>
     }
   </FormDialog>
 }
@@ -84,5 +88,6 @@ fn title_of(open: Form) -> Text {
     :find(number) => "Find {number}"
     :new_conclusion(_) => "New conclusion"
     :conclusion(_) => "Conclusion"
+    :site => "Name and summary"
   }
 }

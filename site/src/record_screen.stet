@@ -3,15 +3,17 @@ import icons { Icon }
 import ../../share/changes
 import ../../share/dating { DatedRecord }
 import ../../share/sequence { LayerNumber }
+import ../../src/account
 import ../../src/editions
 import ../../src/records
-import ./changes_section { ChangesSection }
 import ./conclusions_section { ConclusionsSection }
 import ./editions_section { EditionsSection }
 import ./finds_section { FindsSection }
-import ./forms { Form }
+import ./forms { Form, IconButton }
+import ./journal_section { JournalSection }
 import ./layers_section { LayersSection }
 import ./layout { Shell }
+import ./publishing { Unpublished }
 import ./record_dialog { RecordDialog }
 import ./sections { Section, Sections }
 import ./sequence_section { SequenceSection }
@@ -23,6 +25,8 @@ view RecordScreen(
 ) at "/sites/{code}/record" in Shell {
   live bench = await Server.records.workbench(code)
   live history = await Server.editions.list(code)
+  live me = await Server.account.me()
+  live is_in_charge = @me?.is_in_charge == true
   live site = @bench.version.site
   live published = DatedRecord(@bench.published)
   live dated = DatedRecord(@bench.record)
@@ -35,12 +39,32 @@ view RecordScreen(
       <hgroup>
         <p class="eyebrow">"{code} · Working record"</p>
         <h1>{@site.name}</h1>
-        <p>"Only the team can see this until it's published."</p>
+        <p class="standing">
+          if @bench.latest_edition == 0 {
+            "Only the team can see this until it's published"
+          } else if @bench.has_changes {
+            "Has changes since edition {@bench.latest_edition}, which only the team can see"
+          } else {
+            "The same as edition {@bench.latest_edition}"
+          }
+        </p>
       </hgroup>
       <div class="row">
+        if @is_in_charge {
+          <IconButton
+            icon={icons.pencil}
+            label="Edit the name and summary"
+            on.click={@open = :site}
+          />
+          if @bench.has_changes and @show is not :changes {
+            <button on.click={@show = :changes}>
+              <Icon name={icons.book_open}/>"Review and publish"
+            </button>
+          }
+        }
         <button on.click={@open = :new_layer(none)}><Icon name={icons.plus}/>"Add layer"</button>
         if not @dated.record.layers.is_empty() {
-          <button class="primary" on.click={@open = :new_find(@layer)}>
+          <button class.primary={@show is not :changes} on.click={@open = :new_find(@layer)}>
             <Icon name={icons.coins}/>"Record a find"
           </button>
         }
@@ -57,16 +81,24 @@ view RecordScreen(
           may_edit={true}
           on.open={@open = value}
         />
-        :changes => <ChangesSection before={@published} after={@dated}/>
+        :changes => <Unpublished
+          code={code}
+          bench={@bench}
+          published={@published}
+          dated={@dated}
+          may_publish={@is_in_charge}
+        />
         :conclusions => <ConclusionsSection dated={@dated} may_edit={true} on.open={@open = value}/>
         :layers => <LayersSection dated={@dated} name="{code}-working-record"/>
         :finds => <FindsSection dated={@dated} may_edit={true} on.open={@open = value}/>
         :editions => <EditionsSection code={code} history={@history} current={none}/>
+        :journal => <JournalSection code={code}/>
       }
     </Sections>
     if @open is some(open) {
       <RecordDialog
         code={code}
+        site={@site}
         dated={@dated}
         open={open}
         on.add_layer={(@open, @show, @layer) = (none, :sequence, value)}

@@ -8,6 +8,7 @@ pub table Section | title: Str {
   layers          | "Layers"
   finds           | "Finds"
   editions        | "Editions"
+  journal         | "Journal"
 }
 
 // `moved` is how many dates have changed.

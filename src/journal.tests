@@ -1,0 +1,45 @@
+import calls { Edit }
+import test_tabs { css }
+import server/scenarios
+import ../share/record { coin }
+import ./account { joined }
+import ./finds
+import ./layers
+import ./main { play }
+import ./people { invited }
+import ./records { mill_lane }
+
+test "the journal says who changed what, and leaves out what changed nothing"
+    with scenarios, test_tabs {
+  play(() => {
+    (ann, bo) = (mill_lane(), invited("bo", :excavator).0)
+    bo.send(Server.finds.add("MIL27", coin(2, 100)))
+    _ = ann.send(
+      Server.finds.update("MIL27", 1, Edit.of(coin(2, 100), coin(3, 100, is_intrusive: true)))
+    )
+    bo.send(Server.layers.relate("MIL27", 1, 2))
+    expect bo.send(Server.layers.relate("MIL27", 3, 1)) fails _
+
+    tab = bo.open_tab("/sites/MIL27/record?show=journal")
+    expect tab.texts(css(".journal .prose")) == [
+      "Edited find 1, Coin: moved from layer 2 to 3, marked as intrusive",
+      "Recorded find 1, Coin (AD 100), in layer 2",
+      "Recorded layer 3, Clay, under 2",
+      "Recorded layer 2, Gravel, under 1",
+      "Recorded layer 1, Floor",
+    ]
+    expect tab.texts(css(".journal b")) == ["ann", "bo", "ann", "ann", "ann"]
+    expect joined("cy").send(Server.journal.page("MIL27", none)) fails e and e.kind is :forbidden
+  })
+}
+
+test "older entries start where the newest end" with scenarios, test_tabs {
+  play(() => {
+    ann = mill_lane()
+    for year in 1..=48 { ann.send(Server.finds.add("MIL27", coin(2, year))) }
+    tab = ann.open_tab("/sites/MIL27/record?show=journal")
+    expect tab.count(css(".journal li")) == 50
+    tab.click("Older entries")
+    expect tab.texts(css(".journal .prose")) == ["Recorded layer 1, Floor"]
+  })
+}

@@ -1,0 +1,74 @@
+// The city archaeologist reviews the team's work and publishes it.
+import test_tabs { css, open_tab }
+import server/scenarios { anonymous, becomes_true }
+import ../../share/record { coin }
+import ../editions
+import ../finds
+import ../main { play }
+import ../people { invited }
+import ../sample { with_sample }
+
+with scenarios, test_tabs
+
+test "what the city archaeologist reviews is what readers are then told" {
+  play(() => {
+    tab = with_sample().open_tab("/sites/SAMPLE/record")
+    reader = open_tab("/sites/SAMPLE/editions/2", browser: "reader")
+    expect not reader.received_text().contains("Sestertius")
+    tab.click("Review and publish")
+    reviewed = tab.texts(css(".finding, .amendments"))
+    expect tab.texts(css(".overturned h3"))
+      == ["The well was dug under Trajan.", "The town house was built under the Flavian emperors."]
+
+    tab.type("Note to readers", "A coin has been cleaned.")
+    tab.click("Publish edition 3")
+    expect tab.address() == "/sites/SAMPLE/editions/3?show=changes"
+    tab.click("Working record")
+    expect tab.is_visible("The same as edition 3") and not tab.is_visible("Review and publish")
+
+    reader.reload()
+    reader.click("See what has changed since")
+    expect reader.is_visible("A coin has been cleaned.")
+    expect reader.texts(css(".finding, .amendments")) == reviewed
+  })
+}
+
+test "a find that arrives during the review stops the first press of Publish" {
+  play(() => {
+    tab = with_sample().open_tab("/sites/SAMPLE/record?show=changes")
+    tab.type("Note to readers", "A coin has been cleaned.")
+    invited("bo", :excavator).0.send(Server.finds.add("SAMPLE", coin(119, 64)))
+    expect becomes_true(15s, () => tab.count(css(".overturned")) == 3)
+
+    tab.click("Publish edition 3")
+    expect tab.has_text(css("body"), "has changed since")
+    expect anonymous().send(Server.editions.list("SAMPLE")).size == 2
+    tab.click("Publish edition 3")
+    expect anonymous().send(Server.editions.list("SAMPLE")).size == 3
+  })
+}
+
+test "an excavator sees the unpublished changes, but has no way to publish them" {
+  play(() => {
+    _ = with_sample()
+    tab = invited("bo", :excavator).0.open_tab("/sites/SAMPLE/record?show=changes")
+    expect tab.texts(css(".stats dd")) == ["4", "0", "2", "0"]
+    expect tab.count(css("form")) == 0 and not tab.is_visible("Edit the name and summary")
+  })
+}
+
+test "a new name reaches readers with the next edition" {
+  play(() => {
+    tab = with_sample().open_tab("/sites/SAMPLE/record?show=changes")
+    tab.click("Edit the name and summary")
+    tab.type("Name", "Cheapside")
+    tab.click("Save")
+    reader = open_tab("/", browser: "reader")
+    expect tab.texts(css("h1")) == ["Cheapside"] and reader.texts(css("h2")) == ["Cheap Street"]
+
+    tab.type("Note to readers", "The street has been renamed.")
+    tab.click("Publish edition 3")
+    reader.reload()
+    expect reader.texts(css("h2")) == ["Cheapside"]
+  })
+}
