@@ -36,6 +36,12 @@ pub fn sites(db: State, user: User?) -> Map<Text, Site> {
   visible
 }
 
+// The editions that this person cites, by site code.
+pub fn citations(db: State, user: User?) -> Map<Text, Int> {
+  reader = user else return Map()
+  Map.of_pairs(db.citations.all().under(reader.id).map(row => (row.key().1, row.value())))
+}
+
 // The role is tested first, so that a reader can't tell which excavations exist.
 pub fn site_to_work_on(db: State, user: User, code: Str) -> Site {
   check_may_record(user)

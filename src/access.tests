@@ -1,18 +1,19 @@
-import calls { Edit }
+import calls { Edit, Seen }
 import server/access_test { Customer }
 import server/scenarios { TestClient, anonymous }
 import server/two_worlds
 import ../share/excavation { Site }
 import ../share/record { Layer, coin, laid_by }
-import ./editions { publish_now }
-import ./records { mill_lane }
 import ./account { joined, signed_in }
+import ./citations
+import ./conclusions { NumberedConclusion }
+import ./editions { publish_now }
+import ./finds { NumberedFind }
+import ./layers { NumberedLayer }
 import ./main { play }
 import ./people { invited }
-import ./finds
-import ./conclusions
+import ./records { mill_lane }
 import ./sites
-import ./layers
 
 // This fails if a user can see or change what's another's, or use what's only for staff. It finds
 // each export by itself, and what the app is meant to share is listed here.
@@ -24,6 +25,7 @@ test "each route keeps users apart" with scenarios {
     :shared("/_calls/sites/list"),
     :shared("/_calls/editions/list"),
     :shared("/_calls/editions/one"),
+    :shared_input("POST /_calls/citations/cite", "code"),  // Anyone may cite any edition.
   ])
 }
 
@@ -39,6 +41,7 @@ test "only a city archaeologist can tell what a member's email address is" with 
       () => admin.post_call(Server.people.invite("Ann", "ann@example.com", :reader)),
       () => admin.post_call(Server.people.invite("Ann", "amy@example.com", :reader)),
     )
+    try_to_edit([bo, anonymous()])
   })
 }
 
@@ -64,26 +67,44 @@ test "readers can't tell what's been found since the last edition, or what's bei
       admin.post_call(Server.finds.update("MIL27", 1, Edit.of(coin(2, 100), coin(2, 350))))
     })
 
-    // A refusal mustn't say whether what they send is out of date.
-    for outsider in [bo, anonymous()] {
-      _ = outsider.post_call(Server.finds.update("MIL27", 1, Edit.of(coin(2, 100), coin(2, 1))))
-      _ = outsider.post_call(
-        Server.conclusions.update("MIL27", 1, Edit.of(laid_by(1, 200), laid_by(1, 1)))
-      )
-    }
+    try_to_edit([bo, anonymous()])
   })
 }
 
-const only_for_team: List<Text> = [
-  "/_calls/people/*", "/_calls/sites/open",
-  "/_calls/sites/describe",
-  "/_calls/editions/publish",
-  "/_calls/sample/*", "/_calls/records/*", "/_calls/journal/*",
-  "/_calls/layers/*",
-  "/_calls/finds/*", "/_calls/conclusions/*",
+// The test can't make these calls up. No refusal may tell whether what's sent is out of date.
+fn try_to_edit(outsiders: [TestClient]) {
+  (find, conclusion, layer) = (coin(2, 100), laid_by(1, 200), Layer { title: "Floor" })
+  for outsider in outsiders {
+    _ = outsider.post_call(Server.finds.add("MIL27", find))
+    _ = outsider.post_call(Server.finds.update("MIL27", 1, Edit.of(find, coin(2, 1))))
+    _ = outsider.post_call(Server.finds.remove("MIL27", Seen.of(NumberedFind { number: 1, find })))
+    _ = outsider.post_call(Server.conclusions.add("MIL27", conclusion))
+    _ = outsider.post_call(
+      Server.conclusions.update("MIL27", 1, Edit.of(conclusion, laid_by(1, 1)))
+    )
+    _ = outsider.post_call(Server.conclusions.withdraw("MIL27", Seen.of(NumberedConclusion {
+      number: 1,
+      conclusion,
+    })))
+
+    _ = outsider.post_call(Server.layers.add("MIL27", 1, layer))
+    _ = outsider.post_call(Server.layers.relate("MIL27", 3, 1))
+    _ = outsider.post_call(Server.layers.remove("MIL27", Seen.of(NumberedLayer {
+      number: 1,
+      layer,
+    })))
+  }
+}
+
+const only_for_archaeologists: List<Text> = [
+  "/_calls/people/*", "/_calls/sites/open", "/_calls/sites/describe", "/_calls/editions/publish",
+  "/_calls/sample/*",
 ]
 
-const only_for_archaeologists = "/_calls/people/* /_calls/sites/open /_calls/sites/describe /_calls/editions/publish /_calls/sample/*"
+const only_for_team: List<Text> = [
+  "/_calls/records/*", "/_calls/journal/*", "/_calls/layers/*", "/_calls/finds/*",
+  "/_calls/conclusions/*",
+]
 
 // This is called for each of two users, on one server. If the test can't make an export work, it
 // prints a line to add here, and a release waits for that.
@@ -93,11 +114,15 @@ fn set_up_users(name: Str) -> Customer {
   ((digger, _), (leaver, leaver_id)) =
     (invited("digger-{name}", :excavator), invited("left-{name}", :excavator))
   work_on_a_site(admin, name)
+  for member in [copy user, copy leaver] {
+    member.send(Server.citations.cite(name.upper_ascii(), 1))
+  }
+
   Customer {
     people: [user],
     staff: [copy admin, copy digger],  // They may see every excavation.
-    staff_only: only_for_team,
-    refused: [(signed_out, "/_calls/account/my_name"), (digger, only_for_archaeologists)],
+    staff_only: only_for_team + only_for_archaeologists,
+    refused: [(signed_out, "/_calls/account/my_name"), (digger, only_for_archaeologists.join(" "))],
     leavers: [(leaver, admin.new_call(Server.people.set_disabled(leaver_id, true)))],
   }
 }
@@ -106,9 +131,12 @@ fn set_up_users(name: Str) -> Customer {
 fn work_on_a_site(admin: TestClient, name: Str) {
   code = name.upper_ascii()
   admin.send(Server.sites.open(code, Site { name }))
-  admin.send(Server.layers.add(code, 1, Layer { title: "{name}'s floor" }))
+  layer = Layer { title: "{name}'s floor" }
+  for number in 1..=4 { admin.send(Server.layers.add(code, number, layer)) }
+  admin.send(Server.layers.add(code, 5, layer, above: [1, 2], below: [3, 4]))
   admin.send(Server.finds.add(code, coin(1, 100)))
   _ = admin.send(Server.finds.update(code, 1, Edit.of(coin(1, 100), coin(1, 200))))
   admin.send(Server.conclusions.add(code, laid_by(1, 100)))
   _ = admin.send(Server.conclusions.update(code, 1, Edit.of(laid_by(1, 100), laid_by(1, 200))))
+  _ = publish_now(admin, code)
 }

@@ -3,6 +3,7 @@ import server/backend
 import server/http
 import ./account
 import ./account_mail
+import ./citations
 import ./conclusions
 import ./editions
 import ./finds
@@ -24,6 +25,7 @@ pub fn config() -> http.Config {
 // A file's add_routes serves its queries and mutations.
 pub fn add(edit router: backend.Router) {
   account.add_routes(edit router)
+  citations.add_routes(edit router)
   conclusions.add_routes(edit router)
   editions.add_routes(edit router)
   finds.add_routes(edit router)

@@ -48,6 +48,9 @@ pub type State {
 
   // By site code and number, counting from 1.
   pub editions: store.Table<(Text, Int), Edition> = store.Table(),
+
+  // The number of the edition that someone cites, by their id and the site code.
+  pub citations: store.Table<(Text, Text), Int> = store.Table(),
 }
 
 pub State is store.Tables
@@ -71,7 +74,7 @@ pub State is saved_state.Stored {
 
   // This runs after every change. If a rule is broken, nothing is saved.
   fn rules(before: State, after: State, edit tx: saved_state.Tx) {
-    State { names, sites, records, journal, editions } = after
+    State { names, sites, records, journal, editions, citations } = after
     is_archaeologist = tx.role >= Role.archaeologist.rank()
 
     only_own_name = names.all_changes(before.names, (member_id, _, _) => member_id == tx.user_id)
@@ -113,6 +116,10 @@ pub State is saved_state.Stored {
     is_by_publisher = editions.all_changes(before.editions, (_, _, _) => is_archaeologist)
     kept_publisher = tx.keeps_rule("only a city archaeologist publishes", is_by_publisher)
     proved require kept_publisher
+
+    only_own_citations = citations.all_changes(before.citations, (key, _, _) => key.0 == tx.user_id)
+    kept_citations = tx.keeps_rule("nobody changes what someone else cites", only_own_citations)
+    proved require kept_citations
 
     // The invariant below tests for loops with a search. This says what that search is for: no
     // change takes records that have no loop, of any length, to records that have one.

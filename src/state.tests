@@ -95,6 +95,11 @@ test "a published edition never changes" {
   expect not is_allowed(:archaeologist, db => db.editions.remove(("MIL27", 1)))
 }
 
+test "nobody changes what someone else cites" {
+  expect is_allowed(:reader, db => db.citations.put(("ann", "MIL27"), 1))
+  expect not is_allowed(:archaeologist, db => db.citations.put(("bo", "MIL27"), 1))
+}
+
 test "only a city archaeologist publishes" {
   expect is_allowed(:archaeologist, db => db.editions.put(("MIL27", 2), edition_saying("Second")))
   expect not is_allowed(:excavator, db => db.editions.put(("MIL27", 2), edition_saying("Second")))

@@ -4,8 +4,10 @@ import ../../share/changes
 import ../../share/dating { DatedRecord }
 import ../../share/sequence { LayerNumber }
 import ../../src/account
+import ../../src/citations
 import ../../src/editions { Published, Summary }
 import ./changes_section { ChangesSection }
+import ./citing { CiteButton }
 import ./conclusions_section { ConclusionsSection }
 import ./editions_section { EditionsSection }
 import ./finds_section { FindsSection }
@@ -27,6 +29,7 @@ view EditionScreen(
   live earlier = await Server.editions.one(code, compared_with(number, since))
   live history = await Server.editions.list(code)
   live me = await Server.account.me()
+  live cited = await Server.citations.mine()
   live before = DatedRecord(@earlier.record)
   live dated = DatedRecord(@edition.record)
   live moved = changes.date_changes(@before, @dated)
@@ -39,11 +42,16 @@ view EditionScreen(
         <h1>{@edition.site.name}</h1>
         <p>"Published {day_of(@edition.summary.published)} by {@edition.summary.publisher}"</p>
       </hgroup>
-      if @me?.may_record == true {
-        <a class="button" href="/sites/{code}/record">
-          <Icon name={icons.shovel}/>"Working record"
-        </a>
-      }
+      <div class="row">
+        if @me is not none {
+          <CiteButton code={code} number={number} cited={@cited}/>
+        }
+        if @me?.may_record == true {
+          <a class="button" href="/sites/{code}/record">
+            <Icon name={icons.shovel}/>"Working record"
+          </a>
+        }
+      </div>
     </header>
     if @history.first() is some(latest) and latest.number > number {
       <Superseded code={code} number={number} latest={latest}/>

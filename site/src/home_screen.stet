@@ -4,14 +4,17 @@ import router
 import widgets/dialog
 import ../../share/excavation { Site, SiteCode }
 import ../../src/account
+import ../../src/citations { Citation }
 import ../../src/sample
 import ../../src/sites { ListedSite }
+import ./citing { CitationNews }
 import ./layout { Field, FormButtons, Shell }
 import ./parts { ChangeBadges, day_of, extent_of }
 
 view Home() at "/" in Shell {
   live me = await Server.account.me()
   live listed = await Server.sites.list()
+  live cited = await Server.citations.mine()
   var is_opening = false
 
   <main class="flow">
@@ -36,14 +39,14 @@ view Home() at "/" in Shell {
     }
     <div class="site-cards">
       for entry in @listed {
-        <SiteCard entry={entry} may_record={@me?.may_record == true}/>
+        <SiteCard entry={entry} cited={@cited} may_record={@me?.may_record == true}/>
       }
     </div>
     if @is_opening { <NewSiteDialog on.close={@is_opening = false}/> }
   </main>
 }
 
-view SiteCard(entry: ListedSite, may_record: Bool) {
+view SiteCard(entry: ListedSite, cited: List<Citation>, may_record: Bool) {
   <article class="card stack site-card">
     <hgroup>
       <p class="eyebrow">{entry.code}</p>
@@ -58,6 +61,7 @@ view SiteCard(entry: ListedSite, may_record: Bool) {
     } else {
       <p class="muted">"Not published yet."</p>
     }
+    for citation in cited if citation.code == entry.code { <CitationNews citation={citation}/> }
     <div class="row">
       if entry.latest is some(latest) {
         <a class="button" href="/sites/{entry.code}/editions/{latest.number}">

@@ -12,6 +12,9 @@ pub view SignInForm() {
       if @is_joining { "Join as a reader" } else { "Welcome back" }
     </h1>
     if @is_joining {
+      <p class="muted">
+        "Mark the edition that you cite, and see what has changed since. To excavate, join and then ask the city archaeologist."
+      </p>
       <JoinForm/>
     } else {
       <form on.submit={await Server.account.sign_in(form)}>

@@ -1,0 +1,39 @@
+// Marking the edition that one cites, and hearing what has become of it.
+import icons { Icon }
+import widgets/toasts
+import ../../src/citations { Citation }
+
+pub view CiteButton(code: Text, number: Int, cited: List<Citation>) {
+  live is_cited = cited.any(citation => citation.code == code and citation.number == number)
+
+  <button
+    aria-pressed={@is_cited}
+    on.click={
+      if @is_cited {
+        await Server.citations.forget(code)
+      } else {
+        await Server.citations.cite(code, number)
+        toasts.show("The first screen will show you what changes after edition {number}.")
+      }
+    }
+  >
+    <Icon name={if @is_cited { icons.bookmark_check } else { icons.bookmark }}/>
+    "I cite this edition"
+  </button>
+}
+
+pub view CitationNews(citation: Citation) {
+  <p class="alert citation" class.warning={citation.changed_dates > 0}>
+    <span>
+      "You cite edition {citation.number}"
+      if citation.number == citation.latest {
+        ", the latest."
+      } else {
+        ". "
+        <a href="/sites/{citation.code}/editions/{citation.latest}?show=changes&since={citation.number}">
+          "Since then: {citation.changed_dates.with_noun("date", "dates")} changed, {citation.overturned.with_noun("conclusion", "conclusions")} overturned."
+        </a>
+      }
+    </span>
+  </p>
+}
