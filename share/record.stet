@@ -67,16 +67,30 @@ pub data Record {
   conclusions: Map<Int, Conclusion> = Map(),
 }
 
-// The layers that a relation, a find or a conclusion refers to.
-pub fn Record.layers_in_use(self) -> Set<LayerNumber> {
-  var used = Set<LayerNumber>()
-  for (upper, lower) in @sequence.relations() { used.extend([upper, lower]) }
-  for _, find in @finds { used.add(find.layer) }
-  for _, conclusion in @conclusions { used.add(conclusion.layer) }
-  used
+// The layers that a relation, a find or a conclusion refers to. Some may come twice.
+pub fn Record.layers_in_use(self) -> List<LayerNumber> {
+  relations = @sequence.relations()
+  relations.map(pair => pair.0)
+    + relations.map(pair => pair.1)
+    + @finds.values().map(find => find.layer)
+    + @conclusions.values().map(conclusion => conclusion.layer)
 }
 
 // Returns a layer that's referred to but isn't in the record, if there is one.
 pub fn Record.missing_layer(self) -> LayerNumber? {
-  @layers_in_use().keys().first_where(number => not @layers.has(number))
+  claim (result is none) == @is_whole()
+
+  @layers_in_use().first_where(number => not @layers.has(number))
+}
+
+spec fn Record.is_whole(self) -> Bool {
+  has_related = every upper: LayerNumber {
+    every lower: LayerNumber {
+      if @sequence.lies_on(upper, lower) { @layers.has(upper) and @layers.has(lower) }
+    }
+  }
+
+  has_related
+    and (every _, find in @finds { @layers.has(find.layer) })
+    and (every _, conclusion in @conclusions { @layers.has(conclusion.layer) })
 }

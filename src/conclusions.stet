@@ -4,17 +4,17 @@ import calls { Edit, Seen }
 import server/backend { Tx, User }
 import ../share/record { Conclusion, Record }
 import ./access
-import ./records { revise }
+import ./records
 import ./state { State }
 
 pub data NumberedConclusion { number: Int, conclusion: Conclusion }
 
 export mutation add(user: User, edit db: State, edit tx: Tx, code: Text, conclusion: Conclusion) {
-  revise(edit db, edit tx, user, code, working => {
-    working.last_conclusion += 1
-    working.record.conclusions[working.last_conclusion] = conclusion
-    "Concluded {conclusion.in_full()}"
-  })
+  var working = access.working_record(db, user, code)
+  working.last_conclusion += 1
+  working.record.conclusions[working.last_conclusion] = conclusion
+  text = "Concluded {conclusion.in_full()}"
+  records.save(edit db, edit tx, user, code, working, text)
 }
 
 export mutation update(
@@ -25,13 +25,12 @@ export mutation update(
   number: Int,
   change: Edit<Conclusion>,
 ) -> Conclusion {
-  saved = saved_conclusion(access.working_record(db, user, code).record, number)
+  var working = access.working_record(db, user, code)
+  saved = saved_conclusion(working.record, number)
   conclusion = change.over(saved)
-  revise(edit db, edit tx, user, code, working => {
-    working.record.conclusions[number] = conclusion
-    "Revised {saved.in_full()} to {conclusion.in_full()}"
-  })
-
+  working.record.conclusions[number] = conclusion
+  text = "Revised {saved.in_full()} to {conclusion.in_full()}"
+  records.save(edit db, edit tx, user, code, working, text)
   conclusion
 }
 
@@ -43,12 +42,12 @@ export mutation withdraw(
   seen: Seen<NumberedConclusion>,
 ) {
   number = seen.value.number
-  revise(edit db, edit tx, user, code, working => {
-    conclusion = saved_conclusion(working.record, number)
-    seen.check_unchanged(NumberedConclusion { number, conclusion })
-    working.record.conclusions.swap_remove(number)
-    "Withdrew {conclusion.in_full()}"
-  })
+  var working = access.working_record(db, user, code)
+  conclusion = saved_conclusion(working.record, number)
+  seen.check_unchanged(NumberedConclusion { number, conclusion })
+  working.record.conclusions.swap_remove(number)
+  text = "Withdrew {conclusion.in_full()}"
+  records.save(edit db, edit tx, user, code, working, text)
 }
 
 fn saved_conclusion(record: Record, number: Int) -> Conclusion {

@@ -4,19 +4,18 @@ import time
 import server/backend { Tx, User }
 import ../share/record { Find, Record }
 import ./access
-import ./records { revise }
+import ./records
 import ./state { State }
 
 pub data NumberedFind { number: Int, find: Find }
 
 export mutation add(user: User, edit db: State, edit tx: Tx, code: Text, find: Find) {
-  now = tx.now
-  revise(edit db, edit tx, user, code, working => {
-    check_not_future(find, now)
-    working.last_find += 1
-    working.record.finds[working.last_find] = find
-    "Recorded find {working.last_find}, {find.in_full()}"
-  })
+  var working = access.working_record(db, user, code)
+  check_not_future(find, tx.now)
+  working.last_find += 1
+  working.record.finds[working.last_find] = find
+  text = "Recorded find {working.last_find}, {find.in_full()}"
+  records.save(edit db, edit tx, user, code, working, text)
 }
 
 export mutation update(
@@ -27,14 +26,13 @@ export mutation update(
   number: Int,
   change: Edit<Find>,
 ) -> Find {
-  saved = saved_find(access.working_record(db, user, code).record, number)
+  var working = access.working_record(db, user, code)
+  saved = saved_find(working.record, number)
   find = change.over(saved)
   check_not_future(find, tx.now)
-  revise(edit db, edit tx, user, code, working => {
-    working.record.finds[number] = find
-    "Edited find {number}, {find.title}: {find.edits_since(saved)}"
-  })
-
+  working.record.finds[number] = find
+  text = "Edited find {number}, {find.title}: {find.edits_since(saved)}"
+  records.save(edit db, edit tx, user, code, working, text)
   find
 }
 
@@ -46,12 +44,12 @@ export mutation remove(
   seen: Seen<NumberedFind>,
 ) {
   number = seen.value.number
-  revise(edit db, edit tx, user, code, working => {
-    find = saved_find(working.record, number)
-    seen.check_unchanged(NumberedFind { number, find })
-    working.record.finds.swap_remove(number)
-    "Removed find {number}, {find.in_full()}"
-  })
+  var working = access.working_record(db, user, code)
+  find = saved_find(working.record, number)
+  seen.check_unchanged(NumberedFind { number, find })
+  working.record.finds.swap_remove(number)
+  text = "Removed find {number}, {find.in_full()}"
+  records.save(edit db, edit tx, user, code, working, text)
 }
 
 fn saved_find(record: Record, number: Int) -> Find {

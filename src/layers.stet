@@ -4,7 +4,7 @@ import server/backend { Tx, User }
 import ../share/record { Layer, Record }
 import ../share/sequence { LayerNumber }
 import ./access
-import ./records { revise }
+import ./records
 import ./state { State }
 
 pub data NumberedLayer { number: LayerNumber, layer: Layer }
@@ -20,17 +20,17 @@ export mutation add(
   above: List<LayerNumber> = [],
   below: List<LayerNumber> = [],
 ) {
-  revise(edit db, edit tx, user, code, working => {
-    edit record = working.record
-    if record.layers.get(number) is some(other) {
-      fail calls.invalid("Layer {number} is already recorded, as “{other.title}”.", field: "number")
-    }
+  var working = access.working_record(db, user, code)
+  edit record = working.record
+  if record.layers.get(number) is some(other) {
+    fail calls.invalid("Layer {number} is already recorded, as “{other.title}”.", field: "number")
+  }
 
-    record.layers[number] = layer
-    for upper in above { record.sequence.add(upper, number) }
-    for lower in below { record.sequence.add(number, lower) }
-    "Recorded layer {number}, {layer.title}{listed("under", above)}{listed("on", below)}"
-  })
+  record.layers[number] = layer
+  for upper in above { record.sequence.add(upper, number) }
+  for lower in below { record.sequence.add(number, lower) }
+  text = "Recorded layer {number}, {layer.title}{listed("under", above)}{listed("on", below)}"
+  records.save(edit db, edit tx, user, code, working, text)
 }
 
 export mutation update(
@@ -41,12 +41,11 @@ export mutation update(
   number: LayerNumber,
   change: Edit<Layer>,
 ) -> Layer {
-  layer = change.over(saved_layer(access.working_record(db, user, code).record, number))
-  revise(edit db, edit tx, user, code, working => {
-    working.record.layers[number] = layer
-    "Edited layer {number}, {layer.title}"
-  })
-
+  var working = access.working_record(db, user, code)
+  layer = change.over(saved_layer(working.record, number))
+  working.record.layers[number] = layer
+  text = "Edited layer {number}, {layer.title}"
+  records.save(edit db, edit tx, user, code, working, text)
   layer
 }
 
@@ -59,18 +58,18 @@ export mutation remove(
   seen: Seen<NumberedLayer>,
 ) {
   number = seen.value.number
-  revise(edit db, edit tx, user, code, working => {
-    layer = saved_layer(working.record, number)
-    seen.check_unchanged(NumberedLayer { number, layer })
-    if working.record.layers_in_use().has(number) {
-      fail calls.invalid(
-        "Layer {number} still has relations, finds or conclusions. Remove those first."
-      )
-    }
+  var working = access.working_record(db, user, code)
+  layer = saved_layer(working.record, number)
+  seen.check_unchanged(NumberedLayer { number, layer })
+  if working.record.layers_in_use().has(number) {
+    fail calls.invalid(
+      "Layer {number} still has relations, finds or conclusions. Remove those first."
+    )
+  }
 
-    working.record.layers.swap_remove(number)
-    "Removed layer {number}, {layer.title}"
-  })
+  working.record.layers.swap_remove(number)
+  text = "Removed layer {number}, {layer.title}"
+  records.save(edit db, edit tx, user, code, working, text)
 }
 
 export mutation relate(
@@ -81,10 +80,10 @@ export mutation relate(
   upper: LayerNumber,
   lower: LayerNumber,
 ) {
-  revise(edit db, edit tx, user, code, working => {
-    working.record.sequence.add(upper, lower)
-    "Recorded that layer {upper} lies on {lower}"
-  })
+  var working = access.working_record(db, user, code)
+  working.record.sequence.add(upper, lower)
+  text = "Recorded that layer {upper} lies on {lower}"
+  records.save(edit db, edit tx, user, code, working, text)
 }
 
 export mutation unrelate(
@@ -95,10 +94,10 @@ export mutation unrelate(
   upper: LayerNumber,
   lower: LayerNumber,
 ) {
-  revise(edit db, edit tx, user, code, working => {
-    working.record.sequence.remove(upper, lower)
-    "Withdrew that layer {upper} lies on {lower}"
-  })
+  var working = access.working_record(db, user, code)
+  working.record.sequence.remove(upper, lower)
+  text = "Withdrew that layer {upper} lies on {lower}"
+  records.save(edit db, edit tx, user, code, working, text)
 }
 
 fn saved_layer(record: Record, number: LayerNumber) -> Layer {

@@ -1,4 +1,4 @@
-// The team's working records. Every change to one goes through `revise`.
+// The team's working records. Every change to one goes through `save`.
 import calls
 import server/backend { Tx, User }
 import server/private_rows { Private }
@@ -46,21 +46,9 @@ pub fn publishing_refusal(db: State, user: User, code: Str) -> Text? {
   if is_same { "Nothing has changed since edition {number}." } else { none }
 }
 
-// Applies `change` to the record as it's saved now, whatever the excavator's screen shows, and
-// refuses a result that doesn't make sense. `change` returns what to write in the journal.
-pub fn revise(
-  edit db: State,
-  edit tx: Tx,
-  user: User,
-  code: Str,
-  change: fn(edit WorkingRecord) -> Text fails calls.CallError,
-) {
-  var working = access.working_record(db, user, code)
-  text = change(edit working)
-  save(edit db, edit tx, user, code, working, text)
-}
-
-fn save(edit db: State, edit tx: Tx, user: User, code: Str, working: WorkingRecord, text: Str) {
+// Saves a record that was read in this same transaction, with `text` for its journal. So it's
+// judged as it stands after everyone else's saves, whatever the excavator's screen shows.
+pub fn save(edit db: State, edit tx: Tx, user: User, code: Str, working: WorkingRecord, text: Str) {
   claim if (old db).has_no_loop() { db.has_no_loop() }
 
   saved = access.working_record(db, user, code)

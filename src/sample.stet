@@ -12,20 +12,17 @@ export mutation load(staff: Staff, edit db: State, edit tx: Tx) -> Text {
   if db.sites.has(code) { fail calls.invalid("The sample excavation is already here.") }
 
   db.sites.insert(code, Excavation { site, opened: tx.now })
-  for (record, note) in cheap_street.editions() {
-    _ = editions.append(edit db, tx, code, site, record, note)
+  for (published, note) in cheap_street.editions() {
+    _ = editions.append(edit db, tx, code, site, published, note)
   }
 
-  records.revise(edit db, edit tx, User.of_staff(staff), code, working => {
-    record = cheap_street.working_record()
-    working = WorkingRecord {
-      record,
-      last_find: record.finds.size,
-      last_conclusion: record.conclusions.size,
-    }
+  record = cheap_street.working_record()
+  working = WorkingRecord {
+    record,
+    last_find: record.finds.size,
+    last_conclusion: record.conclusions.size,
+  }
 
-    "Loaded the sample record"
-  })
-
+  records.save(edit db, edit tx, User.of_staff(staff), code, working, "Loaded the sample record")
   code
 }
