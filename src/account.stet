@@ -1,6 +1,6 @@
 // Joining, signing in, and a user's own account.
-import calls
-import server/backend { Password, Session, User }
+import calls { Edit }
+import server/backend { Password, Session, Tx, User }
 import ../share/joining { anyone_may_join }
 import ./access
 import ./account_mail
@@ -25,6 +25,13 @@ export query me(user: User?, db: State) -> Me? by anyone {
 }
 
 export query my_name(user: User, db: State) -> Text { name_of(db, user.id) }
+
+// Editions keep the name that their publisher had at the time.
+export mutation rename(_: User, edit db: State, edit tx: Tx, change: Edit<UserName>) -> UserName {
+  name = change.over(db.names.get(tx.user_id) else fail calls.not_found())
+  db.names.put(tx.user_id, name)
+  name
+}
 
 // The page calls this twice: the first call mails a code, and the second brings it. Without that, a
 // stranger could take someone's address, and be given a role by someone who goes by it. The

@@ -81,6 +81,15 @@ test "a visitor joins from the header as a reader, and signs out again" with sce
   })
 }
 
+test "the first city archaeologist gives their own name" with scenarios, test_tabs {
+  play(() => {
+    tab = signed_in("admin").open_tab("/account")
+    tab.type("Your name", "Kathleen Kenyon")
+    tab.click("Change name")
+    expect tab.is_visible("Kathleen Kenyon · City archaeologist")
+  })
+}
+
 test "nobody joins without the code that was mailed to their address" with scenarios {
   play(() => {
     since = checkpoint()

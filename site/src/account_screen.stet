@@ -1,5 +1,7 @@
 // A user's own account.
-import ../../src/account
+import editing { Draft }
+import widgets/toasts
+import ../../src/account { UserName }
 import ./layout { Field, Shell }
 
 view AccountScreen() at "/account" in Shell {
@@ -15,8 +17,26 @@ view AccountScreen() at "/account" in Shell {
       </hgroup>
       <button on.click={Server.sign_out("/")}>"Sign out"</button>
     </header>
+    <NameForm name={@name}/>
     <PasswordForm/>
   </main>
+}
+
+view NameForm(name: UserName) {
+  var draft = Draft.of(name)
+
+  <form
+    class="card"
+    edits={edit @draft}
+    key={1}
+    on.submit={
+      await Server.account.rename(form)
+      toasts.show("Your name has been changed.", kind: :success)
+    }
+  >
+    <Field label="Your name" value={edit @draft} autocomplete="name" required/>
+    <button>"Change name"</button>
+  </form>
 }
 
 view PasswordForm() {
