@@ -27,14 +27,18 @@ h2 { font-family: var(--font-heading); font-size: 1.3rem }
 fieldset[name=code] { display: contents }
 
 /* The first screen */
-.masthead h1 { font-size: 2.2rem }
-.masthead p { max-width: 42rem }
+.masthead { display: grid; grid-template-columns: repeat(auto-fit, minmax(min(100%, 22rem), 1fr)); gap: 1.25rem; align-items: center; padding-bottom: 1rem }
+.masthead h1 { font-size: 2.3rem }
+.masthead p { margin: 0 }
+.masthead > svg { width: 100%; height: auto; border-radius: 10px }
 .site-cards { display: grid; grid-template-columns: repeat(auto-fill, minmax(min(100%, 26rem), 1fr)); gap: 1.25rem }
 .site-card { --gap: .7rem; align-content: start; border-top: 3px solid var(--soil) }
 .site-card p { margin: 0 }
 .site-card h2 { font-size: 1.5rem; overflow-wrap: anywhere }
 
 /* Pieces that several screens share */
+.narrow > form.card { max-width: none }
+.excavation > header [aria-pressed=true] { background: var(--selected); color: var(--primary-text) }
 .eyebrow { font-size: .75rem; font-weight: 600; letter-spacing: .06em; text-transform: uppercase; color: var(--primary-text) }
 .prose { white-space: pre-line; overflow-wrap: anywhere }
 .lead { font-family: var(--font-heading); font-size: 1.1rem; line-height: 1.45 }
@@ -144,6 +148,7 @@ main.excavation { gap: 1rem }
 @media screen and (max-width: 56rem) {
   .sequence { grid-template-columns: minmax(0, 1fr) }
   .panel { position: static; max-height: none }
+  :root:has(.panel.chosen) { scroll-padding-bottom: 62dvh }
   .panel.chosen {
     position: fixed; inset: auto 0 0; z-index: 30; max-height: 58dvh;
     border-radius: 12px 12px 0 0; box-shadow: 0 -6px 30px #0004;

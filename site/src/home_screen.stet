@@ -10,6 +10,7 @@ import ../../src/sites { ListedSite }
 import ./citing { CitationNews }
 import ./layout { Field, FormButtons, Shell }
 import ./parts { ChangeBadges, day_of, extent_of }
+import ./soil_picture { SoilPicture }
 
 view Home() at "/" in Shell {
   live me = await Server.account.me()
@@ -18,19 +19,22 @@ view Home() at "/" in Shell {
   var is_opening = false
 
   <main class="flow">
-    <header class="masthead">
-      <hgroup>
+    <div class="masthead">
+      <div class="stack">
         <h1>"The city's excavations"</h1>
-        <p>
+        <p class="lead muted">
           "A coin sealed beneath a floor means that the floor can't be older than the coin. See how early each layer can be, what says so, and what has changed since the last edition."
         </p>
-      </hgroup>
-      if @me?.is_in_charge == true {
-        <button class="primary" on.click={@is_opening = true}>
-          <Icon name={icons.plus}/>"New excavation"
-        </button>
-      }
-    </header>
+        if @me?.is_in_charge == true {
+          <div>
+            <button class="primary" on.click={@is_opening = true}>
+              <Icon name={icons.plus}/>"New excavation"
+            </button>
+          </div>
+        }
+      </div>
+      <SoilPicture/>
+    </div>
     if @listed.is_empty() {
       <div class="empty">
         <p>"Nothing has been published yet."</p>

@@ -53,10 +53,10 @@ pub view LayerPanel(
       <EvidenceChain record={dated.record} evidence={evidence}/>
     </section>
   }
+  <WhatIf dated={dated} layer={number}/>
   <LayerConclusions dated={dated} number={number} may_edit={may_edit} on.open={on.open(value)}/>
   <LayerFinds dated={dated} number={number} may_edit={may_edit} on.open={on.open(value)}/>
   <Neighbors record={dated.record} number={number} may_edit={may_edit} on.open={on.open(value)}/>
-  <WhatIf dated={dated} layer={number}/>
 }
 
 pub view EvidenceChain(record: Record, evidence: Evidence) {

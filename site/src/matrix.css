@@ -1,9 +1,9 @@
-.matrix { display: block; width: 100%; user-select: none }
+.matrix { display: block; width: 100%; margin-inline: auto; user-select: none }
 
 .relation { fill: none; stroke: var(--input); stroke-width: 1.25 }
 .relation.in-chain { stroke: var(--primary-text); stroke-width: 3.5 }
 
-.layer { cursor: pointer; outline: none }
+.layer { cursor: pointer; scroll-margin: 5rem; outline: none }
 .paper { fill: var(--card); stroke: var(--input) }
 .soil { fill: var(--soil) }
 .undated .paper { stroke-dasharray: 4 3 }

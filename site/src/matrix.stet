@@ -1,8 +1,9 @@
 // Draws the sequence, with each layer's date and the chosen layer's chain of evidence.
-import extra/zoomable { Zoomable }
+import extra/zoomable { Zoom, Zoomable }
 import ../../share/changes { DateChange }
 import ../../share/dating { DatedRecord }
 import ../../share/sequence { Chain, LayerNumber, Sequence }
+import ./matrix_frame { Frame }
 import ./matrix_layout { Line, Placed, box_height, box_width }
 import ./parts { date_text }
 
@@ -33,9 +34,35 @@ pub view Matrix(
   }
 
   live lit = lines_along(@chain, @matrix.lines)
+  live frame = Frame(@matrix)
+  var zoom = if @matrix.boxes.min_by(box => box.y.to_int() else 0) is some(top) {
+    @frame.zoomed_to(top)
+  } else {
+    Zoom()
+  }
 
-  <Zoomable label="Sequence of layers" most={max(4.0, @matrix.width / 300.0)}>
-    <svg class="matrix" viewBox="0 0 {@matrix.width} {@matrix.height}">
+  // Brings the chosen layer into view, since a link may have chosen one that's far away.
+  task show_selected {
+    restart on selected
+
+    placed = copy (@matrix.boxes.first_where(box => selected == box.layer) else return)
+    if @frame.is_square {
+      @zoom = @frame.zoomed_to(placed)
+    } else {
+      Window.scroll_into_view("layer-{placed.layer}")
+    }
+  }
+
+  <Zoomable
+    label="Sequence of layers"
+    zoom={edit @zoom}
+    most={max(4.0, 3.0 * @frame.legible_scale())}
+  >
+    <svg
+      class="matrix"
+      style.max-width="{@frame.width * 1.08}px"
+      viewBox="{@frame.left} 0 {@frame.width} {@frame.height}"
+    >
       for line in @matrix.lines key (line.upper, line.lower) {
         <path
           class="relation"
@@ -60,6 +87,7 @@ pub view Matrix(
 
 view LayerBox(placed: Placed, face: Face, is_selected: Bool, is_in_chain: Bool, on.select) {
   <g
+    id="layer-{placed.layer}"
     class="layer"
     class.in-chain={is_in_chain}
     class.undated={face.age is none}
@@ -103,7 +131,7 @@ view LayerBox(placed: Placed, face: Face, is_selected: Bool, is_in_chain: Bool, 
 
 pub view MatrixKey() {
   <ul class="matrix-key">
-    <li><span class="key-soil"></span>"Darker is earlier"</li>
+    <li><span class="key-soil"></span>"Browner is earlier"</li>
     <li><span class="key-coin"></span>"Holds the find that dates it"</li>
     <li><span class="key-moved">"▲▼"</span>"Date moved later or earlier"</li>
     <li><span class="key-alarm">"!"</span>"Conclusion overturned"</li>

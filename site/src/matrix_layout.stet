@@ -8,9 +8,6 @@ const row_pitch = 72.0
 const column_pitch = 194.0
 const margin = 22.0
 
-// A narrow matrix is padded to this, so that it isn't blown up to fill the screen.
-const least_width = 720.0
-
 // `x` is the middle of the box, and `y` its top.
 pub data Placed { key layer: LayerNumber, x: F64, y: F64 }
 
@@ -172,7 +169,7 @@ fn center(edit slots: List<Slot>) -> F64 {
     right = max(right, slot.x + column_pitch / 2.0)
   }
 
-  width = max(right - left + 2.0 * margin, least_width)
+  width = right - left + margin
   for edit slot in slots { slot.x += (width - left - right) / 2.0 }
   width
 }

@@ -51,10 +51,9 @@ view InviteForm() {
 view PersonRow(person: Person) {
   <li tabindex="-1">
     <Avatar name={person.name}/>
-    <div>{person.name} <small>{person.email}</small></div>
+    <div>{person.name} <small>"{person.role.title} · {person.email}"</small></div>
     if person.is_invited { <span class="badge warning">"Invited"</span> }
     if person.is_disabled { <span class="badge danger">"Disabled"</span> }
-    <span class="badge">{person.role.title}</span>
     if person.may_change { <PersonMenu person={person}/> }
   </li>
 }

@@ -27,6 +27,7 @@ pub view Unpublished(
     </p>
     return
   }
+  if may_publish { <PublishForm code={code} bench={bench}/> }
   <p class="lead">
     if bench.latest_edition == 0 {
       "This is what the first edition will hold."
@@ -34,7 +35,6 @@ pub view Unpublished(
       "This is what readers will be told has changed since edition {bench.latest_edition}."
     }
   </p>
-  if may_publish { <PublishForm code={code} bench={bench}/> }
   <ChangesSection before={published} after={dated}/>
 }
 

@@ -57,7 +57,7 @@ view RecordScreen(
             on.click={@open = :site}
           />
           if @bench.has_changes and @show is not :changes {
-            <button on.click={@show = :changes}>
+            <button class="wide-only" on.click={@show = :changes}>
               <Icon name={icons.book_open}/>"Review and publish"
             </button>
           }

@@ -1,0 +1,113 @@
+#!/usr/bin/env python3
+"""Records a large urban excavation on the built server, with four excavators saving at once.
+
+It then publishes two editions, restarts the server, and checks what a visitor is told against
+dates that are worked out here.
+"""
+import json
+import os
+import random
+import subprocess
+import tempfile
+import time
+import urllib.error
+import urllib.request
+import uuid
+from concurrent.futures import ThreadPoolExecutor
+
+LAYERS, FINDS, COLUMNS = 1000, 400, 10
+URL = os.environ["URL"]
+SITE = {"code": "BIG27"}
+
+
+def start(data):
+    settings = {"DATA": data, "ADMIN_EMAIL": "admin@example.com", "ADMIN_PASSWORD": "a-password"}
+    server = subprocess.Popen(
+        [os.environ["PROGRAM"]], env={**os.environ, **settings}, stderr=subprocess.DEVNULL
+    )
+    for _ in range(300):
+        try:
+            urllib.request.urlopen(URL + "/healthz")
+            return server
+        except OSError:
+            time.sleep(0.1)
+    server.kill()
+    raise SystemExit("the server didn't start")
+
+
+def call(client, name, **arguments):
+    headers = {"Content-Type": "application/json", "Idempotency-Key": str(uuid.uuid4())}
+    request = urllib.request.Request(f"{URL}/_calls/{name}", json.dumps(arguments).encode(), headers)
+    return json.load(client.open(request))
+
+
+def publish(admin):
+    version = call(admin, "records/workbench", **SITE)["version"]
+    call(admin, "editions/publish", **SITE, seen=version, note="So far.")
+
+
+def years(above, finds):
+    """A layer only lies under lower numbers, so one pass from the bottom carries each date up."""
+    dates = dict.fromkeys(above, 0)
+    for layer, year in finds:
+        dates[layer] = max(dates[layer], year)
+    for layer in sorted(above, reverse=True):
+        for upper in above[layer]:
+            dates[upper] = max(dates[upper], dates[layer])
+    return dates
+
+
+def record_site(admin, above, finds):
+    def add_find(find):
+        details = {"title": "Coin", "layer": find[0], "year": str(find[1])}
+        call(admin, "finds/add", **SITE, find=details)
+
+    call(admin, "sites/open", **SITE, site={"name": "Big Street"})
+    for number, uppers in above.items():
+        call(admin, "layers/add", **SITE, number=number, layer={"title": "Dump"}, above=uppers)
+    with ThreadPoolExecutor(4) as excavators:
+        for half in (finds[: FINDS // 2], finds[FINDS // 2 :]):
+            list(excavators.map(add_find, half))
+            publish(admin)
+
+
+def check_longest_loop(admin):
+    try:
+        call(admin, "layers/relate", **SITE, upper=LAYERS, lower=COLUMNS)
+    except urllib.error.HTTPError as refusal:
+        assert "above itself" in json.load(refusal)["message"]
+    else:
+        raise SystemExit("a loop was saved")
+
+
+def main():
+    rng = random.Random(1)
+    above = {
+        number: [n for n in (number - COLUMNS, number - COLUMNS - rng.choice([1, LAYERS])) if n > 0]
+        for number in range(1, LAYERS + 1)
+    }
+    layers = [rng.randint(1, LAYERS) for _ in range(FINDS)]
+    finds = [(layer, LAYERS - layer + rng.randint(1, 100)) for layer in layers]
+    admin = urllib.request.build_opener(urllib.request.HTTPCookieProcessor())
+
+    with tempfile.TemporaryDirectory() as data:
+        server = start(data)
+        try:
+            call(admin, "account/sign_in", email="admin@example.com", password="a-password")
+            record_site(admin, above, finds)
+            check_longest_loop(admin)
+            server.kill()
+            server.wait()
+            server = start(data)
+            latest = call(urllib.request.build_opener(), "editions/list", **SITE)[0]
+        finally:
+            server.kill()
+            server.wait()
+
+    first, second = years(above, finds[: FINDS // 2]), years(above, finds)
+    changed = sum(first[layer] != second[layer] for layer in above)
+    told = (latest["layer_count"], latest["find_count"], latest["changed_dates"])
+    assert told == (LAYERS, FINDS, changed), (told, changed)
+
+
+main()
