@@ -35,7 +35,11 @@ pub view Unpublished(
       "This is what readers will be told has changed since edition {bench.latest_edition}."
     }
   </p>
-  <ChangesSection before={published} after={dated}/>
+  if published.record == dated.record {
+    <p class="empty">"Only the excavation's name or summary has changed."</p>
+  } else {
+    <ChangesSection before={published} after={dated}/>
+  }
 }
 
 // If a colleague's save has changed what's shown, the first press is stopped and says so.

@@ -2,7 +2,7 @@
 import test_tabs { css, open_tab }
 import server/scenarios { anonymous, becomes_true }
 import ../../share/record { coin }
-import ../editions
+import ../editions { publish_now }
 import ../finds
 import ../main { play }
 import ../people { invited }
@@ -59,15 +59,19 @@ test "an excavator sees the unpublished changes, but has no way to publish them"
 
 test "a new name reaches readers with the next edition" {
   play(() => {
-    tab = with_sample().open_tab("/sites/SAMPLE/record?show=changes")
+    admin = with_sample()
+    _ = publish_now(admin, "SAMPLE")
+    tab = admin.open_tab("/sites/SAMPLE/record?show=changes")
+    expect tab.is_visible("Nothing has changed since edition 3.")
     tab.click("Edit the name and summary")
     tab.type("Name", "Cheapside")
     tab.click("Save")
     reader = open_tab("/", browser: "reader")
     expect tab.texts(css("h1")) == ["Cheapside"] and reader.texts(css("h2")) == ["Cheap Street"]
 
+    expect tab.is_visible("Only the excavation's name or summary has changed.")
     tab.type("Note to readers", "The street has been renamed.")
-    tab.click("Publish edition 3")
+    tab.click("Publish edition 4")
     reader.reload()
     expect reader.texts(css("h2")) == ["Cheapside"]
   })

@@ -3,7 +3,7 @@ import test_tabs { BrowserTab, css, open_tab }
 import server/scenarios { TestClient, becomes_true, wait }
 import ../../share/record { Layer, coin }
 import ../../share/sequence { sequence_of }
-import ../account { joined }
+import ../account { joined, signed_in }
 import ../finds
 import ../layers
 import ../main { play }
@@ -119,6 +119,21 @@ test "a layer is edited, and is only removed once it's free" {
     tab.click("Remove layer")
     tab.click("Remove")
     expect tab.texts(css(".layer-number")) == ["1", "2"] and tab.count(css("dialog")) == 0
+  })
+}
+
+test "an excavator who is made a reader can't save from a form that was already open" {
+  play(() => {
+    (ann, (bo, bo_id)) = (mill_lane(), invited("bo", :excavator))
+    tab = bo.open_tab("/sites/MIL27/record")
+    tab.click("Add layer")
+    tab.type("Title", "Ash")
+    tab.set_network(:late_request(2s))
+    tab.click("Save layer")
+    signed_in("admin").send(Server.people.set_role(bo_id, :reader))
+    wait(15s)
+    expect tab.has_text(css("body"), "Only the excavation team can see or change unpublished work.")
+    expect tab.count(css(".layer")) == 0 and saved_record(ann).layers.size == 3
   })
 }
 
