@@ -83,7 +83,7 @@ pub fn Record.missing_layer(self) -> LayerNumber? {
   @layers_in_use().first_where(number => not @layers.has(number))
 }
 
-spec fn Record.is_whole(self) -> Bool {
+pub spec fn Record.is_whole(self) -> Bool {
   has_related = every upper: LayerNumber {
     every lower: LayerNumber {
       if @sequence.lies_on(upper, lower) { @layers.has(upper) and @layers.has(lower) }

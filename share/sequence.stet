@@ -114,7 +114,7 @@ pub fn Sequence.chain_between(self, top: LayerNumber, bottom: LayerNumber) -> Ch
 }
 
 // No relation that `earlier` lacks has a chain from its lower layer back to its upper one.
-spec fn Sequence.closes_no_loop(self, earlier: Sequence) -> Bool {
+pub spec fn Sequence.closes_no_loop(self, earlier: Sequence) -> Bool {
   every upper: LayerNumber {
     every lower: LayerNumber {
       if @lies_on(upper, lower) and not earlier.lies_on(upper, lower) {

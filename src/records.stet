@@ -51,6 +51,11 @@ pub fn publishing_refusal(db: State, user: User, code: Str) -> Text? {
 pub fn save(edit db: State, edit tx: Tx, user: User, code: Str, working: WorkingRecord, text: Str) {
   claim if (old db).has_no_loop() { db.has_no_loop() }
 
+  // These let the proofs of State's invariants skip the searches below.
+  claim db.records.differs_only_at((old db).records, code)
+  claim identical(db.records, (old db).records) or db.record_of(code).is_whole()
+  claim db.record_of(code).sequence.closes_no_loop((old db).record_of(code).sequence)
+
   saved = access.working_record(db, user, code)
   if working.record.missing_layer() is some(number) {
     fail calls.invalid("There's no layer {number} in the record.")

@@ -149,8 +149,10 @@ pub State is saved_state.Stored {
 // Returns 0 if there's none.
 pub fn State.latest_edition(self, code: Str) -> Int { @editions.count_under(code) }
 
+pub spec fn State.record_of(self, code: Str) -> Record { record_in(@records.row(code)) }
+
 pub spec fn State.has_no_loop(self) -> Bool {
-  every code: Text { record_in(@records.row(code)).sequence.has_no_loop() }
+  every code: Text { @record_of(code).sequence.has_no_loop() }
 }
 
 pub proof fn a_new_server_has_no_loop() { claim State {}.has_no_loop() }
