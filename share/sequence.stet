@@ -78,16 +78,15 @@ pub fn Sequence.chains_down_to(
   var chains = Map<LayerNumber, Chain>(), done = 0
   chains[bottom] = [bottom]
   while done < chains.size {
-    invariant chains.has(bottom) and 0 <= done <= chains.size
+    // The map is also the queue. Each chain in it is real, and the first `done` have been climbed
+    // from.
     invariant every top, chain in chains { @leads_down(chain, top, bottom) }
-    invariant every top, _ in chains { top == bottom or not avoided.has(top) }
     invariant every i in 0..done { @is_climbed(chains.key_at(i), chains, avoided) }
 
     lower = chains.key_at(done)
     uppers = @directly_above(lower)
     spec before = chains
     for at, upper in uppers {
-      invariant chains.size >= before.size
       invariant every i in 0..before.size { chains.key_at(i) == before.key_at(i) }
       invariant every layer, _ in before { chains.has(layer) }
       invariant every i in 0..at { chains.has(uppers[i]) or avoided.has(uppers[i]) }
@@ -97,7 +96,6 @@ pub fn Sequence.chains_down_to(
       }
     }
 
-    prove @is_climbed(lower, chains, avoided)
     done += 1
   }
 
