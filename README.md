@@ -23,7 +23,7 @@ About dates, for any record:
 - A layer's date is the latest given by any find in or beneath it that isn't marked as intrusive, and it has none only if there's no such find. So no layer is dated earlier than one that it lies on.
 - The evidence for a date is such a find, and an unbroken chain of layers down to it.
 - A conclusion is judged overturned exactly when its layer's date is after the year that it needs.
-- Comparing two versions lists just the layers in both whose dates differ, with their old and new dates and at least one reason each. It lists each of the older version's conclusions that the old dates allowed and the new ones don't. That a reason is the right one, and its wording, are only tested.
+- Comparing two versions lists every layer in both whose date differs, and none whose date doesn't, with its old and new dates and at least one reason. It lists each of the older version's conclusions that the old dates allowed and the new ones don't. That a reason is the right one, and its wording, are only tested.
 
 About every change that the server can make, which it also checks as it saves:
 - No layer of a working record comes to lie above itself. The search that refuses a relation finds every new loop, and only real ones. That changes take effect one at a time is up to Stet's store, and is tested with excavators who save at once.

@@ -142,6 +142,7 @@ main.excavation { gap: 1rem }
 .layers-field { display: grid; gap: .35rem }
 .chosen-layer { min-height: 1lh; color: var(--muted-foreground) }
 .publish { display: grid; gap: .75rem; background: var(--muted) }
+form:has(.form-error) .loop { display: none }  /* The server has just said the same. */
 .removal { margin-inline-end: auto; color: var(--destructive) }
 
 /* On a small screen the chosen layer covers the foot of the drawing, where it's seen at once. */

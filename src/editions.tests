@@ -3,12 +3,12 @@ import tasks
 import server/scenarios { TestClient, anonymous, kill, start }
 import ../share/record { coin, laid_by }
 import ./account { signed_in }
+import ./conclusions
+import ./finds
 import ./main { play }
 import ./people { invited }
 import ./records { mill_lane, saved_record }
-import ./finds
 import ./sites
-import ./conclusions
 
 with scenarios
 

@@ -2,9 +2,9 @@
 import server/scenarios { TestClient }
 import ../share/record { Layer }
 import ./account { signed_in }
+import ./layers
 import ./people { invited }
 import ./sites
-import ./layers
 
 // Opens Mill Lane, where a floor (1) lies on gravel (2), which lies on clay (3). Returns Ann, an
 // excavator.

@@ -5,7 +5,7 @@ import ../../share/dating { DatedRecord }
 import ../../share/sequence { LayerNumber }
 import ../../src/account
 import ../../src/editions
-import ../../src/records
+import ../../src/records { Workbench }
 import ./conclusions_section { ConclusionsSection }
 import ./editions_section { EditionsSection }
 import ./finds_section { FindsSection }
@@ -35,41 +35,14 @@ view RecordScreen(
 
   <title>"{@site.name}, working record"</title>
   <main class="flow excavation">
-    <header>
-      <hgroup>
-        <p class="eyebrow">"{code} · Working record"</p>
-        <h1>{@site.name}</h1>
-        <p class="standing">
-          if @bench.latest_edition == 0 {
-            "Only the team can see this until it's published"
-          } else if @bench.has_changes {
-            "Has changes since edition {@bench.latest_edition}, which only the team can see"
-          } else {
-            "The same as edition {@bench.latest_edition}"
-          }
-        </p>
-      </hgroup>
-      <div class="row">
-        if @is_in_charge {
-          <IconButton
-            icon={icons.pencil}
-            label="Edit the name and summary"
-            on.click={@open = :site}
-          />
-          if @bench.has_changes and @show is not :changes {
-            <button class="wide-only" on.click={@show = :changes}>
-              <Icon name={icons.book_open}/>"Review and publish"
-            </button>
-          }
-        }
-        <button on.click={@open = :new_layer(none)}><Icon name={icons.plus}/>"Add layer"</button>
-        if not @dated.record.layers.is_empty() {
-          <button class.primary={@show is not :changes} on.click={@open = :new_find(@layer)}>
-            <Icon name={icons.coins}/>"Record a find"
-          </button>
-        }
-      </div>
-    </header>
+    <RecordHeader
+      code={code}
+      bench={@bench}
+      is_in_charge={@is_in_charge}
+      layer={@layer}
+      show={edit @show}
+      on.open={@open = value}
+    />
     <Sections offered={Section.all} chosen={edit @show} moved={@moved.size}>
       match @show {
         :sequence => <SequenceSection
@@ -106,4 +79,50 @@ view RecordScreen(
       />
     }
   </main>
+}
+
+// A new find is offered for `layer`, which is the one that's chosen.
+view RecordHeader(
+  code: Str,
+  bench: Workbench,
+  is_in_charge: Bool,
+  layer: LayerNumber?,
+  edit show: Section,
+  on.open: Form,
+) {
+  <header>
+    <hgroup>
+      <p class="eyebrow">"{code} · Working record"</p>
+      <h1>{bench.version.site.name}</h1>
+      <p>
+        if bench.latest_edition == 0 {
+          "Only the team can see this until it's published"
+        } else if bench.has_changes {
+          "Has changes since edition {bench.latest_edition}, which only the team can see"
+        } else {
+          "The same as edition {bench.latest_edition}"
+        }
+      </p>
+    </hgroup>
+    <div class="row">
+      if is_in_charge {
+        <IconButton
+          icon={icons.pencil}
+          label="Edit the name and summary"
+          on.click={on.open(:site)}
+        />
+        if bench.has_changes and @show is not :changes {
+          <button class="wide-only" on.click={@show = :changes}>
+            <Icon name={icons.book_open}/>"Review and publish"
+          </button>
+        }
+      }
+      <button on.click={on.open(:new_layer(none))}><Icon name={icons.plus}/>"Add layer"</button>
+      if not bench.record.layers.is_empty() {
+        <button class.primary={@show is not :changes} on.click={on.open(:new_find(layer))}>
+          <Icon name={icons.coins}/>"Record a find"
+        </button>
+      }
+    </div>
+  </header>
 }
