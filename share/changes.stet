@@ -1,17 +1,10 @@
 // Which dates differ between two versions of a record, and why. The same comparison serves two
 // editions, the unpublished work, and a find that's still being typed.
 import ./dating { DatedRecord, Evidence }
-import ./record { Conclusion, Record }
-import ./sequence { LayerNumber, Sequence }
+import ./reasons { Gap }
+import ./record { Conclusion }
+import ./sequence { LayerNumber }
 import ./year { Year }
-
-// What keeps a find that dates a layer in one version from doing so in the other.
-pub type Gap =
-  | no_find
-  | intrusive
-  | earlier_year(Year)
-  | other_layer(LayerNumber)
-  | no_relation(upper: LayerNumber, lower: LayerNumber)
 
 // `evidence` is for the later of the two dates. So if the date has risen, it's the new evidence and
 // the gaps were in the old version. If it has fallen, it's the old evidence and the gaps are new.
@@ -59,7 +52,7 @@ fn date_change(layer: LayerNumber, before: DatedRecord, after: DatedRecord) -> D
       now,
       has_risen: true,
       evidence,
-      gaps: gaps(evidence, layer, before.record),
+      gaps: reasons.gaps(evidence, before.record),
     }
   }
 
@@ -70,7 +63,7 @@ fn date_change(layer: LayerNumber, before: DatedRecord, after: DatedRecord) -> D
       now,
       has_risen: false,
       evidence,
-      gaps: gaps(evidence, layer, after.record),
+      gaps: reasons.gaps(evidence, after.record),
     }
   }
 
@@ -79,47 +72,6 @@ fn date_change(layer: LayerNumber, before: DatedRecord, after: DatedRecord) -> D
 
 fn is_after(year: Year, other: Year?) -> Bool {
   if other is some(known) { year.number > known.number } else { true }
-}
-
-// Returns each thing that keeps this evidence for `layer` from holding in the other version.
-fn gaps(evidence: Evidence, layer: LayerNumber, other: Record) -> List<Gap> {
-  require not evidence.chain.is_empty() and evidence.chain[0] == layer
-  require evidence.chain[evidence.chain.size - 1] == evidence.find.layer
-  claim result.is_empty()
-    == (other.finds.get(evidence.find_number) is some(same)
-      and not same.is_intrusive
-      and same.year.number >= evidence.find.year.number
-      and other.sequence.is_at_or_above(layer, same.layer))
-
-  find = other.finds.get(evidence.find_number) else return [:no_find]
-  var found = List<Gap>()
-  if find.is_intrusive { found.push(:intrusive) }
-  if find.year.number < evidence.find.year.number { found.push(:earlier_year(find.year)) }
-
-  gap = if find.layer != evidence.find.layer {
-    some(Gap.other_layer(find.layer))
-  } else {
-    first_break(evidence.chain, other.sequence)
-  }
-
-  // It's no reason if the find is still beneath the layer, by some other way.
-  if gap is some(reason) and other.sequence.chain_between(layer, find.layer) is none {
-    found.push(reason)
-  }
-
-  found
-}
-
-fn first_break(chain: [LayerNumber], sequence: Sequence) -> Gap? {
-  claim if result is none and chain.size > 0 {
-    sequence.leads_down(chain, chain[0], chain[chain.size - 1])
-  }
-
-  for i in 1..chain.size {
-    if not sequence.lies_on(chain[i - 1], chain[i]) { return :no_relation(chain[i - 1], chain[i]) }
-  }
-
-  none
 }
 
 // The conclusions that the old dates allowed and the new ones don't. That includes one which has

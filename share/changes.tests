@@ -1,4 +1,5 @@
-import ./record { Sketch, coin, laid_by, record_of }
+import ./record { Record, Sketch, coin, laid_by, record_of }
+import ./sequence { in_or_beneath }
 
 const column = [(1, 2), (2, 3)]
 
@@ -29,6 +30,91 @@ test "an edit that made no difference to a layer isn't given as a reason" {
   redated = Gap.earlier_year(Year { number: 100 })
   expect gaps_by_layer(before, after)
     == [(1, [redated]), (2, [redated]), (3, [redated, :other_layer(2)])]
+}
+
+// Why layer 1's date differs, which has to be the same whichever version came first.
+fn gaps_of_top(a: Record, b: Record) -> List<Gap> {
+  expect gaps_by_layer(a, b) == gaps_by_layer(b, a)
+  [(1, found), ..] = gaps_by_layer(a, b) else panic("layer 1's date moves")
+  found
+}
+
+test "a relation that gave way to a new layer in between isn't blamed" {
+  before = record_of(column, [coin(3, 200)])
+  expect gaps_of_top(before, record_of([(1, 4), (4, 2)], [coin(3, 200)])) == [:no_relation(2, 3)]
+}
+
+test "a relation that a shortcut goes round isn't blamed" {
+  before = record_of([(1, 2), (2, 3), (3, 4)], [coin(4, 200)])
+  expect gaps_of_top(before, record_of([(1, 3), (2, 3)], [coin(4, 200)])) == [:no_relation(3, 4)]
+  expect gaps_of_top(before, record_of([(2, 3), (2, 4), (5, 1)], [coin(4, 200)]))
+    == [:no_relation(1, 2)]
+}
+
+test "a find's move is only blamed if it took the find off the chain" {
+  before = record_of([(1, 2), (2, 3), (3, 4), (5, 1)], [coin(3, 200)])
+  rest = [(2, 3), (3, 4), (5, 1)]
+  expect gaps_of_top(before, record_of(rest, [coin(each(2, 4), 200)])) == [:no_relation(1, 2)]
+  expect gaps_of_top(before, record_of(rest, [coin(5, 200)]))
+    == [:other_layer(5), :no_relation(1, 2)]
+}
+
+test "a chain that's cut twice has both cuts given, from the top down" {
+  before = record_of([(1, 2), (2, 3), (3, 4)], [coin(4, 200)])
+  expect gaps_of_top(before, record_of([(2, 3), (5, 1)], [coin(4, 200)]))
+    == [:no_relation(1, 2), :no_relation(3, 4)]
+}
+
+// A slow model: puts back in `other` what these gaps name, and sees if the find gives the date.
+fn counts_once_mended(change: DateChange, mended: [Gap], other: Record) -> Bool {
+  wanted = change.evidence.find
+  var find = other.finds.get(change.evidence.find_number) else return mended == [:no_find]
+  var pairs = other.sequence.relations().map(pair => (Int(pair.0), Int(pair.1)))
+  for gap in mended {
+    match gap {
+      :no_find => return false
+      :intrusive => find.is_intrusive = false
+      :earlier_year(_) => find.year = wanted.year
+      :other_layer(_) => find.layer = wanted.layer
+      :no_relation(upper, lower) => pairs.push((upper, lower))
+    }
+  }
+
+  not find.is_intrusive
+    and find.year.number >= wanted.year.number
+    and in_or_beneath(pairs, change.layer).has(find.layer)
+}
+
+fn expect_true_reasons(before: Record, after: Record) {
+  for change in date_changes(DatedRecord(before), DatedRecord(after)) {
+    other = if change.has_risen { before } else { after }
+    expect counts_once_mended(change, change.gaps, other)
+    for left in change.gaps {
+      expect not counts_once_mended(change, change.gaps.filter(gap => gap != left), other)
+    }
+  }
+}
+
+test "undoing all the reasons brings a date back, and undoing fewer doesn't" (
+  a: Sketch,
+  b: Sketch,
+) {
+  expect_true_reasons(a.record(), b.record())
+}
+
+// Generated records seldom have a long chain.
+test "the reasons are true whatever becomes of a column of five layers" {
+  before = record_of([(1, 2), (2, 3), (3, 4), (4, 5)], [coin(4, 200)])
+  possible = [(1, 2), (1, 3), (1, 4), (1, 5), (2, 3), (2, 4), (2, 5), (3, 4), (3, 5), (4, 5)]
+  for chosen in 0..1024 {
+    pairs = List.filled_by(10, i => i).filter(i => ((chosen >> i) & 1) == 1).map(i => possible[i])
+    for layer in 1..=5 {
+      expect_true_reasons(before, Record {
+        ..record_of(pairs, [coin(layer, 200)]),
+        layers: before.layers,
+      })
+    }
+  }
 }
 
 test "new evidence for the same year isn't a change of date" {

@@ -1,15 +1,24 @@
 // Words for how two versions of a record differ, and for why a change to one is refused.
-import ./changes { DateChange, Gap }
+import ./changes { DateChange }
 import ./dating { DatedRecord }
+import ./reasons { Gap }
 import ./record { Record }
 import ./sequence { Chain }
 
 // Says why a date has moved. Layers that moved for the same reason get the same sentence.
 pub fn reason(change: DateChange) -> Text {
-  find = change.evidence.find
-  clauses =
-    change.gaps.map(gap => if change.has_risen { gained(gap, change) } else { lost(gap, change) })
-  "Find {change.evidence.find_number}, {find.title}, {clauses.join(" and ")}."
+  var sentence = "Find {change.evidence.find_number}, {change.evidence.find.title}, "
+  for i, gap in change.gaps {
+    if i > 0 and change.gaps[i - 1] is :no_relation(_, _) and gap is :no_relation(upper, lower) {
+      sentence.add(", {if change.has_risen { "and" } else { "nor" }} {upper} on {lower}")
+      continue
+    }
+
+    if i > 0 { sentence.add(" and ") }
+    sentence.add(if change.has_risen { gained(gap, change) } else { lost(gap, change) })
+  }
+
+  "{sentence}."
 }
 
 // The gap was in the old version, and the evidence is from the new.

@@ -24,6 +24,22 @@ test "each reason is worded for the way that the date moved" {
   ]
 }
 
+test "readers are told of the relation that moved a date, and not of one that was only replaced" {
+  before = record_of([(1, 2), (2, 3)], [coin(3, 200)])
+  expect both_ways(before, record_of([(1, 4), (4, 2)], [coin(3, 200)])) == [
+    "Find 1, Coin, stopped counting because layer 2 is no longer recorded as lying on 3.",
+    "Find 1, Coin, now counts because layer 2 was recorded as lying on 3.",
+  ]
+}
+
+test "several relations share one clause" {
+  before = record_of([(1, 2), (2, 3)], [coin(3, 200)])
+  expect both_ways(before, record_of([(4, 1)], [coin(4, 100)]))[0]
+    == "Find 1, Coin, was redated from AD 200 to AD 100 and was moved from layer 3 to 4 and stopped counting because layer 1 is no longer recorded as lying on 2, nor 2 on 3."
+  expect both_ways(before, record_of([(4, 1)], [coin(3, 200)]))[1]
+    == "Find 1, Coin, now counts because layer 1 was recorded as lying on 2, and 2 on 3."
+}
+
 test "amendments list what was added, removed and edited" {
   before =
     record_of([(1, 2), (2, 3)], [coin(2, 200), coin(3, 10)], [laid_by(1, 60), laid_by(2, 60)])
