@@ -25,7 +25,9 @@ pub fn date_changes(before: DatedRecord, after: DatedRecord) -> List<DateChange>
     }
   }
 
-  claim every change in result { is_explained(change, before, after) }
+  claim every change in result {
+    change.was != change.now and is_explained(change, before, after)
+  }
 
   in_both = after.record.layers.keys().filter(layer => before.record.layers.has(layer))
   in_both.sorted().filter_map(layer => date_change(layer, before, after))
@@ -34,8 +36,21 @@ pub fn date_changes(before: DatedRecord, after: DatedRecord) -> List<DateChange>
 spec fn is_explained(change: DateChange, before: DatedRecord, after: DatedRecord) -> Bool {
   change.was == before.year_of(change.layer)
     and change.now == after.year_of(change.layer)
-    and change.was != change.now
+    and if change.has_risen {
+      accounts_for(change, after, before)
+    } else {
+      accounts_for(change, before, after)
+    }
+}
+
+// The evidence is what dates the layer in the version where it's later, and the gaps are why the
+// other version doesn't.
+spec fn accounts_for(change: DateChange, later: DatedRecord, earlier: DatedRecord) -> Bool {
+  later.dates.get(change.layer) == change.evidence
+    and not dating.is_no_older_than(earlier.dates, change.layer, change.evidence.find.year.number)
     and not change.gaps.is_empty()
+    and change.gaps.all_distinct(gap => gap)
+    and reasons.are_the_cause(change.gaps, change.evidence, change.layer, earlier.record)
 }
 
 fn date_change(layer: LayerNumber, before: DatedRecord, after: DatedRecord) -> DateChange? {

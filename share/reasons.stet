@@ -1,7 +1,9 @@
 // Why a find that dates a layer in one version of a record doesn't in another.
+part reasons_proof
+
 import ./dating { Evidence }
 import ./record { Record }
-import ./sequence { LayerNumber, Sequence }
+import ./sequence { Chain, LayerNumber, Sequence }
 import ./year { Year }
 
 // Something that's different in the other version. A case holds what that version has, apart from
@@ -13,9 +15,65 @@ pub type Gap =
   | other_layer(LayerNumber)
   | no_relation(upper: LayerNumber, lower: LayerNumber)
 
+// These three say what would be so if the relations among `undone` were put back.
+pub spec fn would_lie_on(
+  sequence: Sequence,
+  undone: [Gap],
+  upper: LayerNumber,
+  lower: LayerNumber,
+) -> Bool {
+  sequence.lies_on(upper, lower) or undone.has(:no_relation(upper, lower))
+}
+
+pub spec fn would_lead_down(
+  sequence: Sequence,
+  undone: [Gap],
+  chain: [LayerNumber],
+  top: Int,
+  bottom: Int,
+) -> Bool {
+  chain.size > 0
+    and chain[0] == top
+    and chain[chain.size - 1] == bottom
+    and every i in 1..chain.size { would_lie_on(sequence, undone, chain[i - 1], chain[i]) }
+}
+
+pub spec fn would_be_above(sequence: Sequence, undone: [Gap], top: Int, bottom: Int) -> Bool {
+  any chain: Chain { would_lead_down(sequence, undone, chain, top, bottom) }
+}
+
+pub spec fn without(gaps: [Gap], left: Gap) -> [Gap] { gaps.filter(gap => gap != left) }
+
+// The find would give `layer` this date in the other version too, if these gaps were undone there.
+pub spec fn would_count(evidence: Evidence, layer: Int, other: Record, undone: [Gap]) -> Bool {
+  find = other.finds.get(evidence.find_number) else return undone.has(:no_find)
+  place = if undone.has(:other_layer(find.layer)) { evidence.find.layer } else { find.layer }
+  (not find.is_intrusive or undone.has(:intrusive))
+    and (find.year.number >= evidence.find.year.number or undone.has(:earlier_year(find.year)))
+    and would_be_above(other.sequence, undone, layer, place)
+}
+
+// The reasons are the true ones: undoing them all brings the date back, and if any one is left, the
+// find still doesn't count. So a difference that had no effect is never blamed.
+pub spec fn are_the_cause(gaps: [Gap], evidence: Evidence, layer: Int, other: Record) -> Bool {
+  would_count(evidence, layer, other, gaps)
+    and (every gap in gaps { not would_count(evidence, layer, other, without(gaps, gap)) })
+    and (every gap in gaps { is_missing_link(gap, evidence.chain, other.sequence) })
+}
+
+// Only a relation that the evidence used, and that the other version lacks, can be named.
+pub spec fn is_missing_link(gap: Gap, chain: [LayerNumber], sequence: Sequence) -> Bool {
+  if gap is :no_relation(upper, lower) {
+    not sequence.lies_on(upper, lower)
+      and any i in 1..chain.size { chain[i - 1] == upper and chain[i] == lower }
+  }
+}
+
 // Returns each thing that keeps this evidence from holding in the other version.
 pub fn gaps(evidence: Evidence, other: Record) -> List<Gap> {
   require evidence.chain.last() == evidence.find.layer
+  claim are_the_cause(result, evidence, evidence.chain[0], other)
+  claim result.all_distinct(gap => gap)
   claim result.is_empty()
     == (other.finds.get(evidence.find_number) is some(same)
       and not same.is_intrusive
@@ -26,39 +84,99 @@ pub fn gaps(evidence: Evidence, other: Record) -> List<Gap> {
   var found = List<Gap>()
   if find.is_intrusive { found.push(:intrusive) }
   if find.year.number < evidence.find.year.number { found.push(:earlier_year(find.year)) }
-  found + separations(evidence.chain, find.layer, other.sequence)
+  apart = separations(evidence.chain, find.layer, other.sequence)
+  found.extend(apart)
+  prove every gap in apart {
+    not would_count(evidence, evidence.chain[0], other, without(found, gap))
+  } by {
+    same_relations(other.sequence, without(found, gap), without(apart, gap), find.layer)
+    same_relations(other.sequence, without(found, gap), without(apart, gap), evidence.find.layer)
+  }
+
+  found
+}
+
+// The part of `would_count` that's about where the find lies.
+spec fn would_join(
+  chain: [LayerNumber],
+  place: LayerNumber,
+  sequence: Sequence,
+  undone: [Gap],
+) -> Bool {
+  bottom = if undone.has(:other_layer(place)) { chain[chain.size - 1] } else { place }
+  would_be_above(sequence, undone, chain[0], bottom)
 }
 
 // Returns what keeps the top of a chain from lying above `place`, to which the find at its bottom
 // may have been moved. A move is no reason if the find is still beneath some layer of the chain.
 fn separations(chain: [LayerNumber], place: LayerNumber, sequence: Sequence) -> List<Gap> {
+  require chain.size > 0
+  claim would_join(chain, place, sequence, result)
+  claim every gap in result { not would_join(chain, place, sequence, without(result, gap)) }
+  claim every gap in result { is_missing_link(gap, chain, sequence) }
+  claim every gap in result { gap is :no_relation(_, _) or gap == :other_layer(place) }
+  claim result.all_distinct(gap => gap)
+
   bottom = chain[chain.size - 1]
+  prove sequence.leads_down([bottom], bottom, bottom)
   if place == bottom { return breaks(chain, place, sequence) }
   if highest_above(chain, place, sequence) is some(at) {
     return breaks(chain[..at + 1], place, sequence)
   }
 
-  [Gap.other_layer(place)] + breaks(chain, bottom, sequence)
+  var found = breaks(chain, bottom, sequence)
+  spec relations = found
+  found.insert(0, :other_layer(place))
+  proof out_of_reach(chain, place, sequence, without(found, :other_layer(place)))
+  prove every gap in relations {
+    not would_be_above(sequence, without(found, gap), chain[0], bottom)
+  } by {
+    more_undone(sequence, without(found, gap), without(relations, gap), bottom)
+  }
+
+  found
 }
 
 // Returns the chain's relations that it would take to put its top above `bottom`, from the top
 // down. One that's missing is no reason if other relations go round it, so this climbs as high as
 // it can before it names one, and then carries on from above that.
 fn breaks(chain: [LayerNumber], bottom: LayerNumber, sequence: Sequence) -> List<Gap> {
+  proved require chain.size > 0 and sequence.is_at_or_above(chain[chain.size - 1], bottom)
+  claim would_be_above(sequence, result, chain[0], bottom)
+  claim every gap in result {
+    not would_be_above(sequence, without(result, gap), chain[0], bottom)
+  }
+
+  claim every gap in result {
+    gap is :no_relation(_, _) and is_missing_link(gap, chain, sequence)
+  }
+
+  claim result.all_distinct(gap => gap)
+
   var found = List<Gap>(), end = chain.size, base = bottom
+  proof nothing_undone(sequence, found, bottom)
   while not is_unbroken(chain[..end], sequence) {
+    invariant 0 < end <= chain.size and sequence.is_at_or_above(chain[end - 1], base)
+    invariant is_needed_up_to(chain[..end], base, bottom, sequence, found)
+
     at = highest_above(chain[..end], base, sequence) else panic("the chain leads to its base")
     if at == 0 { break }
+    spec earlier = found
     found.insert(0, :no_relation(chain[at - 1], chain[at]))
+    proof one_more_break(chain[..end], at, base, bottom, sequence, earlier, found)
     end = at
     base = chain[at - 1]
   }
 
+  proof carries_on(sequence, chain[..end], base)
+  proof stays_above(sequence, found, base, bottom)
   found
 }
 
 // Most chains are unbroken, and this is far quicker than a search.
 fn is_unbroken(chain: [LayerNumber], sequence: Sequence) -> Bool {
+  claim if result and chain.size > 0 { sequence.leads_down(chain, chain[0], chain[chain.size - 1]) }
+
   for i in 1..chain.size {
     if not sequence.lies_on(chain[i - 1], chain[i]) { return false }
   }
@@ -68,6 +186,12 @@ fn is_unbroken(chain: [LayerNumber], sequence: Sequence) -> Bool {
 
 // Returns the position of the chain's first layer that's at or above `bottom`, by any way.
 fn highest_above(chain: [LayerNumber], bottom: LayerNumber, sequence: Sequence) -> Int? {
+  claim if result is some(at) {
+    0 <= at < chain.size and sequence.is_at_or_above(chain[at], bottom)
+  }
+
+  claim every i in 0..(result else chain.size) { not sequence.is_at_or_above(chain[i], bottom) }
+
   above = sequence.chains_down_to(bottom)
   chain.find_where(layer => above.has(layer))
 }

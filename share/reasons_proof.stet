@@ -1,0 +1,285 @@
+// Proves that the breaks which are found in a chain are enough, and that each is needed.
+part of reasons
+
+// What's true of a layer, and passes up each relation, is true of all that would be above it.
+proof fn passes_up(
+  sequence: Sequence,
+  undone: [Gap],
+  bottom: LayerNumber,
+  holds: fn(LayerNumber) -> Bool,
+) {
+  require holds(bottom)
+  require every upper: LayerNumber {
+    every lower: LayerNumber {
+      if would_lie_on(sequence, undone, upper, lower) and holds(lower) { holds(upper) }
+    }
+  }
+
+  claim every top: LayerNumber {
+    if would_be_above(sequence, undone, top, bottom) { holds(top) }
+  }
+
+  prove every chain: Chain {
+    if chain.size > 0 and would_lead_down(sequence, undone, chain, chain[0], bottom) {
+      holds(chain[0])
+    }
+  } by {
+    passes_along(sequence, undone, chain, bottom, holds)
+  }
+}
+
+proof fn passes_along(
+  sequence: Sequence,
+  undone: [Gap],
+  chain: [LayerNumber],
+  bottom: LayerNumber,
+  holds: fn(LayerNumber) -> Bool,
+) {
+  require holds(bottom)
+  require every upper: LayerNumber {
+    every lower: LayerNumber {
+      if would_lie_on(sequence, undone, upper, lower) and holds(lower) { holds(upper) }
+    }
+  }
+
+  claim if chain.size > 0 and would_lead_down(sequence, undone, chain, chain[0], bottom) {
+    holds(chain[0])
+  }
+
+  if chain.size > 1 { passes_along(sequence, undone, chain[1..], bottom, holds) }
+}
+
+// Being above `bottom` is one such thing.
+proof fn being_above_passes_up(sequence: Sequence, undone: [Gap], bottom: LayerNumber) {
+  claim would_be_above(sequence, undone, bottom, bottom)
+  claim every upper: LayerNumber {
+    every lower: LayerNumber {
+      if would_lie_on(sequence, undone, upper, lower)
+          and would_be_above(sequence, undone, lower, bottom) {
+        would_be_above(sequence, undone, upper, bottom)
+      }
+    }
+  }
+
+  prove would_lead_down(sequence, undone, [bottom], bottom, bottom)
+  prove every upper: LayerNumber {
+    every chain: Chain {
+      if chain.size > 0
+          and would_lead_down(sequence, undone, chain, chain[0], bottom)
+          and would_lie_on(sequence, undone, upper, chain[0]) {
+        would_be_above(sequence, undone, upper, bottom)
+      }
+    }
+  } by {
+    any_length(sequence, undone, [upper] + chain, upper, bottom)
+  }
+}
+
+// A Chain can only be so long, but a longer one repeats a layer, and so can be cut short.
+proof fn any_length(
+  sequence: Sequence,
+  undone: [Gap],
+  chain: [LayerNumber],
+  top: Int,
+  bottom: Int,
+) {
+  require would_lead_down(sequence, undone, chain, top, bottom)
+  claim would_be_above(sequence, undone, top, bottom)
+
+  if chain.size > 999_999 {
+    if chain.all_distinct(layer => Int(layer)) {
+      pigeonhole_in_range(chain, layer => Int(layer), 1, 1_000_000)
+    }
+
+    prove every j in 0..chain.size {
+      every i in 0..j {
+        if chain[i] == chain[j] { would_be_above(sequence, undone, top, bottom) }
+      }
+    } by {
+      any_length(sequence, undone, chain[..i] + chain[j..], top, bottom)
+    }
+  }
+}
+
+// With nothing put back, what would be above a layer is what is.
+proof fn nothing_undone(sequence: Sequence, undone: [Gap], bottom: LayerNumber) {
+  require undone.is_empty()
+  claim would_be_above(sequence, undone, bottom, bottom)
+  claim every top: LayerNumber {
+    would_be_above(sequence, undone, top, bottom) == sequence.is_at_or_above(top, bottom)
+  }
+
+  being_above_passes_up(sequence, undone, bottom)
+}
+
+// What's above a layer that would be above `bottom` would be too.
+proof fn stays_above(sequence: Sequence, undone: [Gap], middle: LayerNumber, bottom: LayerNumber) {
+  require would_be_above(sequence, undone, middle, bottom)
+  claim every top: LayerNumber {
+    if sequence.is_at_or_above(top, middle) { would_be_above(sequence, undone, top, bottom) }
+  }
+
+  being_above_passes_up(sequence, undone, bottom)
+  nothing_undone(sequence, [], middle)
+  passes_up(sequence, [], middle, layer => would_be_above(sequence, undone, layer, bottom))
+}
+
+// Putting back more relations never takes a layer from above another.
+proof fn more_undone(sequence: Sequence, fewer: [Gap], more: [Gap], bottom: LayerNumber) {
+  require every gap in fewer {
+    if gap is :no_relation(_, _) { more.has(gap) }
+  }
+
+  claim every top: LayerNumber {
+    if would_be_above(sequence, fewer, top, bottom) { would_be_above(sequence, more, top, bottom) }
+  }
+}
+
+// What `breaks` knows of the breaks that it has found, and of the layers that it has yet to climb.
+spec fn is_needed_up_to(
+  rest: [LayerNumber],
+  base: LayerNumber,
+  bottom: LayerNumber,
+  sequence: Sequence,
+  found: [Gap],
+) -> Bool {
+  would_be_above(sequence, found, base, bottom)
+    and (every gap in found {
+      if gap is :no_relation(upper, _) { would_be_above(sequence, found, upper, bottom) }
+    })
+    and (every layer in rest {
+      if would_be_above(sequence, found, layer, bottom) { sequence.is_at_or_above(layer, base) }
+    })
+    and (every gap in found {
+      every layer in rest {
+        not would_be_above(sequence, without(found, gap), layer, bottom)
+      }
+    })
+}
+
+// One turn of the loop in `breaks`, which makes `more` from `found`.
+proof fn one_more_break(
+  rest: [LayerNumber],
+  at: Int,
+  base: LayerNumber,
+  bottom: LayerNumber,
+  sequence: Sequence,
+  found: [Gap],
+  more: [Gap],
+) {
+  require 0 < at < rest.size and sequence.is_at_or_above(rest[at], base)
+  require every i in 0..at { not sequence.is_at_or_above(rest[i], base) }
+  require is_needed_up_to(rest, base, bottom, sequence, found)
+  require every gap: Gap {
+    more.has(gap) == (found.has(gap) or gap == :no_relation(rest[at - 1], rest[at]))
+  }
+
+  claim not would_lie_on(sequence, found, rest[at - 1], rest[at])
+  claim is_needed_up_to(rest[..at], rest[at - 1], bottom, sequence, more)
+
+  (upper, lower) = (rest[at - 1], rest[at])
+  stays_above(sequence, found, base, bottom)
+  being_above_passes_up(sequence, found, bottom)
+  more_undone(sequence, found, more, bottom)
+  being_above_passes_up(sequence, more, bottom)
+  only_adds_above(sequence, found, more, upper, lower, bottom)
+  prove every gap in more {
+    every i in 0..at {
+      not would_be_above(sequence, without(more, gap), rest[i], bottom)
+    }
+  } by {
+    if gap == :no_relation(upper, lower) {
+      more_undone(sequence, without(more, gap), found, bottom)
+    } else {
+      adds_nothing(sequence, without(found, gap), without(more, gap), upper, lower, bottom)
+    }
+  }
+}
+
+// A relation on a layer that isn't above `bottom` puts nothing above it.
+proof fn adds_nothing(
+  sequence: Sequence,
+  found: [Gap],
+  more: [Gap],
+  upper: LayerNumber,
+  lower: LayerNumber,
+  bottom: LayerNumber,
+) {
+  require every gap in more { found.has(gap) or gap == :no_relation(upper, lower) }
+  require not would_be_above(sequence, found, lower, bottom)
+  claim every top: LayerNumber {
+    if would_be_above(sequence, more, top, bottom) { would_be_above(sequence, found, top, bottom) }
+  }
+
+  being_above_passes_up(sequence, found, bottom)
+  passes_up(sequence, more, bottom, layer => would_be_above(sequence, found, layer, bottom))
+}
+
+// Any other relation adds just its upper layer, and what's above that.
+proof fn only_adds_above(
+  sequence: Sequence,
+  found: [Gap],
+  more: [Gap],
+  upper: LayerNumber,
+  lower: LayerNumber,
+  bottom: LayerNumber,
+) {
+  require every gap in more { found.has(gap) or gap == :no_relation(upper, lower) }
+  require every gap in found {
+    if gap is :no_relation(above, _) { would_be_above(sequence, found, above, bottom) }
+  }
+
+  claim every top: LayerNumber {
+    if would_be_above(sequence, more, top, bottom) {
+      would_be_above(sequence, found, top, bottom) or sequence.is_at_or_above(top, upper)
+    }
+  }
+
+  being_above_passes_up(sequence, found, bottom)
+  being_above_passes_up(sequence, [], upper)
+  nothing_undone(sequence, [], upper)
+  passes_up(sequence, more, bottom, layer => {
+    would_be_above(sequence, found, layer, bottom) or would_be_above(sequence, [], layer, upper)
+  })
+}
+
+// If no layer of a chain is above `place`, putting back the chain's own relations doesn't help.
+proof fn out_of_reach(chain: [LayerNumber], place: LayerNumber, sequence: Sequence, undone: [Gap]) {
+  require chain.size > 0
+  require every i in 0..chain.size { not sequence.is_at_or_above(chain[i], place) }
+  require every gap in undone { is_missing_link(gap, chain, sequence) }
+  claim not would_be_above(sequence, undone, chain[0], place)
+
+  being_above_passes_up(sequence, [], place)
+  nothing_undone(sequence, [], place)
+  passes_up(sequence, undone, place, layer => would_be_above(sequence, [], layer, place))
+}
+
+// A chain that's unbroken down to a layer is above all that the layer is.
+proof fn carries_on(sequence: Sequence, chain: [LayerNumber], bottom: LayerNumber) {
+  require chain.size > 0 and sequence.is_at_or_above(chain[chain.size - 1], bottom)
+  claim if sequence.leads_down(chain, chain[0], chain[chain.size - 1]) {
+    sequence.is_at_or_above(chain[0], bottom)
+  }
+
+  nothing_undone(sequence, [], bottom)
+  if sequence.leads_down(chain, chain[0], chain[chain.size - 1]) {
+    nothing_undone(sequence, [], chain[chain.size - 1])
+    any_length(sequence, [], chain, chain[0], chain[chain.size - 1])
+    stays_above(sequence, [], chain[chain.size - 1], bottom)
+  }
+}
+
+// Two lists of gaps that name the same relations put the same layers above others.
+proof fn same_relations(sequence: Sequence, found: [Gap], apart: [Gap], bottom: LayerNumber) {
+  require every gap: Gap {
+    if gap is :no_relation(_, _) { found.has(gap) == apart.has(gap) }
+  }
+
+  claim every top: LayerNumber {
+    would_be_above(sequence, found, top, bottom) == would_be_above(sequence, apart, top, bottom)
+  }
+
+  more_undone(sequence, found, apart, bottom)
+  more_undone(sequence, apart, found, bottom)
+}
