@@ -29,8 +29,22 @@ pub fn date_changes(before: DatedRecord, after: DatedRecord) -> List<DateChange>
     change.was != change.now and is_explained(change, before, after)
   }
 
+  // No layer comes twice, and none that only one version has, so the list's size can be shown.
+  claim every j in 0..result.size {
+    every i in 0..j { result[i].layer < result[j].layer }
+  }
+
+  claim every change in result {
+    before.record.layers.has(change.layer) and after.record.layers.has(change.layer)
+  }
+
   in_both = after.record.layers.keys().filter(layer => before.record.layers.has(layer))
-  in_both.sorted().filter_map(layer => date_change(layer, before, after))
+  layers = in_both.sorted()
+  prove every j in 0..layers.size {
+    every i in 0..j { layers[i] < layers[j] }
+  }
+
+  layers.filter_map(layer => date_change(layer, before, after))
 }
 
 spec fn is_explained(change: DateChange, before: DatedRecord, after: DatedRecord) -> Bool {
@@ -89,33 +103,85 @@ fn is_after(year: Year, other: Year?) -> Bool {
   if other is some(known) { year.number > known.number } else { true }
 }
 
-// The conclusions that the old dates allowed and the new ones don't. That includes one which has
-// since been revised or withdrawn, so that a reader who relied on it is still told. A new
-// layer had no old date, so nothing about it counts.
-pub fn overturned(before: DatedRecord, after: DatedRecord) -> List<Conclusion> {
-  claim every _, conclusion in before.record.conclusions {
-    result.has(conclusion) == falls(conclusion, before, after)
-  }
+// The conclusions that the old dates allowed and the new ones don't, by number, so none can come
+// twice. That includes one which has since been revised or withdrawn, so that a reader who relied
+// on it is still told. A new layer had no old date, so nothing about it counts.
+pub fn overturned(before: DatedRecord, after: DatedRecord) -> Map<Int, Conclusion> {
+  claim every number: Int { result.get(number) == as_overturned(number, before, after) }
 
-  published = before.record.conclusions.filter((_, conclusion) => falls(conclusion, before, after))
+  // Nothing is called overturned unless its layer's date has risen.
+  claim every _, conclusion in result { is_dated_later(conclusion.layer, after, before) }
+
+  var fallen = before.record.conclusions.filter((_, conclusion) => falls(conclusion, before, after))
   newer = after.record.conclusions.filter((number, conclusion) => {
     before.record.layers.has(conclusion.layer)
-      and not published.has(number)
+      and not fallen.has(number)
       and falls(conclusion, before, after)
   })
 
-  published.values() + newer.values()
+  spec older = fallen
+  for number, conclusion in newer {
+    invariant every other: Int {
+      fallen.get(other)
+        == if newer.has(other) and not _rest.has(other) {
+          newer.get(other)
+        } else {
+          older.get(other)
+        }
+    }
+
+    fallen[number] = conclusion
+  }
+
+  fallen
 }
 
-// The conclusions that were overturned, and that the new dates allow again.
-pub fn restored(before: DatedRecord, after: DatedRecord) -> List<Conclusion> {
-  standing = after.record.conclusions.filter((number, conclusion) => {
+// If both versions of a conclusion fall, it's the older that readers have relied on.
+spec fn as_overturned(number: Int, before: DatedRecord, after: DatedRecord) -> Conclusion? {
+  if before.record.conclusions.get(number) is some(older)
+      and allows(before, older)
+      and not allows(after, older) {
+    return older
+  }
+
+  newer = after.record.conclusions.get(number) else return none
+  is_overturned =
+    before.record.layers.has(newer.layer) and allows(before, newer) and not allows(after, newer)
+  if is_overturned { newer } else { none }
+}
+
+// The conclusions that were overturned, and that the new dates allow again, by number. One that
+// only stands because it was revised doesn't count.
+pub fn restored(before: DatedRecord, after: DatedRecord) -> Map<Int, Conclusion> {
+  claim every number: Int { result.get(number) == as_restored(number, before, after) }
+
+  // Nothing is said to stand again unless its layer's date has fallen, or if it's called
+  // overturned.
+  claim every number, conclusion in result {
+    is_dated_later(conclusion.layer, before, after) and as_overturned(number, before, after) is none
+  }
+
+  after.record.conclusions.filter((number, conclusion) => {
     before.record.conclusions.get(number) is some(earlier)
       and dating.against(earlier, before.dates) is not none
       and falls(conclusion, after, before)
   })
+}
 
-  standing.values()
+spec fn as_restored(number: Int, before: DatedRecord, after: DatedRecord) -> Conclusion? {
+  older = before.record.conclusions.get(number) else return none
+  newer = after.record.conclusions.get(number) else return none
+  stands_again = not allows(before, older) and not allows(before, newer) and allows(after, newer)
+  if stands_again { newer } else { none }
+}
+
+spec fn allows(dated: DatedRecord, conclusion: Conclusion) -> Bool {
+  if dated.year_of(conclusion.layer) is some(year) { year.number <= conclusion.by_year.number }
+}
+
+spec fn is_dated_later(layer: LayerNumber, dated: DatedRecord, other: DatedRecord) -> Bool {
+  dated.year_of(layer) is some(year)
+    and not dating.is_no_older_than(other.dates, layer, year.number)
 }
 
 fn falls(conclusion: Conclusion, from: DatedRecord, to: DatedRecord) -> Bool {

@@ -133,7 +133,21 @@ test "an overturned conclusion is reported even if it's quietly revised or withd
     [laid_by(1, each(60, 65, 90)), laid_by(3, 60), laid_by(2, 10)],
   )
   if each(true, false) { now.conclusions.swap_remove(1) }
-  expect overturned(before, DatedRecord(now)) == [laid_by(1, 60)]
+  expect overturned(before, DatedRecord(now)).into_list() == [(1, laid_by(1, 60))]
+}
+
+test "a new conclusion counts as overturned too, unless its layer is new or it never stood" {
+  before = DatedRecord(record_of(column, [coin(3, 50)], [laid_by(1, 60)]))
+  conclusions = [laid_by(1, 60), laid_by(2, 50), laid_by(4, 60), laid_by(2, 49), laid_by(2, 70)]
+  after = DatedRecord(record_of([(4, 1), (1, 2), (2, 3)], [coin(3, 70)], conclusions))
+  expect overturned(before, after).keys() == [1, 2]
+}
+
+test "two conclusions in the same words each count" {
+  twins = [laid_by(1, 60), laid_by(1, 60)]
+  early = DatedRecord(record_of(column, [coin(3, 50)], twins))
+  late = DatedRecord(record_of(column, [coin(3, 70)], twins))
+  expect overturned(early, late).keys() == [1, 2] and restored(late, early).keys() == [1, 2]
 }
 
 test "a conclusion stands again when the find against it turns out to be intrusive" {
@@ -141,7 +155,8 @@ test "a conclusion stands again when the find against it turns out to be intrusi
   after = DatedRecord(
     record_of(column, [coin(2, 70, is_intrusive: true)], [laid_by(1, 60), laid_by(1, 80)])
   )
-  expect restored(before, after) == [laid_by(1, 60)] and overturned(before, after).is_empty()
+  expect restored(before, after).into_list() == [(1, laid_by(1, 60))]
+  expect overturned(before, after).is_empty()
 }
 
 test "a conclusion that was never overturned doesn't stand again, however it's revised" {
@@ -152,4 +167,10 @@ test "a conclusion that was never overturned doesn't stand again, however it's r
 
 test "comparing the other way round gives the same layers and reasons" (a: Sketch, b: Sketch) {
   expect gaps_by_layer(a.record(), b.record()) == gaps_by_layer(b.record(), a.record())
+}
+
+test "a conclusion that only stands because it was revised doesn't stand again" {
+  before = DatedRecord(record_of(column, [coin(2, 70)], [laid_by(1, 60)]))
+  after = DatedRecord(record_of(column, [coin(2, each(40, 70))], [laid_by(1, 80)]))
+  expect restored(before, after).is_empty()
 }

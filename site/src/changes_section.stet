@@ -23,10 +23,10 @@ pub view ChangesSection(before: DatedRecord, after: DatedRecord) {
   </dl>
   if not @overturned.is_empty() or not @restored.is_empty() {
     <h2>"Conclusions"</h2>
-    for i, conclusion in @overturned key i {
+    for _, conclusion in @overturned {
       <Reversal conclusion={conclusion} after={after} moved={@moved} is_overturned={true}/>
     }
-    for i, conclusion in @restored key i {
+    for _, conclusion in @restored {
       <Reversal conclusion={conclusion} after={after} moved={@moved} is_overturned={false}/>
     }
   }

@@ -29,8 +29,8 @@ view Effects(before: DatedRecord, after: DatedRecord) {
   </div>
 }
 
-view Statements(conclusions: List<Conclusion>, label: Str, tone: Literal) {
-  for i, conclusion in conclusions key i {
+view Statements(conclusions: Map<Int, Conclusion>, label: Str, tone: Literal) {
+  for _, conclusion in conclusions {
     <p class="impact-conclusion">
       <span class="badge {tone}">{label}</span>" {conclusion.statement}"
     </p>
