@@ -94,3 +94,6 @@ pub spec fn Record.is_whole(self) -> Bool {
     and (every _, find in @finds { @layers.has(find.layer) })
     and (every _, conclusion in @conclusions { @layers.has(conclusion.layer) })
 }
+
+// What every record that's saved has to be, whether it's being worked on or published.
+pub spec fn Record.is_sound(self) -> Bool { @is_whole() and @sequence.has_no_loop() }

@@ -82,6 +82,16 @@ pub fn append(
   record: Record,
   note: EditionNote,
 ) -> Int {
+  claim result == (old db).latest_edition(code) + 1 and db.latest_edition(code) == result
+  claim identical(db, State { ..old db, editions: db.editions })
+  claim db.editions.differs_only_at((old db).editions, (code, result))
+  claim (old db).editions.row((code, result)) is none
+  claim db.editions.row((code, result)) is some(new)
+    and identical(new.record, record)
+    and new.site == site
+    and new.note == note
+  claim if (old db).has_no_gap() { db.has_no_gap() }
+
   latest = db.latest_edition(code)
   before = DatedRecord(db.editions.get((code, latest))?.record else Record {})
   after = DatedRecord(record)

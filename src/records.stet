@@ -50,6 +50,7 @@ pub fn publishing_refusal(db: State, user: User, code: Str) -> Text? {
 // judged as it stands after everyone else's saves, whatever the excavator's screen shows.
 pub fn save(edit db: State, edit tx: Tx, user: User, code: Str, working: WorkingRecord, text: Str) {
   claim if (old db).has_no_loop() { db.has_no_loop() }
+  claim if (old db).has_sound_records() { db.has_sound_records() }
 
   // These let the proofs of State's invariants skip the searches below.
   claim db.records.differs_only_at((old db).records, code)
@@ -57,16 +58,23 @@ pub fn save(edit db: State, edit tx: Tx, user: User, code: Str, working: Working
   claim db.record_of(code).sequence.closes_no_loop((old db).record_of(code).sequence)
 
   saved = access.working_record(db, user, code)
-  if working.record.missing_layer() is some(number) {
-    fail calls.invalid("There's no layer {number} in the record.")
-  }
-
-  if working.record.sequence.new_loop(saved.record.sequence) is some(chain) {
-    fail calls.invalid(wording.loop_refusal(chain))
-  }
-
+  check_sound(working.record, saved.record)
   if working == saved { return }
   db.records.put(code, Private(code, working))
   entry = JournalEntry { author_id: tx.user_id, at: tx.now, text }
   db.journal.insert((code, tx.new_id()), Private(code, entry))
+}
+
+// Only looks for loops through the relations that `earlier` lacks.
+pub fn check_sound(record: Record, earlier: Record) {
+  claim succeeds == (record.is_whole() and record.sequence.closes_no_loop(earlier.sequence))
+  claim if earlier.sequence.has_no_loop() { succeeds == record.is_sound() }
+
+  if record.missing_layer() is some(number) {
+    fail calls.invalid("There's no layer {number} in the record.")
+  }
+
+  if record.sequence.new_loop(earlier.sequence) is some(chain) {
+    fail calls.invalid(wording.loop_refusal(chain))
+  }
 }

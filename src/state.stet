@@ -6,6 +6,7 @@ import server/saved_state
 import server/store
 import ../share/excavation { Site }
 import ../share/record { Record }
+import ./cheap_street
 import ./roles { Role }
 
 // A form shows the message that follows each `where`.
@@ -117,14 +118,30 @@ pub State is saved_state.Stored {
     kept_publisher = tx.keeps_rule("only a city archaeologist publishes", is_by_publisher)
     proved require kept_publisher
 
+    // The sample is made up, and brings its earlier editions with it.
+    holds_the_work = editions.all_changes(before.editions, ((code, _), _, edition) => {
+      (code == cheap_street.code and not before.sites.has(code))
+        or (edition?.record == record_in(before.records.get(code))
+          and edition?.site == before.sites.get(code)?.site)
+    })
+
+    kept_the_work = tx.keeps_rule("a new edition holds the team's work as it stood", holds_the_work)
+    proved require kept_the_work
+
     only_own_citations = citations.all_changes(before.citations, (key, _, _) => key.0 == tx.user_id)
     kept_citations = tx.keeps_rule("nobody changes what someone else cites", only_own_citations)
     proved require kept_citations
 
-    // The invariant below tests for loops with a search. This says what that search is for: no
-    // change takes records that have no loop, of any length, to records that have one.
+    // The invariants below test each row that changes. This says what those tests are for: what's
+    // true of all the rows, as it is on a new server, stays true.
     if not tx.skips_proof {
       proved require if before.has_no_loop() { after.has_no_loop() }
+      proved require if before.has_sound_records() { after.has_sound_records() }
+      proved require if before.has_sound_records() and before.has_sound_editions() {
+        after.has_sound_editions()
+      }
+
+      proved require if before.has_no_gap() { after.has_no_gap() }
     }
   }
 
@@ -143,6 +160,35 @@ pub State is saved_state.Stored {
 
     kept_whole = checks.keeps_rule("whatever refers to a layer finds it in the record", is_whole)
     proved require kept_whole
+
+    // The working record has no loop, so only the relations that it lacks have to be searched. For
+    // a new edition, that's none.
+    has_no_loop = after.editions.all_changes(before.editions, ((code, _), _, edition) => {
+      edition?.record.sequence.new_loop(record_in(after.records.get(code)).sequence) is none
+    })
+
+    checks.guard_rule("no layer of an edition lies above itself", has_no_loop)
+
+    has_layers = after.editions.all_changes(before.editions, (_, _, edition) => {
+      edition?.record.missing_layer() is none
+    })
+
+    checks.guard_rule("whatever refers to a layer finds it in the edition", has_layers)
+
+    // If no number is above the count of an excavation's editions, none can have been skipped.
+    is_in_turn = after.editions.all_changes(before.editions, ((code, number), _, _) => {
+      1 <= number <= after.latest_edition(code)
+    })
+
+    kept_in_turn = checks.keeps_rule("editions are numbered from 1 without a gap", is_in_turn)
+    proved require kept_in_turn
+
+    is_published = after.citations.all_changes(before.citations, ((_, code), _, cited) => {
+      if cited is some(number) { after.editions.has((code, number)) } else { true }
+    })
+
+    kept_published = checks.keeps_rule("what's cited has been published", is_published)
+    proved require kept_published
   }
 }
 
@@ -155,7 +201,27 @@ pub spec fn State.has_no_loop(self) -> Bool {
   every code: Text { @record_of(code).sequence.has_no_loop() }
 }
 
-pub proof fn a_new_server_has_no_loop() { claim State {}.has_no_loop() }
+pub spec fn State.has_sound_records(self) -> Bool {
+  every code: Text { @record_of(code).is_sound() }
+}
+
+pub spec fn State.has_sound_editions(self) -> Bool {
+  every key: (Text, Int) {
+    if @editions.row(key) is some(edition) { edition.record.is_sound() }
+  }
+}
+
+// So `latest_edition` names an edition that's there, and there's no later one.
+pub spec fn State.has_no_gap(self) -> Bool {
+  every key: (Text, Int) {
+    (@editions.row(key) is not none) == (1 <= key.1 <= @editions.count_in(:under(key.0)))
+  }
+}
+
+pub proof fn a_new_server_is_valid() {
+  claim State {}.has_no_loop() and State {}.has_sound_records()
+  claim State {}.has_sound_editions() and State {}.has_no_gap()
+}
 
 // The rules look inside every row. This is private, so no query can use it.
 fn inside<T>(stored: Private<T>) -> read T {

@@ -1,5 +1,5 @@
 // These tests break each rule on purpose. The mutations never do, so nothing else would notice if
-// a rule were weakened or removed.
+// a rule were weakened or removed. Each names the rule, so that another can't refuse in its place.
 import ../share/record { coin, laid_by, record_of }
 
 fn entry_by(author_id: Str) -> Private<JournalEntry> {
@@ -28,26 +28,28 @@ fn sample_state() -> State {
   sample
 }
 
-// Returns whether the rules let Ann, in this role, make this edit to the sample.
-fn is_allowed(role: Role, make_edit: fn(edit State)) -> Bool {
+// Returns the first rule that Ann, in this role, breaks by making this edit to the sample.
+fn broken_by(role: Role, make_edit: fn(edit State)) -> Text? {
   before = sample_state()
   var after = copy before, tx = saved_state.fake_tx("ann", Moment.epoch(), role.rank())
   make_edit(edit after)
   saved_state.run_rules(before, after, edit tx)
-  tx.broken_rule is none
+  tx.broken_rule.map(name => "{name}")
 }
 
 test "only a city archaeologist can set someone else's name" {
-  expect is_allowed(:reader, db => db.names.put("ann", "Ann"))
-  expect not is_allowed(:excavator, db => db.names.put("bo", "Bo"))
-  expect is_allowed(:archaeologist, db => db.names.put("bo", "Bo"))
+  expect broken_by(:reader, db => db.names.put("ann", "Ann")) is none
+  expect broken_by(:excavator, db => db.names.put("bo", "Bo"))
+    == "only a city archaeologist can set someone else's name"
+  expect broken_by(:archaeologist, db => db.names.put("bo", "Bo")) is none
 }
 
 test "only a city archaeologist opens or renames an excavation, and none is removed" {
+  rule = "only a city archaeologist opens or renames an excavation, and none is removed"
   code = each("MIL27", "NEW27")
-  expect is_allowed(:archaeologist, db => db.sites.put(code, named("New Street")))
-  expect not is_allowed(:excavator, db => db.sites.put(code, named("New Street")))
-  expect not is_allowed(:archaeologist, db => db.sites.remove("MIL27"))
+  expect broken_by(:archaeologist, db => db.sites.put(code, named("New Street"))) is none
+  expect broken_by(:excavator, db => db.sites.put(code, named("New Street"))) == rule
+  expect broken_by(:archaeologist, db => db.sites.remove("MIL27")) == rule
 }
 
 // Saves a record for Mill Lane with none of the mutations' checks, and a journal entry for it.
@@ -57,50 +59,107 @@ fn force(edit db: State, record: Record, author_id: Str = "ann") {
 }
 
 test "only the team changes a working record" {
-  expect is_allowed(:excavator, db => force(edit db, record_of([(1, 2)], [])))
-  expect not is_allowed(:reader, db => force(edit db, record_of([(1, 2)], [])))
+  expect broken_by(:excavator, db => force(edit db, record_of([(1, 2)], []))) is none
+  expect broken_by(:reader, db => force(edit db, record_of([(1, 2)], [])))
+    == "only the team changes a working record"
 }
 
 test "every change to a record is in its journal" {
-  expect not is_allowed(
-    :excavator,
-    db => db.records.put("MIL27", Private("MIL27", WorkingRecord {})),
-  )
+  expect broken_by(:excavator, db => db.records.put("MIL27", Private("MIL27", WorkingRecord {})))
+    == "every change to a record is in its journal"
 }
 
 test "the journal is only added to, in one's own name" {
-  expect not is_allowed(:archaeologist, db => force(edit db, Record {}, author_id: "bo"))
-  expect not is_allowed(:archaeologist, db => db.journal.put(("MIL27", "1"), entry_by("ann")))
-  expect not is_allowed(:archaeologist, db => db.journal.remove(("MIL27", "1")))
+  rule = "the journal is only added to, in one's own name"
+  expect broken_by(:archaeologist, db => force(edit db, Record {}, author_id: "bo")) == rule
+  expect broken_by(:archaeologist, db => db.journal.put(("MIL27", "1"), entry_by("ann"))) == rule
+  expect broken_by(:archaeologist, db => db.journal.remove(("MIL27", "1"))) == rule
 }
 
 test "no layer lies above itself" {
-  expect not is_allowed(:excavator, db => force(edit db, record_of([(1, 2), (2, 3), (3, 1)], [])))
-  expect not is_allowed(:excavator, db => force(edit db, record_of([(1, 1)], [])))
+  looped = each(record_of([(1, 2), (2, 3), (3, 1)], []), record_of([(1, 1)], []))
+  expect broken_by(:excavator, db => force(edit db, looped)) == "no layer lies above itself"
+}
+
+// Layers 1 and 4 are only in a relation, 5 only has a find, and 6 only a conclusion.
+fn using_each_layer_once() -> Record {
+  var record = record_of([(1, 2), (3, 4)], [coin(5, 100), coin(6, 100)], [laid_by(6, 100)])
+  record.finds.swap_remove(2)
+  record
 }
 
 test "whatever refers to a layer finds it in the record" {
-  var record = record_of([(1, 2), (3, 4)], [coin(5, 100), coin(6, 100)], [laid_by(6, 100)])
-  record.finds.swap_remove(2)
-  expect is_allowed(:excavator, db => force(edit db, record))
+  var record = using_each_layer_once()
+  expect broken_by(:excavator, db => force(edit db, record)) is none
   record.layers.swap_remove(each(1, 4, 5, 6))
-  expect not is_allowed(:excavator, db => force(edit db, record))
+  expect broken_by(:excavator, db => force(edit db, record))
+    == "whatever refers to a layer finds it in the record"
 }
 
 test "a published edition never changes" {
-  expect not is_allowed(
-    :archaeologist,
-    db => db.editions.put(("MIL27", 1), edition_saying("Corrected")),
-  )
-  expect not is_allowed(:archaeologist, db => db.editions.remove(("MIL27", 1)))
+  rule = "a published edition never changes"
+  expect broken_by(:archaeologist, db => db.editions.put(("MIL27", 1), edition_saying("Corrected")))
+    == rule
+  expect broken_by(:archaeologist, db => db.editions.remove(("MIL27", 1))) == rule
 }
 
 test "nobody changes what someone else cites" {
-  expect is_allowed(:reader, db => db.citations.put(("ann", "MIL27"), 1))
-  expect not is_allowed(:archaeologist, db => db.citations.put(("bo", "MIL27"), 1))
+  expect broken_by(:reader, db => db.citations.put(("ann", "MIL27"), 1)) is none
+  expect broken_by(:archaeologist, db => db.citations.put(("bo", "MIL27"), 1))
+    == "nobody changes what someone else cites"
 }
 
 test "only a city archaeologist publishes" {
-  expect is_allowed(:archaeologist, db => db.editions.put(("MIL27", 2), edition_saying("Second")))
-  expect not is_allowed(:excavator, db => db.editions.put(("MIL27", 2), edition_saying("Second")))
+  second = edition_saying("Second")
+  expect broken_by(:archaeologist, db => db.editions.put(("MIL27", 2), second)) is none
+  expect broken_by(:excavator, db => db.editions.put(("MIL27", 2), second))
+    == "only a city archaeologist publishes"
+}
+
+test "a new edition holds the team's work as it stood" {
+  (rule, second) = ("a new edition holds the team's work as it stood", edition_saying("Second"))
+  other = Edition { ..second, record: record_of([(1, 2)], []) }
+  expect broken_by(:archaeologist, db => db.editions.put(("MIL27", 2), other)) == rule
+  renamed = Edition { ..second, site: Site { name: "The mint" } }
+  expect broken_by(:archaeologist, db => db.editions.put(("MIL27", 2), renamed)) == rule
+  expect broken_by(:archaeologist, db => db.editions.put(("NEW27", 1), second)) == rule
+
+  // Nobody can have reviewed what's recorded in the change that publishes it.
+  expect broken_by(:archaeologist, db => {
+    force(edit db, other.record)
+    db.editions.put(("MIL27", 2), other)
+  }) == rule
+}
+
+// Only the sample's editions needn't be copies of a working record, so only they can be at fault.
+fn broken_by_sample(record: Record) -> Text? {
+  broken_by(:archaeologist, db => {
+    db.sites.insert(cheap_street.code, named("Cheap Street"))
+    db.editions.insert((cheap_street.code, 1), Edition { ..edition_saying("First"), record })
+  })
+}
+
+test "no layer of an edition lies above itself" {
+  expect broken_by_sample(record_of([(1, 2), (2, 3), (1, 3)], [])) is none
+  expect broken_by_sample(record_of([(1, 2), (2, 3), (3, each(1, 3))], []))
+    == "no layer of an edition lies above itself"
+}
+
+test "whatever refers to a layer finds it in the edition" {
+  var record = using_each_layer_once()
+  expect broken_by_sample(record) is none
+  record.layers.swap_remove(each(1, 4, 5, 6))
+  expect broken_by_sample(record) == "whatever refers to a layer finds it in the edition"
+}
+
+test "editions are numbered from 1 without a gap" {
+  key = ("MIL27", each(-1, 0, 3))
+  expect broken_by(:archaeologist, db => db.editions.put(key, edition_saying("Next")))
+    == "editions are numbered from 1 without a gap"
+}
+
+test "what's cited has been published" {
+  (code, number) = each(("MIL27", 2), ("NEW27", 1))
+  expect broken_by(:reader, db => db.citations.put(("ann", code), number))
+    == "what's cited has been published"
 }
