@@ -25,12 +25,27 @@ pub data Summary {
 pub data Published { site: Site, summary: Summary, record: Record }
 
 export query one(db: State, code: Text, number: Int) -> Published by anyone {
+  claim succeeds == db.editions.has((code, number))
+  claim if succeeds {
+    db.editions.row((code, number)) is some(saved)
+      and identical(result.record, saved.record)
+      and result.site == saved.site
+  }
+
   edition = access.edition(db, code, number)
   Published { site: edition.site, summary: summary_of(number, edition), record: edition.record }
 }
 
 // Newest first. An excavation that isn't published looks like one that doesn't exist.
 export query list(db: State, code: Text) -> List<Summary> by anyone {
+  claim if db.has_no_gap() {
+    succeeds and result.size == db.editions.count_in(:under(code))
+  }
+
+  claim if succeeds {
+    every i, summary in result { summary.number == result.size - i }
+  }
+
   var summaries = List<Summary>()
   for number in reverse 1..=db.latest_edition(code) {
     summaries.push(summary_of(number, access.edition(db, code, number)))
@@ -62,6 +77,15 @@ export mutation publish(
   seen: Seen<Version>,
   note: EditionNote,
 ) -> Int {
+  // Each change to a record adds to its journal, so an equal count means that there's been none.
+  claim if succeeds {
+    seen.value.changes == (old db).journal.count_in(:under(code))
+      and db.editions.row((code, result)) is some(new)
+      and new.record == (old db).record_of(code)
+      and new.site == seen.value.site
+      and new.note == note
+  }
+
   user = User.of_staff(staff)
   version = records.version_of(db, user, code)
   seen.check_unchanged(

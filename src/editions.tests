@@ -1,10 +1,11 @@
 import calls { Edit, ExportCall }
 import tasks
 import server/scenarios { TestClient, anonymous, kill, start }
-import ../share/record { coin, laid_by }
+import ../share/record { Layer, coin, laid_by }
 import ./account { signed_in }
 import ./conclusions
 import ./finds
+import ./layers
 import ./main { play }
 import ./people { invited }
 import ./records { mill_lane, saved_record }
@@ -61,6 +62,32 @@ test "a find that's saved after the review isn't published unread" {
     ann.send(Server.finds.add("MIL27", coin(2, 100)))
     expect admin.send(reviewed) fails e and e.message.contains("changed since you reviewed it")
     expect anonymous().send(Server.editions.list("MIL27")).is_empty()
+  })
+}
+
+test "a name that's changed after the review isn't published unread" {
+  play(() => {
+    (_, admin) = (mill_lane(), signed_in("admin"))
+    reviewed = publishing(admin)
+    renaming = Edit.of(Site { name: "Mill Lane" }, Site { name: "The mint" })
+    _ = invited("cy", :archaeologist).0.send(Server.sites.describe("MIL27", renaming))
+    expect admin.send(reviewed) fails e and e.message.contains("changed since you reviewed it")
+    expect anonymous().send(Server.sites.list()).is_empty()
+  })
+}
+
+test "each excavation numbers its own editions, even if one's code begins with another's" {
+  play(() => {
+    (_, admin) = (mill_lane(), signed_in("admin"))
+    admin.send(Server.sites.open("MIL2", Site { name: "Milk Street" }))
+    expect publish_now(admin) == 1
+    for number in 1..=2 {
+      admin.send(Server.layers.add("MIL2", number, Layer { title: "Floor" }))
+      expect publish_now(admin, "MIL2") == number
+    }
+
+    listed = anonymous().send(Server.sites.list())
+    expect listed.map(it => (it.code, it.latest?.number)) == [("MIL2", 2), ("MIL27", 1)]
   })
 }
 
