@@ -10,6 +10,13 @@ import ./state { State }
 pub data NumberedConclusion { number: Int, conclusion: Conclusion }
 
 export mutation add(user: User, edit db: State, edit tx: Tx, code: Text, conclusion: Conclusion) {
+  // A new conclusion never takes the place of another.
+  claim if succeeds and (old db).has_counted_all() {
+    every number, other in (old db).record_of(code).conclusions {
+      db.record_of(code).conclusions.get(number) == other
+    }
+  }
+
   var working = access.working_record(db, user, code)
   working.last_conclusion += 1
   working.record.conclusions[working.last_conclusion] = conclusion

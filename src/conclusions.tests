@@ -22,3 +22,14 @@ test "a conclusion is revised and withdrawn, but not from a screen that's behind
     expect saved_record(ann).conclusions.is_empty()
   })
 }
+
+test "a new conclusion doesn't take the number of one that was withdrawn" with scenarios {
+  play(() => {
+    (ann, conclusion) = (mill_lane(), laid_by(1, 60))
+    for _ in 0..2 { ann.send(Server.conclusions.add("MIL27", conclusion)) }
+    last = Seen.of(NumberedConclusion { number: 2, conclusion })
+    ann.send(Server.conclusions.withdraw("MIL27", last))
+    ann.send(Server.conclusions.add("MIL27", laid_by(2, 90)))
+    expect saved_record(ann).conclusions.into_list() == [(1, conclusion), (3, laid_by(2, 90))]
+  })
+}

@@ -10,6 +10,13 @@ import ./state { State }
 pub data NumberedFind { number: Int, find: Find }
 
 export mutation add(user: User, edit db: State, edit tx: Tx, code: Text, find: Find) {
+  // A new find never takes the place of another.
+  claim if succeeds and (old db).has_counted_all() {
+    every number, other in (old db).record_of(code).finds {
+      db.record_of(code).finds.get(number) == other
+    }
+  }
+
   var working = access.working_record(db, user, code)
   check_not_future(find, tx.now)
   working.last_find += 1

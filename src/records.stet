@@ -49,8 +49,11 @@ pub fn publishing_refusal(db: State, user: User, code: Str) -> Text? {
 // Saves a record that was read in this same transaction, with `text` for its journal. So it's
 // judged as it stands after everyone else's saves, whatever the excavator's screen shows.
 pub fn save(edit db: State, edit tx: Tx, user: User, code: Str, working: WorkingRecord, text: Str) {
+  proved require working.follows(db.working_of(code))
   claim if (old db).has_no_loop() { db.has_no_loop() }
   claim if (old db).has_sound_records() { db.has_sound_records() }
+  claim if (old db).has_counted_all() { db.has_counted_all() and db.revives_no_number(old db) }
+  claim if succeeds { db.working_of(code) == working } else { identical(db, old db) }
 
   // These let the proofs of State's invariants skip the searches below.
   claim db.records.differs_only_at((old db).records, code)
@@ -63,6 +66,7 @@ pub fn save(edit db: State, edit tx: Tx, user: User, code: Str, working: Working
   db.records.put(code, Private(code, working))
   entry = JournalEntry { author_id: tx.user_id, at: tx.now, text }
   db.journal.insert((code, tx.new_id()), Private(code, entry))
+  proof state.following_keeps_count(old db, db)
 }
 
 // Only looks for loops through the relations that `earlier` lacks.

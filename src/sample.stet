@@ -2,6 +2,7 @@
 import calls
 import server/backend { Staff, Tx, User }
 import ../share/record { Record }
+import ./access
 import ./cheap_street
 import ./editions
 import ./records
@@ -13,8 +14,6 @@ export mutation load(staff: Staff, edit db: State, edit tx: Tx) -> Text {
   if db.sites.has(code) { fail calls.invalid("The sample excavation is already here.") }
 
   db.sites.insert(code, Excavation { site, opened: tx.now })
-  publish_editions(edit db, tx, cheap_street.editions())
-
   record = cheap_street.working_record()
   working = WorkingRecord {
     record,
@@ -22,22 +21,37 @@ export mutation load(staff: Staff, edit db: State, edit tx: Tx) -> Text {
     last_conclusion: record.conclusions.size,
   }
 
-  records.save(edit db, edit tx, User.of_staff(staff), code, working, "Loaded the sample record")
+  user = User.of_staff(staff)
+  if not working.follows(access.working_record(db, user, code)) {
+    panic("the sample is numbered from 1")
+  }
+
+  records.save(edit db, edit tx, user, code, working, "Loaded the sample record")
+  publish_editions(edit db, tx, working, cheap_street.editions())
   code
 }
 
-fn publish_editions(edit db: State, tx: Tx, earlier: [(Record, EditionNote)]) {
-  claim only_adds_editions(old db, db)
+fn publish_editions(
+  edit db: State,
+  tx: Tx,
+  working: WorkingRecord,
+  earlier: [(Record, EditionNote)],
+) {
+  claim only_adds_editions(old db, db, working)
+  claim if (old db).has_counted_all() and (old db).working_of(cheap_street.code) == working {
+    db.has_counted_all()
+  }
 
   for (record, note) in earlier {
-    invariant only_adds_editions(old db, db)
+    invariant only_adds_editions(old db, db, working)
 
     records.check_sound(record, Record {})
+    if not working.has_counted(record) { panic("the sample's editions have no other numbers") }
     _ = editions.append(edit db, tx, cheap_street.code, cheap_street.site, record, note)
   }
 }
 
-spec fn only_adds_editions(before: State, after: State) -> Bool {
+spec fn only_adds_editions(before: State, after: State, working: WorkingRecord) -> Bool {
   identical(after, State { ..before, editions: after.editions })
     and (if before.has_no_gap() { after.has_no_gap() })
     and every key: (Text, Int) {
@@ -46,6 +60,7 @@ spec fn only_adds_editions(before: State, after: State) -> Bool {
           and key.0 == cheap_street.code
           and 1 <= key.1 <= after.editions.count_in(:under(key.0))
           and after.editions.row(key) is some(new)
-          and new.record.is_sound())
+          and new.record.is_sound()
+          and working.has_counted(new.record))
     }
 }

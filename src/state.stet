@@ -1,5 +1,7 @@
 // What the server saves, and the rules that it follows. Rows are held in memory, and each change is
 // synced to a log on disk before the reply is sent.
+part valid_state
+
 import server/members
 import server/private_rows { Private }
 import server/saved_state
@@ -18,6 +20,24 @@ pub data Excavation { site: Site, opened: Moment }
 // The team's own copy of a record. It counts finds and conclusions, so that a number which an
 // edition has used is never given to another.
 pub data WorkingRecord { record: Record = Record {}, last_find: Int = 0, last_conclusion: Int = 0 }
+
+// None of the record's numbers is still to be given out.
+pub fn WorkingRecord.has_counted(self, record: Record) -> Bool {
+  record.finds.all((number, _) => number <= @last_find)
+    and record.conclusions.all((number, _) => number <= @last_conclusion)
+}
+
+// The counts haven't gone back, and whatever is new has a number that's been counted since.
+pub fn WorkingRecord.follows(self, earlier: WorkingRecord) -> Bool {
+  @last_find >= earlier.last_find
+    and @last_conclusion >= earlier.last_conclusion
+    and @record.finds.all((number, _) => {
+      earlier.record.finds.has(number) or earlier.last_find < number <= @last_find
+    })
+    and @record.conclusions.all((number, _) => {
+      earlier.record.conclusions.has(number) or earlier.last_conclusion < number <= @last_conclusion
+    })
+}
 
 pub data JournalEntry { author_id: Text, at: Moment, text: Text }
 
@@ -110,6 +130,13 @@ pub State is saved_state.Stored {
     kept_signed = tx.keeps_rule("the journal is only added to, in one's own name", is_signed)
     proved require kept_signed
 
+    are_fresh = records.all_changes(before.records, (_, old_row, new_row) => {
+      working_in(new_row).follows(working_in(old_row))
+    })
+
+    kept_fresh = tx.keeps_rule("no find's or conclusion's number is used twice", are_fresh)
+    proved require kept_fresh
+
     editions_are_fixed = editions.all_old_rows(before.editions, _ => false)
     kept_editions = tx.keeps_rule("a published edition never changes", editions_are_fixed)
     proved require kept_editions
@@ -132,8 +159,8 @@ pub State is saved_state.Stored {
     kept_citations = tx.keeps_rule("nobody changes what someone else cites", only_own_citations)
     proved require kept_citations
 
-    // The invariants below test each row that changes. This says what those tests are for: what's
-    // true of all the rows, as it is on a new server, stays true.
+    // The invariants below test each row that changes. This says what those tests are for: what
+    // valid_state.stet says of all the rows stays true.
     if not tx.skips_proof {
       proved require if before.has_no_loop() { after.has_no_loop() }
       proved require if before.has_sound_records() { after.has_sound_records() }
@@ -142,6 +169,9 @@ pub State is saved_state.Stored {
       }
 
       proved require if before.has_no_gap() { after.has_no_gap() }
+      proved require if before.has_counted_all() {
+        after.has_counted_all() and after.revives_no_number(before)
+      }
     }
   }
 
@@ -183,6 +213,25 @@ pub State is saved_state.Stored {
     kept_in_turn = checks.keeps_rule("editions are numbered from 1 without a gap", is_in_turn)
     proved require kept_in_turn
 
+    // Otherwise the next find or conclusion could take the number of another.
+    counts_own = after.records.all_changes(before.records, (_, _, row) => {
+      working = working_in(row)
+      working.has_counted(working.record)
+    })
+
+    counts_published = after.editions.all_changes(before.editions, ((code, _), _, edition) => {
+      if edition is some(new) {
+        working_in(after.records.get(code)).has_counted(new.record)
+      } else {
+        true
+      }
+    })
+
+    checks.guard_rule(
+      "every number that's in use has been counted",
+      counts_own and counts_published,
+    )
+
     is_published = after.citations.all_changes(before.citations, ((_, code), _, cited) => {
       if cited is some(number) { after.editions.has((code, number)) } else { true }
     })
@@ -195,34 +244,6 @@ pub State is saved_state.Stored {
 // Returns 0 if there's none.
 pub fn State.latest_edition(self, code: Str) -> Int { @editions.count_under(code) }
 
-pub spec fn State.record_of(self, code: Str) -> Record { record_in(@records.row(code)) }
-
-pub spec fn State.has_no_loop(self) -> Bool {
-  every code: Text { @record_of(code).sequence.has_no_loop() }
-}
-
-pub spec fn State.has_sound_records(self) -> Bool {
-  every code: Text { @record_of(code).is_sound() }
-}
-
-pub spec fn State.has_sound_editions(self) -> Bool {
-  every key: (Text, Int) {
-    if @editions.row(key) is some(edition) { edition.record.is_sound() }
-  }
-}
-
-// So `latest_edition` names an edition that's there, and there's no later one.
-pub spec fn State.has_no_gap(self) -> Bool {
-  every key: (Text, Int) {
-    (@editions.row(key) is not none) == (1 <= key.1 <= @editions.count_in(:under(key.0)))
-  }
-}
-
-pub proof fn a_new_server_is_valid() {
-  claim State {}.has_no_loop() and State {}.has_sound_records()
-  claim State {}.has_sound_editions() and State {}.has_no_gap()
-}
-
 // The rules look inside every row. This is private, so no query can use it.
 fn inside<T>(stored: Private<T>) -> read T {
   from stored
@@ -232,4 +253,8 @@ fn inside<T>(stored: Private<T>) -> read T {
 
 fn record_in(row: Private<WorkingRecord>?) -> Record {
   if row is some(stored) { inside(stored).record } else { Record {} }
+}
+
+fn working_in(row: Private<WorkingRecord>?) -> WorkingRecord {
+  if row is some(stored) { inside(stored) } else { WorkingRecord {} }
 }

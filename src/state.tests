@@ -30,7 +30,10 @@ fn sample_state() -> State {
 
 // Returns the first rule that Ann, in this role, breaks by making this edit to the sample.
 fn broken_by(role: Role, make_edit: fn(edit State)) -> Text? {
-  before = sample_state()
+  broken_from(sample_state(), role, make_edit)
+}
+
+fn broken_from(before: State, role: Role, make_edit: fn(edit State)) -> Text? {
   var after = copy before, tx = saved_state.fake_tx("ann", Moment.epoch(), role.rank())
   make_edit(edit after)
   saved_state.run_rules(before, after, edit tx)
@@ -53,8 +56,9 @@ test "only a city archaeologist opens or renames an excavation, and none is remo
 }
 
 // Saves a record for Mill Lane with none of the mutations' checks, and a journal entry for it.
-fn force(edit db: State, record: Record, author_id: Str = "ann") {
-  db.records.put("MIL27", Private("MIL27", WorkingRecord { record }))
+fn force(edit db: State, record: Record, author_id: Str = "ann", counts: (Int, Int) = (9, 9)) {
+  working = WorkingRecord { record, last_find: counts.0, last_conclusion: counts.1 }
+  db.records.put("MIL27", Private("MIL27", working))
   db.journal.put(("MIL27", "2"), entry_by(author_id))
 }
 
@@ -96,6 +100,59 @@ test "whatever refers to a layer finds it in the record" {
     == "whatever refers to a layer finds it in the record"
 }
 
+fn numbered(finds: [Int], conclusions: [Int]) -> Record {
+  Record {
+    ..record_of([(1, 2)], []),
+    finds: Map.of(finds, number => (number, coin(1, 100))),
+    conclusions: Map.of(conclusions, number => (number, laid_by(1, 100))),
+  }
+}
+
+// Mill Lane has had three finds and two conclusions, and has just the second of each left.
+fn with_removals() -> State {
+  var db = sample_state()
+  working = WorkingRecord { record: numbered([2], [2]), last_find: 3, last_conclusion: 2 }
+  db.records.put("MIL27", Private("MIL27", working))
+  db
+}
+
+fn broken_by_numbers(finds: [Int], conclusions: [Int], counts: (Int, Int)) -> Text? {
+  broken_from(
+    with_removals(),
+    :excavator,
+    db => force(edit db, numbered(finds, conclusions), counts: counts),
+  )
+}
+
+test "no find's or conclusion's number is used twice" {
+  rule = "no find's or conclusion's number is used twice"
+  expect broken_by_numbers([2, 4], [3], (4, 3)) is none
+
+  // Neither at once, nor later by winding a count back, nor by leaving a new number uncounted.
+  expect broken_by_numbers([2, each(1, 3)], [2], (4, 2)) == rule
+  expect broken_by_numbers([2], [1, 2], (3, 3)) == rule
+  expect broken_by_numbers([], [], each((2, 2), (3, 1))) == rule
+  expect broken_by_numbers([2, 4], [2], (3, 2)) == rule
+  expect broken_by_numbers([2], [2, 3], (3, 2)) == rule
+
+  // Removing the row would start the counts again.
+  expect broken_from(with_removals(), :excavator, db => {
+    force(edit db, Record {})
+    db.records.remove("MIL27")
+  }) == rule
+}
+
+test "every number that's in use has been counted" {
+  rule = "every number that's in use has been counted"
+  record = each(numbered([10], []), numbered([], [10]))
+  expect broken_by_sample(record) == rule
+
+  // No change could save this row, but a start could find it.
+  var before = sample_state()
+  before.records.put("MIL27", Private("MIL27", WorkingRecord { record }))
+  expect broken_from(before, :excavator, db => force(edit db, record)) == rule
+}
+
 test "a published edition never changes" {
   rule = "a published edition never changes"
   expect broken_by(:archaeologist, db => db.editions.put(("MIL27", 1), edition_saying("Corrected")))
@@ -135,6 +192,12 @@ test "a new edition holds the team's work as it stood" {
 fn broken_by_sample(record: Record) -> Text? {
   broken_by(:archaeologist, db => {
     db.sites.insert(cheap_street.code, named("Cheap Street"))
+    db.records.insert(cheap_street.code, Private(cheap_street.code, WorkingRecord {
+      last_find: 9,
+      last_conclusion: 9,
+    }))
+
+    db.journal.insert((cheap_street.code, "1"), entry_by("ann"))
     db.editions.insert((cheap_street.code, 1), Edition { ..edition_saying("First"), record })
   })
 }

@@ -1,0 +1,63 @@
+// What's true of all the saved rows together. A new server starts out so, and `State.rules` has
+// every change prove that it stays so.
+part of state
+
+pub spec fn State.working_of(self, code: Str) -> WorkingRecord { working_in(@records.row(code)) }
+
+pub spec fn State.record_of(self, code: Str) -> Record { record_in(@records.row(code)) }
+
+pub spec fn State.has_no_loop(self) -> Bool {
+  every code: Text { @record_of(code).sequence.has_no_loop() }
+}
+
+pub spec fn State.has_sound_records(self) -> Bool {
+  every code: Text { @record_of(code).is_sound() }
+}
+
+pub spec fn State.has_sound_editions(self) -> Bool {
+  every key: (Text, Int) {
+    if @editions.row(key) is some(edition) { edition.record.is_sound() }
+  }
+}
+
+// So `latest_edition` names an edition that's there, and there's no later one.
+pub spec fn State.has_no_gap(self) -> Bool {
+  every key: (Text, Int) {
+    (@editions.row(key) is not none) == (1 <= key.1 <= @editions.count_in(:under(key.0)))
+  }
+}
+
+pub spec fn State.has_counted_all(self) -> Bool {
+  (every code: Text { @working_of(code).has_counted(@record_of(code)) })
+    and every key: (Text, Int) {
+      if @editions.row(key) is some(edition) { @working_of(key.0).has_counted(edition.record) }
+    }
+}
+
+// Editions are compared by number. So once a published find or conclusion has been removed, nothing
+// may come to be taken for it.
+pub spec fn State.revives_no_number(self, before: State) -> Bool {
+  every key: (Text, Int) {
+    if before.editions.row(key) is some(edition) {
+      (was, now) = (before.record_of(key.0), @record_of(key.0))
+      (every number, _ in edition.record.finds {
+        was.finds.has(number) or not now.finds.has(number)
+      })
+        and every number, _ in edition.record.conclusions {
+          was.conclusions.has(number) or not now.conclusions.has(number)
+        }
+    }
+  }
+}
+
+pub proof fn following_keeps_count(before: State, after: State) {
+  require identical(after.editions, before.editions)
+  require every code: Text { after.working_of(code).follows(before.working_of(code)) }
+  claim if before.has_counted_all() { after.has_counted_all() and after.revives_no_number(before) }
+}
+
+pub proof fn a_new_server_is_valid() {
+  claim State {}.has_no_loop() and State {}.has_sound_records()
+  claim State {}.has_sound_editions() and State {}.has_no_gap()
+  claim State {}.has_counted_all()
+}
