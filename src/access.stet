@@ -3,6 +3,7 @@
 import calls
 import server/backend { User }
 import server/private_rows { Private }
+import server/store
 import ../share/excavation { Site }
 import ./roles { Role }
 import ./state { Edition, State, WorkingRecord }
@@ -23,14 +24,19 @@ pub fn edition(db: State, code: Str, number: Int) -> Edition {
 // The excavations that this person may know of, by site code. Readers get only those that are
 // published, as their latest editions describe them.
 pub fn sites(db: State, user: User?) -> Map<Text, Site> {
+  if not may_record(user) { return published_sites(db.editions) }
+  member = user else never
   var visible = Map<Text, Site>()
-  for row in db.sites.all() {
-    code = row.key()
-    if may_record(user) {
-      visible[code] = row.value().site
-    } else if db.editions.get((code, db.latest_edition(code))) is some(latest) {
-      visible[code] = latest.site
-    }
+  for row in db.sites.all() { visible[row.key()] = for_team(member, row.value().site) }
+  visible
+}
+
+// This is given only the editions, so that it can't so much as count the other excavations.
+fn published_sites(editions: store.Table<(Text, Int), Edition>) -> Map<Text, Site> {
+  var visible = Map<Text, Site>()
+  for row in editions.all() {
+    (code, number) = row.key()
+    if number == editions.count_under(code) { visible[code] = row.value().site }
   }
 
   visible
@@ -45,7 +51,8 @@ pub fn citations(db: State, user: User?) -> Map<Text, Int> {
 // The role is tested first, so that a reader can't tell which excavations exist.
 pub fn site_to_work_on(db: State, user: User, code: Str) -> Site {
   check_may_record(user)
-  db.sites.get(code)?.site else fail calls.not_found("There's no such excavation.")
+  excavation = db.sites.get(code) else fail calls.not_found("There's no such excavation.")
+  for_team(user, excavation.site)
 }
 
 pub fn working_record(db: State, user: User, code: Str) -> WorkingRecord {

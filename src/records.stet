@@ -55,7 +55,9 @@ pub fn save(edit db: State, edit tx: Tx, user: User, code: Str, working: Working
   claim if (old db).has_counted_all() { db.has_counted_all() and db.revives_no_number(old db) }
   claim if succeeds { db.working_of(code) == working } else { identical(db, old db) }
 
-  // These let the proofs of State's invariants skip the searches below.
+  // These let the proofs of State's rules skip the code below, which they'd seldom get through.
+  claim identical(db, State { ..old db, records: db.records, journal: db.journal })
+  claim db.only_adds_to_journal(old db, tx.user_id) and tx.user_id == (old tx).user_id
   claim db.records.differs_only_at((old db).records, code)
   claim identical(db.records, (old db).records) or db.record_of(code).is_whole()
   claim db.record_of(code).sequence.closes_no_loop((old db).record_of(code).sequence)

@@ -13,7 +13,7 @@ export mutation load(staff: Staff, edit db: State, edit tx: Tx) -> Text {
   (code, site) = (cheap_street.code, cheap_street.site)
   if db.sites.has(code) { fail calls.invalid("The sample excavation is already here.") }
 
-  db.sites.insert(code, Excavation { site, opened: tx.now })
+  db.sites.insert(code, Excavation(site, tx.now))
   record = cheap_street.working_record()
   working = WorkingRecord {
     record,

@@ -21,12 +21,12 @@ export mutation open(_: Staff, edit db: State, now: Now, code: SiteCode, site: S
     fail calls.invalid("Another excavation already has that code.", field: "code")
   }
 
-  db.sites.insert(code, Excavation { site, opened: now })
+  db.sites.insert(code, Excavation(site, now))
 }
 
 // Readers see the new words with the next edition.
 export mutation describe(staff: Staff, edit db: State, code: Text, change: Edit<Site>) -> Site {
   site = change.over(access.site_to_work_on(db, User.of_staff(staff), code))
-  _ = db.sites.update(code, excavation => { excavation.site = copy site })
+  _ = db.sites.update(code, excavation => { excavation = Excavation(site, excavation.opened) })
   site
 }

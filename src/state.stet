@@ -15,7 +15,21 @@ import ./roles { Role }
 pub type UserName = Text
   where not it.is_blank() and it.char_count() <= 100, "Enter a name of up to 100 characters."
 
-pub data Excavation { site: Site, opened: Moment }
+// The name and summary are unpublished work. Readers get theirs from an edition.
+pub data Excavation { site: Private<Site>, opened: Moment }
+
+pub fn Excavation.new(site: Site, opened: Moment) -> Excavation {
+  Excavation { site: Private("team", site), opened }
+}
+
+pub Excavation is store.Row {
+  version = 2
+  fn upgrade(take old: ExcavationV1) -> Excavation { Excavation(old.site, old.opened) }
+}
+
+// As it was saved before the name and summary were private.
+data ExcavationV1 { site: Site, opened: Moment }
+pub ExcavationV1 is store.Row
 
 // The team's own copy of a record. It counts finds and conclusions, so that a number which an
 // edition has used is never given to another.
@@ -149,7 +163,7 @@ pub State is saved_state.Stored {
     holds_the_work = editions.all_changes(before.editions, ((code, _), _, edition) => {
       (code == cheap_street.code and not before.sites.has(code))
         or (edition?.record == record_in(before.records.get(code))
-          and edition?.site == before.sites.get(code)?.site)
+          and edition?.site == site_in(before.sites.get(code)))
     })
 
     kept_the_work = tx.keeps_rule("a new edition holds the team's work as it stood", holds_the_work)
@@ -250,6 +264,8 @@ fn inside<T>(stored: Private<T>) -> read T {
 
   stored.read(private_rows.read_as(stored.owner)) else panic("an owner can read their own row")
 }
+
+fn site_in(row: Excavation?) -> Site? { inside((try row).site) }
 
 fn record_in(row: Private<WorkingRecord>?) -> Record {
   if row is some(stored) { inside(stored).record } else { Record {} }

@@ -6,7 +6,7 @@ fn entry_by(author_id: Str) -> Private<JournalEntry> {
   Private("MIL27", JournalEntry { author_id, at: Moment.epoch(), text: "Dug" })
 }
 
-fn named(name: Str) -> Excavation { Excavation { site: Site { name }, opened: Moment.epoch() } }
+fn named(name: Str) -> Excavation { Excavation(Site { name }, Moment.epoch()) }
 
 fn edition_saying(note: Str) -> Edition {
   Edition {
@@ -38,6 +38,12 @@ fn broken_from(before: State, role: Role, make_edit: fn(edit State)) -> Text? {
   make_edit(edit after)
   saved_state.run_rules(before, after, edit tx)
   tx.broken_rule.map(name => "{name}")
+}
+
+test "an excavation that was saved before its name was private keeps its name and summary" {
+  (site, opened) = (Site { name: "Mill Lane", summary: "A mill" }, Moment.epoch() + 1h)
+  upgraded = Excavation.upgrade(ExcavationV1 { site, opened })
+  expect site_in(upgraded) == site and upgraded.opened == opened
 }
 
 test "only a city archaeologist can set someone else's name" {

@@ -50,6 +50,15 @@ pub spec fn State.revives_no_number(self, before: State) -> Bool {
   }
 }
 
+pub spec fn State.only_adds_to_journal(self, before: State, author_id: Str) -> Bool {
+  every key: (Text, Text) {
+    identical(@journal.row(key), before.journal.row(key))
+      or (before.journal.row(key) is none
+        and @journal.row(key) is some(entry)
+        and inside(entry).author_id == author_id)
+  }
+}
+
 pub proof fn following_keeps_count(before: State, after: State) {
   require identical(after.editions, before.editions)
   require every code: Text { after.working_of(code).follows(before.working_of(code)) }
