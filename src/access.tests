@@ -71,6 +71,26 @@ test "readers can't tell what's been found since the last edition, or what's bei
   })
 }
 
+test "someone who has left the team can't tell how the work went on" with scenarios {
+  set_time_limit(5m)
+  two_worlds.run(play, worlds => {
+    (_, admin, (bo, bo_id)) = (mill_lane(), signed_in("admin"), invited("bo", :excavator))
+    bo.send(Server.finds.add("MIL27", coin(3, 100)))
+    _ = publish_now(admin)
+    bo.send(Server.citations.cite("MIL27", 1))
+    admin.send(Server.people.set_role(bo_id, :reader))
+    _ = worlds.secretly(owner: admin, outsiders: [bo], () => {
+      admin.send(Server.layers.unrelate("MIL27", 2, 3))
+      admin.send(Server.sites.open("ABB27", Site { name: "Abbey Yard", summary: "A hoard" }))
+      admin.send(Server.layers.add("ABB27", 1, Layer { title: "Pit" }))
+      admin.post_call(Server.finds.add("ABB27", coin(1, 410)))
+    })
+
+    _ = bo.post_call(Server.citations.cite("ABB27", 1))
+    try_to_edit([bo])
+  })
+}
+
 // The test can't make these calls up. No refusal may tell whether what's sent is out of date.
 fn try_to_edit(outsiders: [TestClient]) {
   (find, conclusion, layer) = (coin(2, 100), laid_by(1, 200), Layer { title: "Floor" })
