@@ -44,8 +44,12 @@ fn published_sites(editions: store.Table<(Text, Int), Edition>) -> Map<Text, Sit
 
 // The editions that this person cites, by site code.
 pub fn citations(db: State, user: User?) -> Map<Text, Int> {
+  claim every code, number in result {
+    user is some(member) and db.citations.row((member.id, code)) == number
+  }
+
   reader = user else return Map()
-  Map.of_pairs(db.citations.all().under(reader.id).map(row => (row.key().1, row.value())))
+  Map.of(db.citations.all().under(reader.id).to_list(), ((key, number)) => (key.1, number))
 }
 
 // The role is tested first, so that a reader can't tell which excavations exist.

@@ -3,7 +3,7 @@ import server/access_test { Customer }
 import server/scenarios { TestClient, anonymous }
 import server/two_worlds
 import ../share/excavation { Site }
-import ../share/record { Layer, coin, laid_by }
+import ../share/record { Layer, LayerKind, coin, laid_by }
 import ./account { joined, signed_in }
 import ./citations
 import ./conclusions { NumberedConclusion }
@@ -87,6 +87,7 @@ test "someone who has left the team can't tell how the work went on" with scenar
     })
 
     _ = bo.post_call(Server.citations.cite("ABB27", 1))
+    _ = bo.post_call(Server.people.withdraw(bo_id))
     try_to_edit([bo])
   })
 }
@@ -154,6 +155,11 @@ fn work_on_a_site(admin: TestClient, name: Str) {
   layer = Layer { title: "{name}'s floor" }
   for number in 1..=4 { admin.send(Server.layers.add(code, number, layer)) }
   admin.send(Server.layers.add(code, 5, layer, above: [1, 2], below: [3, 4]))
+  var saved = copy layer
+  for kind in LayerKind.all.reversed() {
+    saved = admin.send(Server.layers.update(code, 5, Edit.of(saved, Layer { ..saved, kind })))
+  }
+
   admin.send(Server.finds.add(code, coin(1, 100)))
   _ = admin.send(Server.finds.update(code, 1, Edit.of(coin(1, 100), coin(1, 200))))
   admin.send(Server.conclusions.add(code, laid_by(1, 100)))
