@@ -1,9 +1,13 @@
 // A visitor reads the sample's editions. Each answer was worked out by hand from cheap_street.stet.
 import test_tabs { BrowserTab, css, open_tab }
 import server/scenarios
+import ../../share/record { Layer, coin }
 import ../account { signed_in }
 import ../editions { publish_now }
+import ../finds
+import ../layers
 import ../main { play }
+import ../records { mill_lane }
 import ../sample { with_sample }
 
 with scenarios, test_tabs
@@ -122,6 +126,21 @@ test "a reader of an old edition is led to each date that has changed, and why" 
       == ["The shop burned down in Boudica's revolt."]
     tab.click(css(".overturned .layer-link"))
     expect tab.is_visible("No earlier than AD 271")
+  })
+}
+
+test "readers are told of the relation that cut a coin off, and not of one that a new layer replaced" {
+  play(() => {
+    (ann, admin) = (mill_lane(), signed_in("admin"))
+    ann.send(Server.finds.add("MIL27", coin(3, 200)))
+    _ = publish_now(admin)
+    ann.send(Server.layers.add("MIL27", 4, Layer { title: "Dump" }, above: [1], below: [2]))
+    for upper in 1..=2 { ann.send(Server.layers.unrelate("MIL27", upper, upper + 1)) }
+    _ = publish_now(admin)
+    tab = open_tab("/sites/MIL27/editions/2?show=changes")
+    expect tab.texts(css(".cause h3"))
+      == ["Find 1, Coin, stopped counting because layer 2 is no longer recorded as lying on 3."]
+    expect tab.texts(css(".cause b")) == ["1", "2"]
   })
 }
 

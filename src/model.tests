@@ -1,0 +1,191 @@
+// Runs generated work on the server and on a plain model of the rules, and compares them.
+import calls { Edit, Seen }
+import server/scenarios { TestClient, anonymous, kill, start }
+import ../share/record { Conclusion, Find, Layer, Record, coin, laid_by }
+import ../share/sequence { in_or_beneath, sequence_of }
+import ./account { signed_in }
+import ./conclusions { NumberedConclusion }
+import ./editions { publish_now }
+import ./finds { NumberedFind }
+import ./layers { NumberedLayer }
+import ./main { play }
+import ./records { mill_lane, saved_record }
+
+// So few layers, numbers and years that steps often meet.
+type Few = Int where 1 <= it <= 4
+
+type Step =
+  | add_layer(Few)
+  | remove_layer(Few)
+  | relate(upper: Few, lower: Few)
+  | unrelate(upper: Few, lower: Few)
+  | add_find(layer: Few, year: Few)
+  | edit_find(number: Few, layer: Few, year: Few, is_intrusive: Bool)
+  | remove_find(Few)
+  | conclude(layer: Few, year: Few)
+  | withdraw(Few)
+  | publish
+  | crash
+
+type Steps = List<Step> where it.size <= 24
+
+// Finds and conclusions keep their places once they're removed, so a place is a number.
+data Model {
+  titles: Map<Int, Text>,
+  pairs: List<(Int, Int)>,
+  finds: List<Find?> = [],
+  conclusions: List<Conclusion?> = [],
+}
+
+fn by_number<T: Copy>(places: [T?]) -> Map<Int, T> {
+  var found = Map<Int, T>()
+  for i, place in places {
+    if place is some(item) { found[i + 1] = item }
+  }
+
+  found
+}
+
+fn Model.record(self) -> Record {
+  var record = Record {
+    sequence: sequence_of(@pairs),
+    finds: by_number(@finds),
+    conclusions: by_number(@conclusions),
+  }
+
+  for number, title in @titles { record.layers[number] = Layer { title } }
+  record
+}
+
+fn Model.is_allowed(self) -> Bool {
+  @pairs.all(((upper, lower)) => {
+    @titles.has(upper) and @titles.has(lower) and not in_or_beneath(@pairs, lower).has(upper)
+  })
+    and by_number(@finds).all((_, find) => @titles.has(find.layer))
+    and by_number(@conclusions).all((_, conclusion) => @titles.has(conclusion.layer))
+}
+
+// Every year here is AD, so 0 stands for no date.
+fn Model.date(self, layer: Int) -> Int {
+  beneath = in_or_beneath(@pairs, layer)
+  sealed = by_number(@finds).values().filter(it => beneath.has(it.layer) and not it.is_intrusive)
+  sealed.map(find => find.year.number).max() else 0
+}
+
+// The dates that have changed since `older`, and the conclusions that have been overturned.
+fn Model.counts(self, older: Model) -> (Int, Int) {
+  moved =
+    @titles.keys().count(layer => older.titles.has(layer) and older.date(layer) != @date(layer))
+  var fallen = Set<Int>()
+  for version in [by_number(older.conclusions), by_number(@conclusions)] {
+    for number, it in version {
+      if older.titles.has(it.layer)
+          and older.date(it.layer) <= it.by_year.number < @date(it.layer) {
+        fallen.add(number)
+      }
+    }
+  }
+
+  (moved, fallen.size)
+}
+
+// Takes a step in the model, and sends it. Returns whether it applies, as removing a find that
+// isn't there doesn't, and whether the server accepted it.
+fn Model.take_step(edit self, step: Step, ann: TestClient) -> (Bool, Bool) {
+  (finds, conclusions) = (by_number(@finds), by_number(@conclusions))
+  var applies = true
+  reply = match step {
+    :add_layer(number) => {
+      applies = @titles.put(number, "Pit") is none
+      ann.post_call(Server.layers.add("MIL27", number, Layer { title: "Pit" }))
+    }
+    :remove_layer(number) => {
+      applies = @titles.has(number)
+      layer = Layer { title: @titles.swap_remove(number) else "Pit" }
+      ann.post_call(Server.layers.remove("MIL27", Seen.of(NumberedLayer { number, layer })))
+    }
+    :relate(upper, lower) => {
+      @pairs.push((upper, lower))
+      ann.post_call(Server.layers.relate("MIL27", upper, lower))
+    }
+    :unrelate(upper, lower) => {
+      @pairs.retain(pair => pair != (Int(upper), Int(lower)))
+      ann.post_call(Server.layers.unrelate("MIL27", upper, lower))
+    }
+    :add_find(layer, year) => {
+      @finds.push(coin(layer, year))
+      ann.post_call(Server.finds.add("MIL27", coin(layer, year)))
+    }
+    :edit_find(number, layer, year, is_intrusive) => {
+      find = coin(layer, year, is_intrusive: is_intrusive)
+      applies = finds.has(number)
+      if applies { @finds[number - 1] = find }
+      ann.post_call(
+        Server.finds.update("MIL27", number, Edit.of(finds.get(number) else find, find))
+      )
+    }
+    :remove_find(number) => {
+      applies = finds.has(number)
+      if applies { @finds[number - 1] = none }
+      seen = NumberedFind { number, find: finds.get(number) else coin(1, 1) }
+      ann.post_call(Server.finds.remove("MIL27", Seen.of(seen)))
+    }
+    :conclude(layer, year) => {
+      @conclusions.push(laid_by(layer, year))
+      ann.post_call(Server.conclusions.add("MIL27", laid_by(layer, year)))
+    }
+    :withdraw(number) => {
+      applies = conclusions.has(number)
+      if applies { @conclusions[number - 1] = none }
+      seen = NumberedConclusion { number, conclusion: conclusions.get(number) else laid_by(1, 1) }
+      ann.post_call(Server.conclusions.withdraw("MIL27", Seen.of(seen)))
+    }
+    :publish | :crash => never
+  }
+
+  (applies, reply.status() == 200)
+}
+
+// Each run begins with an edition, so that the next has something to be compared with.
+const opening: List<Step> = [
+  :add_find(3, 1), :add_find(2, 2), :conclude(1, 2), :conclude(3, 1), :publish,
+]
+
+test "the server accepts, saves and publishes just what a plain model does" (steps: Steps)
+    with scenarios {
+  set_time_limit(5m)
+  play(() => {
+    (ann, admin) = (mill_lane(), signed_in("admin"))
+    titles = Map<Int, Text>.of_pairs([(1, "Floor"), (2, "Gravel"), (3, "Clay")])
+    var model = Model { titles, pairs: [(1, 2), (2, 3)] }, published = List<Model>()
+    for step in opening + steps + [Step.publish] {
+      match step {
+        :crash => {
+          kill()
+          start([])
+        }
+        :publish => if model.titles.is_empty() or published.last()?.record() == model.record() {
+          expect publish_now(admin) fails e and e.kind is :invalid
+        } else {
+          published.push(model)
+          expect publish_now(admin) == published.size
+        }
+        else => {
+          var next = copy model
+          (applies, is_accepted) = next.take_step(step, ann)
+          expect is_accepted == (applies and next.is_allowed())
+          if is_accepted { model = next }
+        }
+      }
+
+      expect saved_record(ann) == model.record()
+    }
+
+    for i, expected in published {
+      edition = anonymous().send(Server.editions.one("MIL27", i + 1))
+      expect edition.record == expected.record()
+      expect (edition.summary.changed_dates, edition.summary.overturned)
+        == expected.counts(published[max(i - 1, 0)])
+    }
+  })
+}
