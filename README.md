@@ -23,21 +23,39 @@ About dates, for any record:
 - A layer's date is the latest given by any find in or beneath it that isn't marked as intrusive, and it has none only if there's no such find. So no layer is dated earlier than one that it lies on.
 - The evidence for a date is such a find, and an unbroken chain of layers down to it.
 - A conclusion is judged overturned exactly when its layer's date is after the year that it needs.
-- Comparing two versions lists every layer in both whose date differs, and none whose date doesn't, with its old and new dates and at least one reason. It lists each of the older version's conclusions that the old dates allowed and the new ones don't. That a reason is the right one, and its wording, are only tested.
 
-About every change that the server can make, which it also checks as it saves:
-- No layer of a working record comes to lie above itself. The search that refuses a relation finds every new loop, and only real ones. That changes take effect one at a time is up to Stet's store, and is tested with excavators who save at once.
-- Every relation, find and conclusion in a working record refers to layers that it has.
+About comparing any two versions (share/changes.stet and share/reasons.stet):
+- It lists just the layers in both whose dates differ, once each, with the old and new dates.
+- The reasons for each are true. They're about the find that gives the later date. If the other version lacks that find, that's the one reason. Otherwise, undoing all the reasons would make the find count there, and undoing all but one wouldn't. If two finds each gave the date, only the one that's cited is accounted for.
+- It lists just the conclusions that are overturned, and just those that stand again, as NOTES.md defines them. None comes twice, or is in both lists.
+
+About every change that the server can make, which it also checks as it saves (src/state.stet and src/valid_state.stet):
+- No layer of a working record or an edition comes to lie above itself, and every relation, find and conclusion refers to layers that are there. The search that refuses a relation finds every new loop, and only real ones. That changes take effect one at a time is up to Stet's store, and is tested with excavators who save at once.
+- No find's or conclusion's number is given out twice, so one that was published and then removed never comes back. An edit keeps its number, and nothing stops an excavator from rewriting a find as a different object.
 - Only the team changes a working record. Each change adds to its journal, whose entries are in their author's name and are never altered. What an entry says is only tested.
-- Only a city archaeologist opens, renames or publishes an excavation. An edition is never changed or removed.
-- Nobody changes what someone else cites.
+- Only a city archaeologist opens, renames or publishes an excavation. An edition is never changed or removed, and editions are numbered from 1 without a gap.
+- A new edition holds the working record, name and summary as they stood. The sample's first two editions are exempt, since they're fixed data.
+- Nobody changes what someone else cites, and only a published edition can be cited.
 
-The compiler also checks that only the rules and one function can look inside a working record or its journal, and that function is proved to refuse anyone outside the team.
+Those proofs start from a new server. Rows that another release saved are checked at a start instead, for loops, missing layers, gaps, uncounted numbers and what's cited. The sample's loops, layers and numbers are checked as it's loaded.
+
+About the calls that the page makes:
+- Publishing is refused unless the name, the summary and the length of the journal are those that were reviewed. That the page sends what it showed is only tested.
+- Anyone is given any published edition's record and name as they were saved, and the list has every edition.
+- A reader is shown no citation but their own.
+- Whatever the unpublished names, records and journals are, a reader or a visitor gets the same reply to each public query. So does a reader who cites an edition or changes their name, and each of the team's calls gives a reader one fixed refusal. This covers the calls that src/privacy.stet lists, and says nothing of how long a reply takes.
+
+The compiler also checks that only the rules and one function can look inside a working record, a journal, or an unpublished name or summary, and that function is proved to refuse anyone outside the team.
+
+## What's only checked as it runs
+- That only a city archaeologist sets someone else's name.
 
 ## What's only tested
-- That a save does what was asked, is made once through lost replies and crashes, and doesn't undo someone else's.
-- That an edition holds what was reviewed.
-- That readers can't tell anything of unpublished work. The same scene is played with and without it, and all their replies are compared.
+- That a save is accepted when it should be and does what was asked, and that the two counts saved with an edition are right. Generated work is run on the server and on a plain model.
+- That a save is made once through lost replies and crashes, and doesn't undo someone else's.
+- That the other routes, such as those for accounts and those that refuse anyone but a city archaeologist, tell nothing of unpublished work, and that the team's saves copy none of it to where readers look. Two scenes are played with and without such work, and all the outsiders' replies are compared.
+- That only a city archaeologist gives out roles or sees email addresses.
+- How reasons and amendments are worded.
 - Everything on the page, including the layout of the matrix, and how years are read and written.
 - Size. A script records 1,000 layers and 400 finds on the built server. Each save writes the whole record, and each screen loads it, so a much larger site would be slower.
 
@@ -57,3 +75,5 @@ For a hosting service, run `stet release --verify --target x86_64-linux-gnu` and
 - DATA is the folder that it saves in, which has to be on a disk that lasts. After the first start, set DATA_THERE=1, so that it won't start empty if that disk is missing. Back it up with `out/backup --from FOLDER --to NEW_FOLDER`, and never with cp.
 - ADMIN_EMAIL and ADMIN_PASSWORD add a city archaeologist. Use an address that's yours, since its mail can reset the password. If none can sign in, a new address adds another.
 - SMTP is the mail relay's HOST:PORT, and SMTP_LOGIN is user:password@HOST if it needs a login. MAIL_FROM is the sender's address, and SITE_URL is where a mail's links lead.
+
+An excavation's row is now at version 2, and older rows are upgraded as they're read. A release from before that won't start on the new rows, so take a backup first if you may want to go back.
