@@ -64,11 +64,19 @@ pub fn save(edit db: State, edit tx: Tx, user: User, code: Str, working: Working
 
   saved = access.working_record(db, user, code)
   check_sound(working.record, saved.record)
+  prove if (old db).has_no_loop() { working.record.sequence.has_no_loop() }
   if working == saved { return }
   db.records.put(code, Private(code, working))
   entry = JournalEntry { author_id: tx.user_id, at: tx.now, text }
   db.journal.insert((code, tx.new_id()), Private(code, entry))
-  proof state.following_keeps_count(old db, db)
+  prove every other: Text {
+    identical(
+      db.record_of(other),
+      if other == code { working.record } else { (old db).record_of(other) },
+    )
+  }
+
+  proof state.following_keeps_count(old db, db, code)
 }
 
 // Only looks for loops through the relations that `earlier` lacks.

@@ -59,10 +59,16 @@ pub spec fn State.only_adds_to_journal(self, before: State, author_id: Str) -> B
   }
 }
 
-pub proof fn following_keeps_count(before: State, after: State) {
+// For a change to one excavation's working record.
+pub proof fn following_keeps_count(before: State, after: State, code: Text) {
   require identical(after.editions, before.editions)
-  require every code: Text { after.working_of(code).follows(before.working_of(code)) }
+  require after.records.differs_only_at(before.records, code)
+  require after.working_of(code).follows(before.working_of(code))
   claim if before.has_counted_all() { after.has_counted_all() and after.revives_no_number(before) }
+
+  prove every other: Text { after.working_of(other).follows(before.working_of(other)) } by {
+    cases other == code
+  }
 }
 
 pub proof fn a_new_server_is_valid() {
