@@ -42,6 +42,18 @@ test "an excavator records a layer between two others, and its date carries thro
   })
 }
 
+test "a layer whose number is typed, and not picked from the list, is still saved as a relation" {
+  play(() => {
+    ann = mill_lane()
+    tab = ann.open_tab("/sites/MIL27/record")
+    tab.click("Add layer")
+    tab.type("Title", "Ash")
+    tab.type("Lies on", "3")
+    tab.click("Save layer")
+    expect saved_record(ann).sequence == sequence_of([(1, 2), (2, 3), (4, 3)])
+  })
+}
+
 test "a number that a colleague has just used is refused, and what was typed stays" {
   play(() => {
     ann = mill_lane()
