@@ -54,6 +54,66 @@ test "a layer whose number is typed, and not picked from the list, is still save
   })
 }
 
+// Layer 5 comes before 6 among the suggestions for "6", and is the only one for "7".
+fn with_pit() -> TestClient {
+  ann = mill_lane()
+  ann.send(Server.layers.add("MIL27", 5, Layer { title: "Fill of pits 6 and 7" }))
+  ann.send(Server.layers.add("MIL27", 6, Layer { title: "Pit" }))
+  ann
+}
+
+// Opens the form that has this field for a layer, fills in the rest, and returns its button's name.
+fn fill_all_but(tab: BrowserTab, label: Str) -> Str {
+  tab.visit("/sites/MIL27/record?layer=1")
+  match label {
+    "Lies under" | "Lies on" => {
+      tab.click("Add layer")
+      tab.type("Title", "Ash")
+      tab.type("Layer number", "20")
+      "Save layer"
+    }
+    "Upper layer" | "Lower layer" => {
+      tab.click("Add a layer that 1 lies {if label == "Upper layer" { "under" } else { "on" }}")
+      "Save relation"
+    }
+    "Found in layer" => {
+      tab.click("Add a find to 1")
+      tab.type("What it is", "Coin")
+      tab.type("Made no earlier than", "100")
+      "Save find"
+    }
+    else => {
+      tab.click("Add a conclusion about 1")
+      tab.type("What you conclude", "It's early")
+      tab.type("To have been laid down by", "100")
+      "Save conclusion"
+    }
+  }
+}
+
+const layer_fields: List<Text> = [
+  "Lies under", "Lies on", "Upper layer", "Lower layer", "Found in layer", "That needs layer",
+]
+
+test "every field for a layer saves the number that's typed or refuses it, and never guesses" {
+  set_time_limit(2m)
+  play(() => {
+    (ann, label) = (with_pit(), layer_fields[each(0..layer_fields.size)])
+    (before, tab, typed) = (saved_record(ann), ann.open_tab("/"), each("6", "7", "zz"))
+    button = fill_all_but(tab, label)
+    tab.type(label, typed)
+    tab.press(each("tab", "enter"))
+    if tab.is_visible(button) { tab.click(button) }
+
+    saved = saved_record(ann)
+    if typed == "6" {
+      expect saved.layers_in_use().has(6) and not saved.layers_in_use().has(5)
+    } else {
+      expect saved == before and tab.count(css("dialog :is(.field-error, .form-error)")) == 1
+    }
+  })
+}
+
 test "a number that a colleague has just used is refused, and what was typed stays" {
   play(() => {
     ann = mill_lane()
