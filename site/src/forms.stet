@@ -74,7 +74,8 @@ pub view LayerField(
   </div>
 }
 
-// The same for several layers, which the form reads as `name`.
+// The same for several layers, which the form reads as `name`. What's typed and left there counts
+// too, or it would be dropped without a word.
 pub view LayersField(label: Str, name: HtmlName, record: Record, first: LayerNumber? = none) {
   var typed = ""
   var chosen: List<Option> = if first is some(number) { [option_for(record, number)] } else { [] }
@@ -84,16 +85,30 @@ pub view LayersField(label: Str, name: HtmlName, record: Record, first: LayerNum
     <MultiSelect
       id="layers-{name}"
       name={name}
+      allows_custom={true}
       chosen={@chosen}
-      options={matching(record, @typed).map(number => option_for(record, number))}
+      options={options_for(record, @typed)}
       on.search={@typed = value}
-      on.change={@chosen = value}
+      on.change={@chosen = value.map(option => numbered(record, option.value) else option)}
     />
   </div>
 }
 
 fn option_for(record: Record, number: LayerNumber) -> Option {
   Option { value: "{number}", label: layer_name(record, number) }
+}
+
+// Enter picks the first of these, so a number gets no layer but its own. Otherwise 103 could pick
+// layer 102, "Fill of pit 103".
+fn options_for(record: Record, typed: Str) -> List<Option> {
+  if numbered(record, typed) is some(exact) { return [exact] }
+  if typed.trim().to_int() is not none { return [] }
+  matching(record, typed).map(number => option_for(record, number))
+}
+
+fn numbered(record: Record, typed: Str) -> Option? {
+  number = try LayerNumber.of(try typed.trim().to_int())
+  if record.layers.has(number) { option_for(record, number) } else { none }
 }
 
 // Every option is drawn, so a large record offers only the first few until more is typed.

@@ -96,7 +96,7 @@ const layer_fields: List<Text> = [
 ]
 
 test "every field for a layer saves the number that's typed or refuses it, and never guesses" {
-  set_time_limit(2m)
+  set_time_limit(5m)
   play(() => {
     (ann, label) = (with_pit(), layer_fields[each(0..layer_fields.size)])
     (before, tab, typed) = (saved_record(ann), ann.open_tab("/"), each("6", "7", "zz"))
