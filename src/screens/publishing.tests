@@ -48,6 +48,16 @@ test "a find that arrives during the review stops the first press of Publish" {
   })
 }
 
+test "the note to readers is still there after a look at a layer" {
+  play(() => {
+    tab = with_sample().open_tab("/sites/SAMPLE/record?show=changes")
+    tab.type("Note to readers", "A coin has been cleaned.")
+    tab.click(css(".overturned .layer-link", text: "115 Oak-lined well"))
+    tab.click("Review and publish")
+    expect tab.value("Note to readers") == "A coin has been cleaned."
+  })
+}
+
 test "an excavator sees the unpublished changes, but has no way to publish them" {
   play(() => {
     _ = with_sample()
