@@ -2,6 +2,7 @@
 import test_tabs { css, open_tab }
 import server/scenarios { anonymous, becomes_true }
 import ../../share/record { coin }
+import ../account { signed_in }
 import ../editions { publish_now }
 import ../finds
 import ../main { play }
@@ -55,6 +56,36 @@ test "the note to readers is still there after a look at a layer" {
     tab.click(css(".overturned .layer-link", text: "115 Oak-lined well"))
     tab.click("Review and publish")
     expect tab.value("Note to readers") == "A coin has been cleaned."
+  })
+}
+
+test "wherever the reviewer goes meanwhile, their note is kept until it's published" {
+  play(() => {
+    tab = with_sample().open_tab("/sites/SAMPLE/record?show=changes")
+    tab.type("Note to readers", "A coin has been cleaned.")
+    tab.click(
+      each("Sequence", "Conclusions", "Layers", "Finds", "Editions", "Journal", "Post Quem")
+    )
+    if each(false, true) { tab.reload() }
+    tab.click(if tab.address() == "/" { "Working record" } else { "Sequence" })
+    tab.click("Changes")
+    tab.click("Publish edition 3")
+    expect anonymous().send(Server.editions.list("SAMPLE"))[0].note == "A coin has been cleaned."
+
+    signed_in("admin").send(Server.finds.add("SAMPLE", coin(119, 64)))
+    tab.click("Working record")
+    tab.click("Changes")
+    expect tab.value("Note to readers") == ""
+  })
+}
+
+test "a note can still be copied if a colleague publishes first" {
+  play(() => {
+    tab = with_sample().open_tab("/sites/SAMPLE/record?show=changes")
+    tab.type("Note to readers", "A coin has been cleaned.")
+    _ = publish_now(invited("cy", :archaeologist).0, "SAMPLE")
+    expect becomes_true(15s, () => tab.is_visible("Nothing has changed since edition 3."))
+    expect tab.has_text(css("body"), "A coin has been cleaned.")
   })
 }
 
