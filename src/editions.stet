@@ -8,7 +8,9 @@ import ../share/record { Record }
 import ./access
 import ./account
 import ./records { Version }
-import ./state { Edition, EditionNote, State }
+import ./state { Edition, State }
+
+pub type EditionNote = state.EditionNote
 
 // The two counts are of changes since the edition before.
 pub data Summary {

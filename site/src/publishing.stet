@@ -1,10 +1,11 @@
 // The unpublished changes, and the city archaeologist's forms for an edition and its title.
 import calls
+import drafts
 import editing { Draft }
 import router
 import ../../share/dating { DatedRecord }
 import ../../share/excavation { Site }
-import ../../src/editions
+import ../../src/editions { EditionNote }
 import ../../src/records { Workbench }
 import ../../src/sites
 import ./changes_section { ChangesSection }
@@ -25,6 +26,8 @@ pub view Unpublished(
         "Nothing has changed since edition {bench.latest_edition}."
       }
     </p>
+    // If a colleague has just published, a note that was being written has lost its form.
+    <drafts.UnsavedDrafts/>
     return
   }
   if may_publish { <PublishForm code={code} bench={bench}/> }
@@ -44,10 +47,13 @@ pub view Unpublished(
 
 // If a colleague's save has changed what's shown, the first press is stopped and says so.
 view PublishForm(code: Text, bench: Workbench) {
+  var note = Draft<EditionNote>.blank()
   live decision = calls.deciding_on(bench.version)
 
   <form
     class="card publish"
+    edits={edit @note}
+    key={code}
     on.submit={
       number = await Server.editions.publish(code, @decision.seen, form)
       router.push("/sites/{code}/editions/{number}?show=changes")
@@ -56,9 +62,15 @@ view PublishForm(code: Text, bench: Workbench) {
     <div>
       <label>
         "Note to readers"
-        <textarea name="note" placeholder="What's new, and why it matters" required></textarea>
+        <textarea
+          value={edit @note}
+          placeholder="What's new, and why it matters"
+          required
+        ></textarea>
       </label>
     </div>
+    // A review means looking at other tabs, and each of those takes this form's place.
+    <drafts.Autosave name="note to readers"/>
     <div class="row">
       <button class="primary">"Publish edition {bench.latest_edition + 1}"</button>
       <small class="muted">
