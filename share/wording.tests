@@ -1,4 +1,4 @@
-import ./record { Sketch, coin, laid_by, record_of }
+import ./record { Find, Sketch, coin, laid_by, record_of }
 
 // The reason that layer 1's date moved from one record to the other, and then back.
 fn both_ways(a: Record, b: Record) -> List<Text> {
@@ -53,6 +53,14 @@ test "amendments list what was added, removed and edited" {
     "Removed find 2, Coin (AD 10), in layer 3",
     "Revised “Layer 1 is early” (layer 1 by AD 60) to “Layer 1 is early” (layer 1 by AD 300)",
     "Withdrew “Layer 2 is early” (layer 2 by AD 60)",
+  ]
+}
+
+test "readers are told that a redated coin is now called something else" {
+  before = record_of([], [Find { ..coin(1, 71), title: "As of Vespasian" }])
+  after = record_of([], [Find { ..coin(1, 271), title: "Radiate of Tetricus" }])
+  expect amendments(before, DatedRecord(after)) == [
+    "Edited find 1, Radiate of Tetricus: renamed from “As of Vespasian”, redated from AD 71 to AD 271",
   ]
 }
 
