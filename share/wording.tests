@@ -64,6 +64,38 @@ test "readers are told that a redated coin is now called something else" {
   ]
 }
 
+// Layer 1, a find and a conclusion, with each of their 12 parts changed if its bit is set.
+fn edited(parts: Int) -> Record {
+  is_set = List.filled_by(12, bit => ((parts >> bit) & 1) == 1)
+  var record = record_of([(1, 2)], [coin(1, 100)], [laid_by(1, 100)])
+  edit layer = record.layers[1]
+  if is_set[0] { layer.title = "Wall" }
+  if is_set[1] { layer.kind = :structure }
+  if is_set[2] { layer.description = "Flint" }
+  edit find = record.finds[1]
+  if is_set[3] { find.title = "Jar" }
+  if is_set[4] { find.kind = :pottery }
+  if is_set[5] { find.layer = 2 }
+  if is_set[6] { find.year.number = 200 }
+  if is_set[7] { find.is_intrusive = true }
+  if is_set[8] { find.note = "Burnt" }
+  edit conclusion = record.conclusions[1]
+  if is_set[9] { conclusion.statement = "It's late" }
+  if is_set[10] { conclusion.layer = 2 }
+  if is_set[11] { conclusion.by_year.number = 200 }
+  record
+}
+
+test "no change hides behind another: different edits are never told in the same words" {
+  now = DatedRecord(edited(0))
+  var told = Set<List<Text>>()
+  for parts in 0..4_096 {
+    words = amendments(edited(parts), now)
+    expect not told.has(words)
+    told.add(words)
+  }
+}
+
 test "there's an amendment just when the records differ" (a: Sketch, b: Sketch) {
   expect amendments(a.record(), DatedRecord(b.record())).is_empty() == (a.record() == b.record())
 }
