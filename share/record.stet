@@ -15,6 +15,20 @@ pub table LayerKind | title: Str {
 
 pub data Layer { title: Title, kind: LayerKind = :deposit, description: Note = "" }
 
+// Says each way in which a layer differs from an earlier version of it.
+pub fn Layer.edits_since(self, earlier: Layer) -> Text {
+  Layer { title, kind, description } = earlier  // A new field won't compile until it's listed here.
+  var edits = List<Text>()
+  if @title != title { edits.push("renamed from “{title}”") }
+  if @kind != kind { edits.push(reclassified(kind.title, @kind.title)) }
+  if @description != description { edits.push("described anew") }
+  edits.join(", ")
+}
+
+fn reclassified(was: Str, now: Str) -> Text {
+  "reclassified from {was.lower_ascii()} to {now.lower_ascii()}"
+}
+
 pub table FindKind | title: Str {
   coin             | "Coin"
   pottery          | "Pottery"
@@ -39,16 +53,20 @@ pub fn Find.in_full(self) -> Text {
   "{@title} ({@year}), {if @is_intrusive { "intrusive in" } else { "in" }} layer {@layer}"
 }
 
-// Says how a find differs from an earlier version of it, as in "redated from AD 69 to AD 161".
+// Says each way in which a find differs, as in "redated from AD 69 to AD 161".
 pub fn Find.edits_since(self, earlier: Find) -> Text {
+  Find { title, kind, layer, year, is_intrusive, note } = earlier
   var edits = List<Text>()
-  if @year != earlier.year { edits.push("redated from {earlier.year} to {@year}") }
-  if @layer != earlier.layer { edits.push("moved from layer {earlier.layer} to {@layer}") }
-  if @is_intrusive != earlier.is_intrusive {
+  if @title != title { edits.push("renamed from “{title}”") }
+  if @kind != kind { edits.push(reclassified(kind.title, @kind.title)) }
+  if @year != year { edits.push("redated from {year} to {@year}") }
+  if @layer != layer { edits.push("moved from layer {layer} to {@layer}") }
+  if @is_intrusive != is_intrusive {
     edits.push(if @is_intrusive { "marked as intrusive" } else { "no longer marked as intrusive" })
   }
 
-  if edits.is_empty() { "described anew" } else { edits.join(", ") }
+  if @note != note { edits.push("note changed") }
+  edits.join(", ")
 }
 
 pub type Statement = Text

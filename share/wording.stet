@@ -67,7 +67,9 @@ fn layer_amendments(before: Record, after: DatedRecord) -> List<Text> {
       "Added layer {number}, {layer.title}, which {date}"
     }
     (some(layer), none) => "Removed layer {number}, {layer.title}"
-    else => "Described layer {number} anew"
+    (some(earlier), some(layer)) =>
+      "Edited layer {number}, {layer.title}: {layer.edits_since(earlier)}"
+    (none, none) => never
   })
 }
 

@@ -1,7 +1,7 @@
 import calls { Edit }
 import test_tabs { css }
 import server/scenarios
-import ../share/record { coin }
+import ../share/record { Layer, coin }
 import ./account { joined }
 import ./finds
 import ./layers
@@ -17,18 +17,21 @@ test "the journal says who changed what, and leaves out what changed nothing"
     _ = ann.send(
       Server.finds.update("MIL27", 1, Edit.of(coin(2, 100), coin(3, 100, is_intrusive: true)))
     )
+    wall = Layer { title: "Wall", kind: :structure, description: "Flint" }
+    _ = bo.send(Server.layers.update("MIL27", 1, Edit.of(Layer { title: "Floor" }, wall)))
     bo.send(Server.layers.relate("MIL27", 1, 2))
     expect bo.send(Server.layers.relate("MIL27", 3, 1)) fails _
 
     tab = bo.open_tab("/sites/MIL27/record?show=journal")
     expect tab.texts(css(".journal .prose")) == [
+      "Edited layer 1, Wall: renamed from “Floor”, reclassified from deposit to wall or structure, described anew",
       "Edited find 1, Coin: moved from layer 2 to 3, marked as intrusive",
       "Recorded find 1, Coin (AD 100), in layer 2",
       "Recorded layer 3, Clay, under 2",
       "Recorded layer 2, Gravel, under 1",
       "Recorded layer 1, Floor",
     ]
-    expect tab.texts(css(".journal b")) == ["ann", "bo", "ann", "ann", "ann"]
+    expect tab.texts(css(".journal b")) == ["bo", "ann", "bo", "ann", "ann", "ann"]
     expect joined("cy").send(Server.journal.page("MIL27", none)) fails e and e.kind is :forbidden
   })
 }

@@ -42,9 +42,10 @@ export mutation update(
   change: Edit<Layer>,
 ) -> Layer {
   var working = access.working_record(db, user, code)
-  layer = change.over(saved_layer(working.record, number))
+  saved = saved_layer(working.record, number)
+  layer = change.over(saved)
   working.record.layers[number] = layer
-  text = "Edited layer {number}, {layer.title}"
+  text = "Edited layer {number}, {layer.title}: {layer.edits_since(saved)}"
   records.save(edit db, edit tx, user, code, working, text)
   layer
 }
