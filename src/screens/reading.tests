@@ -156,6 +156,15 @@ test "an edition can be compared with any earlier one" {
   })
 }
 
+test "a layer that's opened from a comparison is compared with the same edition" {
+  play(() => {
+    _ = publish_now(with_sample(), "SAMPLE")
+    tab = open_tab("/sites/SAMPLE/editions/3?show=changes&since=1")
+    tab.click(css(".cause .layer-link", text: "108 Dolphin mosaic"))
+    expect tab.texts(css(".was")) == ["In edition 1: AD 120"]
+  })
+}
+
 test "conclusions that are overturned come first, with the evidence against them" {
   play(() => {
     _ = with_sample()
