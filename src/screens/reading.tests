@@ -165,6 +165,18 @@ test "a layer that's opened from a comparison is compared with the same edition"
   })
 }
 
+test "no link within an edition changes what it's compared with, unless it says so" {
+  play(() => {
+    _ = publish_now(with_sample(), "SAMPLE")
+    tab = open_tab("/sites/SAMPLE/editions/3?since=1{each("", "&layer=110")}")
+    for section in ["Changes", "Conclusions", "Layers", "Finds", "Sequence"] {
+      tab.click(section)
+      expect tab.address().contains("since=1") and tab.count(css("a.layer-link")) > 0
+      expect tab.texts(css("main a:not([href*='since=1']):not(.compared-with a)")).is_empty()
+    }
+  })
+}
+
 test "conclusions that are overturned come first, with the evidence against them" {
   play(() => {
     _ = with_sample()
