@@ -1,6 +1,7 @@
 // Small pieces that several screens show.
 import icons { Icon }
 import locale
+import router
 import time
 import ../../share/dating { DatedRecord }
 import ../../share/record { Conclusion, Find, Record }
@@ -16,9 +17,19 @@ pub fn layer_name(record: Record, number: LayerNumber) -> Text {
   "{number} {record.layers.get(number)?.title else "(removed)"}"
 }
 
-// Opens the layer in the sequence of whichever version is on the screen.
+// Opens the layer in the sequence of whichever version is on the screen, still compared with the
+// same edition.
 pub view LayerLink(record: Record, number: LayerNumber) {
-  <a class="layer-link" href="?layer={number}">
+  <a
+    class="layer-link"
+    href={
+      if router.query("since") is some(since) {
+        "?layer={number}&since={since}"
+      } else {
+        "?layer={number}"
+      }
+    }
+  >
     <b>"{number}"</b>" {record.layers.get(number)?.title else "(removed)"}"
   </a>
 }
