@@ -1,11 +1,13 @@
 // Excavators record layers and their relations at Mill Lane, where 1 lies on 2, which lies on 3.
+import calls { Seen }
 import test_tabs { BrowserTab, css, open_tab }
 import server/scenarios { TestClient, becomes_true, wait }
 import ../../share/record { Layer, coin }
 import ../../share/sequence { sequence_of }
 import ../account { joined, signed_in }
+import ../editions { publish_now }
 import ../finds
-import ../layers
+import ../layers { NumberedLayer }
 import ../main { play }
 import ../people { invited }
 import ../records { mill_lane, saved_record }
@@ -124,6 +126,19 @@ test "a number that a colleague has just used is refused, and what was typed sta
     wait(10s)
     tab.click("Save layer")
     expect tab.is_visible("Layer 4 is already recorded, as “Pit”.") and tab.value("Title") == "Ash"
+  })
+}
+
+test "a new layer isn't offered the number of one that was published and then removed" {
+  play(() => {
+    (ann, admin, pit) = (mill_lane(), signed_in("admin"), Layer { title: "Pit" })
+    ann.send(Server.layers.add("MIL27", 4, pit))
+    _ = publish_now(admin)
+    ann.send(Server.layers.remove("MIL27", Seen.of(NumberedLayer { number: 4, layer: pit })))
+    if each(false, true) { _ = publish_now(admin) }
+    tab = ann.open_tab("/sites/MIL27/record")
+    tab.click("Add layer")
+    expect tab.value("Layer number") == "5"
   })
 }
 
