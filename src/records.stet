@@ -11,13 +11,15 @@ import ./state { JournalEntry, State, WorkingRecord }
 // Tells one state of the unpublished work from every other. `changes` counts the journal's entries.
 pub data Version { site: Site, changes: Int }
 
-// `published` is the latest edition's record, and is empty if `latest_edition` is 0.
+// `published` is the latest edition's record, and is empty if `latest_edition` is 0. `next_layer`
+// is the number to offer for a new layer.
 pub data Workbench {
   version: Version,
   record: Record,
   latest_edition: Int,
   published: Record,
   has_changes: Bool,
+  next_layer: Int,
 }
 
 export query workbench(user: User, db: State, code: Text) -> Workbench {
@@ -28,8 +30,28 @@ export query workbench(user: User, db: State, code: Text) -> Workbench {
     latest_edition,
     published: db.editions.get((code, latest_edition))?.record else Record {},
     has_changes: publishing_refusal(db, user, code) is none,
+    next_layer: next_layer(db, user, code),
   }
 }
+
+// Editions are compared by number, so a new layer that took a removed one's would be taken for it.
+fn next_layer(db: State, user: User, code: Str) -> Int {
+  claim if succeeds {
+    every layer, _ in db.record_of(code).layers { layer < result }
+  }
+
+  claim if succeeds and db.has_no_gap() {
+    every number: Int {
+      if db.editions.row((code, number)) is some(edition) {
+        every layer, _ in edition.record.layers { layer < result }
+      }
+    }
+  }
+
+  highest_layer(access.working_record(db, user, code).record) + 1
+}
+
+fn highest_layer(record: Record) -> Int { record.layers.keys().max() else 0 }
 
 pub fn version_of(db: State, user: User, code: Str) -> Version {
   Version { site: access.site_to_work_on(db, user, code), changes: db.journal.count_under(code) }

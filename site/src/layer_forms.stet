@@ -12,12 +12,13 @@ import ./layout { Field, FormButtons }
 pub view NewLayerForm(
   code: Text,
   record: Record,
+  next_layer: Int,
   under: LayerNumber?,
   on.add: LayerNumber,
   on.close,
 ) {
   // This doesn't follow the record, or a colleague's save would change it unnoticed.
-  var suggested = (record.layers.keys().max() else 0) + 1
+  var suggested = next_layer
 
   action add(
     number: LayerNumber,

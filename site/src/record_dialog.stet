@@ -13,6 +13,7 @@ pub view RecordDialog(
   code: Text,
   site: Site,
   dated: DatedRecord,
+  next_layer: Int,
   open: Form,
   on.add_layer: LayerNumber,
   on.close,
@@ -22,6 +23,7 @@ pub view RecordDialog(
       :new_layer(under) => <NewLayerForm
         code={code}
         record={dated.record}
+        next_layer={next_layer}
         under={under}
         on.add={on.add_layer(value)}
         on.close={on.close()}

@@ -73,6 +73,7 @@ view RecordScreen(
         code={code}
         site={@site}
         dated={@dated}
+        next_layer={@bench.next_layer}
         open={open}
         on.add_layer={(@open, @show, @layer) = (none, :sequence, value)}
         on.close={@open = none}
