@@ -48,10 +48,26 @@ fn next_layer(db: State, user: User, code: Str) -> Int {
     }
   }
 
-  highest_layer(access.working_record(db, user, code).record) + 1
+  var highest = highest_layer(access.working_record(db, user, code).record)
+  for number in 1..=db.latest_edition(code) {
+    invariant every layer, _ in db.record_of(code).layers { layer <= highest }
+    invariant every earlier in 1..number {
+      if db.editions.row((code, earlier)) is some(edition) {
+        every layer, _ in edition.record.layers { layer <= highest }
+      }
+    }
+
+    highest = max(highest, highest_layer(access.edition(db, code, number).record))
+  }
+
+  highest + 1
 }
 
-fn highest_layer(record: Record) -> Int { record.layers.keys().max() else 0 }
+fn highest_layer(record: Record) -> Int {
+  claim every layer, _ in record.layers { layer <= result }
+
+  record.layers.keys().max() else 0
+}
 
 pub fn version_of(db: State, user: User, code: Str) -> Version {
   Version { site: access.site_to_work_on(db, user, code), changes: db.journal.count_under(code) }
