@@ -1,5 +1,6 @@
-import ./record { Record, Sketch, coin, laid_by, record_of }
-import ./sequence { in_or_beneath }
+import sim
+import ./record { Find, Record, Sketch, coin, laid_by, record_of }
+import ./sequence { in_or_beneath, sequence_of }
 
 const column = [(1, 2), (2, 3)]
 
@@ -173,4 +174,25 @@ test "a conclusion that only stands because it was revised doesn't stand again" 
   before = DatedRecord(record_of(column, [coin(2, 70)], [laid_by(1, 60)]))
   after = DatedRecord(record_of(column, [coin(2, each(40, 70))], [laid_by(1, 80)]))
   expect restored(before, after).is_empty()
+}
+
+// 300 layers, each lying on the next, apart from those in `cut`.
+fn deep_site(finds: [Find], cut: [Int] = []) -> Record {
+  pairs = List.filled_by(299, i => (i + 1, i + 2))
+  Record {
+    ..record_of(pairs, finds),
+    sequence: sequence_of(pairs.filter(pair => not cut.has(pair.0))),
+  }
+}
+
+// Every search builds lists, so the memory that's taken measures the work, on any machine.
+fn expect_quick_comparison(a: Record, b: Record) {
+  (first, second) = (DatedRecord(a), DatedRecord(b))
+  to_date = sim.bytes_allocated(() => { _ = (DatedRecord(a), DatedRecord(b)) })
+  to_compare = sim.bytes_allocated(() => { expect date_changes(first, second).size >= 100 })
+  expect to_compare < 10 * to_date
+}
+
+test "a find that's moved and redated doesn't have the site searched again for every layer" {
+  expect_quick_comparison(deep_site([coin(300, 100)]), deep_site([coin(299, 200)]))
 }
