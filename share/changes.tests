@@ -196,3 +196,11 @@ fn expect_quick_comparison(a: Record, b: Record) {
 test "a find that's moved and redated doesn't have the site searched again for every layer" {
   expect_quick_comparison(deep_site([coin(300, 100)]), deep_site([coin(299, 200)]))
 }
+
+test "whatever moves the dates, comparing takes little more work than dating" {
+  find = coin(each(300, 280), each(100, 200), is_intrusive: each(false, true))
+  cut = each<List<Int>>([150], [100, 200], [50, 100, 150, 200, 250, 290])
+  (whole, broken) = (deep_site([coin(290, 100)]), deep_site([find], cut))
+  expect_quick_comparison(whole, broken)
+  expect_quick_comparison(broken, whole)
+}
