@@ -1,7 +1,7 @@
 // Which dates differ between two versions of a record, and why. The same comparison serves two
 // editions, the unpublished work, and a find that's still being typed.
 import ./dating { DatedRecord, Evidence }
-import ./reasons { Gap }
+import ./reasons { Climbs, Gap }
 import ./record { Conclusion }
 import ./sequence { LayerNumber }
 import ./year { Year }
@@ -44,7 +44,21 @@ pub fn date_changes(before: DatedRecord, after: DatedRecord) -> List<DateChange>
     every i in 0..j { layers[i] < layers[j] }
   }
 
-  layers.filter_map(layer => date_change(layer, before, after))
+  var found = List<DateChange>(), climbs_before = Climbs(), climbs_after = Climbs()
+  for at, layer in layers {
+    invariant every i in 0..at {
+      before.year_of(layers[i]) == after.year_of(layers[i])
+        or any change in found { change.layer == layers[i] }
+    }
+
+    invariant every change in found { at > 0 and change.layer <= layers[at - 1] }
+
+    if date_change(layer, before, after, edit climbs_before, edit climbs_after) is some(change) {
+      found.push(change)
+    }
+  }
+
+  found
 }
 
 spec fn is_explained(change: DateChange, before: DatedRecord, after: DatedRecord) -> Bool {
@@ -67,7 +81,17 @@ spec fn accounts_for(change: DateChange, later: DatedRecord, earlier: DatedRecor
     and reasons.are_the_cause(change.gaps, change.evidence, change.layer, earlier.record)
 }
 
-fn date_change(layer: LayerNumber, before: DatedRecord, after: DatedRecord) -> DateChange? {
+fn date_change(
+  layer: LayerNumber,
+  before: DatedRecord,
+  after: DatedRecord,
+  edit climbs_before: Climbs,
+  edit climbs_after: Climbs,
+) -> DateChange? {
+  proved require reasons.are_true_of(climbs_before, before.record.sequence)
+  proved require reasons.are_true_of(climbs_after, after.record.sequence)
+  claim reasons.are_true_of(climbs_before, before.record.sequence)
+  claim reasons.are_true_of(climbs_after, after.record.sequence)
   claim (result is none) == (before.year_of(layer) == after.year_of(layer))
   claim if result is some(change) {
     change.layer == layer and is_explained(change, before, after)
@@ -81,7 +105,7 @@ fn date_change(layer: LayerNumber, before: DatedRecord, after: DatedRecord) -> D
       now,
       has_risen: true,
       evidence,
-      gaps: reasons.gaps(evidence, before.record),
+      gaps: reasons.gaps(evidence, before.record, edit climbs_before),
     }
   }
 
@@ -92,7 +116,7 @@ fn date_change(layer: LayerNumber, before: DatedRecord, after: DatedRecord) -> D
       now,
       has_risen: false,
       evidence,
-      gaps: reasons.gaps(evidence, after.record),
+      gaps: reasons.gaps(evidence, after.record, edit climbs_after),
     }
   }
 

@@ -69,9 +69,21 @@ pub spec fn is_missing_link(gap: Gap, chain: [LayerNumber], sequence: Sequence) 
   }
 }
 
+// For each layer that's been climbed from, the layers at or above it. One amendment can move
+// thousands of dates, and the reason for each would otherwise take the same search again.
+pub type Climbs = Map<LayerNumber, Set<LayerNumber>>
+
+pub spec fn are_true_of(climbs: Climbs, sequence: Sequence) -> Bool {
+  every bottom, tops in climbs {
+    every top: LayerNumber { tops.has(top) == sequence.is_at_or_above(top, bottom) }
+  }
+}
+
 // Returns each thing that keeps this evidence from holding in the other version.
-pub fn gaps(evidence: Evidence, other: Record) -> List<Gap> {
+pub fn gaps(evidence: Evidence, other: Record, edit climbs: Climbs) -> List<Gap> {
   require evidence.chain.last() == evidence.find.layer
+  proved require are_true_of(climbs, other.sequence)
+  claim are_true_of(climbs, other.sequence)
   claim are_the_cause(result, evidence, evidence.chain[0], other)
   claim result.all_distinct(gap => gap)
   claim result.is_empty()
@@ -84,7 +96,7 @@ pub fn gaps(evidence: Evidence, other: Record) -> List<Gap> {
   var found = List<Gap>()
   if find.is_intrusive { found.push(:intrusive) }
   if find.year.number < evidence.find.year.number { found.push(:earlier_year(find.year)) }
-  apart = separations(evidence.chain, find.layer, other.sequence)
+  apart = separations(evidence.chain, find.layer, other.sequence, edit climbs)
   found.extend(apart)
   prove every gap in apart {
     not would_count(evidence, evidence.chain[0], other, without(found, gap))
@@ -109,8 +121,15 @@ spec fn would_join(
 
 // Returns what keeps the top of a chain from lying above `place`, to which the find at its bottom
 // may have been moved. A move is no reason if the find is still beneath some layer of the chain.
-fn separations(chain: [LayerNumber], place: LayerNumber, sequence: Sequence) -> List<Gap> {
+fn separations(
+  chain: [LayerNumber],
+  place: LayerNumber,
+  sequence: Sequence,
+  edit climbs: Climbs,
+) -> List<Gap> {
   require chain.size > 0
+  proved require are_true_of(climbs, sequence)
+  claim are_true_of(climbs, sequence)
   claim would_join(chain, place, sequence, result)
   claim every gap in result { not would_join(chain, place, sequence, without(result, gap)) }
   claim every gap in result { is_missing_link(gap, chain, sequence) }
@@ -119,12 +138,12 @@ fn separations(chain: [LayerNumber], place: LayerNumber, sequence: Sequence) -> 
 
   bottom = chain[chain.size - 1]
   prove sequence.leads_down([bottom], bottom, bottom)
-  if place == bottom { return breaks(chain, place, sequence) }
-  if highest_above(chain, place, sequence) is some(at) {
-    return breaks(chain[..at + 1], place, sequence)
+  if place == bottom { return breaks(chain, place, sequence, edit climbs) }
+  if highest_above(chain, place, sequence, edit climbs) is some(at) {
+    return breaks(chain[..at + 1], place, sequence, edit climbs)
   }
 
-  var found = breaks(chain, bottom, sequence)
+  var found = breaks(chain, bottom, sequence, edit climbs)
   spec relations = found
   found.insert(0, :other_layer(place))
   proof out_of_reach(chain, place, sequence, without(found, :other_layer(place)))
@@ -140,8 +159,15 @@ fn separations(chain: [LayerNumber], place: LayerNumber, sequence: Sequence) -> 
 // Returns the chain's relations that it would take to put its top above `bottom`, from the top
 // down. One that's missing is no reason if other relations go round it, so this climbs as high as
 // it can before it names one, and then carries on from above that.
-fn breaks(chain: [LayerNumber], bottom: LayerNumber, sequence: Sequence) -> List<Gap> {
+fn breaks(
+  chain: [LayerNumber],
+  bottom: LayerNumber,
+  sequence: Sequence,
+  edit climbs: Climbs,
+) -> List<Gap> {
   proved require chain.size > 0 and sequence.is_at_or_above(chain[chain.size - 1], bottom)
+  proved require are_true_of(climbs, sequence)
+  claim are_true_of(climbs, sequence)
   claim would_be_above(sequence, result, chain[0], bottom)
   claim every gap in result {
     not would_be_above(sequence, without(result, gap), chain[0], bottom)
@@ -159,7 +185,8 @@ fn breaks(chain: [LayerNumber], bottom: LayerNumber, sequence: Sequence) -> List
     invariant 0 < end <= chain.size and sequence.is_at_or_above(chain[end - 1], base)
     invariant is_needed_up_to(chain[..end], base, bottom, sequence, found)
 
-    at = highest_above(chain[..end], base, sequence) else panic("the chain leads to its base")
+    at = highest_above(chain[..end], base, sequence, edit climbs)
+      else panic("the chain leads to its base")
     if at == 0 { break }
     spec earlier = found
     found.insert(0, :no_relation(chain[at - 1], chain[at]))
@@ -185,13 +212,22 @@ fn is_unbroken(chain: [LayerNumber], sequence: Sequence) -> Bool {
 }
 
 // Returns the position of the chain's first layer that's at or above `bottom`, by any way.
-fn highest_above(chain: [LayerNumber], bottom: LayerNumber, sequence: Sequence) -> Int? {
+fn highest_above(
+  chain: [LayerNumber],
+  bottom: LayerNumber,
+  sequence: Sequence,
+  edit climbs: Climbs,
+) -> Int? {
+  proved require are_true_of(climbs, sequence)
+  claim are_true_of(climbs, sequence)
   claim if result is some(at) {
     0 <= at < chain.size and sequence.is_at_or_above(chain[at], bottom)
   }
 
   claim every i in 0..(result else chain.size) { not sequence.is_at_or_above(chain[i], bottom) }
 
-  above = sequence.chains_down_to(bottom)
+  if not climbs.has(bottom) { climbs[bottom] = sequence.at_or_above(bottom) }
+
+  above = climbs[bottom]
   chain.find_where(layer => above.has(layer))
 }

@@ -111,6 +111,17 @@ pub fn Sequence.chain_between(self, top: LayerNumber, bottom: LayerNumber) -> Ch
   @chains_down_to(bottom).get(top)
 }
 
+pub fn Sequence.at_or_above(self, bottom: LayerNumber) -> Set<LayerNumber> {
+  claim every top: LayerNumber { result.has(top) == @is_at_or_above(top, bottom) }
+
+  chains = @chains_down_to(bottom)
+  prove every top: LayerNumber { chains.has(top) == @is_at_or_above(top, bottom) } by {
+    prove chains.has(top) == (@chain_between(top, bottom) is not none)
+  }
+
+  Set.of(chains.keys())
+}
+
 // No relation that `earlier` lacks has a chain from its lower layer back to its upper one.
 pub spec fn Sequence.closes_no_loop(self, earlier: Sequence) -> Bool {
   every upper: LayerNumber {
