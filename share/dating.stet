@@ -153,6 +153,7 @@ proof fn rises_along(dates: Dates, sequence: Sequence, chain: [LayerNumber]) {
 pub fn against(conclusion: Conclusion, dates: Dates) -> Evidence? {
   claim (result is not none)
     == is_no_older_than(dates, conclusion.layer, conclusion.by_year.number + 1)
+  claim result is none or result == dates.get(conclusion.layer)
 
   evidence = try dates.get(conclusion.layer)
   if evidence.find.year.number > conclusion.by_year.number { evidence } else { none }

@@ -9,6 +9,12 @@ import ./state { State }
 pub data Citation { key code: Text, number: Int, latest: Int, changed_dates: Int, overturned: Int }
 
 export query mine(user: User?, db: State) -> List<Citation> by anyone {
+  claim if succeeds {
+    every citation in result {
+      user is some(member) and db.citations.row((member.id, citation.code)) == citation.number
+    }
+  }
+
   access.citations(db, user).map((code, number) => {
     latest = db.latest_edition(code)
     before = DatedRecord(access.edition(db, code, number).record)

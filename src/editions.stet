@@ -32,6 +32,8 @@ export query one(db: State, code: Text, number: Int) -> Published by anyone {
     db.editions.row((code, number)) is some(saved)
       and identical(result.record, saved.record)
       and result.site == saved.site
+      and result.summary.number == number
+      and result.summary.note == saved.note
   }
 
   edition = access.edition(db, code, number)
