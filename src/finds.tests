@@ -1,6 +1,7 @@
 import tasks
 import server/scenarios
 import ../share/record { coin }
+import ./account { signed_in }
 import ./main { play }
 import ./people { invited }
 import ./records { mill_lane, saved_record }
@@ -53,5 +54,21 @@ test "a find is saved once, even if the server crashes or its disk fails" {
     _ = simulate(() => same_call.post_call(Server.finds.add("MIL27", coin(2, 100))))
     same_call.send(Server.finds.add("MIL27", coin(2, 100)))
     expect saved_record(ann).finds.values() == [coin(2, 100)]
+  })
+}
+
+test "an excavator who is disabled can't read, edit or remove the find that they recorded" {
+  play(() => {
+    (ann, (bo, bo_id), find) = (mill_lane(), invited("bo", :excavator), coin(2, 100))
+    bo.send(Server.finds.add("MIL27", find))
+    signed_in("admin").send(Server.people.set_disabled(bo_id, true))
+    replies = [
+      bo.post_call(Server.records.workbench("MIL27")),
+      bo.post_call(Server.finds.update("MIL27", 1, Edit.of(find, coin(2, 270)))),
+      bo.post_call(Server.finds.remove("MIL27", Seen.of(NumberedFind { number: 1, find }))),
+    ]
+
+    expect replies.all(reply => reply.status() == 401)
+    expect saved_record(ann).finds.values() == [find]
   })
 }

@@ -42,6 +42,23 @@ test "of three excavators who each save a third of a loop at once, just one is r
   })
 }
 
+test "of two excavators who each close half of a loop at once, the one who's told so has nothing saved" {
+  play(() => {
+    team = [mill_lane(), invited("bo", :excavator).0]
+    team[0].send(Server.layers.unrelate("MIL27", 2, 3))
+    pairs = [(2, 3), (3, 1)]
+    simulate(only: [], () => {
+      replies = tasks.map_index(2, i => {
+        team[i].post_call(Server.layers.relate("MIL27", pairs[i].0, pairs[i].1))
+      })
+
+      winner = if replies[0].status() == 200 { 0 } else { 1 }
+      expect replies[winner].status() == 200 and replies[1 - winner].contains("above itself")
+      expect saved_record(team[0]).sequence == sequence_of([(1, 2), pairs[winner]])
+    })
+  })
+}
+
 test "a relation can be turned round once it's withdrawn, and that lasts through a restart" {
   play(() => {
     ann = mill_lane()

@@ -1,3 +1,4 @@
+import tasks
 import test_tabs { open_tab }
 import server/scenarios { TestClient, anonymous, checkpoint }
 import ./account { mailed_code, signed_in }
@@ -59,5 +60,16 @@ test "a city archaeologist can disable another, even the first, but not themselv
     ann.send(Server.people.set_disabled(id_of(ann, "admin"), true))
     expect first.send(Server.people.list()) fails e and e.kind is :signed_out
     expect ann.send(Server.people.set_disabled(ann_id, true)) fails e and e.kind is :forbidden
+  })
+}
+
+test "two city archaeologists who demote each other at once leave one in charge" with scenarios {
+  play(() => {
+    both = [invited("ann", :archaeologist), invited("bo", :archaeologist)]
+    simulate(only: [], () => {
+      replies =
+        tasks.map_index(2, i => both[i].0.post_call(Server.people.set_role(both[1 - i].1, :reader)))
+      expect replies.map(reply => reply.status()).sorted() == [200, 403]
+    })
   })
 }
