@@ -26,8 +26,6 @@ pub view Unpublished(
         "Nothing has changed since edition {bench.latest_edition}."
       }
     </p>
-    // If a colleague has just published, a note that was being written has lost its form.
-    <drafts.UnsavedDrafts/>
     return
   }
   if may_publish { <PublishForm code={code} bench={bench}/> }

@@ -1,4 +1,5 @@
 // The working record, where the team records what they dig.
+import drafts
 import icons { Icon }
 import ../../share/changes
 import ../../share/dating { DatedRecord }
@@ -68,6 +69,8 @@ view RecordScreen(
         :journal => <JournalSection code={code}/>
       }
     </Sections>
+    // Shows a note to readers that's been begun, while its form isn't on the screen.
+    <drafts.UnsavedDrafts/>
     if @open is some(open) {
       <RecordDialog
         code={code}

@@ -66,6 +66,7 @@ test "wherever the reviewer goes meanwhile, their note is kept until it's publis
     tab.click(
       each("Sequence", "Conclusions", "Layers", "Finds", "Editions", "Journal", "Post Quem")
     )
+    expect not tab.has_text(css("body"), "may not have been saved")
     if each(false, true) { tab.reload() }
     tab.click(if tab.address() == "/" { "Working record" } else { "Sequence" })
     tab.click("Changes")
