@@ -22,16 +22,16 @@ Start reading at share/sequence.stet and share/dating.stet, which the page and t
 About dates, for any record:
 - A layer's date is the latest given by any find in or beneath it that isn't marked as intrusive, and it has none only if there's no such find. So no layer is dated earlier than one that it lies on.
 - The evidence for a date is such a find, and an unbroken chain of layers down to it.
-- A conclusion is judged overturned exactly when its layer's date is after the year that it needs.
+- A conclusion is judged overturned exactly when its layer's date is after the year that it needs, and the evidence against it is that date's.
 
 About comparing any two versions (share/changes.stet and share/reasons.stet):
 - It lists just the layers in both whose dates differ, once each, with the old and new dates.
-- The reasons for each are true. They're about the find that gives the later date. If the other version lacks that find, that's the one reason. Otherwise, undoing all the reasons would make the find count there, and undoing all but one wouldn't. If two finds each gave the date, only the one that's cited is accounted for.
+- The reasons for each are true. They're about the find that gives the later date. If the other version lacks that find, that's the one reason. Otherwise, undoing all the reasons would make the find count there, and undoing all but one wouldn't. No other find is accounted for, even if it also had to stop counting for the date to fall so far.
 - It lists just the conclusions that are overturned, and just those that stand again, as NOTES.md defines them. None comes twice, or is in both lists.
 
 About every change that the server can make, which it also checks as it saves (src/state.stet and src/valid_state.stet):
 - No layer of a working record or an edition comes to lie above itself, and every relation, find and conclusion refers to layers that are there. The search that refuses a relation finds every new loop, and only real ones. That changes take effect one at a time is up to Stet's store, and is tested with excavators who save at once.
-- No find's or conclusion's number is given out twice, so one that was published and then removed never comes back. An edit keeps its number, and nothing stops an excavator from rewriting a find as a different object.
+- No find's or conclusion's number is given out twice, so one that was published and then removed never comes back. An edit keeps its number, and nothing stops an excavator from rewriting a find as a different object, or from giving a removed layer's number to another.
 - Only the team changes a working record. Each change adds to its journal, whose entries are in their author's name and are never altered. What an entry says is only tested.
 - Only a city archaeologist opens, renames or publishes an excavation. An edition is never changed or removed, and editions are numbered from 1 without a gap.
 - A new edition holds the working record, name and summary as they stood. The sample's first two editions are exempt, since they're fixed data.
@@ -41,8 +41,9 @@ Those proofs start from a new server. Rows that another release saved are checke
 
 About the calls that the page makes:
 - Publishing is refused unless the name, the summary and the length of the journal are those that were reviewed. That the page sends what it showed is only tested.
-- Anyone is given any published edition's record and name as they were saved, and the list has every edition.
-- A reader is shown no citation but their own.
+- Every published edition is sent with its number, record, name and note as they were saved, and an excavation's list of editions has them all. That this needs no account, and that the first screen shows each excavation's latest edition, are only tested.
+- A reader is sent no citation but their own.
+- The number that's offered for a new layer is higher than any in the working record or an edition.
 - Whatever the unpublished names, records and journals are, a reader or a visitor gets the same reply to each public query. So does a reader who cites an edition or changes their name, and each of the team's calls gives a reader one fixed refusal. This covers the calls that src/privacy.stet lists, and says nothing of how long a reply takes.
 
 The compiler also checks that only the rules and one function can look inside a working record, a journal, or an unpublished name or summary, and that function is proved to refuse anyone outside the team.
@@ -55,12 +56,12 @@ The compiler also checks that only the rules and one function can look inside a 
 - That a save is made once through lost replies and crashes, and doesn't undo someone else's.
 - That the other routes, such as those for accounts and those that refuse anyone but a city archaeologist, tell nothing of unpublished work, and that the team's saves copy none of it to where readers look. Two scenes are played with and without such work, and all the outsiders' replies are compared.
 - That only a city archaeologist gives out roles or sees email addresses.
-- How reasons and amendments are worded.
+- How reasons and amendments are worded, and that no change to one part of a layer, find or conclusion is hidden by a change to another.
 - Everything on the page, including the layout of the matrix, and how years are read and written.
-- Size. A script records 1,000 layers and 400 finds on the built server. Each save writes the whole record, and each screen loads it, so a much larger site would be slower.
+- Size. A script records 1,000 layers and 400 finds on the built server. Other tests check that comparing two versions takes little more work than dating them. Measured by hand, a comparison of 5,000 layers opens in about 2 s. Each save writes the whole record, each edition keeps a copy in memory, and each screen loads it, so a much larger site would be slower.
 
 ## Stet's parts
-The page uses the look, data_table, zoomable, tabs, dialog, menus, toasts, combobox with MultiSelect, relative_time, avatar and icons. These might have fitted, and were left:
+The page uses the look, data_table, zoomable, tabs, dialog, menus, toasts, combobox with MultiSelect, drafts, relative_time, avatar and icons. These might have fitted, and were left:
 - tree_view, since a layer can lie under several others, so a sequence isn't a tree.
 - diff_view, since readers need dates grouped by their cause, and not changed lines of text.
 - panes, since they fill a fixed height, and a matrix is read by scrolling the page.
