@@ -1,21 +1,15 @@
 # Notes
 
 ## Open questions
-- **What is a conclusion?** The brief says that a find can overturn one, but not what one is. Here it's a statement that rests on a layer having been laid down by some year, such as "The shop burned in Boudica's revolt", which needs layer 118 to be there by AD 61. Finds only give earliest dates, so that's the only kind that they can overturn.
-- **Is "published" public?** Here it is: an edition can be read with no account.
-- **Do excavators belong to one excavation?** Here they don't. The city has one team, and any excavator may work on any excavation.
 - **Should a fallen date name every find that stopped counting?** Here it names only the one that gave the old date. If coins of AD 300 and AD 250 are both marked as intrusive, and the date falls to AD 50, the reason names the first, and the second is only among the amendments. Naming both would be fuller, and long for a hoard.
 - **Should a conclusion about a new layer count as overturned?** Here it doesn't, even one that stood in the last edition and has been moved to the new layer, as when a layer is split. The Conclusions tab calls it overturned, but the changes only say that it was revised, and a reader who cites it is told of none overturned. The alternative is to list whatever stood before and doesn't now.
-- **May a removed layer's number be used again once it's been published?** Here it may be typed, so that a layer which was removed by mistake can be put back. If it's given to another layer, readers are told of one layer that was renamed and redated. Refusing it would end both.
-- **May a published find be rewritten as another object?** Here it may, since a coin can be identified anew. The amendments give its old title and kind. The alternative is to have it removed and recorded again.
 - **Must the journal tell people apart?** Here it shows each author's present name, which they choose and which needn't be unique. So an excavator who takes a colleague's name has all their own entries shown under it, though the right account is saved. It could keep the name of the time, or only a city archaeologist could change a team member's.
-- **Should the review show all the words that will be published?** Here it says that a description or a find's note was edited, but mostly leaves the text to the other tabs. It doesn't show a new summary, and readers aren't told of a new name or summary. All of it becomes public for good.
 
 ## Rules that must always hold
 ### Who may see and do what
 - Anyone, signed in or not, may read every published edition, and compare it with earlier ones.
 - Anyone may join, and becomes a reader. Readers and visitors see nothing that's unpublished: no working record, no journal, no new name or summary, and no excavation that has no edition.
-- Only excavators and city archaeologists see or change a working record.
+- Only excavators and city archaeologists see or change a working record. Any of them may work on any excavation.
 - Only a reader themselves sees or changes which editions they cite.
 - Only a city archaeologist opens an excavation, publishes an edition, gives out roles or sees email addresses.
 
@@ -39,6 +33,7 @@
 ## Other rules that a user would notice
 - A year is written as AD 120, 120 or 55 BC, and CE and BCE are understood too. There's no year 0, and a find's year can't be in the future.
 - Of two finds from the same year, the one that was recorded first is given as the evidence.
+- A conclusion is a statement that needs a layer to have been laid down by some year.
 - A conclusion stands if its layer's date is the very year that it needs, or if the layer has no date. One that's already overturned can be recorded, with a warning.
 - Between two editions, a conclusion is overturned if the old dates allowed it and the new ones don't. It's reported even if the same edition revises or withdraws it. A new conclusion counts too, unless its layer is new.
 - A conclusion stands again if it was overturned, and the new dates allow it as it's now written where the old ones wouldn't. So one that's only rescued by being revised isn't counted.
@@ -46,8 +41,11 @@
 - A layer that's new in an edition is listed among the amendments, and doesn't count as a changed date.
 - A layer's number and a site code can't be changed. Finds are numbered as they're recorded.
 - The number that's offered for a new layer is one more than the highest in the working record or any edition.
+- A removed layer's number may be typed again, and editions that are compared then take the two for one layer.
+- A published find may be identified anew. The amendments give its old title and kind.
 - A layer's number can be typed in any field for a layer, without picking it from the list. Anything else that's left there stops the save.
 - The amendments and the journal name every part of a layer or a find that an edit changed.
+- The review shows in full each layer's description and find's note that's new or edited, and a changed name or summary with its old and new words. A first edition's review shows its name and summary. Readers get the same when they compare editions.
 - The edition that a reader has chosen to compare with stays chosen as they move between tabs and layers.
 - A layer can only be removed once it has no relations, finds or conclusions. An excavation is never removed, and that includes the sample.
 - The matrix has no line for a relation that others imply, though the layer's panel lists it.
@@ -55,3 +53,4 @@
 - A note to readers that's been begun stays on that device, for that account, until it's published or discarded. Signing out doesn't erase it.
 - Readers see a new name or summary with the next edition. A find's note is published with it.
 - A reader cites one edition of each excavation at a time.
+- The sample is only loaded once the city archaeologist has agreed that it's invented, public and can never be removed.
