@@ -1,0 +1,105 @@
+// What the reviewer and readers are told of two small editions. Each answer was worked out by hand.
+import calls { Edit }
+import test_tabs { BrowserTab, css, open_tab }
+import server/scenarios { TestClient }
+import ../../share/excavation { Site }
+import ../../share/record { Conclusion, Layer, coin, laid_by }
+import ../account { joined, signed_in }
+import ../citations
+import ../conclusions
+import ../editions { publish_now }
+import ../finds
+import ../layers
+import ../main { play }
+import ../sites
+
+with scenarios, test_tabs
+
+// Opens Mill Lane with just a floor (1), and returns the city archaeologist.
+fn with_floor() -> TestClient {
+  admin = signed_in("admin")
+  admin.send(Server.sites.open("MIL27", Site { name: "Mill Lane", summary: "A shop." }))
+  admin.send(Server.layers.add("MIL27", 1, Layer { title: "Floor" }))
+  admin
+}
+
+// Publishes the floor with a coin of AD 50, and a conclusion that needs it by AD 68.
+fn with_first_edition() -> TestClient {
+  admin = with_floor()
+  admin.send(Server.finds.add("MIL27", coin(1, 50)))
+  admin.send(Server.conclusions.add("MIL27", laid_by(1, 68)))
+  _ = publish_now(admin)
+  admin
+}
+
+fn add_upper_floor(admin: TestClient) {
+  admin.send(Server.layers.add("MIL27", 2, Layer { title: "Upper floor" }, below: [1]))
+  admin.send(Server.finds.add("MIL27", coin(2, 120)))
+}
+
+fn revise(admin: TestClient, conclusion: Conclusion) {
+  _ = admin.send(Server.conclusions.update("MIL27", 1, Edit.of(laid_by(1, 68), conclusion)))
+}
+
+// Looks at the review, publishes edition 2, and looks at its Changes as a visitor.
+fn in_review_and_changes(admin: TestClient, look: fn(BrowserTab)) {
+  look(admin.open_tab("/sites/MIL27/record?show=changes"))
+  expect publish_now(admin) == 2
+  look(open_tab("/sites/MIL27/editions/2?show=changes", browser: "visitor"))
+}
+
+test "a conclusion that's moved to a new layer, and is overturned there, is reported everywhere" {
+  play(() => {
+    (admin, bo) = (with_first_edition(), joined("bo"))
+    bo.send(Server.citations.cite("MIL27", 1))
+    add_upper_floor(admin)
+    revise(admin, laid_by(2, 68))
+    in_review_and_changes(admin, tab => {
+      expect tab.texts(css(".stats dd")) == ["0", "0", "1", "0"]
+      expect tab.texts(css(".overturned h3")) == ["Layer 2 is early"]
+      expect tab.texts(css(".overturned .why")) == [
+        "It needs 2 Upper floor by AD 68, but that layer is no earlier than AD 120. Find 2, Coin (AD 120), in layer 2, is against it.",
+        "Before, it read “Layer 1 is early” and needed 1 Floor by AD 68.",
+      ]
+    })
+
+    tab = bo.open_tab("/")
+    expect tab.texts(css(".change-badges .badge")) == ["1 conclusion overturned"]
+    expect tab.texts(css(".citation.warning a"))
+      == ["Since then: 0 dates changed, 1 conclusion overturned."]
+    tab.visit("/sites/MIL27/editions/2?show=editions")
+    expect tab.texts(css(".edition .badge")) == ["1 conclusion overturned"]
+  })
+}
+
+test "a conclusion that's revised to a year before its layer's date is overturned" {
+  play(() => {
+    admin = with_first_edition()
+    revise(admin, laid_by(1, 40))
+    in_review_and_changes(admin, tab => {
+      expect tab.texts(css(".stats dd")) == ["0", "0", "1", "0"]
+      expect tab.texts(css(".overturned .why")) == [
+        "It needs 1 Floor by AD 40, but that layer is no earlier than AD 50. Find 1, Coin (AD 50), in layer 1, is against it.",
+        "Before, it needed 1 Floor by AD 68.",
+      ]
+    })
+  })
+}
+
+test "one that's revised to its layer's very date isn't, and nor is a new one about a new layer" {
+  play(() => {
+    admin = with_first_edition()
+    if each(true, false) {
+      revise(admin, laid_by(1, 50))
+    } else {
+      add_upper_floor(admin)
+      admin.send(Server.conclusions.add("MIL27", laid_by(2, 68)))
+    }
+
+    in_review_and_changes(admin, tab => {
+      expect tab.texts(css(".stats dd")) == ["0", "0", "0", "0"]
+    })
+
+    expect open_tab("/sites/MIL27/editions/2?show=editions").count(css(".change-badges")) == 0
+  })
+}
