@@ -133,6 +133,13 @@ fn is_after(year: Year, other: Year?) -> Bool {
 pub fn overturned(before: DatedRecord, after: DatedRecord) -> Map<Int, Conclusion> {
   claim every number: Int { result.get(number) == as_overturned(number, before, after) }
 
+  // Whoever saw a conclusion stand, and would now find it overturned, is told.
+  claim every number: Int {
+    if stands_in(before, number) == true and stands_in(after, number) == false {
+      result.has(number)
+    }
+  }
+
   // Nothing is called overturned unless its layer's date has risen.
   claim every _, conclusion in result { is_dated_later(conclusion.layer, after, before) }
 
@@ -201,6 +208,11 @@ spec fn as_restored(number: Int, before: DatedRecord, after: DatedRecord) -> Con
 
 spec fn allows(dated: DatedRecord, conclusion: Conclusion) -> Bool {
   if dated.year_of(conclusion.layer) is some(year) { year.number <= conclusion.by_year.number }
+}
+
+// The verdict that a version gives on its own conclusion, or none if it has no such conclusion.
+spec fn stands_in(dated: DatedRecord, number: Int) -> Bool? {
+  allows(dated, try dated.record.conclusions.get(number))
 }
 
 spec fn is_dated_later(layer: LayerNumber, dated: DatedRecord, other: DatedRecord) -> Bool {

@@ -1,6 +1,6 @@
 import sim
 import ./record { Find, Record, Sketch, coin, laid_by, record_of }
-import ./sequence { in_or_beneath, sequence_of }
+import ./sequence { FewLayers, in_or_beneath, sequence_of }
 
 const column = [(1, 2), (2, 3)]
 
@@ -142,6 +142,19 @@ test "a new conclusion counts as overturned too, unless its layer is new or it n
   conclusions = [laid_by(1, 60), laid_by(2, 50), laid_by(4, 60), laid_by(2, 49), laid_by(2, 70)]
   after = DatedRecord(record_of([(4, 1), (1, 2), (2, 3)], [coin(3, 70)], conclusions))
   expect overturned(before, after).keys() == [1, 2]
+}
+
+test "a conclusion that stood and is now overturned is reported, however it was revised" (
+  a: Sketch,
+  b: Sketch,
+  layers: (FewLayers, FewLayers),
+) {
+  (was, now) = (laid_by(layers.0, each(-2, 2)), laid_by(layers.1, each(-2, 2)))
+  before = DatedRecord(record_of(a.relations(), a.finds(), [was]))
+  after = DatedRecord(record_of(b.relations(), b.finds(), [now]))
+  if dating.against(was, before.dates) is none and dating.against(now, after.dates) is not none {
+    expect overturned(before, after).keys() == [1]
+  }
 }
 
 test "two conclusions in the same words each count" {

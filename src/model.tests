@@ -23,6 +23,7 @@ type Step =
   | edit_find(number: Few, layer: Few, year: Few, is_intrusive: Bool)
   | remove_find(Few)
   | conclude(layer: Few, year: Few)
+  | revise(number: Few, layer: Few, year: Few)
   | withdraw(Few)
   | publish
   | crash
@@ -86,6 +87,13 @@ fn Model.counts(self, older: Model) -> (Int, Int) {
     }
   }
 
+  for number, was in by_number(older.conclusions) {
+    now = by_number(@conclusions).get(number) else continue
+    if older.date(was.layer) <= was.by_year.number and now.by_year.number < @date(now.layer) {
+      fallen.add(number)
+    }
+  }
+
   (moved, fallen.size)
 }
 
@@ -133,6 +141,13 @@ fn Model.take_step(edit self, step: Step, ann: TestClient) -> (Bool, Bool) {
     :conclude(layer, year) => {
       @conclusions.push(laid_by(layer, year))
       ann.post_call(Server.conclusions.add("MIL27", laid_by(layer, year)))
+    }
+    :revise(number, layer, year) => {
+      revised = laid_by(layer, year)
+      applies = conclusions.has(number)
+      if applies { @conclusions[number - 1] = revised }
+      change = Edit.of(conclusions.get(number) else revised, revised)
+      ann.post_call(Server.conclusions.update("MIL27", number, change))
     }
     :withdraw(number) => {
       applies = conclusions.has(number)
