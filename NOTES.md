@@ -2,7 +2,7 @@
 
 ## Open questions
 - **Should a fallen date name every find that stopped counting?** Here it names only the one that gave the old date. If coins of AD 300 and AD 250 are both marked as intrusive, and the date falls to AD 50, the reason names the first, and the second is only among the amendments. Naming both would be fuller, and long for a hoard.
-- **Should a conclusion about a new layer count as overturned?** Here it doesn't, even one that stood in the last edition and has been moved to the new layer, as when a layer is split. The Conclusions tab calls it overturned, but the changes only say that it was revised, and a reader who cites it is told of none overturned. The alternative is to list whatever stood before and doesn't now.
+- **Which wording heads a conclusion that's overturned in both?** The ticket asks for the later wording, and also keeps those that were already reported, which were shown in the earlier. Here the later heads it, and the earlier follows with the find that's against that. The alternative is to head it with the earlier.
 - **Must the journal tell people apart?** Here it shows each author's present name, which they choose and which needn't be unique. So an excavator who takes a colleague's name has all their own entries shown under it, though the right account is saved. It could keep the name of the time, or only a city archaeologist could change a team member's.
 
 ## Rules that must always hold
@@ -29,13 +29,16 @@
 - An excavation's editions are numbered from 1 without a gap.
 - Readers are shown every layer whose date differs between two editions, once, with the true reasons. A difference that had no effect on that date is never blamed.
 - Readers are shown each conclusion that's overturned or stands again, once, and no other.
+- A conclusion that stood in one edition and is overturned in a later one is always reported, once, when the two are compared.
 
 ## Other rules that a user would notice
 - A year is written as AD 120, 120 or 55 BC, and CE and BCE are understood too. There's no year 0, and a find's year can't be in the future.
 - Of two finds from the same year, the one that was recorded first is given as the evidence.
 - A conclusion is a statement that needs a layer to have been laid down by some year.
 - A conclusion stands if its layer's date is the very year that it needs, or if the layer has no date. One that's already overturned can be recorded, with a warning.
-- Between two editions, a conclusion is overturned if the old dates allowed it and the new ones don't. It's reported even if the same edition revises or withdraws it. A new conclusion counts too, unless its layer is new.
+- Between two editions, a conclusion is overturned if it stood as the earlier wrote it, and is overturned as the later writes it, even if no date rose. It's shown in its later wording, with what it needed before and the find that's against it.
+- So is one that the old dates allowed and the new ones don't, even if the same edition withdraws it or revises it so that it stands. A new conclusion counts too, unless its layer is new.
+- The counts in the list of editions are those that were saved with each, so an old edition's can be lower than its Changes now gives.
 - A conclusion stands again if it was overturned, and the new dates allow it as it's now written where the old ones wouldn't. So one that's only rescued by being revised isn't counted.
 - The reasons for a changed date are about the find that gives the later of the two dates. If that find was added or removed, nothing else is mentioned. If its chain of layers is cut in several places, each cut is named, apart from any that other relations go round.
 - A layer that's new in an edition is listed among the amendments, and doesn't count as a changed date.

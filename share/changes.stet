@@ -127,9 +127,7 @@ fn is_after(year: Year, other: Year?) -> Bool {
   if other is some(known) { year.number > known.number } else { true }
 }
 
-// The conclusions that the old dates allowed and the new ones don't, by number, so none can come
-// twice. That includes one which has since been revised or withdrawn, so that a reader who relied
-// on it is still told. A new layer had no old date, so nothing about it counts.
+// The conclusions that readers are told are overturned, by number, so none can come twice.
 pub fn overturned(before: DatedRecord, after: DatedRecord) -> Map<Int, Conclusion> {
   claim every number: Int { result.get(number) == as_overturned(number, before, after) }
 
@@ -140,14 +138,23 @@ pub fn overturned(before: DatedRecord, after: DatedRecord) -> Map<Int, Conclusio
     }
   }
 
-  // Nothing is called overturned unless its layer's date has risen.
-  claim every _, conclusion in result { is_dated_later(conclusion.layer, after, before) }
+  // Nothing is called overturned unless a find is against it, and either its layer's date has
+  // risen or it stood before it was revised.
+  claim every number, conclusion in result {
+    not allows(after, conclusion)
+      and (is_dated_later(conclusion.layer, after, before)
+        or (stands_in(before, number) == true
+          and before.record.conclusions.get(number) != conclusion))
+  }
 
   var fallen = before.record.conclusions.filter((_, conclusion) => falls(conclusion, before, after))
   newer = after.record.conclusions.filter((number, conclusion) => {
-    before.record.layers.has(conclusion.layer)
-      and not fallen.has(number)
-      and falls(conclusion, before, after)
+    if before.record.conclusions.get(number) is some(earlier)
+        and dating.against(earlier, before.dates) is none {
+      dating.against(conclusion, after.dates) is not none
+    } else {
+      before.record.layers.has(conclusion.layer) and falls(conclusion, before, after)
+    }
   })
 
   spec older = fallen
@@ -167,14 +174,20 @@ pub fn overturned(before: DatedRecord, after: DatedRecord) -> Map<Int, Conclusio
   fallen
 }
 
-// If both versions of a conclusion fall, it's the older that readers have relied on.
 spec fn as_overturned(number: Int, before: DatedRecord, after: DatedRecord) -> Conclusion? {
+  // It stood as it was written then, and is overturned as it's written now.
+  if stands_in(before, number) == true and stands_in(after, number) == false {
+    return after.record.conclusions.get(number)
+  }
+
+  // It's been withdrawn, or revised so that it stands, but a reader may have relied on it.
   if before.record.conclusions.get(number) is some(older)
       and allows(before, older)
       and not allows(after, older) {
     return older
   }
 
+  // The old dates would have allowed it. A new layer had no old date, so that doesn't count.
   newer = after.record.conclusions.get(number) else return none
   is_overturned =
     before.record.layers.has(newer.layer) and allows(before, newer) and not allows(after, newer)

@@ -128,13 +128,17 @@ test "new evidence for the same year isn't a change of date" {
 test "an overturned conclusion is reported even if it's quietly revised or withdrawn" {
   before =
     DatedRecord(record_of(column, [coin(3, 50)], [laid_by(1, 60), laid_by(3, 60), laid_by(2, 10)]))
+  (year, is_withdrawn) = (each(60, 65, 90), each(true, false))
   var now = record_of(
     column,
     [coin(3, 50), coin(2, 70)],
-    [laid_by(1, each(60, 65, 90)), laid_by(3, 60), laid_by(2, 10)],
+    [laid_by(1, year), laid_by(3, 60), laid_by(2, 10)],
   )
-  if each(true, false) { now.conclusions.swap_remove(1) }
-  expect overturned(before, DatedRecord(now)).into_list() == [(1, laid_by(1, 60))]
+  if is_withdrawn { now.conclusions.swap_remove(1) }
+
+  // Its later wording is given if that's overturned too.
+  told = laid_by(1, if year == 65 and not is_withdrawn { 65 } else { 60 })
+  expect overturned(before, DatedRecord(now)).into_list() == [(1, told)]
 }
 
 test "a new conclusion counts as overturned too, unless its layer is new or it never stood" {

@@ -2,7 +2,7 @@
 // moved under the reason for it, and then every amendment.
 import icons { Icon }
 import ../../share/changes { DateChange }
-import ../../share/dating { DatedRecord }
+import ../../share/dating { DatedRecord, Evidence }
 import ../../share/record { Conclusion }
 import ../../share/wording
 import ./parts { LayerLink, date_text, layer_name }
@@ -23,8 +23,12 @@ pub view ChangesSection(before: DatedRecord, after: DatedRecord) {
   </dl>
   if not @overturned.is_empty() or not @restored.is_empty() {
     <h2>"Conclusions"</h2>
-    for _, conclusion in @overturned {
-      <Reversal conclusion={conclusion} after={after} moved={@moved} is_overturned={true}/>
+    for number, conclusion in @overturned {
+      <Reversal conclusion={conclusion} after={after} moved={@moved} is_overturned={true}>
+        if before.record.conclusions.get(number) is some(earlier) and earlier != conclusion {
+          <EarlierWording earlier={earlier} later={conclusion} after={after}/>
+        }
+      </Reversal>
     }
     for _, conclusion in @restored {
       <Reversal conclusion={conclusion} after={after} moved={@moved} is_overturned={false}/>
@@ -55,7 +59,10 @@ view Reversal(
   after: DatedRecord,
   moved: List<DateChange>,
   is_overturned: Bool,
+  children: view(),
 ) {
+  change = moved.first_where(it => it.layer == conclusion.layer)
+
   <article class="finding reversal" class.overturned={is_overturned}>
     <p class="eyebrow">
       if is_overturned { "Overturned" } else { "Stands again" }
@@ -65,18 +72,40 @@ view Reversal(
       "It needs "
       <LayerLink record={after.record} number={conclusion.layer}/>
       " by {conclusion.by_year}, "
-      if after.year_of(conclusion.layer) is none {
-        "and that layer now has no date."
-      } else if is_overturned {
-        "but that layer is now no earlier than {date_text(after.year_of(conclusion.layer))}."
+      if dating.against(conclusion, after.dates) is some(evidence) and change?.has_risen != true {
+        // It was overturned by being revised, so no reason for a date would name the find.
+        "but that layer is no earlier than {evidence.find.year}. {objection(evidence)}"
       } else {
-        "and that layer could now be as early as {date_text(after.year_of(conclusion.layer))}."
-      }
-      if moved.first_where(change => change.layer == conclusion.layer) is some(change) {
-        " {wording.reason(change)}"
+        if after.year_of(conclusion.layer) is none {
+          "and that layer now has no date."
+        } else if is_overturned {
+          "but that layer is now no earlier than {date_text(after.year_of(conclusion.layer))}."
+        } else {
+          "and that layer could now be as early as {date_text(after.year_of(conclusion.layer))}."
+        }
+        if change is some(it) { " {wording.reason(it)}" }
       }
     </p>
+    children()
   </article>
+}
+
+fn objection(evidence: Evidence) -> Text {
+  "Find {evidence.find_number}, {evidence.find.in_full()}, is against it."
+}
+
+// Readers may have relied on the earlier wording, so they're told if that's overturned as well.
+view EarlierWording(earlier: Conclusion, later: Conclusion, after: DatedRecord) {
+  <p class="why muted">
+    "Before, it "
+    if earlier.statement != later.statement { "read “{earlier.statement}” and " }
+    "needed "
+    <LayerLink record={after.record} number={earlier.layer}/>
+    " by {earlier.by_year}."
+    if dating.against(earlier, after.dates) is some(evidence) {
+      " That's overturned too. {objection(evidence)}"
+    }
+  </p>
 }
 
 view Cause(reason: Str, group: List<DateChange>, after: DatedRecord) {

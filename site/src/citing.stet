@@ -23,7 +23,7 @@ pub view CiteButton(code: Text, number: Int, cited: List<Citation>) {
 }
 
 pub view CitationNews(citation: Citation) {
-  <p class="alert citation" class.warning={citation.changed_dates > 0}>
+  <p class="alert citation" class.warning={citation.changed_dates > 0 or citation.overturned > 0}>
     <span>
       "You cite edition {citation.number}"
       if citation.number == citation.latest {

@@ -68,9 +68,11 @@ pub fn extent_of(summary: Summary) -> Text {
 
 // What an edition changed, if anything.
 pub view ChangeBadges(summary: Summary) {
-  if summary.changed_dates == 0 { return }
+  if summary.changed_dates == 0 and summary.overturned == 0 { return }
   <div class="row change-badges">
-    <span class="badge moved">"{summary.changed_dates.with_noun("date", "dates")} changed"</span>
+    if summary.changed_dates > 0 {
+      <span class="badge moved">"{summary.changed_dates.with_noun("date", "dates")} changed"</span>
+    }
     if summary.overturned > 0 {
       <span class="badge danger">
         "{summary.overturned.with_noun("conclusion", "conclusions")} overturned"

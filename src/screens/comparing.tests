@@ -86,7 +86,37 @@ test "a conclusion that's revised to a year before its layer's date is overturne
   })
 }
 
-test "one that's revised to its layer's very date isn't, and nor is a new one about a new layer" {
+test "a conclusion that's overturned in both its wordings is reported once, with both" {
+  play(() => {
+    admin = with_first_edition()
+    add_upper_floor(admin)
+    admin.send(Server.finds.add("MIL27", coin(1, 80)))
+    revise(admin, laid_by(1, 75))
+    in_review_and_changes(admin, tab => {
+      expect tab.texts(css(".stats dd")) == ["1", "0", "1", "0"]
+      expect tab.texts(css(".overturned .why")) == [
+        "It needs 1 Floor by AD 75, but that layer is now no earlier than AD 80. Find 3, Coin, made in AD 80 or later, was recorded in layer 1.",
+        "Before, it needed 1 Floor by AD 68. That's overturned too. Find 3, Coin (AD 80), in layer 1, is against it.",
+      ]
+    })
+  })
+}
+
+test "a conclusion that's overturned though its layer's date fell names the find that's left" {
+  play(() => {
+    admin = with_first_edition()
+    admin.send(Server.finds.add("MIL27", coin(1, 45)))
+    _ = admin.send(Server.finds.update("MIL27", 1, Edit.of(coin(1, 50), coin(1, 30))))
+    revise(admin, laid_by(1, 40))
+    in_review_and_changes(admin, tab => {
+      expect tab.texts(css(".stats dd")) == ["0", "1", "1", "0"]
+      expect tab.texts(css(".overturned .why"))[0]
+        == "It needs 1 Floor by AD 40, but that layer is no earlier than AD 45. Find 2, Coin (AD 45), in layer 1, is against it."
+    })
+  })
+}
+
+test "a conclusion isn't reported if it's revised to its layer's very date, or both are new" {
   play(() => {
     admin = with_first_edition()
     if each(true, false) {
