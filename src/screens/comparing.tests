@@ -1,5 +1,5 @@
 // What the reviewer and readers are told of two small editions. Each answer was worked out by hand.
-import calls { Edit }
+import calls { Edit, Seen }
 import test_tabs { BrowserTab, css, open_tab }
 import server/scenarios { TestClient }
 import ../../share/excavation { Site }
@@ -8,7 +8,7 @@ import ../account { joined, signed_in }
 import ../citations
 import ../conclusions
 import ../editions { publish_now }
-import ../finds
+import ../finds { NumberedFind }
 import ../layers
 import ../main { play }
 import ../sites
@@ -131,5 +131,59 @@ test "a conclusion isn't reported if it's revised to its layer's very date, or b
     })
 
     expect open_tab("/sites/MIL27/editions/2?show=editions").count(css(".change-badges")) == 0
+  })
+}
+
+fn mark_intrusive(admin: TestClient, number: Int, layer: Int, year: Int) {
+  marking = Edit.of(coin(layer, year), coin(layer, year, is_intrusive: true))
+  _ = admin.send(Server.finds.update("MIL27", number, marking))
+}
+
+test "a fallen date accounts for each find that was later than the new one, and no other" {
+  play(() => {
+    admin = with_floor()
+    admin.send(Server.layers.add("MIL27", 2, Layer { title: "Gravel" }, above: [1]))
+    for year in [300, 250, 50, 50] { admin.send(Server.finds.add("MIL27", coin(2, year))) }
+    admin.send(Server.conclusions.add("MIL27", laid_by(1, 100)))
+    _ = publish_now(admin)
+    mark_intrusive(admin, 1, 2, 300)
+    _ = admin.send(Server.finds.update("MIL27", 2, Edit.of(coin(2, 250), coin(2, 40))))
+    admin.send(Server.finds.remove("MIL27", Seen.of(NumberedFind { number: 4, find: coin(2, 50) })))
+
+    reasons: List<Text> = [
+      "Find 1, Coin, was marked as intrusive.",
+      "Find 2, Coin, was redated from AD 250 to AD 40.",
+    ]
+    in_review_and_changes(admin, tab => {
+      expect tab.texts(css(".stats dd")) == ["0", "2", "0", "1"]
+      expect tab.texts(css(".cause h3")) == [reasons.join(" ")]
+      expect tab.texts(css(".cause .shift :is(del, ins)")) == ["AD 300", "AD 50", "AD 300", "AD 50"]
+      expect tab.texts(css(".reversal .why")) == [
+        "It needs 1 Floor by AD 100, and that layer could now be as early as AD 50. {reasons.join(" ")}",
+      ]
+      expect tab.is_visible("Removed find 4, Coin (AD 50), in layer 2")
+      tab.click(css(".cause .layer-link", text: "2 Gravel"))
+      expect tab.texts(css(".lost-finds li")) == reasons
+    })
+  })
+}
+
+test "three of a hoard are named among the changes, and all of it in the layer's panel" {
+  play(() => {
+    (admin, years) = (with_floor(), [200, 300, 300, 250, 100])
+    for year in years { admin.send(Server.finds.add("MIL27", coin(1, year))) }
+    admin.send(Server.conclusions.add("MIL27", laid_by(1, 68)))
+    _ = publish_now(admin)
+    for i, year in years { mark_intrusive(admin, i + 1, 1, year) }
+
+    reasons = [2, 3, 4, 1, 5].map(number => "Find {number}, Coin, was marked as intrusive.")
+    in_brief = "{reasons[..3].join(" ")} There are more, which the layer's panel names."
+    in_review_and_changes(admin, tab => {
+      expect tab.texts(css(".cause h3")) == [in_brief]
+      expect tab.texts(css(".reversal .why"))
+        == ["It needs 1 Floor by AD 68, and that layer now has no date. {in_brief}"]
+      tab.click(css(".cause .layer-link"))
+      expect tab.texts(css(".lost-finds li")) == reasons
+    })
   })
 }
