@@ -103,6 +103,26 @@ test "undoing all the reasons brings a date back, and undoing fewer doesn't" (
   expect_true_reasons(a.record(), b.record())
 }
 
+// A slow model: the finds that count for a layer, latest first, each with its number and year.
+fn counting_for(layer: Int, sketch: Sketch) -> List<(Int, Int)> {
+  beneath = in_or_beneath(sketch.relations(), layer)
+  counted =
+    sketch.record().finds.filter((_, find) => beneath.has(find.layer) and not find.is_intrusive)
+  counted.map((number, find) => (number, find.year.number)).sorted_by(it => (-it.1, it.0))
+}
+
+test "a fallen date accounts for just the finds that were later than the new one" (
+  a: Sketch,
+  b: Sketch,
+) {
+  for change in date_changes(DatedRecord(a.record()), DatedRecord(b.record())) {
+    if change.has_risen { continue }
+    new_date = counting_for(change.layer, b).first()?.1 else Int.min_value()
+    lost = counting_for(change.layer, a).filter(it => it.1 > new_date).map(it => it.0)
+    expect [change.evidence.find_number] == lost
+  }
+}
+
 // Generated records seldom have a long chain.
 test "the reasons are true whatever becomes of a column of five layers" {
   before = record_of([(1, 2), (2, 3), (3, 4), (4, 5)], [coin(4, 200)])
