@@ -52,10 +52,18 @@ pub spec fn Sequence.has_no_loop(self) -> Bool {
   every chain: Chain { not @is_loop(chain) }
 }
 
-spec fn Sequence.is_climbed(
+// For each layer that a climb reached, the one that it was reached from. The layer that the climb
+// began at has itself. This takes far less room than a chain for each would.
+pub type Ways = Map<LayerNumber, LayerNumber>
+
+pub spec fn Sequence.are_ways_down(self, ways: Ways, bottom: LayerNumber) -> Bool {
+  every upper, lower in ways { upper == bottom or @lies_on(upper, lower) }
+}
+
+pub spec fn Sequence.is_climbed<T>(
   self,
   lower: LayerNumber,
-  reached: Map<LayerNumber, Chain>,
+  reached: Map<LayerNumber, T>,
   avoided: Set<LayerNumber>,
 ) -> Bool {
   every upper: LayerNumber {
@@ -63,40 +71,105 @@ spec fn Sequence.is_climbed(
   }
 }
 
-// Climbs from `bottom`, and returns a shortest chain down to it from each layer that's reached. It
-// doesn't climb into the layers in `avoided`.
+// Finds a shortest way down to `bottom` from each layer that's reached. It doesn't climb into the
+// layers in `avoided`.
+pub fn Sequence.climb(self, bottom: LayerNumber, avoided: Set<LayerNumber> = Set()) -> Ways {
+  claim result.has(bottom) and @are_ways_down(result, bottom)
+  claim every top, _ in result { top == bottom or not avoided.has(top) }
+  claim every lower, _ in result { @is_climbed(lower, result, avoided) }
+  claim every top: LayerNumber {
+    if result.has(top) { @is_at_or_above(top, bottom) }
+  }
+
+  var ways = Ways(), done = 0
+  ways[bottom] = bottom
+  prove @is_within(bottom, bottom, 1) by { prove @leads_down([bottom], bottom, bottom) }
+  while done < ways.size {
+    // The map is also the queue, and the first `done` have been climbed from.
+    invariant every i in 0..ways.size { @is_within(ways.key_at(i), bottom, i + 1) }
+    invariant every i in 0..done { @is_climbed(ways.key_at(i), ways, avoided) }
+
+    lower = ways.key_at(done)
+    uppers = @directly_above(lower)
+    spec before = ways
+    for at, upper in uppers {
+      invariant every i in 0..ways.size { @is_within(ways.key_at(i), bottom, i + 1) }
+      invariant every i in 0..before.size { ways.key_at(i) == before.key_at(i) }
+      invariant every layer, _ in before { ways.has(layer) }
+      invariant every i in 0..at { ways.has(uppers[i]) or avoided.has(uppers[i]) }
+
+      if not ways.has(upper) and not avoided.has(upper) {
+        ways[upper] = lower
+        proof one_step_up(self, upper, lower, bottom, done + 1, ways.size)
+      }
+    }
+
+    done += 1
+  }
+
+  ways
+}
+
+// A list can only be so long, so the proof that a climb finds chains has to count their layers.
+spec fn Sequence.is_within(self, top: Int, bottom: Int, size: Int) -> Bool {
+  any chain: Chain { @leads_down(chain, top, bottom) and chain.size <= size }
+}
+
+proof fn one_step_up(
+  sequence: Sequence,
+  upper: LayerNumber,
+  lower: LayerNumber,
+  bottom: LayerNumber,
+  size: Int,
+  longer: Int,
+) {
+  require sequence.lies_on(upper, lower) and sequence.is_within(lower, bottom, size)
+  require size < longer <= Size.max_items()
+  claim sequence.is_within(upper, bottom, longer)
+
+  prove every chain: Chain {
+    if sequence.leads_down(chain, lower, bottom) and chain.size <= size {
+      sequence.is_within(upper, bottom, longer)
+    }
+  } by {
+    prove sequence.leads_down([upper] + chain, upper, bottom)
+  }
+}
+
+// Returns the chain from a layer that a climb from `bottom` reached.
+pub fn Sequence.follow(self, ways: Ways, top: LayerNumber, bottom: LayerNumber) -> Chain {
+  proved require @are_ways_down(ways, bottom)
+  claim @leads_down(result, top, bottom)
+
+  var chain: Chain = [top], layer = top
+  while layer != bottom {
+    invariant @leads_down(chain, top, layer)
+
+    layer = ways[layer]
+    chain.push(layer)
+  }
+
+  chain
+}
+
+// Returns the chain from each layer that a climb from `bottom` reaches.
 pub fn Sequence.chains_down_to(
   self,
   bottom: LayerNumber,
-  avoided: Set<LayerNumber> = Set(),
+  avoided: Set<LayerNumber>,
 ) -> Map<LayerNumber, Chain> {
   claim result.has(bottom)
   claim every top, chain in result { @leads_down(chain, top, bottom) }
   claim every top, _ in result { top == bottom or not avoided.has(top) }
   claim every lower, _ in result { @is_climbed(lower, result, avoided) }
 
-  var chains = Map<LayerNumber, Chain>(), done = 0
-  chains[bottom] = [bottom]
-  while done < chains.size {
-    // The map is also the queue. Each chain in it is real, and the first `done` have been climbed
-    // from.
+  ways = @climb(bottom, avoided: avoided)
+  var chains = Map<LayerNumber, Chain>()
+  for upper, lower in ways {
     invariant every top, chain in chains { @leads_down(chain, top, bottom) }
-    invariant every i in 0..done { @is_climbed(chains.key_at(i), chains, avoided) }
+    invariant every top: LayerNumber { chains.has(top) == (ways.has(top) and not _rest.has(top)) }
 
-    lower = chains.key_at(done)
-    uppers = @directly_above(lower)
-    spec before = chains
-    for at, upper in uppers {
-      invariant every i in 0..before.size { chains.key_at(i) == before.key_at(i) }
-      invariant every layer, _ in before { chains.has(layer) }
-      invariant every i in 0..at { chains.has(uppers[i]) or avoided.has(uppers[i]) }
-
-      if not chains.has(upper) and not avoided.has(upper) {
-        chains[upper] = [upper] + chains[lower]
-      }
-    }
-
-    done += 1
+    chains[upper] = if upper == bottom { [bottom] } else { [upper] + chains[lower] }
   }
 
   chains
@@ -108,18 +181,14 @@ pub fn Sequence.chain_between(self, top: LayerNumber, bottom: LayerNumber) -> Ch
   claim if result is some(chain) { @leads_down(chain, top, bottom) }
   claim (result is not none) == @is_at_or_above(top, bottom)
 
-  @chains_down_to(bottom).get(top)
+  ways = @climb(bottom)
+  if ways.has(top) { @follow(ways, top, bottom) } else { none }
 }
 
 pub fn Sequence.at_or_above(self, bottom: LayerNumber) -> Set<LayerNumber> {
   claim every top: LayerNumber { result.has(top) == @is_at_or_above(top, bottom) }
 
-  chains = @chains_down_to(bottom)
-  prove every top: LayerNumber { chains.has(top) == @is_at_or_above(top, bottom) } by {
-    prove chains.has(top) == (@chain_between(top, bottom) is not none)
-  }
-
-  Set.of(chains.keys())
+  Set.of(@climb(bottom).keys())
 }
 
 // No relation that `earlier` lacks has a chain from its lower layer back to its upper one.
