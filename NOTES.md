@@ -1,7 +1,6 @@
 # Notes
 
 ## Open questions
-- **Should a fallen date name every find that stopped counting?** Here it names only the one that gave the old date. If coins of AD 300 and AD 250 are both marked as intrusive, and the date falls to AD 50, the reason names the first, and the second is only among the amendments. Naming both would be fuller, and long for a hoard.
 - **Which wording heads a conclusion that's overturned in both?** The ticket asks for the later wording, and also keeps those that were already reported, which were shown in the earlier. Here the later heads it, and the earlier follows with the find that's against that. The alternative is to head it with the earlier.
 - **Must the journal tell people apart?** Here it shows each author's present name, which they choose and which needn't be unique. So an excavator who takes a colleague's name has all their own entries shown under it, though the right account is saved. It could keep the name of the time, or only a city archaeologist could change a team member's.
 
@@ -28,6 +27,7 @@
 - An edition holds just what the city archaeologist was looking at when they published it. Like a working record, it has no loop and no missing layer.
 - An excavation's editions are numbered from 1 without a gap.
 - Readers are shown every layer whose date differs between two editions, once, with the true reasons. A difference that had no effect on that date is never blamed.
+- Every find that had to stop counting, or be redated, for a date to fall so far is accounted for, and no other.
 - Readers are shown each conclusion that's overturned or stands again, once, and no other.
 - A conclusion that stood in one edition and is overturned in a later one is always reported, once, when the two are compared.
 
@@ -40,7 +40,9 @@
 - So is one that the old dates allowed and the new ones don't, even if the same edition withdraws it or revises it so that it stands. A new conclusion counts too, unless its layer is new.
 - The counts in the list of editions are those that were saved with each, so an old edition's can be lower than its Changes now gives.
 - A conclusion stands again if it was overturned, and the new dates allow it as it's now written where the old ones wouldn't. So one that's only rescued by being revised isn't counted.
-- The reasons for a changed date are about the find that gives the later of the two dates. If that find was added or removed, nothing else is mentioned. If its chain of layers is cut in several places, each cut is named, apart from any that other relations go round.
+- A risen date's reason is about the find that now gives it. A fallen date's is about each find that counted for the layer with a year later than the new date, or each that counted if there's now no date. The latest old year comes first, and the lower number in a tie.
+- The layer's panel names all the finds of a fall. Anywhere else, three at most are named, and it's said if there are more.
+- If a find was added or removed, nothing else is mentioned of it. If its chain of layers is cut in several places, each cut is named, apart from any that other relations go round.
 - A layer that's new in an edition is listed among the amendments, and doesn't count as a changed date.
 - A layer's number and a site code can't be changed. Finds are numbered as they're recorded.
 - The number that's offered for a new layer is one more than the highest in the working record or any edition.

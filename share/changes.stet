@@ -1,21 +1,11 @@
-// Which dates differ between two versions of a record, and why. The same comparison serves two
-// editions, the unpublished work, and a find that's still being typed.
-import ./dating { DatedRecord, Evidence }
-import ./reasons { Climbs, Gap }
+// Which dates and conclusions differ between two versions of a record. The same comparison serves
+// two editions, the unpublished work, and a find that's still being typed.
+import ./dating { DatedRecord }
 import ./record { Conclusion }
 import ./sequence { LayerNumber }
 import ./year { Year }
 
-// `evidence` is for the later of the two dates. So if the date has risen, it's the new evidence and
-// the gaps were in the old version. If it has fallen, it's the old evidence and the gaps are new.
-pub data DateChange {
-  key layer: LayerNumber,
-  was: Year?,
-  now: Year?,
-  has_risen: Bool,
-  evidence: Evidence,
-  gaps: List<Gap>,
-}
+pub data DateChange { key layer: LayerNumber, was: Year?, now: Year?, has_risen: Bool }
 
 // Covers the layers that are in both versions, in order of number.
 pub fn date_changes(before: DatedRecord, after: DatedRecord) -> List<DateChange> {
@@ -26,7 +16,10 @@ pub fn date_changes(before: DatedRecord, after: DatedRecord) -> List<DateChange>
   }
 
   claim every change in result {
-    change.was != change.now and is_explained(change, before, after)
+    change.was != change.now
+      and change.was == before.year_of(change.layer)
+      and change.now == after.year_of(change.layer)
+      and change.has_risen == is_dated_later(change.layer, after, before)
   }
 
   // No layer comes twice, and none that only one version has, so the list's size can be shown.
@@ -44,7 +37,7 @@ pub fn date_changes(before: DatedRecord, after: DatedRecord) -> List<DateChange>
     every i in 0..j { layers[i] < layers[j] }
   }
 
-  var found = List<DateChange>(), climbs_before = Climbs(), climbs_after = Climbs()
+  var found = List<DateChange>()
   for at, layer in layers {
     invariant every i in 0..at {
       before.year_of(layers[i]) == after.year_of(layers[i])
@@ -53,78 +46,13 @@ pub fn date_changes(before: DatedRecord, after: DatedRecord) -> List<DateChange>
 
     invariant every change in found { at > 0 and change.layer <= layers[at - 1] }
 
-    if date_change(layer, before, after, edit climbs_before, edit climbs_after) is some(change) {
-      found.push(change)
-    }
+    (was, now) = (before.year_of(layer), after.year_of(layer))
+    if was == now { continue }
+    has_risen = now is some(year) and before.predates(layer, year)
+    found.push(DateChange { layer, was, now, has_risen })
   }
 
   found
-}
-
-spec fn is_explained(change: DateChange, before: DatedRecord, after: DatedRecord) -> Bool {
-  change.was == before.year_of(change.layer)
-    and change.now == after.year_of(change.layer)
-    and if change.has_risen {
-      accounts_for(change, after, before)
-    } else {
-      accounts_for(change, before, after)
-    }
-}
-
-// The evidence is what dates the layer in the version where it's later, and the gaps are why the
-// other version doesn't.
-spec fn accounts_for(change: DateChange, later: DatedRecord, earlier: DatedRecord) -> Bool {
-  later.dates.get(change.layer) == change.evidence
-    and not dating.is_no_older_than(earlier.dates, change.layer, change.evidence.find.year.number)
-    and not change.gaps.is_empty()
-    and change.gaps.all_distinct(gap => gap)
-    and reasons.are_the_cause(change.gaps, change.evidence, change.layer, earlier.record)
-}
-
-fn date_change(
-  layer: LayerNumber,
-  before: DatedRecord,
-  after: DatedRecord,
-  edit climbs_before: Climbs,
-  edit climbs_after: Climbs,
-) -> DateChange? {
-  proved require reasons.are_true_of(climbs_before, before.record.sequence)
-  proved require reasons.are_true_of(climbs_after, after.record.sequence)
-  claim reasons.are_true_of(climbs_before, before.record.sequence)
-  claim reasons.are_true_of(climbs_after, after.record.sequence)
-  claim (result is none) == (before.year_of(layer) == after.year_of(layer))
-  claim if result is some(change) {
-    change.layer == layer and is_explained(change, before, after)
-  }
-
-  (was, now) = (before.year_of(layer), after.year_of(layer))
-  if after.dates.get(layer) is some(evidence) and is_after(evidence.find.year, was) {
-    return DateChange {
-      layer,
-      was,
-      now,
-      has_risen: true,
-      evidence,
-      gaps: reasons.gaps(evidence, before.record, edit climbs_before),
-    }
-  }
-
-  if before.dates.get(layer) is some(evidence) and is_after(evidence.find.year, now) {
-    return DateChange {
-      layer,
-      was,
-      now,
-      has_risen: false,
-      evidence,
-      gaps: reasons.gaps(evidence, after.record, edit climbs_after),
-    }
-  }
-
-  none
-}
-
-fn is_after(year: Year, other: Year?) -> Bool {
-  if other is some(known) { year.number > known.number } else { true }
 }
 
 // The conclusions that readers are told are overturned, by number, so none can come twice.

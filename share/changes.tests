@@ -1,20 +1,31 @@
 import sim
+import ./causes { Cause }
+import ./reasons { Gap }
 import ./record { Find, Record, Sketch, coin, laid_by, record_of }
 import ./sequence { FewLayers, in_or_beneath, sequence_of }
+import ./wording
 
 const column = [(1, 2), (2, 3)]
 
+// Each changed date, with its first `most` causes.
+fn explained(a: Record, b: Record, most: Int = Int.max_value()) -> List<(DateChange, List<Cause>)> {
+  (before, after) = (DatedRecord(a), DatedRecord(b))
+  moved = date_changes(before, after)
+  found = causes.causes(moved.map(change => change.layer), before, after, most)
+  moved.map(change => (change, found[change.layer]))
+}
+
+// The gaps of the find that gives the later date.
 fn gaps_by_layer(before: Record, after: Record) -> List<(Int, List<Gap>)> {
-  date_changes(DatedRecord(before), DatedRecord(after))
-    .map(change => (Int(change.layer), change.gaps))
+  explained(before, after).map(((change, found)) => (Int(change.layer), found[0].gaps))
 }
 
 test "a new find moves the dates above it, but not one that was already later" {
   before = record_of(column, [coin(1, 300), coin(3, 50)])
   after = record_of(column, [coin(1, 300), coin(3, 50), coin(2, 200)])
-  [change] = date_changes(DatedRecord(before), DatedRecord(after)) else panic("one date moves")
+  [(change, [cause])] = explained(before, after) else panic("one date moves, for one find")
   expect (change.layer, change.was?.number, change.now?.number) == (2, 50, 200)
-  expect change.has_risen and change.evidence.find_number == 3 and change.gaps == [:no_find]
+  expect change.has_risen and cause.evidence.find_number == 3 and cause.gaps == [:no_find]
 }
 
 test "a date that falls is explained by what became of its evidence" {
@@ -67,9 +78,9 @@ test "a chain that's cut twice has both cuts given, from the top down" {
 }
 
 // A slow model: puts back in `other` what these gaps name, and sees if the find gives the date.
-fn counts_once_mended(change: DateChange, mended: [Gap], other: Record) -> Bool {
-  wanted = change.evidence.find
-  var find = other.finds.get(change.evidence.find_number) else return mended == [:no_find]
+fn counts_once_mended(layer: Int, cause: Cause, mended: [Gap], other: Record) -> Bool {
+  wanted = cause.evidence.find
+  var find = other.finds.get(cause.evidence.find_number) else return mended == [:no_find]
   var pairs = other.sequence.relations().map(pair => (Int(pair.0), Int(pair.1)))
   for gap in mended {
     match gap {
@@ -83,15 +94,23 @@ fn counts_once_mended(change: DateChange, mended: [Gap], other: Record) -> Bool 
 
   not find.is_intrusive
     and find.year.number >= wanted.year.number
-    and in_or_beneath(pairs, change.layer).has(find.layer)
+    and in_or_beneath(pairs, layer).has(find.layer)
 }
 
 fn expect_true_reasons(before: Record, after: Record) {
-  for change in date_changes(DatedRecord(before), DatedRecord(after)) {
+  for (change, found) in explained(before, after) {
     other = if change.has_risen { before } else { after }
-    expect counts_once_mended(change, change.gaps, other)
-    for left in change.gaps {
-      expect not counts_once_mended(change, change.gaps.filter(gap => gap != left), other)
+    expect not found.is_empty()
+    for cause in found {
+      expect counts_once_mended(change.layer, cause, cause.gaps, other)
+      for left in cause.gaps {
+        expect not counts_once_mended(
+          change.layer,
+          cause,
+          cause.gaps.filter(gap => gap != left),
+          other,
+        )
+      }
     }
   }
 }
@@ -115,11 +134,12 @@ test "a fallen date accounts for just the finds that were later than the new one
   a: Sketch,
   b: Sketch,
 ) {
-  for change in date_changes(DatedRecord(a.record()), DatedRecord(b.record())) {
+  most = each(1, 2, Int.max_value())
+  for (change, found) in explained(a.record(), b.record(), most: most) {
     if change.has_risen { continue }
     new_date = counting_for(change.layer, b).first()?.1 else Int.min_value()
     lost = counting_for(change.layer, a).filter(it => it.1 > new_date).map(it => it.0)
-    expect [change.evidence.find_number] == lost
+    expect found.map(cause => cause.evidence.find_number) == lost[..min(lost.size, most)]
   }
 }
 
@@ -226,7 +246,10 @@ fn deep_site(finds: [Find], cut: [Int] = []) -> Record {
 fn expect_quick_comparison(a: Record, b: Record) {
   (first, second) = (DatedRecord(a), DatedRecord(b))
   to_date = sim.bytes_allocated(() => { _ = (DatedRecord(a), DatedRecord(b)) })
-  to_compare = sim.bytes_allocated(() => { expect date_changes(first, second).size >= 100 })
+  to_compare = sim.bytes_allocated(() => {
+    expect wording.in_brief(date_changes(first, second), first, second).size >= 100
+  })
+
   expect to_compare < 10 * to_date
 }
 
@@ -240,4 +263,24 @@ test "whatever moves the dates, comparing takes little more work than dating" {
   (whole, broken) = (deep_site([coin(290, 100)]), deep_site([find], cut))
   expect_quick_comparison(whole, broken)
   expect_quick_comparison(broken, whole)
+}
+
+// A hoard of 60 coins, one in each of the deepest layers.
+fn hoard(is_intrusive: Bool) -> List<Find> {
+  List.filled_by(60, i => coin(300 - i, 400 - i, is_intrusive: is_intrusive))
+}
+
+test "however a hoard is lost, comparing takes little more work than dating" {
+  after = each(
+    deep_site(hoard(is_intrusive: true)),
+    deep_site([]),
+    deep_site(hoard(is_intrusive: false), cut: [200]),
+    deep_site(List.filled_by(60, i => coin(1 + i, 100))),
+  )
+  expect_quick_comparison(deep_site(hoard(is_intrusive: false)), after)
+}
+
+test "one find that's written off doesn't have the site searched again for every other" {
+  others = List.filled_by(299, i => coin(i + 1, 399 - i))
+  expect_quick_comparison(deep_site(others + [coin(300, 400)]), deep_site(others))
 }

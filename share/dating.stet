@@ -57,6 +57,13 @@ pub fn DatedRecord.new(record: Record) -> DatedRecord {
 
 pub fn DatedRecord.year_of(self, layer: LayerNumber) -> Year? { @dates.get(layer)?.find.year }
 
+// The layer's date is earlier than this year, or it has none.
+pub fn DatedRecord.predates(self, layer: LayerNumber, year: Year) -> Bool {
+  claim result == not is_no_older_than(@dates, layer, year.number)
+
+  if @year_of(layer) is some(known) { known.number < year.number } else { true }
+}
+
 // The latest find dates its own layer and all that's above it, the next dates what's left above
 // itself, and so on. Of two finds from the same year, the one that was recorded first is cited.
 fn earliest_dates(record: Record) -> Dates {
@@ -95,12 +102,19 @@ fn earliest_dates(record: Record) -> Dates {
   dates
 }
 
+// The later year comes first, and the lower number in a tie.
+pub spec fn comes_first(finds: Map<Int, Find>, number: Int, other: Int) -> Bool {
+  finds.get(number) is some(a)
+    and finds.get(other) is some(b)
+    and (a.year.number > b.year.number or (a.year == b.year and number < other))
+}
+
 // The numbers of the finds that count.
-fn latest_first(finds: Map<Int, Find>) -> List<Int> {
+pub fn latest_first(finds: Map<Int, Find>) -> List<Int> {
   claim every number in result { finds.get(number) is some(find) and not find.is_intrusive }
   claim every number, find in finds { find.is_intrusive or result.has(number) }
-  claim every i in 1..result.size {
-    finds[result[i - 1]].year.number >= finds[result[i]].year.number
+  claim every j in 0..result.size {
+    every i in 0..j { comes_first(finds, result[i], result[j]) }
   }
 
   counted = finds.keys().filter(number => not finds[number].is_intrusive)

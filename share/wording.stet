@@ -1,29 +1,55 @@
 // Words for how two versions of a record differ, and for why a change to one is refused.
+import ./causes { Cause }
 import ./changes { DateChange }
 import ./dating { DatedRecord }
 import ./reasons { Gap }
-import ./record { Record }
-import ./sequence { Chain }
+import ./record { Find, Record }
+import ./sequence { Chain, LayerNumber }
 
-// Says why a date has moved. Layers that moved for the same reason get the same sentence.
-pub fn reason(change: DateChange) -> Text {
-  var sentence = "Find {change.evidence.find_number}, {change.evidence.find.title}, "
-  for i, gap in change.gaps {
-    if i > 0 and change.gaps[i - 1] is :no_relation(_, _) and gap is :no_relation(upper, lower) {
-      sentence.add(", {if change.has_risen { "and" } else { "nor" }} {upper} on {lower}")
+// How many finds a reason names, anywhere but in the layer's panel.
+const most_named = 3
+
+// Why a date has moved, and the numbers of the finds that it names.
+pub data Brief { text: Text, finds: List<Int> }
+
+// Layers that moved for the same reasons get the same words.
+pub fn in_brief(
+  moved: [DateChange],
+  before: DatedRecord,
+  after: DatedRecord,
+) -> Map<LayerNumber, Brief> {
+  all = causes.causes(moved.map(change => change.layer), before, after, most_named + 1)
+  Map.of(moved, change => {
+    found = all[change.layer]
+    named = found[..min(found.size, most_named)]
+    var sentences = named.map(cause => reason(cause, change.has_risen))
+    if found.size > named.size {
+      sentences.push("There are more, which the layer's panel names.")
+    }
+
+    finds = named.map(cause => cause.evidence.find_number)
+    (change.layer, Brief { text: sentences.join(" "), finds })
+  })
+}
+
+pub fn reason(cause: Cause, has_risen: Bool) -> Text {
+  find = cause.evidence.find
+  var sentence = "Find {cause.evidence.find_number}, {find.title}, "
+  for i, gap in cause.gaps {
+    if i > 0 and cause.gaps[i - 1] is :no_relation(_, _) and gap is :no_relation(upper, lower) {
+      sentence.add(", {if has_risen { "and" } else { "nor" }} {upper} on {lower}")
       continue
     }
 
     if i > 0 { sentence.add(" and ") }
-    sentence.add(if change.has_risen { gained(gap, change) } else { lost(gap, change) })
+    sentence.add(if has_risen { gained(gap, find) } else { lost(gap, find) })
   }
 
   "{sentence}."
 }
 
-// The gap was in the old version, and the evidence is from the new.
-fn gained(gap: Gap, change: DateChange) -> Text {
-  find = change.evidence.find
+// The gap was in the old version, and the find is from the new.
+fn gained(gap: Gap, find: Find) -> Text {
   match gap {
     :no_find => "made in {find.year} or later, was recorded in layer {find.layer}"
     :intrusive => "is no longer marked as intrusive"
@@ -34,9 +60,8 @@ fn gained(gap: Gap, change: DateChange) -> Text {
   }
 }
 
-// The evidence was in the old version, and the gap is in the new.
-fn lost(gap: Gap, change: DateChange) -> Text {
-  find = change.evidence.find
+// The find is from the old version, and the gap is in the new.
+fn lost(gap: Gap, find: Find) -> Text {
   match gap {
     :no_find => "was removed from the record"
     :intrusive => "was marked as intrusive"

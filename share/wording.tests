@@ -1,10 +1,13 @@
 import ./record { Find, Sketch, coin, laid_by, record_of }
 
-// The reason that layer 1's date moved from one record to the other, and then back.
-fn both_ways(a: Record, b: Record) -> List<Text> {
-  (first, second) = (DatedRecord(a), DatedRecord(b))
-  [reason(changes.date_changes(first, second)[0]), reason(changes.date_changes(second, first)[0])]
+fn reason_for_top(a: Record, b: Record) -> Text {
+  (before, after) = (DatedRecord(a), DatedRecord(b))
+  moved = changes.date_changes(before, after)
+  in_brief(moved, before, after)[moved[0].layer].text
 }
+
+// The reason that layer 1's date moved from one record to the other, and then back.
+fn both_ways(a: Record, b: Record) -> List<Text> { [reason_for_top(a, b), reason_for_top(b, a)] }
 
 test "each reason is worded for the way that the date moved" {
   dated = record_of([(1, 2)], [coin(2, 200)])
@@ -38,6 +41,15 @@ test "several relations share one clause" {
     == "Find 1, Coin, was redated from AD 200 to AD 100 and was moved from layer 3 to 4 and stopped counting because layer 1 is no longer recorded as lying on 2, nor 2 on 3."
   expect both_ways(before, record_of([(4, 1)], [coin(3, 200)]))[1]
     == "Find 1, Coin, now counts because layer 1 was recorded as lying on 2, and 2 on 3."
+}
+
+test "a fall names three finds, and only says that there are more if there are" {
+  (none_left, three) = (record_of([(1, 2)], []), [coin(1, 100), coin(2, 300), coin(2, 200)])
+  removed = [2, 3, 1].map(number => "Find {number}, Coin, was removed from the record.").join(" ")
+  expect both_ways(record_of([(1, 2)], three), none_left)
+    == [removed, "Find 2, Coin, made in AD 300 or later, was recorded in layer 2."]
+  expect reason_for_top(record_of([(1, 2)], three + [coin(2, 100)]), none_left)
+    == "{removed} There are more, which the layer's panel names."
 }
 
 test "amendments list what was added, removed and edited" {

@@ -4,11 +4,13 @@ import icons { Icon }
 import ../../share/changes { DateChange }
 import ../../share/dating { DatedRecord, Evidence }
 import ../../share/record { Conclusion }
-import ../../share/wording
+import ../../share/sequence { LayerNumber }
+import ../../share/wording { Brief }
 import ./parts { LayerLink, date_text, layer_name }
 
 pub view ChangesSection(before: DatedRecord, after: DatedRecord) {
   live moved = changes.date_changes(before, after)
+  live reasons = wording.in_brief(@moved, before, after)
   live overturned = changes.overturned(before, after)
   live restored = changes.restored(before, after)
   live amendments = wording.amendments(before.record, after)
@@ -24,19 +26,33 @@ pub view ChangesSection(before: DatedRecord, after: DatedRecord) {
   if not @overturned.is_empty() or not @restored.is_empty() {
     <h2>"Conclusions"</h2>
     for number, conclusion in @overturned {
-      <Reversal conclusion={conclusion} after={after} moved={@moved} is_overturned={true}>
+      <Reversal
+        conclusion={conclusion}
+        after={after}
+        moved={@moved}
+        reasons={@reasons}
+        is_overturned={true}
+      >
         if before.record.conclusions.get(number) is some(earlier) and earlier != conclusion {
           <EarlierWording earlier={earlier} later={conclusion} after={after}/>
         }
       </Reversal>
     }
     for _, conclusion in @restored {
-      <Reversal conclusion={conclusion} after={after} moved={@moved} is_overturned={false}/>
+      <Reversal
+        conclusion={conclusion}
+        after={after}
+        moved={@moved}
+        reasons={@reasons}
+        is_overturned={false}
+      />
     }
   }
   <h2>"Dates"</h2>
   if @moved.is_empty() { <p class="empty">"No layer's date has moved."</p> }
-  for reason, group in by_reason(@moved) { <Cause reason={reason} group={group} after={after}/> }
+  for _, group in by_reason(@moved, @reasons) {
+    <Cause reason={@reasons[group[0].layer]} group={group} after={after}/>
+  }
   if not @amendments.is_empty() {
     <h2>"Every amendment"</h2>
     <ul class="list amendments">
@@ -45,10 +61,10 @@ pub view ChangesSection(before: DatedRecord, after: DatedRecord) {
   }
 }
 
-fn by_reason(moved: [DateChange]) -> Map<Text, List<DateChange>> {
+fn by_reason(moved: [DateChange], reasons: Map<LayerNumber, Brief>) -> Map<Text, List<DateChange>> {
   var groups = Map<Text, List<DateChange>>()
   for change in moved {
-    groups.get_or_insert(wording.reason(change), []).push(change)
+    groups.get_or_insert(reasons[change.layer].text, []).push(change)
   }
 
   groups
@@ -58,10 +74,11 @@ view Reversal(
   conclusion: Conclusion,
   after: DatedRecord,
   moved: List<DateChange>,
+  reasons: Map<LayerNumber, Brief>,
   is_overturned: Bool,
   children: view(),
 ) {
-  change = moved.first_where(it => it.layer == conclusion.layer)
+  has_risen = moved.any(change => change.layer == conclusion.layer and change.has_risen)
 
   <article class="finding reversal" class.overturned={is_overturned}>
     <p class="eyebrow">
@@ -72,7 +89,7 @@ view Reversal(
       "It needs "
       <LayerLink record={after.record} number={conclusion.layer}/>
       " by {conclusion.by_year}, "
-      if dating.against(conclusion, after.dates) is some(evidence) and change?.has_risen != true {
+      if dating.against(conclusion, after.dates) is some(evidence) and not has_risen {
         // It was overturned by being revised, so no reason for a date would name the find.
         "but that layer is no earlier than {evidence.find.year}. {objection(evidence)}"
       } else {
@@ -83,7 +100,7 @@ view Reversal(
         } else {
           "and that layer could now be as early as {date_text(after.year_of(conclusion.layer))}."
         }
-        if change is some(it) { " {wording.reason(it)}" }
+        if reasons.get(conclusion.layer) is some(reason) { " {reason.text}" }
       }
     </p>
     children()
@@ -108,14 +125,16 @@ view EarlierWording(earlier: Conclusion, later: Conclusion, after: DatedRecord) 
   </p>
 }
 
-view Cause(reason: Str, group: List<DateChange>, after: DatedRecord) {
-  first = group.first() else return
-
+view Cause(reason: Brief, group: List<DateChange>, after: DatedRecord) {
   <article class="finding cause">
-    <h3>{reason}</h3>
-    if after.record.finds.get(first.evidence.find_number) is some(find)
-        and not find.note.is_blank() {
-      <p class="muted prose">{find.note}</p>
+    <h3>{reason.text}</h3>
+    for number in reason.finds {
+      if after.record.finds.get(number) is some(find) and not find.note.is_blank() {
+        <p class="muted prose">
+          if reason.finds.size > 1 { "Find {number}: " }
+          {find.note}
+        </p>
+      }
     }
     <MovedDates moved={group} after={after}/>
   </article>

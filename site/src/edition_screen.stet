@@ -64,6 +64,7 @@ view EditionScreen(
       match @show {
         :sequence => <SequenceSection
           dated={@dated}
+          before={@before}
           changes={@moved}
           compared_with={@earlier.summary.number}
           summary={@edition.site.summary}

@@ -1,17 +1,20 @@
 // All that's known of one layer: its date, the evidence for it, and what it holds and touches.
 import icons { Icon }
+import ../../share/causes
 import ../../share/changes { DateChange }
 import ../../share/dating { DatedRecord, Evidence }
 import ../../share/record { Record }
 import ../../share/sequence { LayerNumber }
+import ../../share/wording
 import ./forms { Form, IconButton }
 import ./impact { WhatIf }
 import ./parts { BearingBadge, LayerLink, Verdict, bearing_of, date_text }
 
-// `changes` are since edition `compared_with`.
+// `changes` are since `before`, which is edition `compared_with`.
 pub view LayerPanel(
   dated: DatedRecord,
   number: LayerNumber,
+  before: DatedRecord,
   changes: List<DateChange>,
   compared_with: Int,
   may_edit: Bool,
@@ -47,6 +50,9 @@ pub view LayerPanel(
       <small class="was">"In edition {compared_with}: {date_text(moved.was)}"</small>
     }
   </div>
+  if changes.any(change => change.layer == number and not change.has_risen) {
+    <LostFinds before={before} after={dated} number={number}/>
+  }
   if dated.dates.get(number) is some(evidence) {
     <section>
       <h3>"Chain of evidence"</h3>
@@ -57,6 +63,19 @@ pub view LayerPanel(
   <LayerConclusions dated={dated} number={number} may_edit={may_edit} on.open={on.open(value)}/>
   <LayerFinds dated={dated} number={number} may_edit={may_edit} on.open={on.open(value)}/>
   <Neighbors record={dated.record} number={number} may_edit={may_edit} on.open={on.open(value)}/>
+}
+
+view LostFinds(before: DatedRecord, after: DatedRecord, number: LayerNumber) {
+  live lost = causes.causes([number], before, after, Int.max_value())[number]
+
+  <section>
+    <h3>"Why its date fell"</h3>
+    <ul class="list lost-finds">
+      for cause in @lost key cause.evidence.find_number {
+        <li class="prose">{wording.reason(cause, has_risen: false)}</li>
+      }
+    </ul>
+  </section>
 }
 
 pub view EvidenceChain(record: Record, evidence: Evidence) {

@@ -48,6 +48,7 @@ view RecordScreen(
       match @show {
         :sequence => <SequenceSection
           dated={@dated}
+          before={@published}
           changes={@moved}
           compared_with={@bench.latest_edition}
           summary={@site.summary}

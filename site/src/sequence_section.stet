@@ -7,9 +7,11 @@ import ./layer_panel { LayerPanel }
 import ./matrix { Matrix, MatrixKey }
 import ./parts { LayerLink }
 
-// `changes` are since edition `compared_with`, and `summary` describes the excavation.
+// `changes` are since `before`, which is edition `compared_with`. `summary` describes the
+// excavation.
 pub view SequenceSection(
   dated: DatedRecord,
+  before: DatedRecord,
   changes: List<DateChange>,
   compared_with: Int,
   summary: Str,
@@ -37,6 +39,7 @@ pub view SequenceSection(
         <LayerPanel
           dated={dated}
           number={number}
+          before={before}
           changes={changes}
           compared_with={compared_with}
           may_edit={may_edit}

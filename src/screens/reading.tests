@@ -83,6 +83,10 @@ test "a layer lists its finds, what they say of it, and the layers that it touch
     choose_layer(tab, 118)
     expect tab.texts(css(".layer-finds .badge")) == ["Dates its layer", "Intrusive"]
     expect tab.is_visible("In edition 1: AD 81")
+    expect tab.texts(css(".lost-finds li"))
+      == ["Find 12, Dupondius of Domitian, was marked as intrusive."]
+    choose_layer(tab, 109)
+    expect tab.is_visible("In edition 1: AD 120") and not tab.is_visible("Why its date fell")
     choose_layer(tab, 121)
     expect tab.is_visible("No find in or beneath it counts toward one.")
   })
