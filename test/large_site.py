@@ -7,43 +7,18 @@ dates that are worked out here.
 import json
 import os
 import random
-import subprocess
+import sys
 import tempfile
-import time
 import urllib.error
 import urllib.request
-import uuid
 from concurrent.futures import ThreadPoolExecutor
 
+sys.dont_write_bytecode = True
+sys.path.append(os.path.join(os.path.dirname(__file__), "..", "support"))
+from built_server import call, publish, start
+
 LAYERS, FINDS, COLUMNS = 1000, 400, 10
-URL = os.environ["URL"]
 SITE = {"code": "BIG27"}
-
-
-def start(data):
-    settings = {"DATA": data, "ADMIN_EMAIL": "admin@example.com", "ADMIN_PASSWORD": "a-password"}
-    server = subprocess.Popen(
-        [os.environ["PROGRAM"]], env={**os.environ, **settings}, stderr=subprocess.DEVNULL
-    )
-    for _ in range(300):
-        try:
-            urllib.request.urlopen(URL + "/healthz")
-            return server
-        except OSError:
-            time.sleep(0.1)
-    server.kill()
-    raise SystemExit("the server didn't start")
-
-
-def call(client, name, **arguments):
-    headers = {"Content-Type": "application/json", "Idempotency-Key": str(uuid.uuid4())}
-    request = urllib.request.Request(f"{URL}/_calls/{name}", json.dumps(arguments).encode(), headers)
-    return json.load(client.open(request))
-
-
-def publish(admin):
-    version = call(admin, "records/workbench", **SITE)["version"]
-    call(admin, "editions/publish", **SITE, seen=version, note="So far.")
 
 
 def years(above, finds):
@@ -68,7 +43,7 @@ def record_site(admin, above, finds):
     with ThreadPoolExecutor(4) as excavators:
         for half in (finds[: FINDS // 2], finds[FINDS // 2 :]):
             list(excavators.map(add_find, half))
-            publish(admin)
+            publish(admin, **SITE)
 
 
 def check_longest_loop(admin):
