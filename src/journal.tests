@@ -1,8 +1,8 @@
 import calls { Edit }
 import test_tabs { css }
-import server/scenarios
+import server/scenarios { TestClient, kill, start }
 import ../share/record { Layer, coin }
-import ./account { joined }
+import ./account { joined, rename_to }
 import ./finds
 import ./layers
 import ./main { play }
@@ -44,5 +44,35 @@ test "older entries start where the newest end" with scenarios, test_tabs {
     expect tab.count(css(".journal li")) == 50
     tab.click("Older entries")
     expect tab.texts(css(".journal .prose")) == ["Recorded layer 1, Floor"]
+  })
+}
+
+// The authors of the journal's entries, newest first.
+fn credited(excavator: TestClient) -> List<Text> {
+  excavator.send(Server.journal.page("MIL27", none)).entries.map(entry => entry.author)
+}
+
+test "an entry keeps its author's name of the time, and a colleague's name is refused"
+    with scenarios, test_tabs {
+  play(() => {
+    (ann, bo) = (mill_lane(), invited("bo", :excavator).0)
+    rename_to(ann, "Trench A")
+    rename_to(bo, "Trench B")
+    ann.send(Server.layers.add("MIL27", 4, Layer { title: "Pit" }))
+    tab = ann.open_tab("/account")
+    tab.type("Your name", " trench b")
+    tab.click("Change name")
+    expect tab.is_visible("Someone else on the team has that name.")
+    tab.type("Your name", "Trench C")
+    tab.click("Change name")
+    ann.send(Server.layers.add("MIL27", 5, Layer { title: "Wall" }))
+    rename_to(joined("cy"), "Trench B")
+
+    authors: List<Text> = ["Trench C", "Trench A", "ann", "ann", "ann"]
+    tab.visit("/sites/MIL27/record?show=journal")
+    expect tab.texts(css(".journal b")) == authors
+    kill()
+    start([])
+    expect credited(bo) == authors
   })
 }
