@@ -1,10 +1,12 @@
 // Scenes get their users from `joined`, `signed_in` and `join_by_form`, and from people.tests.
+import tasks
 import test_tabs { BrowserTab, css, open_tab }
 import server/scenarios {
   Checkpoint, Reply, TestClient, anonymous, as_user, becomes_true, checkpoint, last_as_reply,
 }
 import ./main { play }
 import ./people { invited }
+import ./people
 
 // `Server.FILE.NAME(…)` makes the call that the page would. A client's `send` sends it and returns
 // the result, or fails as it would on the page. `post_call` returns the whole reply.
@@ -91,6 +93,55 @@ test "the first city archaeologist gives their own name" with scenarios, test_ta
     tab.type("Your name", "Kathleen Kenyon")
     tab.click("Change name")
     expect tab.is_visible("Kathleen Kenyon · City archaeologist")
+  })
+}
+
+test "a name is refused just if both who asks for it and who has it are on the team"
+    with scenarios {
+  play(() => {
+    (asker, holder) = (each(Role.all), each(Role.all))
+    (ann, (bo, bo_id)) = (invited("ann", asker).0, invited("bo", holder))
+    rename_to(bo, "Élise Roy ")
+    if each(false, true) {
+      signed_in("admin").send(Server.people.set_disabled(bo_id, true))
+    }
+
+    for name in ["Élise Roy", " élise roy", "ÉLISE ROY\u{a0}"] {
+      if asker == :reader or holder == :reader {
+        rename_to(ann, name)
+      } else {
+        expect rename_to(ann, name) fails e and e.kind is :invalid
+        expect ann.send(Server.account.my_name()) == "ann"
+      }
+    }
+
+    rename_to(ann, "Elise Roy")
+  })
+}
+
+test "one's own name can be kept or respelled, but not one that's waiting for an invited colleague"
+    with scenarios {
+  play(() => {
+    (ann, admin) = (invited("ann", :excavator).0, signed_in("admin"))
+    rename_to(ann, "Ann")
+    admin.send(Server.people.invite("Ann", "another@example.com", :excavator))
+    rename_to(ann, "Ann")
+    rename_to(ann, "Ann Smith")
+    expect rename_to(ann, "Ann") fails e and e.kind is :invalid
+  })
+}
+
+test "of two excavators who take one name at once, only one gets it" with scenarios {
+  play(() => {
+    names: List<Text> = ["ann", "bo"]
+    both = names.map(name => invited(name, :excavator).0)
+    simulate(only: [], () => {
+      replies = tasks.map_index(
+        2,
+        i => both[i].post_call(Server.account.rename(Edit.of(names[i], "Trench A"))),
+      )
+      expect replies.map(reply => reply.status()).sorted() == [200, 400]
+    })
   })
 }
 

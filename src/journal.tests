@@ -2,11 +2,12 @@ import calls { Edit }
 import test_tabs { css }
 import server/scenarios { TestClient, kill, start }
 import ../share/record { Layer, coin }
-import ./account { joined, rename_to }
+import ./account { joined, rename_to, signed_in }
 import ./finds
 import ./layers
 import ./main { play }
 import ./people { invited }
+import ./people
 import ./records { mill_lane }
 
 test "the journal says who changed what, and leaves out what changed nothing"
@@ -74,5 +75,31 @@ test "an entry keeps its author's name of the time, and a colleague's name is re
     kill()
     start([])
     expect credited(bo) == authors
+  })
+}
+
+test "whatever becomes of an author's name or account, their entries are credited as they were"
+    with scenarios {
+  play(() => {
+    (ann, admin) = (mill_lane(), signed_in("admin"))
+    (bo, bo_id) = invited("bo", each(:excavator, :archaeologist))
+    for member in [copy ann, copy bo, copy admin] {
+      member.send(Server.finds.add("MIL27", coin(2, 100)))
+    }
+
+    as_saved = credited(ann)
+    if each(false, true) {
+      // A reader may take any name.
+      admin.send(Server.people.set_role(bo_id, :reader))
+      rename_to(bo, "ann")
+      if each(false, true) { admin.send(Server.people.set_role(bo_id, :excavator)) }
+    } else {
+      rename_to(ann, "Ann Smith")
+      rename_to(bo, "ann")
+      rename_to(admin, "bo")
+    }
+
+    if each(false, true) { admin.send(Server.people.set_disabled(bo_id, true)) }
+    expect credited(ann) == as_saved
   })
 }
