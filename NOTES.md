@@ -2,7 +2,6 @@
 
 ## Open questions
 - **Which wording heads a conclusion that's overturned in both?** The ticket asks for the later wording, and also keeps those that were already reported, which were shown in the earlier. Here the later heads it, and the earlier follows with the find that's against that. The alternative is to head it with the earlier.
-- **Must the journal tell people apart?** Here it shows each author's present name, which they choose and which needn't be unique. So an excavator who takes a colleague's name has all their own entries shown under it, though the right account is saved. It could keep the name of the time, or only a city archaeologist could change a team member's.
 
 ## Rules that must always hold
 ### Who may see and do what
@@ -21,6 +20,7 @@
 - No find's or conclusion's number is used twice in one excavation.
 - Nobody's save silently undoes someone else's.
 - Every change to a working record is in its journal, with who made it, and the journal is never rewritten.
+- No change of name alters who a new journal entry is credited to.
 
 ### Editions
 - A published edition never changes and is never removed.
@@ -57,5 +57,7 @@
 - An edition needs a note to readers, at least one layer, and some difference from the edition before.
 - A note to readers that's been begun stays on that device, for that account, until it's published or discarded. Signing out doesn't erase it.
 - Readers see a new name or summary with the next edition. A find's note is published with it.
+- A journal entry shows the name that its author had when it was saved. One from before names were kept shows their present name.
+- A team member can't change their name to one that another has, even one who is disabled or only invited. Capitals and spaces at either end are ignored. Readers may take any name, and a reader's name isn't kept from the team.
 - A reader cites one edition of each excavation at a time.
 - The sample is only loaded once the city archaeologist has agreed that it's invented, public and can never be removed.

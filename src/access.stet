@@ -1,7 +1,7 @@
 // Who may see and do what. Queries and mutations get their rows from these functions, and don't
 // test the user themselves. What's only for a city archaeologist takes `Staff` instead.
 import calls
-import server/backend { User }
+import server/backend { Tx, User }
 import server/private_rows { Private }
 import server/store
 import ../share/excavation { Site }
@@ -14,6 +14,13 @@ pub fn may_record(user: User?) -> Bool {
 
 pub fn is_in_charge(user: User?) -> Bool {
   user is some(member) and member.role >= Role.archaeologist.rank()
+}
+
+// The ids of the rest of the team, even those who are disabled. A reader has no colleagues.
+pub fn colleagues(tx: Tx, user: User) -> List<Text> {
+  if not may_record(user) { return [] }
+  team = tx.members.list().items.filter(member => member.role >= Role.excavator.rank())
+  team.map(member => member.id).filter(id => id != user.id)
 }
 
 // Anyone may read an edition.

@@ -1,5 +1,6 @@
 // Joining, signing in, and a user's own account.
 import calls { Edit }
+import unicode
 import server/backend { Password, Session, Tx, User }
 import ../share/joining { anyone_may_join }
 import ./access
@@ -26,9 +27,21 @@ export query me(user: User?, db: State) -> Me? by anyone {
 
 export query my_name(user: User, db: State) -> Text { name_of(db, user.id) }
 
-// Editions keep the name that their publisher had at the time.
-export mutation rename(_: User, edit db: State, edit tx: Tx, change: Edit<UserName>) -> UserName {
-  name = change.over(db.names.get(tx.user_id) else fail calls.not_found())
+// Editions and journal entries keep the name that their author had at the time.
+export mutation rename(
+  user: User,
+  edit db: State,
+  edit tx: Tx,
+  change: Edit<UserName>,
+) -> UserName {
+  saved = db.names.get(tx.user_id) else fail calls.not_found()
+  name = change.over(saved)
+  key = unicode.name_key(name)
+  if name != saved
+      and access.colleagues(tx, user).any(id => unicode.name_key(name_of(db, id)) == key) {
+    fail calls.invalid("Someone else on the team has that name.")
+  }
+
   db.names.put(tx.user_id, name)
   name
 }

@@ -131,6 +131,14 @@ test "one's own name can be kept or respelled, but not one that's waiting for an
   })
 }
 
+test "a city archaeologist can't take a colleague's name by inviting themselves" with scenarios {
+  play(() => {
+    (_, admin) = (invited("ann", :excavator), signed_in("admin"))
+    expect admin.send(Server.people.invite("ann", "admin@example.com", :archaeologist)) fails _
+    expect admin.send(Server.account.my_name()) == "City archaeologist"
+  })
+}
+
 test "of two excavators who take one name at once, only one gets it" with scenarios {
   play(() => {
     names: List<Text> = ["ann", "bo"]

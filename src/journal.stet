@@ -2,7 +2,7 @@
 import server/backend { User }
 import ./access
 import ./account
-import ./state { State }
+import ./state { JournalEntry, State }
 
 pub data Entry { key id: Text, author: Text, at: Moment, text: Text }
 
@@ -16,13 +16,12 @@ export query page(user: User, db: State, code: Text, before: Text?) -> JournalPa
   _ = access.site_to_work_on(db, user, code)
   found = db.journal.all().under(code).reversed().page(before else "", page_size, (key, stored) => {
     entry = access.for_team(user, stored)
-    some(Entry {
-      id: key.1,
-      author: account.name_of(db, entry.author_id),
-      at: entry.at,
-      text: entry.text,
-    })
+    some(Entry { id: key.1, author: author_of(db, entry), at: entry.at, text: entry.text })
   })
 
   JournalPage { entries: found.items, older: found.next }
+}
+
+fn author_of(db: State, entry: JournalEntry) -> Text {
+  entry.author_name else account.name_of(db, entry.author_id)
 }

@@ -103,3 +103,10 @@ test "whatever becomes of an author's name or account, their entries are credite
     expect credited(ann) == as_saved
   })
 }
+
+test "an entry from before names were kept shows its author's present name" {
+  var db = State {}
+  db.names.insert("id", "Trench C")
+  expect author_of(db, JournalEntry { author_id: "id", at: Moment.epoch(), text: "Dug" })
+    == "Trench C"
+}

@@ -6,6 +6,7 @@ import ../share/excavation { Site }
 import ../share/record { Record }
 import ../share/wording
 import ./access
+import ./account
 import ./state { JournalEntry, State, WorkingRecord }
 
 // Tells one state of the unpublished work from every other. `changes` counts the journal's entries.
@@ -105,7 +106,8 @@ pub fn save(edit db: State, edit tx: Tx, user: User, code: Str, working: Working
   prove if (old db).has_no_loop() { working.record.sequence.has_no_loop() }
   if working == saved { return }
   db.records.put(code, Private(code, working))
-  entry = JournalEntry { author_id: tx.user_id, at: tx.now, text }
+  author_name = account.name_of(db, tx.user_id)
+  entry = JournalEntry { author_id: tx.user_id, author_name, at: tx.now, text }
   db.journal.insert((code, tx.new_id()), Private(code, entry))
   prove every other: Text {
     identical(

@@ -53,7 +53,13 @@ pub fn WorkingRecord.follows(self, earlier: WorkingRecord) -> Bool {
     })
 }
 
-pub data JournalEntry { author_id: Text, at: Moment, text: Text }
+// `author_name` is the one that they had at the time. Entries from before names were kept have
+// none.
+pub data JournalEntry { author_id: Text, author_name: Text? = none, at: Moment, text: Text }
+
+pub fn JournalEntry.is_signed_by(self, id: Str, name: Str) -> Bool {
+  @author_id == id and @author_name == name
+}
 
 pub type EditionNote = Text
   where not it.is_blank() and it.char_count() <= 2_000,
@@ -138,7 +144,9 @@ pub State is saved_state.Stored {
     proved require kept_journaled
 
     is_signed = journal.all_changes(before.journal, (_, old_entry, new_entry) => {
-      old_entry is none and new_entry is some(entry) and inside(entry).author_id == tx.user_id
+      old_entry is none
+        and new_entry is some(entry)
+        and inside(entry).is_signed_by(tx.user_id, before.names.get(tx.user_id) else "")
     })
 
     kept_signed = tx.keeps_rule("the journal is only added to, in one's own name", is_signed)

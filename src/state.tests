@@ -2,8 +2,8 @@
 // a rule were weakened or removed. Each names the rule, so that another can't refuse in its place.
 import ../share/record { coin, laid_by, record_of }
 
-fn entry_by(author_id: Str) -> Private<JournalEntry> {
-  Private("MIL27", JournalEntry { author_id, at: Moment.epoch(), text: "Dug" })
+fn entry_by(author_id: Str, author_name: Text? = "Ann") -> Private<JournalEntry> {
+  Private("MIL27", JournalEntry { author_id, author_name, at: Moment.epoch(), text: "Dug" })
 }
 
 fn named(name: Str) -> Excavation { Excavation(Site { name }, Moment.epoch()) }
@@ -22,6 +22,7 @@ fn edition_saying(note: Str) -> Edition {
 
 fn sample_state() -> State {
   var sample = State {}
+  sample.names.insert("ann", "Ann")
   sample.sites.insert("MIL27", named("Mill Lane"))
   sample.journal.insert(("MIL27", "1"), entry_by("bo"))
   sample.editions.insert(("MIL27", 1), edition_saying("First"))
@@ -47,7 +48,7 @@ test "an excavation that was saved before its name was private keeps its name an
 }
 
 test "only a city archaeologist can set someone else's name" {
-  expect broken_by(:reader, db => db.names.put("ann", "Ann")) is none
+  expect broken_by(:reader, db => db.names.put("ann", "Annie")) is none
   expect broken_by(:excavator, db => db.names.put("bo", "Bo"))
     == "only a city archaeologist can set someone else's name"
   expect broken_by(:archaeologist, db => db.names.put("bo", "Bo")) is none
@@ -84,6 +85,9 @@ test "the journal is only added to, in one's own name" {
   expect broken_by(:archaeologist, db => force(edit db, Record {}, author_id: "bo")) == rule
   expect broken_by(:archaeologist, db => db.journal.put(("MIL27", "1"), entry_by("ann"))) == rule
   expect broken_by(:archaeologist, db => db.journal.remove(("MIL27", "1"))) == rule
+
+  misnamed = entry_by("ann", author_name: each<Text?>(none, "Bo"))
+  expect broken_by(:archaeologist, db => db.journal.put(("MIL27", "2"), misnamed)) == rule
 }
 
 test "no layer lies above itself" {

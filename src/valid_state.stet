@@ -55,7 +55,7 @@ pub spec fn State.only_adds_to_journal(self, before: State, author_id: Str) -> B
     identical(@journal.row(key), before.journal.row(key))
       or (before.journal.row(key) is none
         and @journal.row(key) is some(entry)
-        and inside(entry).author_id == author_id)
+        and inside(entry).is_signed_by(author_id, before.names.row(author_id) else ""))
   }
 }
 
