@@ -2,6 +2,7 @@
 import ./causes { Cause }
 import ./changes { DateChange }
 import ./dating { DatedRecord }
+import ./excavation { Site }
 import ./reasons { Gap }
 import ./record { Find, Record }
 import ./sequence { Chain, LayerNumber }
@@ -135,6 +136,40 @@ fn differences<K: Key + Copy + Ordered, V: Equal + Copy>(
   numbers
     .filter(number => before.get(number) != after.get(number))
     .map(number => describe(number, before.get(number), after.get(number)))
+}
+
+// Free text that's shown in full. It has `was` if the words that it replaces are shown too.
+pub data Passage { key heading: Text, was: Text? = none, now: Text }
+
+// The name and the summary, if they've changed. `before` is none for a first edition.
+pub fn site_passages(before: Site?, after: Site) -> List<Passage> {
+  Site { name, summary } = after  // A new field won't compile until it's listed here.
+  both = [
+    Passage { heading: "Name", was: before?.name, now: name },
+    Passage { heading: "Summary", was: before?.summary, now: summary },
+  ]
+  both.filter(passage => passage.was != passage.now)
+}
+
+// Each layer's description and find's note that's new or edited, in order of number.
+pub fn record_passages(before: Record, after: Record) -> List<Passage> {
+  described = after.layers.filter((number, layer) => {
+    layer.description != (before.layers.get(number)?.description else "")
+  })
+
+  noted =
+    after.finds.filter((number, find) => find.note != (before.finds.get(number)?.note else ""))
+  descriptions = described.keys().sorted().map(number => Passage {
+    heading: "Description of layer {number}, {described[number].title}",
+    now: described[number].description,
+  })
+
+  notes = noted.keys().sorted().map(number => Passage {
+    heading: "Note on find {number}, {noted[number].title}",
+    now: noted[number].note,
+  })
+
+  descriptions + notes
 }
 
 pub fn loop_refusal(chain: Chain) -> Text {

@@ -111,3 +111,20 @@ test "no change hides behind another: different edits are never told in the same
 test "there's an amendment just when the records differ" (a: Sketch, b: Sketch) {
   expect amendments(a.record(), DatedRecord(b.record())).is_empty() == (a.record() == b.record())
 }
+
+test "a description or a note is shown just if it's new or edited, whatever else was" {
+  for parts in 0..4_096 {
+    (has_description, has_note) = (((parts >> 2) & 1) == 1, ((parts >> 8) & 1) == 1)
+    var written = List<Text>()
+    if has_description { written.push("Flint") }
+    if has_note { written.push("Burnt") }
+    record = edited(parts)
+    for before in [Record {}, edited(0)] {
+      expect record_passages(before, record).map(passage => passage.now) == written
+    }
+
+    expect record_passages(record, edited(0)).map(passage => passage.now)
+      == List<Text>.filled(written.size, "")
+    expect record_passages(record, record).is_empty()
+  }
+}

@@ -111,8 +111,9 @@ main.excavation { gap: 1rem }
 .finding .eyebrow { color: var(--tone) }
 .finding { --tone: var(--success) }
 .finding.overturned { --tone: var(--destructive) }
-.finding.edition { --tone: var(--border) }
+.finding.edition, .finding.passage { --tone: var(--border) }
 .finding.edition.current { --tone: var(--soil) }
+.finding.passage h3 { font-size: 1rem }
 .find-note { display: block }
 .finding.cause { --tone: var(--moved) }
 

@@ -12,24 +12,27 @@ import ./state { JournalEntry, State, WorkingRecord }
 // Tells one state of the unpublished work from every other. `changes` counts the journal's entries.
 pub data Version { site: Site, changes: Int }
 
-// `published` is the latest edition's record, and is empty if `latest_edition` is 0. `next_layer`
-// is the number to offer for a new layer.
+// `published` and `published_site` are the latest edition's, and are empty and none if
+// `latest_edition` is 0. `next_layer` is the number to offer for a new layer.
 pub data Workbench {
   version: Version,
   record: Record,
   latest_edition: Int,
   published: Record,
+  published_site: Site?,
   has_changes: Bool,
   next_layer: Int,
 }
 
 export query workbench(user: User, db: State, code: Text) -> Workbench {
   latest_edition = db.latest_edition(code)
+  latest = db.editions.get((code, latest_edition))
   Workbench {
     version: version_of(db, user, code),
     record: access.working_record(db, user, code).record,
     latest_edition,
-    published: db.editions.get((code, latest_edition))?.record else Record {},
+    published: latest?.record else Record {},
+    published_site: latest?.site,
     has_changes: publishing_refusal(db, user, code) is none,
     next_layer: next_layer(db, user, code),
   }

@@ -1,11 +1,12 @@
 // What has changed between two versions: the conclusions that fell or rose again, each date that
-// moved under the reason for it, and then every amendment.
+// moved under the reason for it, the words that are new, and then every amendment.
 import icons { Icon }
 import ../../share/changes { DateChange }
 import ../../share/dating { DatedRecord, Evidence }
+import ../../share/excavation { Site }
 import ../../share/record { Conclusion }
 import ../../share/sequence { LayerNumber }
-import ../../share/wording { Brief }
+import ../../share/wording { Brief, Passage }
 import ./parts { LayerLink, date_text, layer_name }
 
 pub view ChangesSection(before: DatedRecord, after: DatedRecord) {
@@ -13,6 +14,7 @@ pub view ChangesSection(before: DatedRecord, after: DatedRecord) {
   live reasons = wording.in_brief(@moved, before, after)
   live overturned = changes.overturned(before, after)
   live restored = changes.restored(before, after)
+  live passages = wording.record_passages(before.record, after.record)
   live amendments = wording.amendments(before.record, after)
 
   <dl class="stats">
@@ -53,12 +55,39 @@ pub view ChangesSection(before: DatedRecord, after: DatedRecord) {
   for _, group in by_reason(@moved, @reasons) {
     <Cause reason={@reasons[group[0].layer]} group={group} after={after}/>
   }
+  <Passages title="Descriptions and notes" passages={@passages}/>
   if not @amendments.is_empty() {
     <h2>"Every amendment"</h2>
     <ul class="list amendments">
       for i, amendment in @amendments key i { <li class="prose">{amendment}</li> }
     </ul>
   }
+}
+
+// `before` is none for a first edition.
+pub view SiteChanges(before: Site?, after: Site) {
+  <Passages title="Name and summary" passages={wording.site_passages(before, after)}/>
+}
+
+view Passages(title: Str, passages: List<Passage>) {
+  if passages.is_empty() { return }
+  <h2>{title}</h2>
+  for passage in passages {
+    <article class="finding passage">
+      <h3>{passage.heading}</h3>
+      if passage.was is some(was) {
+        <p class="prose muted"><b>"Before: "</b><Words text={was}/></p>
+      }
+      <p class="prose">
+        if passage.was is not none { <b>"Now: "</b> }
+        <Words text={passage.now}/>
+      </p>
+    </article>
+  }
+}
+
+view Words(text: Str) {
+  if text.is_blank() { <i class="muted">"(blank)"</i> } else { {text} }
 }
 
 fn by_reason(moved: [DateChange], reasons: Map<LayerNumber, Brief>) -> Map<Text, List<DateChange>> {

@@ -6,7 +6,7 @@ import ../../share/sequence { LayerNumber }
 import ../../src/account
 import ../../src/citations
 import ../../src/editions { Published, Summary }
-import ./changes_section { ChangesSection }
+import ./changes_section { ChangesSection, SiteChanges }
 import ./citing { CiteButton }
 import ./conclusions_section { ConclusionsSection }
 import ./editions_section { EditionsSection }
@@ -72,7 +72,10 @@ view EditionScreen(
         />
         :changes => {
           <Preface edition={@edition} since={@earlier.summary.number}/>
-          if number > 1 { <ChangesSection before={@before} after={@dated}/> }
+          if number > 1 {
+            <SiteChanges before={@earlier.site} after={@edition.site}/>
+            <ChangesSection before={@before} after={@dated}/>
+          }
         }
         :conclusions => <ConclusionsSection dated={@dated}/>
         :layers => <LayersSection dated={@dated} name="{code}-edition-{number}"/>

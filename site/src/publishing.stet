@@ -8,7 +8,7 @@ import ../../share/excavation { Site }
 import ../../src/editions { EditionNote }
 import ../../src/records { Workbench }
 import ../../src/sites
-import ./changes_section { ChangesSection }
+import ./changes_section { ChangesSection, SiteChanges }
 import ./layout { Field, FormButtons }
 
 pub view Unpublished(
@@ -36,6 +36,7 @@ pub view Unpublished(
       "This is what readers will be told has changed since edition {bench.latest_edition}."
     }
   </p>
+  <SiteChanges before={bench.published_site} after={bench.version.site}/>
   if published.record == dated.record {
     <p class="empty">"Only the excavation's name or summary has changed."</p>
   } else {

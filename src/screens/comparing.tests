@@ -3,7 +3,7 @@ import calls { Edit, Seen }
 import test_tabs { BrowserTab, css, open_tab }
 import server/scenarios { TestClient }
 import ../../share/excavation { Site }
-import ../../share/record { Conclusion, Layer, coin, laid_by }
+import ../../share/record { Conclusion, Find, Layer, coin, laid_by }
 import ../account { joined, signed_in }
 import ../citations
 import ../conclusions
@@ -11,6 +11,7 @@ import ../editions { publish_now }
 import ../finds { NumberedFind }
 import ../layers
 import ../main { play }
+import ../records
 import ../sites
 
 with scenarios, test_tabs
@@ -185,5 +186,61 @@ test "three of a hoard are named among the changes, and all of it in the layer's
       tab.click(css(".cause .layer-link"))
       expect tab.texts(css(".lost-finds li")) == reasons
     })
+  })
+}
+
+fn describe(admin: TestClient, site: Site) {
+  saved = admin.send(Server.records.workbench("MIL27")).version.site
+  _ = admin.send(Server.sites.describe("MIL27", Edit.of(saved, site)))
+}
+
+// Each heading, and then the words under it.
+fn passages(tab: BrowserTab) -> List<Text> { tab.texts(css(".passage :is(h3, p)")) }
+
+test "a new summary, description and note are shown in full, to the reviewer and to readers" {
+  play(() => {
+    admin = with_first_edition()
+    describe(admin, Site { name: "Mill Lane", summary: "A bakery." })
+    floor = Layer { title: "Floor" }
+    _ = admin.send(Server.layers.update("MIL27", 1, Edit.of(floor, Layer {
+      ..floor,
+      description: "Scorched clay.",
+    })))
+
+    admin.send(Server.finds.add("MIL27", Find { ..coin(1, 10), note: "From the sieve." }))
+    in_review_and_changes(admin, tab => {
+      expect passages(tab) == [
+        "Summary", "Before: A shop.", "Now: A bakery.",
+        "Description of layer 1, Floor", "Scorched clay.",
+        "Note on find 2, Coin", "From the sieve.",
+      ]
+    })
+  })
+}
+
+test "a summary is shown with its old and new words even if nothing else has changed" {
+  play(() => {
+    admin = with_first_edition()
+    describe(admin, Site { name: "Mill Lane", summary: "A bakery." })
+    in_review_and_changes(admin, tab => {
+      expect passages(tab) == ["Summary", "Before: A shop.", "Now: A bakery."]
+    })
+
+    // The old words are those of the edition that's compared.
+    describe(admin, Site { name: "Baker's Row" })
+    _ = publish_now(admin)
+    tab = open_tab("/sites/MIL27/editions/3?show=changes&since=1")
+    expect passages(tab) == [
+      "Name", "Before: Mill Lane", "Now: Baker's Row", "Summary", "Before: A shop.", "Now: (blank)",
+    ]
+  })
+}
+
+test "a first edition's review shows its name and summary, and the longest note in full" {
+  play(() => {
+    (admin, note) = (with_floor(), "x".repeat(2_000))
+    admin.send(Server.finds.add("MIL27", Find { ..coin(1, 10), note }))
+    expect passages(admin.open_tab("/sites/MIL27/record?show=changes"))
+      == ["Name", "Mill Lane", "Summary", "A shop.", "Note on find 1, Coin", note]
   })
 }
