@@ -11,7 +11,7 @@ It's written in Stet. Its tests and `stet run --watch` need Node 22.15 or later,
 
     ADMIN_EMAIL=you@example.com ADMIN_PASSWORD=… stet run --watch
 
-Open http://127.0.0.1:8081, sign in with those, and press "Load a sample excavation". Mail is printed, and not sent. The server also starts with no settings, but then nobody is in charge.
+Open http://127.0.0.1:8081, sign in with those, and press "Load a sample excavation". It asks first, since the sample is public and can never be removed. Mail is printed, and not sent. The server also starts with no settings, but then nobody is in charge.
 
     stet prove --thorough
     stet test --thorough --scripts

@@ -9,6 +9,7 @@ import ../layers
 import ../main { play }
 import ../records { mill_lane }
 import ../sample { with_sample }
+import ../sites
 
 with scenarios, test_tabs
 
@@ -19,11 +20,20 @@ pub fn choose_layer(tab: BrowserTab, number: Int) {
   tab.click(css(".layer[aria-label^='Layer {number},']"))
 }
 
-test "the sample is loaded from the first screen, where a visitor then finds it" {
+test "the sample is only loaded once that's agreed, and a visitor then finds it" {
   play(() => {
     visitor = open_tab("/", browser: "visitor")
     expect not visitor.is_visible("Load a sample excavation")
-    signed_in("admin").open_tab("/").click("Load a sample excavation")
+    admin = signed_in("admin")
+    tab = admin.open_tab("/")
+    tab.click("Load a sample excavation")
+    expect tab.is_visible("It's invented. It will be public at once, and it can never be removed.")
+    if each(true, false) { tab.click("Cancel") } else { tab.press("escape") }
+    expect admin.send(Server.sites.list()).is_empty()
+
+    tab.click("Load a sample excavation")
+    tab.click("Load it")
+    expect tab.address() == "/sites/SAMPLE/editions/2"
     visitor.reload()
     expect visitor.is_visible("Edition 2, Mar 1, 2027 · 20 layers, 15 finds")
     expect visitor.texts(css(".change-badges .badge"))
