@@ -50,7 +50,7 @@
 - A published find may be identified anew. The amendments give its old title and kind.
 - A layer's number can be typed in any field for a layer, without picking it from the list. Anything else that's left there stops the save.
 - The amendments and the journal name every part of a layer or a find that an edit changed.
-- The review shows in full each layer's description and find's note that's new or edited, and a changed name or summary with its old and new words. A first edition's review shows its name and summary. Readers get the same when they compare editions.
+- The review shows in full each layer's description and find's note that's new or edited, and a changed name or summary with its old and new words. A first edition's review shows its name and summary. Readers get the same when they compare editions. Words that have been erased are shown as "(blank)".
 - The edition that a reader has chosen to compare with stays chosen as they move between tabs and layers.
 - A layer can only be removed once it has no relations, finds or conclusions. An excavation is never removed, and that includes the sample.
 - The matrix has no line for a relation that others imply, though the layer's panel lists it.
@@ -58,6 +58,6 @@
 - A note to readers that's been begun stays on that device, for that account, until it's published or discarded. Signing out doesn't erase it.
 - Readers see a new name or summary with the next edition. A find's note is published with it.
 - A journal entry shows the name that its author had when it was saved. One from before names were kept shows their present name.
-- A team member can't change their name to one that another has, even one who is disabled or only invited. Capitals and spaces at either end are ignored. Readers may take any name, and a reader's name isn't kept from the team.
+- A team member can't change their name to one that another has, even one who is disabled or only invited. Capitals and spaces at either end are ignored. Readers may take any name, and a team member may take a reader's.
 - A reader cites one edition of each excavation at a time.
 - The sample is only loaded once the city archaeologist has agreed that it's invented, public and can never be removed.
