@@ -114,6 +114,7 @@ main.excavation { gap: 1rem }
 .finding.edition, .finding.passage { --tone: var(--border) }
 .finding.edition.current { --tone: var(--soil) }
 .finding.passage h3 { font-size: 1rem }
+.passage + .stats { margin-top: .8rem }
 .find-note { display: block }
 .finding.cause { --tone: var(--moved) }
 
