@@ -84,7 +84,12 @@ view SiteCard(entry: ListedSite, cited: List<Citation>, may_record: Bool) {
 view LoadSampleButton() {
   fn load() {
     detail = "It's invented. It will be public at once, and it can never be removed."
-    if await dialog.confirm("Load the sample excavation?", detail: detail, accept: "Load it", is_destructive: true) {
+    if await dialog.confirm(
+      "Load the sample excavation?",
+      detail: detail,
+      accept: "Load it",
+      is_destructive: true,
+    ) {
       code = await Server.sample.load()
       router.push("/sites/{code}/editions/2")
     }
