@@ -1,7 +1,7 @@
 # Notes
 
 ## Open questions
-- **Which wording heads a conclusion that's overturned in both?** The ticket asks for the later wording, and also keeps those that were already reported, which were shown in the earlier. Here the later heads it, and the earlier follows with the find that's against that. The alternative is to head it with the earlier.
+None.
 
 ## Rules that must always hold
 ### Who may see and do what
@@ -12,11 +12,15 @@
 - Only a city archaeologist opens an excavation, publishes an edition, gives out roles or sees email addresses.
 
 ### The record
-- No layer ever lies above itself through other layers, even when two excavators save at once.
-- A layer's earliest date is the latest given by any find in or beneath it, ignoring finds marked as having slipped in later. With no such find, it has no date.
-- Every date comes with its evidence: one find, and an unbroken chain of layers down to it.
+- Layers that are correlated, directly or through others, are one deposit. Whatever lies above or beneath one of them lies so to all. No layer is correlated with itself.
+- No layer or deposit ever lies above itself, even when two excavators save at once.
+- A layer's earliest date is the latest given by any find in or beneath its deposit, ignoring finds marked as having slipped in later. With no such find, it has no date.
+- The layers of one deposit always have the same date.
+- Every date comes with its evidence: one find, and an unbroken chain of layers down to it. Each step is a recorded relation or correlation, and says which.
 - A conclusion is overturned exactly when its layer's earliest date is after the year that the conclusion needs.
-- Every find, conclusion and relation belongs to layers that are in the record.
+- Readers are told that a date, or a conclusion's overturning, rests on correlations exactly when it does: with none at all, the layer would have an earlier date or none, or the conclusion would stand.
+- Recording a new correlation and then withdrawing it leaves every layer, find, relation, conclusion and date as it was.
+- Every find, conclusion, relation and correlation belongs to layers that are in the record.
 - No find's or conclusion's number is used twice in one excavation.
 - Nobody's save silently undoes someone else's.
 - Every change to a working record is in its journal, with who made it, and the journal is never rewritten.
@@ -34,15 +38,20 @@
 ## Other rules that a user would notice
 - A year is written as AD 120, 120 or 55 BC, and CE and BCE are understood too. There's no year 0, and a find's year can't be in the future.
 - Of two finds from the same year, the one that was recorded first is given as the evidence.
+- A correlation has no direction, and recording it again changes nothing. One that others imply may be recorded too, and a withdrawal removes only the one chosen. Layers of any kinds can be correlated, and each keeps its own number, words, finds, relations and conclusions.
+- A chain of evidence passes through as few correlations as it can, so it has none if relations alone lead down to its find.
+- A refusal shows the loop that a save would make, and says which of its steps are correlations.
+- That an overturned conclusion would stand without correlations is said beside it in the Conclusions tab, the review, Changes and its layer's panel. Where two wordings are shown, each is judged by itself.
 - A conclusion is a statement that needs a layer to have been laid down by some year.
 - A conclusion stands if its layer's date is the very year that it needs, or if the layer has no date. One that's already overturned can be recorded, with a warning.
 - Between two editions, a conclusion is overturned if it stood as the earlier wrote it, and is overturned as the later writes it, even if no date rose. It's shown in its later wording, with what it needed before and the find that's against it.
-- So is one that the old dates allowed and the new ones don't, even if the same edition withdraws it or revises it so that it stands. A new conclusion counts too, unless its layer is new.
+- If it's overturned in both wordings, the later heads it, and the earlier follows with the find that's against that.
+- A conclusion is also overturned if the old dates allowed it and the new ones don't, even if the same edition withdraws it or revises it so that it stands. A new conclusion counts too, unless its layer is new.
 - The counts in the list of editions are those that were saved with each, so an old edition's can be lower than its Changes now gives.
 - A conclusion stands again if it was overturned, and the new dates allow it as it's now written where the old ones wouldn't. So one that's only rescued by being revised isn't counted.
 - A risen date's reason is about the find that now gives it. A fallen date's is about each find that counted for the layer with a year later than the new date, or each that counted if there's now no date. The latest old year comes first, and the lower number in a tie.
 - The layer's panel names all the finds of a fall. Anywhere else, three at most are named, and it's said if there are more.
-- If a find was added or removed, nothing else is mentioned of it. If its chain of layers is cut in several places, each cut is named, apart from any that other relations go round.
+- If a find was added or removed, nothing else is mentioned of it. If its chain of layers is cut in several places, each cut is named, apart from any that other relations or correlations go round. A correlation is a reason by the same rules as a relation, so if a find gained or lost several ways to a layer, only the one that its chain takes is named.
 - A layer that's new in an edition is listed among the amendments, and doesn't count as a changed date.
 - A layer's number and a site code can't be changed. Finds are numbered as they're recorded.
 - The number that's offered for a new layer is one more than the highest in the working record or any edition.
@@ -52,9 +61,11 @@
 - The amendments and the journal name every part of a layer or a find that an edit changed.
 - The review shows in full each layer's description and find's note that's new or edited, and a changed name or summary with its old and new words. A first edition's review shows its name and summary. Readers get the same when they compare editions. Words that have been erased are shown as "(blank)".
 - The edition that a reader has chosen to compare with stays chosen as they move between tabs and layers.
-- A layer can only be removed once it has no relations, finds or conclusions. An excavation is never removed, and that includes the sample.
-- The matrix has no line for a relation that others imply, though the layer's panel lists it.
-- An edition needs a note to readers, at least one layer, and some difference from the edition before.
+- A layer can only be removed once it has no relations, correlations, finds or conclusions. An excavation is never removed, and that includes the sample.
+- The matrix has no line for a relation that other relations imply, though the layer's panel lists it. A correlation never takes a line away.
+- The matrix draws a deposit's layers side by side, in whichever order keeps their lines untangled. There's an equals sign between neighbors, even two that are only correlated through others.
+- "Same as", in the table of layers and its download, gives all the deposit's other numbers in rising order.
+- An edition needs a note to readers, at least one layer, and some difference from the edition before. One correlation is enough.
 - A note to readers that's been begun stays on that device, for that account, until it's published or discarded. Signing out doesn't erase it.
 - Readers see a new name or summary with the next edition. A find's note is published with it.
 - A journal entry shows the name that its author had when it was saved. One from before names were kept shows their present name.
