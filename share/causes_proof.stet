@@ -4,7 +4,7 @@ part of causes
 spec fn holds_all_above(layers: Set<LayerNumber>, sequence: Sequence) -> Bool {
   every lower in layers {
     every upper: LayerNumber {
-      if sequence.lies_on(upper, lower) { layers.has(upper) }
+      if sequence.is_step(upper, lower) { layers.has(upper) }
     }
   }
 }

@@ -19,11 +19,11 @@ pub spec fn is_no_older_than(dates: Dates, layer: LayerNumber, year: Int) -> Boo
   dates.get(layer) is some(evidence) and evidence.find.year.number >= year
 }
 
-// No layer is dated earlier than one that it lies on.
+// No layer is dated earlier than one that it lies on, or is correlated with.
 spec fn rises(dates: Dates, sequence: Sequence) -> Bool {
   every lower, evidence in dates {
     every upper: LayerNumber {
-      if sequence.lies_on(upper, lower) {
+      if sequence.is_step(upper, lower) {
         is_no_older_than(dates, upper, evidence.find.year.number)
       }
     }
@@ -32,7 +32,7 @@ spec fn rises(dates: Dates, sequence: Sequence) -> Bool {
 
 // The rule for dating, in the words of the brief.
 pub spec fn are_earliest(dates: Dates, record: Record) -> Bool {
-  // Each date is given by a find in or beneath its layer that didn't slip in later,
+  // Each date is given by a find in or beneath its layer's deposit that didn't slip in later,
   are_given = every layer, evidence in dates { is_sound(evidence, layer, record) }
 
   // and no such find gives a later one.
@@ -64,7 +64,7 @@ pub fn DatedRecord.predates(self, layer: LayerNumber, year: Year) -> Bool {
   if @year_of(layer) is some(known) { known.number < year.number } else { true }
 }
 
-// The latest find dates its own layer and all that's above it, the next dates what's left above
+// The latest find dates its own deposit and all that's above it, the next dates what's left above
 // itself, and so on. Of two finds from the same year, the one that was recorded first is cited.
 fn earliest_dates(record: Record) -> Dates {
   claim are_earliest(result, record)
@@ -155,7 +155,7 @@ spec fn holds_along(dates: Dates, sequence: Sequence, chain: [LayerNumber]) -> B
   }
 }
 
-// Dates that rise across each relation rise along a whole chain.
+// Dates that rise across each step rise along a whole chain.
 proof fn rises_along(dates: Dates, sequence: Sequence, chain: [LayerNumber]) {
   require rises(dates, sequence)
   claim holds_along(dates, sequence, chain)

@@ -30,6 +30,18 @@ test "a date doesn't cross to a layer alongside" {
   expect years(record) == [300, 300, 50, 50]
 }
 
+test "a find dates its whole deposit and all above that, but nothing beneath" {
+  columns = [(1, 2), (2, 3), (11, 12), (12, 13)]
+  record = record_of(columns, [coin(3, 50), coin(13, 120)], same: [(2, 12)])
+  expect years(record) == [120, 120, 50, 120, 120, 120]
+  expect earliest_dates(record).get(1)?.chain == [1, 2, 12, 13]
+}
+
+test "a tie goes to the first find recorded, even if that one counts through a correlation" {
+  record = record_of([], [coin(2, 100), coin(1, 100)], same: [(1, 2)])
+  expect earliest_dates(record).get(1)?.find_number == 1
+}
+
 test "of two finds from one year, the first that was recorded is cited" {
   record = record_of([(1, 2), (1, 3)], [coin(3, 100), coin(2, 100)])
   expect earliest_dates(record).get(1)?.find_number == 1
@@ -42,9 +54,10 @@ test "a conclusion stands up to the very year that it needs, and while its layer
 }
 
 test "every date is the slow model's" (sketch: Sketch) {
-  dates = earliest_dates(sketch.record())
+  dates = earliest_dates(record_of(sketch.relations(), sketch.finds(), same: sketch.correlations()))
+  steps = sketch.steps()
   for layer in 1..=7 {
-    beneath = in_or_beneath(sketch.relations(), layer)
+    beneath = in_or_beneath(steps, layer)
     sealed = sketch.finds().filter(find => beneath.has(find.layer) and not find.is_intrusive)
     expect dates.get(layer)?.find.year.number == sealed.map(find => find.year.number).max()
   }

@@ -85,11 +85,13 @@ pub data Record {
   conclusions: Map<Int, Conclusion> = Map(),
 }
 
-// The layers that a relation, a find or a conclusion refers to. Some may come twice.
+// The layers that a relation, a correlation, a find or a conclusion refers to.
+// Some may come twice.
 pub fn Record.layers_in_use(self) -> List<LayerNumber> {
   relations = @sequence.relations()
   relations.map(pair => pair.0)
     + relations.map(pair => pair.1)
+    + @sequence.correlated()
     + @finds.values().map(find => find.layer)
     + @conclusions.values().map(conclusion => conclusion.layer)
 }
@@ -104,7 +106,7 @@ pub fn Record.missing_layer(self) -> LayerNumber? {
 pub spec fn Record.is_whole(self) -> Bool {
   has_related = every upper: LayerNumber {
     every lower: LayerNumber {
-      if @sequence.lies_on(upper, lower) { @layers.has(upper) and @layers.has(lower) }
+      if @sequence.is_step(upper, lower) { @layers.has(upper) and @layers.has(lower) }
     }
   }
 

@@ -1,16 +1,33 @@
-// Which layers lie on which, and the rule that none lies above itself.
+// Which layers lie on which, which are one deposit, and the rule that none lies above itself.
 
 // A layer goes by the number that it was given on site, which never changes.
 pub type LayerNumber = Int where 1 <= it <= 999_999, "Enter a layer number from 1 to 999,999."
 
-// Layers from the top down, each lying directly on the next.
+// Layers from the top down, each lying directly on the next or correlated with it.
 pub type Chain = List<LayerNumber>
 
-// For each layer that has any, the layers that lie directly on it.
-pub data Sequence { covers: Map<LayerNumber, Set<LayerNumber>> = Map() }
+// For each layer that has any, the layers that lie directly on it, and those that it's recorded as
+// the same as. A correlation is listed under both of its layers.
+pub data Sequence { covers: Links = Map(), same_as: Links = Map() }
+
+pub type Links = Map<LayerNumber, Set<LayerNumber>>
+
+fn has_link(links: Links, from: LayerNumber, to: LayerNumber) -> Bool {
+  links.get(from) is some(linked) and linked.has(to)
+}
 
 pub fn Sequence.lies_on(self, upper: LayerNumber, lower: LayerNumber) -> Bool {
-  @covers.get(lower) is some(uppers) and uppers.has(upper)
+  has_link(@covers, lower, upper)
+}
+
+// Whether this very correlation is recorded. Asking both ways means that it can have no direction.
+pub fn Sequence.is_correlated(self, layer: LayerNumber, other: LayerNumber) -> Bool {
+  has_link(@same_as, layer, other) and has_link(@same_as, other, layer)
+}
+
+// Whether a chain can go from the first layer straight to the second.
+pub fn Sequence.is_step(self, upper: LayerNumber, lower: LayerNumber) -> Bool {
+  @lies_on(upper, lower) or @is_correlated(upper, lower)
 }
 
 pub fn Sequence.directly_above(self, lower: LayerNumber) -> List<LayerNumber> {
@@ -32,22 +49,48 @@ pub fn Sequence.relations(self) -> List<(LayerNumber, LayerNumber)> {
   @covers.keys().flat_map(lower => @directly_above(lower).map(upper => (upper, lower)))
 }
 
+pub fn Sequence.correlated_with(self, layer: LayerNumber) -> List<LayerNumber> {
+  claim every other: LayerNumber { result.has(other) == @is_correlated(layer, other) }
+
+  others = @same_as.get(layer) else return []
+  others.keys().filter(other => has_link(@same_as, other, layer))
+}
+
+// The layers that have a correlation.
+pub fn Sequence.correlated(self) -> List<LayerNumber> {
+  claim every layer: LayerNumber {
+    result.has(layer) == any other: LayerNumber { @is_correlated(layer, other) }
+  }
+
+  @same_as.keys().filter(layer => not @correlated_with(layer).is_empty())
+}
+
 pub spec fn Sequence.leads_down(self, chain: [LayerNumber], top: Int, bottom: Int) -> Bool {
   chain.size > 0
     and chain[0] == top
     and chain[chain.size - 1] == bottom
-    and every i in 1..chain.size { @lies_on(chain[i - 1], chain[i]) }
+    and every i in 1..chain.size { @is_step(chain[i - 1], chain[i]) }
 }
 
+// The first layer is in the second one's deposit, or lies above that.
 pub spec fn Sequence.is_at_or_above(self, top: Int, bottom: Int) -> Bool {
   any chain: Chain { @leads_down(chain, top, bottom) }
 }
 
-pub spec fn Sequence.is_loop(self, chain: [LayerNumber]) -> Bool {
-  chain.size >= 2 and @leads_down(chain, chain[0], chain[0])
+// The two are joined by correlations alone, or are the same layer.
+pub spec fn Sequence.is_one_deposit(self, layer: Int, other: Int) -> Bool {
+  Sequence { same_as: @same_as }.is_at_or_above(layer, other)
 }
 
-// No layer lies above itself through other layers.
+// A ring of correlations is only a deposit, so a loop is read from one of its relations. A layer
+// that's correlated with itself counts as a loop too.
+pub spec fn Sequence.is_loop(self, chain: [LayerNumber]) -> Bool {
+  chain.size >= 2
+    and @leads_down(chain, chain[0], chain[0])
+    and (@lies_on(chain[0], chain[1]) or chain[0] == chain[1])
+}
+
+// No layer lies above itself or another of its deposit, and none is correlated with itself.
 pub spec fn Sequence.has_no_loop(self) -> Bool {
   every chain: Chain { not @is_loop(chain) }
 }
@@ -57,7 +100,7 @@ pub spec fn Sequence.has_no_loop(self) -> Bool {
 pub type Ways = Map<LayerNumber, LayerNumber>
 
 pub spec fn Sequence.are_ways_down(self, ways: Ways, bottom: LayerNumber) -> Bool {
-  every upper, lower in ways { upper == bottom or @lies_on(upper, lower) }
+  every upper, lower in ways { upper == bottom or @is_step(upper, lower) }
 }
 
 pub spec fn Sequence.is_climbed<T>(
@@ -67,12 +110,13 @@ pub spec fn Sequence.is_climbed<T>(
   avoided: Set<LayerNumber>,
 ) -> Bool {
   every upper: LayerNumber {
-    if @lies_on(upper, lower) { reached.has(upper) or avoided.has(upper) }
+    if @is_step(upper, lower) { reached.has(upper) or avoided.has(upper) }
   }
 }
 
-// Finds a shortest way down to `bottom` from each layer that's reached. It doesn't climb into the
-// layers in `avoided`.
+// Finds a way down to `bottom` from each layer that's reached. A correlation is a judgment, so each
+// way has as few as it can, and one that has none is a shortest. It doesn't climb into the layers
+// in `avoided`.
 pub fn Sequence.climb(self, bottom: LayerNumber, avoided: Set<LayerNumber> = Set()) -> Ways {
   claim result.has(bottom) and @are_ways_down(result, bottom)
   claim every top, _ in result { top == bottom or not avoided.has(top) }
@@ -81,16 +125,25 @@ pub fn Sequence.climb(self, bottom: LayerNumber, avoided: Set<LayerNumber> = Set
     if result.has(top) { @is_at_or_above(top, bottom) }
   }
 
-  var ways = Ways(), done = 0
+  var ways = Ways(), climbed = 0, crossed = 0
   ways[bottom] = bottom
   prove @is_within(bottom, bottom, 1) by { prove @leads_down([bottom], bottom, bottom) }
-  while done < ways.size {
-    // The map is also the queue, and the first `done` have been climbed from.
+  while crossed < ways.size {
+    // The map is also the queue. The first `climbed` have had their relations followed, and the
+    // first `crossed` their correlations too, which wait until there's no relation left to follow.
+    invariant 0 <= crossed <= climbed <= ways.size
     invariant every i in 0..ways.size { @is_within(ways.key_at(i), bottom, i + 1) }
-    invariant every i in 0..done { @is_climbed(ways.key_at(i), ways, avoided) }
+    invariant every i in 0..crossed { @is_climbed(ways.key_at(i), ways, avoided) }
+    invariant every i in 0..climbed {
+      every upper: LayerNumber {
+        if @lies_on(upper, ways.key_at(i)) { ways.has(upper) or avoided.has(upper) }
+      }
+    }
 
-    lower = ways.key_at(done)
-    uppers = @directly_above(lower)
+    is_crossing = climbed == ways.size
+    next = if is_crossing { crossed } else { climbed }
+    lower = ways.key_at(next)
+    uppers = if is_crossing { @correlated_with(lower) } else { @directly_above(lower) }
     spec before = ways
     for at, upper in uppers {
       invariant every i in 0..ways.size { @is_within(ways.key_at(i), bottom, i + 1) }
@@ -100,11 +153,11 @@ pub fn Sequence.climb(self, bottom: LayerNumber, avoided: Set<LayerNumber> = Set
 
       if not ways.has(upper) and not avoided.has(upper) {
         ways[upper] = lower
-        proof one_step_up(self, upper, lower, bottom, done + 1, ways.size)
+        proof one_step_up(self, upper, lower, bottom, next + 1, ways.size)
       }
     }
 
-    done += 1
+    if is_crossing { crossed += 1 } else { climbed += 1 }
   }
 
   ways
@@ -123,7 +176,7 @@ proof fn one_step_up(
   size: Int,
   longer: Int,
 ) {
-  require sequence.lies_on(upper, lower) and sequence.is_within(lower, bottom, size)
+  require sequence.is_step(upper, lower) and sequence.is_within(lower, bottom, size)
   require size < longer <= Size.max_items()
   claim sequence.is_within(upper, bottom, longer)
 
@@ -191,18 +244,59 @@ pub fn Sequence.at_or_above(self, bottom: LayerNumber) -> Set<LayerNumber> {
   Set.of(@climb(bottom).keys())
 }
 
-// No relation that `earlier` lacks has a chain from its lower layer back to its upper one.
+// The layer, and all that are joined to it by correlations.
+pub fn Sequence.deposit_of(self, layer: LayerNumber) -> Set<LayerNumber> {
+  claim every other: LayerNumber { result.has(other) == @is_one_deposit(other, layer) }
+
+  Sequence { same_as: @same_as }.at_or_above(layer)
+}
+
+pub spec fn Sequence.is_in_loop(self, layer: LayerNumber) -> Bool {
+  @is_correlated(layer, layer) or any upper: LayerNumber {
+    any lower: LayerNumber {
+      @is_at_or_above(layer, upper) and @lies_on(upper, lower) and @is_at_or_above(lower, layer)
+    }
+  }
+}
+
+// A loop through a layer has to leave its deposit by a relation, for a layer at or above it.
+fn Sequence.loop_through(self, layer: LayerNumber) -> Chain? {
+  claim if result is some(chain) { @is_loop(chain) }
+  claim (result is not none) == @is_in_loop(layer)
+
+  if @is_correlated(layer, layer) { return [layer, layer] }
+  deposit = @deposit_of(layer)
+  for lower in @at_or_above(layer) {
+    upper = @directly_above(lower).first_where(it => deposit.has(it)) else continue
+    return [upper] + (@chain_between(lower, upper) else never)
+  }
+
+  none
+}
+
+// No relation that `earlier` lacks has a chain from its lower layer back to its upper one, and no
+// correlation that it lacks has a layer in a loop.
 pub spec fn Sequence.closes_no_loop(self, earlier: Sequence) -> Bool {
-  every upper: LayerNumber {
+  by_relation = every upper: LayerNumber {
     every lower: LayerNumber {
       if @lies_on(upper, lower) and not earlier.lies_on(upper, lower) {
         not @is_at_or_above(lower, upper)
       }
     }
   }
+
+  by_correlation = every layer: LayerNumber {
+    every other: LayerNumber {
+      if @is_correlated(layer, other) and not earlier.is_correlated(layer, other) {
+        not @is_in_loop(layer)
+      }
+    }
+  }
+
+  by_relation and by_correlation
 }
 
-// Returns a loop through one of the relations that `earlier` doesn't have, if there is one.
+// Returns a loop through a relation or a correlation that `earlier` lacks, if there is one.
 pub fn Sequence.new_loop(self, earlier: Sequence) -> Chain? {
   claim if result is some(chain) { @is_loop(chain) }
   claim (result is none) == @closes_no_loop(earlier)
@@ -217,6 +311,11 @@ pub fn Sequence.new_loop(self, earlier: Sequence) -> Chain? {
 
     if earlier.lies_on(upper, lower) { continue }
     if @chain_between(lower, upper) is some(chain) { return [upper] + chain }
+  }
+
+  for layer in @correlated() {
+    if @correlated_with(layer).all(other => earlier.is_correlated(layer, other)) { continue }
+    if @loop_through(layer) is some(chain) { return chain }
   }
 
   prove every chain: Chain {
@@ -245,10 +344,24 @@ pub fn Sequence.add(edit self, upper: LayerNumber, lower: LayerNumber) {
   @covers.get_or_insert(lower, Set()).add(upper)
 }
 
-// An emptied set is dropped, so that two sequences with the same relations are equal.
 pub fn Sequence.remove(edit self, upper: LayerNumber, lower: LayerNumber) {
-  if edit @covers.get(lower) is some(uppers) {
-    uppers.swap_remove(upper)
-    if uppers.is_empty() { @covers.swap_remove(lower) }
+  unlink(edit @covers, lower, upper)
+}
+
+pub fn Sequence.correlate(edit self, layer: LayerNumber, other: LayerNumber) {
+  @same_as.get_or_insert(layer, Set()).add(other)
+  @same_as.get_or_insert(other, Set()).add(layer)
+}
+
+pub fn Sequence.uncorrelate(edit self, layer: LayerNumber, other: LayerNumber) {
+  unlink(edit @same_as, layer, other)
+  unlink(edit @same_as, other, layer)
+}
+
+// An emptied set is dropped, so that two sequences which say the same are equal.
+fn unlink(edit links: Links, from: LayerNumber, to: LayerNumber) {
+  if edit links.get(from) is some(linked) {
+    linked.swap_remove(to)
+    if linked.is_empty() { links.swap_remove(from) }
   }
 }

@@ -5,7 +5,7 @@ import ./dating { DatedRecord }
 import ./excavation { Site }
 import ./reasons { Gap }
 import ./record { Find, Record }
-import ./sequence { Chain, LayerNumber }
+import ./sequence { Chain, LayerNumber, Sequence }
 
 // How many finds a reason names, anywhere but in the layer's panel.
 const most_named = 3
@@ -172,8 +172,25 @@ pub fn record_passages(before: Record, after: Record) -> List<Passage> {
   descriptions + notes
 }
 
-pub fn loop_refusal(chain: Chain) -> Text {
-  if chain.size <= 2 { return "A layer can't lie on itself." }
-  steps = chain.map(number => "{number}").join(" above ")
+// Says which kind of step leads from one layer of a chain to the next.
+pub fn step(sequence: Sequence, upper: LayerNumber, lower: LayerNumber) -> Str {
+  if sequence.lies_on(upper, lower) { "lies on" } else { "is the same as" }
+}
+
+// `proposed` is the sequence that would have the loop.
+pub fn loop_refusal(chain: Chain, proposed: Sequence) -> Text {
+  pairs = List.filled_by(chain.size - 1, i => (chain[i], chain[i + 1]))
+  has_correlation = pairs.any(((upper, lower)) => not proposed.lies_on(upper, lower))
+  if chain.size <= 2 {
+    return "A layer can't {if has_correlation { "be correlated with" } else { "lie on" }} itself."
+  }
+
+  steps = if has_correlation {
+    clauses = pairs.map(((upper, lower)) => "{step(proposed, upper, lower)} {lower}")
+    "{chain[0]} {clauses.join(", which ")}"
+  } else {
+    chain.map(number => "{number}").join(" above ")
+  }
+
   "That would put layer {chain[0]} above itself: {steps}."
 }

@@ -128,3 +128,19 @@ test "a description or a note is shown just if it's new or edited, whatever else
     expect record_passages(record, record).is_empty()
   }
 }
+
+test "a refusal says which steps of the loop are correlations" {
+  columns = [(1, 2), (2, 3), (11, 12), (12, 13)]
+  earlier = record_of(columns, [], same: [(2, 12)]).sequence
+  (is_correlation, a, b, words) = each(
+    (true, 1, 2, "1 above itself: 1 lies on 2, which is the same as 1."),
+    (true, 1, 3, "1 above itself: 1 lies on 2, which lies on 3, which is the same as 1."),
+    (false, 2, 12, "2 above itself: 2 lies on 12, which is the same as 2."),
+    (false, 3, 1, "3 above itself: 3 above 1 above 2 above 3."),
+  )
+
+  var proposed = copy earlier
+  if is_correlation { proposed.correlate(a, b) } else { proposed.add(a, b) }
+  chain = proposed.new_loop(earlier) else panic("it makes a loop")
+  expect loop_refusal(chain, proposed) == "That would put layer {words}"
+}

@@ -122,7 +122,7 @@ pub fn save(edit db: State, edit tx: Tx, user: User, code: Str, working: Working
   proof state.following_keeps_count(old db, db, code)
 }
 
-// Only looks for loops through the relations that `earlier` lacks.
+// Only looks for loops through the relations and correlations that `earlier` lacks.
 pub fn check_sound(record: Record, earlier: Record) {
   claim succeeds == (record.is_whole() and record.sequence.closes_no_loop(earlier.sequence))
   claim if earlier.sequence.has_no_loop() { succeeds == record.is_sound() }
@@ -132,6 +132,6 @@ pub fn check_sound(record: Record, earlier: Record) {
   }
 
   if record.sequence.new_loop(earlier.sequence) is some(chain) {
-    fail calls.invalid(wording.loop_refusal(chain))
+    fail calls.invalid(wording.loop_refusal(chain, record.sequence))
   }
 }

@@ -213,8 +213,8 @@ pub State is saved_state.Stored {
     kept_whole = checks.keeps_rule("whatever refers to a layer finds it in the record", is_whole)
     proved require kept_whole
 
-    // The working record has no loop, so only the relations that it lacks have to be searched. For
-    // a new edition, that's none.
+    // The working record has no loop, so only the relations and correlations that it lacks have to
+    // be searched. For a new edition, that's none.
     has_no_loop = after.editions.all_changes(before.editions, ((code, _), _, edition) => {
       edition?.record.sequence.new_loop(record_in(after.records.get(code)).sequence) is none
     })

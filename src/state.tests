@@ -95,9 +95,20 @@ test "no layer lies above itself" {
   expect broken_by(:excavator, db => force(edit db, looped)) == "no layer lies above itself"
 }
 
-// Layers 1 and 4 are only in a relation, 5 only has a find, and 6 only a conclusion.
+test "no deposit lies above itself, and no layer is correlated with itself" {
+  pairs = [(1, 2), (3, 4)]
+  sound = record_of(pairs, [], same: [(1, 3), (2, 4)])
+  expect broken_by(:excavator, db => force(edit db, sound)) is none
+  looped = record_of(pairs, [], same: each<List<(Int, Int)>>([(1, 4), (2, 3)], [(1, 2)], [(1, 1)]))
+  expect broken_by(:excavator, db => force(edit db, looped)) == "no layer lies above itself"
+  expect broken_by_sample(looped) == "no layer of an edition lies above itself"
+}
+
+// Layers 1 and 4 are only in a relation, 5 only has a find, 6 only a conclusion, and 7 and 8 only a
+// correlation.
 fn using_each_layer_once() -> Record {
-  var record = record_of([(1, 2), (3, 4)], [coin(5, 100), coin(6, 100)], [laid_by(6, 100)])
+  var record =
+    record_of([(1, 2), (3, 4)], [coin(5, 100), coin(6, 100)], [laid_by(6, 100)], same: [(7, 8)])
   record.finds.swap_remove(2)
   record
 }
@@ -105,7 +116,7 @@ fn using_each_layer_once() -> Record {
 test "whatever refers to a layer finds it in the record" {
   var record = using_each_layer_once()
   expect broken_by(:excavator, db => force(edit db, record)) is none
-  record.layers.swap_remove(each(1, 4, 5, 6))
+  record.layers.swap_remove(each(1, 4, 5, 6, 7, 8))
   expect broken_by(:excavator, db => force(edit db, record))
     == "whatever refers to a layer finds it in the record"
 }
@@ -221,7 +232,7 @@ test "no layer of an edition lies above itself" {
 test "whatever refers to a layer finds it in the edition" {
   var record = using_each_layer_once()
   expect broken_by_sample(record) is none
-  record.layers.swap_remove(each(1, 4, 5, 6))
+  record.layers.swap_remove(each(1, 4, 5, 6, 7, 8))
   expect broken_by_sample(record) == "whatever refers to a layer finds it in the edition"
 }
 

@@ -49,8 +49,9 @@ pub view NewRelationForm(
         has_focus={lower is none}
       />
     </div>
-    if @proposed?.sequence.new_loop(dated.record.sequence) is some(chain) {
-      <p class="alert danger loop" role="status">{wording.loop_refusal(chain)}</p>
+    if @proposed?.sequence is some(sequence)
+        and sequence.new_loop(dated.record.sequence) is some(chain) {
+      <p class="alert danger loop" role="status">{wording.loop_refusal(chain, sequence)}</p>
     } else {
       <Impact dated={dated} proposed={@proposed}/>
     }
