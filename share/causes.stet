@@ -33,9 +33,9 @@ pub fn causes(
 
     found[layer] = if after.dates.get(layer) is some(evidence)
         and before.predates(layer, evidence.find.year) {
-      explain([evidence], layer, before.record, edit climbs_before)
+      explain([evidence], layer, after.record, before.record, edit climbs_before)
     } else {
-      explain(lost[layer], layer, after.record, edit climbs_after)
+      explain(lost[layer], layer, before.record, after.record, edit climbs_after)
     }
   }
 
@@ -51,17 +51,20 @@ spec fn account_for(
 ) -> Bool {
   if after.dates.get(layer) is some(evidence)
       and not dating.is_no_older_than(before.dates, layer, evidence.find.year.number) {
-    found.size == 1 and found[0].evidence == evidence and is_true(found[0], layer, before.record)
+    found.size == 1
+      and found[0].evidence == evidence
+      and is_true(found[0], layer, after.record, before.record)
   } else {
     are_first_lost(found.map(cause => cause.evidence), layer, before, after, most)
-      and every cause in found { is_true(cause, layer, after.record) }
+      and every cause in found { is_true(cause, layer, before.record, after.record) }
   }
 }
 
-spec fn is_true(cause: Cause, layer: LayerNumber, other: Record) -> Bool {
+spec fn is_true(cause: Cause, layer: LayerNumber, own: Record, other: Record) -> Bool {
   not cause.gaps.is_empty()
     and cause.gaps.all_distinct(gap => gap)
     and reasons.are_the_cause(cause.gaps, cause.evidence, layer, other)
+    and every gap in cause.gaps { reasons.is_well_named(gap, own.sequence) }
 }
 
 // The find counted for the layer, with a year later than its new date, or it now has no date.
@@ -110,6 +113,7 @@ spec fn is_missing_from(evidence: Evidence, layer: LayerNumber, other: Record) -
 fn explain(
   evidence: [Evidence],
   layer: LayerNumber,
+  own: Record,
   other: Record,
   edit climbs: Climbs,
 ) -> List<Cause> {
@@ -118,12 +122,12 @@ fn explain(
   claim reasons.are_true_of(climbs, other.sequence)
   claim result.size == evidence.size
   claim every i, cause in result {
-    identical(cause.evidence, evidence[i]) and is_true(cause, layer, other)
+    identical(cause.evidence, evidence[i]) and is_true(cause, layer, own, other)
   }
 
   var found = List<Cause>()
   for it in evidence {
-    found.push(Cause { evidence: it, gaps: reasons.gaps(it, other, edit climbs) })
+    found.push(Cause { evidence: it, gaps: reasons.gaps(it, own.sequence, other, edit climbs) })
   }
 
   found

@@ -2,7 +2,7 @@ import sim
 import ./causes { Cause }
 import ./reasons { Gap }
 import ./record { Find, Record, Sketch, coin, laid_by, record_of }
-import ./sequence { FewLayers, in_or_beneath, sequence_of }
+import ./sequence { FewLayers, either_way, in_or_beneath, is_in_order, sequence_of, widened }
 import ./wording
 
 const column = [(1, 2), (2, 3)]
@@ -77,11 +77,36 @@ test "a chain that's cut twice has both cuts given, from the top down" {
     == [:no_relation(1, 2), :no_relation(3, 4)]
 }
 
+test "a correlation isn't blamed if others go round it, or if it only took a relation's place" {
+  ring = record_of([], [coin(4, 200)], same: [(1, 2), (2, 3), (3, 4)])
+  expect gaps_of_top(ring, record_of([], [coin(4, 200)], same: [(1, 5), (5, 3)]))
+    == [:no_correlation(3, 4)]
+  expect gaps_of_top(ring, record_of([(1, 2), (3, 2)], [coin(4, 200)], same: [(3, 4)]))
+    == [:no_correlation(2, 3)]
+  expect gaps_of_top(
+    record_of(column, [coin(3, 200)]),
+    record_of([], [coin(3, 200)], same: [(1, 2)]),
+  ) == [:no_relation(2, 3)]
+}
+
+test "a correlation isn't blamed for a find that relations would have brought anyway" {
+  after = record_of([(1, 2), (2, 3), (3, 4), (1, 5)], [coin(4, 200)], same: [(4, 5)])
+  expect gaps_of_top(record_of([(1, 2), (2, 3), (1, 5)], [coin(4, 200)]), after)
+    == [:no_relation(3, 4)]
+}
+
+test "a find's move within a deposit isn't blamed" {
+  before = record_of([], [coin(2, 100)], same: [(1, 2), (2, 3)])
+  expect gaps_of_top(before, record_of([], [coin(3, 200)], same: [(1, 2), (2, 3)]))
+    == [:earlier_year(Year { number: 100 })]
+}
+
 // A slow model: puts back in `other` what these gaps name, and sees if the find gives the date.
 fn counts_once_mended(layer: Int, cause: Cause, mended: [Gap], other: Record) -> Bool {
   wanted = cause.evidence.find
   var find = other.finds.get(cause.evidence.find_number) else return mended == [:no_find]
   var pairs = other.sequence.relations().map(pair => (Int(pair.0), Int(pair.1)))
+  pairs.extend(either_way(other.sequence.correlations().map(pair => (Int(pair.0), Int(pair.1)))))
   for gap in mended {
     match gap {
       :no_find => return false
@@ -89,6 +114,7 @@ fn counts_once_mended(layer: Int, cause: Cause, mended: [Gap], other: Record) ->
       :earlier_year(_) => find.year = wanted.year
       :other_layer(_) => find.layer = wanted.layer
       :no_relation(upper, lower) => pairs.push((upper, lower))
+      :no_correlation(upper, lower) => pairs.extend(either_way([(upper, lower)]))
     }
   }
 
@@ -99,11 +125,13 @@ fn counts_once_mended(layer: Int, cause: Cause, mended: [Gap], other: Record) ->
 
 fn expect_true_reasons(before: Record, after: Record) {
   for (change, found) in explained(before, after) {
-    other = if change.has_risen { before } else { after }
+    (own, other) = if change.has_risen { (after, before) } else { (before, after) }
     expect not found.is_empty()
     for cause in found {
       expect counts_once_mended(change.layer, cause, cause.gaps, other)
       for left in cause.gaps {
+        if left is :no_relation(upper, lower) { expect own.sequence.lies_on(upper, lower) }
+        if left is :no_correlation(upper, lower) { expect own.sequence.is_correlated(upper, lower) }
         expect not counts_once_mended(
           change.layer,
           cause,
@@ -124,7 +152,7 @@ test "undoing all the reasons brings a date back, and undoing fewer doesn't" (
 
 // A slow model: the finds that count for a layer, latest first, each with its number and year.
 fn counting_for(layer: Int, sketch: Sketch) -> List<(Int, Int)> {
-  beneath = in_or_beneath(sketch.relations(), layer)
+  beneath = in_or_beneath(sketch.steps(), layer)
   counted =
     sketch.record().finds.filter((_, find) => beneath.has(find.layer) and not find.is_intrusive)
   counted.map((number, find) => (number, find.year.number)).sorted_by(it => (-it.1, it.0))
@@ -154,6 +182,28 @@ test "the reasons are true whatever becomes of a column of five layers" {
         ..record_of(pairs, [coin(layer, 200)]),
         layers: before.layers,
       })
+    }
+  }
+}
+
+test "the reasons are true whatever becomes of a chain with correlations in it" {
+  before = record_of([(2, 3)], [coin(4, 200)], same: [(1, 2), (3, 4)])
+  possible = [(1, 2), (1, 3), (1, 4), (2, 3), (2, 4), (3, 4)]
+  for chosen in 0..4_096 {
+    var pairs = List<(Int, Int)>(), same = List<(Int, Int)>()
+    for i, (a, b) in possible {
+      match (chosen >> (2 * i)) & 3 {
+        1 => pairs.push((a, b))
+        2 => pairs.push((b, a))
+        3 => same.push((a, b))
+        else => {}
+      }
+    }
+
+    if not is_in_order(pairs, same) { continue }
+    for layer in 1..=4 {
+      after = record_of(pairs, [coin(layer, 200)], same: same)
+      expect_true_reasons(before, Record { ..after, layers: before.layers })
     }
   }
 }
@@ -194,8 +244,8 @@ test "a conclusion that stood and is now overturned is reported, however it was 
   layers: (FewLayers, FewLayers),
 ) {
   (was, now) = (laid_by(layers.0, each(-2, 2)), laid_by(layers.1, each(-2, 2)))
-  before = DatedRecord(record_of(a.relations(), a.finds(), [was]))
-  after = DatedRecord(record_of(b.relations(), b.finds(), [now]))
+  before = DatedRecord(record_of(a.relations(), a.finds(), [was], same: a.correlations()))
+  after = DatedRecord(record_of(b.relations(), b.finds(), [now], same: b.correlations()))
   if dating.against(was, before.dates) is none and dating.against(now, after.dates) is not none {
     expect overturned(before, after).keys() == [1]
   }

@@ -54,7 +54,7 @@ test "a conclusion stands up to the very year that it needs, and while its layer
 }
 
 test "every date is the slow model's" (sketch: Sketch) {
-  dates = earliest_dates(record_of(sketch.relations(), sketch.finds(), same: sketch.correlations()))
+  dates = earliest_dates(sketch.record())
   steps = sketch.steps()
   for layer in 1..=7 {
     beneath = in_or_beneath(steps, layer)

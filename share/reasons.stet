@@ -7,22 +7,34 @@ import ./sequence { Chain, LayerNumber, Sequence }
 import ./year { Year }
 
 // Something that's different in the other version. A case holds what that version has, apart from
-// `no_relation`, which names a relation that it lacks.
+// the last two, which name a step of the evidence's chain that it lacks.
 pub type Gap =
   | no_find
   | intrusive
   | earlier_year(Year)
   | other_layer(LayerNumber)
   | no_relation(upper: LayerNumber, lower: LayerNumber)
+  | no_correlation(upper: LayerNumber, lower: LayerNumber)
 
-// These three say what would be so if the relations among `undone` were put back.
-pub spec fn would_lie_on(
+// The step that's missing, if that's what this gap is.
+pub fn Gap.cut(self) -> (LayerNumber, LayerNumber)? {
+  match self {
+    :no_relation(upper, lower) | :no_correlation(upper, lower) => (upper, lower)
+    else => none
+  }
+}
+
+// These three say what would be so if the relations and correlations among `undone` were put back.
+pub spec fn would_be_step(
   sequence: Sequence,
   undone: [Gap],
   upper: LayerNumber,
   lower: LayerNumber,
 ) -> Bool {
-  sequence.lies_on(upper, lower) or undone.has(:no_relation(upper, lower))
+  sequence.is_step(upper, lower)
+    or undone.has(:no_relation(upper, lower))
+    or undone.has(:no_correlation(upper, lower))
+    or undone.has(:no_correlation(lower, upper))
 }
 
 pub spec fn would_lead_down(
@@ -35,7 +47,7 @@ pub spec fn would_lead_down(
   chain.size > 0
     and chain[0] == top
     and chain[chain.size - 1] == bottom
-    and every i in 1..chain.size { would_lie_on(sequence, undone, chain[i - 1], chain[i]) }
+    and every i in 1..chain.size { would_be_step(sequence, undone, chain[i - 1], chain[i]) }
 }
 
 pub spec fn would_be_above(sequence: Sequence, undone: [Gap], top: Int, bottom: Int) -> Bool {
@@ -61,12 +73,17 @@ pub spec fn are_the_cause(gaps: [Gap], evidence: Evidence, layer: Int, other: Re
     and (every gap in gaps { is_missing_link(gap, evidence.chain, other.sequence) })
 }
 
-// Only a relation that the evidence used, and that the other version lacks, can be named.
+// Only a step that the evidence used, and that the other version lacks, can be named.
 pub spec fn is_missing_link(gap: Gap, chain: [LayerNumber], sequence: Sequence) -> Bool {
-  if gap is :no_relation(upper, lower) {
-    not sequence.lies_on(upper, lower)
+  if gap.cut() is some((upper, lower)) {
+    not sequence.is_step(upper, lower)
       and any i in 1..chain.size { chain[i - 1] == upper and chain[i] == lower }
   }
+}
+
+// A step is called a correlation just if the evidence's own version has no such relation.
+pub spec fn is_well_named(gap: Gap, own: Sequence) -> Bool {
+  if gap.cut() is some((upper, lower)) { (gap is :no_relation(_, _)) == own.lies_on(upper, lower) }
 }
 
 // For each layer that's been climbed from, the layers at or above it. One amendment can move
@@ -79,12 +96,14 @@ pub spec fn are_true_of(climbs: Climbs, sequence: Sequence) -> Bool {
   }
 }
 
-// Returns each thing that keeps this evidence from holding in the other version.
-pub fn gaps(evidence: Evidence, other: Record, edit climbs: Climbs) -> List<Gap> {
+// Returns each thing that keeps this evidence from holding in the other version. `own` is the
+// sequence of the version that it's from.
+pub fn gaps(evidence: Evidence, own: Sequence, other: Record, edit climbs: Climbs) -> List<Gap> {
   require evidence.chain.last() == evidence.find.layer
   proved require are_true_of(climbs, other.sequence)
   claim are_true_of(climbs, other.sequence)
   claim are_the_cause(result, evidence, evidence.chain[0], other)
+  claim every gap in result { is_well_named(gap, own) }
   claim result.all_distinct(gap => gap)
   claim result.is_empty()
     == (other.finds.get(evidence.find_number) is some(same)
@@ -96,13 +115,13 @@ pub fn gaps(evidence: Evidence, other: Record, edit climbs: Climbs) -> List<Gap>
   var found = List<Gap>()
   if find.is_intrusive { found.push(:intrusive) }
   if find.year.number < evidence.find.year.number { found.push(:earlier_year(find.year)) }
-  apart = separations(evidence.chain, find.layer, other.sequence, edit climbs)
+  apart = separations(evidence.chain, own, find.layer, other.sequence, edit climbs)
   found.extend(apart)
   prove every gap in apart {
     not would_count(evidence, evidence.chain[0], other, without(found, gap))
   } by {
-    same_relations(other.sequence, without(found, gap), without(apart, gap), find.layer)
-    same_relations(other.sequence, without(found, gap), without(apart, gap), evidence.find.layer)
+    same_steps(other.sequence, without(found, gap), without(apart, gap), find.layer)
+    same_steps(other.sequence, without(found, gap), without(apart, gap), evidence.find.layer)
   }
 
   found
@@ -123,6 +142,7 @@ spec fn would_join(
 // may have been moved. A move is no reason if the find is still beneath some layer of the chain.
 fn separations(
   chain: [LayerNumber],
+  own: Sequence,
   place: LayerNumber,
   sequence: Sequence,
   edit climbs: Climbs,
@@ -132,35 +152,39 @@ fn separations(
   claim are_true_of(climbs, sequence)
   claim would_join(chain, place, sequence, result)
   claim every gap in result { not would_join(chain, place, sequence, without(result, gap)) }
-  claim every gap in result { is_missing_link(gap, chain, sequence) }
-  claim every gap in result { gap is :no_relation(_, _) or gap == :other_layer(place) }
+  claim every gap in result {
+    is_missing_link(gap, chain, sequence) and is_well_named(gap, own)
+  }
+
+  claim every gap in result { gap.cut() is not none or gap == :other_layer(place) }
   claim result.all_distinct(gap => gap)
 
   bottom = chain[chain.size - 1]
   prove sequence.leads_down([bottom], bottom, bottom)
-  if place == bottom { return breaks(chain, place, sequence, edit climbs) }
+  if place == bottom { return breaks(chain, own, place, sequence, edit climbs) }
   if highest_above(chain, place, sequence, edit climbs) is some(at) {
-    return breaks(chain[..at + 1], place, sequence, edit climbs)
+    return breaks(chain[..at + 1], own, place, sequence, edit climbs)
   }
 
-  var found = breaks(chain, bottom, sequence, edit climbs)
-  spec relations = found
+  var found = breaks(chain, own, bottom, sequence, edit climbs)
+  spec steps = found
   found.insert(0, :other_layer(place))
   proof out_of_reach(chain, place, sequence, without(found, :other_layer(place)))
-  prove every gap in relations {
+  prove every gap in steps {
     not would_be_above(sequence, without(found, gap), chain[0], bottom)
   } by {
-    more_undone(sequence, without(found, gap), without(relations, gap), bottom)
+    more_undone(sequence, without(found, gap), without(steps, gap), bottom)
   }
 
   found
 }
 
-// Returns the chain's relations that it would take to put its top above `bottom`, from the top
-// down. One that's missing is no reason if other relations go round it, so this climbs as high as
-// it can before it names one, and then carries on from above that.
+// Returns the chain's steps that it would take to put its top above `bottom`, from the top down.
+// One that's missing is no reason if others go round it, so this climbs as high as it can before it
+// names one, and then carries on from above that.
 fn breaks(
   chain: [LayerNumber],
+  own: Sequence,
   bottom: LayerNumber,
   sequence: Sequence,
   edit climbs: Climbs,
@@ -174,7 +198,7 @@ fn breaks(
   }
 
   claim every gap in result {
-    gap is :no_relation(_, _) and is_missing_link(gap, chain, sequence)
+    gap.cut() is not none and is_missing_link(gap, chain, sequence) and is_well_named(gap, own)
   }
 
   claim result.all_distinct(gap => gap)
@@ -189,10 +213,17 @@ fn breaks(
       else panic("the chain leads to its base")
     if at == 0 { break }
     spec earlier = found
-    found.insert(0, :no_relation(chain[at - 1], chain[at]))
-    proof one_more_break(chain[..end], at, base, bottom, sequence, earlier, found)
+    (upper, lower) = (chain[at - 1], chain[at])
+    gap: Gap = if own.lies_on(upper, lower) {
+      :no_relation(upper, lower)
+    } else {
+      :no_correlation(upper, lower)
+    }
+
+    found.insert(0, gap)
+    proof one_more_break(chain[..end], at, gap, base, bottom, sequence, earlier, found)
     end = at
-    base = chain[at - 1]
+    base = upper
   }
 
   proof carries_on(sequence, chain[..end], base)
@@ -205,7 +236,7 @@ fn is_unbroken(chain: [LayerNumber], sequence: Sequence) -> Bool {
   claim if result and chain.size > 0 { sequence.leads_down(chain, chain[0], chain[chain.size - 1]) }
 
   for i in 1..chain.size {
-    if not sequence.lies_on(chain[i - 1], chain[i]) { return false }
+    if not sequence.is_step(chain[i - 1], chain[i]) { return false }
   }
 
   true

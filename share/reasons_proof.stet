@@ -1,7 +1,7 @@
 // Proves that the breaks which are found in a chain are enough, and that each is needed.
 part of reasons
 
-// What's true of a layer, and passes up each relation, is true of all that would be above it.
+// What's true of a layer, and passes up each step, is true of all that would be above it.
 proof fn passes_up(
   sequence: Sequence,
   undone: [Gap],
@@ -11,7 +11,7 @@ proof fn passes_up(
   require holds(bottom)
   require every upper: LayerNumber {
     every lower: LayerNumber {
-      if would_lie_on(sequence, undone, upper, lower) and holds(lower) { holds(upper) }
+      if would_be_step(sequence, undone, upper, lower) and holds(lower) { holds(upper) }
     }
   }
 
@@ -38,7 +38,7 @@ proof fn passes_along(
   require holds(bottom)
   require every upper: LayerNumber {
     every lower: LayerNumber {
-      if would_lie_on(sequence, undone, upper, lower) and holds(lower) { holds(upper) }
+      if would_be_step(sequence, undone, upper, lower) and holds(lower) { holds(upper) }
     }
   }
 
@@ -54,7 +54,7 @@ proof fn being_above_passes_up(sequence: Sequence, undone: [Gap], bottom: LayerN
   claim would_be_above(sequence, undone, bottom, bottom)
   claim every upper: LayerNumber {
     every lower: LayerNumber {
-      if would_lie_on(sequence, undone, upper, lower)
+      if would_be_step(sequence, undone, upper, lower)
           and would_be_above(sequence, undone, lower, bottom) {
         would_be_above(sequence, undone, upper, bottom)
       }
@@ -66,7 +66,7 @@ proof fn being_above_passes_up(sequence: Sequence, undone: [Gap], bottom: LayerN
     every chain: Chain {
       if chain.size > 0
           and would_lead_down(sequence, undone, chain, chain[0], bottom)
-          and would_lie_on(sequence, undone, upper, chain[0]) {
+          and would_be_step(sequence, undone, upper, chain[0]) {
         would_be_above(sequence, undone, upper, bottom)
       }
     }
@@ -124,14 +124,22 @@ proof fn stays_above(sequence: Sequence, undone: [Gap], middle: LayerNumber, bot
   passes_up(sequence, [], middle, layer => would_be_above(sequence, undone, layer, bottom))
 }
 
-// Putting back more relations never takes a layer from above another.
+// Putting back more steps never takes a layer from above another.
 proof fn more_undone(sequence: Sequence, fewer: [Gap], more: [Gap], bottom: LayerNumber) {
   require every gap in fewer {
-    if gap is :no_relation(_, _) { more.has(gap) }
+    if gap.cut() is not none { more.has(gap) }
   }
 
   claim every top: LayerNumber {
     if would_be_above(sequence, fewer, top, bottom) { would_be_above(sequence, more, top, bottom) }
+  }
+}
+
+// Both ends of this break would be above `bottom`, so it's no matter which way it's crossed.
+spec fn is_mended(gap: Gap, bottom: LayerNumber, sequence: Sequence, found: [Gap]) -> Bool {
+  if gap.cut() is some((upper, lower)) {
+    would_be_above(sequence, found, upper, bottom)
+      and would_be_above(sequence, found, lower, bottom)
   }
 }
 
@@ -144,9 +152,7 @@ spec fn is_needed_up_to(
   found: [Gap],
 ) -> Bool {
   would_be_above(sequence, found, base, bottom)
-    and (every gap in found {
-      if gap is :no_relation(upper, _) { would_be_above(sequence, found, upper, bottom) }
-    })
+    and (every gap in found { is_mended(gap, bottom, sequence, found) })
     and (every layer in rest {
       if would_be_above(sequence, found, layer, bottom) { sequence.is_at_or_above(layer, base) }
     })
@@ -161,6 +167,7 @@ spec fn is_needed_up_to(
 proof fn one_more_break(
   rest: [LayerNumber],
   at: Int,
+  new: Gap,
   base: LayerNumber,
   bottom: LayerNumber,
   sequence: Sequence,
@@ -170,11 +177,10 @@ proof fn one_more_break(
   require 0 < at < rest.size and sequence.is_at_or_above(rest[at], base)
   require every i in 0..at { not sequence.is_at_or_above(rest[i], base) }
   require is_needed_up_to(rest, base, bottom, sequence, found)
-  require every gap: Gap {
-    more.has(gap) == (found.has(gap) or gap == :no_relation(rest[at - 1], rest[at]))
-  }
+  require new.cut() == (rest[at - 1], rest[at])
+  require every gap: Gap { more.has(gap) == (found.has(gap) or gap == new) }
 
-  claim not would_lie_on(sequence, found, rest[at - 1], rest[at])
+  claim not would_be_step(sequence, found, rest[at - 1], rest[at])
   claim is_needed_up_to(rest[..at], rest[at - 1], bottom, sequence, more)
 
   (upper, lower) = (rest[at - 1], rest[at])
@@ -188,7 +194,7 @@ proof fn one_more_break(
       not would_be_above(sequence, without(more, gap), rest[i], bottom)
     }
   } by {
-    if gap == :no_relation(upper, lower) {
+    if gap == new {
       more_undone(sequence, without(more, gap), found, bottom)
     } else {
       adds_nothing(sequence, without(found, gap), without(more, gap), upper, lower, bottom)
@@ -196,7 +202,7 @@ proof fn one_more_break(
   }
 }
 
-// A relation on a layer that isn't above `bottom` puts nothing above it.
+// A step between two layers that aren't above `bottom` puts nothing above it.
 proof fn adds_nothing(
   sequence: Sequence,
   found: [Gap],
@@ -205,7 +211,8 @@ proof fn adds_nothing(
   lower: LayerNumber,
   bottom: LayerNumber,
 ) {
-  require every gap in more { found.has(gap) or gap == :no_relation(upper, lower) }
+  require every gap in more { found.has(gap) or gap.cut() == (upper, lower) }
+  require not would_be_above(sequence, found, upper, bottom)
   require not would_be_above(sequence, found, lower, bottom)
   claim every top: LayerNumber {
     if would_be_above(sequence, more, top, bottom) { would_be_above(sequence, found, top, bottom) }
@@ -215,7 +222,7 @@ proof fn adds_nothing(
   passes_up(sequence, more, bottom, layer => would_be_above(sequence, found, layer, bottom))
 }
 
-// Any other relation adds just its upper layer, and what's above that.
+// A step down to a layer that is above it adds just its upper layer, and what's above that.
 proof fn only_adds_above(
   sequence: Sequence,
   found: [Gap],
@@ -224,10 +231,9 @@ proof fn only_adds_above(
   lower: LayerNumber,
   bottom: LayerNumber,
 ) {
-  require every gap in more { found.has(gap) or gap == :no_relation(upper, lower) }
-  require every gap in found {
-    if gap is :no_relation(above, _) { would_be_above(sequence, found, above, bottom) }
-  }
+  require every gap in more { found.has(gap) or gap.cut() == (upper, lower) }
+  require would_be_above(sequence, found, lower, bottom)
+  require every gap in found { is_mended(gap, bottom, sequence, found) }
 
   claim every top: LayerNumber {
     if would_be_above(sequence, more, top, bottom) {
@@ -243,7 +249,7 @@ proof fn only_adds_above(
   })
 }
 
-// If no layer of a chain is above `place`, putting back the chain's own relations doesn't help.
+// If no layer of a chain is above `place`, putting back the chain's own steps doesn't help.
 proof fn out_of_reach(chain: [LayerNumber], place: LayerNumber, sequence: Sequence, undone: [Gap]) {
   require chain.size > 0
   require every i in 0..chain.size { not sequence.is_at_or_above(chain[i], place) }
@@ -270,10 +276,10 @@ proof fn carries_on(sequence: Sequence, chain: [LayerNumber], bottom: LayerNumbe
   }
 }
 
-// Two lists of gaps that name the same relations put the same layers above others.
-proof fn same_relations(sequence: Sequence, found: [Gap], apart: [Gap], bottom: LayerNumber) {
+// Two lists of gaps that name the same steps put the same layers above others.
+proof fn same_steps(sequence: Sequence, found: [Gap], apart: [Gap], bottom: LayerNumber) {
   require every gap: Gap {
-    if gap is :no_relation(_, _) { found.has(gap) == apart.has(gap) }
+    if gap.cut() is not none { found.has(gap) == apart.has(gap) }
   }
 
   claim every top: LayerNumber {

@@ -1,5 +1,5 @@
 // Builds records for tests.
-import ./sequence { FewLayers, both_ways, is_in_order, sequence_of, widened }
+import ./sequence { FewLayers, either_way, is_in_order, sequence_of, widened }
 
 pub fn coin(layer: Int, year: Int, is_intrusive: Bool = false) -> Find {
   Find { title: "Coin", layer, year: Year { number: year }, is_intrusive }
@@ -50,7 +50,7 @@ pub fn Sketch.correlations(self) -> List<(Int, Int)> {
 }
 
 // Every step that the slow model can take.
-pub fn Sketch.steps(self) -> List<(Int, Int)> { @relations() + both_ways(@correlations()) }
+pub fn Sketch.steps(self) -> List<(Int, Int)> { @relations() + either_way(@correlations()) }
 
 pub fn Sketch.finds(self) -> List<Find> {
   @coins.map(((layer, year, is_intrusive)) => {
@@ -58,4 +58,4 @@ pub fn Sketch.finds(self) -> List<Find> {
   })
 }
 
-pub fn Sketch.record(self) -> Record { record_of(@relations(), @finds()) }
+pub fn Sketch.record(self) -> Record { record_of(@relations(), @finds(), same: @correlations()) }

@@ -65,6 +65,12 @@ pub fn Sequence.correlated(self) -> List<LayerNumber> {
   @same_as.keys().filter(layer => not @correlated_with(layer).is_empty())
 }
 
+// Each comes once, with its lower number first.
+pub fn Sequence.correlations(self) -> List<(LayerNumber, LayerNumber)> {
+  both_ways = @correlated().flat_map(layer => @correlated_with(layer).map(other => (layer, other)))
+  both_ways.filter(pair => pair.0 < pair.1)
+}
+
 pub spec fn Sequence.leads_down(self, chain: [LayerNumber], top: Int, bottom: Int) -> Bool {
   chain.size > 0
     and chain[0] == top

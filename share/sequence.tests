@@ -21,14 +21,14 @@ pub fn in_or_beneath(pairs: [(Int, Int)], top: Int) -> Set<Int> {
 }
 
 // For the slow model, a correlation leads from each of its layers to the other.
-pub fn both_ways(same: [(Int, Int)]) -> List<(Int, Int)> {
+pub fn either_way(same: [(Int, Int)]) -> List<(Int, Int)> {
   same + same.map(pair => (pair.1, pair.0))
 }
 
 // A slow model: no deposit lies above itself, and no layer is correlated with itself.
 pub fn is_in_order(pairs: [(Int, Int)], same: [(Int, Int)]) -> Bool {
   same.all(pair => pair.0 != pair.1)
-    and pairs.all(((upper, lower)) => not in_or_beneath(pairs + both_ways(same), lower).has(upper))
+    and pairs.all(((upper, lower)) => not in_or_beneath(pairs + either_way(same), lower).has(upper))
 }
 
 pub fn widened(few: [(FewLayers, FewLayers)]) -> List<(Int, Int)> {
@@ -105,7 +105,7 @@ test "a withdrawal removes just that correlation, whichever way round, and leave
   few: List<(FewLayers, FewLayers)>,
   chosen: (FewLayers, FewLayers),
 ) {
-  others = widened(few).filter(pair => not both_ways(widened([chosen])).has(pair))
+  others = widened(few).filter(pair => not either_way(widened([chosen])).has(pair))
   var sequence = sequence_of([(1, 2)], same: others)
   sequence.correlate(chosen.0, chosen.1)
   expect sequence.is_correlated(chosen.1, chosen.0)

@@ -37,8 +37,14 @@ pub fn reason(cause: Cause, has_risen: Bool) -> Text {
   find = cause.evidence.find
   var sentence = "Find {cause.evidence.find_number}, {find.title}, "
   for i, gap in cause.gaps {
-    if i > 0 and cause.gaps[i - 1] is :no_relation(_, _) and gap is :no_relation(upper, lower) {
-      sentence.add(", {if has_risen { "and" } else { "nor" }} {upper} on {lower}")
+    if i > 0 and cause.gaps[i - 1].cut() is not none and gap.cut() is some((upper, lower)) {
+      link = match (cause.gaps[i - 1], gap) {
+        (:no_relation(_, _), :no_relation(_, _)) => "on"
+        (_, :no_relation(_, _)) => "as lying on"
+        else => "as the same as"
+      }
+
+      sentence.add(", {if has_risen { "and" } else { "nor" }} {upper} {link} {lower}")
       continue
     }
 
@@ -58,6 +64,8 @@ fn gained(gap: Gap, find: Find) -> Text {
     :other_layer(layer) => "was moved from layer {layer} to {find.layer}"
     :no_relation(upper, lower) =>
       "now counts because layer {upper} was recorded as lying on {lower}"
+    :no_correlation(upper, lower) =>
+      "now counts because layer {upper} was recorded as the same as {lower}"
   }
 }
 
@@ -70,6 +78,8 @@ fn lost(gap: Gap, find: Find) -> Text {
     :other_layer(layer) => "was moved from layer {find.layer} to {layer}"
     :no_relation(upper, lower) =>
       "stopped counting because layer {upper} is no longer recorded as lying on {lower}"
+    :no_correlation(upper, lower) =>
+      "stopped counting because layer {upper} is no longer recorded as the same as {lower}"
   }
 }
 
@@ -77,6 +87,7 @@ fn lost(gap: Gap, find: Find) -> Text {
 pub fn amendments(before: Record, after: DatedRecord) -> List<Text> {
   layer_amendments(before, after)
     + relation_amendments(before, after.record)
+    + correlation_amendments(before.sequence, after.record.sequence)
     + find_amendments(before, after.record)
     + conclusion_amendments(before, after.record)
 }
@@ -106,6 +117,13 @@ fn relation_amendments(before: Record, after: Record) -> List<Text> {
     before.sequence.relations().filter(((upper, lower)) => not after.sequence.lies_on(upper, lower))
   added.sorted().map(((upper, lower)) => "Recorded that layer {upper} lies on {lower}")
     + removed.sorted().map(((upper, lower)) => "Withdrew that layer {upper} lies on {lower}")
+}
+
+fn correlation_amendments(before: Sequence, after: Sequence) -> List<Text> {
+  added = after.correlations().filter(((layer, other)) => not before.is_correlated(layer, other))
+  removed = before.correlations().filter(((layer, other)) => not after.is_correlated(layer, other))
+  added.sorted().map(((layer, other)) => "Recorded that layer {layer} is the same as {other}")
+    + removed.sorted().map(((layer, other)) => "Withdrew that layer {layer} is the same as {other}")
 }
 
 fn find_amendments(before: Record, after: Record) -> List<Text> {

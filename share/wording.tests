@@ -43,6 +43,24 @@ test "several relations share one clause" {
     == "Find 1, Coin, now counts because layer 1 was recorded as lying on 2, and 2 on 3."
 }
 
+test "a correlation is worded as one, alone or among relations" {
+  apart = record_of([(1, 9)], [coin(5, 200)])
+  expect both_ways(apart, record_of([], [coin(5, 200)], same: [(5, 1)])) == [
+    "Find 1, Coin, now counts because layer 1 was recorded as the same as 5.",
+    "Find 1, Coin, stopped counting because layer 1 is no longer recorded as the same as 5.",
+  ]
+  expect both_ways(apart, record_of([(1, 2), (3, 4), (4, 5)], [coin(5, 200)], same: [(2, 3)])) == [
+    "Find 1, Coin, now counts because layer 1 was recorded as lying on 2, and 2 as the same as 3, and 3 as lying on 4, and 4 on 5.",
+    "Find 1, Coin, stopped counting because layer 1 is no longer recorded as lying on 2, nor 2 as the same as 3, nor 3 as lying on 4, nor 4 on 5.",
+  ]
+}
+
+test "amendments list each correlation once, even one that others imply" {
+  before = record_of([], [], same: [(21, 22), (23, 22)])
+  expect amendments(before, DatedRecord(record_of([], [], same: [(22, 21), (23, 21)])))
+    == ["Recorded that layer 21 is the same as 23", "Withdrew that layer 22 is the same as 23"]
+}
+
 test "a fall names three finds, and only says that there are more if there are" {
   (none_left, three) = (record_of([(1, 2)], []), [coin(1, 100), coin(2, 300), coin(2, 200)])
   removed = [2, 3, 1].map(number => "Find {number}, Coin, was removed from the record.").join(" ")
