@@ -81,6 +81,7 @@ test "someone who has left the team can't tell how the work went on" with scenar
     admin.send(Server.people.set_role(bo_id, :reader))
     _ = worlds.secretly(owner: admin, outsiders: [bo], () => {
       admin.send(Server.layers.unrelate("MIL27", 2, 3))
+      admin.send(Server.layers.correlate("MIL27", 1, 3))
       admin.send(Server.sites.open("ABB27", Site { name: "Abbey Yard", summary: "A hoard" }))
       admin.send(Server.layers.add("ABB27", 1, Layer { title: "Pit" }))
       admin.post_call(Server.finds.add("ABB27", coin(1, 410)))
@@ -110,6 +111,8 @@ fn try_to_edit(outsiders: [TestClient]) {
 
     _ = outsider.post_call(Server.layers.add("MIL27", 1, layer))
     _ = outsider.post_call(Server.layers.relate("MIL27", 3, 1))
+    _ = outsider.post_call(Server.layers.correlate("MIL27", 3, 1))
+    _ = outsider.post_call(Server.layers.uncorrelate("MIL27", 3, 1))
     _ = outsider.post_call(Server.layers.remove("MIL27", Seen.of(NumberedLayer {
       number: 1,
       layer,
@@ -155,6 +158,7 @@ fn work_on_a_site(admin: TestClient, name: Str) {
   layer = Layer { title: "{name}'s floor" }
   for number in 1..=4 { admin.send(Server.layers.add(code, number, layer)) }
   admin.send(Server.layers.add(code, 5, layer, above: [1, 2], below: [3, 4]))
+  admin.send(Server.layers.correlate(code, 1, 2))
   var saved = copy layer
   for kind in LayerKind.all.reversed() {
     saved = admin.send(Server.layers.update(code, 5, Edit.of(saved, Layer { ..saved, kind })))

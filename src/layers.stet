@@ -1,4 +1,4 @@
-// Recording layers, and which lie on which.
+// Recording layers, which lie on which, and which are the same.
 import calls { Edit, Seen }
 import server/backend { Tx, User }
 import ../share/record { Layer, Record }
@@ -62,6 +62,10 @@ export mutation remove(
   var working = access.working_record(db, user, code)
   layer = saved_layer(working.record, number)
   seen.check_unchanged(NumberedLayer { number, layer })
+  if not working.record.sequence.correlated_with(number).is_empty() {
+    fail calls.invalid("Layer {number} is still correlated with another. Withdraw that first.")
+  }
+
   if working.record.layers_in_use().has(number) {
     fail calls.invalid(
       "Layer {number} still has relations, finds or conclusions. Remove those first."
@@ -98,6 +102,34 @@ export mutation unrelate(
   var working = access.working_record(db, user, code)
   working.record.sequence.remove(upper, lower)
   text = "Withdrew that layer {upper} lies on {lower}"
+  records.save(edit db, edit tx, user, code, working, text)
+}
+
+export mutation correlate(
+  user: User,
+  edit db: State,
+  edit tx: Tx,
+  code: Text,
+  layer: LayerNumber,
+  other: LayerNumber,
+) {
+  var working = access.working_record(db, user, code)
+  working.record.sequence.correlate(layer, other)
+  text = "Recorded that layer {layer} is the same as {other}"
+  records.save(edit db, edit tx, user, code, working, text)
+}
+
+export mutation uncorrelate(
+  user: User,
+  edit db: State,
+  edit tx: Tx,
+  code: Text,
+  layer: LayerNumber,
+  other: LayerNumber,
+) {
+  var working = access.working_record(db, user, code)
+  working.record.sequence.uncorrelate(layer, other)
+  text = "Withdrew that layer {layer} is the same as {other}"
   records.save(edit db, edit tx, user, code, working, text)
 }
 

@@ -2,9 +2,11 @@ import tasks
 import server/scenarios { anonymous, kill, start }
 import ../share/sequence { sequence_of }
 import ./account { joined }
+import ./journal
 import ./main { play }
 import ./people { invited }
-import ./records { mill_lane, saved_record }
+import ./records { mill_lane, saved_record, two_trenches }
+import ./editions
 
 with scenarios
 
@@ -67,6 +69,105 @@ test "a relation can be turned round once it's withdrawn, and that lasts through
     kill()
     start([])
     expect saved_record(ann).sequence == sequence_of([(1, 2), (3, 2)])
+  })
+}
+
+test "a correlation is journaled once, and withdrawing it leaves the record as it was" {
+  play(() => {
+    ann = two_trenches()
+    before = saved_record(ann)
+    ann.send(Server.layers.correlate("MIL27", 2, 12))
+    correlated = ann.send(Server.records.workbench("MIL27"))
+    expect correlated.record.sequence.correlations() == [(2, 12)] and correlated.has_changes
+    expect anonymous().send(Server.editions.one("MIL27", 1)).record == before
+
+    ann.send(Server.layers.correlate("MIL27", 12, 2))
+    ann.send(Server.layers.uncorrelate("MIL27", 1, 11))
+    kill()
+    start([])
+    expect ann.send(Server.records.workbench("MIL27")) == correlated
+
+    ann.send(Server.layers.uncorrelate("MIL27", 12, 2))
+    expect saved_record(ann) == before
+    expect ann.send(Server.journal.page("MIL27", none)).entries[..2].map(entry => entry.text)
+      == ["Withdrew that layer 12 is the same as 2", "Recorded that layer 2 is the same as 12"]
+  })
+}
+
+test "whatever would put a deposit above itself is refused, and nothing is saved" {
+  play(() => {
+    ann = two_trenches()
+    ann.send(Server.layers.correlate("MIL27", 2, 12))
+    before = ann.send(Server.records.workbench("MIL27"))
+    expect ann.send(Server.layers.correlate("MIL27", 2, 2)) fails e
+      and e.message == "A layer can't be correlated with itself."
+    expect ann.send(Server.layers.correlate("MIL27", 2, 9)) fails e
+      and e.message == "There's no layer 9 in the record."
+
+    loops = [
+      (
+        Server.layers.correlate("MIL27", 1, 3),
+        "1 lies on 2, which lies on 3, which is the same as 1",
+      ),
+      (
+        Server.layers.correlate("MIL27", 3, 11),
+        "11 lies on 12, which is the same as 2, which lies on 3, which is the same as 11",
+      ),
+      (Server.layers.relate("MIL27", 2, 12), "2 lies on 12, which is the same as 2"),
+      (
+        Server.layers.relate("MIL27", 13, 1),
+        "13 lies on 1, which lies on 2, which is the same as 12, which lies on 13",
+      ),
+      (
+        Server.layers.add("MIL27", 4, Layer { title: "Pit" }, above: [13], below: [2]),
+        "4 lies on 2, which is the same as 12, which lies on 13, which lies on 4",
+      ),
+    ]
+    for (call, chain) in loops {
+      expect ann.send(call) fails e and e.message.ends_with("above itself: {chain}.")
+    }
+
+    expect ann.send(Server.records.workbench("MIL27")) == before
+    ann.send(Server.layers.correlate("MIL27", 1, 11))
+    ann.send(Server.layers.correlate("MIL27", 3, 13))
+    expect saved_record(ann).sequence.correlations().sorted() == [(1, 11), (2, 12), (3, 13)]
+  })
+}
+
+test "of two saves at once that together put a deposit above itself, exactly one is made" {
+  play(() => {
+    team = [two_trenches(), invited("bo", :excavator).0]
+    columns = [(1, 2), (2, 3), (11, 12), (12, 13)]
+    saves = each(
+      [
+        (Server.layers.correlate("MIL27", 1, 13), sequence_of(columns, same: [(1, 13)])),
+        (Server.layers.correlate("MIL27", 3, 11), sequence_of(columns, same: [(3, 11)])),
+      ],
+      [
+        (Server.layers.correlate("MIL27", 2, 12), sequence_of(columns, same: [(2, 12)])),
+        (Server.layers.relate("MIL27", 3, 11), sequence_of(columns + [(3, 11)])),
+      ],
+    )
+
+    simulate(only: [], () => {
+      replies = tasks.map_index(2, i => team[i].post_call(saves[i].0))
+      winner = if replies[0].status() == 200 { 0 } else { 1 }
+      expect replies[winner].status() == 200 and replies[1 - winner].contains("above itself")
+      expect saved_record(team[0]).sequence == saves[winner].1
+    })
+  })
+}
+
+test "a correlated layer can't be removed" {
+  play(() => {
+    (ann, layer, number) = (mill_lane(), Layer { title: "Floor" }, each(21, 22))
+    for new in [21, 22] { ann.send(Server.layers.add("MIL27", new, layer)) }
+    ann.send(Server.layers.correlate("MIL27", 21, 22))
+    removal = Server.layers.remove("MIL27", Seen.of(NumberedLayer { number, layer }))
+    expect ann.send(removal) fails e
+      and e.message == "Layer {number} is still correlated with another. Withdraw that first."
+    ann.send(Server.layers.uncorrelate("MIL27", 21, 22))
+    ann.send(removal)
   })
 }
 

@@ -2,7 +2,7 @@
 import calls { Edit, Seen }
 import server/scenarios { TestClient, anonymous, kill, start }
 import ../share/record { Conclusion, Find, Layer, Record, coin, laid_by }
-import ../share/sequence { in_or_beneath, sequence_of }
+import ../share/sequence { either_way, in_or_beneath, is_in_order, sequence_of }
 import ./account { signed_in }
 import ./conclusions { NumberedConclusion }
 import ./editions { publish_now }
@@ -19,6 +19,8 @@ type Step =
   | remove_layer(Few)
   | relate(upper: Few, lower: Few)
   | unrelate(upper: Few, lower: Few)
+  | correlate(layer: Few, other: Few)
+  | uncorrelate(layer: Few, other: Few)
   | add_find(layer: Few, year: Few)
   | edit_find(number: Few, layer: Few, year: Few, is_intrusive: Bool)
   | remove_find(Few)
@@ -34,6 +36,7 @@ type Steps = List<Step> where it.size <= 24
 data Model {
   titles: Map<Int, Text>,
   pairs: List<(Int, Int)>,
+  same: List<(Int, Int)> = [],
   finds: List<Find?> = [],
   conclusions: List<Conclusion?> = [],
 }
@@ -49,7 +52,7 @@ fn by_number<T: Copy>(places: [T?]) -> Map<Int, T> {
 
 fn Model.record(self) -> Record {
   var record = Record {
-    sequence: sequence_of(@pairs),
+    sequence: sequence_of(@pairs, same: @same),
     finds: by_number(@finds),
     conclusions: by_number(@conclusions),
   }
@@ -59,16 +62,15 @@ fn Model.record(self) -> Record {
 }
 
 fn Model.is_allowed(self) -> Bool {
-  @pairs.all(((upper, lower)) => {
-    @titles.has(upper) and @titles.has(lower) and not in_or_beneath(@pairs, lower).has(upper)
-  })
+  is_in_order(@pairs, @same)
+    and (@pairs + @same).all(pair => @titles.has(pair.0) and @titles.has(pair.1))
     and by_number(@finds).all((_, find) => @titles.has(find.layer))
     and by_number(@conclusions).all((_, conclusion) => @titles.has(conclusion.layer))
 }
 
 // Every year here is AD, so 0 stands for no date.
 fn Model.date(self, layer: Int) -> Int {
-  beneath = in_or_beneath(@pairs, layer)
+  beneath = in_or_beneath(@pairs + either_way(@same), layer)
   sealed = by_number(@finds).values().filter(it => beneath.has(it.layer) and not it.is_intrusive)
   sealed.map(find => find.year.number).max() else 0
 }
@@ -119,6 +121,14 @@ fn Model.take_step(edit self, step: Step, ann: TestClient) -> (Bool, Bool) {
     :unrelate(upper, lower) => {
       @pairs.retain(pair => pair != (Int(upper), Int(lower)))
       ann.post_call(Server.layers.unrelate("MIL27", upper, lower))
+    }
+    :correlate(layer, other) => {
+      @same.push((layer, other))
+      ann.post_call(Server.layers.correlate("MIL27", layer, other))
+    }
+    :uncorrelate(layer, other) => {
+      @same.retain(pair => not either_way([pair]).has((Int(layer), Int(other))))
+      ann.post_call(Server.layers.uncorrelate("MIL27", layer, other))
     }
     :add_find(layer, year) => {
       @finds.push(coin(layer, year))
@@ -173,7 +183,12 @@ test "the server accepts, saves and publishes just what a plain model does" (ste
     (ann, admin) = (mill_lane(), signed_in("admin"))
     titles = Map<Int, Text>.of_pairs([(1, "Floor"), (2, "Gravel"), (3, "Clay")])
     var model = Model { titles, pairs: [(1, 2), (2, 3)] }, published = List<Model>()
-    for step in opening + steps + [Step.publish] {
+
+    // In one column, every correlation would be refused.
+    for step in opening
+        + each<List<Step>>([], [:add_layer(4), :correlate(4, 2)])
+        + steps
+        + [Step.publish] {
       match step {
         :crash => {
           kill()

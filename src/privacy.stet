@@ -105,6 +105,8 @@ pub type TeamCall =
   | remove_layer(Seen<NumberedLayer>)
   | relate(upper: LayerNumber, lower: LayerNumber)
   | unrelate(upper: LayerNumber, lower: LayerNumber)
+  | correlate(layer: LayerNumber, other: LayerNumber)
+  | uncorrelate(layer: LayerNumber, other: LayerNumber)
   | add_find(Find)
   | update_find(number: Int, change: Edit<Find>)
   | remove_find(Seen<NumberedFind>)
@@ -122,6 +124,8 @@ fn attempt(user: User, edit db: State, edit tx: Tx, code: Text, call: TeamCall) 
     :remove_layer(seen) => layers.remove(user, edit db, edit tx, code, seen)
     :relate(upper, lower) => layers.relate(user, edit db, edit tx, code, upper, lower)
     :unrelate(upper, lower) => layers.unrelate(user, edit db, edit tx, code, upper, lower)
+    :correlate(layer, other) => layers.correlate(user, edit db, edit tx, code, layer, other)
+    :uncorrelate(layer, other) => layers.uncorrelate(user, edit db, edit tx, code, layer, other)
     :add_find(find) => finds.add(user, edit db, edit tx, code, find)
     :update_find(number, change) => _ = finds.update(user, edit db, edit tx, code, number, change)
     :remove_find(seen) => finds.remove(user, edit db, edit tx, code, seen)

@@ -1,7 +1,10 @@
 // The set-up that other scenes share.
 import server/scenarios { TestClient }
-import ../share/record { Layer }
+import ../share/record { Layer, coin, laid_by }
 import ./account { signed_in }
+import ./conclusions
+import ./editions { publish_now }
+import ./finds
 import ./layers
 import ./people { invited }
 import ./sites
@@ -14,6 +17,19 @@ pub fn mill_lane() -> TestClient {
   ann.send(Server.layers.add("MIL27", 1, Layer { title: "Floor" }))
   ann.send(Server.layers.add("MIL27", 2, Layer { title: "Gravel" }, above: [1]))
   ann.send(Server.layers.add("MIL27", 3, Layer { title: "Clay" }, above: [2]))
+  ann
+}
+
+// Gives Mill Lane a second trench, where 11 lies on 12, and 12 on 13. Find 1, of AD 50, is in 3,
+// and find 2, of AD 120, in 13. A conclusion needs 1 by AD 68. That's edition 1. Returns Ann.
+pub fn two_trenches() -> TestClient {
+  ann = mill_lane()
+  ann.send(Server.layers.add("MIL27", 11, Layer { title: "Yard" }))
+  ann.send(Server.layers.add("MIL27", 12, Layer { title: "Road", kind: :surface }, above: [11]))
+  ann.send(Server.layers.add("MIL27", 13, Layer { title: "Silt" }, above: [12]))
+  for find in [coin(3, 50), coin(13, 120)] { ann.send(Server.finds.add("MIL27", find)) }
+  ann.send(Server.conclusions.add("MIL27", laid_by(1, 68)))
+  _ = publish_now(signed_in("admin"))
   ann
 }
 
