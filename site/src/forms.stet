@@ -13,6 +13,8 @@ pub type Form =
   | layer(LayerNumber)
   | new_relation(upper: LayerNumber?, lower: LayerNumber?)
   | relation(upper: LayerNumber, lower: LayerNumber)
+  | new_correlation(layer: LayerNumber)
+  | correlation(layer: LayerNumber, other: LayerNumber)
   | new_find(layer: LayerNumber?)
   | find(Int)
   | new_conclusion(layer: LayerNumber?)

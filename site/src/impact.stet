@@ -3,6 +3,7 @@ import ../../share/changes
 import ../../share/dating { DatedRecord }
 import ../../share/record { Conclusion, Find, Record }
 import ../../share/sequence { LayerNumber }
+import ../../share/wording
 import ../../share/year { Year }
 import ./changes_section { MovedDates }
 
@@ -11,6 +12,16 @@ pub view Impact(dated: DatedRecord, proposed: Record?) {
   live after = proposed.map(record => DatedRecord(record))
 
   if @after is some(after) { <Effects before={dated} after={after}/> }
+}
+
+// The warning of a loop is only as fresh as the screen, so the server still decides.
+pub view ImpactOrLoop(dated: DatedRecord, proposed: Record?) {
+  if proposed?.sequence is some(sequence)
+      and sequence.new_loop(dated.record.sequence) is some(chain) {
+    <p class="alert danger loop" role="status">{wording.loop_refusal(chain, sequence)}</p>
+  } else {
+    <Impact dated={dated} proposed={proposed}/>
+  }
 }
 
 view Effects(before: DatedRecord, after: DatedRecord) {

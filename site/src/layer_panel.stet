@@ -62,6 +62,7 @@ pub view LayerPanel(
   <WhatIf dated={dated} layer={number}/>
   <LayerConclusions dated={dated} number={number} may_edit={may_edit} on.open={on.open(value)}/>
   <LayerFinds dated={dated} number={number} may_edit={may_edit} on.open={on.open(value)}/>
+  <Deposit record={dated.record} number={number} may_edit={may_edit} on.open={on.open(value)}/>
   <Neighbors record={dated.record} number={number} may_edit={may_edit} on.open={on.open(value)}/>
 }
 
@@ -82,7 +83,11 @@ pub view EvidenceChain(record: Record, evidence: Evidence) {
   <ol class="chain">
     for index, layer in evidence.chain key layer {
       <li>
-        if index > 0 { <span class="muted">"lies on "</span> }
+        if index > 0 {
+          <span class="muted">
+            "{wording.step(record.sequence, evidence.chain[index - 1], layer)} "
+          </span>
+        }
         <LayerLink record={record} number={layer}/>
       </li>
     }
@@ -152,6 +157,36 @@ view LayerFinds(dated: DatedRecord, number: LayerNumber, may_edit: Bool, on.open
   </section>
 }
 
+view Deposit(record: Record, number: LayerNumber, may_edit: Bool, on.open: Form) {
+  live own = record.sequence.correlated_with(number)
+  live others = record.sequence.deposit_of(number)
+    .keys()
+    .filter(layer => layer != number and not record.sequence.is_correlated(number, layer))
+
+  if @own.is_empty() and not may_edit { return }
+  <section class="same">
+    <Heading
+      title="Same as"
+      adding="Add a layer that {number} is the same as"
+      may_edit={may_edit}
+      on.add={on.open(:new_correlation(number))}
+    />
+    <NeighborList
+      record={record}
+      layers={@own}
+      link="correlation"
+      may_edit={may_edit}
+      on.withdraw={on.open(:correlation(number, value))}
+    />
+  </section>
+  if not @others.is_empty() {
+    <section class="same-through-others">
+      <h3>"Also in its deposit"</h3>
+      <NeighborList record={record} layers={@others} may_edit={false}/>
+    </section>
+  }
+}
+
 view Neighbors(record: Record, number: LayerNumber, may_edit: Bool, on.open: Form) {
   <section class="above">
     <Heading
@@ -188,10 +223,12 @@ view Neighbors(record: Record, number: LayerNumber, may_edit: Bool, on.open: For
   </section>
 }
 
+// `link` is the word for what joins each of them to the panel's layer.
 view NeighborList(
   record: Record,
   layers: List<LayerNumber>,
   may_edit: Bool,
+  link: Str = "relation",
   on.withdraw: LayerNumber,
 ) {
   if layers.is_empty() { <p class="muted">"Nothing recorded."</p> }
@@ -202,7 +239,7 @@ view NeighborList(
         if may_edit {
           <IconButton
             icon={icons.x}
-            label="Withdraw the relation with {layer}"
+            label="Withdraw the {link} with {layer}"
             on.click={on.withdraw(layer)}
           />
         }

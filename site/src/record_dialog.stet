@@ -3,6 +3,7 @@ import ../../share/dating { DatedRecord }
 import ../../share/excavation { Site }
 import ../../share/sequence { LayerNumber }
 import ./conclusion_forms { ConclusionEditor, NewConclusionForm }
+import ./correlation_forms { NewCorrelationForm, WithdrawCorrelationForm }
 import ./find_forms { FindEditor, NewFindForm }
 import ./forms { Form, FormDialog, Gone }
 import ./layer_forms { LayerEditor, NewLayerForm }
@@ -47,6 +48,19 @@ pub view RecordDialog(
         lower={lower}
         on.close={on.close()}
       />
+      :new_correlation(layer) => <NewCorrelationForm
+        code={code}
+        dated={dated}
+        layer={layer}
+        on.close={on.close()}
+      />
+      :correlation(layer, other) => <WithdrawCorrelationForm
+        code={code}
+        dated={dated}
+        layer={layer}
+        other={other}
+        on.close={on.close()}
+      />
       :new_find(layer) => <NewFindForm
         code={code}
         dated={dated}
@@ -86,6 +100,8 @@ fn title_of(open: Form) -> Text {
     :layer(number) => "Layer {number}"
     :new_relation(_, _) => "One layer lies on another"
     :relation(_, _) => "Withdraw this relation?"
+    :new_correlation(_) => "Two layers are one deposit"
+    :correlation(_, _) => "Withdraw this correlation?"
     :new_find(_) => "New find"
     :find(number) => "Find {number}"
     :new_conclusion(_) => "New conclusion"

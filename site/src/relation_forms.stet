@@ -3,16 +3,14 @@ import editing { Draft }
 import ../../share/dating { DatedRecord }
 import ../../share/record { Record }
 import ../../share/sequence { LayerNumber }
-import ../../share/wording
 import ../../src/layers
 import ./forms { LayerField }
-import ./impact { Impact }
+import ./impact { Impact, ImpactOrLoop }
 import ./layout { FormButtons }
 import ./parts { layer_name }
 
 data Relation { upper: LayerNumber, lower: LayerNumber }
 
-// The warning of a loop is only as fresh as the screen, so the server still decides.
 pub view NewRelationForm(
   code: Text,
   dated: DatedRecord,
@@ -49,12 +47,7 @@ pub view NewRelationForm(
         has_focus={lower is none}
       />
     </div>
-    if @proposed?.sequence is some(sequence)
-        and sequence.new_loop(dated.record.sequence) is some(chain) {
-      <p class="alert danger loop" role="status">{wording.loop_refusal(chain, sequence)}</p>
-    } else {
-      <Impact dated={dated} proposed={@proposed}/>
-    }
+    <ImpactOrLoop dated={dated} proposed={@proposed}/>
     <FormButtons submit="Save relation" on.cancel={on.close()}/>
   </form>
 }

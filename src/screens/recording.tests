@@ -78,6 +78,10 @@ fn fill_all_but(tab: BrowserTab, label: Str) -> Str {
       tab.click("Add a layer that 1 lies {if label == "Upper layer" { "under" } else { "on" }}")
       "Save relation"
     }
+    "Other layer" => {
+      tab.click("Add a layer that 1 is the same as")
+      "Save correlation"
+    }
     "Found in layer" => {
       tab.click("Add a find to 1")
       tab.type("What it is", "Coin")
@@ -94,7 +98,8 @@ fn fill_all_but(tab: BrowserTab, label: Str) -> Str {
 }
 
 const layer_fields: List<Text> = [
-  "Lies under", "Lies on", "Upper layer", "Lower layer", "Found in layer", "That needs layer",
+  "Lies under", "Lies on", "Upper layer", "Lower layer", "Other layer", "Found in layer",
+  "That needs layer",
 ]
 
 test "every field for a layer saves the number that's typed or refuses it, and never guesses" {
