@@ -43,6 +43,7 @@ fieldset[name=code] { display: contents }
 .prose { white-space: pre-line; overflow-wrap: anywhere }
 .lead { font-family: var(--font-heading); font-size: 1.1rem; line-height: 1.45 }
 .badge.moved { color: var(--moved); background: color-mix(in oklab, var(--moved) 12%, transparent) }
+.rests { display: block; width: fit-content; margin-block: .15rem; padding: .2rem .5rem; border-radius: var(--radius); color: var(--foreground); background: var(--warning-soft) }
 .layer-link { color: inherit; text-decoration: none; overflow-wrap: anywhere }
 .layer-link b { color: var(--primary-text) }
 .layer-link:hover { text-decoration: underline }

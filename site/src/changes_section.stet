@@ -5,15 +5,17 @@ import ../../share/changes { DateChange }
 import ../../share/dating { DatedRecord, Evidence }
 import ../../share/excavation { Site }
 import ../../share/record { Conclusion }
+import ../../share/reliance
 import ../../share/sequence { LayerNumber }
 import ../../share/wording { Brief, Passage }
-import ./parts { LayerLink, date_text, layer_name }
+import ./parts { LayerLink, WouldStand, date_text, layer_name }
 
 pub view ChangesSection(before: DatedRecord, after: DatedRecord) {
   live moved = changes.date_changes(before, after)
   live reasons = wording.in_brief(@moved, before, after)
   live overturned = changes.overturned(before, after)
   live restored = changes.restored(before, after)
+  live resting = reliance.resting_dates(after)
   live passages = wording.record_passages(before.record, after.record)
   live amendments = wording.amendments(before.record, after)
 
@@ -35,8 +37,10 @@ pub view ChangesSection(before: DatedRecord, after: DatedRecord) {
         reasons={@reasons}
         is_overturned={true}
       >
+        <WouldStand conclusion={conclusion} dated={after} resting={@resting}/>
         if before.record.conclusions.get(number) is some(earlier) and earlier != conclusion {
           <EarlierWording earlier={earlier} later={conclusion} after={after}/>
+          <WouldStand conclusion={earlier} dated={after} resting={@resting}/>
         }
       </Reversal>
     }

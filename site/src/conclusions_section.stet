@@ -2,12 +2,14 @@
 import icons { Icon }
 import ../../share/dating { DatedRecord }
 import ../../share/record { Conclusion }
+import ../../share/reliance { RestingDates }
 import ./forms { Form, IconButton }
 import ./layer_panel { EvidenceChain }
-import ./parts { LayerLink }
+import ./parts { LayerLink, WouldStand }
 
 pub view ConclusionsSection(dated: DatedRecord, may_edit: Bool = false, on.open: Form) {
   live conclusions = dated.record.conclusions
+  live resting = reliance.resting_dates(dated)
   live numbers = @conclusions.keys()
     .sorted_by(number => (dating.against(@conclusions[number], dated.dates) is none, number))
 
@@ -24,7 +26,7 @@ pub view ConclusionsSection(dated: DatedRecord, may_edit: Bool = false, on.open:
   if @numbers.is_empty() { <p class="empty">"No conclusions have been drawn."</p> }
   for number in @numbers {
     conclusion = @conclusions.get(number) else continue
-    <ConclusionCard conclusion={conclusion} dated={dated}>
+    <ConclusionCard conclusion={conclusion} dated={dated} resting={@resting}>
       if may_edit {
         <IconButton
           icon={icons.pencil}
@@ -36,7 +38,12 @@ pub view ConclusionsSection(dated: DatedRecord, may_edit: Bool = false, on.open:
   }
 }
 
-view ConclusionCard(conclusion: Conclusion, dated: DatedRecord, children: view()) {
+view ConclusionCard(
+  conclusion: Conclusion,
+  dated: DatedRecord,
+  resting: RestingDates,
+  children: view(),
+) {
   live objection = dating.against(conclusion, dated.dates)
 
   <article class="finding conclusion" class.overturned={@objection is not none}>
@@ -47,6 +54,7 @@ view ConclusionCard(conclusion: Conclusion, dated: DatedRecord, children: view()
       children()
     </div>
     <h3>{conclusion.statement}</h3>
+    <WouldStand conclusion={conclusion} dated={dated} resting={resting}/>
     <p class="why">
       "It needs "
       <LayerLink record={dated.record} number={conclusion.layer}/>

@@ -4,11 +4,12 @@ import ../../share/causes
 import ../../share/changes { DateChange }
 import ../../share/dating { DatedRecord, Evidence }
 import ../../share/record { Record }
+import ../../share/reliance { RestingDates }
 import ../../share/sequence { LayerNumber }
 import ../../share/wording
 import ./forms { Form, IconButton }
 import ./impact { WhatIf }
-import ./parts { BearingBadge, LayerLink, Verdict, bearing_of, date_text }
+import ./parts { BearingBadge, LayerLink, Verdict, WouldStand, bearing_of, date_text }
 
 // `changes` are since `before`, which is edition `compared_with`.
 pub view LayerPanel(
@@ -21,6 +22,8 @@ pub view LayerPanel(
   on.open: Form,
   on.close,
 ) {
+  live resting = reliance.resting_dates(dated)
+
   layer = dated.record.layers.get(number) else return
 
   <header>
@@ -46,6 +49,12 @@ pub view LayerPanel(
       <p><strong>"No date"</strong></p>
       <small>"No find in or beneath it counts toward one."</small>
     }
+    if @resting.get(number) is some(without) {
+      <small class="rests">
+        "This date rests on correlations. Without them, "
+        if without is some(year) { "it would be {year}." } else { "the layer would have no date." }
+      </small>
+    }
     if changes.first_where(change => change.layer == number) is some(moved) {
       <small class="was">"In edition {compared_with}: {date_text(moved.was)}"</small>
     }
@@ -60,7 +69,13 @@ pub view LayerPanel(
     </section>
   }
   <WhatIf dated={dated} layer={number}/>
-  <LayerConclusions dated={dated} number={number} may_edit={may_edit} on.open={on.open(value)}/>
+  <LayerConclusions
+    dated={dated}
+    resting={@resting}
+    number={number}
+    may_edit={may_edit}
+    on.open={on.open(value)}
+  />
   <LayerFinds dated={dated} number={number} may_edit={may_edit} on.open={on.open(value)}/>
   <Deposit record={dated.record} number={number} may_edit={may_edit} on.open={on.open(value)}/>
   <Neighbors record={dated.record} number={number} may_edit={may_edit} on.open={on.open(value)}/>
@@ -98,7 +113,13 @@ pub view EvidenceChain(record: Record, evidence: Evidence) {
   </ol>
 }
 
-view LayerConclusions(dated: DatedRecord, number: LayerNumber, may_edit: Bool, on.open: Form) {
+view LayerConclusions(
+  dated: DatedRecord,
+  resting: RestingDates,
+  number: LayerNumber,
+  may_edit: Bool,
+  on.open: Form,
+) {
   live conclusions = dated.record.conclusions.filter((_, conclusion) => conclusion.layer == number)
 
   if @conclusions.is_empty() and not may_edit { return }
@@ -115,6 +136,7 @@ view LayerConclusions(dated: DatedRecord, number: LayerNumber, may_edit: Bool, o
         <li>
           <div>
             {conclusion.statement} <small>"Needs this layer by {conclusion.by_year}"</small>
+            <WouldStand conclusion={conclusion} dated={dated} resting={resting}/>
           </div>
           <Verdict conclusion={conclusion} dated={dated}/>
         </li>

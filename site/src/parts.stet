@@ -5,6 +5,7 @@ import router
 import time
 import ../../share/dating { DatedRecord }
 import ../../share/record { Conclusion, Find, Record }
+import ../../share/reliance { RestingDates }
 import ../../share/sequence { LayerNumber }
 import ../../share/year { Year }
 import ../../src/editions { Summary }
@@ -55,6 +56,15 @@ pub view Verdict(conclusion: Conclusion, dated: DatedRecord) {
     <span class="badge success"><Icon name={icons.check}/>"Stands"</span>
   } else {
     <span class="badge danger"><Icon name={icons.x}/>"Overturned"</span>
+  }
+}
+
+// Shows nothing unless the conclusion is overturned, and only because of correlations.
+pub view WouldStand(conclusion: Conclusion, dated: DatedRecord, resting: RestingDates) {
+  if reliance.would_stand(conclusion, dated, resting) {
+    <small class="rests">
+      "Its overturning rests on correlations. Without them, it would stand."
+    </small>
   }
 }
 

@@ -3,9 +3,10 @@ import calls { Edit, Seen }
 import test_tabs { BrowserTab, css, open_tab }
 import server/scenarios { TestClient, kill, start }
 import ../../share/excavation { Site }
-import ../../share/record { Find, Layer, coin }
+import ../../share/record { Find, Layer, coin, laid_by }
 import ../account { joined, signed_in }
 import ../citations
+import ../conclusions
 import ../editions { publish_now }
 import ../finds
 import ../layers { NumberedLayer }
@@ -23,6 +24,8 @@ fn visit_edition(rest: Str) -> BrowserTab {
 
 // Each reason, and then the layers that moved for it, with their old and new dates.
 fn reasons(tab: BrowserTab) -> List<Text> { tab.texts(css(".cause :is(h3, b, del, ins)")) }
+
+const would_stand = "Its overturning rests on correlations. Without them, it would stand."
 
 test "an excavator sees what a correlation would move and overturn, and then records it" {
   play(() => {
@@ -49,6 +52,46 @@ test "an excavator sees what a correlation would move and overturn, and then rec
     visitor = visit_edition("1?layer=2")
     expect drawn_dates(visitor) == "AD 50, AD 50, AD 50, AD 120, AD 120, AD 120"
     expect visitor.count(css(".same")) == 0
+  })
+}
+
+test "the team and then readers are told which dates and conclusions rest on a correlation" {
+  play(() => {
+    ann = two_trenches()
+    ann.send(Server.layers.correlate("MIL27", 2, 12))
+    expect visit_edition("1?layer=1").count(css(".rests")) == 0
+    for address in ["record", "editions/2"] {
+      if address != "record" { _ = publish_now(signed_in("admin")) }
+      tab = if address == "record" { ann.open_tab("/") } else { visit_edition("2") }
+      tab.visit("/sites/MIL27/{address}?layer=1")
+      expect tab.texts(css(".rests"))
+        == ["This date rests on correlations. Without them, it would be AD 50.", would_stand]
+      for layer in [3, 12] {
+        choose_layer(tab, layer)
+        expect tab.count(css(".rests")) == 0
+      }
+
+      for section in ["conclusions", "changes"] {
+        tab.visit("/sites/MIL27/{address}?show={section}")
+        expect tab.texts(css(".overturned .rests")) == [would_stand]
+      }
+    }
+  })
+}
+
+test "each wording of a revised conclusion says for itself whether it would stand" {
+  play(() => {
+    ann = two_trenches()
+    ann.send(Server.layers.correlate("MIL27", 2, 12))
+    year = each(40, 60, 200)
+    _ = ann.send(Server.conclusions.update("MIL27", 1, Edit.of(laid_by(1, 68), laid_by(1, year))))
+    tab = ann.open_tab("/sites/MIL27/record?show=changes")
+    shown = tab.texts(css(".overturned :is(.why, .rests)"))
+    expect shown.map(text => text == would_stand) == match year {
+      40 => [false, false, true]  // Only the earlier would stand.
+      60 => [false, true, false, true]
+      else => [false, true]  // The later stands, so only the earlier is shown.
+    }
   })
 }
 
@@ -160,6 +203,9 @@ test "a correlation is only a reason for the layers that a redated find reached 
       "AD 150",
     ]
     expect tab.texts(css(".overturned h3")) == ["Layer 1 is early"]
+      and tab.count(css(".rests")) == 0
+    tab.click("Conclusions")
+    expect tab.count(css(".overturned")) == 1 and tab.count(css(".rests")) == 0
   })
 }
 
@@ -179,6 +225,12 @@ test "a correlation isn't blamed for a fall that it stopped, and carries a suppo
       "AD 120",
       "No date",
     ]
+
+    for layer in [11, 12] {
+      tab.visit("/sites/MIL27/editions/2?layer={layer}")
+      expect tab.texts(css(".rests"))
+        == ["This date rests on correlations. Without them, the layer would have no date."]
+    }
 
     tab.visit("/sites/MIL27/editions/2?layer=3")
     tab.type("Suppose it held a find made in", "AD 300")
