@@ -257,6 +257,20 @@ pub fn Sequence.deposit_of(self, layer: LayerNumber) -> Set<LayerNumber> {
   Sequence { same_as: @same_as }.at_or_above(layer)
 }
 
+// Each deposit of more than one layer, with its numbers in rising order.
+pub fn Sequence.deposits(self) -> List<List<LayerNumber>> {
+  correlations = Sequence { same_as: @same_as }
+  var found = List<List<LayerNumber>>(), seen = Set<LayerNumber>()
+  for layer in @correlated() {
+    if seen.has(layer) { continue }
+    deposit = correlations.at_or_above(layer).keys().sorted()
+    seen.extend(deposit)
+    found.push(deposit)
+  }
+
+  found
+}
+
 pub spec fn Sequence.is_in_loop(self, layer: LayerNumber) -> Bool {
   @is_correlated(layer, layer) or any upper: LayerNumber {
     any lower: LayerNumber {

@@ -4,7 +4,7 @@ import ../../share/changes { DateChange }
 import ../../share/dating { DatedRecord }
 import ../../share/sequence { Chain, LayerNumber, Sequence }
 import ./matrix_frame { Frame }
-import ./matrix_layout { Line, Placed, box_height, box_width }
+import ./matrix_layout { Line, Placed, Sign, box_height, box_width }
 import ./parts { date_text }
 
 // What a box shows. `age` runs from 0 for the latest date to 1 for the earliest.
@@ -33,7 +33,8 @@ pub view Matrix(
     []
   }
 
-  live lit = lines_along(@chain, @matrix.lines)
+  live lit = lines_along(@chain, @sequence, @matrix.lines)
+  live lit_signs = signs_along(@chain, @matrix.boxes, @matrix.signs)
   live frame = Frame(@matrix)
   var zoom = if @matrix.boxes.min_by(box => box.y.to_int() else 0) is some(top) {
     @frame.zoomed_to(top)
@@ -70,6 +71,18 @@ pub view Matrix(
           d={line.path}
           aria-label="{line.upper} lies on {line.lower}"
         />
+      }
+      for sign in @matrix.signs {
+        <text
+          class="equals"
+          class.in-chain={@lit_signs.has(sign.left)}
+          x={sign.x}
+          y={sign.y}
+          role="img"
+          aria-label="{sign.left} is the same as {sign.right}"
+        >
+          "="
+        </text>
       }
       for placed in @matrix.boxes {
         face = @faces.get(placed.layer) else continue
@@ -133,6 +146,7 @@ pub view MatrixKey() {
   <ul class="matrix-key">
     <li><span class="key-soil"></span>"Browner is earlier"</li>
     <li><span class="key-coin"></span>"Holds the find that dates it"</li>
+    <li><b>"="</b>"One deposit"</li>
     <li><span class="key-moved">"▲▼"</span>"Date moved later or earlier"</li>
     <li><span class="key-alarm">"!"</span>"Conclusion overturned"</li>
   </ul>
@@ -163,14 +177,32 @@ fn faces_of(dated: DatedRecord, changes: [DateChange]) -> Map<LayerNumber, Face>
 }
 
 // A step of the chain may have no line of its own, if others imply it. Those light up instead.
-fn lines_along(chain: Chain, lines: [Line]) -> Set<(LayerNumber, LayerNumber)> {
+fn lines_along(chain: Chain, sequence: Sequence, lines: [Line]) -> Set<(LayerNumber, LayerNumber)> {
   var drawn = Sequence {}, lit = Set<(LayerNumber, LayerNumber)>()
   for line in lines { drawn.add(line.upper, line.lower) }
   for (upper, lower) in steps_of(chain) {
+    if sequence.is_correlated(upper, lower) { continue }
     if drawn.lies_on(upper, lower) {
       lit.add((upper, lower))
     } else if drawn.chain_between(upper, lower) is some(detour) {
       lit.extend(steps_of(detour))
+    }
+  }
+
+  lit
+}
+
+// A correlation lights each sign between its two layers. A sign goes by the layer on its left.
+fn signs_along(chain: Chain, boxes: [Placed], signs: [Sign]) -> Set<LayerNumber> {
+  places = Map.of(boxes, box => (box.layer, box))
+  var lit = Set<LayerNumber>()
+  for (from, to) in steps_of(chain) {
+    (a, b) = (places[from], places[to])
+    if a.y != b.y { continue }
+    for sign in signs {
+      if min(a.x, b.x) < sign.x < max(a.x, b.x) and places[sign.left].y == a.y {
+        lit.add(sign.left)
+      }
     }
   }
 

@@ -125,6 +125,40 @@ test "the form warns of a deposit that would lie above itself as it's typed" {
   })
 }
 
+// The layers of each row of the matrix, from the top down and from left to right.
+fn drawn_rows(tab: BrowserTab) -> List<List<Int>> {
+  places = [1, 2, 3, 11, 12, 13].map(layer => {
+    box = tab.bounding_box(css("#layer-{layer} .paper"))
+    (box.y.to_int() else never, box.x.to_int() else never, layer)
+  })
+
+  var rows = Map<Int, List<Int>>()
+  for (y, _, layer) in places.sorted() { rows.get_or_insert(y, []).push(layer) }
+  rows.values()
+}
+
+test "the matrix draws a deposit in one row, with an equals sign and every line" {
+  play(() => {
+    ann = two_trenches()
+    ann.send(Server.layers.correlate("MIL27", 2, 12))
+    tab = ann.open_tab("/sites/MIL27/record")
+    expect drawn_rows(tab) == [[1, 11], [2, 12], [3, 13]] and tab.count(css(".relation")) == 4
+    expect tab.texts(css(".equals")) == ["="]
+    expect tab.attribute(css(".equals"), "aria-label") == "2 is the same as 12"
+
+    for layer in [1, 3] {
+      ann.send(Server.layers.correlate("MIL27", layer, layer + 10))
+    }
+
+    tab.reload()
+    expect drawn_rows(tab) == [[1, 11], [2, 12], [3, 13]]
+    expect tab.count(css(".relation")) == 4 and tab.count(css(".equals")) == 3
+    choose_layer(tab, 1)
+    expect tab.count(css(".relation.in-chain")) == 2
+    expect tab.attribute(css(".equals.in-chain"), "aria-label") == "3 is the same as 13"
+  })
+}
+
 test "one edition adds just a correlation, and the next withdraws it" {
   play(() => {
     (ann, admin, bo) = (two_trenches(), signed_in("admin"), joined("bo"))
