@@ -5,7 +5,7 @@ import fields
 import icons { Icon }
 import extra/data_table { DataTable }
 import ../../share/dating { DatedRecord }
-import ../../share/sequence { LayerNumber }
+import ../../share/sequence { LayerNumber, Sequence }
 import ./parts { LayerLink, date_text, layer_name }
 
 // `name` is what its cell shows. The date is sorted as a number, and searched as words.
@@ -17,6 +17,7 @@ data LayerRow {
   year: Int?,
   date: Text,
   evidence: Text,
+  same_as: Text,
 }
 
 LayerRow is fields.Fields
@@ -29,6 +30,7 @@ pub view LayersSection(dated: DatedRecord, name: Str) {
     data_table.column("kind", "Kind", filter: true),
     data_table.column("year", "No earlier than", also_shows: ["date"]),
     data_table.column("evidence", "Evidence", sortable: false, cell_class: "wrap"),
+    data_table.column("same_as", "Same as", sortable: false, cell_class: "wrap"),
   ]
   live table = data_table.table(@rows, row => "{row.number}", @columns, default_sort: "name")
 
@@ -49,6 +51,7 @@ pub view LayersSection(dated: DatedRecord, name: Str) {
 }
 
 fn rows_of(dated: DatedRecord) -> List<LayerRow> {
+  same_as = others_in_deposits(dated.record.sequence)
   rows = dated.record.layers.map((number, layer) => LayerRow {
     number,
     title: layer.title,
@@ -61,17 +64,36 @@ fn rows_of(dated: DatedRecord) -> List<LayerRow> {
     } else {
       ""
     },
+    same_as: same_as.get(number) else "",
   })
 
   rows.sorted_by(row => row.number)
 }
 
+// For each layer that's correlated, the other numbers of its deposit.
+fn others_in_deposits(sequence: Sequence) -> Map<LayerNumber, Text> {
+  var listed = Map<LayerNumber, Text>()
+  for deposit in sequence.deposits() {
+    for layer in deposit {
+      listed[layer] = in_words(deposit.filter(other => other != layer))
+    }
+  }
+
+  listed
+}
+
+// With only a comma between them, a spreadsheet could take two numbers for one.
+fn in_words(numbers: [LayerNumber]) -> Text {
+  (texts, last) = (numbers.map(number => "{number}"), numbers.size - 1)
+  if last == 0 { texts[0] } else { "{texts[..last].join(", ")} and {texts[last]}" }
+}
+
 // Excel needs the byte-order mark to read letters that aren't ASCII.
 fn sheet_of(rows: [LayerRow]) -> Text {
-  var sheet = csv.Writer.for_people(',', [:general, :words, :words, :words, :words])
-  sheet.write_row(["Layer", "Title", "Kind", "No earlier than", "Evidence"])
+  var sheet = csv.Writer.for_people(',', [:general, :words, :words, :words, :words, :words])
+  sheet.write_row(["Layer", "Title", "Kind", "No earlier than", "Evidence", "Same as"])
   for row in rows {
-    sheet.write_row(["{row.number}", row.title, row.kind, row.date, row.evidence])
+    sheet.write_row(["{row.number}", row.title, row.kind, row.date, row.evidence, row.same_as])
   }
 
   "\u{feff}{sheet.take_text()}"

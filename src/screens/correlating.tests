@@ -299,6 +299,8 @@ test "layers that are joined through another are one deposit" {
     expect tab.texts(css(".same b")) == ["22"]
       and tab.texts(css(".same-through-others b")) == ["23"]
     expect tab.count(css(".same button")) == 0
+    tab.click("Layers")
+    expect tab.texts(css("tbody td:last-child")) == ["22 and 23", "21 and 23", "21 and 22"]
 
     floor = Seen.of(NumberedLayer { number: 21, layer: Layer { title: "Floor" } })
     expect admin.send(Server.layers.remove("MIL27", floor)) fails e and e.kind is :invalid
@@ -329,5 +331,28 @@ test "a correlation that others imply is recorded, and a withdrawal removes only
     expect tab.texts(css(".lost-finds li")) == [
       "Find 1, Coin, stopped counting because layer 21 is no longer recorded as the same as 23.",
     ]
+  })
+}
+
+test "the table of layers and its download end with the other numbers of each deposit" {
+  play(() => {
+    ann = two_trenches()
+    ann.send(Server.layers.correlate("MIL27", 2, 12))
+    tab = ann.open_tab("/sites/MIL27/record?show=layers")
+    expect tab.texts(css("th:last-child")) == ["Same as"]
+    expect tab.texts(css("tbody td:last-child")) == ["", "12", "", "", "2", ""]
+
+    for layer in [20, 9] {
+      ann.send(Server.layers.add("MIL27", layer, Layer { title: "Path" }))
+      ann.send(Server.layers.correlate("MIL27", 12, layer))
+    }
+
+    tab.reload()
+    tab.click("Download")
+    [file] = tab.downloads() else panic("one file is downloaded")
+    lines = file.text().lines()
+    expect lines[0].ends_with(",Evidence,Same as") and lines[1].ends_with(`in layer 13",`)
+    expect lines[2] == `2,Gravel,Deposit,AD 120,"Find 2, Coin, in layer 13","9, 12 and 20"`
+    expect lines[4].ends_with(`,"2, 12 and 20"`) and lines[6].ends_with(`,"2, 9 and 20"`)
   })
 }

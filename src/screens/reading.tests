@@ -213,7 +213,7 @@ test "the layers sort by date with BC first, and all of them download" {
     tab.click("No earlier than")
     expect tab.texts(css("tbody b"))[..4] == ["120", "117", "118", "113"]
     expect tab.texts(css("tbody tr:nth-child(2) td"))
-      == ["117 Burnt debris", "Deposit", "AD 41", "Find 11, As of Claudius, in layer 118"]
+      == ["117 Burnt debris", "Deposit", "AD 41", "Find 11, As of Claudius, in layer 118", ""]
 
     tab.click("Download")
     [file] = tab.downloads() else panic("one file is downloaded")
