@@ -205,11 +205,12 @@ fn breaks(
 
   var found = List<Gap>(), end = chain.size, base = bottom
   proof nothing_undone(sequence, found, bottom)
-  while not is_unbroken(chain[..end], sequence) {
+  (unbroken, starts) = pieces(chain, sequence)
+  while end > unbroken {
     invariant 0 < end <= chain.size and sequence.is_at_or_above(chain[end - 1], base)
     invariant is_needed_up_to(chain[..end], base, bottom, sequence, found)
 
-    at = highest_above(chain[..end], base, sequence, edit climbs)
+    at = highest_start(chain, starts, base, sequence, edit climbs)
       else panic("the chain leads to its base")
     if at == 0 { break }
     spec earlier = found
@@ -231,15 +232,35 @@ fn breaks(
   found
 }
 
-// Most chains are unbroken, and this is far quicker than a search.
-fn is_unbroken(chain: [LayerNumber], sequence: Sequence) -> Bool {
-  claim if result and chain.size > 0 { sequence.leads_down(chain, chain[0], chain[chain.size - 1]) }
+// The position of each layer of a chain that begins an unbroken piece of it.
+type Starts = Map<LayerNumber, Int>
 
-  for i in 1..chain.size {
-    if not sequence.is_step(chain[i - 1], chain[i]) { return false }
+spec fn are_starts(starts: Starts, chain: [LayerNumber], sequence: Sequence) -> Bool {
+  (every layer, at in starts { 0 <= at < chain.size and chain[at] == layer })
+    and every i in 0..chain.size {
+      (i > 0 and sequence.is_step(chain[i - 1], chain[i]))
+        or (starts.get(chain[i]) is some(at) and at <= i)
+    }
+}
+
+// Returns the size of the chain's top piece too. That's most often all of it, which saves a search.
+fn pieces(chain: [LayerNumber], sequence: Sequence) -> (Int, Starts) {
+  require chain.size > 0
+  claim 0 < result.0 <= chain.size and are_starts(result.1, chain, sequence)
+  claim every i in 1..result.0 { sequence.is_step(chain[i - 1], chain[i]) }
+
+  var unbroken = chain.size, starts = Starts()
+  starts[chain[0]] = 0
+  for at in 1..chain.size {
+    invariant 0 < unbroken <= chain.size and are_starts(starts, chain[..at], sequence)
+    invariant every i in 1..min(at, unbroken) { sequence.is_step(chain[i - 1], chain[i]) }
+
+    if sequence.is_step(chain[at - 1], chain[at]) { continue }
+    unbroken = min(unbroken, at)
+    if not starts.has(chain[at]) { starts[chain[at]] = at }
   }
 
-  true
+  (unbroken, starts)
 }
 
 // Returns the position of the chain's first layer that's at or above `bottom`, by any way.
@@ -261,4 +282,38 @@ fn highest_above(
 
   above = climbs[bottom]
   chain.find_where(layer => above.has(layer))
+}
+
+// The same for a chain that may be cut in hundreds of places, and is asked about once for each. The
+// answer has to begin a piece, so this tries just those layers, or those above if they're fewer.
+fn highest_start(
+  chain: [LayerNumber],
+  starts: Starts,
+  bottom: LayerNumber,
+  sequence: Sequence,
+  edit climbs: Climbs,
+) -> Int? {
+  proved require are_true_of(climbs, sequence) and are_starts(starts, chain, sequence)
+  claim are_true_of(climbs, sequence)
+  claim if result is some(at) {
+    0 <= at < chain.size and sequence.is_at_or_above(chain[at], bottom)
+  }
+
+  claim every i in 0..(result else chain.size) { not sequence.is_at_or_above(chain[i], bottom) }
+
+  if not climbs.has(bottom) { climbs[bottom] = sequence.at_or_above(bottom) }
+
+  above = climbs[bottom]
+  var highest = chain.size
+  if above.size < starts.size {
+    for layer in above {
+      if starts.get(layer) is some(at) { highest = min(highest, at) }
+    }
+  } else {
+    for layer, at in starts {
+      if at < highest and above.has(layer) { highest = at }
+    }
+  }
+
+  if highest < chain.size { highest } else { none }
 }
