@@ -13,7 +13,7 @@
 .layer:focus-visible .paper { stroke: var(--ring); stroke-width: 4; stroke-dasharray: 2 2 }
 
 text { fill: var(--foreground); font-size: 12.5px }
-.equals { font-size: 17px; font-weight: 700; text-anchor: middle; dominant-baseline: central }
+.equals { font-size: 15px; font-weight: 700; text-anchor: middle; dominant-baseline: central }
 .equals.in-chain { fill: var(--primary-text) }
 .layer-number { font-weight: 700; font-size: 13.5px }
 .layer-date { text-anchor: end; font-size: 13.5px; font-variant-numeric: tabular-nums }
