@@ -64,6 +64,30 @@ pub fn DatedRecord.predates(self, layer: LayerNumber, year: Year) -> Bool {
   if @year_of(layer) is some(known) { known.number < year.number } else { true }
 }
 
+// The layers of one deposit always have the same date.
+pub proof fn one_deposit_has_one_date(dated: DatedRecord, layer: LayerNumber, other: LayerNumber) {
+  claim if dated.record.sequence.is_one_deposit(layer, other) {
+    dated.year_of(layer) == dated.year_of(other)
+  }
+
+  order = dated.record.sequence
+  prove every upper: LayerNumber {
+    every lower, evidence in dated.dates {
+      if order.is_step(upper, lower) {
+        is_no_older_than(dated.dates, upper, evidence.find.year.number)
+      }
+    }
+  } by {
+    sequence.steps_up(order, evidence.find.layer)
+  }
+
+  sequence.passes_up(
+    Sequence { same_as: order.same_as },
+    other,
+    it => dated.year_of(it) == dated.year_of(other),
+  )
+}
+
 // The latest find dates its own deposit and all that's above it, the next dates what's left above
 // itself, and so on. Of two finds from the same year, the one that was recorded first is cited.
 fn earliest_dates(record: Record) -> Dates {

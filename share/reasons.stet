@@ -307,13 +307,24 @@ fn highest_start(
   var highest = chain.size
   if above.size < starts.size {
     for layer in above {
+      invariant highest == chain.size or (0 <= highest < chain.size and above.has(chain[highest]))
+      invariant every start, at in starts {
+        if above.has(start) and not _rest.has(start) { highest <= at }
+      }
+
       if starts.get(layer) is some(at) { highest = min(highest, at) }
     }
   } else {
     for layer, at in starts {
+      invariant highest == chain.size or (0 <= highest < chain.size and above.has(chain[highest]))
+      invariant every start, place in starts {
+        if above.has(start) and not _rest.has(start) { highest <= place }
+      }
+
       if at < highest and above.has(layer) { highest = at }
     }
   }
 
+  proof starts_are_enough(chain, starts, bottom, sequence, highest)
   if highest < chain.size { highest } else { none }
 }

@@ -289,3 +289,22 @@ proof fn same_steps(sequence: Sequence, found: [Gap], apart: [Gap], bottom: Laye
   more_undone(sequence, found, apart, bottom)
   more_undone(sequence, apart, found, bottom)
 }
+
+// If a layer of a chain is above `bottom`, so is the one that begins its piece.
+proof fn starts_are_enough(
+  chain: [LayerNumber],
+  starts: Starts,
+  bottom: LayerNumber,
+  order: Sequence,
+  end: Int,
+) {
+  require 0 <= end <= chain.size and are_starts(starts, chain, order)
+  require every layer, at in starts {
+    if at < end { not order.is_at_or_above(layer, bottom) }
+  }
+
+  claim every i in 0..end { not order.is_at_or_above(chain[i], bottom) }
+
+  sequence.steps_up(order, bottom)
+  if end > 0 { starts_are_enough(chain, starts, bottom, order, end - 1) }
+}

@@ -88,10 +88,16 @@ pub data Record {
 // The layers that a relation, a correlation, a find or a conclusion refers to.
 // Some may come twice.
 pub fn Record.layers_in_use(self) -> List<LayerNumber> {
-  relations = @sequence.relations()
-  relations.map(pair => pair.0)
-    + relations.map(pair => pair.1)
-    + @sequence.correlated()
+  claim every layer: LayerNumber {
+    result.has(layer)
+      == ((any other: LayerNumber {
+        @sequence.is_step(layer, other) or @sequence.is_step(other, layer)
+      })
+        or (any _, find in @finds { find.layer == layer })
+        or any _, conclusion in @conclusions { conclusion.layer == layer })
+  }
+
+  @sequence.layers()
     + @finds.values().map(find => find.layer)
     + @conclusions.values().map(conclusion => conclusion.layer)
 }

@@ -51,6 +51,15 @@ pub fn resting_dates(dated: DatedRecord) -> RestingDates {
 
   bare = DatedRecord(Record { ..dated.record, sequence: Sequence { covers: sequence.covers } })
   for layer, evidence in dated.dates {
+    invariant every other: LayerNumber {
+      resting.has(other)
+        == (dated.year_of(other) is some(year)
+          and not _rest.has(other)
+          and bare.predates(other, year))
+    }
+
+    invariant every other, without in resting { without == bare.year_of(other) }
+
     if bare.predates(layer, evidence.find.year) { resting[layer] = bare.year_of(layer) }
   }
 

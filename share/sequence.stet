@@ -1,4 +1,5 @@
 // Which layers lie on which, which are one deposit, and the rule that none lies above itself.
+part sequence_proof
 
 // A layer goes by the number that it was given on site, which never changes.
 pub type LayerNumber = Int where 1 <= it <= 999_999, "Enter a layer number from 1 to 999,999."
@@ -63,6 +64,31 @@ pub fn Sequence.correlated(self) -> List<LayerNumber> {
   }
 
   @same_as.keys().filter(layer => not @correlated_with(layer).is_empty())
+}
+
+// The layers that have a relation or a correlation. Some may come twice.
+pub fn Sequence.layers(self) -> List<LayerNumber> {
+  claim every layer: LayerNumber {
+    result.has(layer) == any other: LayerNumber { @is_step(layer, other) or @is_step(other, layer) }
+  }
+
+  relations = @relations()
+  (uppers, lowers) = (relations.map(pair => pair.0), relations.map(pair => pair.1))
+  prove every upper: LayerNumber {
+    every lower: LayerNumber {
+      if @lies_on(upper, lower) { uppers.has(upper) and lowers.has(lower) }
+    }
+  }
+
+  prove every layer in uppers {
+    any other: LayerNumber { @lies_on(layer, other) }
+  }
+
+  prove every layer in lowers {
+    any other: LayerNumber { @lies_on(other, layer) }
+  }
+
+  uppers + lowers + @correlated()
 }
 
 // Each comes once, with its lower number first.
@@ -285,12 +311,19 @@ fn Sequence.loop_through(self, layer: LayerNumber) -> Chain? {
   claim (result is not none) == @is_in_loop(layer)
 
   if @is_correlated(layer, layer) { return [layer, layer] }
-  deposit = @deposit_of(layer)
-  for lower in @at_or_above(layer) {
+  (deposit, above) = (@deposit_of(layer), @at_or_above(layer))
+  for lower in above {
+    invariant every done: LayerNumber {
+      if @is_at_or_above(done, layer) and not _rest.has(done) { is_clear_of(self, done, layer) }
+    }
+
     upper = @directly_above(lower).first_where(it => deposit.has(it)) else continue
+    proof reaches_its_deposit(self, layer, upper)
+    proof stays_above(self, lower, layer, upper)
     return [upper] + (@chain_between(lower, upper) else never)
   }
 
+  proof never_comes_back(self, layer)
   none
 }
 
@@ -333,31 +366,23 @@ pub fn Sequence.new_loop(self, earlier: Sequence) -> Chain? {
     if @chain_between(lower, upper) is some(chain) { return [upper] + chain }
   }
 
-  for layer in @correlated() {
+  correlated = @correlated()
+  for at, layer in correlated {
+    invariant every i in 0..at {
+      every other: LayerNumber {
+        if @is_correlated(correlated[i], other)
+            and not earlier.is_correlated(correlated[i], other) {
+          not @is_in_loop(correlated[i])
+        }
+      }
+    }
+
     if @correlated_with(layer).all(other => earlier.is_correlated(layer, other)) { continue }
     if @loop_through(layer) is some(chain) { return chain }
   }
 
-  prove every chain: Chain {
-    if @is_loop(chain) { earlier.is_loop(chain) }
-  } by {
-    loop_leads_back(self, chain)
-  }
-
+  proof if earlier.has_no_loop() { every_loop_is_old(self, earlier) }
   none
-}
-
-// A loop can be followed from the lower layer of any of its relations round to the upper one.
-proof fn loop_leads_back(sequence: Sequence, chain: Chain) {
-  claim if sequence.is_loop(chain) {
-    every i in 1..chain.size { sequence.is_at_or_above(chain[i], chain[i - 1]) }
-  }
-
-  if sequence.is_loop(chain) {
-    prove every i in 1..chain.size { sequence.is_at_or_above(chain[i], chain[i - 1]) } by {
-      prove sequence.leads_down(chain[i..] + chain[1..i], chain[i], chain[i - 1])
-    }
-  }
 }
 
 pub fn Sequence.add(edit self, upper: LayerNumber, lower: LayerNumber) {
@@ -368,12 +393,30 @@ pub fn Sequence.remove(edit self, upper: LayerNumber, lower: LayerNumber) {
   unlink(edit @covers, lower, upper)
 }
 
+spec fn is_pair(a: Int, b: Int, layer: Int, other: Int) -> Bool {
+  (a == layer and b == other) or (a == other and b == layer)
+}
+
 pub fn Sequence.correlate(edit self, layer: LayerNumber, other: LayerNumber) {
+  claim identical(@covers, old @covers)
+  claim every a: LayerNumber {
+    every b: LayerNumber {
+      @is_correlated(a, b) == ((old self).is_correlated(a, b) or is_pair(a, b, layer, other))
+    }
+  }
+
   @same_as.get_or_insert(layer, Set()).add(other)
   @same_as.get_or_insert(other, Set()).add(layer)
 }
 
 pub fn Sequence.uncorrelate(edit self, layer: LayerNumber, other: LayerNumber) {
+  claim identical(@covers, old @covers)
+  claim every a: LayerNumber {
+    every b: LayerNumber {
+      @is_correlated(a, b) == ((old self).is_correlated(a, b) and not is_pair(a, b, layer, other))
+    }
+  }
+
   unlink(edit @same_as, layer, other)
   unlink(edit @same_as, other, layer)
 }
