@@ -2,9 +2,9 @@
 
 An excavation record that carries date limits up through layers of soil, and shows which conclusions a newly dated find overturns. A coin sealed beneath a floor means that the floor can't be older than the coin.
 
-- **Excavators** record layers, which lie on which, finds and conclusions. As they type a find, they see the dates that it would move and the conclusions that it would overturn.
+- **Excavators** record layers, which lie on which, which are the same (a correlation), finds and conclusions. As they type a find or a correlation, they see the dates that it would move and the conclusions that it would overturn.
 - **The city archaeologist** opens excavations, reviews what has changed, publishes editions and gives out roles. One can demote or disable another.
-- **Readers** need no account. They get the sequence as a Harris matrix, each layer's earliest date with its chain of evidence, and what has changed since any earlier edition, and why. They can try a find of their own in any layer. With an account, they can mark the edition that they cite.
+- **Readers** need no account. They get the sequence as a Harris matrix, each layer's earliest date with its chain of evidence, and what has changed since any earlier edition, and why. They're told which dates and overturned conclusions rest on correlations. They can try a find of their own in any layer. With an account, they can mark the edition that they cite.
 
 The journal credits each change to the name that its author had then, and a team member can't change their name to a colleague's. Names that only look alike, or that were already the same on joining the team, aren't caught.
 
@@ -22,18 +22,20 @@ Start reading at share/sequence.stet and share/dating.stet, which the page and t
 
 ## What's proved
 About dates, for any record:
-- A layer's date is the latest given by any find in or beneath it that isn't marked as intrusive, and it has none only if there's no such find. So no layer is dated earlier than one that it lies on.
-- The evidence for a date is such a find, and an unbroken chain of layers down to it.
+- A layer's date is the latest given by any find in or beneath its deposit that isn't marked as intrusive, and it has none only if there's no such find. So no layer is dated earlier than one that it lies on. The layers of one deposit have the same date.
+- The evidence for a date is such a find, and an unbroken chain of layers down to it, in which each step is a recorded relation or correlation.
 - A conclusion is judged overturned exactly when its layer's date is after the year that it needs, and the evidence against it is that date's.
+- A date is found to rest on correlations exactly when the layer would have an earlier one, or none, without any, and the date that's found for that is right. An overturned conclusion is found to rest on them exactly when it would then stand (share/reliance.stet). That the page says so in each place is only tested.
+- Adding a correlation to a sequence, or taking one out, changes no relation and no other correlation.
 
 About comparing any two versions (share/changes.stet, share/causes.stet and share/reasons.stet):
 - It lists just the layers in both whose dates differ, once each, with the old and new dates.
 - A risen date is put down to the find that now gives it. A fallen date is put down to just the finds that counted for the layer with a year later than the new date, or all that counted if it now has none, latest first and then by number. If only a few are asked for, they're the first. That the panel asks for all, and that the changes name three and say if there are more, is only tested.
-- The reasons for each of those finds are true. If the other version lacks the find, that's the one reason. Otherwise, undoing all its reasons would make it count there with the same year or a later one, and undoing all but one wouldn't.
+- The reasons for each of those finds are true. If the other version lacks the find, that's the one reason. Otherwise, undoing all its reasons would make it count there with the same year or a later one, and undoing all but one wouldn't. That goes for a correlation too, and a step is called a relation just if it was recorded as one.
 - It lists just the conclusions that are overturned, and just those that stand again, as NOTES.md defines them. None comes twice, or is in both lists. One that stood in the earlier version and is overturned in the later is always listed, however it was revised.
 
 About every change that the server can make, which it also checks as it saves (src/state.stet and src/valid_state.stet):
-- No layer of a working record or an edition comes to lie above itself, and every relation, find and conclusion refers to layers that are there. The search that refuses a relation finds every new loop, and only real ones. That changes take effect one at a time is up to Stet's store, and is tested with excavators who save at once.
+- No layer or deposit of a working record or an edition comes to lie above itself, no layer is correlated with itself, and every relation, correlation, find and conclusion refers to layers that are there. The search that refuses a relation or a correlation finds every new loop, and only real ones. That changes take effect one at a time is up to Stet's store, and is tested with excavators who save at once.
 - No find's or conclusion's number is given out twice, so one that was published and then removed never comes back. An edit keeps its number, and nothing stops an excavator from rewriting a find as a different object, or from giving a removed layer's number to another.
 - Only the team changes a working record. Each change adds to its journal, whose entries are never altered. A new one holds its author's account, and the name that they had then. What an entry says, and that the journal shows that name, are only tested.
 - Only a city archaeologist opens, renames or publishes an excavation. An edition is never changed or removed, and editions are numbered from 1 without a gap.
@@ -56,6 +58,7 @@ The compiler also checks that only the rules and one function can look inside a 
 
 ## What's only tested
 - That a save is accepted when it should be and does what was asked, and that the two counts saved with an edition are right. Generated work is run on the server and on a plain model.
+- That recording a new correlation and then withdrawing it leaves the whole record as it was, and that a chain has no correlation if relations alone lead to its find.
 - That a save is made once through lost replies and crashes, and doesn't undo someone else's.
 - That the other routes, such as those for accounts and those that refuse anyone but a city archaeologist, tell nothing of unpublished work, and that the team's saves copy none of it to where readers look. Two scenes are played with and without such work, and all the outsiders' replies are compared.
 - That only a city archaeologist gives out roles or sees email addresses.
@@ -63,7 +66,7 @@ The compiler also checks that only the rules and one function can look inside a 
 - That the review and each comparison show every new or edited description, note, name and summary.
 - How reasons and amendments are worded, and that no change to one part of a layer, find or conclusion is hidden by a change to another.
 - Everything on the page, including the layout of the matrix, and how years are read and written.
-- Size. A script records 1,000 layers and 400 finds on the built server. Another writes off 300 coins beneath 3,000 layers, and times the comparison in Chromium, where it opens in about 3 s. Other tests check that comparing two versions takes little more work than dating them. Each save writes the whole record, each edition keeps a copy in memory, and each screen loads it, so a much larger site would be slower.
+- Size. A script records 1,000 layers and 400 finds on the built server. Another writes off 300 coins beneath 3,000 layers, and times the comparison in Chromium, where it opens in 3 or 4 s. Two more record 500 correlations among 3,000 layers. A save takes about 10 ms, and the comparison opens in under 2 s for two joined columns, or about 5 s if all 500 are a reason for most dates. Other tests check that comparing two versions takes little more work than dating them. Each save writes the whole record, each edition keeps a copy in memory, and each screen loads it, so a much larger site would be slower.
 
 ## Stet's parts
 The page uses the look, data_table, zoomable, tabs, dialog, menus, toasts, combobox with MultiSelect, drafts, relative_time, avatar and icons. These might have fitted, and were left:
@@ -82,4 +85,4 @@ For a hosting service, run `stet release --verify --target x86_64-linux-gnu` and
 - ADMIN_EMAIL and ADMIN_PASSWORD add a city archaeologist. Use an address that's yours, since its mail can reset the password. If none can sign in, a new address adds another.
 - SMTP is the mail relay's HOST:PORT, and SMTP_LOGIN is user:password@HOST if it needs a login. MAIL_FROM is the sender's address, and SITE_URL is where a mail's links lead.
 
-An excavation's row is at version 2, and a new journal entry holds its author's name. Older rows are still read. A release from before either change won't start on the new rows, so take a backup first if you may want to go back.
+An excavation's row is at version 2, a new journal entry holds its author's name, and records and editions hold correlations. Older rows are still read. A release from before any of those changes won't start on the new rows, so take a backup first if you may want to go back.
