@@ -107,7 +107,7 @@ pub fn save(edit db: State, edit tx: Tx, user: User, code: Str, working: Working
   saved = access.working_record(db, user, code)
   check_sound(working.record, saved.record)
   prove if (old db).has_no_loop() { working.record.sequence.has_no_loop() }
-  if working == saved { return }
+  if saved == working { return }
   db.records.put(code, Private(code, working))
   author_name = account.name_of(db, tx.user_id)
   entry = JournalEntry { author_id: tx.user_id, author_name, at: tx.now, text }
