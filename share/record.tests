@@ -41,9 +41,10 @@ pub fn Sketch.relations(self) -> List<(Int, Int)> {
 
 // Leaves out each that the server would refuse.
 pub fn Sketch.correlations(self) -> List<(Int, Int)> {
+  relations = Set.of(@relations()).into_list()
   var kept = List<(Int, Int)>()
-  for pair in widened(@same) {
-    if is_in_order(@relations(), kept + [pair]) { kept.push(pair) }
+  for pair in Set.of(widened(@same)) {
+    if is_in_order(relations, kept + [pair]) { kept.push(pair) }
   }
 
   kept

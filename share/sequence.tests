@@ -10,8 +10,9 @@ pub fn sequence_of(pairs: [(Int, Int)], same: [(Int, Int)] = []) -> Sequence {
 
 // A slow model: the layer and all that's beneath it, found by sweeping until nothing is added.
 pub fn in_or_beneath(pairs: [(Int, Int)], top: Int) -> Set<Int> {
-  var found = Set.of([top])
-  for _ in pairs {
+  var found = Set.of([top]), known = 0
+  while known < found.size {
+    known = found.size
     for (upper, lower) in pairs {
       if found.has(upper) { found.add(lower) }
     }

@@ -56,6 +56,7 @@ test "an excavator sees what a correlation would move and overturn, and then rec
 }
 
 test "the team and then readers are told which dates and conclusions rest on a correlation" {
+  set_time_limit(2m)
   play(() => {
     ann = two_trenches()
     ann.send(Server.layers.correlate("MIL27", 2, 12))
