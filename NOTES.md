@@ -1,7 +1,7 @@
 # Notes
 
 ## Open questions
-None.
+- **Should a published layer's number be correctable?** For now that's refused, though the ticket makes no such exception. Editions are compared by number, so the layer would read as one removed and another added. A change to its date would go unreported, and the correction would be blamed for changes to the dates above it. Both break a rule under Editions, below. To allow it, editions would have to record their corrections, and readers would have to be told of them, since they may have cited the old number.
 
 ## Rules that must always hold
 ### Who may see and do what
@@ -20,6 +20,8 @@ None.
 - A conclusion is overturned exactly when its layer's earliest date is after the year that the conclusion needs.
 - Readers are told that a date, or a conclusion's overturning, rests on correlations exactly when it does: with none at all, the layer would have an earlier date or none, or the conclusion would stand.
 - Recording a new correlation and then withdrawing it leaves every layer, find, relation, conclusion and date as it was.
+- Correcting a layer's number changes no layer's date, and no conclusion's standing.
+- A correction is saved whole or not at all, and leaves nothing in the working record attached to the old number.
 - Every find, conclusion, relation and correlation belongs to layers that are in the record.
 - No find's or conclusion's number is used twice in one excavation.
 - Nobody's save silently undoes someone else's.
@@ -53,9 +55,13 @@ None.
 - The layer's panel names all the finds of a fall. Anywhere else, three at most are named, and it's said if there are more.
 - If a find was added or removed, nothing else is mentioned of it. If its chain of layers is cut in several places, each cut is named, apart from any that other relations or correlations go round. A correlation is a reason by the same rules as a relation, so if a find gained or lost several ways to a layer, only the one that its chain takes is named.
 - A layer that's new in an edition is listed among the amendments, and doesn't count as a changed date.
-- A layer's number and a site code can't be changed. Finds are numbered as they're recorded.
+- A site code can't be changed. Finds are numbered as they're recorded.
+- The team can correct a layer's number, unless the latest edition has that number. The new one is from 1 to 999,999, and no other layer of the working record may have it. Giving the number that it already has changes nothing.
+- A corrected layer keeps its words, relations, correlations, finds and conclusions. Words that mention the old number aren't rewritten. The journal gets one entry with both numbers, and editions know only the new one.
+- A correction is stopped if a colleague has meanwhile edited the layer, or given its number to another.
+- A save that names a layer which isn't there is refused, even if it only withdraws a relation or a correlation.
 - The number that's offered for a new layer is one more than the highest in the working record or any edition.
-- A removed layer's number may be typed again, and editions that are compared then take the two for one layer.
+- A removed layer's number may be typed again, for a new layer or in a correction, and editions that are compared then take the two for one layer. So if the latest edition has that number, it can't then be corrected.
 - A published find may be identified anew. The amendments give its old title and kind.
 - A layer's number can be typed in any field for a layer, without picking it from the list. Anything else that's left there stops the save.
 - The amendments and the journal name every part of a layer or a find that an edit changed.
@@ -63,6 +69,7 @@ None.
 - The edition that a reader has chosen to compare with stays chosen as they move between tabs and layers.
 - A layer can only be removed once it has no relations, correlations, finds or conclusions. An excavation is never removed, and that includes the sample.
 - The matrix has no line for a relation that other relations imply, though the layer's panel lists it. A correlation never takes a line away.
+- The zoom buttons are above the matrix, and never over it.
 - The matrix draws a deposit's layers side by side, in whichever order keeps their lines untangled. There's an equals sign between neighbors, even two that are only correlated through others.
 - "Same as", in the table of layers and its download, gives all the deposit's other numbers in rising order, as in "9, 12 and 20".
 - An edition needs a note to readers, at least one layer, and some difference from the edition before. One correlation is enough.
