@@ -1,7 +1,7 @@
 // Which layers lie on which, which are one deposit, and the rule that none lies above itself.
 part sequence_proof
 
-// A layer goes by the number that it was given on site, which never changes.
+// A layer goes by the number that it was given on site, and editions are compared by that.
 pub type LayerNumber = Int where 1 <= it <= 999_999, "Enter a layer number from 1 to 999,999."
 
 // Layers from the top down, each lying directly on the next or correlated with it.
