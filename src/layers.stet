@@ -100,6 +100,7 @@ export mutation unrelate(
   lower: LayerNumber,
 ) {
   var working = access.working_record(db, user, code)
+  check_recorded(working.record, [upper, lower])
   working.record.sequence.remove(upper, lower)
   text = "Withdrew that layer {upper} lies on {lower}"
   records.save(edit db, edit tx, user, code, working, text)
@@ -128,6 +129,7 @@ export mutation uncorrelate(
   other: LayerNumber,
 ) {
   var working = access.working_record(db, user, code)
+  check_recorded(working.record, [layer, other])
   working.record.sequence.uncorrelate(layer, other)
   text = "Withdrew that layer {layer} is the same as {other}"
   records.save(edit db, edit tx, user, code, working, text)
@@ -135,6 +137,13 @@ export mutation uncorrelate(
 
 fn saved_layer(record: Record, number: LayerNumber) -> Layer {
   record.layers.get(number) else fail calls.not_found("Layer {number} has been removed.")
+}
+
+// A withdrawal that names a layer's old number would otherwise seem to work, and withdraw nothing.
+fn check_recorded(record: Record, numbers: [LayerNumber]) {
+  if numbers.first_where(number => not record.layers.has(number)) is some(missing) {
+    fail records.no_such_layer(missing)
+  }
 }
 
 fn listed(place: Str, numbers: [LayerNumber]) -> Text {

@@ -181,6 +181,20 @@ test "a number isn't used twice, and a relation needs both its layers" {
   })
 }
 
+test "a withdrawal needs both its layers too" {
+  play(() => {
+    ann = mill_lane()
+    for (a, b) in [(3, 9), (9, 3)] {
+      for call in [
+        Server.layers.unrelate("MIL27", a, b),
+        Server.layers.uncorrelate("MIL27", a, b),
+      ] {
+        expect ann.send(call) fails e and e.message == "There's no layer 9 in the record."
+      }
+    }
+  })
+}
+
 test "an edit or a removal from a screen that's out of date is refused" {
   play(() => {
     (ann, floor) = (mill_lane(), Layer { title: "Floor" })

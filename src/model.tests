@@ -119,6 +119,7 @@ fn Model.take_step(edit self, step: Step, ann: TestClient) -> (Bool, Bool) {
       ann.post_call(Server.layers.relate("MIL27", upper, lower))
     }
     :unrelate(upper, lower) => {
+      applies = @titles.has(upper) and @titles.has(lower)
       @pairs.retain(pair => pair != (Int(upper), Int(lower)))
       ann.post_call(Server.layers.unrelate("MIL27", upper, lower))
     }
@@ -127,6 +128,7 @@ fn Model.take_step(edit self, step: Step, ann: TestClient) -> (Bool, Bool) {
       ann.post_call(Server.layers.correlate("MIL27", layer, other))
     }
     :uncorrelate(layer, other) => {
+      applies = @titles.has(layer) and @titles.has(other)
       @same.retain(pair => not either_way([pair]).has((Int(layer), Int(other))))
       ann.post_call(Server.layers.uncorrelate("MIL27", layer, other))
     }

@@ -1,5 +1,5 @@
 // The team's working records. Every change to one goes through `save`.
-import calls
+import calls { CallError }
 import server/backend { Tx, User }
 import server/private_rows { Private }
 import ../share/excavation { Site }
@@ -127,11 +127,12 @@ pub fn check_sound(record: Record, earlier: Record) {
   claim succeeds == (record.is_whole() and record.sequence.closes_no_loop(earlier.sequence))
   claim if earlier.sequence.has_no_loop() { succeeds == record.is_sound() }
 
-  if record.missing_layer() is some(number) {
-    fail calls.invalid("There's no layer {number} in the record.")
-  }
-
+  if record.missing_layer() is some(number) { fail no_such_layer(number) }
   if record.sequence.new_loop(earlier.sequence) is some(chain) {
     fail calls.invalid(wording.loop_refusal(chain, record.sequence))
   }
+}
+
+pub fn no_such_layer(number: Int) -> CallError {
+  calls.invalid("There's no layer {number} in the record.")
 }
