@@ -111,12 +111,12 @@ fn try_to_edit(outsiders: [TestClient]) {
 
     _ = outsider.post_call(Server.layers.add("MIL27", 1, layer))
     _ = outsider.post_call(Server.layers.relate("MIL27", 3, 1))
+    _ = outsider.post_call(Server.layers.unrelate("MIL27", 2, 3))
     _ = outsider.post_call(Server.layers.correlate("MIL27", 3, 1))
     _ = outsider.post_call(Server.layers.uncorrelate("MIL27", 3, 1))
-    _ = outsider.post_call(Server.layers.remove("MIL27", Seen.of(NumberedLayer {
-      number: 1,
-      layer,
-    })))
+    seen = Seen.of(NumberedLayer { number: 1, layer })
+    _ = outsider.post_call(Server.layers.correct_number("MIL27", seen, 2))
+    _ = outsider.post_call(Server.layers.remove("MIL27", seen))
   }
 }
 
@@ -164,6 +164,7 @@ fn work_on_a_site(admin: TestClient, name: Str) {
     saved = admin.send(Server.layers.update(code, 5, Edit.of(saved, Layer { ..saved, kind })))
   }
 
+  admin.send(Server.layers.correct_number(code, Seen.of(NumberedLayer { number: 4, layer }), 6))
   admin.send(Server.finds.add(code, coin(1, 100)))
   _ = admin.send(Server.finds.update(code, 1, Edit.of(coin(1, 100), coin(1, 200))))
   admin.send(Server.conclusions.add(code, laid_by(1, 100)))

@@ -1,7 +1,8 @@
-// Recording layers, which lie on which, and which are the same.
+// Recording layers, correcting their numbers, and saying which lie on which and which are the same.
 import calls { Edit, Seen }
 import server/backend { Tx, User }
 import ../share/record { Layer, Record }
+import ../share/renumbering
 import ../share/sequence { LayerNumber }
 import ./access
 import ./records
@@ -22,10 +23,7 @@ export mutation add(
 ) {
   var working = access.working_record(db, user, code)
   edit record = working.record
-  if record.layers.get(number) is some(other) {
-    fail calls.invalid("Layer {number} is already recorded, as “{other.title}”.", field: "number")
-  }
-
+  check_unused(record, number)
   record.layers[number] = layer
   for upper in above { record.sequence.add(upper, number) }
   for lower in below { record.sequence.add(number, lower) }
@@ -48,6 +46,39 @@ export mutation update(
   text = "Edited layer {number}, {layer.title}: {layer.edits_since(saved)}"
   records.save(edit db, edit tx, user, code, working, text)
   layer
+}
+
+// `seen` is the layer as it was shown, since its old number may be another's by now.
+export mutation correct_number(
+  user: User,
+  edit db: State,
+  edit tx: Tx,
+  code: Text,
+  seen: Seen<NumberedLayer>,
+  number: LayerNumber,
+) {
+  mistyped = seen.value.number
+  var working = access.working_record(db, user, code)
+  layer = saved_layer(working.record, mistyped)
+  seen.check_unchanged(NumberedLayer { number: mistyped, layer })
+  if number == mistyped { return }
+  check_unused(working.record, number)
+  check_unpublished(db, code, mistyped)
+  working.record = renumbering.renumbered(working.record, mistyped, number)
+  text = "Corrected the number of layer {mistyped}, {layer.title}, to {number}"
+  records.save(edit db, edit tx, user, code, working, text)
+}
+
+// Editions are compared by number. If a published layer's changed, readers wouldn't be told when
+// its date moved, and would be given false reasons for the dates above it. A layer that the latest
+// edition lacks has been recorded since, so no edition has it.
+fn check_unpublished(db: State, code: Str, number: LayerNumber) {
+  latest = db.latest_edition(code)
+  if db.editions.get((code, latest)) is some(edition) and edition.record.layers.has(number) {
+    fail calls.invalid(
+      "Layer {number} is published in edition {latest}, so its number can't be corrected. Readers follow a layer from one edition to the next by its number."
+    )
+  }
 }
 
 // Only a layer that nothing depends on can go, so removing one never changes another's date.
@@ -136,7 +167,14 @@ export mutation uncorrelate(
 }
 
 fn saved_layer(record: Record, number: LayerNumber) -> Layer {
-  record.layers.get(number) else fail calls.not_found("Layer {number} has been removed.")
+  record.layers.get(number)
+    else fail calls.not_found("Layer {number} has been removed, or its number has been corrected.")
+}
+
+fn check_unused(record: Record, number: LayerNumber) {
+  if record.layers.get(number) is some(other) {
+    fail calls.invalid("Layer {number} is already recorded, as “{other.title}”.", field: "number")
+  }
 }
 
 // A withdrawal that names a layer's old number would otherwise seem to work, and withdraw nothing.

@@ -14,8 +14,12 @@ import ./records { mill_lane, saved_record }
 // So few layers, numbers and years that steps often meet.
 type Few = Int where 1 <= it <= 4
 
+// One more, so that a correction often has a free number to go to.
+type FewOrSpare = Int where 1 <= it <= 5
+
 type Step =
   | add_layer(Few)
+  | correct_number(from: FewOrSpare, to: FewOrSpare)
   | remove_layer(Few)
   | relate(upper: Few, lower: Few)
   | unrelate(upper: Few, lower: Few)
@@ -39,6 +43,7 @@ data Model {
   same: List<(Int, Int)> = [],
   finds: List<Find?> = [],
   conclusions: List<Conclusion?> = [],
+  published_layers: List<Int> = [],
 }
 
 fn by_number<T: Copy>(places: [T?]) -> Map<Int, T> {
@@ -99,6 +104,23 @@ fn Model.counts(self, older: Model) -> (Int, Int) {
   (moved, fallen.size)
 }
 
+fn Model.correct_number(edit self, from: Int, to: Int) {
+  @titles[to] = @titles.swap_remove(from) else never
+  for edit pair in @pairs { pair = corrected(pair, from, to) }
+  for edit pair in @same { pair = corrected(pair, from, to) }
+  for edit place in @finds {
+    if edit place is some(find) and find.layer == from { find.layer = to }
+  }
+
+  for edit place in @conclusions {
+    if edit place is some(conclusion) and conclusion.layer == from { conclusion.layer = to }
+  }
+}
+
+fn corrected(pair: (Int, Int), from: Int, to: Int) -> (Int, Int) {
+  (if pair.0 == from { to } else { pair.0 }, if pair.1 == from { to } else { pair.1 })
+}
+
 // Takes a step in the model, and sends it. Returns whether it applies, as removing a find that
 // isn't there doesn't, and whether the server accepted it.
 fn Model.take_step(edit self, step: Step, ann: TestClient) -> (Bool, Bool) {
@@ -108,6 +130,13 @@ fn Model.take_step(edit self, step: Step, ann: TestClient) -> (Bool, Bool) {
     :add_layer(number) => {
       applies = @titles.put(number, "Pit") is none
       ann.post_call(Server.layers.add("MIL27", number, Layer { title: "Pit" }))
+    }
+    :correct_number(from, to) => {
+      seen = NumberedLayer { number: from, layer: Layer { title: @titles.get(from) else "Pit" } }
+      applies =
+        @titles.has(from) and (to == from or not (@titles.has(to) or @published_layers.has(from)))
+      if applies { @correct_number(from, to) }
+      ann.post_call(Server.layers.correct_number("MIL27", Seen.of(seen), to))
     }
     :remove_layer(number) => {
       applies = @titles.has(number)
@@ -178,6 +207,12 @@ const opening: List<Step> = [
   :add_find(3, 1), :add_find(2, 2), :conclude(1, 2), :conclude(3, 1), :publish,
 ]
 
+// Layer 4 gets one of everything, and is corrected to 5.
+const mistyping: List<Step> = [
+  :add_layer(4), :relate(1, 4), :relate(4, 3), :correlate(4, 2), :add_find(4, 3), :conclude(4, 2),
+  :correct_number(4, 5),
+]
+
 test "the server accepts, saves and publishes just what a plain model does" (steps: Steps)
     with scenarios {
   set_time_limit(5m)
@@ -188,7 +223,7 @@ test "the server accepts, saves and publishes just what a plain model does" (ste
 
     // In one column, every correlation would be refused.
     for step in opening
-        + each<List<Step>>([], [:add_layer(4), :correlate(4, 2)])
+        + each<List<Step>>([], [:add_layer(4), :correlate(4, 2)], mistyping)
         + steps
         + [Step.publish] {
       match step {
@@ -199,6 +234,7 @@ test "the server accepts, saves and publishes just what a plain model does" (ste
         :publish => if model.titles.is_empty() or published.last()?.record() == model.record() {
           expect publish_now(admin) fails e and e.kind is :invalid
         } else {
+          model.published_layers = model.titles.keys()
           published.push(model)
           expect publish_now(admin) == published.size
         }

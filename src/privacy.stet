@@ -102,6 +102,7 @@ pub type TeamCall =
   | journal_page(before: Text?)
   | add_layer(number: LayerNumber, layer: Layer, above: List<LayerNumber>, below: List<LayerNumber>)
   | update_layer(number: LayerNumber, change: Edit<Layer>)
+  | correct_number(seen: Seen<NumberedLayer>, number: LayerNumber)
   | remove_layer(Seen<NumberedLayer>)
   | relate(upper: LayerNumber, lower: LayerNumber)
   | unrelate(upper: LayerNumber, lower: LayerNumber)
@@ -121,6 +122,8 @@ fn attempt(user: User, edit db: State, edit tx: Tx, code: Text, call: TeamCall) 
     :add_layer(number, layer, above, below) =>
       layers.add(user, edit db, edit tx, code, number, layer, above: above, below: below)
     :update_layer(number, change) => _ = layers.update(user, edit db, edit tx, code, number, change)
+    :correct_number(seen, number) =>
+      layers.correct_number(user, edit db, edit tx, code, seen, number)
     :remove_layer(seen) => layers.remove(user, edit db, edit tx, code, seen)
     :relate(upper, lower) => layers.relate(user, edit db, edit tx, code, upper, lower)
     :unrelate(upper, lower) => layers.unrelate(user, edit db, edit tx, code, upper, lower)

@@ -1,6 +1,6 @@
 // The set-up that other scenes share.
 import server/scenarios { TestClient }
-import ../share/record { Layer, coin, laid_by }
+import ../share/record { Conclusion, Layer, coin, laid_by }
 import ./account { signed_in }
 import ./conclusions
 import ./editions { publish_now }
@@ -31,6 +31,31 @@ pub fn two_trenches() -> TestClient {
   ann.send(Server.conclusions.add("MIL27", laid_by(1, 68)))
   _ = publish_now(signed_in("admin"))
   ann
+}
+
+// Opens Mill Lane with no edition, and with 21 typed for 2. Layer 1 lies on 21, and 21 on 3. Layer
+// 11 lies on 12, and 12 on 13. Layer 21 is the same as 12. Returns Ann.
+pub fn mistyped_gravel() -> TestClient {
+  signed_in("admin").send(Server.sites.open("MIL27", Site { name: "Mill Lane" }))
+  ann = invited("ann", :excavator).0
+  ann.send(Server.layers.add("MIL27", 1, Layer { title: "Floor" }))
+  ann.send(Server.layers.add("MIL27", 21, gravel(), above: [1]))
+  ann.send(Server.layers.add("MIL27", 3, Layer { title: "Clay" }, above: [21]))
+  ann.send(Server.layers.add("MIL27", 11, Layer { title: "Yard" }))
+  ann.send(Server.layers.add("MIL27", 12, Layer { title: "Road" }, above: [11]))
+  ann.send(Server.layers.add("MIL27", 13, Layer { title: "Silt" }, above: [12]))
+  ann.send(Server.layers.correlate("MIL27", 21, 12))
+  for find in [coin(3, 50), coin(13, 120), coin(21, 90), coin(21, 300, is_intrusive: true)] {
+    ann.send(Server.finds.add("MIL27", find))
+  }
+
+  flavian = Conclusion { ..laid_by(21, 96), statement: "Layer 21 is Flavian" }
+  ann.send(Server.conclusions.add("MIL27", flavian))
+  ann
+}
+
+pub fn gravel() -> Layer {
+  Layer { title: "Gravel", kind: :surface, description: "21 is rammed." }
 }
 
 pub fn saved_record(excavator: TestClient) -> Record {
