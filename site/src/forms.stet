@@ -4,13 +4,14 @@ import icons { Icon }
 import text_search
 import widgets/combobox { Combobox, MultiSelect, Option }
 import widgets/dialog
-import ../../share/record { Record }
+import ../../share/record { Layer, Record }
 import ../../share/sequence { LayerNumber }
 import ./parts { layer_name }
 
 pub type Form =
   | new_layer(under: LayerNumber?)
   | layer(LayerNumber)
+  | correction(number: LayerNumber, layer: Layer)
   | new_relation(upper: LayerNumber?, lower: LayerNumber?)
   | relation(upper: LayerNumber, lower: LayerNumber)
   | new_correlation(layer: LayerNumber)
@@ -30,8 +31,8 @@ pub view FormDialog(title: Str, on.close, children: view()) {
 }
 
 // Takes a form's place if someone else removes what it was editing.
-pub view Gone(what: Str, on.close) {
-  <p>"{what} has been removed."</p>
+pub view Gone(what: Str, why: Str = "has been removed", on.close) {
+  <p>"{what} {why}."</p>
   <button on.click={on.close()}>"Close"</button>
 }
 

@@ -1,4 +1,4 @@
-// Recording a layer, editing it and removing it.
+// Recording a layer, editing it, correcting its number and removing it.
 import calls
 import editing { Draft }
 import widgets/dialog
@@ -77,6 +77,39 @@ pub view LayerEditor(code: Text, number: LayerNumber, layer: Layer, on.close) {
     <FormButtons submit="Save layer" on.cancel={on.close()}>
       <button type="button" class="ghost removal" on.click={await remove()}>"Remove layer"</button>
     </FormButtons>
+  </form>
+}
+
+pub view CorrectionForm(
+  code: Text,
+  mistyped: LayerNumber,
+  layer: Layer,
+  on.correct: LayerNumber,
+  on.close,
+) {
+  live decision = calls.deciding_on(NumberedLayer { number: mistyped, layer })
+
+  action correct(number: LayerNumber) {
+    skip if running
+
+    await Server.layers.correct_number(code, @decision.seen, number)
+    await on.correct(number)
+  }
+
+  <form on.submit={correct(form)}>
+    <p>
+      "Layer {mistyped}, {layer.title}, will keep its relations, correlations, finds and conclusions. Words that mention its old number won't be rewritten."
+    </p>
+    <p class="muted">"A number can be corrected until its layer is published."</p>
+    <Field
+      label="New number"
+      name="number"
+      inputmode="numeric"
+      autocomplete="off"
+      required
+      autofocus
+    />
+    <FormButtons submit="Save number" on.cancel={on.close()}/>
   </form>
 }
 

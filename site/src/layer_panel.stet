@@ -33,6 +33,11 @@ pub view LayerPanel(
     </hgroup>
     if may_edit {
       <IconButton
+        icon={icons.hash}
+        label="Correct the number of layer {number}"
+        on.click={on.open(:correction(number, layer))}
+      />
+      <IconButton
         icon={icons.pencil}
         label="Edit layer {number}"
         on.click={on.open(:layer(number))}

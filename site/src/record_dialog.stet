@@ -6,7 +6,7 @@ import ./conclusion_forms { ConclusionEditor, NewConclusionForm }
 import ./correlation_forms { NewCorrelationForm, WithdrawCorrelationForm }
 import ./find_forms { FindEditor, NewFindForm }
 import ./forms { Form, FormDialog, Gone }
-import ./layer_forms { LayerEditor, NewLayerForm }
+import ./layer_forms { CorrectionForm, LayerEditor, NewLayerForm }
 import ./publishing { SiteEditor }
 import ./relation_forms { NewRelationForm, WithdrawRelationForm }
 
@@ -16,7 +16,7 @@ pub view RecordDialog(
   dated: DatedRecord,
   next_layer: Int,
   open: Form,
-  on.add_layer: LayerNumber,
+  on.show_layer: LayerNumber,
   on.close,
 ) {
   <FormDialog title={title_of(open)} on.close={on.close()}>
@@ -26,14 +26,26 @@ pub view RecordDialog(
         record={dated.record}
         next_layer={next_layer}
         under={under}
-        on.add={on.add_layer(value)}
+        on.add={on.show_layer(value)}
         on.close={on.close()}
       />
       :layer(number) => if dated.record.layers.get(number) is some(layer) {
         <LayerEditor code={code} number={number} layer={layer} on.close={on.close()}/>
       } else {
-        <Gone what="This layer" on.close={on.close()}/>
+        <Gone
+          what="This layer"
+          why="has been removed, or its number has been corrected"
+          on.close={on.close()}
+        />
       }
+      // This form outlasts the old number, since the new record can arrive before its save's reply.
+      :correction(number, opened) => <CorrectionForm
+        code={code}
+        mistyped={number}
+        layer={dated.record.layers.get(number) else opened}
+        on.correct={on.show_layer(value)}
+        on.close={on.close()}
+      />
       :new_relation(upper, lower) => <NewRelationForm
         code={code}
         dated={dated}
@@ -98,6 +110,7 @@ fn title_of(open: Form) -> Text {
   match open {
     :new_layer(_) => "New layer"
     :layer(number) => "Layer {number}"
+    :correction(number, _) => "Correct the number of layer {number}"
     :new_relation(_, _) => "One layer lies on another"
     :relation(_, _) => "Withdraw this relation?"
     :new_correlation(_) => "Two layers are one deposit"

@@ -79,7 +79,7 @@ view RecordScreen(
         dated={@dated}
         next_layer={@bench.next_layer}
         open={open}
-        on.add_layer={(@open, @show, @layer) = (none, :sequence, value)}
+        on.show_layer={(@open, @show, @layer) = (none, :sequence, value)}
         on.close={@open = none}
       />
     }
