@@ -70,6 +70,8 @@ main.excavation { gap: 1rem }
 .heading { display: flex; align-items: center; justify-content: space-between }
 .panel ul:empty { display: none }
 .panel .list > li { flex-wrap: nowrap; align-items: start; padding-block: .45rem; min-height: 0 }
+/* The look keeps a list's small print on one line, which would widen the whole panel. */
+.panel .list small:not(.prose) { white-space: normal }
 
 .earliest { display: grid; padding: .7rem .9rem; border-radius: var(--radius); background: var(--selected) }
 .earliest strong { font: 700 1.7rem var(--font-heading) }

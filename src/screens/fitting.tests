@@ -1,0 +1,44 @@
+// Nothing is cut off or covered, on a phone or a desktop.
+import test_tabs { BrowserTab, css }
+import server/scenarios { TestClient }
+import ../../share/record { Layer }
+import ../layers
+import ../main { play }
+import ../records { mistyped_gravel }
+
+with scenarios, test_tabs
+
+// The top row of the matrix is 31, 11 and 1.
+fn three_trenches() -> TestClient {
+  ann = mistyped_gravel()
+  ann.send(Server.layers.add("MIL27", 31, Layer { title: "Path" }))
+  ann.send(Server.layers.correlate("MIL27", 31, 11))
+  ann.send(Server.layers.correlate("MIL27", 11, 1))
+  ann
+}
+
+fn open_record(excavator: TestClient, width: Int, query: Str = "") -> BrowserTab {
+  tab = excavator.open_tab("/")
+  tab.resize(width, 844)
+  tab.visit("/sites/MIL27/record{query}")
+  tab
+}
+
+test "the panel of a layer whose date rests on correlations fits the screen" {
+  set_time_limit(2m)
+  play(() => {
+    width = each(390, 1400)
+    tab = open_record(three_trenches(), width, query: "?layer=21")
+    expect tab.has_text(css(".earliest .rests"), "AD 90") and tab.count(css(".rests")) == 2
+    expect not tab.overflows_horizontally(css(".panel"))
+    panel = tab.bounding_box(css(".panel"))
+    expect panel.x + panel.width <= F64(width)
+    for box in tab.bounding_boxes(css(".panel :is(button, .rests, .badge)")) {
+      expect panel.x <= box.x and box.x + box.width <= panel.x + panel.width
+    }
+
+    for box in tab.bounding_boxes(css(".panel > header button, .earliest .rests")) {
+      expect box.y >= 0.0 and box.y + box.height <= 844.0
+    }
+  })
+}
