@@ -54,7 +54,9 @@ main.excavation { gap: 1rem }
 
 .sequence { display: grid; grid-template-columns: minmax(0, 1fr) 23rem; gap: 1.25rem; align-items: start }
 .drawing { position: relative; border: 1px solid var(--border); border-radius: var(--radius); background: var(--muted) }
-.drawing .zoomable-buttons { top: .5rem; bottom: auto; height: fit-content }
+/* The zoom buttons have a row of their own, since a box can be anywhere in the frame. */
+.drawing .zoomable { display: flex; flex-direction: column-reverse }
+.drawing .zoomable-buttons { position: static; align-self: end; margin: .35rem .5rem }
 
 .panel {
   position: sticky; top: 4.5rem; display: grid; gap: 1rem; max-height: calc(100dvh - 5.5rem); overflow-y: auto;

@@ -1,6 +1,6 @@
 // Nothing is cut off or covered, on a phone or a desktop.
 import test_tabs { BrowserTab, css }
-import server/scenarios { TestClient }
+import server/scenarios { TestClient, wait }
 import ../../share/record { Layer }
 import ../layers
 import ../main { play }
@@ -40,5 +40,32 @@ test "the panel of a layer whose date rests on correlations fits the screen" {
     for box in tab.bounding_boxes(css(".panel > header button, .earliest .rests")) {
       expect box.y >= 0.0 and box.y + box.height <= 844.0
     }
+  })
+}
+
+test "the zoom buttons cover no box, whether the matrix is shown whole or zoomed in on" {
+  set_time_limit(2m)
+  play(() => {
+    ann = three_trenches()
+    is_wide = each(false, true)
+    if is_wide {
+      for number in 40..50 {
+        ann.send(Server.layers.add("MIL27", number, Layer { title: "Pit" }))
+      }
+    }
+
+    tab = open_record(ann, each(390, 1400))
+    (frame, boxes) =
+      (tab.bounding_box(css(".zoomable-frame")), tab.bounding_boxes(css(".layer .paper")))
+    if not is_wide { expect boxes.count(box => box.y == boxes[0].y) == 3 }
+    buttons = tab.bounding_boxes(css(".zoomable-buttons button"))
+    expect buttons.size == 3 and boxes.any(box => box.overlaps(frame))
+    for button in buttons {
+      expect not button.overlaps(frame) and not boxes.any(box => box.overlaps(button))
+    }
+
+    tab.click("Zoom in")
+    wait(1s)
+    expect tab.bounding_box(css("#layer-1 .paper")).width > 1.9 * boxes[0].width
   })
 }
