@@ -13,7 +13,7 @@ pub data Sequence { covers: Links = Map(), same_as: Links = Map() }
 
 pub type Links = Map<LayerNumber, Set<LayerNumber>>
 
-fn has_link(links: Links, from: LayerNumber, to: LayerNumber) -> Bool {
+pub fn has_link(links: Links, from: LayerNumber, to: LayerNumber) -> Bool {
   links.get(from) is some(linked) and linked.has(to)
 }
 

@@ -57,6 +57,30 @@ export mutation correct_number(
   seen: Seen<NumberedLayer>,
   number: LayerNumber,
 ) {
+  spec was = (old db).record_of(code)
+  claim if succeeds {
+    renumbering.is_renumbering(db.record_of(code), was, seen.value.number, number)
+  } else {
+    identical(db, old db)
+  }
+
+  // Nothing is left with the old number,
+  claim if succeeds and number != seen.value.number {
+    not db.record_of(code).layers.has(seen.value.number) and db.record_of(code).is_whole()
+  }
+
+  // and readers can still follow each layer of the latest edition by its number.
+  claim every latest: Int {
+    if latest == db.editions.count_in(:under(code))
+        and db.editions.row((code, latest)) is some(edition) {
+      every published, _ in edition.record.layers {
+        if was.layers.has(published) {
+          db.record_of(code).layers.get(published) == was.layers.get(published)
+        }
+      }
+    }
+  }
+
   mistyped = seen.value.number
   var working = access.working_record(db, user, code)
   layer = saved_layer(working.record, mistyped)
@@ -69,7 +93,7 @@ export mutation correct_number(
   records.save(edit db, edit tx, user, code, working, text)
 }
 
-// Editions are compared by number. If a published layer's changed, readers wouldn't be told when
+// Editions are compared by number. If a published layer got another, readers wouldn't be told when
 // its date moved, and would be given false reasons for the dates above it. A layer that the latest
 // edition lacks has been recorded since, so no edition has it.
 fn check_unpublished(db: State, code: Str, number: LayerNumber) {

@@ -96,6 +96,7 @@ pub fn save(edit db: State, edit tx: Tx, user: User, code: Str, working: Working
   claim if (old db).has_sound_records() { db.has_sound_records() }
   claim if (old db).has_counted_all() { db.has_counted_all() and db.revives_no_number(old db) }
   claim if succeeds { db.working_of(code) == working } else { identical(db, old db) }
+  claim identical(db, old db) or identical(db.working_of(code), working)
 
   // These let the proofs of State's rules skip the code below, which they'd seldom get through.
   claim identical(db, State { ..old db, records: db.records, journal: db.journal })
