@@ -2,7 +2,7 @@
 
 An excavation record that carries date limits up through layers of soil, and shows which conclusions a newly dated find overturns. A coin sealed beneath a floor means that the floor can't be older than the coin.
 
-- **Excavators** record layers, which lie on which, which are the same (a correlation), finds and conclusions. As they type a find or a correlation, they see the dates that it would move and the conclusions that it would overturn.
+- **Excavators** record layers, which lie on which, which are the same (a correlation), finds and conclusions. As they type a find or a correlation, they see the dates that it would move and the conclusions that it would overturn. They can correct a layer's number from its panel, until that layer is published.
 - **The city archaeologist** opens excavations, reviews what has changed, publishes editions and gives out roles. One can demote or disable another.
 - **Readers** need no account. They get the sequence as a Harris matrix, each layer's earliest date with its chain of evidence, and what has changed since any earlier edition, and why. They're told which dates and overturned conclusions rest on correlations. They can try a find of their own in any layer. With an account, they can mark the edition that they cite.
 
@@ -27,6 +27,11 @@ About dates, for any record:
 - A conclusion is judged overturned exactly when its layer's date is after the year that it needs, and the evidence against it is that date's.
 - A date is found to rest on correlations exactly when the layer would have an earlier one, or none, without any, and the date that's found for that is right. An overturned conclusion is found to rest on them exactly when it would then stand (share/reliance.stet). That the page says so in each place is only tested.
 - Adding a correlation to a sequence, or taking one out, changes no relation and no other correlation.
+
+About correcting a layer's number (share/renumbering.stet and src/layers.stet):
+- A correction that's accepted changes just that number, wherever the layer, a relation, a correlation, a find or a conclusion has it, and leaves nothing with the old one. One that's refused changes nothing. That a crash can't save half of one is up to Stet's store, and is tested.
+- Such a change alters no layer's date, and no conclusion's standing. That each date also keeps its find and its chain is only tested.
+- No correction takes a layer from a number that the latest edition has.
 
 About comparing any two versions (share/changes.stet, share/causes.stet and share/reasons.stet):
 - It lists just the layers in both whose dates differ, once each, with the old and new dates.
@@ -59,6 +64,7 @@ The compiler also checks that only the rules and one function can look inside a 
 ## What's only tested
 - That a save is accepted when it should be and does what was asked, and that the two counts saved with an edition are right. Generated work is run on the server and on a plain model.
 - That recording a new correlation and then withdrawing it leaves the whole record as it was, and that a chain has no correlation if relations alone lead to its find.
+- That correcting a number and then correcting it back restores the record, and that a withdrawal which names a missing layer is refused.
 - That a save is made once through lost replies and crashes, and doesn't undo someone else's.
 - That the other routes, such as those for accounts and those that refuse anyone but a city archaeologist, tell nothing of unpublished work, and that the team's saves copy none of it to where readers look. Two scenes are played with and without such work, and all the outsiders' replies are compared.
 - That only a city archaeologist gives out roles or sees email addresses.
@@ -66,7 +72,7 @@ The compiler also checks that only the rules and one function can look inside a 
 - That the review and each comparison show every new or edited description, note, name and summary.
 - How reasons and amendments are worded, and that no change to one part of a layer, find or conclusion is hidden by a change to another.
 - Everything on the page, including the layout of the matrix, and how years are read and written.
-- Size. A script records 1,000 layers and 400 finds on the built server. Another writes off 300 coins beneath 3,000 layers, and times the comparison in Chromium, where it opens in 3 or 4 s. Two more record 500 correlations among 3,000 layers. A save takes about 10 ms, and the comparison opens in under 2 s for two joined columns, or about 5 s if all 500 are a reason for most dates. Other tests check that comparing two versions takes little more work than dating them. Each save writes the whole record, each edition keeps a copy in memory, and each screen loads it, so a much larger site would be slower.
+- Size. A script records 1,000 layers and 400 finds on the built server. Another writes off 300 coins beneath 3,000 layers, and times the comparison in Chromium, where it opens in 3 or 4 s. Two more record 500 correlations among 3,000 layers. A save takes about 10 ms, and the comparison opens in under 2 s for two joined columns, or about 5 s if all 500 are a reason for most dates. Another corrects the number of a layer with 3,000 relations, and of one with 500 correlations, each in under half a second. Other tests check that comparing two versions takes little more work than dating them. Each save writes the whole record, each edition keeps a copy in memory, and each screen loads it, so a much larger site would be slower.
 
 ## Stet's parts
 The page uses the look, data_table, zoomable, tabs, dialog, menus, toasts, combobox with MultiSelect, drafts, relative_time, avatar and icons. These might have fitted, and were left:
