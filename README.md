@@ -21,40 +21,44 @@ Open http://127.0.0.1:8081, sign in with those, and press "Load a sample excavat
 Start reading at share/sequence.stet and share/dating.stet, which the page and the server both use. src/state.stet has what's saved and its rules, and src/access.stet says who may see what. The page is in site/src/, and src/screens/ tests it. NOTES.md lists the rules and the open questions.
 
 ## What's proved
-About dates, for any record:
-- A layer's date is the latest given by any find in or beneath its deposit that isn't marked as intrusive, and it has none only if there's no such find. So no layer is dated earlier than one that it lies on. The layers of one deposit have the same date.
+Two gaps apply throughout:
+- The proofs cover what's worked out and saved. How the page reads what's typed, and how it words and shows the answers, is only tested.
+- The proofs know a layer only by its number. If a removed or corrected layer's number is given to another, a comparison of editions can take the two for one layer, and a form that was already open can save to the wrong one (REVIEWS.md).
+
+About dates, for any record. A deposit is a layer together with all those that are correlated with it, directly or through others.
+- A layer's date is the latest year of any find in or beneath its deposit, leaving out those marked as intrusive. It has no date only if there's no such find. So no layer is dated earlier than one that it lies on, and the layers of one deposit have the same date.
 - The evidence for a date is such a find, and an unbroken chain of layers down to it, in which each step is a recorded relation or correlation.
-- A conclusion is judged overturned exactly when its layer's date is after the year that it needs, and the evidence against it is that date's.
-- A date is found to rest on correlations exactly when the layer would have an earlier one, or none, without any, and the date that's found for that is right. An overturned conclusion is found to rest on them exactly when it would then stand (share/reliance.stet). That the page says so in each place is only tested.
-- Adding a correlation to a sequence, or taking one out, changes no relation and no other correlation.
+- A conclusion is overturned exactly when its layer's date is after the year that it needs. The evidence against it is the evidence for that date.
+- A date rests on correlations exactly when, with no correlations at all, the layer would have an earlier date or none. The date that it would then have is right. A conclusion's overturning rests on them exactly when it would then stand (share/reliance.stet).
+- Adding a correlation, or taking one out, changes no relation and no other correlation.
 
 About correcting a layer's number (share/renumbering.stet and src/layers.stet):
-- A correction that's accepted changes just that number, wherever the layer, a relation, a correlation, a find or a conclusion has it, and leaves nothing with the old one. One that's refused changes nothing. That a crash can't save half of one is up to Stet's store, and is tested.
-- Such a change alters no layer's date, and no conclusion's standing. That each date also keeps its find and its chain is only tested.
-- No correction takes a layer from a number that the latest edition has.
+- An accepted correction gives the new number to the layer and to its relations, correlations, finds and conclusions. It changes nothing else in the record, and leaves nothing with the old number. A refused one changes nothing. That a crash can't save half of one is up to Stet's store, and is tested.
+- A correction changes no layer's date, and no conclusion's standing. That each date also keeps its find and its chain is only tested.
+- A layer whose number is in the latest edition is never given another.
 
-About comparing any two versions (share/changes.stet, share/causes.stet and share/reasons.stet):
-- It lists just the layers in both whose dates differ, once each, with the old and new dates.
-- A risen date is put down to the find that now gives it. A fallen date is put down to just the finds that counted for the layer with a year later than the new date, or all that counted if it now has none, latest first and then by number. If only a few are asked for, they're the first. That the panel asks for all, and that the changes name three and say if there are more, is only tested.
-- The reasons for each of those finds are true. If the other version lacks the find, that's the one reason. Otherwise, undoing all its reasons would make it count there with the same year or a later one, and undoing all but one wouldn't. That goes for a correlation too, and a step is called a relation just if it was recorded as one.
-- It lists just the conclusions that are overturned, and just those that stand again, as NOTES.md defines them. None comes twice, or is in both lists. One that stood in the earlier version and is overturned in the later is always listed, however it was revised.
+About comparing two editions, or an edition and the working record (share/changes.stet, share/causes.stet and share/reasons.stet):
+- The comparison lists just the layers that are in both and whose dates differ, once each, with the old and new dates.
+- A risen date is put down to the find that now gives it. A fallen date is put down to just the finds that used to count for the layer and were later than its new date, or to all that counted if it now has no date. They come latest first, and then by number. That the panel names them all, and that Changes names three and says if there are more, is only tested.
+- The reasons given for each of those finds are true, and none is needless. If the find was added or removed, that's the only reason. Otherwise the reasons together explain why it gives so late a date in only one of the two versions, and with any one left out they wouldn't. A relation is never called a correlation, or the other way round.
+- The comparison lists just the conclusions that are overturned, and just those that stand again, as NOTES.md defines them. None comes twice, or is in both lists. One that stood in the earlier version and is overturned in the later is always listed, however it was revised.
 
 About every change that the server can make, which it also checks as it saves (src/state.stet and src/valid_state.stet):
 - No layer or deposit of a working record or an edition comes to lie above itself, no layer is correlated with itself, and every relation, correlation, find and conclusion refers to layers that are there. The search that refuses a relation or a correlation finds every new loop, and only real ones. That changes take effect one at a time is up to Stet's store, and is tested with excavators who save at once.
-- No find's or conclusion's number is given out twice, so one that was published and then removed never comes back. An edit keeps its number, and nothing stops an excavator from rewriting a find as a different object, or from giving a removed layer's number to another.
+- No find's or conclusion's number is given out twice, so one that was published and then removed never comes back. But an edit keeps its number, so an excavator can rewrite a find as a different object.
 - Only the team changes a working record. Each change adds to its journal, whose entries are never altered. A new one holds its author's account, and the name that they had then. What an entry says, and that the journal shows that name, are only tested.
 - Only a city archaeologist opens, renames or publishes an excavation. An edition is never changed or removed, and editions are numbered from 1 without a gap.
 - A new edition holds the working record, name and summary as they stood. The sample's first two editions are exempt, since they're fixed data.
 - Nobody changes what someone else cites, and only a published edition can be cited.
 
-Those proofs start from a new server. Rows that another release saved are checked at a start instead, for loops, missing layers, gaps, uncounted numbers and what's cited. The sample's loops, layers and numbers are checked as it's loaded.
+Those proofs start from a new server. What another release saved is checked when the server starts instead: for loops, missing layers, gaps between editions, numbers that could be given out again, and citations of editions that aren't there. The sample's loops, layers and numbers are checked as it's loaded.
 
 About the calls that the page makes:
-- Publishing is refused unless the name, the summary and the length of the journal are those that were reviewed. That the page sends what it showed is only tested.
+- Publishing is refused if the record has been changed since the review, or the name or summary isn't the one that was reviewed. That the page tells the server which version it showed is only tested.
 - Every published edition is sent with its number, record, name and note as they were saved, and an excavation's list of editions has them all. That this needs no account, and that the first screen shows each excavation's latest edition, are only tested.
 - A reader is sent no citation but their own.
-- The number that's offered for a new layer is higher than any in the working record or an edition.
-- Whatever the unpublished names, records and journals are, a reader or a visitor gets the same reply to each public query. So does a reader who cites an edition or changes their name, and each of the team's calls gives a reader one fixed refusal. This covers the calls that src/privacy.stet lists, and says nothing of how long a reply takes.
+- The number that's offered for a new layer is higher than any in the working record or an edition. It can be one that a correction has just freed.
+- Unpublished names, records and journals make no difference to what a reader or a visitor is sent when they read, cite an edition or change their name. A reader who tries one of the team's calls always gets the same refusal. This covers the calls that src/privacy.stet lists, and says nothing of how long a reply takes.
 
 The compiler also checks that only the rules and one function can look inside a working record, a journal, or an unpublished name or summary, and that function is proved to refuse anyone outside the team.
 
