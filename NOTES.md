@@ -1,7 +1,7 @@
 # Notes
 
 ## Open questions
-- **Should a published layer's number be correctable?** For now that's refused, though the ticket makes no such exception. Editions are compared by number, so the layer would read as one removed and another added. A change to its date would go unreported, and the correction would be blamed for changes to the dates above it. Both break a rule under Editions, below. To allow it, editions would have to record their corrections, and readers would have to be told of them, since they may have cited the old number.
+None.
 
 ## Rules that must always hold
 ### Who may see and do what
@@ -56,14 +56,14 @@
 - If a find was added or removed, nothing else is mentioned of it. If its chain of layers is cut in several places, each cut is named, apart from any that other relations or correlations go round. A correlation is a reason by the same rules as a relation, so if a find gained or lost several ways to a layer, only the one that its chain takes is named.
 - A layer that's new in an edition is listed among the amendments, and doesn't count as a changed date.
 - A site code can't be changed. Finds are numbered as they're recorded.
-- The team can correct a layer's number, unless the latest edition has that number. The new one is from 1 to 999,999, and no other layer of the working record may have it. Giving the number that it already has changes nothing.
+- The team can correct a layer's number, unless the latest edition has that number, since readers cite it. The new one is from 1 to 999,999, and no other layer of the working record may have it. Giving the number that it already has changes nothing.
 - A corrected layer keeps its words, relations, correlations, finds and conclusions. Words that mention the old number aren't rewritten. The journal gets one entry with both numbers, and editions know only the new one.
 - A correction is stopped if a colleague has meanwhile edited the layer, or given its number to another.
 - A save that names a layer which isn't there is refused, even if it only withdraws a relation or a correlation.
 - The number that's offered for a new layer is one more than the highest in the working record or any edition.
 - A removed layer's number may be typed again, for a new layer or in a correction, and editions that are compared then take the two for one layer. So if the latest edition has that number, it can't then be corrected.
 - A published find may be identified anew. The amendments give its old title and kind.
-- A layer's number can be typed in any field for a layer, without picking it from the list. Anything else that's left there stops the save.
+- A layer's number can be typed in any field for a layer, without picking it from the list. In a field for several, a comma separates them. Anything else that's left there stops the save.
 - The amendments and the journal name every part of a layer or a find that an edit changed.
 - The review shows in full each layer's description and find's note that's new or edited, and a changed name or summary with its old and new words. A first edition's review shows its name and summary. Readers get the same when they compare editions. Words that have been erased are shown as "(blank)".
 - The edition that a reader has chosen to compare with stays chosen as they move between tabs and layers.
