@@ -33,6 +33,21 @@ pub fn two_trenches() -> TestClient {
   ann
 }
 
+// Publishes Mill Lane with a floor (1) on gravel (2), which holds a coin of AD 50. A conclusion
+// needs the floor by AD 96. Returns Ann.
+pub fn flavian_floor() -> TestClient {
+  admin = signed_in("admin")
+  admin.send(Server.sites.open("MIL27", Site { name: "Mill Lane" }))
+  ann = invited("ann", :excavator).0
+  ann.send(Server.layers.add("MIL27", 1, Layer { title: "Floor" }))
+  ann.send(Server.layers.add("MIL27", 2, Layer { title: "Gravel" }, above: [1]))
+  ann.send(Server.finds.add("MIL27", coin(2, 50)))
+  flavian = Conclusion { ..laid_by(1, 96), statement: "The floor is Flavian" }
+  ann.send(Server.conclusions.add("MIL27", flavian))
+  _ = publish_now(admin)
+  ann
+}
+
 // Opens Mill Lane with no edition, and with 21 typed for 2. Layer 1 lies on 21, and 21 on 3. Layer
 // 11 lies on 12, and 12 on 13. Layer 21 is the same as 12. Returns Ann.
 pub fn mistyped_gravel() -> TestClient {
