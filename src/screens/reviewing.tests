@@ -1,14 +1,16 @@
 // The team works on while the city archaeologist's note waits to be published.
-import calls { Seen }
+import calls { Edit, Seen }
 import test_tabs { BrowserTab, css }
 import server/scenarios { TestClient, anonymous, wait }
+import ../../share/excavation { Site }
 import ../../share/record { coin }
 import ../account { signed_in }
 import ../editions { publish_now }
 import ../finds { NumberedFind }
 import ../main { play }
 import ../people { invited }
-import ../records { flavian_floor }
+import ../records { flavian_floor, saved_record }
+import ../sites
 
 with scenarios, test_tabs
 
@@ -28,7 +30,7 @@ fn expect_stop(tab: BrowserTab) {
   editions = edition_count()
   tab.click(css(".publish .primary"))
   expect edition_count() == editions
-  expect tab.has_text(css(".publish .form-error"), "The record has changed since you reviewed it.")
+  expect tab.has_text(css(".publish .form-error"), "has changed since")
   expect tab.value("Note to readers") == note
 }
 
@@ -66,6 +68,132 @@ test "the first press publishes if nobody has saved anything" {
   play(() => {
     tab = begin_review(flavian_floor())
     wait(1m)
+    tab.click("Publish edition 2")
+    expect edition_count() == 2
+  })
+}
+
+// Each of the first two undoes itself if it's repeated, so the work often matches an edition again.
+type Event =
+  | record_or_remove_find
+  | rename_or_rename_back
+  | colleague_publishes
+  | reviewer_records_find
+  | look_at_sequence
+  | reload
+  | press_if_unread
+
+type Events = List<Event> where it.size <= 6
+
+fn record_or_remove_find(ann: TestClient) {
+  finds = saved_record(ann).finds
+  if finds.keys().first_where(number => number > 1) is some(number) {
+    ann.send(Server.finds.remove("MIL27", Seen.of(NumberedFind { number, find: finds[number] })))
+  } else {
+    ann.send(Server.finds.add("MIL27", coin(2, 260)))
+  }
+}
+
+fn rename_or_rename_back(cy: TestClient) {
+  site = cy.send(Server.records.workbench("MIL27")).version.site
+  name = if site.name == "Mill Lane" { "The mint" } else { "Mill Lane" }
+  _ = cy.send(Server.sites.describe("MIL27", Edit.of(site, Site { name })))
+}
+
+fn record_own_find(tab: BrowserTab) {
+  tab.click("Record a find")
+  tab.type("What it is", "Coin")
+  tab.type("Found in layer", "2")
+  tab.type("Made no earlier than", "70")
+  tab.click("Save find")
+}
+
+fn has_changes(ann: TestClient) -> Bool { ann.send(Server.records.workbench("MIL27")).has_changes }
+
+// Presses are stopped just while something has been saved since the note or the last warning.
+fn expect_one_warning(events: [Event]) {
+  (ann, cy) = (flavian_floor(), invited("cy", :archaeologist).0)
+  tab = begin_review(ann)
+  var is_unread = false
+  for event in events {
+    match event {
+      :record_or_remove_find => record_or_remove_find(ann)
+      :rename_or_rename_back => rename_or_rename_back(cy)
+      :colleague_publishes => if has_changes(ann) { _ = publish_now(cy) }
+      :reviewer_records_find => record_own_find(tab)
+      :look_at_sequence => if tab.address().ends_with("changes") { tab.click("Sequence") }
+      :reload => tab.reload()
+      :press_if_unread => if is_unread and has_changes(ann) {
+        tab.click("Changes")
+        expect_stop(tab)
+        is_unread = false
+      }
+    }
+
+    if event is not (:look_at_sequence | :reload | :press_if_unread) { is_unread = true }
+    wait(10s)
+  }
+
+  if not has_changes(ann) {
+    record_or_remove_find(ann)
+    wait(10s)
+  }
+
+  tab.click("Changes")
+  if is_unread { expect_stop(tab) }
+  wait(1s)
+  tab.click(css(".publish .primary"))
+  expect anonymous().send(Server.editions.list("MIL27"))[0].note == note
+}
+
+test "whatever is saved once the note is begun, the next press is stopped, and only that one" (
+  events: Events,
+) {
+  set_time_limit(5m)
+  play(() => expect_one_warning(events))
+}
+
+test "the press is stopped after a change that's undone, the reviewer's own, or a reload" {
+  set_time_limit(2m)
+  play(
+    () => expect_one_warning(
+      each<List<Event>>(
+        [:rename_or_rename_back, :rename_or_rename_back],
+        [:reviewer_records_find],
+        [:record_or_remove_find, :record_or_remove_find, :reload],
+        [:look_at_sequence, :rename_or_rename_back],
+        [:rename_or_rename_back, :press_if_unread, :colleague_publishes],
+      )
+    )
+  )
+}
+
+test "a press that's made offline is stopped by an edition, though the work is as it was reviewed" {
+  play(() => {
+    (ann, cy) = (flavian_floor(), invited("cy", :archaeologist).0)
+    tab = begin_review(ann)
+    tab.set_network(:offline)
+    rename_or_rename_back(cy)
+    _ = publish_now(cy)
+    rename_or_rename_back(cy)
+    tab.click("Publish edition 2")
+    tab.set_network(:ok)
+    wait(15s)
+    expect edition_count() == 2 and tab.value("Note to readers") == note
+    expect tab.has_text(css(".publish .form-error"), "has changed since you reviewed it")
+  })
+}
+
+test "before the note is begun, a colleague's save stops the first press, but not one's own" {
+  play(() => {
+    (ann, is_own) = (flavian_floor(), each(false, true))
+    ann.send(Server.finds.add("MIL27", coin(2, 60)))
+    tab = signed_in("admin").open_tab("/sites/MIL27/record?show=changes")
+    if is_own { record_own_find(tab) } else { ann.send(Server.finds.add("MIL27", coin(2, 70))) }
+    wait(10s)
+    tab.type("Note to readers", note)
+    if not is_own { expect_stop(tab) }
+    wait(1s)
     tab.click("Publish edition 2")
     expect edition_count() == 2
   })
