@@ -31,6 +31,7 @@ None.
 ### Editions
 - A published edition never changes and is never removed.
 - An edition holds just what the city archaeologist was looking at when they published it. Like a working record, it has no loop and no missing layer.
+- Nothing that's saved while the city archaeologist's note stands on the screen is published without a warning first.
 - An excavation's editions are numbered from 1 without a gap.
 - Readers are shown every layer whose date differs between two editions, once, with the true reasons. A difference that had no effect on that date is never blamed.
 - Every find that had to stop counting, or be redated, for a date to fall so far is accounted for, and no other.
@@ -74,6 +75,7 @@ None.
 - "Same as", in the table of layers and its download, gives all the deposit's other numbers in rising order, as in "9, 12 and 20".
 - An edition needs a note to readers, at least one layer, and some difference from the edition before. One correlation is enough.
 - A note to readers that's been begun stays on that device, for that account, until it's published or discarded. Signing out doesn't erase it.
+- Once the note is begun, any change or edition that's saved stops the next press of Publish, which says so and keeps the note. That includes the reviewer's own change, and one that's since been undone, and it holds after a look at another tab or a reload. Before the note is begun, a colleague's change stops the press if it came while the form was shown.
 - Readers see a new name or summary with the next edition. A find's note is published with it.
 - A journal entry shows the name that its author had when it was saved. One from before names were kept shows their present name.
 - A team member can't change their name to one that another has, even one who is disabled or only invited. Capitals and spaces at either end are ignored. Readers may take any name, and a team member may take a reader's.

@@ -54,7 +54,7 @@ About every change that the server can make, which it also checks as it saves (s
 Those proofs start from a new server. What another release saved is checked when the server starts instead: for loops, missing layers, gaps between editions, numbers that could be given out again, and citations of editions that aren't there. The sample's loops, layers and numbers are checked as it's loaded.
 
 About the calls that the page makes:
-- Publishing is refused if the record has been changed since the review, or the name or summary isn't the one that was reviewed. That the page tells the server which version it showed is only tested.
+- Publishing is refused if the record has been changed since the review, or the name or summary isn't the one that was reviewed, or the note was written about another version. That the page tells the server which version it showed and which the note was begun at, and that every edition or change of name makes a new version, are only tested.
 - Every published edition is sent with its number, record, name and note as they were saved, and an excavation's list of editions has them all. That this needs no account, and that the first screen shows each excavation's latest edition, are only tested.
 - A reader is sent no citation but their own.
 - The number that's offered for a new layer is higher than any in the working record or an edition. It can be one that a correction has just freed.
@@ -95,4 +95,4 @@ For a hosting service, run `stet release --verify --target x86_64-linux-gnu` and
 - ADMIN_EMAIL and ADMIN_PASSWORD add a city archaeologist. Use an address that's yours, since its mail can reset the password. If none can sign in, a new address adds another.
 - SMTP is the mail relay's HOST:PORT, and SMTP_LOGIN is user:password@HOST if it needs a login. MAIL_FROM is the sender's address, and SITE_URL is where a mail's links lead.
 
-An excavation's row is at version 2, a new journal entry holds its author's name, and records and editions hold correlations. Older rows are still read. A release from before any of those changes won't start on the new rows, so take a backup first if you may want to go back.
+An excavation's row is at version 2, and counts the changes to its name and summary. A new journal entry holds its author's name, and records and editions hold correlations. Older rows are still read. A release from before any of those changes won't start on the new rows, so take a backup first if you may want to go back.

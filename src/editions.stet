@@ -72,7 +72,8 @@ pub fn summary_of(number: Int, edition: Edition) -> Summary {
 }
 
 // `seen` is the version that the city archaeologist reviewed, so nothing that was saved after it
-// is published unread. Returns the edition's number.
+// is published unread. `noted_at` is the revision that their note was written about, which may be
+// from before that review. Returns the edition's number.
 export mutation publish(
   staff: Staff,
   edit db: State,
@@ -80,6 +81,7 @@ export mutation publish(
   code: Text,
   seen: Seen<Version>,
   note: EditionNote,
+  noted_at: Int? = none,
 ) -> Int {
   // Each change to a record adds to its journal, so an equal count means that there's been none.
   claim if succeeds {
@@ -88,15 +90,18 @@ export mutation publish(
       and new.record == (old db).record_of(code)
       and new.site == seen.value.site
       and new.note == note
+      and (noted_at is none or noted_at == seen.value.revision)
   }
 
   user = User.of_staff(staff)
-  version = records.version_of(db, user, code)
-  seen.check_unchanged(
-    version,
-    message: "The record has changed since you reviewed it. Look over the changes, and publish again.",
-  )
   if records.publishing_refusal(db, user, code) is some(reason) { fail calls.invalid(reason) }
+  version = records.version_of(db, user, code)
+  message =
+    "The record has changed since you reviewed it. Look over the changes, and publish again."
+  seen.check_unchanged(version, message: message)
+  if noted_at is some(revision) {
+    Seen.of(revision).check_unchanged(version.revision, message: message)
+  }
 
   record = access.working_record(db, user, code).record
   append(edit db, tx, code, version.site, record, note)

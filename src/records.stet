@@ -10,7 +10,8 @@ import ./account
 import ./state { JournalEntry, State, WorkingRecord }
 
 // Tells one state of the unpublished work from every other. `changes` counts the journal's entries.
-pub data Version { site: Site, changes: Int }
+// `revision` also counts rewordings and editions, so it rises whenever anything is saved.
+pub data Version { site: Site, changes: Int, revision: Int }
 
 // `published` and `published_site` are the latest edition's, and are empty and none if
 // `latest_edition` is 0. `next_layer` is the number to offer for a new layer.
@@ -74,7 +75,10 @@ fn highest_layer(record: Record) -> Int {
 }
 
 pub fn version_of(db: State, user: User, code: Str) -> Version {
-  Version { site: access.site_to_work_on(db, user, code), changes: db.journal.count_under(code) }
+  site = access.site_to_work_on(db, user, code)
+  excavation = db.sites.get(code) else never
+  changes = db.journal.count_under(code)
+  Version { site, changes, revision: changes + excavation.rewordings + db.latest_edition(code) }
 }
 
 // Returns why there's nothing for a new edition to say, or none if there is something.

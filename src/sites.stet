@@ -26,7 +26,13 @@ export mutation open(_: Staff, edit db: State, now: Now, code: SiteCode, site: S
 
 // Readers see the new words with the next edition.
 export mutation describe(staff: Staff, edit db: State, code: Text, change: Edit<Site>) -> Site {
-  site = change.over(access.site_to_work_on(db, User.of_staff(staff), code))
-  _ = db.sites.update(code, excavation => { excavation = Excavation(site, excavation.opened) })
+  saved = access.site_to_work_on(db, User.of_staff(staff), code)
+  site = change.over(saved)
+  if site == saved { return site }
+  _ = db.sites.update(code, excavation => {
+    rewordings = excavation.rewordings + 1
+    excavation = Excavation { ..Excavation(site, excavation.opened), rewordings }
+  })
+
   site
 }

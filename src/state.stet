@@ -15,8 +15,9 @@ import ./roles { Role }
 pub type UserName = Text
   where not it.is_blank() and it.char_count() <= 100, "Enter a name of up to 100 characters."
 
-// The name and summary are unpublished work. Readers get theirs from an edition.
-pub data Excavation { site: Private<Site>, opened: Moment }
+// The name and summary are unpublished work. Readers get theirs from an edition. `rewordings`
+// counts the changes to them.
+pub data Excavation { site: Private<Site>, opened: Moment, rewordings: Int = 0 }
 
 pub fn Excavation.new(site: Site, opened: Moment) -> Excavation {
   Excavation { site: Private("team", site), opened }

@@ -3,6 +3,7 @@ import calls
 import drafts
 import editing { Draft }
 import router
+import storage
 import ../../share/dating { DatedRecord }
 import ../../share/excavation { Site }
 import ../../src/editions { EditionNote }
@@ -18,6 +19,8 @@ pub view Unpublished(
   dated: DatedRecord,
   may_publish: Bool,
 ) {
+  live noted = noted_revision(code)
+
   if not bench.has_changes {
     <p class="empty">
       if bench.latest_edition == 0 {
@@ -28,7 +31,7 @@ pub view Unpublished(
     </p>
     return
   }
-  if may_publish { <PublishForm code={code} bench={bench}/> }
+  if may_publish { <PublishForm code={code} bench={bench} noted={@noted}/> }
   <p class="lead">
     if bench.latest_edition == 0 {
       "This is what the first edition will hold."
@@ -44,8 +47,24 @@ pub view Unpublished(
   }
 }
 
-// If a colleague's save has changed what's shown, the first press is stopped and says so.
-view PublishForm(code: Text, bench: Workbench) {
+// The revision that was shown when the note was begun, or at the last warning since. The note
+// outlasts its form, a reload and a sign-out, so this is kept on the device too.
+helper noted_revision(code: Text) {
+  live kept = storage.slot("noted revision {code}", 0, area: :unsent)
+
+  // Another tab may begin a note of its own.
+  var in_this_tab: Int? = none
+  pub live revision = @in_this_tab else @kept.value
+
+  pub fn set(shown: Int) {
+    @in_this_tab = shown
+    @kept.set(shown)
+  }
+}
+
+// The first press is stopped, and says so, if anything has been saved since the note was begun, or
+// if a colleague's save has changed what's shown.
+view PublishForm(code: Text, bench: Workbench, noted: noted_revision) {
   var note = Draft<EditionNote>.blank()
   live decision = calls.deciding_on(bench.version)
 
@@ -54,7 +73,10 @@ view PublishForm(code: Text, bench: Workbench) {
     edits={edit @note}
     key={code}
     on.submit={
-      number = await Server.editions.publish(code, @decision.seen, form)
+      number = await Server.editions.publish(code, @decision.seen, form, noted_at: noted.revision) catch e {
+        if e.code == "changed_elsewhere" { noted.set(bench.version.revision) }
+        fail e
+      }
       router.push("/sites/{code}/editions/{number}?show=changes")
     }
   >
@@ -62,7 +84,12 @@ view PublishForm(code: Text, bench: Workbench) {
       <label>
         "Note to readers"
         <textarea
-          value={edit @note}
+          value={@note.text()}
+          form-part={edit @note}
+          on.input={
+            if @note.text().is_empty() { noted.set(bench.version.revision) }
+            editing.enter(edit @note, value)
+          }
           placeholder="What's new, and why it matters"
           required
         ></textarea>
