@@ -69,6 +69,18 @@ pub fn mistyped_gravel() -> TestClient {
   ann
 }
 
+// Opens Mill Lane with no edition. A floor (1) lies on gravel (21), and a drain (20) and clay (3)
+// stand alone. Returns Ann.
+pub fn loose_layers() -> TestClient {
+  signed_in("admin").send(Server.sites.open("MIL27", Site { name: "Mill Lane" }))
+  ann = invited("ann", :excavator).0
+  ann.send(Server.layers.add("MIL27", 1, Layer { title: "Floor" }))
+  ann.send(Server.layers.add("MIL27", 21, gravel(), above: [1]))
+  ann.send(Server.layers.add("MIL27", 20, Layer { title: "Drain" }))
+  ann.send(Server.layers.add("MIL27", 3, Layer { title: "Clay" }))
+  ann
+}
+
 pub fn gravel() -> Layer {
   Layer { title: "Gravel", kind: :surface, description: "21 is rammed." }
 }
