@@ -31,7 +31,9 @@ pub view Unpublished(
     </p>
     return
   }
-  if may_publish { <PublishForm code={code} bench={bench} noted={@noted}/> }
+  if may_publish {
+    <PublishForm code={code} bench={bench} noted={@noted}/>
+  }
   <p class="lead">
     if bench.latest_edition == 0 {
       "This is what the first edition will hold."
@@ -67,14 +69,27 @@ helper noted_revision(code: Text) {
 view PublishForm(code: Text, bench: Workbench, noted: noted_revision) {
   var note = Draft<EditionNote>.blank()
   live decision = calls.deciding_on(bench.version)
+  var warnings = 0
+
+  // A task gets the version that came with the refusal, where a handler keeps the one at its press.
+  task catch_up {
+    restart on @warnings
+
+    if @warnings > 0 { noted.set(bench.version.revision) }
+  }
 
   <form
     class="card publish"
     edits={edit @note}
     key={code}
     on.submit={
-      number = await Server.editions.publish(code, @decision.seen, form, noted_at: noted.revision) catch e {
-        if e.code == "changed_elsewhere" { noted.set(bench.version.revision) }
+      number = await Server.editions.publish(
+        code,
+        @decision.seen,
+        form,
+        noted_at: noted.revision,
+      ) catch e {
+        if e.code == "changed_elsewhere" { @warnings += 1 }
         fail e
       }
       router.push("/sites/{code}/editions/{number}?show=changes")

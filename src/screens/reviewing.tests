@@ -181,6 +181,8 @@ test "a press that's made offline is stopped by an edition, though the work is a
     wait(15s)
     expect edition_count() == 2 and tab.value("Note to readers") == note
     expect tab.has_text(css(".publish .form-error"), "has changed since you reviewed it")
+    tab.click("Publish edition 3")
+    expect edition_count() == 3
   })
 }
 
