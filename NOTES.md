@@ -25,6 +25,7 @@ None.
 - Every find, conclusion, relation and correlation belongs to layers that are in the record.
 - No find's or conclusion's number is used twice in one excavation.
 - Nobody's save silently undoes someone else's.
+- No save reaches a layer other than the one that its author chose.
 - Every change to a working record is in its journal, with who made it, and the journal is never rewritten.
 - No change of name alters who a new journal entry is credited to.
 
@@ -59,7 +60,10 @@ None.
 - A site code can't be changed. Finds are numbered as they're recorded.
 - The team can correct a layer's number, unless the latest edition has that number, since readers cite it. The new one is from 1 to 999,999, and no other layer of the working record may have it. Giving the number that it already has changes nothing.
 - A corrected layer keeps its words, relations, correlations, finds and conclusions. Words that mention the old number aren't rewritten. The journal gets one entry with both numbers, and editions know only the new one.
-- A correction is stopped if a colleague has meanwhile edited the layer, or given its number to another.
+- A correction is stopped if a colleague has meanwhile edited the layer.
+- A save is stopped if a number that its form names has had another layer since the form was opened, even one with the same words. The form says which layer has the number and what became of the other, and keeps what was typed. A number that's only corrected and corrected back, or that was already free when the form was opened, hasn't had another.
+- After that, a form with a field for a layer shows the new one, and the next press saves to it. A layer's editor, a correction, and the withdrawal of a relation or a correlation never do, and have to be opened again.
+- A layer's editor stays open, with a warning, if the layer is removed or its number is corrected.
 - A save that names a layer which isn't there is refused, even if it only withdraws a relation or a correlation.
 - The number that's offered for a new layer is one more than the highest in the working record or any edition.
 - A removed layer's number may be typed again, for a new layer or in a correction, and editions that are compared then take the two for one layer. So if the latest edition has that number, it can't then be corrected.

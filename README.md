@@ -23,7 +23,7 @@ Start reading at share/sequence.stet and share/dating.stet, which the page and t
 ## What's proved
 Two gaps apply throughout:
 - The proofs cover what's worked out and saved. How the page reads what's typed, and how it words and shows the answers, is only tested.
-- The proofs know a layer only by its number. If a removed or corrected layer's number is given to another, a comparison of editions can take the two for one layer, and a form that was already open can save to the wrong one (REVIEWS.md).
+- The proofs know a layer only by its number. If a removed or corrected layer's number is given to another, a comparison of editions can take the two for one layer. That a form which was already open doesn't save to the wrong one is only tested.
 
 About dates, for any record. A deposit is a layer together with all those that are correlated with it, directly or through others.
 - A layer's date is the latest year of any find in or beneath its deposit, leaving out those marked as intrusive. It has no date only if there's no such find. So no layer is dated earlier than one that it lies on, and the layers of one deposit have the same date.
@@ -69,6 +69,7 @@ The compiler also checks that only the rules and one function can look inside a 
 - That a save is accepted when it should be and does what was asked, and that the two counts saved with an edition are right. Generated work is run on the server and on a plain model.
 - That recording a new correlation and then withdrawing it leaves the whole record as it was, and that a chain has no correlation if relations alone lead to its find.
 - That correcting a number and then correcting it back restores the record, and that a withdrawal which names a missing layer is refused.
+- That no form saves to a layer which has taken a number since it was opened, until it has said so, and that colleagues' other saves don't stop it. Every form is tried online and offline, and generated corrections and removals are compared with a plain model.
 - That a save is made once through lost replies and crashes, and doesn't undo someone else's.
 - That the other routes, such as those for accounts and those that refuse anyone but a city archaeologist, tell nothing of unpublished work, and that the team's saves copy none of it to where readers look. Two scenes are played with and without such work, and all the outsiders' replies are compared.
 - That only a city archaeologist gives out roles or sees email addresses.
@@ -95,4 +96,4 @@ For a hosting service, run `stet release --verify --target x86_64-linux-gnu` and
 - ADMIN_EMAIL and ADMIN_PASSWORD add a city archaeologist. Use an address that's yours, since its mail can reset the password. If none can sign in, a new address adds another.
 - SMTP is the mail relay's HOST:PORT, and SMTP_LOGIN is user:password@HOST if it needs a login. MAIL_FROM is the sender's address, and SITE_URL is where a mail's links lead.
 
-An excavation's row is at version 2, and counts the changes to its name and summary. A new journal entry holds its author's name, and records and editions hold correlations. Older rows are still read. A release from before any of those changes won't start on the new rows, so take a backup first if you may want to go back.
+An excavation's row is at version 2, and counts the changes to its name and summary. A new journal entry holds its author's name, records and editions hold correlations, and a working record lists the corrections and removals of its layers. Older rows are still read. A release from before any of those changes won't start on the new rows, so take a backup first if you may want to go back.

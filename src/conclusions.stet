@@ -2,6 +2,7 @@
 // may be in print.
 import calls { Edit, Seen }
 import server/backend { Tx, User }
+import ../share/departures { Known }
 import ../share/record { Conclusion, Record }
 import ./access
 import ./records
@@ -9,7 +10,14 @@ import ./state { State }
 
 pub data NumberedConclusion { number: Int, conclusion: Conclusion }
 
-export mutation add(user: User, edit db: State, edit tx: Tx, code: Text, conclusion: Conclusion) {
+export mutation add(
+  user: User,
+  edit db: State,
+  edit tx: Tx,
+  code: Text,
+  conclusion: Conclusion,
+  known: Known = Known {},
+) {
   // A new conclusion never takes the place of another.
   claim if succeeds and (old db).has_counted_all() {
     every number, other in (old db).record_of(code).conclusions {
@@ -18,6 +26,7 @@ export mutation add(user: User, edit db: State, edit tx: Tx, code: Text, conclus
   }
 
   var working = access.working_record(db, user, code)
+  records.check_same_layers(working, [conclusion.layer], known)
   working.last_conclusion += 1
   working.record.conclusions[working.last_conclusion] = conclusion
   text = "Concluded {conclusion.in_full()}"
@@ -31,10 +40,12 @@ export mutation update(
   code: Text,
   number: Int,
   change: Edit<Conclusion>,
+  known: Known = Known {},
 ) -> Conclusion {
   var working = access.working_record(db, user, code)
   saved = saved_conclusion(working.record, number)
   conclusion = change.over(saved)
+  records.check_same_layers(working, [conclusion.layer], known)
   working.record.conclusions[number] = conclusion
   text = "Revised {saved.in_full()} to {conclusion.in_full()}"
   records.save(edit db, edit tx, user, code, working, text)
@@ -47,11 +58,13 @@ export mutation withdraw(
   edit tx: Tx,
   code: Text,
   seen: Seen<NumberedConclusion>,
+  known: Known = Known {},
 ) {
   number = seen.value.number
   var working = access.working_record(db, user, code)
   conclusion = saved_conclusion(working.record, number)
   seen.check_unchanged(NumberedConclusion { number, conclusion })
+  records.check_same_layers(working, [conclusion.layer], known)
   working.record.conclusions.swap_remove(number)
   text = "Withdrew {conclusion.in_full()}"
   records.save(edit db, edit tx, user, code, working, text)

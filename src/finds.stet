@@ -2,6 +2,7 @@
 import calls { Edit, Seen }
 import time
 import server/backend { Tx, User }
+import ../share/departures { Known }
 import ../share/record { Find, Record }
 import ./access
 import ./records
@@ -9,7 +10,14 @@ import ./state { State }
 
 pub data NumberedFind { number: Int, find: Find }
 
-export mutation add(user: User, edit db: State, edit tx: Tx, code: Text, find: Find) {
+export mutation add(
+  user: User,
+  edit db: State,
+  edit tx: Tx,
+  code: Text,
+  find: Find,
+  known: Known = Known {},
+) {
   // A new find never takes the place of another.
   claim if succeeds and (old db).has_counted_all() {
     every number, other in (old db).record_of(code).finds {
@@ -18,6 +26,7 @@ export mutation add(user: User, edit db: State, edit tx: Tx, code: Text, find: F
   }
 
   var working = access.working_record(db, user, code)
+  records.check_same_layers(working, [find.layer], known)
   check_not_future(find, tx.now)
   working.last_find += 1
   working.record.finds[working.last_find] = find
@@ -32,10 +41,12 @@ export mutation update(
   code: Text,
   number: Int,
   change: Edit<Find>,
+  known: Known = Known {},
 ) -> Find {
   var working = access.working_record(db, user, code)
   saved = saved_find(working.record, number)
   find = change.over(saved)
+  records.check_same_layers(working, [find.layer], known)
   check_not_future(find, tx.now)
   working.record.finds[number] = find
   text = "Edited find {number}, {find.title}: {find.edits_since(saved)}"
@@ -49,11 +60,13 @@ export mutation remove(
   edit tx: Tx,
   code: Text,
   seen: Seen<NumberedFind>,
+  known: Known = Known {},
 ) {
   number = seen.value.number
   var working = access.working_record(db, user, code)
   find = saved_find(working.record, number)
   seen.check_unchanged(NumberedFind { number, find })
+  records.check_same_layers(working, [find.layer], known)
   working.record.finds.swap_remove(number)
   text = "Removed find {number}, {find.in_full()}"
   records.save(edit db, edit tx, user, code, working, text)

@@ -1,6 +1,7 @@
 // Recording layers, correcting their numbers, and saying which lie on which and which are the same.
 import calls { Edit, Seen }
 import server/backend { Tx, User }
+import ../share/departures { Departure, Known }
 import ../share/record { Layer, Record }
 import ../share/renumbering
 import ../share/sequence { LayerNumber }
@@ -20,8 +21,10 @@ export mutation add(
   layer: Layer,
   above: List<LayerNumber> = [],
   below: List<LayerNumber> = [],
+  known: Known = Known {},
 ) {
   var working = access.working_record(db, user, code)
+  records.check_same_layers(working, above + below, known)
   edit record = working.record
   check_unused(record, number)
   record.layers[number] = layer
@@ -38,8 +41,10 @@ export mutation update(
   code: Text,
   number: LayerNumber,
   change: Edit<Layer>,
+  known: Known = Known {},
 ) -> Layer {
   var working = access.working_record(db, user, code)
+  records.check_same_layers(working, [number], known)
   saved = saved_layer(working.record, number)
   layer = change.over(saved)
   working.record.layers[number] = layer
@@ -48,7 +53,7 @@ export mutation update(
   layer
 }
 
-// `seen` is the layer as it was shown, since its old number may be another's by now.
+// `seen` is the layer as it was shown, since a colleague may have edited it.
 export mutation correct_number(
   user: User,
   edit db: State,
@@ -56,6 +61,7 @@ export mutation correct_number(
   code: Text,
   seen: Seen<NumberedLayer>,
   number: LayerNumber,
+  known: Known = Known {},
 ) {
   spec was = (old db).record_of(code)
   claim if succeeds {
@@ -83,12 +89,14 @@ export mutation correct_number(
 
   mistyped = seen.value.number
   var working = access.working_record(db, user, code)
+  records.check_same_layers(working, [mistyped], known)
   layer = saved_layer(working.record, mistyped)
   seen.check_unchanged(NumberedLayer { number: mistyped, layer })
   if number == mistyped { return }
   check_unused(working.record, number)
   check_unpublished(db, code, mistyped)
   working.record = renumbering.renumbered(working.record, mistyped, number)
+  working.departures.push(Departure { from: mistyped, to: number })
   text = "Corrected the number of layer {mistyped}, {layer.title}, to {number}"
   records.save(edit db, edit tx, user, code, working, text)
 }
@@ -112,9 +120,11 @@ export mutation remove(
   edit tx: Tx,
   code: Text,
   seen: Seen<NumberedLayer>,
+  known: Known = Known {},
 ) {
   number = seen.value.number
   var working = access.working_record(db, user, code)
+  records.check_same_layers(working, [number], known)
   layer = saved_layer(working.record, number)
   seen.check_unchanged(NumberedLayer { number, layer })
   if not working.record.sequence.correlated_with(number).is_empty() {
@@ -128,6 +138,7 @@ export mutation remove(
   }
 
   working.record.layers.swap_remove(number)
+  working.departures.push(Departure { from: number, to: none })
   text = "Removed layer {number}, {layer.title}"
   records.save(edit db, edit tx, user, code, working, text)
 }
@@ -139,8 +150,10 @@ export mutation relate(
   code: Text,
   upper: LayerNumber,
   lower: LayerNumber,
+  known: Known = Known {},
 ) {
   var working = access.working_record(db, user, code)
+  records.check_same_layers(working, [upper, lower], known)
   working.record.sequence.add(upper, lower)
   text = "Recorded that layer {upper} lies on {lower}"
   records.save(edit db, edit tx, user, code, working, text)
@@ -153,8 +166,10 @@ export mutation unrelate(
   code: Text,
   upper: LayerNumber,
   lower: LayerNumber,
+  known: Known = Known {},
 ) {
   var working = access.working_record(db, user, code)
+  records.check_same_layers(working, [upper, lower], known)
   check_recorded(working.record, [upper, lower])
   working.record.sequence.remove(upper, lower)
   text = "Withdrew that layer {upper} lies on {lower}"
@@ -168,8 +183,10 @@ export mutation correlate(
   code: Text,
   layer: LayerNumber,
   other: LayerNumber,
+  known: Known = Known {},
 ) {
   var working = access.working_record(db, user, code)
+  records.check_same_layers(working, [layer, other], known)
   working.record.sequence.correlate(layer, other)
   text = "Recorded that layer {layer} is the same as {other}"
   records.save(edit db, edit tx, user, code, working, text)
@@ -182,8 +199,10 @@ export mutation uncorrelate(
   code: Text,
   layer: LayerNumber,
   other: LayerNumber,
+  known: Known = Known {},
 ) {
   var working = access.working_record(db, user, code)
+  records.check_same_layers(working, [layer, other], known)
   check_recorded(working.record, [layer, other])
   working.record.sequence.uncorrelate(layer, other)
   text = "Withdrew that layer {layer} is the same as {other}"

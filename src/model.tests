@@ -9,7 +9,7 @@ import ./editions { publish_now }
 import ./finds { NumberedFind }
 import ./layers { NumberedLayer }
 import ./main { play }
-import ./records { mill_lane, saved_record }
+import ./records { known_now, mill_lane, saved_record }
 
 // So few layers, numbers and years that steps often meet.
 type Few = Int where 1 <= it <= 4
@@ -125,76 +125,84 @@ fn corrected(pair: (Int, Int), from: Int, to: Int) -> (Int, Int) {
 // isn't there doesn't, and whether the server accepted it.
 fn Model.take_step(edit self, step: Step, ann: TestClient) -> (Bool, Bool) {
   (finds, conclusions) = (by_number(@finds), by_number(@conclusions))
+  known = known_now(ann)
   var applies = true
   reply = match step {
     :add_layer(number) => {
       applies = @titles.put(number, "Pit") is none
-      ann.post_call(Server.layers.add("MIL27", number, Layer { title: "Pit" }))
+      ann.post_call(Server.layers.add("MIL27", number, Layer { title: "Pit" }, known: known))
     }
     :correct_number(from, to) => {
       seen = NumberedLayer { number: from, layer: Layer { title: @titles.get(from) else "Pit" } }
       applies =
         @titles.has(from) and (to == from or not (@titles.has(to) or @published_layers.has(from)))
       if applies { @correct_number(from, to) }
-      ann.post_call(Server.layers.correct_number("MIL27", Seen.of(seen), to))
+      ann.post_call(Server.layers.correct_number("MIL27", Seen.of(seen), to, known: known))
     }
     :remove_layer(number) => {
       applies = @titles.has(number)
       layer = Layer { title: @titles.swap_remove(number) else "Pit" }
-      ann.post_call(Server.layers.remove("MIL27", Seen.of(NumberedLayer { number, layer })))
+      ann.post_call(
+        Server.layers.remove("MIL27", Seen.of(NumberedLayer { number, layer }), known: known)
+      )
     }
     :relate(upper, lower) => {
       @pairs.push((upper, lower))
-      ann.post_call(Server.layers.relate("MIL27", upper, lower))
+      ann.post_call(Server.layers.relate("MIL27", upper, lower, known: known))
     }
     :unrelate(upper, lower) => {
       applies = @titles.has(upper) and @titles.has(lower)
       @pairs.retain(pair => pair != (Int(upper), Int(lower)))
-      ann.post_call(Server.layers.unrelate("MIL27", upper, lower))
+      ann.post_call(Server.layers.unrelate("MIL27", upper, lower, known: known))
     }
     :correlate(layer, other) => {
       @same.push((layer, other))
-      ann.post_call(Server.layers.correlate("MIL27", layer, other))
+      ann.post_call(Server.layers.correlate("MIL27", layer, other, known: known))
     }
     :uncorrelate(layer, other) => {
       applies = @titles.has(layer) and @titles.has(other)
       @same.retain(pair => not either_way([pair]).has((Int(layer), Int(other))))
-      ann.post_call(Server.layers.uncorrelate("MIL27", layer, other))
+      ann.post_call(Server.layers.uncorrelate("MIL27", layer, other, known: known))
     }
     :add_find(layer, year) => {
       @finds.push(coin(layer, year))
-      ann.post_call(Server.finds.add("MIL27", coin(layer, year)))
+      ann.post_call(Server.finds.add("MIL27", coin(layer, year), known: known))
     }
     :edit_find(number, layer, year, is_intrusive) => {
       find = coin(layer, year, is_intrusive: is_intrusive)
       applies = finds.has(number)
       if applies { @finds[number - 1] = find }
       ann.post_call(
-        Server.finds.update("MIL27", number, Edit.of(finds.get(number) else find, find))
+        Server.finds.update(
+          "MIL27",
+          number,
+          Edit.of(finds.get(number) else find, find),
+          known: known,
+        )
       )
     }
     :remove_find(number) => {
       applies = finds.has(number)
       if applies { @finds[number - 1] = none }
       seen = NumberedFind { number, find: finds.get(number) else coin(1, 1) }
-      ann.post_call(Server.finds.remove("MIL27", Seen.of(seen)))
+      ann.post_call(Server.finds.remove("MIL27", Seen.of(seen), known: known))
     }
     :conclude(layer, year) => {
       @conclusions.push(laid_by(layer, year))
-      ann.post_call(Server.conclusions.add("MIL27", laid_by(layer, year)))
+      ann.post_call(Server.conclusions.add("MIL27", laid_by(layer, year), known: known))
     }
     :revise(number, layer, year) => {
       revised = laid_by(layer, year)
       applies = conclusions.has(number)
       if applies { @conclusions[number - 1] = revised }
       change = Edit.of(conclusions.get(number) else revised, revised)
-      ann.post_call(Server.conclusions.update("MIL27", number, change))
+      ann.post_call(Server.conclusions.update("MIL27", number, change, known: known))
     }
     :withdraw(number) => {
       applies = conclusions.has(number)
       if applies { @conclusions[number - 1] = none }
       seen = NumberedConclusion { number, conclusion: conclusions.get(number) else laid_by(1, 1) }
-      ann.post_call(Server.conclusions.withdraw("MIL27", Seen.of(seen)))
+      ann.post_call(Server.conclusions.withdraw("MIL27", Seen.of(seen), known: known))
     }
     :publish | :crash => never
   }

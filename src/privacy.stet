@@ -1,6 +1,7 @@
 // Proves that no reply to a reader or a visitor depends on unpublished work. Nothing calls this.
 import calls { CallError, Edit, Seen }
 import server/backend { Tx, User }
+import ../share/departures { Known }
 import ../share/record { Conclusion, Find, Layer }
 import ../share/sequence { LayerNumber }
 import ./account { UserName }
@@ -115,27 +116,43 @@ pub type TeamCall =
   | update_conclusion(number: Int, change: Edit<Conclusion>)
   | withdraw_conclusion(Seen<NumberedConclusion>)
 
-fn attempt(user: User, edit db: State, edit tx: Tx, code: Text, call: TeamCall) {
+fn attempt(user: User, edit db: State, edit tx: Tx, code: Text, call: TeamCall, known: Known) {
   match call {
     :workbench => _ = records.workbench(user, db, code)
     :journal_page(before) => _ = journal.page(user, db, code, before)
-    :add_layer(number, layer, above, below) =>
-      layers.add(user, edit db, edit tx, code, number, layer, above: above, below: below)
-    :update_layer(number, change) => _ = layers.update(user, edit db, edit tx, code, number, change)
+    :add_layer(number, layer, above, below) => layers.add(
+      user,
+      edit db,
+      edit tx,
+      code,
+      number,
+      layer,
+      above: above,
+      below: below,
+      known: known,
+    )
+    :update_layer(number, change) =>
+      _ = layers.update(user, edit db, edit tx, code, number, change, known: known)
     :correct_number(seen, number) =>
-      layers.correct_number(user, edit db, edit tx, code, seen, number)
-    :remove_layer(seen) => layers.remove(user, edit db, edit tx, code, seen)
-    :relate(upper, lower) => layers.relate(user, edit db, edit tx, code, upper, lower)
-    :unrelate(upper, lower) => layers.unrelate(user, edit db, edit tx, code, upper, lower)
-    :correlate(layer, other) => layers.correlate(user, edit db, edit tx, code, layer, other)
-    :uncorrelate(layer, other) => layers.uncorrelate(user, edit db, edit tx, code, layer, other)
-    :add_find(find) => finds.add(user, edit db, edit tx, code, find)
-    :update_find(number, change) => _ = finds.update(user, edit db, edit tx, code, number, change)
-    :remove_find(seen) => finds.remove(user, edit db, edit tx, code, seen)
-    :add_conclusion(conclusion) => conclusions.add(user, edit db, edit tx, code, conclusion)
+      layers.correct_number(user, edit db, edit tx, code, seen, number, known: known)
+    :remove_layer(seen) => layers.remove(user, edit db, edit tx, code, seen, known: known)
+    :relate(upper, lower) => layers.relate(user, edit db, edit tx, code, upper, lower, known: known)
+    :unrelate(upper, lower) =>
+      layers.unrelate(user, edit db, edit tx, code, upper, lower, known: known)
+    :correlate(layer, other) =>
+      layers.correlate(user, edit db, edit tx, code, layer, other, known: known)
+    :uncorrelate(layer, other) =>
+      layers.uncorrelate(user, edit db, edit tx, code, layer, other, known: known)
+    :add_find(find) => finds.add(user, edit db, edit tx, code, find, known: known)
+    :update_find(number, change) =>
+      _ = finds.update(user, edit db, edit tx, code, number, change, known: known)
+    :remove_find(seen) => finds.remove(user, edit db, edit tx, code, seen, known: known)
+    :add_conclusion(conclusion) =>
+      conclusions.add(user, edit db, edit tx, code, conclusion, known: known)
     :update_conclusion(number, change) =>
-      _ = conclusions.update(user, edit db, edit tx, code, number, change)
-    :withdraw_conclusion(seen) => conclusions.withdraw(user, edit db, edit tx, code, seen)
+      _ = conclusions.update(user, edit db, edit tx, code, number, change, known: known)
+    :withdraw_conclusion(seen) =>
+      conclusions.withdraw(user, edit db, edit tx, code, seen, known: known)
   }
 }
 
@@ -146,12 +163,13 @@ pub fn the_teams_calls_give_readers_one_refusal(
   edit tx: Tx,
   code: Text,
   call: TeamCall,
+  known: Known,
 ) -> ProofOnly<Bool> fails nothing {
   claim result
 
   if user.role >= Role.excavator.rank() { return proof_only(true) }
   refusal = calls.forbidden("Only the excavation team can see or change unpublished work.")
-  attempt(user, edit db, edit tx, code, call) catch e {
+  attempt(user, edit db, edit tx, code, call, known) catch e {
     return proof_only(e is CallError(given) and identical(given, refusal))
   }
 

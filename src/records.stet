@@ -2,8 +2,10 @@
 import calls { CallError }
 import server/backend { Tx, User }
 import server/private_rows { Private }
+import ../share/departures { Departure, Known }
 import ../share/excavation { Site }
 import ../share/record { Record }
+import ../share/sequence { LayerNumber }
 import ../share/wording
 import ./access
 import ./account
@@ -18,6 +20,7 @@ pub data Version { site: Site, changes: Int, revision: Int }
 pub data Workbench {
   version: Version,
   record: Record,
+  departures: List<Departure>,
   latest_edition: Int,
   published: Record,
   published_site: Site?,
@@ -28,9 +31,11 @@ pub data Workbench {
 export query workbench(user: User, db: State, code: Text) -> Workbench {
   latest_edition = db.latest_edition(code)
   latest = db.editions.get((code, latest_edition))
+  working = access.working_record(db, user, code)
   Workbench {
     version: version_of(db, user, code),
-    record: access.working_record(db, user, code).record,
+    record: working.record,
+    departures: working.departures,
     latest_edition,
     published: latest?.record else Record {},
     published_site: latest?.site,
@@ -135,6 +140,26 @@ pub fn check_sound(record: Record, earlier: Record) {
   if record.missing_layer() is some(number) { fail no_such_layer(number) }
   if record.sequence.new_loop(earlier.sequence) is some(chain) {
     fail calls.invalid(wording.loop_refusal(chain, record.sequence))
+  }
+}
+
+// Refuses a save if a number that it names has passed to another layer since its form was opened.
+// A number that no layer has is left for the save itself to refuse.
+pub fn check_same_layers(working: WorkingRecord, named: [LayerNumber], known: Known) {
+  var reasons = List<Text>()
+  for number in Set.of(named) {
+    layer = working.record.layers.get(number) else continue
+    another = "Layer {number} is now another layer, “{layer.title}”. The one that had that number"
+    reasons.push(match known.fate_of(number, working.departures) {
+      :kept => continue
+      :returned => "Layer {number} is now “{layer.title}” again, but another has had that number."
+      :corrected(to) => "{another} has been corrected to {to}."
+      :removed => "{another} has been removed."
+    })
+  }
+
+  if not reasons.is_empty() {
+    fail calls.invalid(reasons.join(" ")).with_code(departures.passed_code)
   }
 }
 

@@ -88,3 +88,8 @@ pub fn gravel() -> Layer {
 pub fn saved_record(excavator: TestClient) -> Record {
   excavator.send(Server.records.workbench("MIL27")).record
 }
+
+// What a form that's opened now knows of the layers' numbers.
+pub fn known_now(excavator: TestClient) -> Known {
+  Known { opened: excavator.send(Server.records.workbench("MIL27")).departures.size }
+}

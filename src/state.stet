@@ -6,6 +6,7 @@ import server/members
 import server/private_rows { Private }
 import server/saved_state
 import server/store
+import ../share/departures { Departure }
 import ../share/excavation { Site }
 import ../share/record { Record }
 import ./cheap_street
@@ -33,8 +34,14 @@ data ExcavationV1 { site: Site, opened: Moment }
 pub ExcavationV1 is store.Row
 
 // The team's own copy of a record. It counts finds and conclusions, so that a number which an
-// edition has used is never given to another.
-pub data WorkingRecord { record: Record = Record {}, last_find: Int = 0, last_conclusion: Int = 0 }
+// edition has used is never given to another. A layer's may be, so `departures` has each correction
+// and removal of a layer, oldest first.
+pub data WorkingRecord {
+  record: Record = Record {},
+  last_find: Int = 0,
+  last_conclusion: Int = 0,
+  departures: List<Departure> = [],
+}
 
 // None of the record's numbers is still to be given out.
 pub fn WorkingRecord.has_counted(self, record: Record) -> Bool {

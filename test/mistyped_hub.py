@@ -38,9 +38,10 @@ def record_site(admin):
 
 
 def correct(admin, mistyped, number):
+    known = {"opened": len(call(admin, "records/workbench", **SITE)["departures"])}
     began = time.monotonic()
     seen = {"number": mistyped, "layer": LAYER}
-    call(admin, "layers/correct_number", **SITE, seen=seen, number=number)
+    call(admin, "layers/correct_number", **SITE, seen=seen, number=number, known=known)
     seconds = time.monotonic() - began
     print(f"{mistyped} to {number}: {seconds:.2f} s")
     assert seconds < MOST_SECONDS

@@ -9,7 +9,13 @@ import ../../src/conclusions { NumberedConclusion }
 import ./forms { LayerField }
 import ./layout { Field, FormButtons }
 
-pub view NewConclusionForm(code: Text, dated: DatedRecord, layer: LayerNumber?, on.close) {
+pub view NewConclusionForm(
+  code: Text,
+  numbering: forms.numbering,
+  dated: DatedRecord,
+  layer: LayerNumber?,
+  on.close,
+) {
   var draft = Draft<Conclusion>.blank()
     .preset((edit new) => if layer is some(number) { new.layer.set(number) })
 
@@ -17,7 +23,9 @@ pub view NewConclusionForm(code: Text, dated: DatedRecord, layer: LayerNumber?, 
     edits={edit @draft}
     key={1}
     on.submit={
-      await Server.conclusions.add(code, form)
+      await Server.conclusions.add(code, form, known: numbering.known) catch e {
+        fail numbering.heeded(e)
+      }
       on.close()
     }
   >
@@ -28,6 +36,7 @@ pub view NewConclusionForm(code: Text, dated: DatedRecord, layer: LayerNumber?, 
 
 pub view ConclusionEditor(
   code: Text,
+  numbering: forms.numbering,
   dated: DatedRecord,
   number: Int,
   conclusion: Conclusion,
@@ -44,7 +53,10 @@ pub view ConclusionEditor(
       accept: "Withdraw",
       is_destructive: true,
     ) {
-      await Server.conclusions.withdraw(code, @decision.seen)
+      await Server.conclusions.withdraw(code, @decision.seen, known: numbering.known) catch e {
+        fail numbering.heeded(e)
+      }
+
       await on.close()
     }
   }
@@ -53,7 +65,9 @@ pub view ConclusionEditor(
     edits={edit @draft}
     key={number}
     on.submit={
-      await Server.conclusions.update(code, number, form)
+      await Server.conclusions.update(code, number, form, known: numbering.known) catch e {
+        fail numbering.heeded(e)
+      }
       on.close()
     }
   >

@@ -1,6 +1,7 @@
 // Recording that two layers are one deposit, and taking that back.
 import editing { Draft }
 import ../../share/dating { DatedRecord }
+import ../../share/departures { Known }
 import ../../share/record { Record }
 import ../../share/sequence { LayerNumber }
 import ../../src/layers
@@ -9,7 +10,13 @@ import ./impact { Impact, ImpactOrLoop }
 import ./layout { FormButtons }
 import ./parts { layer_name }
 
-pub view NewCorrelationForm(code: Text, dated: DatedRecord, layer: LayerNumber, on.close) {
+pub view NewCorrelationForm(
+  code: Text,
+  numbering: forms.numbering,
+  dated: DatedRecord,
+  layer: LayerNumber,
+  on.close,
+) {
   var other = Draft<LayerNumber>.blank()
   live proposed = with_correlation(dated.record, layer, @other.value())
 
@@ -17,7 +24,9 @@ pub view NewCorrelationForm(code: Text, dated: DatedRecord, layer: LayerNumber, 
     edits={edit @other}
     key={layer}
     on.submit={
-      await Server.layers.correlate(code, layer, form)
+      await Server.layers.correlate(code, layer, form, known: numbering.known) catch e {
+        fail numbering.heeded(e)
+      }
       on.close()
     }
   >
@@ -38,6 +47,7 @@ fn with_correlation(take record: Record, layer: LayerNumber, typed: LayerNumber?
 
 pub view WithdrawCorrelationForm(
   code: Text,
+  known: Known,
   dated: DatedRecord,
   layer: LayerNumber,
   other: LayerNumber,
@@ -47,7 +57,7 @@ pub view WithdrawCorrelationForm(
 
   <form
     on.submit={
-      await Server.layers.uncorrelate(code, layer, other)
+      await Server.layers.uncorrelate(code, layer, other, known: known)
       on.close()
     }
   >

@@ -11,7 +11,13 @@ import ./forms { LayerField }
 import ./impact { Impact }
 import ./layout { Field, FormButtons }
 
-pub view NewFindForm(code: Text, dated: DatedRecord, layer: LayerNumber?, on.close) {
+pub view NewFindForm(
+  code: Text,
+  numbering: forms.numbering,
+  dated: DatedRecord,
+  layer: LayerNumber?,
+  on.close,
+) {
   var draft =
     Draft<Find>.blank().preset((edit new) => if layer is some(number) { new.layer.set(number) })
 
@@ -19,7 +25,9 @@ pub view NewFindForm(code: Text, dated: DatedRecord, layer: LayerNumber?, on.clo
     edits={edit @draft}
     key={1}
     on.submit={
-      await Server.finds.add(code, form)
+      await Server.finds.add(code, form, known: numbering.known) catch e {
+        fail numbering.heeded(e)
+      }
       toasts.show("The find is recorded.", kind: :success)
       on.close()
     }
@@ -29,7 +37,14 @@ pub view NewFindForm(code: Text, dated: DatedRecord, layer: LayerNumber?, on.clo
   </form>
 }
 
-pub view FindEditor(code: Text, dated: DatedRecord, number: Int, find: Find, on.close) {
+pub view FindEditor(
+  code: Text,
+  numbering: forms.numbering,
+  dated: DatedRecord,
+  number: Int,
+  find: Find,
+  on.close,
+) {
   var draft = Draft.of(find)
   live decision = calls.deciding_on(NumberedFind { number, find })
 
@@ -42,7 +57,10 @@ pub view FindEditor(code: Text, dated: DatedRecord, number: Int, find: Find, on.
       accept: "Remove",
       is_destructive: true,
     ) {
-      await Server.finds.remove(code, @decision.seen)
+      await Server.finds.remove(code, @decision.seen, known: numbering.known) catch e {
+        fail numbering.heeded(e)
+      }
+
       await on.close()
     }
   }
@@ -51,7 +69,9 @@ pub view FindEditor(code: Text, dated: DatedRecord, number: Int, find: Find, on.
     edits={edit @draft}
     key={number}
     on.submit={
-      await Server.finds.update(code, number, form)
+      await Server.finds.update(code, number, form, known: numbering.known) catch e {
+        fail numbering.heeded(e)
+      }
       on.close()
     }
   >

@@ -1,16 +1,18 @@
 // What the team's forms share. The working record's screen shows one of them at a time.
+import calls { CallError }
 import editing { Draft }
 import icons { Icon }
 import text_search
 import widgets/combobox { Combobox, MultiSelect, Option }
 import widgets/dialog
+import ../../share/departures { Departure, Known, passed_code }
 import ../../share/record { Layer, Record }
 import ../../share/sequence { LayerNumber }
 import ./parts { layer_name }
 
 pub type Form =
   | new_layer(under: LayerNumber?)
-  | layer(LayerNumber)
+  | layer(number: LayerNumber, layer: Layer)
   | correction(number: LayerNumber, layer: Layer)
   | new_relation(upper: LayerNumber?, lower: LayerNumber?)
   | relation(upper: LayerNumber, lower: LayerNumber)
@@ -30,9 +32,30 @@ pub view FormDialog(title: Str, on.close, children: view()) {
   </dialog.AlertDialog>
 }
 
+// Which layer each number means to the form that's open. Every save passes `known`, and is refused
+// if a number that it names has passed to another layer.
+pub helper numbering(record: Record, departures: List<Departure>) {
+  pub var known = Known { opened: departures.size }
+  var warnings = 0
+
+  // A form with a field for a layer passes its refusals through this. After that one, it shows the
+  // layers that have the numbers now, so another press may save to those.
+  pub fn heeded(refusal: CallError) -> CallError {
+    if refusal.code == passed_code { @warnings += 1 }
+    refusal
+  }
+
+  // A task gets the record that came with the refusal, where a handler keeps the one at its press.
+  task catch_up {
+    restart on @warnings
+
+    @known.catch_up(record, departures)
+  }
+}
+
 // Takes a form's place if someone else removes what it was editing.
-pub view Gone(what: Str, why: Str = "has been removed", on.close) {
-  <p>"{what} {why}."</p>
+pub view Gone(what: Str, on.close) {
+  <p>"{what} has been removed."</p>
   <button on.click={on.close()}>"Close"</button>
 }
 
@@ -89,7 +112,7 @@ pub view LayersField(label: Str, name: HtmlName, record: Record, first: LayerNum
       id="layers-{name}"
       name={name}
       allows_custom={true}
-      chosen={@chosen}
+      chosen={@chosen.map(option => numbered(record, option.value) else option)}
       options={options_for(record, @typed)}
       on.search={@typed = value}
       on.change={@chosen = value.map(option => numbered(record, option.value) else option)}

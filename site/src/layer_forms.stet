@@ -2,6 +2,7 @@
 import calls
 import editing { Draft }
 import widgets/dialog
+import ../../share/departures { Known }
 import ../../share/record { Layer, LayerKind, Record }
 import ../../share/sequence { LayerNumber }
 import ../../src/layers { NumberedLayer }
@@ -11,6 +12,7 @@ import ./layout { Field, FormButtons }
 // `under` is the layer that it was found beneath, if that's known.
 pub view NewLayerForm(
   code: Text,
+  numbering: forms.numbering,
   record: Record,
   next_layer: Int,
   under: LayerNumber?,
@@ -28,7 +30,10 @@ pub view NewLayerForm(
   ) {
     skip if running
 
-    await Server.layers.add(code, number, layer, above, below)
+    await Server.layers.add(code, number, layer, above, below, known: numbering.known) catch e {
+      fail numbering.heeded(e)
+    }
+
     await on.add(number)
   }
 
@@ -52,13 +57,13 @@ pub view NewLayerForm(
   </form>
 }
 
-pub view LayerEditor(code: Text, number: LayerNumber, layer: Layer, on.close) {
+pub view LayerEditor(code: Text, known: Known, number: LayerNumber, layer: Layer, on.close) {
   var draft = Draft.of(layer)
   live decision = calls.deciding_on(NumberedLayer { number, layer })
 
   fn remove() {
     if await dialog.confirm("Remove layer {number}?", accept: "Remove", is_destructive: true) {
-      await Server.layers.remove(code, @decision.seen)
+      await Server.layers.remove(code, @decision.seen, known: known)
       await on.close()
     }
   }
@@ -67,7 +72,7 @@ pub view LayerEditor(code: Text, number: LayerNumber, layer: Layer, on.close) {
     edits={edit @draft}
     key={number}
     on.submit={
-      await Server.layers.update(code, number, form)
+      await Server.layers.update(code, number, form, known: known)
       on.close()
     }
   >
@@ -82,6 +87,7 @@ pub view LayerEditor(code: Text, number: LayerNumber, layer: Layer, on.close) {
 
 pub view CorrectionForm(
   code: Text,
+  known: Known,
   mistyped: LayerNumber,
   layer: Layer,
   on.correct: LayerNumber,
@@ -92,7 +98,7 @@ pub view CorrectionForm(
   action correct(number: LayerNumber) {
     skip if running
 
-    await Server.layers.correct_number(code, @decision.seen, number)
+    await Server.layers.correct_number(code, @decision.seen, number, known: known)
     await on.correct(number)
   }
 

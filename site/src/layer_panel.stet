@@ -40,7 +40,7 @@ pub view LayerPanel(
       <IconButton
         icon={icons.pencil}
         label="Edit layer {number}"
-        on.click={on.open(:layer(number))}
+        on.click={on.open(:layer(number, layer))}
       />
     }
     <IconButton icon={icons.x} label="Close layer {number}" on.click={on.close()}/>

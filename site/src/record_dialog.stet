@@ -1,6 +1,8 @@
 // Draws whichever of the team's forms is open.
 import ../../share/dating { DatedRecord }
+import ../../share/departures { Departure }
 import ../../share/excavation { Site }
+import ../../share/record { Layer }
 import ../../share/sequence { LayerNumber }
 import ./conclusion_forms { ConclusionEditor, NewConclusionForm }
 import ./correlation_forms { NewCorrelationForm, WithdrawCorrelationForm }
@@ -14,40 +16,61 @@ pub view RecordDialog(
   code: Text,
   site: Site,
   dated: DatedRecord,
+  departures: List<Departure>,
   next_layer: Int,
   open: Form,
   on.show_layer: LayerNumber,
   on.close,
 ) {
+  live numbering = forms.numbering(dated.record, departures)
+
+  // The layer that the form was opened for, as it is now, or none if it has left this number.
+  fn same_layer(number: LayerNumber) -> Layer? {
+    if @numbering.known.fate_of(number, departures) is :kept {
+      dated.record.layers.get(number)
+    } else {
+      none
+    }
+  }
+
   <FormDialog title={title_of(open)} on.close={on.close()}>
     match open {
       :new_layer(under) => <NewLayerForm
         code={code}
+        numbering={@numbering}
         record={dated.record}
         next_layer={next_layer}
         under={under}
         on.add={on.show_layer(value)}
         on.close={on.close()}
       />
-      :layer(number) => if dated.record.layers.get(number) is some(layer) {
-        <LayerEditor code={code} number={number} layer={layer} on.close={on.close()}/>
-      } else {
-        <Gone
-          what="This layer"
-          why="has been removed, or its number has been corrected"
+      // This form outlasts its layer, so that what was typed can still be read.
+      :layer(number, opened) => {
+        if same_layer(number) is none {
+          <p class="alert warning" role="status">
+            "This layer has been removed, or its number has been corrected."
+          </p>
+        }
+        <LayerEditor
+          code={code}
+          known={@numbering.known}
+          number={number}
+          layer={same_layer(number) else opened}
           on.close={on.close()}
         />
       }
       // This form outlasts the old number, since the new record can arrive before its save's reply.
       :correction(number, opened) => <CorrectionForm
         code={code}
+        known={@numbering.known}
         mistyped={number}
-        layer={dated.record.layers.get(number) else opened}
+        layer={same_layer(number) else opened}
         on.correct={on.show_layer(value)}
         on.close={on.close()}
       />
       :new_relation(upper, lower) => <NewRelationForm
         code={code}
+        numbering={@numbering}
         dated={dated}
         upper={upper}
         lower={lower}
@@ -55,6 +78,7 @@ pub view RecordDialog(
       />
       :relation(upper, lower) => <WithdrawRelationForm
         code={code}
+        known={@numbering.known}
         dated={dated}
         upper={upper}
         lower={lower}
@@ -62,12 +86,14 @@ pub view RecordDialog(
       />
       :new_correlation(layer) => <NewCorrelationForm
         code={code}
+        numbering={@numbering}
         dated={dated}
         layer={layer}
         on.close={on.close()}
       />
       :correlation(layer, other) => <WithdrawCorrelationForm
         code={code}
+        known={@numbering.known}
         dated={dated}
         layer={layer}
         other={other}
@@ -75,17 +101,26 @@ pub view RecordDialog(
       />
       :new_find(layer) => <NewFindForm
         code={code}
+        numbering={@numbering}
         dated={dated}
         layer={layer}
         on.close={on.close()}
       />
       :find(number) => if dated.record.finds.get(number) is some(find) {
-        <FindEditor code={code} dated={dated} number={number} find={find} on.close={on.close()}/>
+        <FindEditor
+          code={code}
+          numbering={@numbering}
+          dated={dated}
+          number={number}
+          find={find}
+          on.close={on.close()}
+        />
       } else {
         <Gone what="This find" on.close={on.close()}/>
       }
       :new_conclusion(layer) => <NewConclusionForm
         code={code}
+        numbering={@numbering}
         dated={dated}
         layer={layer}
         on.close={on.close()}
@@ -93,6 +128,7 @@ pub view RecordDialog(
       :conclusion(number) => if dated.record.conclusions.get(number) is some(conclusion) {
         <ConclusionEditor
           code={code}
+          numbering={@numbering}
           dated={dated}
           number={number}
           conclusion={conclusion}
@@ -109,7 +145,7 @@ pub view RecordDialog(
 fn title_of(open: Form) -> Text {
   match open {
     :new_layer(_) => "New layer"
-    :layer(number) => "Layer {number}"
+    :layer(number, _) => "Layer {number}"
     :correction(number, _) => "Correct the number of layer {number}"
     :new_relation(_, _) => "One layer lies on another"
     :relation(_, _) => "Withdraw this relation?"

@@ -77,6 +77,7 @@ view RecordScreen(
         code={code}
         site={@site}
         dated={@dated}
+        departures={@bench.departures}
         next_layer={@bench.next_layer}
         open={open}
         on.show_layer={(@open, @show, @layer) = (none, :sequence, value)}
@@ -95,6 +96,9 @@ view RecordHeader(
   edit show: Section,
   on.open: Form,
 ) {
+  // If it has left its number, another layer could take that while the form is open.
+  live offered = if layer is some(number) and bench.record.layers.has(number) { layer } else { none }
+
   <header>
     <hgroup>
       <p class="eyebrow">"{code} · Working record"</p>
@@ -124,7 +128,7 @@ view RecordHeader(
       }
       <button on.click={on.open(:new_layer(none))}><Icon name={icons.plus}/>"Add layer"</button>
       if not bench.record.layers.is_empty() {
-        <button class.primary={@show is not :changes} on.click={on.open(:new_find(layer))}>
+        <button class.primary={@show is not :changes} on.click={on.open(:new_find(@offered))}>
           <Icon name={icons.coins}/>"Record a find"
         </button>
       }

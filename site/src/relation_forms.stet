@@ -1,6 +1,7 @@
 // Recording that one layer lies on another, and taking that back.
 import editing { Draft }
 import ../../share/dating { DatedRecord }
+import ../../share/departures { Known }
 import ../../share/record { Record }
 import ../../share/sequence { LayerNumber }
 import ../../src/layers
@@ -13,6 +14,7 @@ data Relation { upper: LayerNumber, lower: LayerNumber }
 
 pub view NewRelationForm(
   code: Text,
+  numbering: forms.numbering,
   dated: DatedRecord,
   upper: LayerNumber?,
   lower: LayerNumber?,
@@ -28,7 +30,10 @@ pub view NewRelationForm(
   action relate(relation: Relation) {
     skip if running
 
-    await Server.layers.relate(code, relation.upper, relation.lower)
+    await Server.layers.relate(code, relation.upper, relation.lower, known: numbering.known) catch e {
+      fail numbering.heeded(e)
+    }
+
     await on.close()
   }
 
@@ -61,6 +66,7 @@ fn with_relation(take record: Record, typed: Relation?) -> Record? {
 
 pub view WithdrawRelationForm(
   code: Text,
+  known: Known,
   dated: DatedRecord,
   upper: LayerNumber,
   lower: LayerNumber,
@@ -68,7 +74,7 @@ pub view WithdrawRelationForm(
 ) {
   <form
     on.submit={
-      await Server.layers.unrelate(code, upper, lower)
+      await Server.layers.unrelate(code, upper, lower, known: known)
       on.close()
     }
   >

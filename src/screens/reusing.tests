@@ -9,7 +9,7 @@ import ../finds
 import ../layers { NumberedLayer }
 import ../main { play }
 import ../people { invited }
-import ../records { loose_layers, saved_record }
+import ../records { known_now, loose_layers, saved_record }
 
 with scenarios, test_tabs
 
@@ -22,12 +22,15 @@ fn record_layer(ann: TestClient, number: Int, title: Str) {
 }
 
 fn correct(ann: TestClient, from: Int, to: Int) {
-  ann.send(correcting(from, to, layer: saved_record(ann).layers[from]))
+  layer = saved_record(ann).layers[from]
+  ann.send(correcting(from, to, layer: layer, known: known_now(ann)))
 }
 
 fn remove_layer(ann: TestClient, number: Int) {
   layer = saved_record(ann).layers[number]
-  ann.send(Server.layers.remove("MIL27", Seen.of(NumberedLayer { number, layer })))
+  ann.send(
+    Server.layers.remove("MIL27", Seen.of(NumberedLayer { number, layer }), known: known_now(ann))
+  )
 }
 
 // Ann works, and then Bo presses his form's button. If he's offline, his connection then returns.
@@ -98,6 +101,16 @@ test "a find isn't put in the layer that has taken a removed one's number" {
 
     tab.click("Save find")
     expect saved_record(ann).finds.values().map(find => find.layer) == [20]
+  })
+}
+
+test "a new find isn't offered a number that the chosen layer has left, and another could take" {
+  play(() => {
+    (ann, tab) = (loose_layers(), open_panel(21))
+    correct(ann, 21, 2)
+    wait(10s)
+    tab.click("Record a find")
+    expect tab.value("Found in layer") == ""
   })
 }
 
