@@ -11,7 +11,7 @@ import ../editions { publish_now }
 import ../finds { NumberedFind }
 import ../layers
 import ../main { play }
-import ../records
+import ../records { flavian_floor }
 import ../sites
 
 with scenarios, test_tabs
@@ -132,6 +132,50 @@ test "a conclusion isn't reported if it's revised to its layer's very date, or b
     })
 
     expect open_tab("/sites/MIL27/editions/2?show=editions").count(css(".change-badges")) == 0
+  })
+}
+
+test "a first edition's review reports a conclusion that's overturned, and the edition counts it" {
+  play(() => {
+    (admin, year) = (signed_in("admin"), each(250, 100))
+    admin.send(Server.sites.open("MIL27", Site { name: "Mill Lane" }))
+    admin.send(Server.layers.add("MIL27", 30, Layer { title: "Hearth" }))
+    admin.send(Server.conclusions.add("MIL27", laid_by(30, 100)))
+    admin.send(Server.finds.add("MIL27", coin(30, year)))
+    tab = admin.open_tab("/sites/MIL27/record?show=changes")
+    count = if year == 250 { 1 } else { 0 }
+    expect tab.texts(css(".stats dd")) == ["0", "0", "{count}", "0"]
+    expect tab.texts(css(".overturned .why")) == List<Text>.filled(
+      count,
+      "It needs 30 Hearth by AD 100, but that layer is no earlier than AD 250. Find 1, Coin (AD 250), in layer 30, is against it.",
+    )
+    _ = publish_now(admin)
+
+    admin.send(Server.layers.add("MIL27", 31, Layer { title: "Ash" }))
+    in_review_and_changes(admin, later => {
+      expect later.texts(css(".stats dd")) == ["0", "0", "0", "0"]
+    })
+
+    expect admin.send(Server.editions.list("MIL27")).map(it => it.overturned) == [0, count]
+  })
+}
+
+test "a new conclusion that an old find is against is reported everywhere" {
+  play(() => {
+    (ann, bo) = (flavian_floor(), joined("bo"))
+    bo.send(Server.citations.cite("MIL27", 1))
+    augustan = Conclusion { ..laid_by(2, 14), statement: "The gravel is Augustan" }
+    ann.send(Server.conclusions.add("MIL27", augustan))
+    in_review_and_changes(signed_in("admin"), tab => {
+      expect tab.texts(css(".stats dd")) == ["0", "0", "1", "0"]
+      expect tab.texts(css(".overturned :is(h3, .why)")) == [
+        "The gravel is Augustan",
+        "It needs 2 Gravel by AD 14, but that layer is no earlier than AD 50. Find 1, Coin (AD 50), in layer 2, is against it.",
+      ]
+    })
+
+    expect bo.open_tab("/").texts(css(".citation.warning a"))
+      == ["Since then: 0 dates changed, 1 conclusion overturned."]
   })
 }
 
