@@ -59,10 +59,10 @@ pub fn date_changes(before: DatedRecord, after: DatedRecord) -> List<DateChange>
 pub fn overturned(before: DatedRecord, after: DatedRecord) -> Map<Int, Conclusion> {
   claim every number: Int { result.get(number) == as_overturned(number, before, after) }
 
-  // Whoever saw a conclusion stand, and would now find it overturned, is told.
+  // Whoever would now find a conclusion overturned is told, unless they'd already have found it so.
   claim every number: Int {
-    if stands_in(before, number) == true and stands_in(after, number) == false {
-      result.has(number)
+    if stands_in(before, number) != false and stands_in(after, number) == false {
+      result.get(number) == after.record.conclusions.get(number)
     }
   }
 
