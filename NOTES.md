@@ -37,7 +37,7 @@ None.
 - Readers are shown every layer whose date differs between two editions, once, with the true reasons. A difference that had no effect on that date is never blamed.
 - Every find that had to stop counting, or be redated, for a date to fall so far is accounted for, and no other.
 - Readers are shown each conclusion that's overturned or stands again, once, and no other.
-- A conclusion that stood in one edition and is overturned in a later one is always reported, once, when the two are compared.
+- A conclusion that's overturned in a later version is always reported, once, unless the earlier version had it overturned already.
 
 ## Other rules that a user would notice
 - A year is written as AD 120, 120 or 55 BC, and CE and BCE are understood too. There's no year 0, and a find's year can't be in the future.
@@ -50,7 +50,8 @@ None.
 - A conclusion stands if its layer's date is the very year that it needs, or if the layer has no date. One that's already overturned can be recorded, with a warning.
 - Between two editions, a conclusion is overturned if it stood as the earlier wrote it, and is overturned as the later writes it, even if no date rose. It's shown in its later wording, with what it needed before and the find that's against it.
 - If it's overturned in both wordings, the later heads it, and the earlier follows with the find that's against that.
-- A conclusion is also overturned if the old dates allowed it and the new ones don't, even if the same edition withdraws it or revises it so that it stands. A new conclusion counts too, unless its layer is new.
+- A conclusion is also overturned if the old dates allowed it and the new ones don't, even if the same edition withdraws it or revises it so that it stands.
+- A conclusion that the earlier version lacks is reported if it's overturned in the later, with the find that's against it, whether its layer is new or old. So a first edition's review and count have all that are overturned.
 - The counts in the list of editions are those that were saved with each, so an old edition's can be lower than its Changes now gives.
 - A conclusion stands again if it was overturned, and the new dates allow it as it's now written where the old ones wouldn't. So one that's only rescued by being revised isn't counted.
 - A risen date's reason is about the find that now gives it. A fallen date's is about each find that counted for the layer with a year later than the new date, or each that counted if there's now no date. The latest old year comes first, and the lower number in a tie.

@@ -41,7 +41,7 @@ About comparing two editions, or an edition and the working record (share/change
 - The comparison lists just the layers that are in both and whose dates differ, once each, with the old and new dates.
 - A risen date is put down to the find that now gives it. A fallen date is put down to just the finds that used to count for the layer and were later than its new date, or to all that counted if it now has no date. They come latest first, and then by number. That the panel names them all, and that Changes names three and says if there are more, is only tested.
 - The reasons given for each of those finds are true, and none is needless. If the find was added or removed, that's the only reason. Otherwise the reasons together explain why it gives so late a date in only one of the two versions, and with any one left out they wouldn't. A relation is never called a correlation, or the other way round.
-- The comparison lists just the conclusions that are overturned, and just those that stand again, as NOTES.md defines them. None comes twice, or is in both lists. One that stood in the earlier version and is overturned in the later is always listed, however it was revised.
+- The comparison lists just the conclusions that are overturned, and just those that stand again, as NOTES.md defines them. None comes twice, or is in both lists. One that's overturned in the later version is always listed, in its later wording, unless the earlier had it overturned already.
 
 About every change that the server can make, which it also checks as it saves (src/state.stet and src/valid_state.stet):
 - No layer or deposit of a working record or an edition comes to lie above itself, no layer is correlated with itself, and every relation, correlation, find and conclusion refers to layers that are there. The search that refuses a relation or a correlation finds every new loop, and only real ones. That changes take effect one at a time is up to Stet's store, and is tested with excavators who save at once.

@@ -66,11 +66,12 @@ pub fn overturned(before: DatedRecord, after: DatedRecord) -> Map<Int, Conclusio
     }
   }
 
-  // Nothing is called overturned unless a find is against it, and either its layer's date has
-  // risen or it stood before it was revised.
+  // Nothing is called overturned unless a find is against it, and either it's new, its layer's date
+  // has risen or it stood before it was revised.
   claim every number, conclusion in result {
     not allows(after, conclusion)
-      and (is_dated_later(conclusion.layer, after, before)
+      and (stands_in(before, number) is none
+        or is_dated_later(conclusion.layer, after, before)
         or (stands_in(before, number) == true
           and before.record.conclusions.get(number) != conclusion))
   }
@@ -78,10 +79,10 @@ pub fn overturned(before: DatedRecord, after: DatedRecord) -> Map<Int, Conclusio
   var fallen = before.record.conclusions.filter((_, conclusion) => falls(conclusion, before, after))
   newer = after.record.conclusions.filter((number, conclusion) => {
     if before.record.conclusions.get(number) is some(earlier)
-        and dating.against(earlier, before.dates) is none {
-      dating.against(conclusion, after.dates) is not none
-    } else {
+        and dating.against(earlier, before.dates) is not none {
       before.record.layers.has(conclusion.layer) and falls(conclusion, before, after)
+    } else {
+      dating.against(conclusion, after.dates) is not none
     }
   })
 
@@ -103,8 +104,8 @@ pub fn overturned(before: DatedRecord, after: DatedRecord) -> Map<Int, Conclusio
 }
 
 spec fn as_overturned(number: Int, before: DatedRecord, after: DatedRecord) -> Conclusion? {
-  // It stood as it was written then, and is overturned as it's written now.
-  if stands_in(before, number) == true and stands_in(after, number) == false {
+  // It's new or stood as it was written then, and is overturned as it's written now.
+  if stands_in(before, number) != false and stands_in(after, number) == false {
     return after.record.conclusions.get(number)
   }
 
@@ -115,7 +116,8 @@ spec fn as_overturned(number: Int, before: DatedRecord, after: DatedRecord) -> C
     return older
   }
 
-  // The old dates would have allowed it. A new layer had no old date, so that doesn't count.
+  // It was overturned, but has been revised so that the old dates would have allowed it. A new
+  // layer had no old date, so that doesn't count.
   newer = after.record.conclusions.get(number) else return none
   is_overturned =
     before.record.layers.has(newer.layer) and allows(before, newer) and not allows(after, newer)

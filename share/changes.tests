@@ -231,11 +231,11 @@ test "an overturned conclusion is reported even if it's quietly revised or withd
   expect overturned(before, DatedRecord(now)).into_list() == [(1, told)]
 }
 
-test "a new conclusion counts as overturned too, unless its layer is new or it never stood" {
+test "a new conclusion counts as overturned too, even if its layer is new or it never stood" {
   before = DatedRecord(record_of(column, [coin(3, 50)], [laid_by(1, 60)]))
   conclusions = [laid_by(1, 60), laid_by(2, 50), laid_by(4, 60), laid_by(2, 49), laid_by(2, 70)]
   after = DatedRecord(record_of([(4, 1), (1, 2), (2, 3)], [coin(3, 70)], conclusions))
-  expect overturned(before, after).keys() == [1, 2]
+  expect overturned(before, after).keys() == [1, 2, 3, 4]
 }
 
 test "a conclusion that stood and is now overturned is reported, however it was revised" (

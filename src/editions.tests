@@ -51,7 +51,7 @@ test "each edition counts what changed since the one before" {
     ann.send(Server.finds.add("MIL27", coin(2, 100)))
     _ = publish_now(admin)
     listed = anonymous().send(Server.editions.list("MIL27"))
-    expect listed.map(it => (it.number, it.changed_dates, it.overturned)) == [(2, 2, 1), (1, 0, 0)]
+    expect listed.map(it => (it.number, it.changed_dates, it.overturned)) == [(2, 2, 1), (1, 0, 1)]
   })
 }
 

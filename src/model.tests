@@ -94,11 +94,10 @@ fn Model.counts(self, older: Model) -> (Int, Int) {
     }
   }
 
-  for number, was in by_number(older.conclusions) {
-    now = by_number(@conclusions).get(number) else continue
-    if older.date(was.layer) <= was.by_year.number and now.by_year.number < @date(now.layer) {
-      fallen.add(number)
-    }
+  for number, now in by_number(@conclusions) {
+    was_overturned = by_number(older.conclusions).get(number) is some(was)
+      and was.by_year.number < older.date(was.layer)
+    if now.by_year.number < @date(now.layer) and not was_overturned { fallen.add(number) }
   }
 
   (moved, fallen.size)
@@ -212,7 +211,7 @@ fn Model.take_step(edit self, step: Step, ann: TestClient) -> (Bool, Bool) {
 
 // Each run begins with an edition, so that the next has something to be compared with.
 const opening: List<Step> = [
-  :add_find(3, 1), :add_find(2, 2), :conclude(1, 2), :conclude(3, 1), :publish,
+  :add_find(3, 1), :add_find(2, 2), :conclude(1, 2), :conclude(3, 1), :conclude(2, 1), :publish,
 ]
 
 // Layer 4 gets one of everything, and is corrected to 5.
@@ -261,7 +260,7 @@ test "the server accepts, saves and publishes just what a plain model does" (ste
       edition = anonymous().send(Server.editions.one("MIL27", i + 1))
       expect edition.record == expected.record()
       expect (edition.summary.changed_dates, edition.summary.overturned)
-        == expected.counts(published[max(i - 1, 0)])
+        == expected.counts(published.get(i - 1) else Model { titles: Map(), pairs: [] })
     }
   })
 }

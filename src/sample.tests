@@ -18,6 +18,6 @@ test "the sample is loaded once, and only by a city archaeologist" with scenario
 
     // The new coin moves 108 and 109, the bottle 112, and the burrow 110, 116, 117 and 118.
     listed = anonymous().send(Server.editions.list("SAMPLE"))
-    expect listed.map(it => (it.number, it.changed_dates, it.overturned)) == [(2, 7, 1), (1, 0, 0)]
+    expect listed.map(it => (it.number, it.changed_dates, it.overturned)) == [(2, 7, 1), (1, 0, 1)]
   })
 }

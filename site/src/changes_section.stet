@@ -123,7 +123,7 @@ view Reversal(
       <LayerLink record={after.record} number={conclusion.layer}/>
       " by {conclusion.by_year}, "
       if dating.against(conclusion, after.dates) is some(evidence) and not has_risen {
-        // It was overturned by being revised, so no reason for a date would name the find.
+        // It's new or was overturned by being revised, so no reason for a date would name the find.
         "but that layer is no earlier than {evidence.find.year}. {objection(evidence)}"
       } else {
         if after.year_of(conclusion.layer) is none {

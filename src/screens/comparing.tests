@@ -117,14 +117,14 @@ test "a conclusion that's overturned though its layer's date fell names the find
   })
 }
 
-test "a conclusion isn't reported if it's revised to its layer's very date, or both are new" {
+test "a conclusion isn't reported if it's revised to its layer's very date, or is new and stands" {
   play(() => {
     admin = with_first_edition()
     if each(true, false) {
       revise(admin, laid_by(1, 50))
     } else {
       add_upper_floor(admin)
-      admin.send(Server.conclusions.add("MIL27", laid_by(2, 68)))
+      admin.send(Server.conclusions.add("MIL27", laid_by(2, 120)))
     }
 
     in_review_and_changes(admin, tab => {
