@@ -1,10 +1,17 @@
+import calls { Seen }
 import test_tabs { css }
-import server/scenarios { anonymous }
-import ./account { joined }
+import server/scenarios { TestClient, anonymous }
+import ../share/excavation { Site }
+import ../share/record { Layer, coin, laid_by }
+import ./account { joined, signed_in }
+import ./conclusions { NumberedConclusion }
 import ./editions { publish_now }
+import ./finds { NumberedFind }
+import ./layers { NumberedLayer }
 import ./main { play }
-import ./records { mill_lane }
+import ./records { flavian_floor, mill_lane, saved_record }
 import ./sample { with_sample }
+import ./sites
 
 test "a reader is told what has changed since the edition that they cite"
     with scenarios, test_tabs {
@@ -26,6 +33,60 @@ test "a reader is told what has changed since the edition that they cite"
     tab.click("Read edition 3")
     tab.click("I cite this edition")
     expect bo.send(Server.citations.mine()).is_empty()
+  })
+}
+
+fn withdraw(excavator: TestClient, number: Int) {
+  conclusion = saved_record(excavator).conclusions[number]
+  excavator.send(Server.conclusions.withdraw("MIL27", Seen.of(NumberedConclusion {
+    number,
+    conclusion,
+  })))
+}
+
+fn remove_layer(excavator: TestClient, number: Int) {
+  layer = saved_record(excavator).layers[number]
+  excavator.send(Server.layers.remove("MIL27", Seen.of(NumberedLayer { number, layer })))
+}
+
+// Publishes the work, and returns the line for a reader of edition 1, and whether it's a warning.
+fn news_since_first() -> (Text, Bool) {
+  _ = publish_now(signed_in("admin"))
+  bo = joined("bo")
+  bo.send(Server.citations.cite("MIL27", 1))
+  tab = bo.open_tab("/")
+  (tab.texts(css(".citation a")).join(" "), tab.count(css(".citation.warning")) == 1)
+}
+
+test "a reader is warned that a layer and a conclusion which they cite have gone"
+    with scenarios, test_tabs {
+  play(() => {
+    admin = signed_in("admin")
+    admin.send(Server.sites.open("MIL27", Site { name: "Mill Lane" }))
+    admin.send(Server.layers.add("MIL27", 1, Layer { title: "Floor" }))
+    admin.send(Server.layers.add("MIL27", 4, Layer { title: "Pit" }))
+    admin.send(Server.finds.add("MIL27", coin(4, 120)))
+    admin.send(Server.conclusions.add("MIL27", laid_by(4, 138)))
+    _ = publish_now(admin)
+    withdraw(admin, 1)
+    admin.send(Server.finds.remove("MIL27", Seen.of(NumberedFind {
+      number: 1,
+      find: coin(4, 120),
+    })))
+
+    remove_layer(admin, 4)
+    line = "Since then: 0 dates changed, 0 conclusions overturned, 1 layer removed, 1 conclusion withdrawn."
+    expect news_since_first() == (line, true)
+  })
+}
+
+test "a conclusion that's counted as overturned isn't also counted as withdrawn"
+    with scenarios, test_tabs {
+  play(() => {
+    ann = flavian_floor()
+    ann.send(Server.finds.add("MIL27", coin(2, 260)))
+    withdraw(ann, 1)
+    expect news_since_first() == ("Since then: 2 dates changed, 1 conclusion overturned.", true)
   })
 }
 
