@@ -19,14 +19,31 @@ export query mine(user: User?, db: State) -> List<Citation> by anyone {
     latest = db.latest_edition(code)
     before = DatedRecord(access.edition(db, code, number).record)
     after = DatedRecord(access.edition(db, code, latest).record)
-    Citation {
-      code,
-      number,
-      latest,
-      changed_dates: changes.date_changes(before, after).size,
-      overturned: changes.overturned(before, after).size,
-    }
+    compared(code, number, latest, before, after)
   })
+}
+
+fn compared(
+  code: Str,
+  number: Int,
+  latest: Int,
+  before: DatedRecord,
+  after: DatedRecord,
+) -> Citation {
+  // A reader whose counts are all zero still has every layer, date and conclusion that they cite.
+  claim if result.changed_dates == 0 and result.overturned == 0 {
+    (every layer, _ in before.record.layers {
+      after.record.layers.has(layer) and after.year_of(layer) == before.year_of(layer)
+    }) and every cited, _ in before.record.conclusions { after.record.conclusions.has(cited) }
+  }
+
+  Citation {
+    code,
+    number,
+    latest,
+    changed_dates: changes.date_changes(before, after).size,
+    overturned: changes.overturned(before, after).size,
+  }
 }
 
 // This takes the place of any other edition of the same excavation.
