@@ -85,4 +85,5 @@ None.
 - A journal entry shows the name that its author had when it was saved. One from before names were kept shows their present name.
 - A team member can't change their name to one that another has, even one who is disabled or only invited. Capitals and spaces at either end are ignored. Readers may take any name, and a team member may take a reader's.
 - A reader cites one edition of each excavation at a time.
+- Their first screen counts the dates changed and the conclusions overturned since then. It goes on to count that edition's layers that the latest lacks, as removed, and its conclusions that the latest lacks, as withdrawn, leaving out either if it's zero. One that's counted as overturned isn't also counted as withdrawn. The line is a warning if any count is above zero.
 - The sample is only loaded once the city archaeologist has agreed that it's invented, public and can never be removed.

@@ -4,7 +4,7 @@ An excavation record that carries date limits up through layers of soil, and sho
 
 - **Excavators** record layers, which lie on which, which are the same (a correlation), finds and conclusions. As they type a find or a correlation, they see the dates that it would move and the conclusions that it would overturn. They can correct a layer's number from its panel, until that layer is published.
 - **The city archaeologist** opens excavations, reviews what has changed, publishes editions and gives out roles. One can demote or disable another.
-- **Readers** need no account. They get the sequence as a Harris matrix, each layer's earliest date with its chain of evidence, and what has changed since any earlier edition, and why. They're told which dates and overturned conclusions rest on correlations. They can try a find of their own in any layer. With an account, they can mark the edition that they cite.
+- **Readers** need no account. They get the sequence as a Harris matrix, each layer's earliest date with its chain of evidence, and what has changed since any earlier edition, and why. They're told which dates and overturned conclusions rest on correlations. They can try a find of their own in any layer. With an account, they can mark the edition that they cite, and are warned when its dates change, or its layers or conclusions go.
 
 The journal credits each change to the name that its author had then, and a team member can't change their name to a colleague's. Names that only look alike, or that were already the same on joining the team, aren't caught.
 
@@ -56,7 +56,7 @@ Those proofs start from a new server. What another release saved is checked when
 About the calls that the page makes:
 - Publishing is refused if the record has been changed since the review, or the name or summary isn't the one that was reviewed, or the note was written about another version. That the page tells the server which version it showed and which the note was begun at, and that every edition or change of name makes a new version, are only tested.
 - Every published edition is sent with its number, record, name and note as they were saved, and an excavation's list of editions has them all. That this needs no account, and that the first screen shows each excavation's latest edition, are only tested.
-- A reader is sent no citation but their own.
+- A reader is sent no citation but their own. If a citation's four counts are all zero, the latest edition still has each of the cited one's layers, with the same date, and each of its conclusions, though perhaps revised. That the right editions are compared, the exact counts of what's removed and withdrawn, and the warning are only tested.
 - The number that's offered for a new layer is higher than any in the working record or an edition. It can be one that a correction has just freed.
 - Unpublished names, records and journals make no difference to what a reader or a visitor is sent when they read, cite an edition or change their name. A reader who tries one of the team's calls always gets the same refusal. This covers the calls that src/privacy.stet lists, and says nothing of how long a reply takes.
 

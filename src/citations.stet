@@ -5,8 +5,17 @@ import ../share/dating { DatedRecord }
 import ./access
 import ./state { State }
 
-// The two counts compare the cited edition with the latest.
-pub data Citation { key code: Text, number: Int, latest: Int, changed_dates: Int, overturned: Int }
+// The counts compare the cited edition with the latest. A conclusion that's counted as overturned
+// isn't also counted as withdrawn.
+pub data Citation {
+  key code: Text,
+  number: Int,
+  latest: Int,
+  changed_dates: Int,
+  overturned: Int,
+  removed_layers: Int,
+  withdrawn: Int,
+}
 
 export query mine(user: User?, db: State) -> List<Citation> by anyone {
   claim if succeeds {
@@ -31,18 +40,26 @@ fn compared(
   after: DatedRecord,
 ) -> Citation {
   // A reader whose counts are all zero still has every layer, date and conclusion that they cite.
-  claim if result.changed_dates == 0 and result.overturned == 0 {
+  claim if result.changed_dates == 0
+      and result.overturned == 0
+      and result.removed_layers == 0
+      and result.withdrawn == 0 {
     (every layer, _ in before.record.layers {
       after.record.layers.has(layer) and after.year_of(layer) == before.year_of(layer)
     }) and every cited, _ in before.record.conclusions { after.record.conclusions.has(cited) }
   }
 
+  overturned = changes.overturned(before, after)
   Citation {
     code,
     number,
     latest,
     changed_dates: changes.date_changes(before, after).size,
-    overturned: changes.overturned(before, after).size,
+    overturned: overturned.size,
+    removed_layers: before.record.layers.count((layer, _) => not after.record.layers.has(layer)),
+    withdrawn: before.record.conclusions.count((cited, _) => {
+      not after.record.conclusions.has(cited) and not overturned.has(cited)
+    }),
   }
 }
 

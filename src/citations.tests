@@ -49,11 +49,11 @@ fn remove_layer(excavator: TestClient, number: Int) {
   excavator.send(Server.layers.remove("MIL27", Seen.of(NumberedLayer { number, layer })))
 }
 
-// Publishes the work, and returns the line for a reader of edition 1, and whether it's a warning.
-fn news_since_first() -> (Text, Bool) {
+// Publishes the work, and returns the line for a reader of `edition`, and whether it's a warning.
+fn news_since(edition: Int) -> (Text, Bool) {
   _ = publish_now(signed_in("admin"))
   bo = joined("bo")
-  bo.send(Server.citations.cite("MIL27", 1))
+  bo.send(Server.citations.cite("MIL27", edition))
   tab = bo.open_tab("/")
   (tab.texts(css(".citation a")).join(" "), tab.count(css(".citation.warning")) == 1)
 }
@@ -76,7 +76,7 @@ test "a reader is warned that a layer and a conclusion which they cite have gone
 
     remove_layer(admin, 4)
     line = "Since then: 0 dates changed, 0 conclusions overturned, 1 layer removed, 1 conclusion withdrawn."
-    expect news_since_first() == (line, true)
+    expect news_since(1) == (line, true)
   })
 }
 
@@ -86,7 +86,29 @@ test "a conclusion that's counted as overturned isn't also counted as withdrawn"
     ann = flavian_floor()
     ann.send(Server.finds.add("MIL27", coin(2, 260)))
     withdraw(ann, 1)
-    expect news_since_first() == ("Since then: 2 dates changed, 1 conclusion overturned.", true)
+    expect news_since(1) == ("Since then: 2 dates changed, 1 conclusion overturned.", true)
+  })
+}
+
+test "what has gone is counted if there's any, however much has been added"
+    with scenarios, test_tabs {
+  play(() => {
+    ann = flavian_floor()
+    (layers, conclusions, rest) =
+      each((0, 0, ""), (2, 0, ", 2 layers removed"), (0, 2, ", 2 conclusions withdrawn"))
+    for number in 3..=4 {
+      ann.send(Server.layers.add("MIL27", number, Layer { title: "Pit" }))
+    }
+
+    ann.send(Server.conclusions.add("MIL27", laid_by(2, 60)))
+    expect publish_now(signed_in("admin")) == 2
+
+    for i in 0..layers { remove_layer(ann, 3 + i) }
+    for i in 0..conclusions { withdraw(ann, 1 + i) }
+    ann.send(Server.layers.add("MIL27", 5, Layer { title: "Wall" }))
+    ann.send(Server.conclusions.add("MIL27", laid_by(5, 60)))
+    line = "Since then: 0 dates changed, 0 conclusions overturned{rest}."
+    expect news_since(2) == (line, rest != "")
   })
 }
 

@@ -23,7 +23,9 @@ pub view CiteButton(code: Text, number: Int, cited: List<Citation>) {
 }
 
 pub view CitationNews(citation: Citation) {
-  <p class="alert citation" class.warning={citation.changed_dates > 0 or citation.overturned > 0}>
+  counts = [citation.changed_dates, citation.overturned, citation.removed_layers, citation.withdrawn]
+
+  <p class="alert citation" class.warning={counts.any(count => count > 0)}>
     <span>
       "You cite edition {citation.number}"
       if citation.number == citation.latest {
@@ -31,9 +33,25 @@ pub view CitationNews(citation: Citation) {
       } else {
         ". "
         <a href="/sites/{citation.code}/editions/{citation.latest}?show=changes&since={citation.number}">
-          "Since then: {citation.changed_dates.with_noun("date", "dates")} changed, {citation.overturned.with_noun("conclusion", "conclusions")} overturned."
+          "Since then: {counts_in_words(citation)}."
         </a>
       }
     </span>
   </p>
+}
+
+fn counts_in_words(citation: Citation) -> Text {
+  var words = [
+    "{citation.changed_dates.with_noun("date", "dates")} changed",
+    "{citation.overturned.with_noun("conclusion", "conclusions")} overturned",
+  ].join(", ")
+  if citation.removed_layers > 0 {
+    words.add(", {citation.removed_layers.with_noun("layer", "layers")} removed")
+  }
+
+  if citation.withdrawn > 0 {
+    words.add(", {citation.withdrawn.with_noun("conclusion", "conclusions")} withdrawn")
+  }
+
+  words
 }
