@@ -1,10 +1,16 @@
 // Nothing is cut off or covered, on a phone or a desktop.
-import test_tabs { BrowserTab, css }
+import test_tabs { BrowserTab, css, open_tab }
 import server/scenarios { TestClient, wait }
-import ../../share/record { Layer }
+import ../../share/excavation { Site }
+import ../../share/record { Layer, coin }
+import ../account { signed_in }
+import ../editions { publish_now }
+import ../finds
 import ../layers
 import ../main { play }
 import ../records { mistyped_gravel }
+import ../sites
+import ./reading { choose_layer }
 
 with scenarios, test_tabs
 
@@ -67,5 +73,50 @@ test "the zoom buttons cover no box, whether the matrix is shown whole or zoomed
     tab.click("Zoom in")
     wait(1s)
     expect tab.bounding_box(css("#layer-1 .paper")).width > 1.9 * boxes[0].width
+  })
+}
+
+// Layer 1 lies on columns that are numbered down from 100, 200 and so on, each with a find at its
+// foot. Returns a visitor's phone, with the edition open.
+fn columns_on_phone(columns: Int, depth: Int) -> BrowserTab {
+  admin = signed_in("admin")
+  admin.send(Server.sites.open("MIL27", Site { name: "Mill Lane" }))
+  admin.send(Server.layers.add("MIL27", 1, Layer { title: "Topsoil" }))
+  for top in 100..=100 * columns by 100 {
+    for number in top..top + depth {
+      upper = if number == top { 1 } else { number - 1 }
+      admin.send(Server.layers.add("MIL27", number, Layer { title: "Dump" }, above: [upper]))
+    }
+
+    admin.send(Server.finds.add("MIL27", coin(top + depth - 1, top)))
+  }
+
+  _ = publish_now(admin)
+  tab = open_tab("/", browser: "visitor")
+  tab.resize(390, 800)
+  tab.visit("/sites/MIL27/editions/1")
+  tab
+}
+
+// All of the layer's box is in the drawing's frame, below the page's header and above the panel.
+fn expect_clear_of_panel(tab: BrowserTab, layer: Int) {
+  wait(1s)
+  expect tab.has_text(css(".panel.chosen .eyebrow"), "Layer {layer} ")
+  box = tab.bounding_box(css("#layer-{layer} .paper"))
+  (frame, panel) = (tab.bounding_box(css(".zoomable-frame")), tab.bounding_box(css(".panel")))
+  header = tab.bounding_box(css(".shell > header"))
+  expect box.x >= frame.x and box.x + box.width <= frame.x + frame.width
+  expect box.y >= max(frame.y, max(0.0, header.y + header.height))
+  expect box.y + box.height <= min(frame.y + frame.height, panel.y)
+}
+
+test "on a phone, a layer that's chosen in a wide matrix can be seen clear of its panel" {
+  set_time_limit(2m)
+  play(() => {
+    tab = columns_on_phone(6, 12)
+    choose_layer(tab, 305)
+    expect_clear_of_panel(tab, 305)
+    tab.click(css(".chain .layer-link", text: "311 Dump"))
+    expect_clear_of_panel(tab, 311)
   })
 }
