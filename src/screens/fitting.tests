@@ -120,3 +120,26 @@ test "on a phone, a layer that's chosen in a wide matrix can be seen clear of it
     expect_clear_of_panel(tab, 311)
   })
 }
+
+test "whatever the matrix's shape and zoom, a box in any corner is brought clear of the panel" {
+  set_time_limit(3m)
+  play(() => {
+    (columns, depth) = each((1, 2), (5, 14), (6, 2), (6, 24), (20, 3))
+    (tab, is_zoomed) = (columns_on_phone(columns, depth), each(false, true))
+    (first, last) = (100, 100 * columns)
+    for (width, height) in [(390, 800), (800, 1000)] {
+      tab.resize(width, height)
+      tab.visit("/sites/MIL27/editions/1?layer={first + depth - 1}")
+      expect_clear_of_panel(tab, first + depth - 1)
+      tab.click("Close layer {first + depth - 1}")
+      if is_zoomed { tab.click("Zoom in") }
+      tab.press_in(css("#layer-1"), "enter")
+      expect_clear_of_panel(tab, 1)
+      for layer in [last + depth - 1, last] {
+        if layer == last { tab.back() }
+        tab.click(css(".chain .layer-link", text: "{layer} Dump"))
+        expect_clear_of_panel(tab, layer)
+      }
+    }
+  })
+}
