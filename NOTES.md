@@ -76,6 +76,7 @@ None.
 - A layer can only be removed once it has no relations, correlations, finds or conclusions. An excavation is never removed, and that includes the sample.
 - The matrix has no line for a relation that other relations imply, though the layer's panel lists it. A correlation never takes a line away.
 - The zoom buttons are above the matrix, and never over it.
+- A chosen layer's box is brought into view, clear of its panel. If a link chose it, a narrow matrix that's been zoomed in on is shown whole again.
 - The matrix draws a deposit's layers side by side, in whichever order keeps their lines untangled. There's an equals sign between neighbors, even two that are only correlated through others.
 - "Same as", in the table of layers and its download, gives all the deposit's other numbers in rising order, as in "9, 12 and 20".
 - An edition needs a note to readers, at least one layer, and some difference from the edition before. One correlation is enough.

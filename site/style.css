@@ -57,6 +57,8 @@ main.excavation { gap: 1rem }
 /* The zoom buttons have a row of their own, since a box can be anywhere in the frame. */
 .drawing .zoomable { display: flex; flex-direction: column-reverse }
 .drawing .zoomable-buttons { position: static; align-self: end; margin: .35rem .5rem }
+/* The page scrolls to where a chosen box is at that moment, so it mustn't still be on its way. */
+.sequence:has(.panel.chosen) .zoomable-fit > * { transition: none }
 
 .panel {
   position: sticky; top: 4.5rem; display: grid; gap: 1rem; max-height: calc(100dvh - 5.5rem); overflow-y: auto;
@@ -157,6 +159,8 @@ form:has(.form-error) .loop { display: none }  /* The server has just said the s
   .sequence { grid-template-columns: minmax(0, 1fr) }
   .panel { position: static; max-height: none }
   :root:has(.panel.chosen) { scroll-padding-bottom: 62dvh }
+  /* The page needs this room at its end, or the drawing's foot couldn't scroll clear of the panel. */
+  .sequence:has(.panel.chosen) { padding-bottom: 62dvh }
   .panel.chosen {
     position: fixed; inset: auto 0 0; z-index: 30; max-height: 58dvh;
     border-radius: 12px 12px 0 0; box-shadow: 0 -6px 30px #0004;

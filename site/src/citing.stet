@@ -23,7 +23,12 @@ pub view CiteButton(code: Text, number: Int, cited: List<Citation>) {
 }
 
 pub view CitationNews(citation: Citation) {
-  counts = [citation.changed_dates, citation.overturned, citation.removed_layers, citation.withdrawn]
+  counts = [
+    citation.changed_dates,
+    citation.overturned,
+    citation.removed_layers,
+    citation.withdrawn,
+  ]
 
   <p class="alert citation" class.warning={counts.any(count => count > 0)}>
     <span>

@@ -42,16 +42,19 @@ pub view Matrix(
     Zoom()
   }
 
-  // Brings the chosen layer into view, since a link may have chosen one that's far away.
+  var pressed: LayerNumber? = none
+
+  // Brings the chosen layer into view, since a link may have chosen one that's far away, and on a
+  // small screen its panel covers the foot of the window. A narrow matrix keeps its zoom if the box
+  // itself was pressed.
   task show_selected {
     restart on selected
 
     placed = copy (@matrix.boxes.first_where(box => selected == box.layer) else return)
-    if @frame.is_square {
-      @zoom = @frame.zoomed_to(placed)
-    } else {
-      Window.scroll_into_view("layer-{placed.layer}")
-    }
+    is_in_frame = @pressed.take() == selected
+    if @frame.is_square or not is_in_frame { @zoom = @frame.zoomed_to(placed) }
+    await next_draw()
+    Window.scroll_into_view("layer-{placed.layer}")
   }
 
   <Zoomable
@@ -91,7 +94,10 @@ pub view Matrix(
           face={face}
           is_selected={selected == placed.layer}
           is_in_chain={@chain.has(placed.layer)}
-          on.select={on.select(placed.layer)}
+          on.select={
+            @pressed = placed.layer
+            on.select(placed.layer)
+          }
         />
       }
     </svg>

@@ -97,7 +97,11 @@ view RecordHeader(
   on.open: Form,
 ) {
   // If it has left its number, another layer could take that while the form is open.
-  live offered = if layer is some(number) and bench.record.layers.has(number) { layer } else { none }
+  live offered = if layer is some(number) and bench.record.layers.has(number) {
+    layer
+  } else {
+    none
+  }
 
   <header>
     <hgroup>

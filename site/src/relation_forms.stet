@@ -30,7 +30,12 @@ pub view NewRelationForm(
   action relate(relation: Relation) {
     skip if running
 
-    await Server.layers.relate(code, relation.upper, relation.lower, known: numbering.known) catch e {
+    await Server.layers.relate(
+      code,
+      relation.upper,
+      relation.lower,
+      known: numbering.known,
+    ) catch e {
       fail numbering.heeded(e)
     }
 

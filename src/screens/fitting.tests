@@ -132,14 +132,27 @@ test "whatever the matrix's shape and zoom, a box in any corner is brought clear
       tab.visit("/sites/MIL27/editions/1?layer={first + depth - 1}")
       expect_clear_of_panel(tab, first + depth - 1)
       tab.click("Close layer {first + depth - 1}")
-      if is_zoomed { tab.click("Zoom in") }
       tab.press_in(css("#layer-1"), "enter")
       expect_clear_of_panel(tab, 1)
+      if is_zoomed { tab.click("Zoom in") }
       for layer in [last + depth - 1, last] {
         if layer == last { tab.back() }
         tab.click(css(".chain .layer-link", text: "{layer} Dump"))
         expect_clear_of_panel(tab, layer)
       }
     }
+  })
+}
+
+test "pressing a box of a narrow matrix that's zoomed in on keeps the zoom, and clears the panel" {
+  set_time_limit(2m)
+  play(() => {
+    tab = columns_on_phone(5, 14)
+    tab.click("Zoom in")
+    wait(1s)
+    width = tab.bounding_box(css("#layer-307 .paper")).width
+    choose_layer(tab, 307)
+    expect_clear_of_panel(tab, 307)
+    expect (tab.bounding_box(css("#layer-307 .paper")).width - width).abs() < 1.0
   })
 }
