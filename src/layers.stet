@@ -87,6 +87,9 @@ export mutation correct_number(
     }
   }
 
+  // The proof of State's rule on finds' and conclusions' numbers needs this.
+  claim db.working_of(code).follows((old db).working_of(code))
+
   mistyped = seen.value.number
   var working = access.working_record(db, user, code)
   records.check_same_layers(working, [mistyped], known)
