@@ -251,6 +251,14 @@ test "a conclusion that stood and is now overturned is reported, however it was 
   }
 }
 
+test "the conclusions whose old wording the new dates overturn are listed first" {
+  before =
+    DatedRecord(record_of(column, [coin(3, 50)], [laid_by(1, 90), laid_by(1, 60), laid_by(2, 60)]))
+  after =
+    DatedRecord(record_of(column, [coin(3, 70)], [laid_by(1, 60), laid_by(1, 90), laid_by(2, 65)]))
+  expect overturned(before, after).keys() == [2, 3, 1]
+}
+
 test "two conclusions in the same words each count" {
   twins = [laid_by(1, 60), laid_by(1, 60)]
   early = DatedRecord(record_of(column, [coin(3, 50)], twins))

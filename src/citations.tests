@@ -90,6 +90,22 @@ test "a conclusion that's counted as overturned isn't also counted as withdrawn"
   })
 }
 
+test "the badges count the latest edition's changes, and the warning adds what has gone"
+    with scenarios, test_tabs {
+  play(() => {
+    (ann, admin, bo) = (flavian_floor(), signed_in("admin"), joined("bo"))
+    ann.send(Server.layers.add("MIL27", 4, Layer { title: "Pit" }))
+    bo.send(Server.citations.cite("MIL27", publish_now(admin)))
+    remove_layer(ann, 4)
+    ann.send(Server.finds.add("MIL27", coin(1, 200)))
+    _ = publish_now(admin)
+    tab = bo.open_tab("/")
+    expect tab.texts(css(".change-badges .badge")) == ["1 date changed", "1 conclusion overturned"]
+    expect tab.texts(css(".citation.warning a"))
+      == ["Since then: 1 date changed, 1 conclusion overturned, 1 layer removed."]
+  })
+}
+
 test "what has gone is counted if there's any, however much has been added"
     with scenarios, test_tabs {
   play(() => {

@@ -7,11 +7,12 @@ import ../../share/record { Conclusion, Find, Layer, coin, laid_by }
 import ../account { joined, signed_in }
 import ../citations
 import ../conclusions
+import ../correcting { journal_of }
 import ../editions { publish_now }
 import ../finds { NumberedFind }
 import ../layers
 import ../main { play }
-import ../records { flavian_floor }
+import ../records { flavian_floor, saved_record }
 import ../sites
 
 with scenarios, test_tabs
@@ -176,6 +177,75 @@ test "a new conclusion that an old find is against is reported everywhere" {
 
     expect bo.open_tab("/").texts(css(".citation.warning a"))
       == ["Since then: 0 dates changed, 1 conclusion overturned."]
+  })
+}
+
+fn revise_flavian(excavator: TestClient, layer: Int, year: Int) {
+  saved = saved_record(excavator).conclusions[1]
+  revised = Conclusion { ..laid_by(layer, year), statement: saved.statement }
+  _ = excavator.send(Server.conclusions.update("MIL27", 1, Edit.of(saved, revised)))
+}
+
+// Edition 2 overturns the Flavian floor with a coin of AD 120. A coin of AD 200 is then recorded.
+fn overturned_floor() -> TestClient {
+  ann = flavian_floor()
+  ann.send(Server.finds.add("MIL27", coin(2, 120)))
+  _ = publish_now(signed_in("admin"))
+  ann.send(Server.finds.add("MIL27", coin(2, 200)))
+  ann
+}
+
+test "a conclusion that's revised to fit the old date is overturned again by the new one" {
+  play(() => {
+    revise_flavian(overturned_floor(), 1, 150)
+    _ = publish_now(signed_in("admin"))
+    tab = open_tab("/sites/MIL27/editions/3?show=changes")
+    expect tab.texts(css(".stats dd")) == ["2", "0", "1", "0"]
+    expect tab.texts(css(".overturned .why")) == [
+      "It needs 1 Floor by AD 150, but that layer is now no earlier than AD 200. Find 3, Coin, made in AD 200 or later, was recorded in layer 2.",
+      "Before, it needed 1 Floor by AD 96. That's overturned too. Find 3, Coin (AD 200), in layer 2, is against it.",
+    ]
+  })
+}
+
+test "an overturned conclusion that's moved to a new layer is only reported to those who saw it stand" {
+  play(() => {
+    ann = overturned_floor()
+    ann.send(Server.layers.add("MIL27", 3, Layer { title: "Yard" }, below: [1]))
+    revise_flavian(ann, 3, 150)
+    _ = publish_now(signed_in("admin"))
+    tab = open_tab("/sites/MIL27/editions/3?show=changes")
+    expect tab.texts(css(".stats dd")) == ["2", "0", "0", "0"]
+    tab.click("Edition 1")
+    expect tab.texts(css(".stats dd")) == ["2", "0", "1", "0"]
+    expect tab.texts(css(".overturned .why"))[0]
+      == "It needs 3 Yard by AD 150, but that layer is no earlier than AD 200. Find 3, Coin (AD 200), in layer 2, is against it."
+  })
+}
+
+test "the journal tells each save in turn, and the amendments tell what they come to" {
+  play(() => {
+    ann = flavian_floor()
+    ann.send(Server.layers.add("MIL27", 3, Layer { title: "Dump" }, above: [1], below: [2]))
+    ann.send(Server.finds.add("MIL27", coin(3, 80)))
+    revise_flavian(ann, 3, 96)
+    ann.send(Server.layers.unrelate("MIL27", 1, 2))
+
+    revised = "Revised “The floor is Flavian” (layer 1 by AD 96) to “The floor is Flavian” (layer 3 by AD 96)"
+    expect journal_of(ann)[..4].reversed() == [
+      "Recorded layer 3, Dump, under 1, on 2",
+      "Recorded find 2, Coin (AD 80), in layer 3",
+      revised,
+      "Withdrew that layer 1 lies on 2",
+    ]
+    expect ann.open_tab("/sites/MIL27/record?show=changes").texts(css(".amendments li")) == [
+      "Added layer 3, Dump, which is no earlier than AD 80",
+      "Recorded that layer 1 lies on 3",
+      "Recorded that layer 3 lies on 2",
+      "Withdrew that layer 1 lies on 2",
+      "Added find 2, Coin (AD 80), in layer 3",
+      revised,
+    ]
   })
 }
 

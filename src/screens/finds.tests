@@ -5,7 +5,7 @@ import ../../share/record { coin }
 import ../finds
 import ../main { play }
 import ../people { invited }
-import ../records { mill_lane, saved_record }
+import ../records { flavian_floor, mill_lane, saved_record }
 import ../sample { with_sample }
 import ./reading { drawn_dates }
 import ./recording { enter_layer }
@@ -133,5 +133,20 @@ test "a conclusion is drawn against a warning, revised until it stands, and with
     tab.click("Withdraw conclusion")
     tab.click("Withdraw")
     expect tab.is_visible("No conclusions have been drawn.")
+  })
+}
+
+test "a conclusion's editor gives way if a colleague withdraws it" {
+  play(() => {
+    tabs = [flavian_floor(), invited("bo", :excavator).0].map(
+      excavator => excavator.open_tab("/sites/MIL27/record?show=conclusions")
+    )
+    for tab in tabs { tab.click("Edit “The floor is Flavian”") }
+    tabs[0].click("Withdraw conclusion")
+    tabs[0].click("Withdraw")
+    expect becomes_true(15s, () => tabs[1].is_visible("This conclusion has been removed."))
+    expect tabs[1].count(css("dialog form")) == 0
+    tabs[1].click("Close")
+    expect tabs[1].count(css("dialog")) == 0
   })
 }

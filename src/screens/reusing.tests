@@ -104,6 +104,52 @@ test "a find isn't put in the layer that has taken a removed one's number" {
   })
 }
 
+test "a find is stopped once if its layer has its number back, but another has had that" {
+  play(() => {
+    (ann, tab) = (loose_layers(), open_panel(21))
+    tab.click("Add a find to 21")
+    tab.type("What it is", "Coin")
+    tab.type("Made no earlier than", "AD 70")
+    press_after(tab, each(false, true), () => {
+      correct(ann, 21, 2)
+      record_layer(ann, 21, "Wall")
+      remove_layer(ann, 21)
+      correct(ann, 2, 21)
+    })
+
+    expect saved_record(ann).finds.is_empty()
+    expect tab.texts(css(".form-error"))
+      == ["Layer 21 is now “Gravel” again, but another has had that number."]
+
+    tab.click("Save find")
+    saved = saved_record(ann)
+    expect saved.finds.values() == [coin(21, 70)] and saved.layers[21].title == "Gravel"
+  })
+}
+
+test "a relation is stopped once if both its numbers have passed, and is told of each" {
+  play(() => {
+    (ann, tab) = (loose_layers(), open_panel(20))
+    tab.click("Add a layer that 20 lies on")
+    tab.type("Lower layer", "21")
+    tab.focus("Cancel")
+    press_after(tab, each(false, true), () => {
+      remove_layer(ann, 20)
+      record_layer(ann, 20, "Hearth")
+      correct(ann, 21, 2)
+      record_layer(ann, 21, "Wall")
+    })
+
+    expect saved_record(ann).sequence.relations() == [(1, 2)]
+    expect tab.texts(css(".form-error")) == [
+      "Layer 20 is now another layer, “Hearth”. The one that had that number has been removed. Layer 21 is now another layer, “Wall”. The one that had that number has been corrected to 2.",
+    ]
+
+    tab.click("Save relation")
+    expect saved_record(ann).sequence.relations() == [(1, 2), (20, 21)]
+  })
+}
+
 test "a new find isn't offered a number that the chosen layer has left, and another could take" {
   play(() => {
     (ann, tab) = (loose_layers(), open_panel(21))
@@ -116,7 +162,13 @@ test "a new find isn't offered a number that the chosen layer has left, and anot
 
 // Every form that names a layer: the panel and the button that open it, what's typed in it, and the
 // numbers that it then names.
-data Filling { panel: Int, button: Text, typed: List<(Text, Text)> = [], named: List<Int> }
+data Filling {
+  panel: Int,
+  button: Text,
+  typed: List<(Text, Text)> = [],
+  named: List<Int>,
+  has_layer_field: Bool = true,
+}
 
 const fillings: List<Filling> = [
   Filling {
@@ -125,12 +177,19 @@ const fillings: List<Filling> = [
     typed: [("Title", "Ash"), ("Lies on", "20")],
     named: [21, 20],
   },
-  Filling { panel: 21, button: "Edit layer 21", typed: [("Description", "Worn.")], named: [21] },
+  Filling {
+    panel: 21,
+    button: "Edit layer 21",
+    typed: [("Description", "Worn.")],
+    named: [21],
+    has_layer_field: false,
+  },
   Filling {
     panel: 21,
     button: "Correct the number of layer 21",
     typed: [("New number", "5")],
     named: [21],
+    has_layer_field: false,
   },
   Filling {
     panel: 20,
@@ -138,14 +197,24 @@ const fillings: List<Filling> = [
     typed: [("Lower layer", "21")],
     named: [20, 21],
   },
-  Filling { panel: 1, button: "Withdraw the relation with 21", named: [1, 21] },
+  Filling {
+    panel: 1,
+    button: "Withdraw the relation with 21",
+    named: [1, 21],
+    has_layer_field: false,
+  },
   Filling {
     panel: 21,
     button: "Add a layer that 21 is the same as",
     typed: [("Other layer", "20")],
     named: [21, 20],
   },
-  Filling { panel: 1, button: "Withdraw the correlation with 3", named: [1, 3] },
+  Filling {
+    panel: 1,
+    button: "Withdraw the correlation with 3",
+    named: [1, 3],
+    has_layer_field: false,
+  },
   Filling {
     panel: 21,
     button: "Add a find to 21",
@@ -180,7 +249,7 @@ fn fill(ann: TestClient, filling: Filling) -> BrowserTab {
   tab
 }
 
-test "no form saves once any number that it names has passed to another layer" {
+test "a number that has passed stops every form, and only one with a field for a layer then saves" {
   set_time_limit(5m)
   play(() => {
     (ann, filling) = (loose_layers(), fillings[each(0..fillings.size)])
@@ -194,6 +263,9 @@ test "no form saves once any number that it names has passed to another layer" {
     expect journal_of(ann).size == entries + 2
     expect tab.has_text(css(".form-error"), "Layer {number} is now another layer, “Wall”.")
     expect filling.typed.map(((label, _)) => tab.value(label)) == shown
+
+    tab.click(css(".form-dialog .primary"))
+    expect journal_of(ann).size == entries + if filling.has_layer_field { 3 } else { 2 }
   })
 }
 

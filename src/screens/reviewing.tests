@@ -200,3 +200,36 @@ test "before the note is begun, a colleague's save stops the first press, but no
     expect edition_count() == 2
   })
 }
+
+test "a stopped press says whether the change came while the note was on the screen" {
+  play(() => {
+    (ann, is_away) = (flavian_floor(), each(false, true))
+    tab = begin_review(ann)
+    if is_away { tab.click("Sequence") }
+    ann.send(Server.finds.add("MIL27", coin(2, 70)))
+    wait(10s)
+    tab.click("Changes")
+    expect_stop(tab)
+    expect tab.texts(css(".publish .form-error"))
+      == if is_away {
+        ["The record has changed since you reviewed it. Look over the changes, and publish again."]
+      } else {
+        [
+          "That wasn't saved, because this has changed since you opened it. Please check it and try again.",
+        ]
+      }
+  })
+}
+
+test "a note that's typed on is still about what was shown at its start, unless it's erased" {
+  play(() => {
+    (tab, is_erased) = (begin_review(flavian_floor()), each(false, true))
+    record_own_find(tab)
+    tab.type("Note to readers", if is_erased { "" } else { "A coin" })
+    tab.type("Note to readers", note)
+    if not is_erased { expect_stop(tab) }
+    wait(1s)
+    tab.click("Publish edition 2")
+    expect edition_count() == 2
+  })
+}
