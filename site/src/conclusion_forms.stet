@@ -1,5 +1,5 @@
 // Drawing a conclusion, revising it and withdrawing it.
-import calls
+import calls { Edit }
 import editing { Draft }
 import widgets/dialog
 import ../../share/dating { DatedRecord }
@@ -19,16 +19,12 @@ pub view NewConclusionForm(
   var draft = Draft<Conclusion>.blank()
     .preset((edit new) => if layer is some(number) { new.layer.set(number) })
 
-  <form
-    edits={edit @draft}
-    key={1}
-    on.submit={
-      await Server.conclusions.add(code, form, known: numbering.known) catch e {
-        fail numbering.heeded(e)
-      }
-      on.close()
-    }
-  >
+  fn save(conclusion: Conclusion) {
+    await numbering.save(known => await Server.conclusions.add(code, conclusion, known: known))
+    on.close()
+  }
+
+  <form edits={edit @draft} key={1} on.submit={await save(form)}>
     <ConclusionFields dated={dated} conclusion={edit @draft}/>
     <FormButtons submit="Save conclusion" on.cancel={on.close()}/>
   </form>
@@ -53,24 +49,21 @@ pub view ConclusionEditor(
       accept: "Withdraw",
       is_destructive: true,
     ) {
-      await Server.conclusions.withdraw(code, @decision.seen, known: numbering.known) catch e {
-        fail numbering.heeded(e)
-      }
-
+      await numbering.save(
+        known => await Server.conclusions.withdraw(code, @decision.seen, known: known)
+      )
       await on.close()
     }
   }
 
-  <form
-    edits={edit @draft}
-    key={number}
-    on.submit={
-      await Server.conclusions.update(code, number, form, known: numbering.known) catch e {
-        fail numbering.heeded(e)
-      }
-      on.close()
-    }
-  >
+  fn save(change: Edit<Conclusion>) {
+    await numbering.save(
+      known => await Server.conclusions.update(code, number, change, known: known)
+    )
+    on.close()
+  }
+
+  <form edits={edit @draft} key={number} on.submit={await save(form)}>
     <ConclusionFields dated={dated} conclusion={edit @draft}/>
     <FormButtons submit="Save conclusion" on.cancel={on.close()}>
       <button type="button" class="ghost removal" on.click={await withdraw()}>

@@ -1,7 +1,6 @@
 // Recording that two layers are one deposit, and taking that back.
 import editing { Draft }
 import ../../share/dating { DatedRecord }
-import ../../share/departures { Known }
 import ../../share/record { Record }
 import ../../share/sequence { LayerNumber }
 import ../../src/layers
@@ -20,16 +19,12 @@ pub view NewCorrelationForm(
   var other = Draft<LayerNumber>.blank()
   live proposed = with_correlation(dated.record, layer, @other.value())
 
-  <form
-    edits={edit @other}
-    key={layer}
-    on.submit={
-      await Server.layers.correlate(code, layer, form, known: numbering.known) catch e {
-        fail numbering.heeded(e)
-      }
-      on.close()
-    }
-  >
+  fn save(chosen: LayerNumber) {
+    await numbering.save(known => await Server.layers.correlate(code, layer, chosen, known: known))
+    on.close()
+  }
+
+  <form edits={edit @other} key={layer} on.submit={await save(form)}>
     <p>
       "The record will say that {layer_name(dated.record, layer)} is the same as another layer, so that both have the same date."
     </p>
@@ -47,7 +42,7 @@ fn with_correlation(take record: Record, layer: LayerNumber, typed: LayerNumber?
 
 pub view WithdrawCorrelationForm(
   code: Text,
-  known: Known,
+  numbering: forms.numbering,
   dated: DatedRecord,
   layer: LayerNumber,
   other: LayerNumber,
@@ -57,7 +52,9 @@ pub view WithdrawCorrelationForm(
 
   <form
     on.submit={
-      await Server.layers.uncorrelate(code, layer, other, known: known)
+      await numbering.save(
+        known => await Server.layers.uncorrelate(code, layer, other, known: known)
+      )
       on.close()
     }
   >

@@ -1,5 +1,5 @@
 // Recording a find and editing it. Both show what it would overturn, as it's typed.
-import calls
+import calls { Edit }
 import editing { Draft }
 import widgets/dialog
 import widgets/toasts
@@ -21,17 +21,13 @@ pub view NewFindForm(
   var draft =
     Draft<Find>.blank().preset((edit new) => if layer is some(number) { new.layer.set(number) })
 
-  <form
-    edits={edit @draft}
-    key={1}
-    on.submit={
-      await Server.finds.add(code, form, known: numbering.known) catch e {
-        fail numbering.heeded(e)
-      }
-      toasts.show("The find is recorded.", kind: :success)
-      on.close()
-    }
-  >
+  fn save(find: Find) {
+    await numbering.save(known => await Server.finds.add(code, find, known: known))
+    toasts.show("The find is recorded.", kind: :success)
+    on.close()
+  }
+
+  <form edits={edit @draft} key={1} on.submit={await save(form)}>
     <FindFields dated={dated} number={none} find={edit @draft}/>
     <FormButtons submit="Save find" on.cancel={on.close()}/>
   </form>
@@ -57,24 +53,17 @@ pub view FindEditor(
       accept: "Remove",
       is_destructive: true,
     ) {
-      await Server.finds.remove(code, @decision.seen, known: numbering.known) catch e {
-        fail numbering.heeded(e)
-      }
-
+      await numbering.save(known => await Server.finds.remove(code, @decision.seen, known: known))
       await on.close()
     }
   }
 
-  <form
-    edits={edit @draft}
-    key={number}
-    on.submit={
-      await Server.finds.update(code, number, form, known: numbering.known) catch e {
-        fail numbering.heeded(e)
-      }
-      on.close()
-    }
-  >
+  fn save(change: Edit<Find>) {
+    await numbering.save(known => await Server.finds.update(code, number, change, known: known))
+    on.close()
+  }
+
+  <form edits={edit @draft} key={number} on.submit={await save(form)}>
     <FindFields dated={dated} number={number} find={edit @draft}/>
     <FormButtons submit="Save find" on.cancel={on.close()}>
       <button type="button" class="ghost removal" on.click={await remove()}>"Remove find"</button>

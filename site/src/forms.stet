@@ -9,6 +9,7 @@ import ../../share/departures { Departure, Known, passed_code }
 import ../../share/record { Layer, Record }
 import ../../share/sequence { LayerNumber }
 import ./parts { layer_name }
+import ./warnings { warning }
 
 pub type Form =
   | new_layer(under: LayerNumber?)
@@ -24,6 +25,14 @@ pub type Form =
   | conclusion(Int)
   | site
 
+// Only such a form shows which layer a number now means, and lets its author choose another. So
+// only it may save to a layer that has taken a number since it was opened.
+pub table Form.has_layer_field(self) -> Bool {
+  :new_layer(_) or :new_relation(_, _) or :new_correlation(_)                         => true
+  :new_find(_) or :find(_) or :new_conclusion(_) or :conclusion(_)                    => true
+  :layer(_, _) or :correction(_, _) or :relation(_, _) or :correlation(_, _) or :site => false
+}
+
 // A click outside doesn't close it, since that would lose what's been typed.
 pub view FormDialog(title: Str, on.close, children: view()) {
   <dialog.AlertDialog class="form-dialog" aria-label={title} on.close={on.close()}>
@@ -32,24 +41,23 @@ pub view FormDialog(title: Str, on.close, children: view()) {
   </dialog.AlertDialog>
 }
 
-// Which layer each number means to the form that's open. Every save passes `known`, and is refused
-// if a number that it names has passed to another layer.
-pub helper numbering(record: Record, departures: List<Departure>) {
-  pub var known = Known { opened: departures.size }
-  var warnings = 0
+// Which layer each number means to the form that's open. The server refuses a save if a number that
+// it names has since passed to another layer. With `may_follow`, the form then takes the number to
+// mean that layer, so another press saves to it. Without, the form has to be opened again.
+pub helper numbering(record: Record, departures: List<Departure>, may_follow: Bool) {
+  var known = Known { opened: departures.size }
 
-  // A form with a field for a layer passes its refusals through this. After that one, it shows the
-  // layers that have the numbers now, so another press may save to those.
-  pub fn heeded(refusal: CallError) -> CallError {
-    if refusal.code == passed_code { @warnings += 1 }
-    refusal
+  live passed =
+    warning(passed_code, on.catch_up: if may_follow { @known.catch_up(record, departures) })
+
+  // Every save that names a layer is made through this.
+  pub fn save<T: Owned>(call: fn(Known) -> T fails CallError) -> T {
+    await call(@known) catch refusal { fail @passed.noticed(refusal) }
   }
 
-  // A task gets the record that came with the refusal, where a handler keeps the one at its press.
-  task catch_up {
-    restart on @warnings
-
-    @known.catch_up(record, departures)
+  // The layer that the form knows by this number, as it is now, or none if it has left the number.
+  pub fn same_layer(number: LayerNumber) -> Layer? {
+    if @known.fate_of(number, departures) is :kept { record.layers.get(number) } else { none }
   }
 }
 

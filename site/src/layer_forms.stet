@@ -1,8 +1,7 @@
 // Recording a layer, editing it, correcting its number and removing it.
-import calls
+import calls { Edit }
 import editing { Draft }
 import widgets/dialog
-import ../../share/departures { Known }
 import ../../share/record { Layer, LayerKind, Record }
 import ../../share/sequence { LayerNumber }
 import ../../src/layers { NumberedLayer }
@@ -30,10 +29,9 @@ pub view NewLayerForm(
   ) {
     skip if running
 
-    await Server.layers.add(code, number, layer, above, below, known: numbering.known) catch e {
-      fail numbering.heeded(e)
-    }
-
+    await numbering.save(
+      known => await Server.layers.add(code, number, layer, above, below, known: known)
+    )
     await on.add(number)
   }
 
@@ -57,25 +55,29 @@ pub view NewLayerForm(
   </form>
 }
 
-pub view LayerEditor(code: Text, known: Known, number: LayerNumber, layer: Layer, on.close) {
+pub view LayerEditor(
+  code: Text,
+  numbering: forms.numbering,
+  number: LayerNumber,
+  layer: Layer,
+  on.close,
+) {
   var draft = Draft.of(layer)
   live decision = calls.deciding_on(NumberedLayer { number, layer })
 
   fn remove() {
     if await dialog.confirm("Remove layer {number}?", accept: "Remove", is_destructive: true) {
-      await Server.layers.remove(code, @decision.seen, known: known)
+      await numbering.save(known => await Server.layers.remove(code, @decision.seen, known: known))
       await on.close()
     }
   }
 
-  <form
-    edits={edit @draft}
-    key={number}
-    on.submit={
-      await Server.layers.update(code, number, form, known: known)
-      on.close()
-    }
-  >
+  fn save(change: Edit<Layer>) {
+    await numbering.save(known => await Server.layers.update(code, number, change, known: known))
+    on.close()
+  }
+
+  <form edits={edit @draft} key={number} on.submit={await save(form)}>
     <Field label="Title" value={edit @draft.title} required autofocus/>
     <label>"Kind" <select value={edit @draft.kind}><KindOptions/></select></label>
     <label>"Description" <textarea value={edit @draft.description}></textarea></label>
@@ -87,7 +89,7 @@ pub view LayerEditor(code: Text, known: Known, number: LayerNumber, layer: Layer
 
 pub view CorrectionForm(
   code: Text,
-  known: Known,
+  numbering: forms.numbering,
   mistyped: LayerNumber,
   layer: Layer,
   on.correct: LayerNumber,
@@ -98,7 +100,9 @@ pub view CorrectionForm(
   action correct(number: LayerNumber) {
     skip if running
 
-    await Server.layers.correct_number(code, @decision.seen, number, known: known)
+    await numbering.save(
+      known => await Server.layers.correct_number(code, @decision.seen, number, known: known)
+    )
     await on.correct(number)
   }
 

@@ -11,6 +11,7 @@ import ../../src/records { Workbench }
 import ../../src/sites
 import ./changes_section { ChangesSection, SiteChanges }
 import ./layout { Field, FormButtons }
+import ./warnings { warning }
 
 pub view Unpublished(
   code: Text,
@@ -69,13 +70,13 @@ helper noted_revision(code: Text) {
 view PublishForm(code: Text, bench: Workbench, noted: noted_revision) {
   var note = Draft<EditionNote>.blank()
   live decision = calls.deciding_on(bench.version)
-  var warnings = 0
+  live unread = warning("changed_elsewhere", on.catch_up: noted.set(bench.version.revision))
 
-  // A task gets the version that came with the refusal, where a handler keeps the one at its press.
-  task catch_up {
-    restart on @warnings
-
-    if @warnings > 0 { noted.set(bench.version.revision) }
+  fn type_note(text: Str) {
+    // The first letter begins the note. Typing on doesn't, or it would pass for having read what
+    // was saved meanwhile.
+    if @note.text().is_empty() { noted.set(bench.version.revision) }
+    editing.enter(edit @note, text)
   }
 
   <form
@@ -88,9 +89,8 @@ view PublishForm(code: Text, bench: Workbench, noted: noted_revision) {
         @decision.seen,
         form,
         noted_at: noted.revision,
-      ) catch e {
-        if e.code == "changed_elsewhere" { @warnings += 1 }
-        fail e
+      ) catch refusal {
+        fail @unread.noticed(refusal)
       }
       router.push("/sites/{code}/editions/{number}?show=changes")
     }
@@ -101,10 +101,7 @@ view PublishForm(code: Text, bench: Workbench, noted: noted_revision) {
         <textarea
           value={@note.text()}
           form-part={edit @note}
-          on.input={
-            if @note.text().is_empty() { noted.set(bench.version.revision) }
-            editing.enter(edit @note, value)
-          }
+          on.input={type_note(value)}
           placeholder="What's new, and why it matters"
           required
         ></textarea>

@@ -2,7 +2,6 @@
 import ../../share/dating { DatedRecord }
 import ../../share/departures { Departure }
 import ../../share/excavation { Site }
-import ../../share/record { Layer }
 import ../../share/sequence { LayerNumber }
 import ./conclusion_forms { ConclusionEditor, NewConclusionForm }
 import ./correlation_forms { NewCorrelationForm, WithdrawCorrelationForm }
@@ -22,16 +21,7 @@ pub view RecordDialog(
   on.show_layer: LayerNumber,
   on.close,
 ) {
-  live numbering = forms.numbering(dated.record, departures)
-
-  // The layer that the form was opened for, as it is now, or none if it has left this number.
-  fn same_layer(number: LayerNumber) -> Layer? {
-    if @numbering.known.fate_of(number, departures) is :kept {
-      dated.record.layers.get(number)
-    } else {
-      none
-    }
-  }
+  live numbering = forms.numbering(dated.record, departures, may_follow: open.has_layer_field())
 
   <FormDialog title={title_of(open)} on.close={on.close()}>
     match open {
@@ -46,25 +36,25 @@ pub view RecordDialog(
       />
       // This form outlasts its layer, so that what was typed can still be read.
       :layer(number, opened) => {
-        if same_layer(number) is none {
+        if @numbering.same_layer(number) is none {
           <p class="alert warning" role="status">
             "This layer has been removed, or its number has been corrected."
           </p>
         }
         <LayerEditor
           code={code}
-          known={@numbering.known}
+          numbering={@numbering}
           number={number}
-          layer={same_layer(number) else opened}
+          layer={@numbering.same_layer(number) else opened}
           on.close={on.close()}
         />
       }
       // This form outlasts the old number, since the new record can arrive before its save's reply.
       :correction(number, opened) => <CorrectionForm
         code={code}
-        known={@numbering.known}
+        numbering={@numbering}
         mistyped={number}
-        layer={same_layer(number) else opened}
+        layer={@numbering.same_layer(number) else opened}
         on.correct={on.show_layer(value)}
         on.close={on.close()}
       />
@@ -78,7 +68,7 @@ pub view RecordDialog(
       />
       :relation(upper, lower) => <WithdrawRelationForm
         code={code}
-        known={@numbering.known}
+        numbering={@numbering}
         dated={dated}
         upper={upper}
         lower={lower}
@@ -93,7 +83,7 @@ pub view RecordDialog(
       />
       :correlation(layer, other) => <WithdrawCorrelationForm
         code={code}
-        known={@numbering.known}
+        numbering={@numbering}
         dated={dated}
         layer={layer}
         other={other}

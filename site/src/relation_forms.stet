@@ -1,7 +1,6 @@
 // Recording that one layer lies on another, and taking that back.
 import editing { Draft }
 import ../../share/dating { DatedRecord }
-import ../../share/departures { Known }
 import ../../share/record { Record }
 import ../../share/sequence { LayerNumber }
 import ../../src/layers
@@ -30,15 +29,9 @@ pub view NewRelationForm(
   action relate(relation: Relation) {
     skip if running
 
-    await Server.layers.relate(
-      code,
-      relation.upper,
-      relation.lower,
-      known: numbering.known,
-    ) catch e {
-      fail numbering.heeded(e)
-    }
-
+    await numbering.save(
+      known => await Server.layers.relate(code, relation.upper, relation.lower, known: known)
+    )
     await on.close()
   }
 
@@ -71,7 +64,7 @@ fn with_relation(take record: Record, typed: Relation?) -> Record? {
 
 pub view WithdrawRelationForm(
   code: Text,
-  known: Known,
+  numbering: forms.numbering,
   dated: DatedRecord,
   upper: LayerNumber,
   lower: LayerNumber,
@@ -79,7 +72,7 @@ pub view WithdrawRelationForm(
 ) {
   <form
     on.submit={
-      await Server.layers.unrelate(code, upper, lower, known: known)
+      await numbering.save(known => await Server.layers.unrelate(code, upper, lower, known: known))
       on.close()
     }
   >
