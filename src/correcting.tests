@@ -14,6 +14,7 @@ import ./layers { NumberedLayer }
 import ./main { play }
 import ./people { invited }
 import ./records { gravel, known_now, mistyped_gravel, saved_record }
+import ./review { Review }
 
 with scenarios
 
@@ -248,7 +249,7 @@ test "a published layer keeps its number, and one that's been recorded since can
 test "of a correction and the layer's first publication at once, exactly one is made" {
   play(() => {
     (ann, admin) = (mistyped_gravel(), signed_in("admin"))
-    reviewed = Seen.of(admin.send(Server.records.workbench("MIL27")).version)
+    reviewed = Seen.of(Review.of(admin.send(Server.records.workbench("MIL27")).version))
     simulate(only: [], () => {
       replies = tasks.map_index(2, i => if i == 0 {
         ann.post_call(correcting(21, 2))

@@ -7,7 +7,7 @@ import ../share/excavation { Site }
 import ../share/record { Record }
 import ./access
 import ./account
-import ./records { Version }
+import ./review { Review }
 import ./state { Edition, State }
 
 pub type EditionNote = state.EditionNote
@@ -71,38 +71,32 @@ pub fn summary_of(number: Int, edition: Edition) -> Summary {
   }
 }
 
-// `seen` is the version that the city archaeologist reviewed, so nothing that was saved after it
-// is published unread. `noted_at` is the revision that their note was written about, which may be
-// from before that review. Returns the edition's number.
+// This is refused if anything has been saved since the review began, so that nothing is published
+// unread, or with a note that was written about something else. Returns the edition's number.
 export mutation publish(
   staff: Staff,
   edit db: State,
   edit tx: Tx,
   code: Text,
-  seen: Seen<Version>,
+  seen: Seen<Review>,
   note: EditionNote,
-  noted_at: Int? = none,
 ) -> Int {
-  // Each change to a record adds to its journal, so an equal count means that there's been none.
+  // Each change to a record raises its revision, so an equal one means that there's been none.
   claim if succeeds {
-    seen.value.changes == (old db).journal.count_in(:under(code))
+    seen.value.shown.revision == (old db).revision_of(code)
+      and seen.value.begun_at == seen.value.shown.revision
       and db.editions.row((code, result)) is some(new)
       and new.record == (old db).record_of(code)
-      and new.site == seen.value.site
+      and new.site == seen.value.shown.site
       and new.note == note
-      and (noted_at is none or noted_at == seen.value.revision)
   }
 
   user = User.of_staff(staff)
-  if records.publishing_refusal(db, user, code) is some(reason) { fail calls.invalid(reason) }
-  version = records.version_of(db, user, code)
+  if review.publishing_refusal(db, user, code) is some(reason) { fail calls.invalid(reason) }
+  version = review.version_of(db, user, code)
   message =
     "The record has changed since you reviewed it. Look over the changes, and publish again."
-  seen.check_unchanged(version, message: message)
-  if noted_at is some(revision) {
-    Seen.of(revision).check_unchanged(version.revision, message: message)
-  }
-
+  seen.check_unchanged(Review.of(version), message: message)
   record = access.working_record(db, user, code).record
   append(edit db, tx, code, version.site, record, note)
 }

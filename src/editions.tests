@@ -16,7 +16,7 @@ with scenarios
 // The call that publishes an excavation as this person sees it now.
 fn publishing(reviewer: TestClient, code: Str = "MIL27") -> ExportCall<Int> {
   version = reviewer.send(Server.records.workbench(code)).version
-  Server.editions.publish(code, Seen.of(version), "What we have so far.")
+  Server.editions.publish(code, Seen.of(Review.of(version)), "What we have so far.")
 }
 
 pub fn publish_now(archaeologist: TestClient, code: Str = "MIL27") -> Int {

@@ -9,11 +9,8 @@ import ../share/sequence { LayerNumber }
 import ../share/wording
 import ./access
 import ./account
+import ./review { Version }
 import ./state { JournalEntry, State, WorkingRecord }
-
-// Tells one state of the unpublished work from every other. `changes` counts the journal's entries.
-// `revision` also counts rewordings and editions, so it rises whenever anything is saved.
-pub data Version { site: Site, changes: Int, revision: Int }
 
 // `published` and `published_site` are the latest edition's, and are empty and none if
 // `latest_edition` is 0. `next_layer` is the number to offer for a new layer.
@@ -33,13 +30,13 @@ export query workbench(user: User, db: State, code: Text) -> Workbench {
   latest = db.editions.get((code, latest_edition))
   working = access.working_record(db, user, code)
   Workbench {
-    version: version_of(db, user, code),
+    version: review.version_of(db, user, code),
     record: working.record,
     departures: working.departures,
     latest_edition,
     published: latest?.record else Record {},
     published_site: latest?.site,
-    has_changes: publishing_refusal(db, user, code) is none,
+    has_changes: review.publishing_refusal(db, user, code) is none,
     next_layer: next_layer(db, user, code),
   }
 }
@@ -77,24 +74,6 @@ fn highest_layer(record: Record) -> Int {
   claim every layer, _ in record.layers { layer <= result }
 
   record.layers.keys().max() else 0
-}
-
-pub fn version_of(db: State, user: User, code: Str) -> Version {
-  site = access.site_to_work_on(db, user, code)
-  excavation = db.sites.get(code) else never
-  changes = db.journal.count_under(code)
-  Version { site, changes, revision: changes + excavation.rewordings + db.latest_edition(code) }
-}
-
-// Returns why there's nothing for a new edition to say, or none if there is something.
-pub fn publishing_refusal(db: State, user: User, code: Str) -> Text? {
-  record = access.working_record(db, user, code).record
-  if record.layers.is_empty() { return "There are no layers to publish yet." }
-
-  number = db.latest_edition(code)
-  latest = try db.editions.get((code, number))
-  is_same = latest.record == record and latest.site == access.site_to_work_on(db, user, code)
-  if is_same { "Nothing has changed since edition {number}." } else { none }
 }
 
 // Saves a record that was read in this same transaction, with `text` for its journal. So it's

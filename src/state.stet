@@ -199,6 +199,7 @@ pub State is saved_state.Stored {
       }
 
       proved require if before.has_no_gap() { after.has_no_gap() }
+      proved require every code: Text { after.rewordings_of(code) >= before.rewordings_of(code) }
       proved require if before.has_counted_all() {
         after.has_counted_all() and after.revives_no_number(before)
       }

@@ -6,6 +6,13 @@ pub spec fn State.working_of(self, code: Str) -> WorkingRecord { working_in(@rec
 
 pub spec fn State.record_of(self, code: Str) -> Record { record_in(@records.row(code)) }
 
+pub spec fn State.rewordings_of(self, code: Str) -> Int { @sites.row(code)?.rewordings else 0 }
+
+// None of the three counts ever falls, and each change to a record adds to the first.
+pub spec fn State.revision_of(self, code: Str) -> Int {
+  @journal.count_in(:under(code)) + @rewordings_of(code) + @editions.count_in(:under(code))
+}
+
 pub spec fn State.has_no_loop(self) -> Bool {
   every code: Text { @record_of(code).sequence.has_no_loop() }
 }

@@ -32,4 +32,5 @@ def call(client, name, **arguments):
 
 def publish(admin, code):
     version = call(admin, "records/workbench", code=code)["version"]
-    call(admin, "editions/publish", code=code, seen=version, note="So far.")
+    review = {"begun_at": version["revision"], "shown": version}
+    call(admin, "editions/publish", code=code, seen=review, note="So far.")

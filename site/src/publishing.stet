@@ -8,6 +8,7 @@ import ../../share/dating { DatedRecord }
 import ../../share/excavation { Site }
 import ../../src/editions { EditionNote }
 import ../../src/records { Workbench }
+import ../../src/review { Review }
 import ../../src/sites
 import ./changes_section { ChangesSection, SiteChanges }
 import ./layout { Field, FormButtons }
@@ -69,7 +70,7 @@ helper noted_revision(code: Text) {
 // if a colleague's save has changed what's shown.
 view PublishForm(code: Text, bench: Workbench, noted: noted_revision) {
   var note = Draft<EditionNote>.blank()
-  live decision = calls.deciding_on(bench.version)
+  live decision = calls.deciding_on(Review { begun_at: noted.revision, shown: bench.version })
   live unread = warning("changed_elsewhere", on.catch_up: noted.set(bench.version.revision))
 
   fn type_note(text: Str) {
@@ -84,12 +85,7 @@ view PublishForm(code: Text, bench: Workbench, noted: noted_revision) {
     edits={edit @note}
     key={code}
     on.submit={
-      number = await Server.editions.publish(
-        code,
-        @decision.seen,
-        form,
-        noted_at: noted.revision,
-      ) catch refusal {
+      number = await Server.editions.publish(code, @decision.seen, form) catch refusal {
         fail @unread.noticed(refusal)
       }
       router.push("/sites/{code}/editions/{number}?show=changes")
