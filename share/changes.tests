@@ -2,7 +2,7 @@ import sim
 import ./causes { Cause }
 import ./reasons { Gap }
 import ./record { Find, Record, Sketch, coin, laid_by, record_of }
-import ./sequence { FewLayers, either_way, in_or_beneath, is_in_order, sequence_of, widened }
+import ./sequence { FewLayers, either_way, in_or_beneath, is_in_order, sequence_of }
 import ./wording
 
 const column = [(1, 2), (2, 3)]

@@ -4,15 +4,15 @@ import server/scenarios { TestClient, anonymous }
 import server/two_worlds
 import ../share/excavation { Site }
 import ../share/record { Layer, LayerKind, coin, laid_by }
-import ./account { joined, signed_in }
 import ./citations
 import ./conclusions { NumberedConclusion }
-import ./editions { publish_now }
 import ./finds { NumberedFind }
+import ./helpers/excavations { mill_lane }
+import ./helpers/users { invited, joined, signed_in }
+import ./helpers/work { publish_now }
 import ./layers { NumberedLayer }
 import ./main { play }
-import ./people { invited }
-import ./records { mill_lane }
+import ./people
 import ./sites
 
 // This fails if a user can see or change what's another's, or use what's only for staff. It finds

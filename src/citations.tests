@@ -3,14 +3,13 @@ import test_tabs { css }
 import server/scenarios { TestClient, anonymous }
 import ../share/excavation { Site }
 import ../share/record { Layer, coin, laid_by }
-import ./account { joined, signed_in }
 import ./conclusions { NumberedConclusion }
-import ./editions { publish_now }
 import ./finds { NumberedFind }
+import ./helpers/excavations { flavian_floor, mill_lane, with_sample }
+import ./helpers/users { joined, signed_in }
+import ./helpers/work { publish_now, saved_record }
 import ./layers { NumberedLayer }
 import ./main { play }
-import ./records { flavian_floor, mill_lane, saved_record }
-import ./sample { with_sample }
 import ./sites
 
 test "a reader is told what has changed since the edition that they cite"

@@ -1,7 +1,8 @@
 import server/scenarios
 import ../share/record { laid_by }
+import ./helpers/excavations { mill_lane }
+import ./helpers/work { saved_record }
 import ./main { play }
-import ./records { mill_lane, saved_record }
 
 test "a conclusion is revised and withdrawn, but not from a screen that's behind" with scenarios {
   play(() => {

@@ -1,41 +1,21 @@
 // A layer's number is corrected on the server, mostly in `mistyped_gravel`.
-import calls { Edit, ExportCall, Seen }
+import calls { Edit, Seen }
 import tasks
-import server/scenarios { TestClient, anonymous, kill, start }
-import ../share/departures { Known }
+import server/scenarios { anonymous, kill, start }
 import ../share/record { Layer, coin, laid_by }
 import ../share/sequence { sequence_of }
-import ./account { joined, signed_in }
 import ./conclusions { NumberedConclusion }
-import ./editions { publish_now }
+import ./editions
 import ./finds { NumberedFind }
-import ./journal
+import ./helpers/excavations { gravel, mistyped_gravel }
+import ./helpers/users { invited, joined, signed_in }
+import ./helpers/work { correcting, journal_of, known_now, publish_now, saved_record }
 import ./layers { NumberedLayer }
 import ./main { play }
-import ./people { invited }
-import ./records { gravel, known_now, mistyped_gravel, saved_record }
+import ./records
 import ./review { Review }
 
 with scenarios
-
-pub fn correcting(
-  from: Int,
-  to: Int,
-  layer: Layer = gravel(),
-  known: Known = Known {},
-) -> ExportCall<()> {
-  Server.layers.correct_number(
-    "MIL27",
-    Seen.of(NumberedLayer { number: from, layer }),
-    to,
-    known: known,
-  )
-}
-
-// Newest first.
-pub fn journal_of(excavator: TestClient) -> List<Text> {
-  excavator.send(Server.journal.page("MIL27", none)).entries.map(entry => entry.text)
-}
 
 test "correcting a number and then correcting it back leaves only two entries in the journal" {
   play(() => {

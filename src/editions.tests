@@ -1,27 +1,17 @@
-import calls { Edit, ExportCall }
+import calls { Edit }
 import tasks
-import server/scenarios { TestClient, anonymous, kill, start }
+import server/scenarios { anonymous, kill, start }
 import ../share/record { Layer, coin, laid_by }
-import ./account { signed_in }
 import ./conclusions
 import ./finds
+import ./helpers/excavations { mill_lane }
+import ./helpers/users { invited, signed_in }
+import ./helpers/work { publish_now, publishing, saved_record }
 import ./layers
 import ./main { play }
-import ./people { invited }
-import ./records { mill_lane, saved_record }
 import ./sites
 
 with scenarios
-
-// The call that publishes an excavation as this person sees it now.
-fn publishing(reviewer: TestClient, code: Str = "MIL27") -> ExportCall<Int> {
-  version = reviewer.send(Server.records.workbench(code)).version
-  Server.editions.publish(code, Seen.of(Review.of(version)), "What we have so far.")
-}
-
-pub fn publish_now(archaeologist: TestClient, code: Str = "MIL27") -> Int {
-  archaeologist.send(publishing(archaeologist, code))
-}
 
 test "an edition stays as it was published, whatever happens to the working record" {
   play(() => {

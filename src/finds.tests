@@ -1,10 +1,12 @@
 import tasks
 import server/scenarios
 import ../share/record { coin }
-import ./account { signed_in }
+import ./helpers/excavations { mill_lane }
+import ./helpers/users { invited, signed_in }
+import ./helpers/work { saved_record }
 import ./main { play }
-import ./people { invited }
-import ./records { mill_lane, saved_record }
+import ./people
+import ./records
 
 with scenarios
 

@@ -2,13 +2,12 @@ import calls { Edit }
 import test_tabs { css }
 import server/scenarios { TestClient, kill, start }
 import ../share/record { Layer, coin }
-import ./account { joined, rename_to, signed_in }
 import ./finds
+import ./helpers/excavations { mill_lane }
+import ./helpers/users { invited, joined, rename_to, signed_in }
 import ./layers
 import ./main { play }
-import ./people { invited }
 import ./people
-import ./records { mill_lane }
 
 test "the journal says who changed what, and leaves out what changed nothing"
     with scenarios, test_tabs {

@@ -1,12 +1,13 @@
 import tasks
 import server/scenarios { anonymous, kill, start }
 import ../share/sequence { sequence_of }
-import ./account { joined }
+import ./editions
+import ./helpers/excavations { mill_lane, two_trenches }
+import ./helpers/users { invited, joined }
+import ./helpers/work { saved_record }
 import ./journal
 import ./main { play }
-import ./people { invited }
-import ./records { mill_lane, saved_record, two_trenches }
-import ./editions
+import ./records
 
 with scenarios
 

@@ -3,13 +3,14 @@ import calls { Edit, Seen }
 import server/scenarios { TestClient, anonymous, kill, start }
 import ../share/record { Conclusion, Find, Layer, Record, coin, laid_by }
 import ../share/sequence { either_way, in_or_beneath, is_in_order, sequence_of }
-import ./account { signed_in }
 import ./conclusions { NumberedConclusion }
-import ./editions { publish_now }
+import ./editions
 import ./finds { NumberedFind }
+import ./helpers/excavations { mill_lane }
+import ./helpers/users { signed_in }
+import ./helpers/work { known_now, publish_now, saved_record }
 import ./layers { NumberedLayer }
 import ./main { play }
-import ./records { known_now, mill_lane, saved_record }
 
 // So few layers, numbers and years that steps often meet.
 type Few = Int where 1 <= it <= 4

@@ -1,14 +1,8 @@
-import server/scenarios { TestClient, anonymous }
-import ./account { signed_in }
+import server/scenarios { anonymous }
+import ./editions
+import ./helpers/excavations { with_sample }
+import ./helpers/users { invited }
 import ./main { play }
-import ./people { invited }
-
-// Loads the sample, and returns the city archaeologist.
-pub fn with_sample() -> TestClient {
-  admin = signed_in("admin")
-  _ = admin.send(Server.sample.load())
-  admin
-}
 
 test "the sample is loaded once, and only by a city archaeologist" with scenarios {
   play(() => {

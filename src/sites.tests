@@ -1,8 +1,7 @@
 import test_tabs { css, open_tab }
 import server/scenarios
-import ./account { joined, signed_in }
+import ./helpers/users { invited, joined, signed_in }
 import ./main { play }
-import ./people { invited }
 
 test "a city archaeologist opens an excavation, which only the team can see"
     with scenarios, test_tabs {

@@ -4,15 +4,16 @@ import test_tabs { BrowserTab, css, open_tab }
 import server/scenarios { TestClient }
 import ../../share/excavation { Site }
 import ../../share/record { Conclusion, Find, Layer, coin, laid_by }
-import ../account { joined, signed_in }
 import ../citations
 import ../conclusions
-import ../correcting { journal_of }
-import ../editions { publish_now }
+import ../editions
 import ../finds { NumberedFind }
+import ../helpers/excavations { flavian_floor }
+import ../helpers/users { joined, signed_in }
+import ../helpers/work { journal_of, publish_now, saved_record }
 import ../layers
 import ../main { play }
-import ../records { flavian_floor, saved_record }
+import ../records
 import ../sites
 
 with scenarios, test_tabs

@@ -4,17 +4,16 @@ import test_tabs { BrowserTab, css, open_tab }
 import server/scenarios { TestClient, kill, start }
 import ../../share/excavation { Site }
 import ../../share/record { Find, Layer, coin, laid_by }
-import ../account { joined, signed_in }
 import ../citations
 import ../conclusions
-import ../editions { publish_now }
 import ../finds
+import ../helpers/excavations { two_trenches }
+import ../helpers/tabs { choose_layer, drawn_dates, enter_layer }
+import ../helpers/users { joined, signed_in }
+import ../helpers/work { publish_now, saved_record }
 import ../layers { NumberedLayer }
 import ../main { play }
-import ../records { saved_record, two_trenches }
 import ../sites
-import ./reading { choose_layer, drawn_dates }
-import ./recording { enter_layer }
 
 with scenarios, test_tabs
 

@@ -3,12 +3,11 @@ import test_tabs { css }
 import server/scenarios { becomes_true, wait }
 import ../../share/record { coin }
 import ../finds
+import ../helpers/excavations { flavian_floor, mill_lane, with_sample }
+import ../helpers/tabs { drawn_dates, enter_layer }
+import ../helpers/users { invited }
+import ../helpers/work { saved_record }
 import ../main { play }
-import ../people { invited }
-import ../records { flavian_floor, mill_lane, saved_record }
-import ../sample { with_sample }
-import ./reading { drawn_dates }
-import ./recording { enter_layer }
 
 with scenarios, test_tabs
 

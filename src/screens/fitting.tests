@@ -3,14 +3,14 @@ import test_tabs { BrowserTab, css, open_tab }
 import server/scenarios { TestClient, wait }
 import ../../share/excavation { Site }
 import ../../share/record { Layer, coin }
-import ../account { signed_in }
-import ../editions { publish_now }
 import ../finds
+import ../helpers/excavations { mistyped_gravel }
+import ../helpers/tabs { choose_layer }
+import ../helpers/users { signed_in }
+import ../helpers/work { publish_now }
 import ../layers
 import ../main { play }
-import ../records { mistyped_gravel }
 import ../sites
-import ./reading { choose_layer }
 
 with scenarios, test_tabs
 

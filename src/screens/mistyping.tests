@@ -3,16 +3,14 @@ import test_tabs { BrowserTab, css, open_tab }
 import server/scenarios { TestClient, becomes_true, kill, start, wait }
 import ../../share/excavation { Site }
 import ../../share/record { Layer, coin }
-import ../account { signed_in }
-import ../correcting { correcting, journal_of }
-import ../editions { publish_now }
 import ../finds
+import ../helpers/excavations { mistyped_gravel }
+import ../helpers/tabs { choose_layer, drawn_dates }
+import ../helpers/users { invited, signed_in }
+import ../helpers/work { correcting, journal_of, publish_now, saved_record }
 import ../layers
 import ../main { play }
-import ../people { invited }
-import ../records { mistyped_gravel, saved_record }
 import ../sites
-import ./reading { choose_layer, drawn_dates }
 
 with scenarios, test_tabs
 

@@ -2,12 +2,12 @@
 import test_tabs { css, open_tab }
 import server/scenarios { anonymous, becomes_true }
 import ../../share/record { coin }
-import ../account { signed_in }
-import ../editions { publish_now }
+import ../editions
 import ../finds
+import ../helpers/excavations { with_sample }
+import ../helpers/users { invited, signed_in }
+import ../helpers/work { publish_now }
 import ../main { play }
-import ../people { invited }
-import ../sample { with_sample }
 
 with scenarios, test_tabs
 

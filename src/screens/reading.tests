@@ -1,24 +1,17 @@
 // A visitor reads the sample's editions. Each answer was worked out by hand from cheap_street.stet.
-import test_tabs { BrowserTab, css, open_tab }
+import test_tabs { css, open_tab }
 import server/scenarios
 import ../../share/record { Layer, coin }
-import ../account { signed_in }
-import ../editions { publish_now }
 import ../finds
+import ../helpers/excavations { mill_lane, with_sample }
+import ../helpers/tabs { choose_layer, drawn_dates }
+import ../helpers/users { signed_in }
+import ../helpers/work { publish_now }
 import ../layers
 import ../main { play }
-import ../records { mill_lane }
-import ../sample { with_sample }
 import ../sites
 
 with scenarios, test_tabs
-
-// The date that's drawn in each box, in order of layer number.
-pub fn drawn_dates(tab: BrowserTab) -> Text { tab.texts(css(".layer-date")).join(", ") }
-
-pub fn choose_layer(tab: BrowserTab, number: Int) {
-  tab.click(css(".layer[aria-label^='Layer {number},']"))
-}
 
 test "the sample is only loaded once that's agreed, and a visitor then finds it" {
   play(() => {

@@ -4,22 +4,16 @@ import test_tabs { BrowserTab, css, open_tab }
 import server/scenarios { TestClient, becomes_true, wait }
 import ../../share/record { Layer, coin }
 import ../../share/sequence { sequence_of }
-import ../account { joined, signed_in }
-import ../editions { publish_now }
 import ../finds
+import ../helpers/excavations { mill_lane }
+import ../helpers/tabs { drawn_dates, enter_layer }
+import ../helpers/users { invited, joined, signed_in }
+import ../helpers/work { publish_now, saved_record }
 import ../layers { NumberedLayer }
 import ../main { play }
-import ../people { invited }
-import ../records { mill_lane, saved_record }
-import ./reading { drawn_dates }
+import ../people
 
 with scenarios, test_tabs
-
-// The next steps of a test would otherwise find the list of suggestions in their way.
-pub fn enter_layer(tab: BrowserTab, label: Str, number: Int) {
-  tab.type(label, "{number}")
-  tab.press("tab")
-}
 
 test "an excavator records a layer between two others, and its date carries through" {
   play(() => {

@@ -4,12 +4,12 @@ import test_tabs { BrowserTab, css }
 import server/scenarios { TestClient, wait }
 import ../../share/record { Layer, coin, laid_by }
 import ../conclusions
-import ../correcting { correcting, journal_of }
 import ../finds
+import ../helpers/excavations { loose_layers }
+import ../helpers/users { invited }
+import ../helpers/work { correcting, journal_of, known_now, saved_record }
 import ../layers { NumberedLayer }
 import ../main { play }
-import ../people { invited }
-import ../records { known_now, loose_layers, saved_record }
 
 with scenarios, test_tabs
 

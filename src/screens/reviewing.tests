@@ -4,12 +4,13 @@ import test_tabs { BrowserTab, css }
 import server/scenarios { TestClient, anonymous, wait }
 import ../../share/excavation { Site }
 import ../../share/record { coin }
-import ../account { signed_in }
-import ../editions { publish_now }
+import ../editions
 import ../finds { NumberedFind }
+import ../helpers/excavations { flavian_floor }
+import ../helpers/users { invited, signed_in }
+import ../helpers/work { publish_now, saved_record }
 import ../main { play }
-import ../people { invited }
-import ../records { flavian_floor, saved_record }
+import ../records
 import ../sites
 
 with scenarios, test_tabs

@@ -1,13 +1,14 @@
-// The set-up that other scenes share.
+// The excavations that scenes start from.
 import server/scenarios { TestClient }
-import ../share/record { Conclusion, Layer, coin, laid_by }
-import ./account { signed_in }
-import ./conclusions
-import ./editions { publish_now }
-import ./finds
-import ./layers
-import ./people { invited }
-import ./sites
+import ../../share/excavation { Site }
+import ../../share/record { Conclusion, Layer, coin, laid_by }
+import ../conclusions
+import ../finds
+import ../layers
+import ../sample
+import ../sites
+import ./users { invited, signed_in }
+import ./work { publish_now }
 
 // Opens Mill Lane, where a floor (1) lies on gravel (2), which lies on clay (3). Returns Ann, an
 // excavator.
@@ -85,11 +86,9 @@ pub fn gravel() -> Layer {
   Layer { title: "Gravel", kind: :surface, description: "21 is rammed." }
 }
 
-pub fn saved_record(excavator: TestClient) -> Record {
-  excavator.send(Server.records.workbench("MIL27")).record
-}
-
-// What a form that's opened now knows of the layers' numbers.
-pub fn known_now(excavator: TestClient) -> Known {
-  Known { opened: excavator.send(Server.records.workbench("MIL27")).departures.size }
+// Loads the sample, and returns the city archaeologist.
+pub fn with_sample() -> TestClient {
+  admin = signed_in("admin")
+  _ = admin.send(Server.sample.load())
+  admin
 }
