@@ -1,16 +1,16 @@
-import calls { Edit, Seen }
+import calls { Edit }
 import server/access_test { Customer }
 import server/scenarios { TestClient, anonymous }
 import server/two_worlds
 import ../share/excavation { Site }
 import ../share/record { Layer, LayerKind, coin, laid_by }
 import ./citations
-import ./conclusions { NumberedConclusion }
-import ./finds { NumberedFind }
+import ./conclusions
+import ./finds
 import ./helpers/excavations { mill_lane }
 import ./helpers/users { invited, joined, signed_in }
-import ./helpers/work { publish_now }
-import ./layers { NumberedLayer }
+import ./helpers/work { publish_now, seen_conclusion, seen_find, seen_layer }
+import ./layers
 import ./main { play }
 import ./people
 import ./sites
@@ -99,22 +99,18 @@ fn try_to_edit(outsiders: [TestClient]) {
   for outsider in outsiders {
     _ = outsider.post_call(Server.finds.add("MIL27", find))
     _ = outsider.post_call(Server.finds.update("MIL27", 1, Edit.of(find, coin(2, 1))))
-    _ = outsider.post_call(Server.finds.remove("MIL27", Seen.of(NumberedFind { number: 1, find })))
+    _ = outsider.post_call(Server.finds.remove("MIL27", seen_find(1, find)))
     _ = outsider.post_call(Server.conclusions.add("MIL27", conclusion))
     _ = outsider.post_call(
       Server.conclusions.update("MIL27", 1, Edit.of(conclusion, laid_by(1, 1)))
     )
-    _ = outsider.post_call(Server.conclusions.withdraw("MIL27", Seen.of(NumberedConclusion {
-      number: 1,
-      conclusion,
-    })))
-
+    _ = outsider.post_call(Server.conclusions.withdraw("MIL27", seen_conclusion(1, conclusion)))
     _ = outsider.post_call(Server.layers.add("MIL27", 1, layer))
     _ = outsider.post_call(Server.layers.relate("MIL27", 3, 1))
     _ = outsider.post_call(Server.layers.unrelate("MIL27", 2, 3))
     _ = outsider.post_call(Server.layers.correlate("MIL27", 3, 1))
     _ = outsider.post_call(Server.layers.uncorrelate("MIL27", 3, 1))
-    seen = Seen.of(NumberedLayer { number: 1, layer })
+    seen = seen_layer(1, layer)
     _ = outsider.post_call(Server.layers.correct_number("MIL27", seen, 2))
     _ = outsider.post_call(Server.layers.remove("MIL27", seen))
   }
@@ -164,7 +160,7 @@ fn work_on_a_site(admin: TestClient, name: Str) {
     saved = admin.send(Server.layers.update(code, 5, Edit.of(saved, Layer { ..saved, kind })))
   }
 
-  admin.send(Server.layers.correct_number(code, Seen.of(NumberedLayer { number: 4, layer }), 6))
+  admin.send(Server.layers.correct_number(code, seen_layer(4, layer), 6))
   admin.send(Server.finds.add(code, coin(1, 100)))
   _ = admin.send(Server.finds.update(code, 1, Edit.of(coin(1, 100), coin(1, 200))))
   admin.send(Server.conclusions.add(code, laid_by(1, 100)))

@@ -1,16 +1,13 @@
-import calls { Seen }
+import calls
 import test_tabs { css }
-import server/scenarios { TestClient, anonymous }
-import ../share/excavation { Site }
-import ../share/record { Layer, coin, laid_by }
-import ./conclusions { NumberedConclusion }
-import ./finds { NumberedFind }
-import ./helpers/excavations { flavian_floor, mill_lane, with_sample }
+import server/scenarios { anonymous }
+import ../share/record { coin, laid_by }
+import ./conclusions
+import ./finds
+import ./helpers/excavations { flavian_floor, mill_lane, open_mill_lane, with_sample }
 import ./helpers/users { joined, signed_in }
-import ./helpers/work { publish_now, saved_record }
-import ./layers { NumberedLayer }
+import ./helpers/work { publish_now, record_layer, remove_find, remove_layer, withdraw_conclusion }
 import ./main { play }
-import ./sites
 
 test "a reader is told what has changed since the edition that they cite"
     with scenarios, test_tabs {
@@ -35,19 +32,6 @@ test "a reader is told what has changed since the edition that they cite"
   })
 }
 
-fn withdraw(excavator: TestClient, number: Int) {
-  conclusion = saved_record(excavator).conclusions[number]
-  excavator.send(Server.conclusions.withdraw("MIL27", Seen.of(NumberedConclusion {
-    number,
-    conclusion,
-  })))
-}
-
-fn remove_layer(excavator: TestClient, number: Int) {
-  layer = saved_record(excavator).layers[number]
-  excavator.send(Server.layers.remove("MIL27", Seen.of(NumberedLayer { number, layer })))
-}
-
 // Publishes the work, and returns the line for a reader of `edition`, and whether it's a warning.
 fn news_since(edition: Int) -> (Text, Bool) {
   _ = publish_now(signed_in("admin"))
@@ -60,19 +44,14 @@ fn news_since(edition: Int) -> (Text, Bool) {
 test "a reader is warned that a layer and a conclusion which they cite have gone"
     with scenarios, test_tabs {
   play(() => {
-    admin = signed_in("admin")
-    admin.send(Server.sites.open("MIL27", Site { name: "Mill Lane" }))
-    admin.send(Server.layers.add("MIL27", 1, Layer { title: "Floor" }))
-    admin.send(Server.layers.add("MIL27", 4, Layer { title: "Pit" }))
+    admin = open_mill_lane()
+    record_layer(admin, 1, "Floor")
+    record_layer(admin, 4, "Pit")
     admin.send(Server.finds.add("MIL27", coin(4, 120)))
     admin.send(Server.conclusions.add("MIL27", laid_by(4, 138)))
     _ = publish_now(admin)
-    withdraw(admin, 1)
-    admin.send(Server.finds.remove("MIL27", Seen.of(NumberedFind {
-      number: 1,
-      find: coin(4, 120),
-    })))
-
+    withdraw_conclusion(admin, 1)
+    remove_find(admin, 1)
     remove_layer(admin, 4)
     line = "Since then: 0 dates changed, 0 conclusions overturned, 1 layer removed, 1 conclusion withdrawn."
     expect news_since(1) == (line, true)
@@ -84,7 +63,7 @@ test "a conclusion that's counted as overturned isn't also counted as withdrawn"
   play(() => {
     ann = flavian_floor()
     ann.send(Server.finds.add("MIL27", coin(2, 260)))
-    withdraw(ann, 1)
+    withdraw_conclusion(ann, 1)
     expect news_since(1) == ("Since then: 2 dates changed, 1 conclusion overturned.", true)
   })
 }
@@ -93,7 +72,7 @@ test "the badges count the latest edition's changes, and the warning adds what h
     with scenarios, test_tabs {
   play(() => {
     (ann, admin, bo) = (flavian_floor(), signed_in("admin"), joined("bo"))
-    ann.send(Server.layers.add("MIL27", 4, Layer { title: "Pit" }))
+    record_layer(ann, 4, "Pit")
     bo.send(Server.citations.cite("MIL27", publish_now(admin)))
     remove_layer(ann, 4)
     ann.send(Server.finds.add("MIL27", coin(1, 200)))
@@ -111,16 +90,14 @@ test "what has gone is counted if there's any, however much has been added"
     ann = flavian_floor()
     (layers, conclusions, rest) =
       each((0, 0, ""), (2, 0, ", 2 layers removed"), (0, 2, ", 2 conclusions withdrawn"))
-    for number in 3..=4 {
-      ann.send(Server.layers.add("MIL27", number, Layer { title: "Pit" }))
-    }
+    for number in 3..=4 { record_layer(ann, number, "Pit") }
 
     ann.send(Server.conclusions.add("MIL27", laid_by(2, 60)))
     expect publish_now(signed_in("admin")) == 2
 
     for i in 0..layers { remove_layer(ann, 3 + i) }
-    for i in 0..conclusions { withdraw(ann, 1 + i) }
-    ann.send(Server.layers.add("MIL27", 5, Layer { title: "Wall" }))
+    for i in 0..conclusions { withdraw_conclusion(ann, 1 + i) }
+    record_layer(ann, 5, "Wall")
     ann.send(Server.conclusions.add("MIL27", laid_by(5, 60)))
     line = "Since then: 0 dates changed, 0 conclusions overturned{rest}."
     expect news_since(2) == (line, rest != "")

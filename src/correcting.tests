@@ -1,19 +1,20 @@
 // A layer's number is corrected on the server, mostly in `mistyped_gravel`.
-import calls { Edit, Seen }
+import calls { Edit }
 import tasks
 import server/scenarios { anonymous, kill, start }
 import ../share/record { Layer, coin, laid_by }
 import ../share/sequence { sequence_of }
-import ./conclusions { NumberedConclusion }
-import ./editions
-import ./finds { NumberedFind }
+import ./conclusions
+import ./finds
 import ./helpers/excavations { gravel, mistyped_gravel }
 import ./helpers/users { invited, joined, signed_in }
-import ./helpers/work { correcting, journal_of, known_now, publish_now, saved_record }
-import ./layers { NumberedLayer }
+import ./helpers/work {
+  correcting, journal_of, known_now, publish_now, publishing, record_layer, remove_layer,
+  saved_record, seen_conclusion, seen_find, seen_layer,
+}
+import ./layers
 import ./main { play }
 import ./records
-import ./review { Review }
 
 with scenarios
 
@@ -76,10 +77,7 @@ test "every save that still names the old number is refused" {
 
     changing = [
       ann.post_call(Server.layers.update("MIL27", 21, Edit.of(gravel(), pit))),
-      ann.post_call(Server.layers.remove("MIL27", Seen.of(NumberedLayer {
-        number: 21,
-        layer: gravel(),
-      }))),
+      ann.post_call(Server.layers.remove("MIL27", seen_layer(21, gravel()))),
       ann.post_call(correcting(21, 4)),
       ann.post_call(correcting(21, 21)),
     ]
@@ -97,7 +95,7 @@ test "a correction that arrives late doesn't renumber the layer that has since t
   play(() => {
     ann = mistyped_gravel()
     ann.send(correcting(21, 2))
-    ann.send(Server.layers.add("MIL27", 21, Layer { title: "Wall" }))
+    record_layer(ann, 21, "Wall")
     expect ann.send(correcting(21, 4)) fails e and e.code == "number_passed"
     expect ann.send(correcting(21, 4, known: known_now(ann))) fails e
       and e.code == "changed_elsewhere"
@@ -117,9 +115,9 @@ test "every save that names a number which has passed to a layer with the same w
     start([])
 
     entries = journal_of(ann)
-    layer = Seen.of(NumberedLayer { number: 21, layer: gravel() })
-    find = Seen.of(NumberedFind { number: 5, find: coin(21, 70) })
-    conclusion = Seen.of(NumberedConclusion { number: 2, conclusion: laid_by(21, 70) })
+    layer = seen_layer(21, gravel())
+    find = seen_find(5, coin(21, 70))
+    conclusion = seen_conclusion(2, laid_by(21, 70))
     revising = Edit.of(laid_by(21, 70), laid_by(21, 80))
     replies = [
       ann.post_call(Server.layers.add("MIL27", 4, pit, below: [21], known: known)),
@@ -218,7 +216,7 @@ test "a published layer keeps its number, and one that's been recorded since can
     expect not ann.send(Server.records.workbench("MIL27")).has_changes
 
     // This 4 is a new layer, though edition 1 had one too.
-    ann.send(Server.layers.remove("MIL27", Seen.of(NumberedLayer { number: 4, layer: pit })))
+    remove_layer(ann, 4)
     _ = publish_now(admin)
     ann.send(Server.layers.add("MIL27", 4, pit))
     ann.send(correcting(4, 40, layer: pit, known: known_now(ann)))
@@ -229,12 +227,12 @@ test "a published layer keeps its number, and one that's been recorded since can
 test "of a correction and the layer's first publication at once, exactly one is made" {
   play(() => {
     (ann, admin) = (mistyped_gravel(), signed_in("admin"))
-    reviewed = Seen.of(Review.of(admin.send(Server.records.workbench("MIL27")).version))
+    reviewed = publishing(admin)
     simulate(only: [], () => {
       replies = tasks.map_index(2, i => if i == 0 {
         ann.post_call(correcting(21, 2))
       } else {
-        admin.post_call(Server.editions.publish("MIL27", reviewed, "So far."))
+        admin.post_call(reviewed)
       })
 
       expect replies.count(reply => reply.status() == 200) == 1

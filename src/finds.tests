@@ -3,7 +3,7 @@ import server/scenarios
 import ../share/record { coin }
 import ./helpers/excavations { mill_lane }
 import ./helpers/users { invited, signed_in }
-import ./helpers/work { saved_record }
+import ./helpers/work { remove_find, saved_record, seen_find }
 import ./main { play }
 import ./people
 import ./records
@@ -17,7 +17,7 @@ test "finds that are saved at once each get a number, and none is given out twic
     finds = saved_record(team[0]).finds
     expect finds.values().map(find => find.year.number).sorted() == [100, 101]
 
-    team[0].send(Server.finds.remove("MIL27", Seen.of(NumberedFind { number: 2, find: finds[2] })))
+    remove_find(team[0], 2)
     team[0].send(Server.finds.add("MIL27", coin(3, 50)))
     expect saved_record(team[0]).finds.keys().sorted() == [1, 3]
   })
@@ -43,7 +43,7 @@ test "a find that has been redated can't be edited or removed from a screen that
     _ = ann.send(Server.finds.update("MIL27", 1, Edit.of(seen, coin(2, 270))))
     marking = Server.finds.update("MIL27", 1, Edit.of(seen, coin(2, 100, is_intrusive: true)))
     expect ann.send(marking) fails e and e.code == "changed_elsewhere"
-    removing = Server.finds.remove("MIL27", Seen.of(NumberedFind { number: 1, find: seen }))
+    removing = Server.finds.remove("MIL27", seen_find(1, seen))
     expect ann.send(removing) fails e and e.code == "changed_elsewhere"
     expect saved_record(ann).finds.values() == [coin(2, 270)]
   })
@@ -67,7 +67,7 @@ test "an excavator who is disabled can't read, edit or remove the find that they
     replies = [
       bo.post_call(Server.records.workbench("MIL27")),
       bo.post_call(Server.finds.update("MIL27", 1, Edit.of(find, coin(2, 270)))),
-      bo.post_call(Server.finds.remove("MIL27", Seen.of(NumberedFind { number: 1, find }))),
+      bo.post_call(Server.finds.remove("MIL27", seen_find(1, find))),
     ]
 
     expect replies.all(reply => reply.status() == 401)

@@ -5,6 +5,7 @@ import ../share/record { Layer, coin }
 import ./finds
 import ./helpers/excavations { mill_lane }
 import ./helpers/users { invited, joined, rename_to, signed_in }
+import ./helpers/work { record_layer }
 import ./layers
 import ./main { play }
 import ./people
@@ -58,14 +59,14 @@ test "an entry keeps its author's name of the time, and a colleague's name is re
     (ann, bo) = (mill_lane(), invited("bo", :excavator).0)
     rename_to(ann, "Trench A")
     rename_to(bo, "Trench B")
-    ann.send(Server.layers.add("MIL27", 4, Layer { title: "Pit" }))
+    record_layer(ann, 4, "Pit")
     tab = ann.open_tab("/account")
     tab.type("Your name", " trench b")
     tab.click("Change name")
     expect tab.is_visible("Someone else on the team has that name.")
     tab.type("Your name", "Trench C")
     tab.click("Change name")
-    ann.send(Server.layers.add("MIL27", 5, Layer { title: "Wall" }))
+    record_layer(ann, 5, "Wall")
     rename_to(joined("cy"), "Trench B")
 
     authors: List<Text> = ["Trench C", "Trench A", "ann", "ann", "ann"]

@@ -4,7 +4,7 @@ import ../share/sequence { sequence_of }
 import ./editions
 import ./helpers/excavations { mill_lane, two_trenches }
 import ./helpers/users { invited, joined }
-import ./helpers/work { saved_record }
+import ./helpers/work { record_layer, saved_record, seen_layer }
 import ./journal
 import ./main { play }
 import ./records
@@ -164,7 +164,7 @@ test "a correlated layer can't be removed" {
     (ann, layer, number) = (mill_lane(), Layer { title: "Floor" }, each(21, 22))
     for new in [21, 22] { ann.send(Server.layers.add("MIL27", new, layer)) }
     ann.send(Server.layers.correlate("MIL27", 21, 22))
-    removal = Server.layers.remove("MIL27", Seen.of(NumberedLayer { number, layer }))
+    removal = Server.layers.remove("MIL27", seen_layer(number, layer))
     expect ann.send(removal) fails e
       and e.message == "Layer {number} is still correlated with another. Withdraw that first."
     ann.send(Server.layers.uncorrelate("MIL27", 21, 22))
@@ -175,7 +175,7 @@ test "a correlated layer can't be removed" {
 test "a number isn't used twice, and a relation needs both its layers" {
   play(() => {
     ann = mill_lane()
-    expect ann.send(Server.layers.add("MIL27", 2, Layer { title: "Pit" })) fails e
+    expect record_layer(ann, 2, "Pit") fails e
       and e.message == "Layer 2 is already recorded, as “Gravel”."
     expect ann.send(Server.layers.relate("MIL27", 3, 9)) fails e
       and e.message == "There's no layer 9 in the record."
@@ -204,17 +204,15 @@ test "an edit or a removal from a screen that's out of date is refused" {
       title: "Yard",
     }))) fails e and e.code == "changed_elsewhere"
 
-    expect ann.send(Server.layers.remove("MIL27", Seen.of(NumberedLayer {
-      number: 1,
-      layer: floor,
-    }))) fails e and e.code == "changed_elsewhere"
+    expect ann.send(Server.layers.remove("MIL27", seen_layer(1, floor))) fails e
+      and e.code == "changed_elsewhere"
   })
 }
 
 test "a layer is only removed once nothing depends on it" {
   play(() => {
     ann = mill_lane()
-    clay = Seen.of(NumberedLayer { number: 3, layer: Layer { title: "Clay" } })
+    clay = seen_layer(3, Layer { title: "Clay" })
     expect ann.send(Server.layers.remove("MIL27", clay)) fails e and e.message.contains("still has")
     ann.send(Server.layers.unrelate("MIL27", 2, 3))
     ann.send(Server.layers.remove("MIL27", clay))

@@ -1,15 +1,17 @@
 // Runs generated work on the server and on a plain model of the rules, and compares them.
-import calls { Edit, Seen }
+import calls { Edit }
 import server/scenarios { TestClient, anonymous, kill, start }
 import ../share/record { Conclusion, Find, Layer, Record, coin, laid_by }
 import ../share/sequence { either_way, in_or_beneath, is_in_order, sequence_of }
-import ./conclusions { NumberedConclusion }
+import ./conclusions
 import ./editions
-import ./finds { NumberedFind }
+import ./finds
 import ./helpers/excavations { mill_lane }
 import ./helpers/users { signed_in }
-import ./helpers/work { known_now, publish_now, saved_record }
-import ./layers { NumberedLayer }
+import ./helpers/work {
+  known_now, publish_now, saved_record, seen_conclusion, seen_find, seen_layer,
+}
+import ./layers
 import ./main { play }
 
 // So few layers, numbers and years that steps often meet.
@@ -133,18 +135,16 @@ fn Model.take_step(edit self, step: Step, ann: TestClient) -> (Bool, Bool) {
       ann.post_call(Server.layers.add("MIL27", number, Layer { title: "Pit" }, known: known))
     }
     :correct_number(from, to) => {
-      seen = NumberedLayer { number: from, layer: Layer { title: @titles.get(from) else "Pit" } }
+      seen = seen_layer(from, Layer { title: @titles.get(from) else "Pit" })
       applies =
         @titles.has(from) and (to == from or not (@titles.has(to) or @published_layers.has(from)))
       if applies { @correct_number(from, to) }
-      ann.post_call(Server.layers.correct_number("MIL27", Seen.of(seen), to, known: known))
+      ann.post_call(Server.layers.correct_number("MIL27", seen, to, known: known))
     }
     :remove_layer(number) => {
       applies = @titles.has(number)
       layer = Layer { title: @titles.swap_remove(number) else "Pit" }
-      ann.post_call(
-        Server.layers.remove("MIL27", Seen.of(NumberedLayer { number, layer }), known: known)
-      )
+      ann.post_call(Server.layers.remove("MIL27", seen_layer(number, layer), known: known))
     }
     :relate(upper, lower) => {
       @pairs.push((upper, lower))
@@ -184,8 +184,8 @@ fn Model.take_step(edit self, step: Step, ann: TestClient) -> (Bool, Bool) {
     :remove_find(number) => {
       applies = finds.has(number)
       if applies { @finds[number - 1] = none }
-      seen = NumberedFind { number, find: finds.get(number) else coin(1, 1) }
-      ann.post_call(Server.finds.remove("MIL27", Seen.of(seen), known: known))
+      seen = seen_find(number, finds.get(number) else coin(1, 1))
+      ann.post_call(Server.finds.remove("MIL27", seen, known: known))
     }
     :conclude(layer, year) => {
       @conclusions.push(laid_by(layer, year))
@@ -201,8 +201,8 @@ fn Model.take_step(edit self, step: Step, ann: TestClient) -> (Bool, Bool) {
     :withdraw(number) => {
       applies = conclusions.has(number)
       if applies { @conclusions[number - 1] = none }
-      seen = NumberedConclusion { number, conclusion: conclusions.get(number) else laid_by(1, 1) }
-      ann.post_call(Server.conclusions.withdraw("MIL27", Seen.of(seen), known: known))
+      seen = seen_conclusion(number, conclusions.get(number) else laid_by(1, 1))
+      ann.post_call(Server.conclusions.withdraw("MIL27", seen, known: known))
     }
     :publish | :crash => never
   }

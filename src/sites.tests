@@ -1,5 +1,6 @@
 import test_tabs { css, open_tab }
 import server/scenarios
+import ./helpers/excavations { open_mill_lane }
 import ./helpers/users { invited, joined, signed_in }
 import ./main { play }
 
@@ -26,8 +27,7 @@ test "a city archaeologist opens an excavation, which only the team can see"
 
 test "two excavations can't share a code" with scenarios {
   play(() => {
-    admin = signed_in("admin")
-    admin.send(Server.sites.open("MIL27", Site { name: "Mill Lane" }))
+    admin = open_mill_lane()
     expect admin.send(Server.sites.open("MIL27", Site { name: "Milk Street" })) fails e
       and e.message == "Another excavation already has that code."
   })

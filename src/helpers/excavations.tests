@@ -8,14 +8,21 @@ import ../layers
 import ../sample
 import ../sites
 import ./users { invited, signed_in }
-import ./work { publish_now }
+import ./work { publish_now, record_layer }
+
+// Opens Mill Lane with nothing in it. Returns the city archaeologist.
+pub fn open_mill_lane(summary: Str = "") -> TestClient {
+  admin = signed_in("admin")
+  admin.send(Server.sites.open("MIL27", Site { name: "Mill Lane", summary }))
+  admin
+}
 
 // Opens Mill Lane, where a floor (1) lies on gravel (2), which lies on clay (3). Returns Ann, an
 // excavator.
 pub fn mill_lane() -> TestClient {
-  signed_in("admin").send(Server.sites.open("MIL27", Site { name: "Mill Lane" }))
+  _ = open_mill_lane()
   ann = invited("ann", :excavator).0
-  ann.send(Server.layers.add("MIL27", 1, Layer { title: "Floor" }))
+  record_layer(ann, 1, "Floor")
   ann.send(Server.layers.add("MIL27", 2, Layer { title: "Gravel" }, above: [1]))
   ann.send(Server.layers.add("MIL27", 3, Layer { title: "Clay" }, above: [2]))
   ann
@@ -25,7 +32,7 @@ pub fn mill_lane() -> TestClient {
 // and find 2, of AD 120, in 13. A conclusion needs 1 by AD 68. That's edition 1. Returns Ann.
 pub fn two_trenches() -> TestClient {
   ann = mill_lane()
-  ann.send(Server.layers.add("MIL27", 11, Layer { title: "Yard" }))
+  record_layer(ann, 11, "Yard")
   ann.send(Server.layers.add("MIL27", 12, Layer { title: "Road", kind: :surface }, above: [11]))
   ann.send(Server.layers.add("MIL27", 13, Layer { title: "Silt" }, above: [12]))
   for find in [coin(3, 50), coin(13, 120)] { ann.send(Server.finds.add("MIL27", find)) }
@@ -37,10 +44,9 @@ pub fn two_trenches() -> TestClient {
 // Publishes Mill Lane with a floor (1) on gravel (2), which holds a coin of AD 50. A conclusion
 // needs the floor by AD 96. Returns Ann.
 pub fn flavian_floor() -> TestClient {
-  admin = signed_in("admin")
-  admin.send(Server.sites.open("MIL27", Site { name: "Mill Lane" }))
+  admin = open_mill_lane()
   ann = invited("ann", :excavator).0
-  ann.send(Server.layers.add("MIL27", 1, Layer { title: "Floor" }))
+  record_layer(ann, 1, "Floor")
   ann.send(Server.layers.add("MIL27", 2, Layer { title: "Gravel" }, above: [1]))
   ann.send(Server.finds.add("MIL27", coin(2, 50)))
   flavian = Conclusion { ..laid_by(1, 96), statement: "The floor is Flavian" }
@@ -52,12 +58,12 @@ pub fn flavian_floor() -> TestClient {
 // Opens Mill Lane with no edition, and with 21 typed for 2. Layer 1 lies on 21, and 21 on 3. Layer
 // 11 lies on 12, and 12 on 13. Layer 21 is the same as 12. Returns Ann.
 pub fn mistyped_gravel() -> TestClient {
-  signed_in("admin").send(Server.sites.open("MIL27", Site { name: "Mill Lane" }))
+  _ = open_mill_lane()
   ann = invited("ann", :excavator).0
-  ann.send(Server.layers.add("MIL27", 1, Layer { title: "Floor" }))
+  record_layer(ann, 1, "Floor")
   ann.send(Server.layers.add("MIL27", 21, gravel(), above: [1]))
   ann.send(Server.layers.add("MIL27", 3, Layer { title: "Clay" }, above: [21]))
-  ann.send(Server.layers.add("MIL27", 11, Layer { title: "Yard" }))
+  record_layer(ann, 11, "Yard")
   ann.send(Server.layers.add("MIL27", 12, Layer { title: "Road" }, above: [11]))
   ann.send(Server.layers.add("MIL27", 13, Layer { title: "Silt" }, above: [12]))
   ann.send(Server.layers.correlate("MIL27", 21, 12))
@@ -73,12 +79,12 @@ pub fn mistyped_gravel() -> TestClient {
 // Opens Mill Lane with no edition. A floor (1) lies on gravel (21), and a drain (20) and clay (3)
 // stand alone. Returns Ann.
 pub fn loose_layers() -> TestClient {
-  signed_in("admin").send(Server.sites.open("MIL27", Site { name: "Mill Lane" }))
+  _ = open_mill_lane()
   ann = invited("ann", :excavator).0
-  ann.send(Server.layers.add("MIL27", 1, Layer { title: "Floor" }))
+  record_layer(ann, 1, "Floor")
   ann.send(Server.layers.add("MIL27", 21, gravel(), above: [1]))
-  ann.send(Server.layers.add("MIL27", 20, Layer { title: "Drain" }))
-  ann.send(Server.layers.add("MIL27", 3, Layer { title: "Clay" }))
+  record_layer(ann, 20, "Drain")
+  record_layer(ann, 3, "Clay")
   ann
 }
 

@@ -1,5 +1,5 @@
 // What the reviewer and readers are told of two small editions. Each answer was worked out by hand.
-import calls { Edit, Seen }
+import calls { Edit }
 import test_tabs { BrowserTab, css, open_tab }
 import server/scenarios { TestClient }
 import ../../share/excavation { Site }
@@ -7,10 +7,10 @@ import ../../share/record { Conclusion, Find, Layer, coin, laid_by }
 import ../citations
 import ../conclusions
 import ../editions
-import ../finds { NumberedFind }
-import ../helpers/excavations { flavian_floor }
+import ../finds
+import ../helpers/excavations { flavian_floor, open_mill_lane }
 import ../helpers/users { joined, signed_in }
-import ../helpers/work { journal_of, publish_now, saved_record }
+import ../helpers/work { journal_of, publish_now, record_layer, remove_find, saved_record }
 import ../layers
 import ../main { play }
 import ../records
@@ -20,9 +20,8 @@ with scenarios, test_tabs
 
 // Opens Mill Lane with just a floor (1), and returns the city archaeologist.
 fn with_floor() -> TestClient {
-  admin = signed_in("admin")
-  admin.send(Server.sites.open("MIL27", Site { name: "Mill Lane", summary: "A shop." }))
-  admin.send(Server.layers.add("MIL27", 1, Layer { title: "Floor" }))
+  admin = open_mill_lane(summary: "A shop.")
+  record_layer(admin, 1, "Floor")
   admin
 }
 
@@ -139,9 +138,8 @@ test "a conclusion isn't reported if it's revised to its layer's very date, or i
 
 test "a first edition's review reports a conclusion that's overturned, and the edition counts it" {
   play(() => {
-    (admin, year) = (signed_in("admin"), each(250, 100))
-    admin.send(Server.sites.open("MIL27", Site { name: "Mill Lane" }))
-    admin.send(Server.layers.add("MIL27", 30, Layer { title: "Hearth" }))
+    (admin, year) = (open_mill_lane(), each(250, 100))
+    record_layer(admin, 30, "Hearth")
     admin.send(Server.conclusions.add("MIL27", laid_by(30, 100)))
     admin.send(Server.finds.add("MIL27", coin(30, year)))
     tab = admin.open_tab("/sites/MIL27/record?show=changes")
@@ -153,7 +151,7 @@ test "a first edition's review reports a conclusion that's overturned, and the e
     )
     _ = publish_now(admin)
 
-    admin.send(Server.layers.add("MIL27", 31, Layer { title: "Ash" }))
+    record_layer(admin, 31, "Ash")
     in_review_and_changes(admin, later => {
       expect later.texts(css(".stats dd")) == ["0", "0", "0", "0"]
     })
@@ -264,7 +262,7 @@ test "a fallen date accounts for each find that was later than the new one, and 
     _ = publish_now(admin)
     mark_intrusive(admin, 1, 2, 300)
     _ = admin.send(Server.finds.update("MIL27", 2, Edit.of(coin(2, 250), coin(2, 40))))
-    admin.send(Server.finds.remove("MIL27", Seen.of(NumberedFind { number: 4, find: coin(2, 50) })))
+    remove_find(admin, 4)
 
     reasons: List<Text> = [
       "Find 1, Coin, was marked as intrusive.",

@@ -1,17 +1,17 @@
 // Layers are recorded as one deposit, mostly in `two_trenches`. Each answer was worked out by hand.
-import calls { Edit, Seen }
+import calls { Edit }
 import test_tabs { BrowserTab, css, open_tab }
 import server/scenarios { TestClient, kill, start }
-import ../../share/excavation { Site }
+import ../../share/excavation
 import ../../share/record { Find, Layer, coin, laid_by }
 import ../citations
 import ../conclusions
 import ../finds
-import ../helpers/excavations { two_trenches }
+import ../helpers/excavations { open_mill_lane, two_trenches }
 import ../helpers/tabs { choose_layer, drawn_dates, enter_layer }
 import ../helpers/users { joined, signed_in }
-import ../helpers/work { publish_now, saved_record }
-import ../layers { NumberedLayer }
+import ../helpers/work { publish_now, record_layer, saved_record, seen_layer }
+import ../layers
 import ../main { play }
 import ../sites
 
@@ -275,11 +275,8 @@ test "a correlation isn't blamed for a fall that it stopped, and carries a suppo
 
 // Publishes just 21, 22 and 23, each the same as the next, with a find of AD 200 in 23.
 fn floor_in_three_parts() -> TestClient {
-  admin = signed_in("admin")
-  admin.send(Server.sites.open("MIL27", Site { name: "Mill Lane" }))
-  for number in 21..=23 {
-    admin.send(Server.layers.add("MIL27", number, Layer { title: "Floor" }))
-  }
+  admin = open_mill_lane()
+  for number in 21..=23 { record_layer(admin, number, "Floor") }
 
   admin.send(Server.finds.add("MIL27", coin(23, 200)))
   for number in 21..=22 {
@@ -302,7 +299,7 @@ test "layers that are joined through another are one deposit" {
     tab.click("Layers")
     expect tab.texts(css("tbody td:last-child")) == ["22 and 23", "21 and 23", "21 and 22"]
 
-    floor = Seen.of(NumberedLayer { number: 21, layer: Layer { title: "Floor" } })
+    floor = seen_layer(21, Layer { title: "Floor" })
     expect admin.send(Server.layers.remove("MIL27", floor)) fails e and e.kind is :invalid
     expect admin.send(Server.layers.relate("MIL27", 21, 23)) fails e
       and e.message.ends_with("21 lies on 23, which is the same as 22, which is the same as 21.")
@@ -343,7 +340,7 @@ test "the table of layers and its download end with the other numbers of each de
     expect tab.texts(css("tbody td:last-child")) == ["", "12", "", "", "2", ""]
 
     for layer in [20, 9] {
-      ann.send(Server.layers.add("MIL27", layer, Layer { title: "Path" }))
+      record_layer(ann, layer, "Path")
       ann.send(Server.layers.correlate("MIL27", 12, layer))
     }
 

@@ -1,13 +1,12 @@
 // Nothing is cut off or covered, on a phone or a desktop.
 import test_tabs { BrowserTab, css, open_tab }
 import server/scenarios { TestClient, wait }
-import ../../share/excavation { Site }
+import ../../share/excavation
 import ../../share/record { Layer, coin }
 import ../finds
-import ../helpers/excavations { mistyped_gravel }
+import ../helpers/excavations { mistyped_gravel, open_mill_lane }
 import ../helpers/tabs { choose_layer }
-import ../helpers/users { signed_in }
-import ../helpers/work { publish_now }
+import ../helpers/work { publish_now, record_layer }
 import ../layers
 import ../main { play }
 import ../sites
@@ -17,7 +16,7 @@ with scenarios, test_tabs
 // The top row of the matrix is 31, 11 and 1.
 fn three_trenches() -> TestClient {
   ann = mistyped_gravel()
-  ann.send(Server.layers.add("MIL27", 31, Layer { title: "Path" }))
+  record_layer(ann, 31, "Path")
   ann.send(Server.layers.correlate("MIL27", 31, 11))
   ann.send(Server.layers.correlate("MIL27", 11, 1))
   ann
@@ -55,9 +54,7 @@ test "the zoom buttons cover no box, whether the matrix is shown whole or zoomed
     ann = three_trenches()
     is_wide = each(false, true)
     if is_wide {
-      for number in 40..50 {
-        ann.send(Server.layers.add("MIL27", number, Layer { title: "Pit" }))
-      }
+      for number in 40..50 { record_layer(ann, number, "Pit") }
     }
 
     tab = open_record(ann, each(390, 1400))
@@ -79,9 +76,8 @@ test "the zoom buttons cover no box, whether the matrix is shown whole or zoomed
 // Layer 1 lies on columns that are numbered down from 100, 200 and so on, each with a find at its
 // foot. Returns a visitor's phone, with the edition open.
 fn columns_on_phone(columns: Int, depth: Int) -> BrowserTab {
-  admin = signed_in("admin")
-  admin.send(Server.sites.open("MIL27", Site { name: "Mill Lane" }))
-  admin.send(Server.layers.add("MIL27", 1, Layer { title: "Topsoil" }))
+  admin = open_mill_lane()
+  record_layer(admin, 1, "Topsoil")
   for top in 100..=100 * columns by 100 {
     for number in top..top + depth {
       upper = if number == top { 1 } else { number - 1 }

@@ -1,13 +1,13 @@
 // A layer's number is corrected, mostly in `mistyped_gravel`. Each answer was worked out by hand.
 import test_tabs { BrowserTab, css, open_tab }
 import server/scenarios { TestClient, becomes_true, kill, start, wait }
-import ../../share/excavation { Site }
+import ../../share/excavation
 import ../../share/record { Layer, coin }
 import ../finds
-import ../helpers/excavations { mistyped_gravel }
+import ../helpers/excavations { mistyped_gravel, open_mill_lane }
 import ../helpers/tabs { choose_layer, drawn_dates }
-import ../helpers/users { invited, signed_in }
-import ../helpers/work { correcting, journal_of, publish_now, saved_record }
+import ../helpers/users { invited }
+import ../helpers/work { correcting, journal_of, publish_now, record_layer, saved_record }
 import ../layers
 import ../main { play }
 import ../sites
@@ -143,9 +143,8 @@ test "someone who is correcting or editing a layer is told that a colleague has 
 
 test "readers only ever see the corrected number, and can't correct one" {
   play(() => {
-    admin = signed_in("admin")
-    admin.send(Server.sites.open("MIL27", Site { name: "Mill Lane" }))
-    admin.send(Server.layers.add("MIL27", 1, Layer { title: "Floor" }))
+    admin = open_mill_lane()
+    record_layer(admin, 1, "Floor")
     admin.send(Server.layers.add("MIL27", 2, Layer { title: "Gravel" }, above: [1]))
     admin.send(Server.finds.add("MIL27", coin(2, 50)))
     _ = publish_now(admin)

@@ -1,5 +1,5 @@
 // Excavators record layers and their relations at Mill Lane, where 1 lies on 2, which lies on 3.
-import calls { Seen }
+import calls
 import test_tabs { BrowserTab, css, open_tab }
 import server/scenarios { TestClient, becomes_true, wait }
 import ../../share/record { Layer, coin }
@@ -8,8 +8,8 @@ import ../finds
 import ../helpers/excavations { mill_lane }
 import ../helpers/tabs { drawn_dates, enter_layer }
 import ../helpers/users { invited, joined, signed_in }
-import ../helpers/work { publish_now, saved_record }
-import ../layers { NumberedLayer }
+import ../helpers/work { publish_now, record_layer, remove_layer, saved_record }
+import ../layers
 import ../main { play }
 import ../people
 
@@ -53,8 +53,8 @@ test "a layer whose number is typed, and not picked from the list, is still save
 // Layer 5 comes before 6 among the suggestions for "6", and is the only one for "7".
 fn with_pit() -> TestClient {
   ann = mill_lane()
-  ann.send(Server.layers.add("MIL27", 5, Layer { title: "Fill of pits 6 and 7" }))
-  ann.send(Server.layers.add("MIL27", 6, Layer { title: "Pit" }))
+  record_layer(ann, 5, "Fill of pits 6 and 7")
+  record_layer(ann, 6, "Pit")
   ann
 }
 
@@ -121,7 +121,7 @@ test "a number that a colleague has just used is refused, and what was typed sta
     tab = invited("bo", :excavator).0.open_tab("/sites/MIL27/record")
     tab.click("Add layer")
     tab.type("Title", "Ash")
-    ann.send(Server.layers.add("MIL27", 4, Layer { title: "Pit" }))
+    record_layer(ann, 4, "Pit")
     wait(10s)
     tab.click("Save layer")
     expect tab.is_visible("Layer 4 is already recorded, as “Pit”.") and tab.value("Title") == "Ash"
@@ -133,7 +133,7 @@ test "a new layer isn't offered the number of one that was published and then re
     (ann, admin, pit) = (mill_lane(), signed_in("admin"), Layer { title: "Pit" })
     ann.send(Server.layers.add("MIL27", 4, pit))
     _ = publish_now(admin)
-    ann.send(Server.layers.remove("MIL27", Seen.of(NumberedLayer { number: 4, layer: pit })))
+    remove_layer(ann, 4)
     if each(false, true) { _ = publish_now(admin) }
     tab = ann.open_tab("/sites/MIL27/record")
     tab.click("Add layer")
@@ -154,7 +154,7 @@ test "the form warns of a loop as it's typed" {
 test "of two excavators who each see no loop, the second to save is told of it" {
   play(() => {
     ann = mill_lane()
-    ann.send(Server.layers.add("MIL27", 4, Layer { title: "Pit" }))
+    record_layer(ann, 4, "Pit")
     first = ann.open_tab("/sites/MIL27/record?layer=4")
     second = invited("bo", :excavator).0.open_tab("/sites/MIL27/record?layer=4")
     first.click("Add a layer that 4 lies on")

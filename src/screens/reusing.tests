@@ -1,5 +1,5 @@
 // Bo has a form open in `loose_layers`, while Ann gives a number that it names to another layer.
-import calls { Seen }
+import calls
 import test_tabs { BrowserTab, css }
 import server/scenarios { TestClient, wait }
 import ../../share/record { Layer, coin, laid_by }
@@ -7,30 +7,14 @@ import ../conclusions
 import ../finds
 import ../helpers/excavations { loose_layers }
 import ../helpers/users { invited }
-import ../helpers/work { correcting, journal_of, known_now, saved_record }
-import ../layers { NumberedLayer }
+import ../helpers/work { correct, journal_of, record_layer, remove_layer, saved_record }
+import ../layers
 import ../main { play }
 
 with scenarios, test_tabs
 
 fn open_panel(layer: Int) -> BrowserTab {
   invited("bo", :excavator).0.open_tab("/sites/MIL27/record?layer={layer}")
-}
-
-fn record_layer(ann: TestClient, number: Int, title: Str) {
-  ann.send(Server.layers.add("MIL27", number, Layer { title }))
-}
-
-fn correct(ann: TestClient, from: Int, to: Int) {
-  layer = saved_record(ann).layers[from]
-  ann.send(correcting(from, to, layer: layer, known: known_now(ann)))
-}
-
-fn remove_layer(ann: TestClient, number: Int) {
-  layer = saved_record(ann).layers[number]
-  ann.send(
-    Server.layers.remove("MIL27", Seen.of(NumberedLayer { number, layer }), known: known_now(ann))
-  )
 }
 
 // Ann works, and then Bo presses his form's button. If he's offline, his connection then returns.

@@ -1,14 +1,14 @@
 // The team works on while the city archaeologist's note waits to be published.
-import calls { Edit, Seen }
+import calls { Edit }
 import test_tabs { BrowserTab, css }
 import server/scenarios { TestClient, anonymous, wait }
 import ../../share/excavation { Site }
 import ../../share/record { coin }
 import ../editions
-import ../finds { NumberedFind }
+import ../finds
 import ../helpers/excavations { flavian_floor }
 import ../helpers/users { invited, signed_in }
-import ../helpers/work { publish_now, saved_record }
+import ../helpers/work { publish_now, remove_find, saved_record }
 import ../main { play }
 import ../records
 import ../sites
@@ -39,7 +39,7 @@ test "a find that takes the place of the only one reviewed stops the first press
   play(() => {
     ann = flavian_floor()
     tab = begin_review(ann)
-    ann.send(Server.finds.remove("MIL27", Seen.of(NumberedFind { number: 2, find: coin(2, 60) })))
+    remove_find(ann, 2)
     wait(10s)
     ann.send(Server.finds.add("MIL27", coin(2, 260)))
     wait(10s)
@@ -87,9 +87,8 @@ type Event =
 type Events = List<Event> where it.size <= 6
 
 fn record_or_remove_find(ann: TestClient) {
-  finds = saved_record(ann).finds
-  if finds.keys().first_where(number => number > 1) is some(number) {
-    ann.send(Server.finds.remove("MIL27", Seen.of(NumberedFind { number, find: finds[number] })))
+  if saved_record(ann).finds.keys().first_where(number => number > 1) is some(number) {
+    remove_find(ann, number)
   } else {
     ann.send(Server.finds.add("MIL27", coin(2, 260)))
   }
