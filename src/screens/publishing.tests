@@ -1,4 +1,4 @@
-// The city archaeologist reviews the team's work and publishes it.
+// The city archaeologist reviews the team's work, writes a note to readers and publishes.
 import test_tabs { css, open_tab }
 import server/scenarios { anonymous, becomes_true }
 import ../../share/record { coin }
@@ -31,21 +31,6 @@ test "what the city archaeologist reviews is what readers are then told" {
     reader.click("See what has changed since")
     expect reader.is_visible("A coin has been cleaned.")
     expect reader.texts(css(".finding, .amendments")) == reviewed
-  })
-}
-
-test "a find that arrives during the review stops the first press of Publish" {
-  play(() => {
-    tab = with_sample().open_tab("/sites/SAMPLE/record?show=changes")
-    tab.type("Note to readers", "A coin has been cleaned.")
-    invited("bo", :excavator).0.send(Server.finds.add("SAMPLE", coin(119, 64)))
-    expect becomes_true(15s, () => tab.count(css(".overturned")) == 3)
-
-    tab.click("Publish edition 3")
-    expect tab.has_text(css("body"), "has changed since")
-    expect anonymous().send(Server.editions.list("SAMPLE")).size == 2
-    tab.click("Publish edition 3")
-    expect anonymous().send(Server.editions.list("SAMPLE")).size == 3
   })
 }
 

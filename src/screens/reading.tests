@@ -1,9 +1,9 @@
 // A visitor reads the sample's editions. Each answer was worked out by hand from cheap_street.stet.
 import test_tabs { css, open_tab }
 import server/scenarios
-import ../../share/record { Layer, coin }
+import ../../share/record
 import ../finds
-import ../helpers/excavations { mill_lane, with_sample }
+import ../helpers/excavations { with_sample }
 import ../helpers/tabs { choose_layer, drawn_dates }
 import ../helpers/users { signed_in }
 import ../helpers/work { publish_now }
@@ -133,21 +133,6 @@ test "a reader of an old edition is led to each date that has changed, and why" 
       == ["The shop burned down in Boudica's revolt."]
     tab.click(css(".overturned .layer-link"))
     expect tab.is_visible("No earlier than AD 271")
-  })
-}
-
-test "readers are told of the relation that cut a coin off, and not of one that a new layer replaced" {
-  play(() => {
-    (ann, admin) = (mill_lane(), signed_in("admin"))
-    ann.send(Server.finds.add("MIL27", coin(3, 200)))
-    _ = publish_now(admin)
-    ann.send(Server.layers.add("MIL27", 4, Layer { title: "Dump" }, above: [1], below: [2]))
-    for upper in 1..=2 { ann.send(Server.layers.unrelate("MIL27", upper, upper + 1)) }
-    _ = publish_now(admin)
-    tab = open_tab("/sites/MIL27/editions/2?show=changes")
-    expect tab.texts(css(".cause h3"))
-      == ["Find 1, Coin, stopped counting because layer 2 is no longer recorded as lying on 3."]
-    expect tab.texts(css(".cause b")) == ["1", "2"]
   })
 }
 

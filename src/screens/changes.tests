@@ -8,7 +8,7 @@ import ../citations
 import ../conclusions
 import ../editions
 import ../finds
-import ../helpers/excavations { flavian_floor, open_mill_lane }
+import ../helpers/excavations { flavian_floor, mill_lane, open_mill_lane }
 import ../helpers/users { joined, signed_in }
 import ../helpers/work { journal_of, publish_now, record_layer, remove_find, saved_record }
 import ../layers
@@ -279,6 +279,21 @@ test "a fallen date accounts for each find that was later than the new one, and 
       tab.click(css(".cause .layer-link", text: "2 Gravel"))
       expect tab.texts(css(".lost-finds li")) == reasons
     })
+  })
+}
+
+test "readers are told of the relation that cut a coin off, and not of one that a new layer replaced" {
+  play(() => {
+    (ann, admin) = (mill_lane(), signed_in("admin"))
+    ann.send(Server.finds.add("MIL27", coin(3, 200)))
+    _ = publish_now(admin)
+    ann.send(Server.layers.add("MIL27", 4, Layer { title: "Dump" }, above: [1], below: [2]))
+    for upper in 1..=2 { ann.send(Server.layers.unrelate("MIL27", upper, upper + 1)) }
+    _ = publish_now(admin)
+    tab = open_tab("/sites/MIL27/editions/2?show=changes")
+    expect tab.texts(css(".cause h3"))
+      == ["Find 1, Coin, stopped counting because layer 2 is no longer recorded as lying on 3."]
+    expect tab.texts(css(".cause b")) == ["1", "2"]
   })
 }
 

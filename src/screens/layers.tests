@@ -232,28 +232,3 @@ test "a reader who follows a link to the working record is told why they can't s
     expect open_tab("/sites/MIL27/record", browser: "visitor").is_visible("Welcome back")
   })
 }
-
-// Opens Mill Lane with 120 more layers beneath it, in columns.
-fn large_site(columns: Int) -> TestClient {
-  ann = mill_lane()
-  for number in 4..124 {
-    upper = max(3, number - columns)
-    ann.send(Server.layers.add("MIL27", number, Layer { title: "Pit fill" }, above: [upper]))
-  }
-
-  ann
-}
-
-test "a large matrix opens at its top, or at a linked layer, big enough to read" {
-  play(() => {
-    tab = large_site(each(6, 30)).open_tab("/")
-    tab.resize(1200, 800)
-    for (query, target) in [("", "#layer-1"), ("?layer=123", "#layer-123")] {
-      tab.visit("/sites/MIL27/record{query}")
-      wait(1s)
-      (box, stage) = (tab.bounding_box(css(target)), tab.bounding_box(css(".zoomable")))
-      expect box.width > 100.0 and box.overlaps(stage)
-      expect (box.x + box.width / 2.0 - stage.x - stage.width / 2.0).abs() < 10.0
-    }
-  })
-}

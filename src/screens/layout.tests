@@ -4,7 +4,7 @@ import server/scenarios { TestClient, wait }
 import ../../share/excavation
 import ../../share/record { Layer, coin }
 import ../finds
-import ../helpers/excavations { mistyped_gravel, open_mill_lane }
+import ../helpers/excavations { mill_lane, mistyped_gravel, open_mill_lane }
 import ../helpers/tabs { choose_layer }
 import ../helpers/work { publish_now, record_layer }
 import ../layers
@@ -150,5 +150,30 @@ test "pressing a box of a narrow matrix that's zoomed in on keeps the zoom, and 
     choose_layer(tab, 307)
     expect_clear_of_panel(tab, 307)
     expect (tab.bounding_box(css("#layer-307 .paper")).width - width).abs() < 1.0
+  })
+}
+
+// Opens Mill Lane with 120 more layers beneath it, in columns.
+fn large_site(columns: Int) -> TestClient {
+  ann = mill_lane()
+  for number in 4..124 {
+    upper = max(3, number - columns)
+    ann.send(Server.layers.add("MIL27", number, Layer { title: "Pit fill" }, above: [upper]))
+  }
+
+  ann
+}
+
+test "a large matrix opens at its top, or at a linked layer, big enough to read" {
+  play(() => {
+    tab = large_site(each(6, 30)).open_tab("/")
+    tab.resize(1200, 800)
+    for (query, target) in [("", "#layer-1"), ("?layer=123", "#layer-123")] {
+      tab.visit("/sites/MIL27/record{query}")
+      wait(1s)
+      (box, stage) = (tab.bounding_box(css(target)), tab.bounding_box(css(".zoomable")))
+      expect box.width > 100.0 and box.overlaps(stage)
+      expect (box.x + box.width / 2.0 - stage.x - stage.width / 2.0).abs() < 10.0
+    }
   })
 }

@@ -1,4 +1,5 @@
-// Bo has a form open in `loose_layers`, while Ann gives a number that it names to another layer.
+// A layer's number passes to another layer while a form that names it is open. Bo has the form open
+// in `loose_layers`, and Ann moves the numbers.
 import calls
 import test_tabs { BrowserTab, css }
 import server/scenarios { TestClient, wait }

@@ -1,12 +1,12 @@
-// The team works on while the city archaeologist's note waits to be published.
+// A press of Publish is stopped once if something was saved that the reviewer may not have read.
 import calls { Edit }
 import test_tabs { BrowserTab, css }
-import server/scenarios { TestClient, anonymous, wait }
+import server/scenarios { TestClient, anonymous, becomes_true, wait }
 import ../../share/excavation { Site }
 import ../../share/record { coin }
 import ../editions
 import ../finds
-import ../helpers/excavations { flavian_floor }
+import ../helpers/excavations { flavian_floor, with_sample }
 import ../helpers/users { invited, signed_in }
 import ../helpers/work { publish_now, remove_find, saved_record }
 import ../main { play }
@@ -33,6 +33,21 @@ fn expect_stop(tab: BrowserTab) {
   expect edition_count() == editions
   expect tab.has_text(css(".publish .form-error"), "has changed since")
   expect tab.value("Note to readers") == note
+}
+
+test "a find that arrives during the review stops the first press of Publish" {
+  play(() => {
+    tab = with_sample().open_tab("/sites/SAMPLE/record?show=changes")
+    tab.type("Note to readers", "A coin has been cleaned.")
+    invited("bo", :excavator).0.send(Server.finds.add("SAMPLE", coin(119, 64)))
+    expect becomes_true(15s, () => tab.count(css(".overturned")) == 3)
+
+    tab.click("Publish edition 3")
+    expect tab.has_text(css("body"), "has changed since")
+    expect anonymous().send(Server.editions.list("SAMPLE")).size == 2
+    tab.click("Publish edition 3")
+    expect anonymous().send(Server.editions.list("SAMPLE")).size == 3
+  })
 }
 
 test "a find that takes the place of the only one reviewed stops the first press" {
