@@ -1,7 +1,9 @@
 """Times an edition's pages in Chromium, for the scripts in test/."""
 import json
 import subprocess
+import tempfile
 import time
+from contextlib import contextmanager
 
 from built_server import URL
 
@@ -51,3 +53,15 @@ class Browser:
     def close(self):
         self.process.terminate()
         self.process.wait()
+
+
+@contextmanager
+def new_browser():
+    """A visitor's browser, which is closed afterward."""
+    # Chromium's helpers can outlive it and write to its profile, which may then be left behind.
+    with tempfile.TemporaryDirectory(ignore_cleanup_errors=True) as profile:
+        browser = Browser(profile)
+        try:
+            yield browser
+        finally:
+            browser.close()

@@ -1,10 +1,7 @@
 """Records a large site with correlations, for the scripts in test/."""
-import tempfile
 import time
-import urllib.request
 
-from browser import Browser
-from built_server import call, publish, start
+from built_server import call, publish
 
 
 def record_site(admin, code, columns, coin_layer, same):
@@ -28,21 +25,3 @@ def record_site(admin, code, columns, coin_layer, same):
     seconds.sort()
     print(f"{code} saves: {seconds[len(seconds) // 2]:.3f} s, and at most {seconds[-1]:.3f} s")
     assert seconds[-10] < 1
-
-
-def run(check):
-    """Gives `check` a city archaeologist on a new server, and a visitor's browser."""
-    admin = urllib.request.build_opener(urllib.request.HTTPCookieProcessor())
-
-    # Chromium's helpers can outlive it and write to its profile, which may then be left behind.
-    with tempfile.TemporaryDirectory(ignore_cleanup_errors=True) as folder:
-        server, browser = start(f"{folder}/data"), None
-        try:
-            browser = Browser(f"{folder}/profile")
-            call(admin, "account/sign_in", email="admin@example.com", password="a-password")
-            check(admin, browser)
-        finally:
-            server.kill()
-            server.wait()
-            if browser:
-                browser.close()

@@ -5,7 +5,9 @@ import sys
 
 sys.dont_write_bytecode = True
 sys.path.append(os.path.join(os.path.dirname(__file__), "..", "support"))
-from correlated_site import record_site, run
+from browser import new_browser
+from built_server import new_server
+from correlated_site import record_site
 
 
 def floor_in_parts(admin, browser):
@@ -17,4 +19,5 @@ def floor_in_parts(admin, browser):
     browser.expect_quick("ONE27", "2?show=layers", "tbody tr", 25)
 
 
-run(floor_in_parts)
+with new_server() as server, new_browser() as browser:
+    floor_in_parts(server.admin, browser)

@@ -2,13 +2,11 @@
 """Writes off a hoard of 300 coins beneath 3,000 layers, and times the comparison in Chromium."""
 import os
 import sys
-import tempfile
-import urllib.request
 
 sys.dont_write_bytecode = True
 sys.path.append(os.path.join(os.path.dirname(__file__), "..", "support"))
-from browser import Browser
-from built_server import call, publish, start
+from browser import new_browser
+from built_server import call, new_server, publish
 
 LAYERS, COINS = 3000, 300
 CODE = "HOARD27"
@@ -23,7 +21,6 @@ def mark(admin, coins, is_intrusive):
 
 def record_site(admin):
     """Edition 2 marks the hoard as intrusive. Edition 3 undoes that, but cuts it off."""
-    call(admin, "account/sign_in", email="admin@example.com", password="a-password")
     call(admin, "sites/open", **SITE, site={"name": "Hoard Field"})
     for number in range(1, LAYERS + COINS + 1):
         above = [number - 1] if number > 1 else []
@@ -41,26 +38,12 @@ def record_site(admin):
     publish(admin, **SITE)
 
 
-def check_pages(profile):
-    browser = Browser(profile)
-    try:
-        for edition, fallen in ((2, LAYERS + COINS), (3, LAYERS)):
-            browser.expect_quick(CODE, f"{edition}?since=1&show=changes", ".moved-dates li", fallen)
-            browser.expect_quick(CODE, f"{edition}?since=1&layer=1", ".lost-finds li", COINS)
-    finally:
-        browser.close()
+def check_pages(browser):
+    for edition, fallen in ((2, LAYERS + COINS), (3, LAYERS)):
+        browser.expect_quick(CODE, f"{edition}?since=1&show=changes", ".moved-dates li", fallen)
+        browser.expect_quick(CODE, f"{edition}?since=1&layer=1", ".lost-finds li", COINS)
 
 
-def main():
-    # Chromium's helpers can outlive it and write to its profile, which may then be left behind.
-    with tempfile.TemporaryDirectory(ignore_cleanup_errors=True) as folder:
-        server = start(f"{folder}/data")
-        try:
-            record_site(urllib.request.build_opener(urllib.request.HTTPCookieProcessor()))
-            check_pages(f"{folder}/profile")
-        finally:
-            server.kill()
-            server.wait()
-
-
-main()
+with new_server() as server, new_browser() as browser:
+    record_site(server.admin)
+    check_pages(browser)

@@ -8,14 +8,13 @@ import json
 import os
 import random
 import sys
-import tempfile
 import urllib.error
 import urllib.request
 from concurrent.futures import ThreadPoolExecutor
 
 sys.dont_write_bytecode = True
 sys.path.append(os.path.join(os.path.dirname(__file__), "..", "support"))
-from built_server import call, publish, start
+from built_server import call, new_server, publish
 
 LAYERS, FINDS, COLUMNS = 1000, 400, 10
 SITE = {"code": "BIG27"}
@@ -63,21 +62,13 @@ def main():
     }
     layers = [rng.randint(1, LAYERS) for _ in range(FINDS)]
     finds = [(layer, LAYERS - layer + rng.randint(1, 100)) for layer in layers]
-    admin = urllib.request.build_opener(urllib.request.HTTPCookieProcessor())
 
-    with tempfile.TemporaryDirectory() as data:
-        server = start(data)
-        try:
-            call(admin, "account/sign_in", email="admin@example.com", password="a-password")
-            record_site(admin, above, finds)
-            check_longest_loop(admin)
-            server.kill()
-            server.wait()
-            server = start(data)
-            latest = call(urllib.request.build_opener(), "editions/list", **SITE)[0]
-        finally:
-            server.kill()
-            server.wait()
+    with new_server() as server:
+        record_site(server.admin, above, finds)
+        check_longest_loop(server.admin)
+        server.kill()
+        server.start()
+        latest = call(urllib.request.build_opener(), "editions/list", **SITE)[0]
 
     first, second = years(above, finds[: FINDS // 2]), years(above, finds)
     changed = sum(first[layer] != second[layer] for layer in above)

@@ -2,13 +2,11 @@
 """Corrects the numbers of layers that touch hundreds or thousands of others, and times that."""
 import os
 import sys
-import tempfile
 import time
-import urllib.request
 
 sys.dont_write_bytecode = True
 sys.path.append(os.path.join(os.path.dirname(__file__), "..", "support"))
-from built_server import call, start
+from built_server import call, new_server
 
 SITE = {"code": "HUB27"}
 COLUMN, PARTS = range(1, 2501), range(2501, 3001)
@@ -47,21 +45,14 @@ def correct(admin, mistyped, number):
     assert seconds < MOST_SECONDS
 
 
-def main():
-    admin = urllib.request.build_opener(urllib.request.HTTPCookieProcessor())
-    with tempfile.TemporaryDirectory() as data:
-        server = start(data)
-        try:
-            call(admin, "account/sign_in", email="admin@example.com", password="a-password")
-            record_site(admin)
-            before = call(admin, "records/workbench", **SITE)["record"]
-            for number in (COLUMN[1000], TOPSOIL, FLOOR, NATURAL):
-                correct(admin, number, 999_999)
-                correct(admin, 999_999, number)
-            assert call(admin, "records/workbench", **SITE)["record"] == before
-        finally:
-            server.kill()
-            server.wait()
+def check_corrections(admin):
+    before = call(admin, "records/workbench", **SITE)["record"]
+    for number in (COLUMN[1000], TOPSOIL, FLOOR, NATURAL):
+        correct(admin, number, 999_999)
+        correct(admin, 999_999, number)
+    assert call(admin, "records/workbench", **SITE)["record"] == before
 
 
-main()
+with new_server() as server:
+    record_site(server.admin)
+    check_corrections(server.admin)

@@ -6,8 +6,9 @@ import urllib.error
 
 sys.dont_write_bytecode = True
 sys.path.append(os.path.join(os.path.dirname(__file__), "..", "support"))
-from built_server import call
-from correlated_site import record_site, run
+from browser import new_browser
+from built_server import call, new_server
+from correlated_site import record_site
 
 
 def two_columns(admin, browser):
@@ -27,4 +28,5 @@ def two_columns(admin, browser):
     browser.expect_quick("TWO27", "2?layer=1", ".equals", 500)
 
 
-run(two_columns)
+with new_server() as server, new_browser() as browser:
+    two_columns(server.admin, browser)
