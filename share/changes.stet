@@ -1,5 +1,7 @@
 // Which dates and conclusions differ between two versions of a record. The same comparison serves
 // two editions, the unpublished work, and a find that's still being typed.
+part changes_spec
+
 import ./dating { DatedRecord }
 import ./record { Conclusion }
 import ./sequence { LayerNumber }
@@ -48,80 +50,101 @@ pub fn date_changes(before: DatedRecord, after: DatedRecord) -> List<DateChange>
 
     (was, now) = (before.year_of(layer), after.year_of(layer))
     if was == now { continue }
-    has_risen = now is some(year) and before.predates(layer, year)
-    found.push(DateChange { layer, was, now, has_risen })
+    found.push(DateChange { layer, was, now, has_risen: has_risen(layer, before, after) })
   }
 
   found
 }
 
-// The conclusions that readers are told are overturned, by number, so none can come twice.
-pub fn overturned(before: DatedRecord, after: DatedRecord) -> Map<Int, Conclusion> {
-  claim every number: Int { result.get(number) == as_overturned(number, before, after) }
+// What readers are told has overturned a conclusion. If its layer's date hasn't risen, or the layer
+// is new, it's the conclusion's own wording that has changed, or that is new.
+pub type Ground = risen_date | new_wording
+
+// `conclusion` is the wording that's overturned, which is the later one if both are.
+pub data Overturning { conclusion: Conclusion, ground: Ground }
+
+// The conclusions that readers are told are overturned, by number, so none can come twice. Those
+// whose old wording has just been overturned come first.
+pub fn overturned(before: DatedRecord, after: DatedRecord) -> Map<Int, Overturning> {
+  claim every number: Int {
+    result.get(number)?.conclusion == as_overturned(number, before, after)
+  }
 
   // Whoever would now find a conclusion overturned is told, unless they'd already have found it so.
   claim every number: Int {
     if stands_in(before, number) != false and stands_in(after, number) == false {
-      result.get(number) == after.record.conclusions.get(number)
+      result.get(number)?.conclusion == after.record.conclusions.get(number)
     }
   }
 
   // Nothing is called overturned unless a find is against it, and either it's new, its layer's date
   // has risen or it stood before it was revised.
-  claim every number, conclusion in result {
-    not allows(after, conclusion)
+  claim every number, it in result {
+    not allows(after, it.conclusion)
       and (stands_in(before, number) is none
-        or is_dated_later(conclusion.layer, after, before)
+        or is_dated_later(it.conclusion.layer, after, before)
         or (stands_in(before, number) == true
-          and before.record.conclusions.get(number) != conclusion))
+          and before.record.conclusions.get(number) != it.conclusion))
   }
 
-  var fallen = before.record.conclusions.filter((_, conclusion) => falls(conclusion, before, after))
-  newer = after.record.conclusions.filter((number, conclusion) => {
-    if before.record.conclusions.get(number) is some(earlier)
-        and dating.against(earlier, before.dates) is not none {
-      before.record.layers.has(conclusion.layer) and falls(conclusion, before, after)
-    } else {
-      dating.against(conclusion, after.dates) is not none
-    }
-  })
+  claim every _, it in result {
+    (it.ground is :risen_date)
+      == (before.record.layers.has(it.conclusion.layer)
+        and is_dated_later(it.conclusion.layer, after, before))
+  }
 
-  spec older = fallen
-  for number, conclusion in newer {
+  first = before.record.conclusions.filter((_, earlier) => falls(earlier, before, after))
+  numbers = Set.of(first.keys() + after.record.conclusions.keys())
+  var found = Map<Int, Overturning>()
+  for number in numbers {
     invariant every other: Int {
-      fallen.get(other)
-        == if newer.has(other) and not _rest.has(other) {
-          newer.get(other)
+      found.get(other)?.conclusion
+        == if numbers.has(other) and not _rest.has(other) {
+          as_overturned(other, before, after)
         } else {
-          older.get(other)
+          none
         }
     }
 
-    fallen[number] = conclusion
+    conclusion = newly_overturned(number, before, after)
+      else overturned_but_dropped(number, before, after)
+      else overturned_again(number, before, after)
+      else continue
+    found[number] = Overturning { conclusion, ground: ground_of(conclusion, before, after) }
   }
 
-  fallen
+  found
 }
 
-spec fn as_overturned(number: Int, before: DatedRecord, after: DatedRecord) -> Conclusion? {
-  // It's new or stood as it was written then, and is overturned as it's written now.
-  if stands_in(before, number) != false and stands_in(after, number) == false {
-    return after.record.conclusions.get(number)
-  }
+// The first way: it's new or it stood, and it's overturned as it's now written.
+fn newly_overturned(number: Int, before: DatedRecord, after: DatedRecord) -> Conclusion? {
+  later = try after.record.conclusions.get(number)
+  is_overturned = dating.against(later, after.dates) is not none
+  if is_overturned and not was_overturned(number, before) { later } else { none }
+}
 
-  // It's been withdrawn, or revised so that it stands, but a reader may have relied on it.
-  if before.record.conclusions.get(number) is some(older)
-      and allows(before, older)
-      and not allows(after, older) {
-    return older
-  }
+// The second: the new dates overturn its old wording, which has been withdrawn or revised.
+fn overturned_but_dropped(number: Int, before: DatedRecord, after: DatedRecord) -> Conclusion? {
+  earlier = try before.record.conclusions.get(number)
+  if falls(earlier, before, after) { earlier } else { none }
+}
 
-  // It was overturned, but has been revised so that the old dates would have allowed it. A new
-  // layer had no old date, so that doesn't count.
-  newer = after.record.conclusions.get(number) else return none
-  is_overturned =
-    before.record.layers.has(newer.layer) and allows(before, newer) and not allows(after, newer)
-  if is_overturned { newer } else { none }
+// The third: it was overturned, and has been revised to fit an old date that has risen again.
+fn overturned_again(number: Int, before: DatedRecord, after: DatedRecord) -> Conclusion? {
+  later = try after.record.conclusions.get(number)
+  is_again = was_overturned(number, before)
+    and before.record.layers.has(later.layer)
+    and falls(later, before, after)
+  if is_again { later } else { none }
+}
+
+fn ground_of(conclusion: Conclusion, before: DatedRecord, after: DatedRecord) -> Ground {
+  layer = conclusion.layer
+  if before.record.layers.has(layer) and has_risen(layer, before, after) {
+    :risen_date
+  } else {
+    :new_wording
+  }
 }
 
 // The conclusions that were overturned, and that the new dates allow again, by number. One that
@@ -136,33 +159,20 @@ pub fn restored(before: DatedRecord, after: DatedRecord) -> Map<Int, Conclusion>
   }
 
   after.record.conclusions.filter((number, conclusion) => {
-    before.record.conclusions.get(number) is some(earlier)
-      and dating.against(earlier, before.dates) is not none
-      and falls(conclusion, after, before)
+    was_overturned(number, before) and falls(conclusion, after, before)
   })
 }
 
-spec fn as_restored(number: Int, before: DatedRecord, after: DatedRecord) -> Conclusion? {
-  older = before.record.conclusions.get(number) else return none
-  newer = after.record.conclusions.get(number) else return none
-  stands_again = not allows(before, older) and not allows(before, newer) and allows(after, newer)
-  if stands_again { newer } else { none }
+fn has_risen(layer: LayerNumber, before: DatedRecord, after: DatedRecord) -> Bool {
+  after.year_of(layer) is some(year) and before.predates(layer, year)
 }
 
-spec fn allows(dated: DatedRecord, conclusion: Conclusion) -> Bool {
-  if dated.year_of(conclusion.layer) is some(year) { year.number <= conclusion.by_year.number }
+fn was_overturned(number: Int, before: DatedRecord) -> Bool {
+  before.record.conclusions.get(number) is some(earlier)
+    and dating.against(earlier, before.dates) is not none
 }
 
-// The verdict that a version gives on its own conclusion, or none if it has no such conclusion.
-spec fn stands_in(dated: DatedRecord, number: Int) -> Bool? {
-  allows(dated, try dated.record.conclusions.get(number))
-}
-
-spec fn is_dated_later(layer: LayerNumber, dated: DatedRecord, other: DatedRecord) -> Bool {
-  dated.year_of(layer) is some(year)
-    and not dating.is_no_older_than(other.dates, layer, year.number)
-}
-
+// The dates of `from` allow this wording, and those of `to` don't.
 fn falls(conclusion: Conclusion, from: DatedRecord, to: DatedRecord) -> Bool {
   dating.against(conclusion, from.dates) is none
     and dating.against(conclusion, to.dates) is not none

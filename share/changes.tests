@@ -228,7 +228,8 @@ test "an overturned conclusion is reported even if it's quietly revised or withd
 
   // Its later wording is given if that's overturned too.
   told = laid_by(1, if year == 65 and not is_withdrawn { 65 } else { 60 })
-  expect overturned(before, DatedRecord(now)).into_list() == [(1, told)]
+  expect overturned(before, DatedRecord(now)).into_list()
+    == [(1, Overturning { conclusion: told, ground: :risen_date })]
 }
 
 test "a new conclusion counts as overturned too, even if its layer is new or it never stood" {

@@ -1,14 +1,14 @@
 // What has changed between two versions: the conclusions that fell or rose again, each date that
 // moved under the reason for it, the words that are new, and then every amendment.
 import icons { Icon }
-import ../../share/changes { DateChange }
+import ../../share/changes { DateChange, Overturning }
 import ../../share/dating { DatedRecord, Evidence }
 import ../../share/excavation { Site }
 import ../../share/record { Conclusion }
-import ../../share/reliance
+import ../../share/reliance { RestingDates }
 import ../../share/sequence { LayerNumber }
 import ../../share/wording { Brief, Passage }
-import ./parts { LayerLink, WouldStand, date_text, layer_name }
+import ./parts { LayerLink, NeedAndDate, WouldStand, date_text, layer_name }
 
 pub view ChangesSection(before: DatedRecord, after: DatedRecord) {
   live moved = changes.date_changes(before, after)
@@ -29,29 +29,19 @@ pub view ChangesSection(before: DatedRecord, after: DatedRecord) {
   </dl>
   if not @overturned.is_empty() or not @restored.is_empty() {
     <h2>"Conclusions"</h2>
-    for number, conclusion in @overturned {
-      <Reversal
-        conclusion={conclusion}
+    for number, overturning in @overturned {
+      <Overturned
+        overturning={overturning}
+        earlier={before.record.conclusions.get(number)}
         after={after}
-        moved={@moved}
         reasons={@reasons}
-        is_overturned={true}
-      >
-        <WouldStand conclusion={conclusion} dated={after} resting={@resting}/>
-        if before.record.conclusions.get(number) is some(earlier) and earlier != conclusion {
-          <EarlierWording earlier={earlier} later={conclusion} after={after}/>
-          <WouldStand conclusion={earlier} dated={after} resting={@resting}/>
-        }
-      </Reversal>
+        resting={@resting}
+      />
     }
     for _, conclusion in @restored {
-      <Reversal
-        conclusion={conclusion}
-        after={after}
-        moved={@moved}
-        reasons={@reasons}
-        is_overturned={false}
-      />
+      <Reversal conclusion={conclusion} is_overturned={false}>
+        <WhyMoved conclusion={conclusion} after={after} reasons={@reasons}/>
+      </Reversal>
     }
   }
   <h2>"Dates"</h2>
@@ -103,41 +93,49 @@ fn by_reason(moved: [DateChange], reasons: Map<LayerNumber, Brief>) -> Map<Text,
   groups
 }
 
-view Reversal(
-  conclusion: Conclusion,
-  after: DatedRecord,
-  moved: List<DateChange>,
-  reasons: Map<LayerNumber, Brief>,
-  is_overturned: Bool,
-  children: view(),
-) {
-  has_risen = moved.any(change => change.layer == conclusion.layer and change.has_risen)
-
+view Reversal(conclusion: Conclusion, is_overturned: Bool, children: view()) {
   <article class="finding reversal" class.overturned={is_overturned}>
     <p class="eyebrow">
       if is_overturned { "Overturned" } else { "Stands again" }
     </p>
     <h3>{conclusion.statement}</h3>
-    <p class="why">
-      "It needs "
-      <LayerLink record={after.record} number={conclusion.layer}/>
-      " by {conclusion.by_year}, "
-      if dating.against(conclusion, after.dates) is some(evidence) and not has_risen {
-        // It's new or was overturned by being revised, so no reason for a date would name the find.
-        "but that layer is no earlier than {evidence.find.year}. {objection(evidence)}"
-      } else {
-        if after.year_of(conclusion.layer) is none {
-          "and that layer now has no date."
-        } else if is_overturned {
-          "but that layer is now no earlier than {date_text(after.year_of(conclusion.layer))}."
-        } else {
-          "and that layer could now be as early as {date_text(after.year_of(conclusion.layer))}."
-        }
-        if reasons.get(conclusion.layer) is some(reason) { " {reason.text}" }
-      }
-    </p>
     children()
   </article>
+}
+
+// `earlier` is the conclusion as the earlier version has it, if it does.
+view Overturned(
+  overturning: Overturning,
+  earlier: Conclusion?,
+  after: DatedRecord,
+  reasons: Map<LayerNumber, Brief>,
+  resting: RestingDates,
+) {
+  conclusion = overturning.conclusion
+
+  <Reversal conclusion={conclusion} is_overturned={true}>
+    match overturning.ground {
+      :risen_date => <WhyMoved conclusion={conclusion} after={after} reasons={reasons}/>
+      // No reason for a date would name the find that's against it.
+      :new_wording => <p class="why">
+        <NeedAndDate conclusion={conclusion} dated={after}/>
+        ". {objection(after.dates[conclusion.layer])}"
+      </p>
+    }
+    <WouldStand conclusion={conclusion} dated={after} resting={resting}/>
+    if earlier is some(was) and was != conclusion {
+      <EarlierWording earlier={was} later={conclusion} after={after}/>
+      <WouldStand conclusion={was} dated={after} resting={resting}/>
+    }
+  </Reversal>
+}
+
+// Explains a conclusion's reversal by the reason that its layer's date has moved.
+view WhyMoved(conclusion: Conclusion, after: DatedRecord, reasons: Map<LayerNumber, Brief>) {
+  <p class="why">
+    <NeedAndDate conclusion={conclusion} dated={after} has_moved={true}/>
+    ". {reasons[conclusion.layer].text}"
+  </p>
 }
 
 fn objection(evidence: Evidence) -> Text {

@@ -5,7 +5,7 @@ import ../../share/record { Conclusion }
 import ../../share/reliance { RestingDates }
 import ./forms { Form, IconButton }
 import ./layer_panel { EvidenceChain }
-import ./parts { LayerLink, WouldStand }
+import ./parts { NeedAndDate, WouldStand }
 
 pub view ConclusionsSection(dated: DatedRecord, may_edit: Bool = false, on.open: Form) {
   live conclusions = dated.record.conclusions
@@ -56,17 +56,8 @@ view ConclusionCard(
     <h3>{conclusion.statement}</h3>
     <WouldStand conclusion={conclusion} dated={dated} resting={resting}/>
     <p class="why">
-      "It needs "
-      <LayerLink record={dated.record} number={conclusion.layer}/>
-      " by {conclusion.by_year}, "
-      match dated.year_of(conclusion.layer) {
-        none => "and that layer has no date."
-        some(year) => if @objection is none {
-          "and that layer could be as early as {year}."
-        } else {
-          "but that layer is no earlier than {year}:"
-        }
-      }
+      <NeedAndDate conclusion={conclusion} dated={dated}/>
+      if @objection is none { "." } else { ":" }
     </p>
     if @objection is some(evidence) {
       <EvidenceChain record={dated.record} evidence={evidence}/>

@@ -31,8 +31,12 @@ view Effects(before: DatedRecord, after: DatedRecord) {
 
   <div class="impact" class.overturns={not @overturned.is_empty()}>
     <p class="impact-headline" role="status">{headline(before, after)}</p>
-    <Statements conclusions={@overturned} label="Overturns" tone="danger"/>
-    <Statements conclusions={@restored} label="Restores" tone="success"/>
+    for _, it in @overturned {
+      <Statement conclusion={it.conclusion} label="Overturns" tone="danger"/>
+    }
+    for _, it in @restored {
+      <Statement conclusion={it} label="Restores" tone="success"/>
+    }
     // A link would leave the form behind.
     if not @moved.is_empty() {
       <MovedDates moved={@moved} after={after} has_links={false}/>
@@ -40,12 +44,10 @@ view Effects(before: DatedRecord, after: DatedRecord) {
   </div>
 }
 
-view Statements(conclusions: Map<Int, Conclusion>, label: Str, tone: Literal) {
-  for _, conclusion in conclusions {
-    <p class="impact-conclusion">
-      <span class="badge {tone}">{label}</span>" {conclusion.statement}"
-    </p>
-  }
+view Statement(conclusion: Conclusion, label: Str, tone: Literal) {
+  <p class="impact-conclusion">
+    <span class="badge {tone}">{label}</span>" {conclusion.statement}"
+  </p>
 }
 
 pub fn headline(before: DatedRecord, after: DatedRecord) -> Text {

@@ -59,6 +59,24 @@ pub view Verdict(conclusion: Conclusion, dated: DatedRecord) {
   }
 }
 
+// Sets what a conclusion needs against its layer's date, and leaves the sentence for its caller to
+// end. If `has_moved`, it says that the date is what it is "now".
+pub view NeedAndDate(conclusion: Conclusion, dated: DatedRecord, has_moved: Bool = false) {
+  now = if has_moved { "now " } else { "" }
+
+  "It needs "
+  <LayerLink record={dated.record} number={conclusion.layer}/>
+  " by {conclusion.by_year}, "
+  match dated.year_of(conclusion.layer) {
+    none => "and that layer {now}has no date"
+    some(year) => if dating.against(conclusion, dated.dates) is none {
+      "and that layer could {now}be as early as {year}"
+    } else {
+      "but that layer is {now}no earlier than {year}"
+    }
+  }
+}
+
 // Shows nothing unless the conclusion is overturned, and only because of correlations.
 pub view WouldStand(conclusion: Conclusion, dated: DatedRecord, resting: RestingDates) {
   if reliance.would_stand(conclusion, dated, resting) {
