@@ -3,6 +3,7 @@ import ./causes { Cause }
 import ./changes { DateChange }
 import ./dating { DatedRecord }
 import ./excavation { Site }
+import ./phrases { Step }
 import ./reasons { Gap }
 import ./record { Find, Record }
 import ./sequence { Chain, LayerNumber, Sequence }
@@ -86,8 +87,8 @@ fn lost(gap: Gap, find: Find) -> Text {
 // Lists every difference in what was recorded, whether or not it moved a date.
 pub fn amendments(before: Record, after: DatedRecord) -> List<Text> {
   layer_amendments(before, after)
-    + relation_amendments(before, after.record)
-    + correlation_amendments(before.sequence, after.record.sequence)
+    + step_amendments(:relation, before.sequence, after.record.sequence)
+    + step_amendments(:correlation, before.sequence, after.record.sequence)
     + find_amendments(before, after.record)
     + conclusion_amendments(before, after.record)
 }
@@ -103,43 +104,42 @@ fn layer_amendments(before: Record, after: DatedRecord) -> List<Text> {
 
       "Added layer {number}, {layer.title}, which {date}"
     }
-    (some(layer), none) => "Removed layer {number}, {layer.title}"
-    (some(earlier), some(layer)) =>
-      "Edited layer {number}, {layer.title}: {layer.edits_since(earlier)}"
+    (some(layer), none) => phrases.removed_layer(number, layer)
+    (some(earlier), some(layer)) => phrases.edited_layer(number, earlier, layer)
     (none, none) => never
   })
 }
 
-fn relation_amendments(before: Record, after: Record) -> List<Text> {
-  added =
-    after.sequence.relations().filter(((upper, lower)) => not before.sequence.lies_on(upper, lower))
-  removed =
-    before.sequence.relations().filter(((upper, lower)) => not after.sequence.lies_on(upper, lower))
-  added.sorted().map(((upper, lower)) => "Recorded that layer {upper} lies on {lower}")
-    + removed.sorted().map(((upper, lower)) => "Withdrew that layer {upper} lies on {lower}")
+fn step_amendments(kind: Step, before: Sequence, after: Sequence) -> List<Text> {
+  only_in(after, kind, before).map(((from, to)) => phrases.recorded_step(kind, from, to))
+    + only_in(before, kind, after).map(((from, to)) => phrases.withdrew_step(kind, from, to))
 }
 
-fn correlation_amendments(before: Sequence, after: Sequence) -> List<Text> {
-  added = after.correlations().filter(((layer, other)) => not before.is_correlated(layer, other))
-  removed = before.correlations().filter(((layer, other)) => not after.is_correlated(layer, other))
-  added.sorted().map(((layer, other)) => "Recorded that layer {layer} is the same as {other}")
-    + removed.sorted().map(((layer, other)) => "Withdrew that layer {layer} is the same as {other}")
+// The steps of one kind that `sequence` has and `other` lacks, in order of number.
+fn only_in(sequence: Sequence, kind: Step, other: Sequence) -> List<(LayerNumber, LayerNumber)> {
+  pairs = match kind {
+    :relation => sequence.relations().filter(((from, to)) => not other.lies_on(from, to))
+    :correlation =>
+      sequence.correlations().filter(((from, to)) => not other.is_correlated(from, to))
+  }
+
+  pairs.sorted()
 }
 
 fn find_amendments(before: Record, after: Record) -> List<Text> {
   differences(before.finds, after.finds, (number, was, now) => match (was, now) {
     (none, some(find)) => "Added find {number}, {find.in_full()}"
-    (some(find), none) => "Removed find {number}, {find.in_full()}"
-    (some(earlier), some(find)) => "Edited find {number}, {find.title}: {find.edits_since(earlier)}"
+    (some(find), none) => phrases.removed_find(number, find)
+    (some(earlier), some(find)) => phrases.edited_find(number, earlier, find)
     (none, none) => never
   })
 }
 
 fn conclusion_amendments(before: Record, after: Record) -> List<Text> {
   differences(before.conclusions, after.conclusions, (_, was, now) => match (was, now) {
-    (none, some(conclusion)) => "Concluded {conclusion.in_full()}"
-    (some(conclusion), none) => "Withdrew {conclusion.in_full()}"
-    (some(earlier), some(conclusion)) => "Revised {earlier.in_full()} to {conclusion.in_full()}"
+    (none, some(conclusion)) => phrases.concluded(conclusion)
+    (some(conclusion), none) => phrases.withdrew_conclusion(conclusion)
+    (some(earlier), some(conclusion)) => phrases.revised(earlier, conclusion)
     (none, none) => never
   })
 }
@@ -192,7 +192,7 @@ pub fn record_passages(before: Record, after: Record) -> List<Passage> {
 
 // Says which kind of step leads from one layer of a chain to the next.
 pub fn step(sequence: Sequence, upper: LayerNumber, lower: LayerNumber) -> Str {
-  if sequence.lies_on(upper, lower) { "lies on" } else { "is the same as" }
+  if sequence.lies_on(upper, lower) { Step.relation.words } else { Step.correlation.words }
 }
 
 // `proposed` is the sequence that would have the loop.

@@ -3,6 +3,7 @@
 import calls { Edit, Seen }
 import server/backend { Tx, User }
 import ../share/departures { Known }
+import ../share/phrases
 import ../share/record { Conclusion, Record }
 import ./access
 import ./records
@@ -29,7 +30,7 @@ export mutation add(
   records.check_same_layers(working, [conclusion.layer], known)
   working.last_conclusion += 1
   working.record.conclusions[working.last_conclusion] = conclusion
-  text = "Concluded {conclusion.in_full()}"
+  text = phrases.concluded(conclusion)
   records.save(edit db, edit tx, user, code, working, text)
 }
 
@@ -47,7 +48,7 @@ export mutation update(
   conclusion = change.over(saved)
   records.check_same_layers(working, [conclusion.layer], known)
   working.record.conclusions[number] = conclusion
-  text = "Revised {saved.in_full()} to {conclusion.in_full()}"
+  text = phrases.revised(saved, conclusion)
   records.save(edit db, edit tx, user, code, working, text)
   conclusion
 }
@@ -66,7 +67,7 @@ export mutation withdraw(
   seen.check_unchanged(NumberedConclusion { number, conclusion })
   records.check_same_layers(working, [conclusion.layer], known)
   working.record.conclusions.swap_remove(number)
-  text = "Withdrew {conclusion.in_full()}"
+  text = phrases.withdrew_conclusion(conclusion)
   records.save(edit db, edit tx, user, code, working, text)
 }
 

@@ -3,6 +3,7 @@ import calls { Edit, Seen }
 import time
 import server/backend { Tx, User }
 import ../share/departures { Known }
+import ../share/phrases
 import ../share/record { Find, Record }
 import ./access
 import ./records
@@ -49,7 +50,7 @@ export mutation update(
   records.check_same_layers(working, [find.layer], known)
   check_not_future(find, tx.now)
   working.record.finds[number] = find
-  text = "Edited find {number}, {find.title}: {find.edits_since(saved)}"
+  text = phrases.edited_find(number, saved, find)
   records.save(edit db, edit tx, user, code, working, text)
   find
 }
@@ -68,7 +69,7 @@ export mutation remove(
   seen.check_unchanged(NumberedFind { number, find })
   records.check_same_layers(working, [find.layer], known)
   working.record.finds.swap_remove(number)
-  text = "Removed find {number}, {find.in_full()}"
+  text = phrases.removed_find(number, find)
   records.save(edit db, edit tx, user, code, working, text)
 }
 

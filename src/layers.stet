@@ -2,6 +2,7 @@
 import calls { Edit, Seen }
 import server/backend { Tx, User }
 import ../share/departures { Departure, Known }
+import ../share/phrases
 import ../share/record { Layer, Record }
 import ../share/renumbering
 import ../share/sequence { LayerNumber }
@@ -48,7 +49,7 @@ export mutation update(
   saved = saved_layer(working.record, number)
   layer = change.over(saved)
   working.record.layers[number] = layer
-  text = "Edited layer {number}, {layer.title}: {layer.edits_since(saved)}"
+  text = phrases.edited_layer(number, saved, layer)
   records.save(edit db, edit tx, user, code, working, text)
   layer
 }
@@ -142,7 +143,7 @@ export mutation remove(
 
   working.record.layers.swap_remove(number)
   working.departures.push(Departure { from: number, to: none })
-  text = "Removed layer {number}, {layer.title}"
+  text = phrases.removed_layer(number, layer)
   records.save(edit db, edit tx, user, code, working, text)
 }
 
@@ -158,7 +159,7 @@ export mutation relate(
   var working = access.working_record(db, user, code)
   records.check_same_layers(working, [upper, lower], known)
   working.record.sequence.add(upper, lower)
-  text = "Recorded that layer {upper} lies on {lower}"
+  text = phrases.recorded_step(:relation, upper, lower)
   records.save(edit db, edit tx, user, code, working, text)
 }
 
@@ -175,7 +176,7 @@ export mutation unrelate(
   records.check_same_layers(working, [upper, lower], known)
   check_recorded(working.record, [upper, lower])
   working.record.sequence.remove(upper, lower)
-  text = "Withdrew that layer {upper} lies on {lower}"
+  text = phrases.withdrew_step(:relation, upper, lower)
   records.save(edit db, edit tx, user, code, working, text)
 }
 
@@ -191,7 +192,7 @@ export mutation correlate(
   var working = access.working_record(db, user, code)
   records.check_same_layers(working, [layer, other], known)
   working.record.sequence.correlate(layer, other)
-  text = "Recorded that layer {layer} is the same as {other}"
+  text = phrases.recorded_step(:correlation, layer, other)
   records.save(edit db, edit tx, user, code, working, text)
 }
 
@@ -208,7 +209,7 @@ export mutation uncorrelate(
   records.check_same_layers(working, [layer, other], known)
   check_recorded(working.record, [layer, other])
   working.record.sequence.uncorrelate(layer, other)
-  text = "Withdrew that layer {layer} is the same as {other}"
+  text = phrases.withdrew_step(:correlation, layer, other)
   records.save(edit db, edit tx, user, code, working, text)
 }
 

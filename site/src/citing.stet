@@ -2,6 +2,7 @@
 import icons { Icon }
 import widgets/toasts
 import ../../src/citations { Citation }
+import ./parts { conclusions_overturned, dates_changed }
 
 pub view CiteButton(code: Text, number: Int, cited: List<Citation>) {
   live is_cited = cited.any(citation => citation.code == code and citation.number == number)
@@ -46,10 +47,8 @@ pub view CitationNews(citation: Citation) {
 }
 
 fn counts_in_words(citation: Citation) -> Text {
-  var words = [
-    "{citation.changed_dates.with_noun("date", "dates")} changed",
-    "{citation.overturned.with_noun("conclusion", "conclusions")} overturned",
-  ].join(", ")
+  var words =
+    "{dates_changed(citation.changed_dates)}, {conclusions_overturned(citation.overturned)}"
   if citation.removed_layers > 0 {
     words.add(", {citation.removed_layers.with_noun("layer", "layers")} removed")
   }

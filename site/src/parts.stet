@@ -15,7 +15,11 @@ pub fn date_text(year: Year?) -> Text {
 }
 
 pub fn layer_name(record: Record, number: LayerNumber) -> Text {
-  "{number} {record.layers.get(number)?.title else "(removed)"}"
+  "{number} {layer_title(record, number)}"
+}
+
+fn layer_title(record: Record, number: LayerNumber) -> Str {
+  record.layers.get(number)?.title else "(removed)"
 }
 
 // Opens the layer in the sequence of whichever version is on the screen, still compared with the
@@ -31,7 +35,7 @@ pub view LayerLink(record: Record, number: LayerNumber) {
       }
     }
   >
-    <b>"{number}"</b>" {record.layers.get(number)?.title else "(removed)"}"
+    <b>"{number}"</b>" {layer_title(record, number)}"
   </a>
 }
 
@@ -94,17 +98,21 @@ pub fn extent_of(summary: Summary) -> Text {
   "{summary.layer_count.with_noun("layer", "layers")}, {summary.find_count.with_noun("find", "finds")}"
 }
 
+pub fn dates_changed(count: Int) -> Text { "{count.with_noun("date", "dates")} changed" }
+
+pub fn conclusions_overturned(count: Int) -> Text {
+  "{count.with_noun("conclusion", "conclusions")} overturned"
+}
+
 // What an edition changed, if anything.
 pub view ChangeBadges(summary: Summary) {
   if summary.changed_dates == 0 and summary.overturned == 0 { return }
   <div class="row change-badges">
     if summary.changed_dates > 0 {
-      <span class="badge moved">"{summary.changed_dates.with_noun("date", "dates")} changed"</span>
+      <span class="badge moved">{dates_changed(summary.changed_dates)}</span>
     }
     if summary.overturned > 0 {
-      <span class="badge danger">
-        "{summary.overturned.with_noun("conclusion", "conclusions")} overturned"
-      </span>
+      <span class="badge danger">{conclusions_overturned(summary.overturned)}</span>
     }
   </div>
 }
