@@ -1,97 +1,5 @@
-// Proves that the search for a loop through a correlation finds every one, and only real ones.
+// Proves that the search for a new loop finds every one, and only real ones.
 part of sequence
-
-// What's true of a layer, and passes up each step, is true of all that's at or above it.
-pub proof fn passes_up(sequence: Sequence, bottom: LayerNumber, holds: fn(LayerNumber) -> Bool) {
-  require holds(bottom) and is_passed_up(sequence, holds)
-  claim every top: LayerNumber {
-    if sequence.is_at_or_above(top, bottom) { holds(top) }
-  }
-
-  prove every chain: Chain {
-    if chain.size > 0 and sequence.leads_down(chain, chain[0], bottom) { holds(chain[0]) }
-  } by {
-    passes_along(sequence, chain, bottom, holds)
-  }
-}
-
-pub spec fn is_passed_up(sequence: Sequence, holds: fn(LayerNumber) -> Bool) -> Bool {
-  every upper: LayerNumber {
-    every lower: LayerNumber {
-      if sequence.is_step(upper, lower) and holds(lower) { holds(upper) }
-    }
-  }
-}
-
-proof fn passes_along(
-  sequence: Sequence,
-  chain: [LayerNumber],
-  bottom: LayerNumber,
-  holds: fn(LayerNumber) -> Bool,
-) {
-  require holds(bottom) and is_passed_up(sequence, holds)
-  claim if chain.size > 0 and sequence.leads_down(chain, chain[0], bottom) { holds(chain[0]) }
-
-  if chain.size > 1 { passes_along(sequence, chain[1..], bottom, holds) }
-}
-
-// Being at or above `bottom` is one such thing.
-pub proof fn steps_up(sequence: Sequence, bottom: LayerNumber) {
-  claim sequence.is_at_or_above(bottom, bottom)
-  claim every upper: LayerNumber {
-    every lower: LayerNumber {
-      if sequence.is_step(upper, lower) and sequence.is_at_or_above(lower, bottom) {
-        sequence.is_at_or_above(upper, bottom)
-      }
-    }
-  }
-
-  prove sequence.leads_down([bottom], bottom, bottom)
-  prove every upper: LayerNumber {
-    every chain: Chain {
-      if chain.size > 0
-          and sequence.leads_down(chain, chain[0], bottom)
-          and sequence.is_step(upper, chain[0]) {
-        sequence.is_at_or_above(upper, bottom)
-      }
-    }
-  } by {
-    any_length(sequence, [upper] + chain, upper, bottom)
-  }
-}
-
-// A Chain can only be so long, but a longer one repeats a layer, and so can be cut short.
-proof fn any_length(sequence: Sequence, chain: [LayerNumber], top: Int, bottom: Int) {
-  require sequence.leads_down(chain, top, bottom)
-  claim sequence.is_at_or_above(top, bottom)
-
-  if chain.size > 999_999 {
-    if chain.all_distinct(layer => Int(layer)) {
-      pigeonhole_in_range(chain, layer => Int(layer), 1, 1_000_000)
-    }
-
-    prove every j in 0..chain.size {
-      every i in 0..j {
-        if chain[i] == chain[j] { sequence.is_at_or_above(top, bottom) }
-      }
-    } by {
-      any_length(sequence, chain[..i] + chain[j..], top, bottom)
-    }
-  }
-}
-
-proof fn stays_above(
-  sequence: Sequence,
-  top: LayerNumber,
-  middle: LayerNumber,
-  bottom: LayerNumber,
-) {
-  require sequence.is_at_or_above(top, middle) and sequence.is_at_or_above(middle, bottom)
-  claim sequence.is_at_or_above(top, bottom)
-
-  steps_up(sequence, bottom)
-  passes_up(sequence, middle, layer => sequence.is_at_or_above(layer, bottom))
-}
 
 // Correlations can be followed either way, so a layer is at or above all of its deposit.
 proof fn reaches_its_deposit(sequence: Sequence, layer: LayerNumber, other: LayerNumber) {
