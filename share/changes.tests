@@ -71,7 +71,7 @@ test "a find's move is only blamed if it took the find off the chain" {
     == [:other_layer(5), :no_relation(1, 2)]
 }
 
-test "a chain that's cut twice has both cuts given, from the top down" {
+test "a chain with two missing steps has both given, from the top down" {
   before = record_of([(1, 2), (2, 3), (3, 4)], [coin(4, 200)])
   expect gaps_of_top(before, record_of([(2, 3), (5, 1)], [coin(4, 200)]))
     == [:no_relation(1, 2), :no_relation(3, 4)]
@@ -292,12 +292,12 @@ test "a conclusion that only stands because it was revised doesn't stand again" 
   expect restored(before, after).is_empty()
 }
 
-// 300 layers, each lying on the next, apart from those in `cut`.
-fn deep_site(finds: [Find], cut: [Int] = []) -> Record {
+// 300 layers, each lying on the next, apart from those whose step is `missing`.
+fn deep_site(finds: [Find], missing: [Int] = []) -> Record {
   pairs = List.filled_by(299, i => (i + 1, i + 2))
   Record {
     ..record_of(pairs, finds),
-    sequence: sequence_of(pairs.filter(pair => not cut.has(pair.0))),
+    sequence: sequence_of(pairs.filter(pair => not missing.has(pair.0))),
   }
 }
 
@@ -318,8 +318,8 @@ test "a find that's moved and redated doesn't have the site searched again for e
 
 test "whatever moves the dates, comparing takes little more work than dating" {
   find = coin(each(300, 280), each(100, 200), is_intrusive: each(false, true))
-  cut = each<List<Int>>([150], [100, 200], [50, 100, 150, 200, 250, 290])
-  (whole, broken) = (deep_site([coin(290, 100)]), deep_site([find], cut))
+  missing = each<List<Int>>([150], [100, 200], [50, 100, 150, 200, 250, 290])
+  (whole, broken) = (deep_site([coin(290, 100)]), deep_site([find], missing))
   expect_quick_comparison(whole, broken)
   expect_quick_comparison(broken, whole)
 }
@@ -333,7 +333,7 @@ test "however a hoard is lost, comparing takes little more work than dating" {
   after = each(
     deep_site(hoard(is_intrusive: true)),
     deep_site([]),
-    deep_site(hoard(is_intrusive: false), cut: [200]),
+    deep_site(hoard(is_intrusive: false), missing: [200]),
     deep_site(List.filled_by(60, i => coin(1 + i, 100))),
   )
   expect_quick_comparison(deep_site(hoard(is_intrusive: false)), after)

@@ -1,4 +1,4 @@
-// Proves that the breaks which are found in a chain are enough, and that each is needed.
+// Proves that the missing steps which are found in a chain are enough, and that each is needed.
 part of reasons
 
 // What's true of a layer, and passes up each step, is true of all that would be above it.
@@ -127,7 +127,7 @@ proof fn stays_above(sequence: Sequence, undone: [Gap], middle: LayerNumber, bot
 // Putting back more steps never takes a layer from above another.
 proof fn more_undone(sequence: Sequence, fewer: [Gap], more: [Gap], bottom: LayerNumber) {
   require every gap in fewer {
-    if gap.cut() is not none { more.has(gap) }
+    if gap.missing_step() is not none { more.has(gap) }
   }
 
   claim every top: LayerNumber {
@@ -135,15 +135,15 @@ proof fn more_undone(sequence: Sequence, fewer: [Gap], more: [Gap], bottom: Laye
   }
 }
 
-// Both ends of this break would be above `bottom`, so it's no matter which way it's crossed.
+// Both ends of this missing step would be above `bottom`, so it's no matter which way it's crossed.
 spec fn is_mended(gap: Gap, bottom: LayerNumber, sequence: Sequence, found: [Gap]) -> Bool {
-  if gap.cut() is some((upper, lower)) {
+  if gap.missing_step() is some((upper, lower)) {
     would_be_above(sequence, found, upper, bottom)
       and would_be_above(sequence, found, lower, bottom)
   }
 }
 
-// What `breaks` knows of the breaks that it has found, and of the layers that it has yet to climb.
+// What `missing_steps` knows of the steps that it has named, and of the layers still to climb.
 spec fn is_needed_up_to(
   rest: [LayerNumber],
   base: LayerNumber,
@@ -163,8 +163,8 @@ spec fn is_needed_up_to(
     })
 }
 
-// One turn of the loop in `breaks`, which makes `more` from `found`.
-proof fn one_more_break(
+// One turn of the loop in `missing_steps`, which makes `more` from `found`.
+proof fn one_more_missing_step(
   rest: [LayerNumber],
   at: Int,
   new: Gap,
@@ -177,7 +177,7 @@ proof fn one_more_break(
   require 0 < at < rest.size and sequence.is_at_or_above(rest[at], base)
   require every i in 0..at { not sequence.is_at_or_above(rest[i], base) }
   require is_needed_up_to(rest, base, bottom, sequence, found)
-  require new.cut() == (rest[at - 1], rest[at])
+  require new.missing_step() == (rest[at - 1], rest[at])
   require every gap: Gap { more.has(gap) == (found.has(gap) or gap == new) }
 
   claim not would_be_step(sequence, found, rest[at - 1], rest[at])
@@ -211,7 +211,7 @@ proof fn adds_nothing(
   lower: LayerNumber,
   bottom: LayerNumber,
 ) {
-  require every gap in more { found.has(gap) or gap.cut() == (upper, lower) }
+  require every gap in more { found.has(gap) or gap.missing_step() == (upper, lower) }
   require not would_be_above(sequence, found, upper, bottom)
   require not would_be_above(sequence, found, lower, bottom)
   claim every top: LayerNumber {
@@ -231,7 +231,7 @@ proof fn only_adds_above(
   lower: LayerNumber,
   bottom: LayerNumber,
 ) {
-  require every gap in more { found.has(gap) or gap.cut() == (upper, lower) }
+  require every gap in more { found.has(gap) or gap.missing_step() == (upper, lower) }
   require would_be_above(sequence, found, lower, bottom)
   require every gap in found { is_mended(gap, bottom, sequence, found) }
 
@@ -253,7 +253,7 @@ proof fn only_adds_above(
 proof fn out_of_reach(chain: [LayerNumber], place: LayerNumber, sequence: Sequence, undone: [Gap]) {
   require chain.size > 0
   require every i in 0..chain.size { not sequence.is_at_or_above(chain[i], place) }
-  require every gap in undone { is_missing_link(gap, chain, sequence) }
+  require every gap in undone { names_a_missing_step(gap, chain, sequence) }
   claim not would_be_above(sequence, undone, chain[0], place)
 
   being_above_passes_up(sequence, [], place)
@@ -261,7 +261,7 @@ proof fn out_of_reach(chain: [LayerNumber], place: LayerNumber, sequence: Sequen
   passes_up(sequence, undone, place, layer => would_be_above(sequence, [], layer, place))
 }
 
-// A chain that's unbroken down to a layer is above all that the layer is.
+// A chain with no step missing down to a layer is above all that the layer is.
 proof fn carries_on(sequence: Sequence, chain: [LayerNumber], bottom: LayerNumber) {
   require chain.size > 0 and sequence.is_at_or_above(chain[chain.size - 1], bottom)
   claim if sequence.leads_down(chain, chain[0], chain[chain.size - 1]) {
@@ -277,17 +277,17 @@ proof fn carries_on(sequence: Sequence, chain: [LayerNumber], bottom: LayerNumbe
 }
 
 // Two lists of gaps that name the same steps put the same layers above others.
-proof fn same_steps(sequence: Sequence, found: [Gap], apart: [Gap], bottom: LayerNumber) {
+proof fn same_steps(sequence: Sequence, found: [Gap], in_chain: [Gap], bottom: LayerNumber) {
   require every gap: Gap {
-    if gap.cut() is not none { found.has(gap) == apart.has(gap) }
+    if gap.missing_step() is not none { found.has(gap) == in_chain.has(gap) }
   }
 
   claim every top: LayerNumber {
-    would_be_above(sequence, found, top, bottom) == would_be_above(sequence, apart, top, bottom)
+    would_be_above(sequence, found, top, bottom) == would_be_above(sequence, in_chain, top, bottom)
   }
 
-  more_undone(sequence, found, apart, bottom)
-  more_undone(sequence, apart, found, bottom)
+  more_undone(sequence, found, in_chain, bottom)
+  more_undone(sequence, in_chain, found, bottom)
 }
 
 // If a layer of a chain is above `bottom`, so is the one that begins its piece.

@@ -38,7 +38,9 @@ pub fn reason(cause: Cause, has_risen: Bool) -> Text {
   find = cause.evidence.find
   var sentence = "Find {cause.evidence.find_number}, {find.title}, "
   for i, gap in cause.gaps {
-    if i > 0 and cause.gaps[i - 1].cut() is not none and gap.cut() is some((upper, lower)) {
+    if i > 0
+        and cause.gaps[i - 1].missing_step() is not none
+        and gap.missing_step() is some((upper, lower)) {
       link = match (cause.gaps[i - 1], gap) {
         (:no_relation(_, _), :no_relation(_, _)) => "on"
         (_, :no_relation(_, _)) => "as lying on"
