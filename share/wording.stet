@@ -2,10 +2,11 @@
 import ./causes { Cause }
 import ./changes { DateChange }
 import ./dating { DatedRecord }
+import ./departures { Fate }
 import ./excavation { Site }
 import ./phrases { Step }
 import ./reasons { Gap }
-import ./record { Find, Record }
+import ./record { Find, Layer, Record }
 import ./sequence { Chain, LayerNumber, Sequence }
 
 // How many finds a reason names, anywhere but in the layer's panel.
@@ -213,4 +214,16 @@ pub fn loop_refusal(chain: Chain, proposed: Sequence) -> Text {
   }
 
   "That would put layer {chain[0]} above itself: {steps}."
+}
+
+// Says that `holder` has the number now, and what became of the layer that a form meant by it.
+// Returns none if the number hasn't passed.
+pub fn number_refusal(number: LayerNumber, holder: Layer, meant: Fate) -> Text? {
+  another = "Layer {number} is now another layer, “{holder.title}”. The one that had that number"
+  match meant {
+    :kept => none
+    :returned => "Layer {number} is now “{holder.title}” again, but another has had that number."
+    :corrected(to) => "{another} has been corrected to {to}."
+    :removed => "{another} has been removed."
+  }
 }

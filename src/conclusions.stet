@@ -6,7 +6,8 @@ import ../share/departures { Known }
 import ../share/phrases
 import ../share/record { Conclusion, Record }
 import ./access
-import ./records
+import ./layer_numbers
+import ./saving
 import ./state { State }
 
 pub data NumberedConclusion { number: Int, conclusion: Conclusion }
@@ -27,11 +28,11 @@ export mutation add(
   }
 
   var working = access.working_record(db, user, code)
-  records.check_same_layers(working, [conclusion.layer], known)
+  layer_numbers.check_same_layers(working, [conclusion.layer], known)
   working.last_conclusion += 1
   working.record.conclusions[working.last_conclusion] = conclusion
   text = phrases.concluded(conclusion)
-  records.save(edit db, edit tx, user, code, working, text)
+  saving.save(edit db, edit tx, user, code, working, text)
 }
 
 export mutation update(
@@ -46,10 +47,10 @@ export mutation update(
   var working = access.working_record(db, user, code)
   saved = saved_conclusion(working.record, number)
   conclusion = change.over(saved)
-  records.check_same_layers(working, [conclusion.layer], known)
+  layer_numbers.check_same_layers(working, [conclusion.layer], known)
   working.record.conclusions[number] = conclusion
   text = phrases.revised(saved, conclusion)
-  records.save(edit db, edit tx, user, code, working, text)
+  saving.save(edit db, edit tx, user, code, working, text)
   conclusion
 }
 
@@ -65,10 +66,10 @@ export mutation withdraw(
   var working = access.working_record(db, user, code)
   conclusion = saved_conclusion(working.record, number)
   seen.check_unchanged(NumberedConclusion { number, conclusion })
-  records.check_same_layers(working, [conclusion.layer], known)
+  layer_numbers.check_same_layers(working, [conclusion.layer], known)
   working.record.conclusions.swap_remove(number)
   text = phrases.withdrew_conclusion(conclusion)
-  records.save(edit db, edit tx, user, code, working, text)
+  saving.save(edit db, edit tx, user, code, working, text)
 }
 
 fn saved_conclusion(record: Record, number: Int) -> Conclusion {

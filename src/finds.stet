@@ -6,7 +6,8 @@ import ../share/departures { Known }
 import ../share/phrases
 import ../share/record { Find, Record }
 import ./access
-import ./records
+import ./layer_numbers
+import ./saving
 import ./state { State }
 
 pub data NumberedFind { number: Int, find: Find }
@@ -27,12 +28,12 @@ export mutation add(
   }
 
   var working = access.working_record(db, user, code)
-  records.check_same_layers(working, [find.layer], known)
+  layer_numbers.check_same_layers(working, [find.layer], known)
   check_not_future(find, tx.now)
   working.last_find += 1
   working.record.finds[working.last_find] = find
   text = "Recorded find {working.last_find}, {find.in_full()}"
-  records.save(edit db, edit tx, user, code, working, text)
+  saving.save(edit db, edit tx, user, code, working, text)
 }
 
 export mutation update(
@@ -47,11 +48,11 @@ export mutation update(
   var working = access.working_record(db, user, code)
   saved = saved_find(working.record, number)
   find = change.over(saved)
-  records.check_same_layers(working, [find.layer], known)
+  layer_numbers.check_same_layers(working, [find.layer], known)
   check_not_future(find, tx.now)
   working.record.finds[number] = find
   text = phrases.edited_find(number, saved, find)
-  records.save(edit db, edit tx, user, code, working, text)
+  saving.save(edit db, edit tx, user, code, working, text)
   find
 }
 
@@ -67,10 +68,10 @@ export mutation remove(
   var working = access.working_record(db, user, code)
   find = saved_find(working.record, number)
   seen.check_unchanged(NumberedFind { number, find })
-  records.check_same_layers(working, [find.layer], known)
+  layer_numbers.check_same_layers(working, [find.layer], known)
   working.record.finds.swap_remove(number)
   text = phrases.removed_find(number, find)
-  records.save(edit db, edit tx, user, code, working, text)
+  saving.save(edit db, edit tx, user, code, working, text)
 }
 
 fn saved_find(record: Record, number: Int) -> Find {

@@ -7,7 +7,8 @@ import ../share/record { Layer, Record }
 import ../share/renumbering
 import ../share/sequence { LayerNumber }
 import ./access
-import ./records
+import ./layer_numbers
+import ./saving
 import ./state { State }
 
 pub data NumberedLayer { number: LayerNumber, layer: Layer }
@@ -25,14 +26,14 @@ export mutation add(
   known: Known = Known {},
 ) {
   var working = access.working_record(db, user, code)
-  records.check_same_layers(working, above + below, known)
+  layer_numbers.check_same_layers(working, above + below, known)
   edit record = working.record
   check_unused(record, number)
   record.layers[number] = layer
   for upper in above { record.sequence.add(upper, number) }
   for lower in below { record.sequence.add(number, lower) }
   text = "Recorded layer {number}, {layer.title}{listed("under", above)}{listed("on", below)}"
-  records.save(edit db, edit tx, user, code, working, text)
+  saving.save(edit db, edit tx, user, code, working, text)
 }
 
 export mutation update(
@@ -45,12 +46,12 @@ export mutation update(
   known: Known = Known {},
 ) -> Layer {
   var working = access.working_record(db, user, code)
-  records.check_same_layers(working, [number], known)
+  layer_numbers.check_same_layers(working, [number], known)
   saved = saved_layer(working.record, number)
   layer = change.over(saved)
   working.record.layers[number] = layer
   text = phrases.edited_layer(number, saved, layer)
-  records.save(edit db, edit tx, user, code, working, text)
+  saving.save(edit db, edit tx, user, code, working, text)
   layer
 }
 
@@ -93,7 +94,7 @@ export mutation correct_number(
 
   mistyped = seen.value.number
   var working = access.working_record(db, user, code)
-  records.check_same_layers(working, [mistyped], known)
+  layer_numbers.check_same_layers(working, [mistyped], known)
   layer = saved_layer(working.record, mistyped)
   seen.check_unchanged(NumberedLayer { number: mistyped, layer })
   if number == mistyped { return }
@@ -102,7 +103,7 @@ export mutation correct_number(
   working.record = renumbering.renumbered(working.record, mistyped, number)
   working.departures.push(Departure { from: mistyped, to: number })
   text = "Corrected the number of layer {mistyped}, {layer.title}, to {number}"
-  records.save(edit db, edit tx, user, code, working, text)
+  saving.save(edit db, edit tx, user, code, working, text)
 }
 
 // Editions are compared by number. If a published layer got another, readers wouldn't be told when
@@ -128,7 +129,7 @@ export mutation remove(
 ) {
   number = seen.value.number
   var working = access.working_record(db, user, code)
-  records.check_same_layers(working, [number], known)
+  layer_numbers.check_same_layers(working, [number], known)
   layer = saved_layer(working.record, number)
   seen.check_unchanged(NumberedLayer { number, layer })
   if not working.record.sequence.correlated_with(number).is_empty() {
@@ -144,7 +145,7 @@ export mutation remove(
   working.record.layers.swap_remove(number)
   working.departures.push(Departure { from: number, to: none })
   text = phrases.removed_layer(number, layer)
-  records.save(edit db, edit tx, user, code, working, text)
+  saving.save(edit db, edit tx, user, code, working, text)
 }
 
 export mutation relate(
@@ -157,10 +158,10 @@ export mutation relate(
   known: Known = Known {},
 ) {
   var working = access.working_record(db, user, code)
-  records.check_same_layers(working, [upper, lower], known)
+  layer_numbers.check_same_layers(working, [upper, lower], known)
   working.record.sequence.add(upper, lower)
   text = phrases.recorded_step(:relation, upper, lower)
-  records.save(edit db, edit tx, user, code, working, text)
+  saving.save(edit db, edit tx, user, code, working, text)
 }
 
 export mutation unrelate(
@@ -173,11 +174,11 @@ export mutation unrelate(
   known: Known = Known {},
 ) {
   var working = access.working_record(db, user, code)
-  records.check_same_layers(working, [upper, lower], known)
+  layer_numbers.check_same_layers(working, [upper, lower], known)
   check_recorded(working.record, [upper, lower])
   working.record.sequence.remove(upper, lower)
   text = phrases.withdrew_step(:relation, upper, lower)
-  records.save(edit db, edit tx, user, code, working, text)
+  saving.save(edit db, edit tx, user, code, working, text)
 }
 
 export mutation correlate(
@@ -190,10 +191,10 @@ export mutation correlate(
   known: Known = Known {},
 ) {
   var working = access.working_record(db, user, code)
-  records.check_same_layers(working, [layer, other], known)
+  layer_numbers.check_same_layers(working, [layer, other], known)
   working.record.sequence.correlate(layer, other)
   text = phrases.recorded_step(:correlation, layer, other)
-  records.save(edit db, edit tx, user, code, working, text)
+  saving.save(edit db, edit tx, user, code, working, text)
 }
 
 export mutation uncorrelate(
@@ -206,11 +207,11 @@ export mutation uncorrelate(
   known: Known = Known {},
 ) {
   var working = access.working_record(db, user, code)
-  records.check_same_layers(working, [layer, other], known)
+  layer_numbers.check_same_layers(working, [layer, other], known)
   check_recorded(working.record, [layer, other])
   working.record.sequence.uncorrelate(layer, other)
   text = phrases.withdrew_step(:correlation, layer, other)
-  records.save(edit db, edit tx, user, code, working, text)
+  saving.save(edit db, edit tx, user, code, working, text)
 }
 
 fn saved_layer(record: Record, number: LayerNumber) -> Layer {
@@ -227,7 +228,7 @@ fn check_unused(record: Record, number: LayerNumber) {
 // A withdrawal that names a layer's old number would otherwise seem to work, and withdraw nothing.
 fn check_recorded(record: Record, numbers: [LayerNumber]) {
   if numbers.first_where(number => not record.layers.has(number)) is some(missing) {
-    fail records.no_such_layer(missing)
+    fail saving.no_such_layer(missing)
   }
 }
 

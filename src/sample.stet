@@ -5,7 +5,7 @@ import ../share/record { Record }
 import ./access
 import ./cheap_street
 import ./editions
-import ./records
+import ./saving
 import ./state { EditionNote, Excavation, State, WorkingRecord }
 
 // It has two editions and some unpublished work. Returns its site code.
@@ -26,7 +26,7 @@ export mutation load(staff: Staff, edit db: State, edit tx: Tx) -> Text {
     panic("the sample is numbered from 1")
   }
 
-  records.save(edit db, edit tx, user, code, working, "Loaded the sample record")
+  saving.save(edit db, edit tx, user, code, working, "Loaded the sample record")
   publish_editions(edit db, tx, working, cheap_street.editions())
   code
 }
@@ -45,7 +45,7 @@ fn publish_editions(
   for (record, note) in earlier {
     invariant only_adds_editions(old db, db, working)
 
-    records.check_sound(record, Record {})
+    saving.check_sound(record, Record {})
     if not working.has_counted(record) { panic("the sample's editions have no other numbers") }
     _ = editions.append(edit db, tx, cheap_street.code, cheap_street.site, record, note)
   }
