@@ -3,9 +3,9 @@ import icons { Icon }
 import ../../share/dating { DatedRecord }
 import ../../share/record { Conclusion }
 import ../../share/reliance { RestingDates }
-import ./forms { Form, IconButton }
+import ./forms { Form }
 import ./layer_panel { EvidenceChain }
-import ./parts { NeedAndDate, WouldStand }
+import ./parts { IconButton, NeedAndDate, WouldStand }
 
 pub view ConclusionsSection(dated: DatedRecord, may_edit: Bool = false, on.open: Form) {
   live conclusions = dated.record.conclusions

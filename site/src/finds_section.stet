@@ -4,8 +4,8 @@ import icons
 import extra/data_table { DataTable }
 import ../../share/dating { DatedRecord }
 import ../../share/sequence { LayerNumber }
-import ./forms { Form, IconButton }
-import ./parts { Bearing, BearingBadge, LayerLink, bearing_of, layer_name }
+import ./forms { Form }
+import ./parts { Bearing, BearingBadge, IconButton, LayerLink, bearing_of, layer_name }
 
 // `name` and `place` are what their cells show, to sort and search by. The date is sorted as a
 // number and searched as words. `cited_by` counts the layers whose evidence is this find.

@@ -1,7 +1,6 @@
 // What the team's forms share. The working record's screen shows one of them at a time.
 import calls { CallError }
 import editing { Draft }
-import icons { Icon }
 import text_search
 import widgets/combobox { Combobox, MultiSelect, Option }
 import widgets/dialog
@@ -65,18 +64,6 @@ pub helper numbering(record: Record, departures: List<Departure>, may_follow: Bo
 pub view Gone(what: Str, on.close) {
   <p>"{what} has been removed."</p>
   <button on.click={on.close()}>"Close"</button>
-}
-
-pub view IconButton(icon: icons.Drawing, label: Str, on.click) {
-  <button
-    type="button"
-    class="ghost icon small"
-    aria-label={label}
-    title={label}
-    on.click={on.click()}
-  >
-    <Icon name={icon}/>
-  </button>
 }
 
 // Takes a layer's number, and offers the layers whose number or title has what's typed.

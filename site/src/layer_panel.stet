@@ -7,9 +7,9 @@ import ../../share/record { Record }
 import ../../share/reliance { RestingDates }
 import ../../share/sequence { LayerNumber }
 import ../../share/wording
-import ./forms { Form, IconButton }
+import ./forms { Form }
 import ./impact { WhatIf }
-import ./parts { BearingBadge, LayerLink, Verdict, WouldStand, bearing_of, date_text }
+import ./parts { BearingBadge, IconButton, LayerLink, Verdict, WouldStand, bearing_of, date_text }
 
 // `changes` are since `before`, which is edition `compared_with`.
 pub view LayerPanel(

@@ -39,6 +39,18 @@ pub view LayerLink(record: Record, number: LayerNumber) {
   </a>
 }
 
+pub view IconButton(icon: icons.Drawing, label: Str, on.click) {
+  <button
+    type="button"
+    class="ghost icon small"
+    aria-label={label}
+    title={label}
+    on.click={on.click()}
+  >
+    <Icon name={icon}/>
+  </button>
+}
+
 // What a find says about the layer that it's in.
 pub table Bearing | title: Str        | tone: Literal {
   dates           | "Dates its layer" | "primary"

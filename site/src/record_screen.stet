@@ -10,10 +10,11 @@ import ../../src/records { Workbench }
 import ./conclusions_section { ConclusionsSection }
 import ./editions_section { EditionsSection }
 import ./finds_section { FindsSection }
-import ./forms { Form, IconButton }
+import ./forms { Form }
 import ./journal_section { JournalSection }
 import ./layers_section { LayersSection }
 import ./layout { Shell }
+import ./parts { IconButton }
 import ./publishing { Unpublished }
 import ./record_dialog { RecordDialog }
 import ./sections { Section, Sections }
