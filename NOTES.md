@@ -37,7 +37,7 @@ None.
 - A refusal shows the loop that a save would make, and says which of its steps are correlations.
 - A layer's number can be typed without picking it from the list. A save is refused if such a field holds anything else, or if it names a layer that isn't there, even in a withdrawal.
 - The journal and the amendments name every part of a layer or a find that an edit changed, with the old title and kind.
-- A journal entry from before names were kept shows its author's present name.
+- A journal entry shows the name that its author had then. One from before names were kept shows their present name.
 - A team member can't change their name to a colleague's, even one who is disabled or only invited. Capitals and spaces at either end are ignored, but names that only look alike aren't caught. Readers may take any name, and a team member may take a reader's.
 
 ### Layers' numbers
@@ -67,6 +67,6 @@ None.
 - The counts in the list of editions were saved with each, so an old edition's can be lower than its Changes now gives.
 
 ### Publishing
-- An edition needs a note to readers, at least one layer, and some difference from the edition before. Readers see a new name or summary with the next edition.
+- An edition needs a note to readers, at least one layer, and some difference from the edition before. Readers see a new name or summary with the next edition, and a find's note is published with it.
 - A note that's been begun stays on that device, for that account, until it's published or discarded.
 - Once the note is begun, any change or edition that's saved stops the next press of Publish, which says so and keeps the note. That includes the reviewer's own change and one that's since been undone, and it holds after a look at another tab or a reload. Before the note is begun, a colleague's change stops the press if it came while the form was shown.

@@ -5,11 +5,39 @@ import ../../share/record { coin }
 import ../editions
 import ../finds
 import ../helpers/excavations { with_sample }
+import ../helpers/tabs { enter_layer, sign_in_by_form }
 import ../helpers/users { invited, signed_in }
 import ../helpers/work { publish_now }
 import ../main { play }
 
 with scenarios, test_tabs
+
+test "the example in README.md goes as it says" {
+  play(() => {
+    tab = open_tab("/")
+    tab.click("Sign in")
+    sign_in_by_form(tab, "admin", "a-password")
+    for button in ["Load a sample excavation", "Load it", "Working record", "Record a find"] {
+      tab.click(button)
+    }
+
+    tab.type("What it is", "As of Nero")
+    enter_layer(tab, "Found in layer", 119)
+    tab.type("Made no earlier than", "AD 64")
+    street = "The street was laid out within a few years of the conquest."
+    expect tab.is_visible("This would move 2 dates and overturn 1 conclusion.")
+    expect tab.is_visible("Overturns {street}")
+
+    tab.click("Save find")
+    tab.click("Review and publish")
+    overturned = tab.texts(css(".overturned h3"))
+    expect overturned.size == 3 and overturned.has(street)
+    tab.type("Note to readers", "The street is later than we thought.")
+    tab.click("Publish edition 3")
+    expect tab.address() == "/sites/SAMPLE/editions/3?show=changes"
+    expect tab.texts(css(".overturned h3")) == overturned
+  })
+}
 
 test "what the city archaeologist reviews is what readers are then told" {
   play(() => {
